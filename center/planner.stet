@@ -1,0 +1,105 @@
+// The center's knowledge of what each vehicle holds and needs.
+import ../radio/ack { Ack }
+import ../radio/ids { Count, Tile, Vehicle }
+
+pub type Planner {
+  pub readonly vehicle_count: Count,
+  pub readonly tile_count: Count,
+  // Each vehicle's newest reply.
+  latest: List<Ack?>,
+} where latest.size == vehicle_count
+
+// A reply that's stale is no newer than one that the planner already has. That's routine on a radio
+// that delays and repeats messages, so it isn't a failure.
+pub type Receipt = applied | stale
+
+pub type AckError = unknown_vehicle(Vehicle) | unknown_tile(Size)
+
+AckError is Shown {
+  fn text(self) -> Text {
+    match self {
+      :unknown_vehicle(vehicle) => "the fleet has no vehicle {vehicle}"
+      :unknown_tile(tile) => "the map has no tile {tile}"
+    }
+  }
+}
+
+// Returns a planner that has heard from nobody.
+pub fn Planner.new(vehicle_count: Count, tile_count: Count) -> Planner {
+  claim result.vehicle_count == vehicle_count and result.tile_count == tile_count
+  claim every vehicle: Vehicle, tile: Tile { not result.is_delivered(vehicle, tile) }
+
+  Planner { vehicle_count, tile_count, latest: List.filled(vehicle_count, none) }
+}
+
+// Whether the vehicle's newest reply says that it holds the tile.
+pub fn Planner.is_delivered(self, vehicle: Vehicle, tile: Tile) -> Bool {
+  vehicle < @vehicle_count and @latest[vehicle] is some(ack) and ack.held.has(tile)
+}
+
+// Whether the vehicle's newest reply says that it wants the tile and doesn't hold it.
+pub fn Planner.is_needed(self, vehicle: Vehicle, tile: Tile) -> Bool {
+  vehicle < @vehicle_count
+    and @latest[vehicle] is some(ack)
+    and ack.wanted.has(tile)
+    and not ack.held.has(tile)
+}
+
+// The sequence number of the vehicle's newest reply, if it has made one.
+pub fn Planner.last_sequence(self, vehicle: Vehicle) -> u64? {
+  if vehicle < @vehicle_count { @latest[vehicle]?.sequence } else { none }
+}
+
+// Replaces what's known of a vehicle with its reply, unless that's stale.
+pub fn Planner.acknowledge(edit self, take ack: Ack) -> ignorable Receipt fails AckError {
+  spec reply = old ack
+  spec is_stale = (old self).last_sequence(reply.vehicle) is some(last) and reply.sequence <= last
+
+  claim succeeds
+    == (reply.vehicle < @vehicle_count and every tile: Size {
+      if reply.held.has(tile) or reply.wanted.has(tile) { tile < @tile_count }
+    })
+
+  claim if succeeds { (result is :stale) == is_stale }
+  claim if fails or is_stale { identical(self, old self) }
+  claim if succeeds and not is_stale {
+    @last_sequence(reply.vehicle) == reply.sequence and every tile: Tile {
+      @is_delivered(reply.vehicle, tile) == reply.held.has(tile)
+        and @is_needed(reply.vehicle, tile) == (reply.wanted.has(tile) and not reply.held.has(tile))
+    }
+  }
+
+  claim every other: Vehicle {
+    other == reply.vehicle or knows_the_same(self, old self, other)
+  }
+
+  if ack.vehicle >= @vehicle_count { fail :unknown_vehicle(ack.vehicle) }
+  if ack.held.first_from(@tile_count) is some(tile) { fail :unknown_tile(tile) }
+  if ack.wanted.first_from(@tile_count) is some(tile) { fail :unknown_tile(tile) }
+  if @last_sequence(ack.vehicle) is some(last) and ack.sequence <= last { return :stale }
+
+  vehicle = ack.vehicle
+  @latest[vehicle] = ack
+  :applied
+}
+
+// Drops all that's known of a vehicle, such as one that has gone off duty or out of range. It
+// rejoins with its next reply, whatever that one's sequence number is.
+pub fn Planner.forget(edit self, vehicle: Vehicle) {
+  require vehicle < @vehicle_count
+  claim @last_sequence(vehicle) is none
+  claim every tile: Tile {
+    not @is_delivered(vehicle, tile) and not @is_needed(vehicle, tile)
+  }
+
+  claim every other: Vehicle { other == vehicle or knows_the_same(self, old self, other) }
+
+  @latest[vehicle] = none
+}
+
+pub spec fn knows_the_same(a: Planner, b: Planner, vehicle: Vehicle) -> Bool {
+  a.last_sequence(vehicle) == b.last_sequence(vehicle) and every tile: Tile {
+    a.is_delivered(vehicle, tile) == b.is_delivered(vehicle, tile)
+      and a.is_needed(vehicle, tile) == b.is_needed(vehicle, tile)
+  }
+}
