@@ -1,12 +1,15 @@
 // The center's knowledge of what each vehicle holds and needs.
 import ../radio/ack { Ack }
 import ../radio/ids { Count, Tile, Vehicle }
+import ./index { Bitmaps, Index }
 
 pub type Planner {
   pub readonly vehicle_count: Count,
   pub readonly tile_count: Count,
   // Each vehicle's newest reply.
   latest: List<Ack?>,
+  // Worked out from `latest`, and revised whenever that changes.
+  index: Index,
 } where latest.size == vehicle_count
 
 // A reply that's stale is no newer than one that the planner already has. That's routine on a radio
@@ -29,7 +32,12 @@ pub fn Planner.new(vehicle_count: Count, tile_count: Count) -> Planner {
   claim result.vehicle_count == vehicle_count and result.tile_count == tile_count
   claim every vehicle: Vehicle, tile: Tile { not result.is_delivered(vehicle, tile) }
 
-  Planner { vehicle_count, tile_count, latest: List.filled(vehicle_count, none) }
+  Planner {
+    vehicle_count,
+    tile_count,
+    latest: List.filled(vehicle_count, none),
+    index: Index.new(vehicle_count, tile_count),
+  }
 }
 
 // Whether the vehicle's newest reply says that it holds the tile.
@@ -79,6 +87,7 @@ pub fn Planner.acknowledge(edit self, take ack: Ack) -> ignorable Receipt fails 
   if @last_sequence(ack.vehicle) is some(last) and ack.sequence <= last { return :stale }
 
   vehicle = ack.vehicle
+  @index.revise(vehicle, Bitmaps.of_latest(@latest[vehicle]), Bitmaps.of(ack))
   @latest[vehicle] = ack
   :applied
 }
@@ -94,6 +103,7 @@ pub fn Planner.forget(edit self, vehicle: Vehicle) {
 
   claim every other: Vehicle { other == vehicle or knows_the_same(self, old self, other) }
 
+  @index.revise(vehicle, Bitmaps.of_latest(@latest[vehicle]), Bitmaps.blank())
   @latest[vehicle] = none
 }
 

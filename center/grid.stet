@@ -1,0 +1,33 @@
+// A set of vehicles for each tile, as rows of 64-bit words in one block of memory.
+import ../radio/ids { Count, Tile, Vehicle }
+
+pub type Grid { row_size: Count, words: List<u64> }
+
+pub fn Grid.new(vehicle_count: Count, tile_count: Count) -> Grid {
+  row_size = vehicle_count.ceil_div(64)
+  Grid { row_size, words: List.filled(row_size * tile_count, u64(0)) }
+}
+
+pub inline fn Grid.row(self, tile: Tile) -> [u64] {
+  @words[tile * @row_size..(tile + 1) * @row_size]
+}
+
+// Adds the vehicle to the tile's set, or removes it if it's there.
+pub inline fn Grid.toggle(edit self, tile: Tile, vehicle: Vehicle) {
+  @words[tile * @row_size + vehicle / 64] ^= u64(1) << (vehicle % 64)
+}
+
+pub simd fn is_empty(row: [u64]) -> Bool {
+  var members = u64(0)
+  for word in row { members |= word }
+  members == 0
+}
+
+// Calls `visit` with the number of each bit that's set, where `word` is the word at `at` in a set.
+pub inline fn each_member(word: u64, at: Size, visit: fn(Int)) {
+  var unseen = word
+  while unseen != 0 {
+    visit(64 * at + unseen.trailing_zeros())
+    unseen &= unseen - 1
+  }
+}

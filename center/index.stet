@@ -1,0 +1,61 @@
+// The vehicles' replies turned sideways: who holds each tile, who needs it, and its place in line.
+import ../radio/ack { Ack }
+import ../radio/ids { Count, Tile, Vehicle }
+import ./grid { Grid }
+import ./line { Line }
+
+// A tile is in the line exactly when it has a needer.
+pub data Index { holders: Grid, needers: Grid, line: Line }
+
+pub fn Index.new(vehicle_count: Count, tile_count: Count) -> Index {
+  Index {
+    holders: Grid.new(vehicle_count, tile_count),
+    needers: Grid.new(vehicle_count, tile_count),
+    line: Line.new(tile_count),
+  }
+}
+
+// The words of a reply's bitmaps, which leave off the zeros at their ends.
+pub type Bitmaps { held: [u64], wanted: [u64] }
+
+pub fn Bitmaps.of(ack: Ack) -> Bitmaps {
+  Bitmaps { held: ack.held.key(), wanted: ack.wanted.key() }
+}
+
+// What's assumed of a vehicle that hasn't replied.
+pub fn Bitmaps.blank() -> Bitmaps { Bitmaps { held: [], wanted: [] } }
+
+pub fn Bitmaps.of_latest(latest: Ack?) -> Bitmaps {
+  if latest is some(ack) { Bitmaps.of(ack) } else { Bitmaps.blank() }
+}
+
+fn Bitmaps.size(self) -> Size { max(@held.size, @wanted.size) }
+
+fn Bitmaps.held_at(self, at: Size) -> u64 { @held.get(at) else 0 }
+
+fn Bitmaps.needed_at(self, at: Size) -> u64 { (@wanted.get(at) else 0) & ~@held_at(at) }
+
+// Moves from a vehicle's previous reply to its new one. The two are compared 64 tiles at a time,
+// and only the tiles that differ are touched.
+pub fn Index.revise(edit self, vehicle: Vehicle, before: Bitmaps, after: Bitmaps) {
+  for at in 0..max(before.size(), after.size()) {
+    held_changes = before.held_at(at) ^ after.held_at(at)
+    was_needed = before.needed_at(at)
+    is_needed = after.needed_at(at)
+    if held_changes | (was_needed ^ is_needed) == 0 { continue }
+
+    grid.each_member(held_changes, at, tile => @holders.toggle(tile, vehicle))
+    grid.each_member(is_needed & ~was_needed, at, tile => @add_need(vehicle, tile))
+    grid.each_member(was_needed & ~is_needed, at, tile => @remove_need(vehicle, tile))
+  }
+}
+
+fn Index.add_need(edit self, vehicle: Vehicle, tile: Tile) {
+  @needers.toggle(tile, vehicle)
+  if not @line.has(tile) { @line.put_last(tile) }
+}
+
+fn Index.remove_need(edit self, vehicle: Vehicle, tile: Tile) {
+  @needers.toggle(tile, vehicle)
+  if grid.is_empty(@needers.row(tile)) { @line.remove(tile) }
+}
