@@ -3,6 +3,8 @@
 
 pub module
 
+import ./center/clique
+import ./center/line
 import ./center/planner
 import ./radio/ack
 import ./radio/ids
@@ -13,6 +15,9 @@ pub type Count = ids.Count
 
 // The center's side.
 pub type Planner = planner.Planner
+pub type Urgency = line.Urgency
+pub type Plan = clique.Plan
+pub type Repair = clique.Repair
 pub type Receipt = planner.Receipt
 pub type AckError = planner.AckError
 

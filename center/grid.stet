@@ -23,6 +23,16 @@ pub simd fn is_empty(row: [u64]) -> Bool {
   members == 0
 }
 
+pub simd fn count(row: [u64]) -> Int { row.sum(word => word.count_ones()) }
+
+pub simd fn overlap(a: [u64], b: [u64]) -> Bool {
+  require a.size == b.size
+
+  var shared = u64(0)
+  for at in 0..a.size { shared |= a[at] & b[at] }
+  shared != 0
+}
+
 // Calls `visit` with the number of each bit that's set, where `word` is the word at `at` in a set.
 pub inline fn each_member(word: u64, at: Size, visit: fn(Int)) {
   var unseen = word

@@ -16,7 +16,7 @@ pub fn Index.new(vehicle_count: Count, tile_count: Count) -> Index {
 }
 
 // The words of a reply's bitmaps, which leave off the zeros at their ends.
-pub type Bitmaps { held: [u64], wanted: [u64] }
+pub data Bitmaps { held: [u64], wanted: [u64] }
 
 pub fn Bitmaps.of(ack: Ack) -> Bitmaps {
   Bitmaps { held: ack.held.key(), wanted: ack.wanted.key() }

@@ -1,7 +1,9 @@
-// The center's knowledge of what each vehicle holds and needs.
+// The center's side: what each vehicle is known to hold and need, and what to broadcast next.
 import ../radio/ack { Ack }
 import ../radio/ids { Count, Tile, Vehicle }
+import ./clique { Plan }
 import ./index { Bitmaps, Index }
+import ./line { Urgency }
 
 pub type Planner {
   pub readonly vehicle_count: Count,
@@ -105,6 +107,31 @@ pub fn Planner.forget(edit self, vehicle: Vehicle) {
 
   @index.revise(vehicle, Bitmaps.of_latest(@latest[vehicle]), Bitmaps.blank())
   @latest[vehicle] = none
+}
+
+pub fn Planner.urgency(self, tile: Tile) -> Urgency {
+  require tile < @tile_count
+
+  @index.line.urgency(tile)
+}
+
+// Says how urgent every need for a tile is, now and later. Each tile starts at 0, the least urgent.
+pub fn Planner.set_urgency(edit self, tile: Tile, urgency: Urgency) {
+  require tile < @tile_count
+  claim every vehicle: Vehicle { knows_the_same(self, old self, vehicle) }
+
+  @index.line.set_urgency(tile, urgency)
+}
+
+// Chooses the next packet, or returns none if no vehicle needs anything. It assumes that the packet
+// will be sent, so the next call moves on to other tiles that are as urgent. It doesn't assume that
+// the packet will arrive, so a need comes round again until it's acknowledged.
+pub fn Planner.next_plan(edit self) -> Plan? {
+  claim every vehicle: Vehicle { knows_the_same(self, old self, vehicle) }
+
+  plan = clique.grow(@index, @latest)
+  clique.restart_waits(edit @index, plan)
+  if plan.tiles.is_empty() { none } else { plan }
 }
 
 pub spec fn knows_the_same(a: Planner, b: Planner, vehicle: Vehicle) -> Bool {

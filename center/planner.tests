@@ -1,4 +1,5 @@
 import bitset { BitSet }
+import ./clique { Repair }
 
 fn reply(vehicle: Vehicle, held: [Size], wanted: [Size], sequence: u64 = 0) -> Ack {
   Ack { vehicle, sequence, held: BitSet.of(held), wanted: BitSet.of(wanted) }
@@ -35,4 +36,62 @@ test "a vehicle that was forgotten can start its numbers again" {
   planner.forget(0)
   expect not planner.is_delivered(0, 0) and not planner.is_needed(0, 1)
   expect planner.acknowledge(reply(0, held: [], wanted: [1], sequence: 0)) == :applied
+}
+
+fn next_tiles(edit planner: Planner) -> List<Tile> { planner.next_plan()?.tiles else [] }
+
+test "three different gaps are mended by one packet" {
+  var planner = Planner.new(3, 3)
+  planner.acknowledge(reply(0, held: [1, 2], wanted: [0]))
+  planner.acknowledge(reply(1, held: [0, 2], wanted: [1]))
+  planner.acknowledge(reply(2, held: [0, 1], wanted: [2]))
+  expect planner.next_plan()
+    == Plan { tiles: [0, 1, 2], repairs: List.filled_by(3, n => Repair { vehicle: n, tile: n }) }
+}
+
+test "two needs aren't mixed unless each vehicle holds the other's tile" {
+  var planner = Planner.new(2, 2)
+  holder = each(0, 1)
+  planner.acknowledge(reply(0, held: if holder == 0 { [1] } else { [] }, wanted: [0]))
+  planner.acknowledge(reply(1, held: if holder == 1 { [0] } else { [] }, wanted: [1]))
+  expect next_tiles(edit planner) == [0]
+  expect next_tiles(edit planner) == [1]
+}
+
+test "an urgent tile goes out alone, even if three others could share a packet" {
+  var planner = Planner.new(4, 4)
+  planner.acknowledge(reply(0, held: [1, 2], wanted: [0]))
+  planner.acknowledge(reply(1, held: [0, 2], wanted: [1]))
+  planner.acknowledge(reply(2, held: [0, 1], wanted: [2]))
+  planner.acknowledge(reply(3, held: [], wanted: [3]))
+  planner.set_urgency(3, 1)
+  expect planner.urgency(3) == 1
+  for _ in 0..3 { expect next_tiles(edit planner) == [3] }
+  planner.forget(3)
+  expect next_tiles(edit planner) == [0, 1, 2]
+}
+
+test "a need comes round again until it's acknowledged" {
+  var planner = Planner.new(1, 2)
+  planner.acknowledge(reply(0, held: [], wanted: [0, 1]))
+  for tile in [0, 1, 0] { expect next_tiles(edit planner) == [Tile(tile)] }
+  expect not planner.is_delivered(0, 0) and not planner.is_delivered(0, 1)
+  planner.acknowledge(reply(0, held: [1], wanted: [0, 1], sequence: 1))
+  expect next_tiles(edit planner) == [0]
+  planner.acknowledge(reply(0, held: [0, 1], wanted: [0, 1], sequence: 2))
+  expect planner.next_plan() is none
+}
+
+test "a tile keeps its place when one of its needers is left out" {
+  var planner = Planner.new(3, 2)
+  planner.acknowledge(reply(0, held: [1], wanted: [0]))
+  planner.acknowledge(reply(1, held: [0], wanted: [1]))
+  planner.acknowledge(reply(2, held: [], wanted: [1]))
+  expect next_tiles(edit planner) == [0, 1]
+  expect planner.next_plan()?.repairs.has(Repair { vehicle: 2, tile: 1 }) == true
+}
+
+test "an empty fleet or an empty map needs no packet" {
+  var planner = Planner.new(each(0, 1), each(0, 1))
+  expect planner.next_plan() is none
 }
