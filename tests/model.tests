@@ -1,0 +1,207 @@
+// Runs the planner beside a plain version that has no bitmaps, and checks each plan against the
+// rules in NOTES.md as well, so that a mistake the two share is still caught.
+import bitset { BitSet }
+import random
+import tilecast { Ack, Count, Plan, Planner, Repair, Tile, Vehicle }
+
+data Picture { sequence: u64, held: Set<Int>, wanted: Set<Int> }
+
+type Model {
+  vehicle_count: Count,
+  pictures: Map<Int, Picture> = Map(),
+  urgencies: List<Int>,
+  // The needed tiles, with the longest wait first.
+  queue: List<Tile> = [],
+}
+
+fn Model.holds(self, vehicle: Int, tile: Int) -> Bool {
+  @pictures.get(vehicle) is some(picture) and picture.held.has(tile)
+}
+
+fn Model.needs(self, vehicle: Int, tile: Int) -> Bool {
+  @pictures.get(vehicle) is some(picture)
+    and picture.wanted.has(tile)
+    and not picture.held.has(tile)
+}
+
+fn Model.needs_for(self, tile: Tile) -> List<Repair> {
+  @pictures.keys()
+    .sorted()
+    .filter(vehicle => @needs(vehicle, tile))
+    .map(vehicle => Repair { vehicle, tile })
+}
+
+fn Model.update_queue(edit self) {
+  is_needed =
+    List.filled_by(@urgencies.size, tile => @pictures.any((vehicle, _) => @needs(vehicle, tile)))
+  @queue.retain(tile => is_needed[tile])
+  for tile in 0..@urgencies.size {
+    if is_needed[tile] { @queue.push_unique(tile) }
+  }
+}
+
+fn Model.fit_together(self, a: Repair, b: Repair) -> Bool {
+  a.tile == b.tile or @holds(a.vehicle, b.tile) and @holds(b.vehicle, a.tile)
+}
+
+fn Model.next_plan(edit self) -> Plan? {
+  var plan = Plan { tiles: [], repairs: [] }
+  for tile in @queue.sorted_by(tile => -@urgencies[tile]) {
+    for need in @needs_for(tile) {
+      if plan.repairs.all(other => @fit_together(need, other)) {
+        plan.tiles.push_unique(tile)
+        plan.repairs.push(need)
+      }
+    }
+  }
+
+  for tile in plan.tiles {
+    if @needs_for(tile).all(need => plan.repairs.has(need)) {
+      @queue.retain(other => other != tile)
+      @queue.push(tile)
+    }
+  }
+
+  if plan.tiles.is_empty() { none } else { plan }
+}
+
+// The planner, the model, and how many packets have passed over each need while no other need was
+// more urgent.
+type Trial { planner: Planner, model: Model, snubs: Map<Repair, Int> = Map() }
+
+fn Trial.new(vehicle_count: Count, tile_count: Count) -> Trial {
+  Trial {
+    planner: Planner.new(vehicle_count, tile_count),
+    model: Model { vehicle_count, urgencies: List.filled(tile_count, 0) },
+  }
+}
+
+fn Trial.reply(edit self, vehicle: Vehicle, take picture: Picture) {
+  is_stale = @model.pictures.get(vehicle) is some(last) and picture.sequence <= last.sequence
+  receipt = @planner.acknowledge(Ack {
+    vehicle,
+    sequence: picture.sequence,
+    held: BitSet.of(picture.held.map(tile => Size(tile))),
+    wanted: BitSet.of(picture.wanted.map(tile => Size(tile))),
+  })
+
+  expect (receipt is :stale) == is_stale
+  if not is_stale { @model.pictures[vehicle] = picture }
+  @after_news()
+}
+
+fn Trial.forget(edit self, vehicle: Vehicle) {
+  @planner.forget(vehicle)
+  _ = @model.pictures.swap_remove(vehicle)
+  @after_news()
+}
+
+fn Trial.after_news(edit self) {
+  @model.update_queue()
+  @snubs.retain((need, _) => @model.needs(need.vehicle, need.tile))
+}
+
+fn Trial.set_urgency(edit self, tile: Tile, urgency: u8) {
+  @planner.set_urgency(tile, urgency)
+  @model.urgencies[tile] = urgency
+}
+
+fn Trial.plan(edit self) {
+  planned = @planner.next_plan()
+  expect planned == @model.next_plan()
+
+  tile_count = @model.urgencies.size
+  needs = List.filled_by(tile_count, tile => @model.needs_for(tile)).flat_map(needs => needs)
+  expect (planned is none) == needs.is_empty()
+  plan = planned else return
+
+  // The repairs are exactly the needs that can be met by cancelling all the other ingredients.
+  expect Set.of(plan.tiles).size == plan.tiles.size
+  expect plan.tiles.all(tile => plan.repairs.any(repair => repair.tile == tile))
+  expect Set.of(plan.repairs.map(repair => repair.vehicle)).size == plan.repairs.size
+  expect Set.of(plan.repairs) == Set.of(needs.filter(need => {
+    plan.tiles.filter(tile => not @model.holds(need.vehicle, tile)) == [need.tile]
+  }))
+
+  highest = needs.map(need => @model.urgencies[need.tile]).max()
+  expect plan.repairs.any(repair => @model.urgencies[repair.tile] == highest)
+
+  for need in needs {
+    if plan.repairs.has(need) {
+      @snubs[need] = 0
+    } else if @model.urgencies[need.tile] == highest {
+      @snubs.increment(need)
+      expect @snubs.get(need) is some(count) and count < tile_count
+    }
+  }
+}
+
+fn Trial.compare_knowledge(self) {
+  for vehicle in 0..@model.vehicle_count {
+    for tile in 0..@model.urgencies.size {
+      expect @planner.is_delivered(vehicle, tile) == @model.holds(vehicle, tile)
+      expect @planner.is_needed(vehicle, tile) == @model.needs(vehicle, tile)
+    }
+  }
+}
+
+fn random_tiles(edit rng: random.Rng, tile_count: Count, share: F64) -> Set<Int> {
+  var tiles = Set<Int>()
+  for tile in 0..tile_count {
+    if rng.chance(share) { tiles.add(tile) }
+  }
+
+  tiles
+}
+
+// Most replies are newer than the last, and some are late or repeated.
+fn Trial.run(edit self, seed: u32, step_count: Int) {
+  tile_count = @model.urgencies.size
+  var rng = random.new(seed)
+  held_share = [0.3, 0.7, 0.9, 0.98][rng.below(4)]
+  wanted_share = [0.1, 0.5, 1.0][rng.below(3)]
+  for step in 0..step_count {
+    vehicle = rng.below(@model.vehicle_count)
+    match rng.below(12) {
+      0 => @forget(vehicle)
+      1..=2 => @set_urgency(rng.below(tile_count), [u8(0), 1, 255][rng.below(3)])
+      3..=5 => @plan()
+      else => {
+        held = random_tiles(edit rng, tile_count, held_share)
+        wanted = random_tiles(edit rng, tile_count, wanted_share)
+        @reply(vehicle, Picture { sequence: u64(step + rng.below(12)), held, wanted })
+      }
+    }
+  }
+
+  @compare_knowledge()
+}
+
+test "a small, busy fleet keeps the rules and agrees with the plain version" (seed: u32) {
+  var trial = Trial.new(1 + Int(seed % 5), 1 + Int(seed % 7))
+  trial.run(seed, 150)
+}
+
+test "so does a fleet or a map that ends at the edge of a word, or just past it" {
+  set_time_limit(120s)
+  (vehicle_count, tile_count) =
+    each((64, 9), (65, 9), (130, 20), (9, 64), (9, 65), (12, 200), (70, 70))
+  var trial = Trial.new(vehicle_count, tile_count)
+  trial.run(each(1, 2, 3), 200)
+}
+
+test "every fleet of three with a map of three" {
+  set_time_limit(120s)
+  urgent = each(0..4)
+  for world in 0..1 << 9 {
+    var trial = Trial.new(3, 3)
+    if urgent < 3 { trial.set_urgency(urgent, 1) }
+    for vehicle in 0..3 {
+      held = Set.of([0, 1, 2].filter(tile => (world >> (3 * vehicle + tile)) & 1 == 1))
+      trial.reply(vehicle, Picture { sequence: 0, held, wanted: Set.of([0, 1, 2]) })
+    }
+
+    for _ in 0..4 { trial.plan() }
+    trial.compare_knowledge()
+  }
+}
