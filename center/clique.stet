@@ -20,7 +20,7 @@ pub data Plan { tiles: List<Tile>, repairs: List<Repair> }
 
 // Takes the tiles in the order of the line, adding each that fits with all the needers that fit.
 // The plan is empty if nothing is needed.
-pub fn grow(index: Index, latest: [Ack?]) -> Plan {
+pub fn grow(index: Index, latest: [Ack?], max_tiles: Int) -> Plan {
   var plan = Plan { tiles: [], repairs: [] }
   var shortlist = index.line.shortlist()
   var listeners = List.filled(latest.size.ceil_div(64), u64.max_value())
@@ -39,7 +39,7 @@ pub fn grow(index: Index, latest: [Ack?]) -> Plan {
       listeners[at] &= holders[at]
     }
 
-    if grid.is_empty(listeners) { break }
+    if plan.tiles.size == max_tiles or grid.is_empty(listeners) { break }
   }
 
   plan

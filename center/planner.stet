@@ -126,10 +126,13 @@ pub fn Planner.set_urgency(edit self, tile: Tile, urgency: Urgency) {
 // Chooses the next packet, or returns none if no vehicle needs anything. It assumes that the packet
 // will be sent, so the next call moves on to other tiles that are as urgent. It doesn't assume that
 // the packet will arrive, so a need comes round again until it's acknowledged.
-pub fn Planner.next_plan(edit self) -> Plan? {
+//
+// Each ingredient takes room in a packet's header, so pass `max_tiles` if frames have a size limit.
+pub fn Planner.next_plan(edit self, max_tiles: Int = Int.max_value()) -> Plan? {
+  require max_tiles >= 1
   claim every vehicle: Vehicle { knows_the_same(self, old self, vehicle) }
 
-  plan = clique.grow(@index, @latest)
+  plan = clique.grow(@index, @latest, max_tiles)
   clique.restart_waits(edit @index, plan)
   if plan.tiles.is_empty() { none } else { plan }
 }

@@ -49,6 +49,15 @@ test "three different gaps are mended by one packet" {
     == Plan { tiles: [0, 1, 2], repairs: List.filled_by(3, n => Repair { vehicle: n, tile: n }) }
 }
 
+test "a packet can be held to a number of ingredients" {
+  var planner = Planner.new(3, 3)
+  planner.acknowledge(reply(0, held: [1, 2], wanted: [0]))
+  planner.acknowledge(reply(1, held: [0, 2], wanted: [1]))
+  planner.acknowledge(reply(2, held: [0, 1], wanted: [2]))
+  expect planner.next_plan(max_tiles: 2)?.tiles == [0, 1]
+  expect planner.next_plan(max_tiles: 1)?.tiles == [2]
+}
+
 test "two needs aren't mixed unless each vehicle holds the other's tile" {
   var planner = Planner.new(2, 2)
   holder = each(0, 1)

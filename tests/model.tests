@@ -44,9 +44,10 @@ fn Model.fit_together(self, a: Repair, b: Repair) -> Bool {
   a.tile == b.tile or @holds(a.vehicle, b.tile) and @holds(b.vehicle, a.tile)
 }
 
-fn Model.next_plan(edit self) -> Plan? {
+fn Model.next_plan(edit self, max_tiles: Int) -> Plan? {
   var plan = Plan { tiles: [], repairs: [] }
   for tile in @queue.sorted_by(tile => -@urgencies[tile]) {
+    if plan.tiles.size == max_tiles { break }
     for need in @needs_for(tile) {
       if plan.repairs.all(other => @fit_together(need, other)) {
         plan.tiles.push_unique(tile)
@@ -106,9 +107,9 @@ fn Trial.set_urgency(edit self, tile: Tile, urgency: u8) {
   @model.urgencies[tile] = urgency
 }
 
-fn Trial.plan(edit self) {
-  planned = @planner.next_plan()
-  expect planned == @model.next_plan()
+fn Trial.plan(edit self, max_tiles: Int = Int.max_value()) {
+  planned = @planner.next_plan(max_tiles)
+  expect planned == @model.next_plan(max_tiles)
 
   tile_count = @model.urgencies.size
   needs = List.filled_by(tile_count, tile => @model.needs_for(tile)).flat_map(needs => needs)
@@ -162,10 +163,11 @@ fn Trial.run(edit self, seed: u32, step_count: Int) {
   wanted_share = [0.1, 0.5, 1.0][rng.below(3)]
   for step in 0..step_count {
     vehicle = rng.below(@model.vehicle_count)
-    match rng.below(12) {
+    match rng.below(13) {
       0 => @forget(vehicle)
       1..=2 => @set_urgency(rng.below(tile_count), [u8(0), 1, 255][rng.below(3)])
       3..=5 => @plan()
+      6 => @plan(max_tiles: 1 + rng.below(3))
       else => {
         held = random_tiles(edit rng, tile_count, held_share)
         wanted = random_tiles(edit rng, tile_count, wanted_share)
