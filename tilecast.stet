@@ -7,6 +7,7 @@ import ./center/clique
 import ./center/line
 import ./center/planner
 import ./radio/ack
+import ./radio/frame
 import ./radio/ids
 
 pub type Tile = ids.Tile
@@ -23,3 +24,4 @@ pub type AckError = planner.AckError
 
 // What goes over the air.
 pub type Ack = ack.Ack
+pub type FrameError = frame.FrameError

@@ -9,6 +9,7 @@
 // A need fits the whole clique exactly when its tile is in the first and its vehicle in the second.
 import ../radio/ack { Ack }
 import ../radio/ids { Tile, Vehicle }
+import ../radio/packet
 import ./grid
 import ./index { Bitmaps, Index }
 
@@ -17,6 +18,9 @@ pub data Repair { vehicle: Vehicle, tile: Tile }
 
 // What to broadcast next. The first of the tiles is the one that was first in line.
 pub data Plan { tiles: List<Tile>, repairs: List<Repair> }
+
+// Returns the bytes to broadcast. `map` has the bytes of every tile, each under 4 GiB.
+pub fn Plan.encode(self, map: [List<u8>]) -> List<u8> { packet.encode(@tiles, map) }
 
 // Takes the tiles in the order of the line, adding each that fits with all the needers that fit.
 // The plan is empty if nothing is needed.

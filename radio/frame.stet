@@ -1,0 +1,40 @@
+// What every message has around it: a byte for its kind in front, and a CRC-32C of the kind and the
+// body behind. Numbers in messages are little-endian.
+import crc
+
+pub table Kind | letter: u8 {
+  packet       | 'P'
+  ack          | 'A'
+}
+
+// `other_kind` is a sound message that isn't the one asked for, such as a neighbor's reply that a
+// vehicle overhears.
+pub type FrameError = damaged | other_kind
+
+FrameError is Shown {
+  fn text(self) -> Text {
+    match self {
+      :damaged => "the message is damaged"
+      :other_kind => "the message is of another kind"
+    }
+  }
+}
+
+pub const overhead = 5
+
+// Returns a message with the body that `write` appends.
+pub fn seal(kind: Kind, write: fn(edit List<u8>)) -> List<u8> {
+  var message: List<u8> = [kind.letter]
+  write(edit message)
+  message.put_le32(crc.crc32c(0, message))
+  message
+}
+
+// Returns a message's body.
+pub fn open(kind: Kind, message: [u8]) -> [u8] fails FrameError {
+  if message.size < overhead { fail :damaged }
+  end = message.size - 4
+  if message.load_le32(end) != crc.crc32c(0, message[..end]) { fail :damaged }
+  if message[0] != kind.letter { fail :other_kind }
+  message[1..end]
+}
