@@ -9,6 +9,7 @@ import ./center/planner
 import ./radio/ack
 import ./radio/frame
 import ./radio/ids
+import ./vehicle/receiver
 
 pub type Tile = ids.Tile
 pub type Vehicle = ids.Vehicle
@@ -21,6 +22,11 @@ pub type Plan = clique.Plan
 pub type Repair = clique.Repair
 pub type Receipt = planner.Receipt
 pub type AckError = planner.AckError
+
+// A vehicle's side.
+pub type Receiver = receiver.Receiver
+pub type Update = receiver.Update
+pub type PacketError = receiver.PacketError
 
 // What goes over the air.
 pub type Ack = ack.Ack

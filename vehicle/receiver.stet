@@ -1,0 +1,129 @@
+// A vehicle's side: its tiles, the packets that add to them, and its replies.
+import bitset { BitSet }
+import ../radio/ack { Ack }
+import ../radio/frame { FrameError }
+import ../radio/ids { Count, Tile, Vehicle }
+import ../radio/packet { Packet }
+import ../radio/xor
+
+pub type Receiver {
+  pub readonly vehicle: Vehicle,
+  pub readonly tile_count: Count,
+  // A tile that isn't held is empty here, so it cancels nothing.
+  map: List<List<u8>>,
+  held: BitSet,
+  wanted: BitSet,
+  next_sequence: u64,
+} where map.size == tile_count
+
+// What a packet did for a vehicle. Most packets are meant for others, so that isn't a failure.
+pub type Update = recovered(Tile) | nothing_needed | too_many_missing
+
+// `wrong_copy` is a held tile that differs from the center's. It spoils every packet that it's in,
+// until the caller discards it.
+pub type PacketError = unreadable(FrameError) | unknown_tile(Tile) | wrong_copy(Tile)
+
+PacketError is Shown {
+  fn text(self) -> Text {
+    match self {
+      :unreadable(reason) => reason.text()
+      :unknown_tile(tile) => "the map has no tile {tile}"
+      :wrong_copy(tile) => "this vehicle's copy of tile {tile} differs from the center's"
+    }
+  }
+}
+
+// Returns a receiver that holds no tiles and wants them all. The center ignores replies that aren't
+// numbered above the last that it had, so a vehicle that may restart should pass a `first_sequence`
+// that only grows, such as the time in microseconds.
+pub fn Receiver.new(vehicle: Vehicle, tile_count: Count, first_sequence: u64 = 0) -> Receiver {
+  claim every tile: Tile { not result.holds(tile) }
+
+  Receiver {
+    vehicle,
+    tile_count,
+    map: List.filled(tile_count, List<u8>()),
+    held: BitSet.new(),
+    wanted: BitSet.new().complement(tile_count),
+    next_sequence: first_sequence,
+  }
+}
+
+pub fn Receiver.holds(self, tile: Tile) -> Bool { tile < @tile_count and @held.has(tile) }
+
+pub fn Receiver.get(self, tile: Tile) -> [u8]? {
+  if @holds(tile) { @map[tile][..] } else { none }
+}
+
+// Whether the vehicle holds every tile that it wants.
+pub fn Receiver.is_complete(self) -> Bool { @held.has_all(@wanted) }
+
+// Adds a tile that came some other way, such as from the vehicle's disk.
+pub fn Receiver.store(edit self, tile: Tile, take bytes: List<u8>) {
+  require tile < @tile_count
+
+  @map[tile] = bytes
+  @held.add(tile)
+}
+
+// Drops a tile. If it's wanted, the next reply asks for it again.
+pub fn Receiver.discard(edit self, tile: Tile) {
+  require tile < @tile_count
+
+  @map[tile] = []
+  @held.remove(tile)
+}
+
+pub fn Receiver.set_wanted(edit self, tile: Tile, is_wanted: Bool) {
+  require tile < @tile_count
+
+  if is_wanted { @wanted.add(tile) } else { @wanted.remove(tile) }
+}
+
+// Returns the next reply to send to the center.
+pub fn Receiver.next_ack(edit self) -> Ack {
+  claim result.vehicle == @vehicle
+  claim result.sequence == old @next_sequence and @next_sequence > result.sequence
+  claim every tile in 0..@tile_count { result.held.has(tile) == @holds(tile) }
+
+  @next_sequence += 1
+  Ack { vehicle: @vehicle, sequence: @next_sequence - 1, held: @held, wanted: @wanted }
+}
+
+// Takes a message from the radio, and keeps the tile that it yields, if that's one that's wanted.
+pub fn Receiver.receive(edit self, message: [u8]) -> ignorable Update fails PacketError {
+  claim never panics
+  claim if succeeds and result is :recovered(tile) {
+    @holds(tile)
+      and not (old self).holds(tile)
+      and every other: Tile { other == tile or @get(other) == (old self).get(other) }
+  } else {
+    identical(self, old self)
+  }
+
+  repair = packet.decode(message) catch reason { fail :unreadable(reason) }
+  tiles = repair.ingredients.map(ingredient => ingredient.tile)
+  if tiles.first_where(tile => tile >= @tile_count) is some(tile) { fail :unknown_tile(tile) }
+
+  at = tiles.find_where(tile => not @holds(tile) and @wanted.has(tile)) else return :nothing_needed
+  if tiles.count(tile => not @holds(tile)) > 1 { return :too_many_missing }
+
+  missing = repair.ingredients[at]
+  var bytes = copy repair.mix[..missing.size]
+  xor.add_tiles(edit bytes, tiles, @map)
+  if not missing.matches(bytes) { fail @blame(repair) }
+
+  @store(missing.tile, bytes)
+  :recovered(missing.tile)
+}
+
+// Says why a packet yielded the wrong bytes.
+fn Receiver.blame(self, repair: Packet) -> PacketError {
+  for ingredient in repair.ingredients {
+    if @get(ingredient.tile) is some(bytes) and not ingredient.matches(bytes) {
+      return :wrong_copy(ingredient.tile)
+    }
+  }
+
+  :unreadable(:damaged)
+}

@@ -1,0 +1,81 @@
+import ../radio/frame
+
+const city: List<List<u8>> = ["harbor".bytes, "old town and market".bytes, [], "park".bytes]
+
+fn holding(tiles: [Tile]) -> Receiver {
+  var receiver = Receiver.new(7, city.size)
+  for tile in tiles { receiver.store(tile, city[tile]) }
+  receiver
+}
+
+test "whichever ingredient is missing is recovered, at its own size" {
+  missing: Tile = each(0..4)
+  tiles: List<Tile> = [0, 1, 2, 3]
+  var receiver = holding(tiles.filter(tile => tile != missing))
+  expect receiver.get(missing) is none and not receiver.is_complete()
+  expect receiver.receive(packet.encode(tiles, city)) == :recovered(missing)
+  expect receiver.get(missing) == city[missing][..] and receiver.is_complete()
+  expect receiver.receive(packet.encode(tiles, city)) == :nothing_needed
+}
+
+test "any tiles come back byte for byte" (map: List<List<u8>>, pick: u8) {
+  if map.is_empty() { return }
+  missing: Tile = Int(pick) % map.size
+  var receiver = Receiver.new(0, map.size)
+  for tile, bytes in map { receiver.store(tile, bytes) }
+  receiver.discard(missing)
+  expect receiver.receive(packet.encode(List.filled_by(map.size, n => Tile(n)), map))
+    == :recovered(missing)
+  expect receiver.get(missing) == map[missing][..]
+}
+
+test "a packet with two missing ingredients yields nothing, even if only one is wanted" {
+  var receiver = holding([0])
+  receiver.set_wanted(3, each(true, false))
+  expect receiver.receive(packet.encode([0, 1, 3], city)) == :too_many_missing
+  expect not receiver.holds(1) and not receiver.holds(3)
+}
+
+test "a tile that isn't wanted isn't kept" {
+  var receiver = holding([0, 2, 3])
+  receiver.set_wanted(1, false)
+  expect receiver.receive(packet.encode([0, 1], city)) == :nothing_needed
+  expect not receiver.holds(1) and receiver.is_complete()
+}
+
+test "a wrong copy of another ingredient is named, and can be replaced" {
+  var receiver = holding([3])
+  receiver.store(0, each("harbot", "harbo", "harbors").bytes)
+  message = packet.encode([3, 0, 1], city)
+  expect receiver.receive(message) fails :wrong_copy(0)
+  expect not receiver.holds(1)
+
+  receiver.discard(0)
+  expect receiver.receive(packet.encode([0], city)) == :recovered(0)
+  expect receiver.receive(message) == :recovered(1)
+}
+
+test "a mix that was spoiled before it was sealed is refused" {
+  var body = copy frame.open(:packet, packet.encode([0, 3], city))
+  body[body.size - 1] ^= 1
+  var receiver = holding([3])
+  expect receiver.receive(
+    frame.seal(:packet, (edit message) => message.extend(body))
+  ) fails :unreadable(:damaged)
+}
+
+test "noise, or a packet for a larger map, is refused" {
+  var receiver = Receiver.new(0, 3)
+  expect receiver.receive("static") fails :unreadable(:damaged)
+  expect receiver.receive(packet.encode([3], city)) fails :unknown_tile(3)
+}
+
+test "each reply has a higher number, and says what's held and wanted" {
+  var receiver = Receiver.new(7, 3, first_sequence: 40)
+  expect receiver.next_ack().sequence == 40
+  receiver.store(2, [])
+  receiver.set_wanted(0, false)
+  ack = receiver.next_ack()
+  expect ack.vehicle == 7 and ack.sequence == 41
+  expect ack.held.list() == [2] and ack.wanted.list() == [1, 2]
+}
