@@ -104,3 +104,16 @@ test "an empty fleet or an empty map needs no packet" {
   var planner = Planner.new(each(0, 1), each(0, 1))
   expect planner.next_plan() is none
 }
+
+// A bitmap from the radio may be longer than the map, as long as the extra words are zero.
+test "zeros after the end of a bitmap are ignored" {
+  var planner = Planner.new(1, 3)
+  planner.acknowledge(Ack {
+    vehicle: 0,
+    sequence: 0,
+    held: BitSet.of_words([0b001, 0, 0]),
+    wanted: BitSet.of_words([0b011, 0, 0]),
+  })
+
+  expect next_tiles(edit planner) == [1]
+}

@@ -1,5 +1,13 @@
-// What a vehicle tells the center.
+// What a vehicle tells the center. Inside its frame it has:
+//
+//   4 bytes    the vehicle's number
+//   8 bytes    the sequence number
+//   4 bytes    how many words the first bitmap has
+//   the rest   the bitmap of held tiles and then that of wanted tiles, in words of 8 bytes
+//
+// Bit n of a bitmap's word k stands for tile 64k + n, and zero words at its end are left off.
 import bitset { BitSet }
+import ./frame { FrameError }
 import ./ids { Vehicle }
 
 // A whole picture of one vehicle, and not a list of changes, so a lost reply is made good by the
@@ -10,4 +18,36 @@ pub data Ack {
   sequence: u64,
   held: BitSet,
   wanted: BitSet,
+}
+
+const header_size = 16
+
+pub fn Ack.encode(self) -> List<u8> {
+  frame.seal(:ack, (edit message) => {
+    message.put_le32(u32(@vehicle))
+    message.put_le64(@sequence)
+    message.put_le32(u32(@held.key().size))
+    for word in @held.key() { message.put_le64(word) }
+    for word in @wanted.key() { message.put_le64(word) }
+  })
+}
+
+pub fn Ack.decode(message: [u8]) -> Ack fails FrameError {
+  claim never panics
+
+  body = frame.open(:ack, message)
+  if body.size < header_size or body.size % 8 != 0 { fail :damaged }
+  held_end = header_size + 8 * Int(body.load_le32(12))
+  if held_end > body.size { fail :damaged }
+
+  Ack {
+    vehicle: Int(body.load_le32(0)),
+    sequence: body.load_le64(4),
+    held: read_bitmap(body[header_size..held_end]),
+    wanted: read_bitmap(body[held_end..]),
+  }
+}
+
+fn read_bitmap(bytes: [u8]) -> BitSet {
+  BitSet.of_words(List.filled_by(bytes.size / 8, at => bytes.load_le64(8 * at)))
 }

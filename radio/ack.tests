@@ -1,0 +1,42 @@
+fn sealed(body: [u8]) -> List<u8> { frame.seal(:ack, (edit message) => message.extend(body)) }
+
+fn sample() -> Ack {
+  Ack { vehicle: 258, sequence: 5, held: BitSet.of([0, 9]), wanted: BitSet.of([1, 64]) }
+}
+
+test "the format, worked by hand" {
+  expect sample().encode() == sealed(concat([
+    [2, 1, 0, 0],
+    [5, 0, 0, 0, 0, 0, 0, 0],
+    [1, 0, 0, 0],
+    [1, 2, 0, 0, 0, 0, 0, 0],
+    [2, 0, 0, 0, 0, 0, 0, 0, 1, 0, 0, 0, 0, 0, 0, 0],
+  ]))
+}
+
+test "a reply reads back the same" (
+  vehicle: Vehicle,
+  sequence: u64,
+  held: List<u64>,
+  wanted: List<u64>,
+) {
+  ack = Ack { vehicle, sequence, held: BitSet.of_words(held), wanted: BitSet.of_words(wanted) }
+  decoded = Ack.decode(ack.encode())
+  expect decoded.vehicle == vehicle and decoded.sequence == sequence
+  expect decoded.held.list() == ack.held.list() and decoded.wanted.list() == ack.wanted.list()
+}
+
+test "a reply that's cut short, or has any bit flipped, is refused" {
+  message = sample().encode()
+  for size in 0..message.size { expect Ack.decode(message[..size]) fails :damaged }
+  for bit in 0..8 * message.size {
+    var flipped = copy message
+    flipped[bit / 8] ^= u8(1) << (bit % 8)
+    expect Ack.decode(flipped) fails :damaged
+  }
+}
+
+test "a sound frame with impossible sizes is refused" {
+  expect Ack.decode(sealed(List.filled(each(0, 8, 17), u8(0)))) fails :damaged
+  expect Ack.decode(sealed(List.filled(24, u8(255)))) fails :damaged
+}
