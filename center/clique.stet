@@ -20,7 +20,9 @@ pub data Repair { vehicle: Vehicle, tile: Tile }
 pub data Plan { tiles: List<Tile>, repairs: List<Repair> }
 
 // Returns the bytes to broadcast. `map` has the bytes of every tile, each under 4 GiB.
-pub fn Plan.encode(self, map: [List<u8>]) -> List<u8> { packet.encode(@tiles, map) }
+pub fn Plan.encode(self, map: [List<u8>]) -> List<u8> {
+  packet.encode(@tiles, map)  // allow(slow-guard): it's one test for each ingredient
+}
 
 // Takes the tiles in the order of the line, adding each that fits with all the needers that fit.
 // The plan is empty if nothing is needed.
@@ -28,8 +30,11 @@ pub fn grow(index: Index, latest: [Ack?], max_tiles: Int) -> Plan {
   var plan = Plan { tiles: [], repairs: [] }
   var shortlist = index.line.shortlist()
   var listeners = List.filled(latest.size.ceil_div(64), u64.max_value())
-  while shortlist.first_where(tile => grid.overlap(index.needers.row(tile), listeners))
-      is some(tile) {
+
+  // Each ingredient has a receiver of its own, so there can't be more of them than vehicles.
+  for _ in 0..min(max_tiles, latest.size) {
+    tile =
+      shortlist.first_where(next => grid.overlap(index.needers.row(next), listeners)) else break
     plan.tiles.push(tile)
     needers = index.needers.row(tile)
     holders = index.holders.row(tile)
@@ -43,7 +48,7 @@ pub fn grow(index: Index, latest: [Ack?], max_tiles: Int) -> Plan {
       listeners[at] &= holders[at]
     }
 
-    if plan.tiles.size == max_tiles or grid.is_empty(listeners) { break }
+    if grid.is_empty(listeners) { break }
   }
 
   plan
