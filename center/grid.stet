@@ -41,3 +41,11 @@ pub inline fn each_member(word: u64, at: Size, visit: fn(Int)) {
     unseen &= unseen - 1
   }
 }
+
+pub spec fn Grid.has_shape(self, vehicle_count: Int, tile_count: Int) -> Bool {
+  @row_size == vehicle_count.ceil_div(64) and @words.size == @row_size * tile_count
+}
+
+pub spec fn Grid.has(self, tile: Int, vehicle: Int) -> Bool {
+  @words.get(tile * @row_size + vehicle / 64) is some(word) and has_bit(word, vehicle % 64)
+}

@@ -59,3 +59,22 @@ fn Index.remove_need(edit self, vehicle: Vehicle, tile: Tile) {
   @needers.toggle(tile, vehicle)
   if grid.is_empty(@needers.row(tile)) { @line.remove(tile) }
 }
+
+// Whether the index says just what these replies do.
+pub spec fn Index.agrees_with(self, latest: [Ack?], tile_count: Count) -> Bool {
+  @holders.has_shape(latest.size, tile_count)
+    and @needers.has_shape(latest.size, tile_count)
+    and @line.is_sound(tile_count)
+    and every tile in 0..tile_count {
+      @line.has(tile) == (grid.count(@needers.row(tile)) > 0)
+        and grid.count(@needers.row(tile)) == latest.count(reply => needs(reply, tile))
+        and every vehicle, reply in latest {
+          @holders.has(tile, vehicle) == (reply is some(ack) and ack.held.has(tile))
+            and @needers.has(tile, vehicle) == needs(reply, tile)
+        }
+    }
+}
+
+spec fn needs(reply: Ack?, tile: Int) -> Bool {
+  reply is some(ack) and ack.wanted.has(tile) and not ack.held.has(tile)
+}

@@ -163,3 +163,22 @@ fn Shortlist.look_into(edit self, word: Size, edit best: Pick, is_useful: fn(Til
 
   @bounds[word] = bound
 }
+
+// Whether the line's tables are for a map of this size, and agree with each other.
+pub spec fn Line.is_sound(self, tile_count: Int) -> Bool {
+  word_count = tile_count.ceil_div(64)
+  @urgencies.size == tile_count
+    and @ranks.size == word_count
+    and @best_ranks.size == word_count
+    and @waiting.size == word_count
+    and every word, ranks in @ranks {
+      @best_ranks[word] == ranks.min() and every bit, rank in ranks {
+        if has_bit(@waiting[word], bit) {
+          @urgencies.get(64 * word + bit) is some(urgency)
+            and 0 <= rank - rank_of(urgency, 0) < @next_ticket
+        } else {
+          rank == not_waiting
+        }
+      }
+    }
+}

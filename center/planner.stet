@@ -13,6 +13,7 @@ pub type Planner {
   // Worked out from `latest`, and revised whenever that changes.
   index: Index,
 } where latest.size == vehicle_count
+  tested claim @index.agrees_with(@latest, @tile_count)
 
 // A reply that's stale is no newer than one that the planner already has. That's routine on a radio
 // that delays and repeats messages, so it isn't a failure.
@@ -131,6 +132,23 @@ pub fn Planner.set_urgency(edit self, tile: Tile, urgency: Urgency) {
 pub fn Planner.next_plan(edit self, max_tiles: Int = Int.max_value()) -> Plan? {
   require max_tiles >= 1
   claim every vehicle: Vehicle { knows_the_same(self, old self, vehicle) }
+
+  // Each intended receiver holds every ingredient but the one that it needs.
+  tested claim if result is some(plan) {
+    every repair in plan.repairs {
+      @is_needed(repair.vehicle, repair.tile)
+        and plan.tiles.count(tile => tile == repair.tile) == 1
+        and every tile in plan.tiles { tile == repair.tile or @is_delivered(repair.vehicle, tile) }
+    }
+  }
+
+  // If anything is needed, there's a plan, and it serves a need that's at least as urgent.
+  tested claim every vehicle in 0..@vehicle_count, tile in 0..@tile_count {
+    if @is_needed(vehicle, tile) {
+      result is some(plan)
+        and any repair in plan.repairs { @urgency(repair.tile) >= @urgency(tile) }
+    }
+  }
 
   plan = clique.grow(@index, @latest, max_tiles)
   clique.restart_waits(edit @index, plan)
