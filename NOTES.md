@@ -19,5 +19,17 @@
 3. A tile counts as delivered to my vehicle only after my vehicle has acknowledged it.
 4. A late or repeated reply never overrides a newer one.
 5. No vehicle is passed over for good in favor of needs that are no more urgent than its own.
-6. The tile that my vehicle recovers is the center's tile, byte for byte. A damaged packet, or a
-   wrong copy of another ingredient, is refused and changes nothing.
+6. The tile that my vehicle recovers is the center's tile, byte for byte. A packet that's damaged,
+   or that a wrong copy of another ingredient spoils, is refused and changes nothing.
+
+## Other rules
+- Waits are kept for each tile, by the order of events. A tile's wait starts when its first vehicle
+  needs it, and tiles that one reply brings up go in the order of their numbers.
+- A tile's wait starts again when a plan serves every vehicle that needs it, even if that packet is
+  then lost. So a vehicle that can't hear doesn't hold up others that are as urgent.
+- Changing a tile's urgency doesn't restart its wait.
+- A reply is a whole picture. If a newer one leaves out a tile, that tile is no longer delivered.
+- Forgetting a vehicle forgets its sequence number too, so any reply brings it back, even a late one.
+- A receiver doesn't keep a tile that it doesn't want, or a packet that it can't use yet.
+- Tiles have no versions. A new edition of the map needs a new planner and new receivers.
+- A tile may be empty, and has to be under 4 GiB. There can be up to 2^32 - 1 tiles and vehicles.
