@@ -23,12 +23,13 @@ pub data Ack {
 const header_size = 16
 
 pub fn Ack.encode(self) -> List<u8> {
-  frame.seal(:ack, (edit message) => {
+  (held, wanted) = (@held.key(), @wanted.key())
+  frame.seal(:ack, header_size + 8 * (held.size + wanted.size), (edit message) => {
     message.put_le32(u32(@vehicle))
     message.put_le64(@sequence)
-    message.put_le32(u32(@held.key().size))
-    for word in @held.key() { message.put_le64(word) }
-    for word in @wanted.key() { message.put_le64(word) }
+    message.put_le32(u32(held.size))
+    message.put_le64s(held, word => word)
+    message.put_le64s(wanted, word => word)
   })
 }
 
@@ -49,5 +50,7 @@ pub fn Ack.decode(message: [u8]) -> Ack fails FrameError {
 }
 
 fn read_bitmap(bytes: [u8]) -> BitSet {
-  BitSet.of_words(List.filled_by(bytes.size / 8, at => bytes.load_le64(8 * at)))
+  require bytes.size % 8 == 0
+
+  BitSet.of_words(bytes.load_le64s(word => word))
 }

@@ -1,4 +1,6 @@
-fn sealed(body: [u8]) -> List<u8> { frame.seal(:ack, (edit message) => message.extend(body)) }
+fn sealed(body: [u8]) -> List<u8> {
+  frame.seal(:ack, body.size, (edit message) => message.extend(body))
+}
 
 fn sample() -> Ack {
   Ack { vehicle: 258, sequence: 5, held: BitSet.of([0, 9]), wanted: BitSet.of([1, 64]) }

@@ -22,9 +22,11 @@ FrameError is Shown {
 
 pub const overhead = 5
 
-// Returns a message with the body that `write` appends.
-pub fn seal(kind: Kind, write: fn(edit List<u8>)) -> List<u8> {
-  var message: List<u8> = [kind.letter]
+// Returns a message with the body that `write` appends. It's made with room for `body_size` bytes.
+pub fn seal(kind: Kind, body_size: Int, write: fn(edit List<u8>)) -> List<u8> {
+  var message = List<u8>()
+  message.reserve_exact(overhead + body_size)
+  message.push(kind.letter)
   write(edit message)
   message.put_le32(crc.crc32c(0, message))
   message

@@ -30,8 +30,7 @@ pub fn encode(tiles: [Tile], map: [List<u8>]) -> List<u8> {
   var mix_size = 0
   for tile in tiles { mix_size = max(mix_size, map[tile].size) }
 
-  frame.seal(:packet, (edit message) => {
-    message.reserve(frame.overhead + 4 + ingredient_size * tiles.size + mix_size)
+  frame.seal(:packet, 4 + ingredient_size * tiles.size + mix_size, (edit message) => {
     message.put_le32(u32(tiles.size))
     for tile in tiles {
       message.put_le32(u32(tile))

@@ -34,7 +34,9 @@ test "a packet that's cut short, or has any bit flipped, is refused" {
   }
 }
 
-fn sealed(body: [u8]) -> List<u8> { frame.seal(:packet, (edit message) => message.extend(body)) }
+fn sealed(body: [u8]) -> List<u8> {
+  frame.seal(:packet, body.size, (edit message) => message.extend(body))
+}
 
 test "a sound frame with impossible sizes is refused" {
   expect decode(sealed([1, 0, 0])) fails :damaged
@@ -43,5 +45,5 @@ test "a sound frame with impossible sizes is refused" {
 }
 
 test "a reply isn't mistaken for a packet" {
-  expect decode(frame.seal(:ack, (edit message) => message.put_le32(0))) fails :other_kind
+  expect decode(frame.seal(:ack, 4, (edit message) => message.put_le32(0))) fails :other_kind
 }

@@ -60,7 +60,7 @@ test "a mix that was spoiled before it was sealed is refused" {
   body[body.size - 1] ^= 1
   var receiver = holding([3])
   expect receiver.receive(
-    frame.seal(:packet, (edit message) => message.extend(body))
+    frame.seal(:packet, body.size, (edit message) => message.extend(body))
   ) fails :unreadable(:damaged)
 }
 
