@@ -3,15 +3,22 @@
 // Two needs fit together if they're for the same tile, or if each vehicle holds the other's tile. A
 // packet is a clique in that graph, which is never built. The search keeps two sets instead:
 //
-//   the shortlist    the waiting tiles that every receiver so far holds
-//   the listeners    the vehicles that hold every ingredient so far
+//   the receivers    the vehicles that the packet serves so far
+//   the listeners    the vehicles that need something, and hold every ingredient so far
 //
-// A need fits the whole clique exactly when its tile is in the first and its vehicle in the second.
+// A need fits the whole clique exactly when every receiver holds its tile, and its vehicle is a
+// listener. A citywide vehicle holds whatever it doesn't need, so a tile's needers settle both
+// questions for it. Only local vehicles take more work, and a few ingredients usually rule them
+// out.
+import masks
 import ../radio/ack { Ack }
-import ../radio/ids { Tile, Vehicle }
+import ../radio/ids { Count, Tile, Vehicle }
 import ../radio/packet
 import ./grid
 import ./index { Bitmaps, Index }
+import ./line { Line }
+import ./samples { Roster }
+import ./shortlist { Shortlist }
 
 // A gap that a packet mends, if it arrives.
 pub data Repair { vehicle: Vehicle, tile: Tile }
@@ -24,41 +31,99 @@ pub fn Plan.encode(self, map: [List<u8>]) -> List<u8> {
   packet.encode(@tiles, map)  // allow(slow-guard): it's one test for each ingredient
 }
 
-// Takes the tiles in the order of the line, adding each that fits with all the needers that fit.
-// The plan is empty if nothing is needed.
-pub fn grow(index: Index, latest: [Ack?], max_tiles: Int) -> Plan {
-  var plan = Plan { tiles: [], repairs: [] }
-  var shortlist = index.line.shortlist()
-  var listeners = List.filled(latest.size.ceil_div(64), u64.max_value())
+// A plan, and those of its tiles whose needers it serves every one of.
+pub data Clique { plan: Plan, fully_served: List<Tile> }
 
-  // Each ingredient has a receiver of its own, so there can't be more of them than vehicles.
-  for _ in 0..min(max_tiles, latest.size) {
-    tile =
-      shortlist.first_where(next => grid.overlap(index.needers.row(next), listeners)) else break
-    plan.tiles.push(tile)
-    needers = index.needers.row(tile)
-    holders = index.holders.row(tile)
-    for at in 0..listeners.size {
-      // A receiver doesn't hold this tile, so this also takes the tile off the shortlist.
-      grid.each_member(needers[at] & listeners[at], at, vehicle => {
-        plan.repairs.push(Repair { vehicle, tile })
-        shortlist.keep_only(Bitmaps.of_latest(latest[vehicle]).held)
-      })
-
-      listeners[at] &= holders[at]
-    }
-
-    if grid.is_empty(listeners) { break }
-  }
-
-  plan
+type Search {
+  clique: Clique,
+  listeners: List<u64>,
+  has_local_listeners: Bool,
+  // The vehicles that the plan serves so far, in two forms.
+  receivers: List<u64>,
+  roster: Roster,
+  // The tiles that all the local receivers hold, once there is one.
+  shortlist: Shortlist? = none,
 }
 
-// Sends a tile to the back of the line if the plan serves all its needers. Otherwise it keeps its
-// place, or the needers that were left out could be left out every time.
-pub fn restart_waits(edit index: Index, plan: Plan) {
-  for repairs in plan.repairs.chunks_by(repair => repair.tile) {
-    tile = repairs[0].tile
-    if repairs.size == grid.count(index.needers.row(tile)) { index.line.put_last(tile) }
+// Takes the tiles in the order of the line, adding each that fits with all the needers that fit.
+// The plan is empty if nothing is needed.
+pub simd fn grow(index: Index, latest: [Ack?], max_tiles: Int) -> Clique {
+  var search = Search.new(index, latest.size, max_tiles)
+  for level in reverse index.line.levels {
+    for block in level.blocks {
+      var lanes = search.candidates(index.line, block, u64.max_value())
+      while lanes != 0 {
+        tile: Tile = index.line.tiles[block][masks.first_set_bit(lanes)]
+        lanes = masks.clear_first_set_bit(lanes)
+        if not search.fits(index, tile) { continue }
+
+        search.add(index, latest, tile)
+        if search.clique.plan.tiles.size == max_tiles or search.is_over() { return search.clique }
+        lanes = search.candidates(index.line, block, lanes)
+      }
+    }
   }
+
+  search.clique
+}
+
+inline fn Search.new(index: Index, vehicle_count: Count, max_tiles: Int) -> Search {
+  var clique = Clique { plan: Plan { tiles: [], repairs: [] }, fully_served: [] }
+  room = min(vehicle_count, 128)
+  clique.plan.repairs.reserve(room)
+  clique.plan.tiles.reserve(min(room, max_tiles))
+  clique.fully_served.reserve(min(room, max_tiles))
+  Search {
+    clique,
+    listeners: index.needy,
+    has_local_listeners: not grid.is_subset(index.needy, index.citywide),
+    receivers: List.filled(index.needy.size, u64(0)),
+    roster: Roster.new(vehicle_count),
+  }
+}
+
+// Returns those of a block's `lanes` that can't be ruled out in bulk.
+inline fn Search.candidates(self, line: Line, block: u32, lanes: u64) -> u64 {
+  seats = line.blocks[block]
+  var left = lanes & if @has_local_listeners { seats.taken } else { seats.citywide }
+  if @shortlist is some(shortlist) { left &= shortlist.in_range(line.tiles[block]) }
+  if left == 0 { 0 } else { line.samples.clear_of(@roster, block, left) }
+}
+
+// Whether every receiver holds the tile, and some listener needs it.
+inline fn Search.fits(self, index: Index, tile: Tile) -> Bool {
+  if @shortlist is some(shortlist) and not shortlist.has(tile) { return false }
+  needers = index.needers.row(tile)
+  not grid.overlap(needers, @receivers) and grid.overlap(needers, @listeners)
+}
+
+inline fn Search.add(edit self, index: Index, latest: [Ack?], tile: Tile) {
+  index.line.prefetch(tile)
+  needers = index.needers.row(tile)
+  @clique.plan.tiles.push(tile)
+  if grid.is_subset(needers, @listeners) { @clique.fully_served.push(tile) }
+
+  grid.each_shared(needers, @listeners, vehicle => {
+    @clique.plan.repairs.push(Repair { vehicle, tile })
+    grid.toggle(edit @receivers, vehicle)
+    @roster.add(vehicle)
+    if @has_local_listeners and not grid.has(index.citywide, vehicle) {
+      held = Bitmaps.of_latest(latest[vehicle]).held
+      if edit @shortlist is some(shortlist) {
+        shortlist.keep_only(held)
+      } else {
+        @shortlist = Shortlist.of(held)
+      }
+    }
+  })
+
+  grid.remove_all(edit @listeners, needers)
+  if @has_local_listeners {
+    grid.keep_only(edit @listeners, index.holders.row(tile))
+    @has_local_listeners = not grid.is_subset(@listeners, index.citywide)
+  }
+}
+
+inline fn Search.is_over(self) -> Bool {
+  grid.is_empty(@listeners) or @shortlist is some(shortlist) and shortlist.is_empty()
 }

@@ -1,7 +1,7 @@
 // The center's side: what each vehicle is known to hold and need, and what to broadcast next.
 import ../radio/ack { Ack }
 import ../radio/ids { Count, Tile, Vehicle }
-import ./clique { Plan }
+import ./clique { Clique, Plan }
 import ./index { Bitmaps, Index }
 import ./line { Urgency }
 
@@ -150,8 +150,10 @@ pub fn Planner.next_plan(edit self, max_tiles: Int = Int.max_value()) -> Plan? {
     }
   }
 
-  plan = clique.grow(@index, @latest, max_tiles)
-  clique.restart_waits(edit @index, plan)
+  Clique { plan, fully_served } = clique.grow(@index, @latest, max_tiles)
+
+  // The other tiles keep their places, or the needers that were left out could be every time.
+  for tile in fully_served { @index.line.put_last(tile) }
   if plan.tiles.is_empty() { none } else { plan }
 }
 

@@ -187,9 +187,46 @@ test "a small, busy fleet keeps the rules and agrees with the plain version" (se
 test "so does a fleet or a map that ends at the edge of a word, or just past it" {
   set_time_limit(120s)
   (vehicle_count, tile_count) =
-    each((64, 9), (65, 9), (130, 20), (9, 64), (9, 65), (12, 200), (70, 70))
+    each((64, 9), (65, 9), (130, 20), (9, 64), (9, 65), (12, 200), (70, 70), (1100, 12))
   var trial = Trial.new(vehicle_count, tile_count)
   trial.run(each(1, 2, 3), 200)
+}
+
+// A vehicle wants the whole map or a stretch of it, and may hold tiles outside that too.
+fn first_picture(edit rng: random.Rng, tile_count: Count) -> Picture {
+  (start, end) = if rng.chance(0.6) {
+    (0, tile_count)
+  } else {
+    (rng.below(tile_count / 2), tile_count - rng.below(tile_count / 2))
+  }
+
+  var held = random_tiles(edit rng, tile_count, [0.7, 0.95, 0.99][rng.below(3)])
+  if rng.chance(0.7) { held.retain(tile => start <= tile < end) }
+  Picture { sequence: 0, held, wanted: Set.of(List.filled_by(end - start, n => start + n)) }
+}
+
+test "so does a fleet of citywide and local vehicles, whose replies change a little at a time" {
+  set_time_limit(120s)
+  (vehicle_count, tile_count) = each((20, 300), (300, 130), (1100, 70))
+  var rng = random.new(each(1, 2, 3)), trial = Trial.new(vehicle_count, tile_count)
+  fleet = List.filled_by(12, _ => Vehicle(rng.below(vehicle_count)))
+  for step in 0..80 {
+    vehicle = fleet[rng.below(fleet.size)]
+    var picture = trial.model.pictures.get(vehicle) else first_picture(edit rng, tile_count)
+    picture.sequence += 1
+    for _ in 0..20 { picture.held.add(rng.below(tile_count)) }
+    if rng.chance(0.2) {
+      dropped = rng.below(tile_count)
+      _ = picture.held.swap_remove(dropped)
+      if rng.chance(0.5) { _ = picture.wanted.swap_remove(dropped) }
+    }
+
+    trial.reply(vehicle, picture)
+    trial.set_urgency(rng.below(tile_count), u8(rng.below(3)))
+    if step % 2 == 1 { trial.plan(max_tiles: [4, Int.max_value()][rng.below(2)]) }
+  }
+
+  trial.compare_knowledge()
 }
 
 test "every fleet of three with a map of three" {

@@ -1,0 +1,106 @@
+// A few of each waiting tile's needers: the lowest and the highest in each group of 128 vehicles.
+//
+// A tile can't join a packet if one of the packet's receivers needs it too. A sample is one byte,
+// so two byte shuffles look up a whole block's samples among the receivers. A tile that gets past
+// them may still clash, and has to be checked in full.
+import masks
+import ../radio/ids { Count, Vehicle }
+import ./line { Seat }
+
+const group_size = 128
+
+// A sample is 0 for nobody, or 128 plus a vehicle's number within its group. Its low half picks a
+// byte of a Roster's group, and its high half picks one of these bits.
+const bits: [u8; 16] = [0, 0, 0, 0, 0, 0, 0, 0, 1, 2, 4, 8, 16, 32, 64, 128]
+
+// A set of vehicles, laid out for looking samples up.
+pub type Roster { groups: List<[u8; 16]> }
+
+pub fn Roster.new(vehicle_count: Count) -> Roster {
+  Roster { groups: List.filled(vehicle_count.ceil_div(group_size), [u8(0); 16]) }
+}
+
+pub inline fn Roster.add(edit self, vehicle: Vehicle) {
+  @groups[vehicle / group_size][vehicle % 16] |= u8(1) << (vehicle / 16 % 8)
+}
+
+// For each block of the line, each list has a row of 64 samples for each group.
+pub type Samples { group_count: Count, lowest: List<[u8; 64]> = [], highest: List<[u8; 64]> = [] }
+
+pub fn Samples.new(vehicle_count: Count) -> Samples {
+  Samples { group_count: vehicle_count.ceil_div(group_size) }
+}
+
+pub fn Samples.add_block(edit self) {
+  @lowest.grow_by(@group_count, [0; 64])
+  @highest.grow_by(@group_count, [0; 64])
+}
+
+pub fn Samples.clear(edit self, seat: Seat) {
+  for edit row in @lowest.chunk(seat.block, @group_count) { row[seat.lane] = 0 }
+  for edit row in @highest.chunk(seat.block, @group_count) { row[seat.lane] = 0 }
+}
+
+pub inline fn Samples.move(edit self, from: Seat, to: Seat) {
+  move_column(edit @lowest, @group_count, from, to)
+  move_column(edit @highest, @group_count, from, to)
+}
+
+inline fn move_column(edit rows: [[u8; 64]], group_count: Count, from: Seat, to: Seat) {
+  (source, target) = (Int(from.block) * group_count, Int(to.block) * group_count)
+  for group in 0..group_count {
+    rows[target + group][to.lane] = rows[source + group][from.lane]
+  }
+}
+
+// Draws the samples of one vehicle's group again.
+pub inline fn Samples.redraw(edit self, seat: Seat, needers: [u64], vehicle: Vehicle) {
+  group = vehicle / group_size
+  (low, high) = (needers[2 * group], needers.get(2 * group + 1) else 0)
+  lowest = low.trailing_zeros() + Int(low == 0) * high.trailing_zeros()
+  highest = 127 - high.leading_zeros() - Int(high == 0) * low.leading_zeros()
+  has_any = Int(low | high != 0)
+  row = Int(seat.block) * @group_count + group
+  @lowest[row][seat.lane] = u8(has_any * (group_size + lowest))
+  @highest[row][seat.lane] = u8(has_any * (group_size + highest))
+}
+
+// Returns those of a block's `lanes` whose samples name nobody on the roster.
+pub inline fn Samples.clear_of(self, roster: Roster, block: u32, lanes: u64) -> u64 {
+  left = lanes & ~naming(@lowest.chunk(block, @group_count), roster.groups)
+  if left == 0 {
+    0
+  } else {
+    left & ~naming(@highest.chunk(block, @group_count), roster.groups)
+  }
+}
+
+inline fn naming(rows: [[u8; 64]], groups: [[u8; 16]]) -> u64 {
+  require rows.size == groups.size
+
+  var found = [u8(0); 64]
+  for at in 0..rows.size {
+    (row, members) = (rows[at], groups[at])
+    for k in 0..64 {
+      found[k] |= members[Int(row[k] & 15)] & bits[Int(row[k] >> 4)]
+    }
+  }
+
+  masks.bitmask_x64(k => found[k] != 0)
+}
+
+// Whether a seat's samples name only these vehicles, which is all that the search relies on.
+pub spec fn Samples.are_among(self, seat: Seat, needers: [u64]) -> Bool {
+  every group in 0..@group_count {
+    is_among(@lowest.get(Int(seat.block) * @group_count + group), seat, group, needers)
+      and is_among(@highest.get(Int(seat.block) * @group_count + group), seat, group, needers)
+  }
+}
+
+spec fn is_among(row: [u8; 64]?, seat: Seat, group: Count, needers: [u64]) -> Bool {
+  samples = row else return false
+  sample = Int(samples[seat.lane])
+  sample == 0
+    or needers.get(2 * group + sample % group_size / 64) is some(word)
+      and has_bit(word, sample % 64)
+}
