@@ -11,12 +11,12 @@
 // questions for it. Only local vehicles take more work, and a few ingredients usually rule them
 // out.
 import masks
-import ../radio/ack { Ack }
 import ../radio/ids { Count, Tile, Vehicle }
 import ../radio/packet
 import ./grid
-import ./index { Bitmaps, Index }
+import ./index { Index }
 import ./line { Line }
+import ./picture { Picture }
 import ./samples { Roster }
 import ./shortlist { Shortlist }
 
@@ -47,7 +47,7 @@ type Search {
 
 // Takes the tiles in the order of the line, adding each that fits with all the needers that fit.
 // The plan is empty if nothing is needed.
-pub simd fn grow(index: Index, latest: [Ack?], max_tiles: Int) -> Clique {
+pub simd fn grow(index: Index, latest: [Picture?], max_tiles: Int) -> Clique {
   var search = Search.new(index, latest.size, max_tiles)
   for level in reverse index.line.levels {
     for block in level.blocks {
@@ -97,7 +97,7 @@ inline fn Search.fits(self, index: Index, tile: Tile) -> Bool {
   not grid.overlap(needers, @receivers) and grid.overlap(needers, @listeners)
 }
 
-inline fn Search.add(edit self, index: Index, latest: [Ack?], tile: Tile) {
+inline fn Search.add(edit self, index: Index, latest: [Picture?], tile: Tile) {
   index.line.prefetch(tile)
   needers = index.needers.row(tile)
   @clique.plan.tiles.push(tile)
@@ -108,11 +108,11 @@ inline fn Search.add(edit self, index: Index, latest: [Ack?], tile: Tile) {
     grid.toggle(edit @receivers, vehicle)
     @roster.add(vehicle)
     if @has_local_listeners and not grid.has(index.citywide, vehicle) {
-      held = Bitmaps.of_latest(latest[vehicle]).held
+      picture = latest[vehicle] else panic("a vehicle with a need has replied")
       if edit @shortlist is some(shortlist) {
-        shortlist.keep_only(held)
+        shortlist.keep_only(picture.held)
       } else {
-        @shortlist = Shortlist.of(held)
+        @shortlist = Shortlist.of(picture.held)
       }
     }
   })

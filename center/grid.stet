@@ -13,6 +13,10 @@ pub inline fn Grid.row(self, tile: Tile) -> [u64] {
   @words[tile * @row_size..(tile + 1) * @row_size]
 }
 
+pub inline fn Grid.prefetch(self, tile: Int) {
+  for at in [0, @row_size / 2, @row_size - 1] { @words.prefetch(tile * @row_size + at) }
+}
+
 // Adds the vehicle to the tile's set, or removes it if it's there.
 pub inline fn Grid.toggle(edit self, tile: Tile, vehicle: Vehicle) {
   @words[tile * @row_size + vehicle / 64] ^= u64(1) << (vehicle % 64)

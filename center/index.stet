@@ -1,8 +1,8 @@
 // The vehicles' replies turned sideways: who holds each tile, who needs it, and its place in line.
-import ../radio/ack { Ack }
 import ../radio/ids { Count, Tile, Vehicle }
 import ./grid { Grid }
 import ./line { Line }
+import ./picture { Change, Picture }
 
 // A tile is in the line exactly when it has a needer.
 pub data Index {
@@ -32,49 +32,32 @@ pub fn Index.new(vehicle_count: Count, tile_count: Count) -> Index {
   }
 }
 
-// The words of a reply's bitmaps, which leave off the zeros at their ends.
-pub data Bitmaps { held: [u64], wanted: [u64] }
-
-pub fn Bitmaps.of(ack: Ack) -> Bitmaps {
-  Bitmaps { held: ack.held.key(), wanted: ack.wanted.key() }
-}
-
-// What's assumed of a vehicle that hasn't replied.
-pub fn Bitmaps.blank() -> Bitmaps { Bitmaps { held: [], wanted: [] } }
-
-pub fn Bitmaps.of_latest(latest: Ack?) -> Bitmaps {
-  if latest is some(ack) { Bitmaps.of(ack) } else { Bitmaps.blank() }
-}
-
-fn Bitmaps.size(self) -> Size { max(@held.size, @wanted.size) }
-
-fn Bitmaps.held_at(self, at: Size) -> u64 { @held.get(at) else 0 }
-
-fn Bitmaps.needed_at(self, at: Size) -> u64 { (@wanted.get(at) else 0) & ~@held_at(at) }
-
-// Moves from a vehicle's previous reply to its new one. The two are compared 64 tiles at a time,
-// and only the tiles that differ are touched.
-pub simd fn Index.revise(edit self, vehicle: Vehicle, before: Bitmaps, after: Bitmaps) {
-  var tally = @tallies[vehicle]
-  for at in 0..max(before.size(), after.size()) {
-    held_changes = before.held_at(at) ^ after.held_at(at)
-    was_needed = before.needed_at(at)
-    is_needed = after.needed_at(at)
-    if held_changes | (was_needed ^ is_needed) == 0 { continue }
-
-    tally.held += after.held_at(at).count_ones() - before.held_at(at).count_ones()
-    tally.needed += is_needed.count_ones() - was_needed.count_ones()
-    grid.each_member(held_changes, at, tile => @holders.toggle(tile, vehicle))
-    grid.each_member(is_needed & ~was_needed, at, tile => @add_need(vehicle, tile))
-    grid.each_member(was_needed & ~is_needed, at, tile => @remove_need(vehicle, tile))
+// Follows the changes that have been made to a vehicle's picture, touching only the tiles that
+// differ.
+pub simd fn Index.revise(edit self, vehicle: Vehicle, picture: Picture, changes: [Change]) {
+  edit tally = @tallies[vehicle]
+  for Change { at, before, after } in changes {
+    tally.held += after.held.count_ones() - before.held.count_ones()
+    tally.needed += after.needed().count_ones() - before.needed().count_ones()
+    first = 64 * at + (before.needed() ^ after.needed()).trailing_zeros()
+    @needers.prefetch(first)
+    @line.prefetch(first)
   }
 
-  @tallies[vehicle] = tally
-  if grid.has(@needy, vehicle) != (tally.needed > 0) { grid.toggle(edit @needy, vehicle) }
-  if grid.has(@citywide, vehicle) != (tally.held + tally.needed == @tile_count) {
-    grid.toggle(edit @citywide, vehicle)
-    for at in 0..after.size() {
-      grid.each_member(after.needed_at(at), at, tile => @mark_if_citywide(tile))
+  had_needs = grid.has(@needy, vehicle)
+  has_moved = grid.has(@citywide, vehicle) != (tally.held + tally.needed == @tile_count)
+  if had_needs != (tally.needed > 0) { grid.toggle(edit @needy, vehicle) }
+  if has_moved { grid.toggle(edit @citywide, vehicle) }
+
+  for Change { at, before, after } in changes {
+    grid.each_member(before.held ^ after.held, at, tile => @holders.toggle(tile, vehicle))
+    grid.each_member(after.needed() & ~before.needed(), at, tile => @add_need(vehicle, tile))
+    grid.each_member(before.needed() & ~after.needed(), at, tile => @remove_need(vehicle, tile))
+  }
+
+  if has_moved and had_needs {
+    for at in 0..@tile_count.ceil_div(64) {
+      grid.each_member(picture.word(at).needed(), at, tile => @mark_if_citywide(tile))
     }
   }
 }
@@ -98,7 +81,7 @@ inline fn Index.mark_if_citywide(edit self, tile: Tile) {
 }
 
 // Whether the index says just what these replies do.
-pub spec fn Index.agrees_with(self, latest: [Ack?], tile_count: Count) -> Bool {
+pub spec fn Index.agrees_with(self, latest: [Picture?], tile_count: Count) -> Bool {
   @holders.has_shape(latest.size, tile_count)
     and @needers.has_shape(latest.size, tile_count)
     and @line.is_sound(tile_count)
@@ -109,21 +92,21 @@ pub spec fn Index.agrees_with(self, latest: [Ack?], tile_count: Count) -> Bool {
         and (not @line.has(tile)
           or @line.has_noted(tile, @needers.row(tile), grid.overlap(@needers.row(tile), @citywide)))
         and every vehicle, reply in latest {
-          @holders.has(tile, vehicle) == (reply is some(ack) and ack.held.has(tile))
+          @holders.has(tile, vehicle) == (reply is some(picture) and picture.held.has(tile))
             and @needers.has(tile, vehicle) == needs(reply, tile)
         }
     }
 }
 
-spec fn Index.has_tallied(self, vehicle: Vehicle, reply: Ack?) -> Bool {
+spec fn Index.has_tallied(self, vehicle: Vehicle, reply: Picture?) -> Bool {
   grid.has(@needy, vehicle) == any tile in 0..@tile_count { needs(reply, tile) }
     and if grid.has(@citywide, vehicle) {
       every tile in 0..@tile_count {
-        reply is some(ack) and (ack.held.has(tile) or ack.wanted.has(tile))
+        reply is some(picture) and (picture.held.has(tile) or picture.wanted.has(tile))
       }
     }
 }
 
-spec fn needs(reply: Ack?, tile: Int) -> Bool {
-  reply is some(ack) and ack.wanted.has(tile) and not ack.held.has(tile)
+spec fn needs(reply: Picture?, tile: Int) -> Bool {
+  reply is some(picture) and picture.wanted.has(tile) and not picture.held.has(tile)
 }

@@ -1,5 +1,6 @@
 import bitset { BitSet }
 import random
+import ../radio/ack { Ack }
 
 // The sets stop at different tiles, so that their words are of different lengths.
 fn random_set(edit rng: random.Rng, tile_count: Count) -> BitSet {
@@ -19,11 +20,13 @@ test "the index always says what the newest replies say" (seed: u32) {
     Ack { vehicle, sequence: 0, held: BitSet.new(), wanted: BitSet.new() }
   })
 
+  var pictures = List.filled(130, Picture.blank())
   for _ in 0..rng.below(12) {
     edit ack = latest[rng.below(latest.size)]
     held = random_set(edit rng, tile_count)
     newer = Ack { ..ack, held, wanted: random_set(edit rng, tile_count) }
-    index.revise(ack.vehicle, Bitmaps.of(ack), Bitmaps.of(newer))
+    changes = pictures[ack.vehicle].redraw(newer.held.key(), newer.wanted.key())
+    index.revise(ack.vehicle, pictures[ack.vehicle], changes)
     ack = newer
   }
 

@@ -2,14 +2,15 @@
 import ../radio/ack { Ack }
 import ../radio/ids { Count, Tile, Vehicle }
 import ./clique { Clique, Plan }
-import ./index { Bitmaps, Index }
+import ./index { Index }
 import ./line { Urgency }
+import ./picture { Picture }
 
 pub type Planner {
   pub readonly vehicle_count: Count,
   pub readonly tile_count: Count,
   // Each vehicle's newest reply.
-  latest: List<Ack?>,
+  latest: List<Picture?>,
   // Worked out from `latest`, and revised whenever that changes.
   index: Index,
 } where latest.size == vehicle_count
@@ -45,15 +46,15 @@ pub fn Planner.new(vehicle_count: Count, tile_count: Count) -> Planner {
 
 // Whether the vehicle's newest reply says that it holds the tile.
 pub fn Planner.is_delivered(self, vehicle: Vehicle, tile: Tile) -> Bool {
-  vehicle < @vehicle_count and @latest[vehicle] is some(ack) and ack.held.has(tile)
+  vehicle < @vehicle_count and @latest[vehicle] is some(picture) and picture.held.has(tile)
 }
 
 // Whether the vehicle's newest reply says that it wants the tile and doesn't hold it.
 pub fn Planner.is_needed(self, vehicle: Vehicle, tile: Tile) -> Bool {
   vehicle < @vehicle_count
-    and @latest[vehicle] is some(ack)
-    and ack.wanted.has(tile)
-    and not ack.held.has(tile)
+    and @latest[vehicle] is some(picture)
+    and picture.wanted.has(tile)
+    and not picture.held.has(tile)
 }
 
 // The sequence number of the vehicle's newest reply, if it has made one.
@@ -62,26 +63,25 @@ pub fn Planner.last_sequence(self, vehicle: Vehicle) -> u64? {
 }
 
 // Replaces what's known of a vehicle with its reply, unless that's stale.
-pub fn Planner.acknowledge(edit self, take ack: Ack) -> ignorable Receipt fails AckError {
-  spec reply = old ack
-  spec is_stale = (old self).last_sequence(reply.vehicle) is some(last) and reply.sequence <= last
+pub fn Planner.acknowledge(edit self, ack: Ack) -> ignorable Receipt fails AckError {
+  spec is_stale = (old self).last_sequence(ack.vehicle) is some(last) and ack.sequence <= last
 
   claim succeeds
-    == (reply.vehicle < @vehicle_count and every tile: Size {
-      if reply.held.has(tile) or reply.wanted.has(tile) { tile < @tile_count }
+    == (ack.vehicle < @vehicle_count and every tile: Size {
+      if ack.held.has(tile) or ack.wanted.has(tile) { tile < @tile_count }
     })
 
   claim if succeeds { (result is :stale) == is_stale }
   claim if fails or is_stale { identical(self, old self) }
   claim if succeeds and not is_stale {
-    @last_sequence(reply.vehicle) == reply.sequence and every tile: Tile {
-      @is_delivered(reply.vehicle, tile) == reply.held.has(tile)
-        and @is_needed(reply.vehicle, tile) == (reply.wanted.has(tile) and not reply.held.has(tile))
+    @last_sequence(ack.vehicle) == ack.sequence and every tile: Tile {
+      @is_delivered(ack.vehicle, tile) == ack.held.has(tile)
+        and @is_needed(ack.vehicle, tile) == (ack.wanted.has(tile) and not ack.held.has(tile))
     }
   }
 
   claim every other: Vehicle {
-    other == reply.vehicle or knows_the_same(self, old self, other)
+    other == ack.vehicle or knows_the_same(self, old self, other)
   }
 
   if ack.vehicle >= @vehicle_count { fail :unknown_vehicle(ack.vehicle) }
@@ -89,9 +89,11 @@ pub fn Planner.acknowledge(edit self, take ack: Ack) -> ignorable Receipt fails 
   if ack.wanted.first_from(@tile_count) is some(tile) { fail :unknown_tile(tile) }
   if @last_sequence(ack.vehicle) is some(last) and ack.sequence <= last { return :stale }
 
-  vehicle = ack.vehicle
-  @index.revise(vehicle, Bitmaps.of_latest(@latest[vehicle]), Bitmaps.of(ack))
-  @latest[vehicle] = ack
+  var picture = @latest[ack.vehicle].take() else Picture.blank()
+  changes = picture.redraw(ack.held.key(), ack.wanted.key())
+  @index.revise(ack.vehicle, picture, changes)
+  picture.sequence = ack.sequence
+  @latest[ack.vehicle] = picture
   :applied
 }
 
@@ -106,8 +108,9 @@ pub fn Planner.forget(edit self, vehicle: Vehicle) {
 
   claim every other: Vehicle { other == vehicle or knows_the_same(self, old self, other) }
 
-  @index.revise(vehicle, Bitmaps.of_latest(@latest[vehicle]), Bitmaps.blank())
-  @latest[vehicle] = none
+  var picture = @latest[vehicle].take() else return
+  changes = picture.redraw(held: [], wanted: [])
+  @index.revise(vehicle, picture, changes)
 }
 
 pub fn Planner.urgency(self, tile: Tile) -> Urgency {

@@ -1,13 +1,16 @@
 // The tiles that all of a packet's local receivers hold. It only shrinks.
 import masks
 import ../radio/ids { Tile }
+import ./packed_set { PackedSet }
 
 // `words` are a bitmap's words from `start` on, without the zeros at either end.
 pub type Shortlist { start: Size, words: List<u64> }
 
-pub fn Shortlist.of(held: [u64]) -> Shortlist {
-  start = held.find_where(word => word != 0) else 0
-  Shortlist { start, words: held[start..] }
+pub fn Shortlist.of(held: PackedSet) -> Shortlist {
+  (start, end) = held.span()
+  var shortlist = Shortlist { start, words: List.filled(end - start, u64.max_value()) }
+  shortlist.keep_only(held)
+  shortlist
 }
 
 pub fn Shortlist.is_empty(self) -> Bool { @words.is_empty() }
@@ -23,11 +26,8 @@ pub inline fn Shortlist.in_range(self, tiles: [u32; 64]) -> u64 {
   masks.bitmask_x64(k => (tiles[k] >> 6) -% start < size)
 }
 
-// Keeps only the tiles of a set, whose words may leave off the zeros at their end.
-pub simd fn Shortlist.keep_only(edit self, held: [u64]) {
-  shared = held.slice(@start, held.size) else []
-  @words.truncate(shared.size)
-  for at in 0..@words.size { @words[at] &= shared[at] }
+pub fn Shortlist.keep_only(edit self, held: PackedSet) {
+  held.intersect(edit @words, @start)
 
   last = @words.find_last_where(word => word != 0) else return @words.clear()
   @words.truncate(last + 1)

@@ -13,9 +13,9 @@ test "a shortlist has just the tiles that are in all of its sets" (seed: u32) {
     set
   })
 
-  var shortlist = Shortlist.of(sets[0].key()), expected = copy sets[0]
+  var shortlist = Shortlist.of(PackedSet.of(sets[0].key())), expected = copy sets[0]
   for set in sets[1..] {
-    shortlist.keep_only(set.key())
+    shortlist.keep_only(PackedSet.of(set.key()))
     expected.retain_all(set)
   }
 

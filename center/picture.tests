@@ -1,0 +1,27 @@
+import random { Rng }
+import ../tests/bitmaps { random_bitmap, random_word }
+
+// Most replies differ from the last in a few words, and some have nothing in common with it.
+fn next_bitmap(last: [u64], edit rng: Rng) -> List<u64> {
+  if last.is_empty() or rng.chance(0.2) { return random_bitmap(edit rng) }
+  var bitmap = copy last
+  for _ in 0..rng.below(8) { bitmap[rng.below(last.size)] = random_word(edit rng) }
+  bitmap
+}
+
+fn plain_words(held: [u64], wanted: [u64]) -> List<Word> {
+  List.filled_by(520, at => Word { held: held.get(at) else 0, wanted: wanted.get(at) else 0 })
+}
+
+test "a picture follows each reply, and lists just the words that changed" (seed: u32) {
+  var rng = random.new(seed), picture = Picture.blank(), held = List<u64>(), wanted = List<u64>()
+  for _ in 0..8 {
+    before = plain_words(held, wanted)
+    (held, wanted) = (next_bitmap(held, edit rng), next_bitmap(wanted, edit rng))
+    after = plain_words(held, wanted)
+    every_word =
+      List.filled_by(after.size, at => Change { at, before: before[at], after: after[at] })
+    expect picture.redraw(held, wanted) == every_word.filter(word => word.before != word.after)
+    expect List.filled_by(after.size, at => picture.word(at)) == after
+  }
+}
