@@ -119,7 +119,7 @@ inline fn Search.add(edit self, index: Index, latest: [Picture?], tile: Tile) {
 
   grid.remove_all(edit @listeners, needers)
   if @has_local_listeners {
-    grid.keep_only(edit @listeners, index.holders.row(tile))
+    index.blanks.keep_holders(edit @listeners, tile)
     @has_local_listeners = not grid.is_subset(@listeners, index.citywide)
   }
 }

@@ -1,5 +1,6 @@
 // The vehicles' replies turned sideways: who holds each tile, who needs it, and its place in line.
 import ../radio/ids { Count, Tile, Vehicle }
+import ./blanks { Blanks }
 import ./grid { Grid }
 import ./line { Line }
 import ./picture { Change, Picture }
@@ -7,8 +8,8 @@ import ./picture { Change, Picture }
 // A tile is in the line exactly when it has a needer.
 pub data Index {
   tile_count: Count,
-  holders: Grid,
   needers: Grid,
+  blanks: Blanks,
   line: Line,
   tallies: List<Tally>,
   // The vehicles that need some tile.
@@ -23,8 +24,8 @@ pub data Tally { held: Int = 0, needed: Int = 0 }
 pub fn Index.new(vehicle_count: Count, tile_count: Count) -> Index {
   Index {
     tile_count,
-    holders: Grid.new(vehicle_count, tile_count),
     needers: Grid.new(vehicle_count, tile_count),
+    blanks: Blanks.new(vehicle_count, tile_count),
     line: Line.new(vehicle_count, tile_count),
     tallies: List.filled(vehicle_count, Tally {}),
     needy: List.filled(vehicle_count.ceil_div(64), u64(0)),
@@ -49,8 +50,9 @@ pub simd fn Index.revise(edit self, vehicle: Vehicle, picture: Picture, changes:
   if had_needs != (tally.needed > 0) { grid.toggle(edit @needy, vehicle) }
   if has_moved { grid.toggle(edit @citywide, vehicle) }
 
-  for Change { at, before, after } in changes {
-    grid.each_member(before.held ^ after.held, at, tile => @holders.toggle(tile, vehicle))
+  for change in changes {
+    Change { at, before, after } = change
+    @blanks.revise(vehicle, change)
     grid.each_member(after.needed() & ~before.needed(), at, tile => @add_need(vehicle, tile))
     grid.each_member(before.needed() & ~after.needed(), at, tile => @remove_need(vehicle, tile))
   }
@@ -82,8 +84,7 @@ inline fn Index.mark_if_citywide(edit self, tile: Tile) {
 
 // Whether the index says just what these replies do.
 pub spec fn Index.agrees_with(self, latest: [Picture?], tile_count: Count) -> Bool {
-  @holders.has_shape(latest.size, tile_count)
-    and @needers.has_shape(latest.size, tile_count)
+  @needers.has_shape(latest.size, tile_count)
     and @line.is_sound(tile_count)
     and every vehicle, reply in latest { @has_tallied(vehicle, reply) }
     and every tile in 0..tile_count {
@@ -92,7 +93,8 @@ pub spec fn Index.agrees_with(self, latest: [Picture?], tile_count: Count) -> Bo
         and (not @line.has(tile)
           or @line.has_noted(tile, @needers.row(tile), grid.overlap(@needers.row(tile), @citywide)))
         and every vehicle, reply in latest {
-          @holders.has(tile, vehicle) == (reply is some(picture) and picture.held.has(tile))
+          (@needers.has(tile, vehicle) or @blanks.has(tile, vehicle))
+              != (reply is some(picture) and picture.held.has(tile))
             and @needers.has(tile, vehicle) == needs(reply, tile)
         }
     }

@@ -34,7 +34,9 @@ test "the index always says what the newest replies say" (seed: u32) {
     holders = latest.filter(ack => ack.held.has(tile)).map(ack => ack.vehicle)
     needers =
       latest.filter(ack => ack.wanted.has(tile) and not ack.held.has(tile)).map(ack => ack.vehicle)
-    expect BitSet.of_words(copy index.holders.row(tile)).list() == holders.map(v => Size(v))
+    var others = index.needers.row(tile).map(word => ~word)
+    index.blanks.keep_holders(edit others, tile)
+    expect BitSet.of_words(others).list() == holders.map(v => Size(v))
     expect BitSet.of_words(copy index.needers.row(tile)).list() == needers.map(v => Size(v))
     expect index.line.has(tile) == not needers.is_empty()
   }
