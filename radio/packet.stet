@@ -13,7 +13,27 @@ import ./xor
 const ingredient_size = 12
 
 pub data Ingredient { tile: Tile, size: u32, fingerprint: u32 }
-pub data Packet { ingredients: List<Ingredient>, mix: [u8] }
+
+// Most packets are of no use to a vehicle, so the ingredients are left in the message, to be read
+// as far as they're needed.
+pub type Packet { listing: [u8], pub readonly mix: [u8] }
+
+pub inline fn Packet.ingredient_count(self) -> Size { @listing.size / ingredient_size }
+
+pub inline fn Packet.ingredient(self, n: Size) -> Ingredient {
+  require n < @ingredient_count()
+
+  at = ingredient_size * n
+  Ingredient {
+    tile: Int(@listing.load_le32(at)),
+    size: @listing.load_le32(at + 4),
+    fingerprint: @listing.load_le32(at + 8),
+  }
+}
+
+pub fn Packet.ingredients(self) -> List<Ingredient> {
+  List.filled_by(@ingredient_count(), n => @ingredient(n))
+}
 
 // This isn't a CRC, since all tiles of one size that end in their own CRC would look alike to it.
 fn fingerprint(bytes: [u8]) -> u32 { u32.wrap(xxh.xxh64(bytes)) }
@@ -24,30 +44,34 @@ pub fn Ingredient.matches(self, bytes: [u8]) -> Bool {
 }
 
 // Returns the packet that mixes these tiles. `map` has the bytes of every tile, each under 4 GiB.
-pub fn encode(tiles: [Tile], map: [List<u8>]) -> List<u8> {
+pub simd fn encode(tiles: [Tile], map: [List<u8>]) -> List<u8> {
   require every tile in tiles { tile < map.size and map[tile].size < 1 << 32 }
 
   var mix_size = 0
-  for tile in tiles { mix_size = max(mix_size, map[tile].size) }
+  for tile in tiles {
+    mix_size = max(mix_size, map[tile].size)
+    map[tile].prefetch(0)
+  }
 
   frame.seal(:packet, 4 + ingredient_size * tiles.size + mix_size, (edit message) => {
+    var mix = List.filled(mix_size, u8(0))
     message.put_le32(u32(tiles.size))
-    for tile in tiles {
+    for n, tile in tiles {
+      if tiles.get(n + 2) is some(coming) { xor.prefetch(map[coming]) }
       message.put_le32(u32(tile))
       message.put_le32(u32(map[tile].size))
       message.put_le32(fingerprint(map[tile]))
+      xor.add_bytes(edit mix, map[tile])
     }
 
-    mix_start = message.size
-    message.grow_by(mix_size, 0)
-    xor.add_tiles(edit message[mix_start..], tiles, map)
+    message.extend(mix)
   })
 }
 
 pub fn decode(message: [u8]) -> Packet fails FrameError {
   claim never panics
   claim if succeeds {
-    every ingredient in result.ingredients { ingredient.size <= result.mix.size }
+    every n in 0..result.ingredient_count() { result.ingredient(n).size <= result.mix.size }
   }
 
   body = frame.open(:packet, message)
@@ -55,16 +79,10 @@ pub fn decode(message: [u8]) -> Packet fails FrameError {
   mix_start = 4 + ingredient_size * count
   if mix_start > body.size { fail :damaged }
 
-  mix = body[mix_start..]
-  ingredients = List.filled_by(count, n => {
-    at = 4 + ingredient_size * n
-    Ingredient {
-      tile: Int(body.load_le32(at)),
-      size: body.load_le32(at + 4),
-      fingerprint: body.load_le32(at + 8),
-    }
-  })
+  packet = Packet { listing: body[4..mix_start], mix: body[mix_start..] }
+  for n in 0..packet.ingredient_count() {
+    if packet.ingredient(n).size > packet.mix.size { fail :damaged }
+  }
 
-  if ingredients.any(ingredient => ingredient.size > mix.size) { fail :damaged }
-  Packet { ingredients, mix }
+  packet
 }

@@ -18,9 +18,9 @@ test "the format, worked by hand" {
 test "a packet reads back with its ingredients and their mix" {
   message = encode([2, 1], map)
   packet = decode(message)
-  expect packet.ingredients.map(ingredient => ingredient.tile) == [2, 1]
-  expect packet.ingredients.all(ingredient => ingredient.matches(map[ingredient.tile]))
-  expect not packet.ingredients[0].matches([1, 2, 4])
+  expect packet.ingredients().map(ingredient => ingredient.tile) == [2, 1]
+  expect packet.ingredients().all(ingredient => ingredient.matches(map[ingredient.tile]))
+  expect not packet.ingredients()[0].matches([1, 2, 4])
   expect packet.mix == [0x60, 2, 3]
 }
 

@@ -5,20 +5,27 @@ import ./ids { Tile }
 //
 // The center starts from zeros, and gets the mix. A vehicle starts from the mix, with its own map
 // in which the missing tile is empty, and gets that tile.
-pub fn add_tiles(edit sum: [u8], tiles: [Tile], map: [List<u8>]) {
+pub simd fn add_tiles(edit sum: [u8], tiles: [Tile], map: [List<u8>]) {
   require every tile in tiles { tile < map.size }
   claim every at in 0..sum.size { sum[at] == (old sum)[at] ^ mixed_byte(tiles, map, at) }
 
+  for tile in tiles { map[tile].prefetch(0) }
   for done, tile in tiles {
     invariant every at in 0..sum.size {
       sum[at] == (old sum)[at] ^ mixed_byte(tiles[..done], map, at)
     }
 
+    if tiles.get(done + 4) is some(coming) { prefetch(map[coming].first_items(sum.size)) }
     add_bytes(edit sum, map[tile])
   }
 }
 
-simd fn add_bytes(edit sum: [u8], bytes: [u8]) {
+// A tile is seldom in the cache, so it's asked for a few turns before it's needed.
+pub inline fn prefetch(bytes: [u8]) {
+  for at in 0..bytes.size by 64 { bytes.prefetch(at + 63) }
+}
+
+pub simd fn add_bytes(edit sum: [u8], bytes: [u8]) {
   claim every at in 0..sum.size { sum[at] == (old sum)[at] ^ (bytes.get(at) else 0) }
 
   for at in 0..min(sum.size, bytes.size) { sum[at] ^= bytes[at] }

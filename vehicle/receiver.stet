@@ -3,7 +3,7 @@ import bitset { BitSet }
 import ../radio/ack { Ack }
 import ../radio/frame { FrameError }
 import ../radio/ids { Count, Tile, Vehicle }
-import ../radio/packet { Packet }
+import ../radio/packet { Ingredient, Packet }
 import ../radio/xor
 
 pub type Receiver {
@@ -102,13 +102,19 @@ pub fn Receiver.receive(edit self, message: [u8]) -> ignorable Update fails Pack
   }
 
   repair = packet.decode(message) catch reason { fail :unreadable(reason) }
-  tiles = repair.ingredients.map(ingredient => ingredient.tile)
-  if tiles.first_where(tile => tile >= @tile_count) is some(tile) { fail :unknown_tile(tile) }
+  var lacked_count = 0, needed: Ingredient? = none
+  for n in 0..repair.ingredient_count() {
+    tile = repair.ingredient(n).tile
+    if tile >= @tile_count { fail :unknown_tile(tile) }
+    if @held.has(tile) { continue }
+    lacked_count += 1
+    if @wanted.has(tile) { needed = repair.ingredient(n) }
+  }
 
-  at = tiles.find_where(tile => not @holds(tile) and @wanted.has(tile)) else return :nothing_needed
-  if tiles.count(tile => not @holds(tile)) > 1 { return :too_many_missing }
+  missing = needed else return :nothing_needed
+  if lacked_count > 1 { return :too_many_missing }
 
-  missing = repair.ingredients[at]
+  tiles = List.filled_by(repair.ingredient_count(), n => repair.ingredient(n).tile)
   var bytes = copy repair.mix[..missing.size]
   xor.add_tiles(edit bytes, tiles, @map)
   if not missing.matches(bytes) { fail @blame(repair) }
@@ -119,7 +125,7 @@ pub fn Receiver.receive(edit self, message: [u8]) -> ignorable Update fails Pack
 
 // Says why a packet yielded the wrong bytes.
 fn Receiver.blame(self, repair: Packet) -> PacketError {
-  for ingredient in repair.ingredients {
+  for ingredient in repair.ingredients() {
     if @get(ingredient.tile) is some(bytes) and not ingredient.matches(bytes) {
       return :wrong_copy(ingredient.tile)
     }
