@@ -7,6 +7,7 @@
 //
 // Bit n of a bitmap's word k stands for tile 64k + n, and zero words at its end are left off.
 import bitset { BitSet }
+import cpu/simd512
 import ./frame { FrameError }
 import ./ids { Vehicle }
 
@@ -28,8 +29,7 @@ pub fn Ack.encode(self) -> List<u8> {
     message.put_le32(u32(@vehicle))
     message.put_le64(@sequence)
     message.put_le32(u32(held.size))
-    message.put_le64s(held, word => word)
-    message.put_le64s(wanted, word => word)
+    write_bitmaps(edit message, held, wanted)
   })
 }
 
@@ -49,8 +49,34 @@ pub fn Ack.decode(message: [u8]) -> Ack fails FrameError {
   }
 }
 
-fn read_bitmap(bytes: [u8]) -> BitSet {
+// Copying the two side by side keeps more of their words on the way from memory at once.
+simd fn write_bitmaps(edit message: List<u8>, first: [u64], second: [u64]) {
+  simd512.enable()
+  for at in 0..first.size by 128 { first.prefetch(at) }
+  for at in 0..second.size by 128 { second.prefetch(at) }
+
+  first_start = message.size
+  second_start = first_start + 8 * first.size
+  message.grow_by(8 * (first.size + second.size), 0)
+  shared = min(first.size, second.size) / 8
+  for line in 0..shared {
+    write_words(edit message[first_start + 64 * line..][..64], first[8 * line..][..8])
+    write_words(edit message[second_start + 64 * line..][..64], second[8 * line..][..8])
+  }
+
+  write_words(edit message[first_start + 64 * shared..second_start], first[8 * shared..])
+  write_words(edit message[second_start + 64 * shared..], second[8 * shared..])
+}
+
+inline fn write_words(edit bytes: [u8], words: [u64]) {
+  require bytes.size == 8 * words.size
+
+  for at, word in words { bytes.store_le64(8 * at, word) }
+}
+
+simd fn read_bitmap(bytes: [u8]) -> BitSet {
   require bytes.size % 8 == 0
 
+  simd512.enable()
   BitSet.of_words(bytes.load_le64s(word => word))
 }

@@ -42,3 +42,21 @@ test "a sound frame with impossible sizes is refused" {
   expect Ack.decode(sealed(List.filled(each(0, 8, 17), u8(0)))) fails :damaged
   expect Ack.decode(sealed(List.filled(24, u8(255)))) fails :damaged
 }
+
+test "long bitmaps of different sizes are written word after word" {
+  sizes = [0, 7, 8, 9, 16, 130]
+  held = List.filled_by(sizes[each(0..6)], at => u64(at + 1))
+  wanted = List.filled_by(sizes[each(0..6)], at => u64(at + 1) << 40)
+  var body = List.filled(12, u8(0))
+  body.put_le32(u32(held.size))
+  for word in held + wanted { body.put_le64(word) }
+
+  ack = Ack {
+    vehicle: 0,
+    sequence: 0,
+    held: BitSet.of_words(held),
+    wanted: BitSet.of_words(wanted),
+  }
+
+  expect ack.encode() == sealed(body)
+}
