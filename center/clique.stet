@@ -10,6 +10,7 @@
 // listener. A citywide vehicle holds whatever it doesn't need, so a tile's needers settle both
 // questions for it. Only local vehicles take more work, and a few ingredients usually rule them
 // out.
+import hint
 import masks
 import ../radio/ids { Count, Tile, Vehicle }
 import ../radio/packet
@@ -34,6 +35,9 @@ pub fn Plan.encode(self, map: [List<u8>]) -> List<u8> {
 // A plan, and those of its tiles whose needers it serves every one of.
 pub data Clique { plan: Plan, fully_served: List<Tile> }
 
+// Candidates are checked this many at a time, so that their needers come from memory together.
+const batch_size = 8
+
 type Search {
   clique: Clique,
   listeners: List<u64>,
@@ -43,28 +47,52 @@ type Search {
   roster: Roster,
   // The tiles that all the local receivers hold, once there is one.
   shortlist: Shortlist? = none,
+  regions: u64 = u64.max_value(),
 }
 
 // Takes the tiles in the order of the line, adding each that fits with all the needers that fit.
 // The plan is empty if nothing is needed.
 pub simd fn grow(index: Index, latest: [Picture?], max_tiles: Int) -> Clique {
   var search = Search.new(index, latest.size, max_tiles)
+  var batch = [u32(0); batch_size], size: Size = 0
   for level in reverse index.line.levels {
-    for block in level.blocks {
-      var lanes = search.candidates(index.line, block, u64.max_value())
+    var from: Size = 0
+    while search.next_candidates(index.line, level.blocks, from) is some((at, found)) {
+      block = level.blocks[at]
+      var lanes = found
       while lanes != 0 {
-        tile: Tile = index.line.tiles[block][masks.first_set_bit(lanes)]
+        tile = index.line.tiles[block][masks.first_set_bit(lanes)]
         lanes = masks.clear_first_set_bit(lanes)
-        if not search.fits(index, tile) { continue }
+        if search.shortlist is some(shortlist) and not shortlist.has(tile) { continue }
 
-        search.add(index, latest, tile)
+        index.needers.prefetch(tile)
+        batch[size] = tile
+        size += 1
+        if size < min(batch_size, max_tiles - search.clique.plan.tiles.size) { continue }
+
+        search.add_those_that_fit(index, latest, batch[..size])
         if search.clique.plan.tiles.size == max_tiles or search.is_over() { return search.clique }
+        size = 0
         lanes = search.candidates(index.line, block, lanes)
       }
+
+      from = at + 1
     }
   }
 
+  search.add_those_that_fit(index, latest, batch[..size])
   search.clique
+}
+
+// Returns the position of the next block that has candidates, and their lanes.
+simd fn Search.next_candidates(self, line: Line, blocks: [u32], from: Size) -> (Size, u64)? {
+  hint.no_inline()
+  for at in from..blocks.size {
+    lanes = @candidates(line, blocks[at], u64.max_value())
+    if lanes != 0 { return (at, lanes) }
+  }
+
+  none
 }
 
 inline fn Search.new(index: Index, vehicle_count: Count, max_tiles: Int) -> Search {
@@ -86,8 +114,16 @@ inline fn Search.new(index: Index, vehicle_count: Count, max_tiles: Int) -> Sear
 inline fn Search.candidates(self, line: Line, block: u32, lanes: u64) -> u64 {
   seats = line.blocks[block]
   var left = lanes & if @has_local_listeners { seats.taken } else { seats.citywide }
+  if (left == 0) | (seats.regions & @regions == 0) { return 0 }
   if @shortlist is some(shortlist) { left &= shortlist.in_range(line.tiles[block]) }
   if left == 0 { 0 } else { line.samples.clear_of(@roster, block, left) }
+}
+
+simd fn Search.add_those_that_fit(edit self, index: Index, latest: [Picture?], tiles: [u32]) {
+  hint.no_inline()
+  for tile in tiles {
+    if @fits(index, tile) { @add(index, latest, tile) }
+  }
 }
 
 // Whether every receiver holds the tile, and some listener needs it.
@@ -121,9 +157,11 @@ inline fn Search.add(edit self, index: Index, latest: [Picture?], tile: Tile) {
   if @has_local_listeners {
     index.blanks.keep_holders(edit @listeners, tile)
     @has_local_listeners = not grid.is_subset(@listeners, index.citywide)
+    if @shortlist is some(shortlist) {
+      @regions =
+        shortlist.bounds().map(((first, last)) => index.line.regions_between(first, last)) else 0
+    }
   }
 }
 
-inline fn Search.is_over(self) -> Bool {
-  grid.is_empty(@listeners) or @shortlist is some(shortlist) and shortlist.is_empty()
-}
+inline fn Search.is_over(self) -> Bool { grid.is_empty(@listeners) or @regions == 0 }

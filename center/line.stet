@@ -16,9 +16,11 @@ type Ticket = Int where it >= 0
 
 // The masks have a bit for each seat. What an empty seat holds means nothing.
 pub data Block {
-  taken: u64,
+  taken: u64 = 0,
   // The tiles that a citywide vehicle needs.
-  citywide: u64,
+  citywide: u64 = 0,
+  // A bit for each 64th of the map that may have a tile here.
+  regions: u64 = 0,
   // No ticket here is lower, and every ticket in the level's earlier blocks is.
   first_ticket: Int,
 }
@@ -45,11 +47,14 @@ pub type Line {
   seats: List<Seat>,
   urgencies: List<Urgency>,
   next_ticket: Ticket = 0,
+  // Shifting a tile's number by this gives its region.
+  region_shift: Lane64,
 }
 
 // Returns an empty line, in which every tile's urgency is 0.
 pub fn Line.new(vehicle_count: Count, tile_count: Count) -> Line {
   Line {
+    region_shift: (max(tile_count - 1, 0) / 64).bit_width(),
     samples: Samples.new(vehicle_count),
     seats: List.filled(tile_count, Seat.at(0, 0)),
     urgencies: List.filled(tile_count, Urgency(0)),
@@ -65,14 +70,21 @@ pub inline fn Line.has(self, tile: Tile) -> Bool {
     and @tiles[seat.block][seat.lane] == tile
 }
 
-pub inline fn Line.prefetch(self, tile: Int) { @seats.prefetch(tile) }
+// Returns the regions that cover a stretch of the map.
+pub fn Line.regions_between(self, first: Tile, last: Tile) -> u64 {
+  (u64.max_value() <<% (first >> @region_shift))
+    & (u64.max_value() >> (63 - (last >> @region_shift)))
+}
+
+pub inline fn Line.prefetch(self, tile: Int) {
+  @seats.prefetch(tile)
+  @urgencies.prefetch(tile)
+}
 
 // Puts a tile that wasn't waiting behind all the others of its urgency, with no needers noted.
 pub fn Line.add(edit self, tile: Tile) {
   seat = @last_seat(@urgencies[tile])
-  @seats[tile] = seat
-  @tiles[seat.block][seat.lane] = u32(tile)
-  @blocks[seat.block].taken |= seat.bit()
+  @occupy(seat, tile)
   @samples.clear(seat)
   @draw_ticket(seat)
 }
@@ -119,6 +131,13 @@ inline fn Line.draw_ticket(edit self, seat: Seat) {
   @next_ticket += 1
 }
 
+inline fn Line.occupy(edit self, seat: Seat, tile: Tile) {
+  @seats[tile] = seat
+  @tiles[seat.block][seat.lane] = u32(tile)
+  @blocks[seat.block].taken |= seat.bit()
+  @blocks[seat.block].regions |= u64(1) << (tile >> @region_shift)
+}
+
 inline fn Line.vacate(edit self, seat: Seat) {
   edit block = @blocks[seat.block]
   block.taken &= ~seat.bit()
@@ -127,16 +146,13 @@ inline fn Line.vacate(edit self, seat: Seat) {
 
 // Moves a tile to an empty seat.
 fn Line.move(edit self, from: Seat, to: Seat) {
-  tile = @tiles[from.block][from.lane]
-  @seats[tile] = to
-  @tiles[to.block][to.lane] = tile
+  @occupy(to, @tiles[from.block][from.lane])
   @tickets[to.block][to.lane] = @tickets[from.block][from.lane]
   @samples.move(from, to)
 
   citywide = (@blocks[from.block].citywide >> Int(from.lane)) & 1
-  @vacate(from)
-  @blocks[to.block].taken |= to.bit()
   @blocks[to.block].citywide |= citywide << Int(to.lane)
+  @vacate(from)
 }
 
 // Returns the empty seat behind a level's last tile.
@@ -186,13 +202,13 @@ simd fn lanes_before(tickets: [Int; 64], ticket: Int) -> u64 {
 fn Line.insert_block(edit self, urgency: Urgency, at: Size, first_ticket: Int) -> u32 {
   block = @spare_blocks.pop() else u32(@blocks.size)
   if block == @blocks.size {
-    @blocks.push(Block { taken: 0, citywide: 0, first_ticket })
+    @blocks.push(Block { first_ticket })
     @tiles.push([0; 64])
     @tickets.push([0; 64])
     @samples.add_block()
   }
 
-  @blocks[block].first_ticket = first_ticket
+  @blocks[block] = Block { first_ticket }
   @levels[urgency].blocks.insert(at, block)
   block
 }
@@ -223,12 +239,14 @@ fn Line.is_sparse(self, block: u32) -> Bool { 0 < @blocks[block].taken.count_one
 
 // Moves a block's tiles to its front, and fills the rest of it from the front of the next.
 fn Line.fill(edit self, block: u32, next: u32) {
+  // Regions only pile up as tiles come and go, so this is where they're worked out afresh.
+  @blocks[block].regions = 0
   var size = 0
   for source in [block, next] {
     grid.each_member(@blocks[source].taken, 0, lane => {
       if size == 64 { return }
       (from, to) = (Seat.at(source, lane), Seat.at(block, size))
-      if from != to { @move(from, to) }
+      if from == to { @occupy(to, @tiles[block][lane]) } else { @move(from, to) }
       size += 1
     })
   }
@@ -270,6 +288,7 @@ spec fn Line.block_is_sound(self, number: u32, urgency: Int, end: Int) -> Bool {
       @seats.get(tiles[lane]) == Seat.at(number, lane)
         and @urgencies.get(tiles[lane]) is some(own)
         and own == urgency
+        and has_bit(block.regions, Int(tiles[lane]) >> @region_shift)
         and block.first_ticket <= tickets[lane] < ticket_after(block.taken, tickets, lane, end)
     }
   }

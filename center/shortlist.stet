@@ -13,7 +13,10 @@ pub fn Shortlist.of(held: PackedSet) -> Shortlist {
   shortlist
 }
 
-pub fn Shortlist.is_empty(self) -> Bool { @words.is_empty() }
+// Returns the first and the last tile of its words, or none if it's empty.
+pub fn Shortlist.bounds(self) -> (Tile, Tile)? {
+  if @words.is_empty() { none } else { (64 * @start, 64 * (@start + @words.size) - 1) }
+}
 
 pub inline fn Shortlist.has(self, tile: Tile) -> Bool {
   @words.get(tile / 64 - @start) is some(word) and (word >> (tile % 64)) & 1 == 1
@@ -23,7 +26,13 @@ pub inline fn Shortlist.has(self, tile: Tile) -> Bool {
 pub inline fn Shortlist.in_range(self, tiles: [u32; 64]) -> u64 {
   // A tile before the start wraps round to a large offset.
   (start, size) = (u32(@start), u32(@words.size))
-  masks.bitmask_x64(k => (tiles[k] >> 6) -% start < size)
+  var found = u64(0)
+  for quarter in 0..4 {
+    found |= u64(masks.bitmask_x16(k => (tiles[16 * quarter + k] >> 6) -% start < size))
+      << (16 * quarter)
+  }
+
+  found
 }
 
 pub fn Shortlist.keep_only(edit self, held: PackedSet) {

@@ -19,7 +19,7 @@ test "a shortlist has just the tiles that are in all of its sets" (seed: u32) {
     expected.retain_all(set)
   }
 
-  expect shortlist.is_empty() == expected.is_empty()
+  expect (shortlist.bounds() is none) == expected.is_empty()
   for tile in 0..tile_count {
     expect shortlist.has(tile) == expected.has(tile)
     if expected.has(tile) {
