@@ -44,25 +44,21 @@ pub fn Ingredient.matches(self, bytes: [u8]) -> Bool {
 }
 
 // Returns the packet that mixes these tiles. `map` has the bytes of every tile, each under 4 GiB.
-pub simd fn encode(tiles: [Tile], map: [List<u8>]) -> List<u8> {
+pub fn encode(tiles: [Tile], map: [List<u8>]) -> List<u8> {
   require every tile in tiles { tile < map.size and map[tile].size < 1 << 32 }
 
+  contents = tiles.map(tile => map[tile][..])
   var mix_size = 0
-  for tile in tiles {
-    mix_size = max(mix_size, map[tile].size)
-    map[tile].prefetch(0)
-  }
+  for bytes in contents { mix_size = max(mix_size, bytes.size) }
 
   frame.seal(:packet, 4 + ingredient_size * tiles.size + mix_size, (edit message) => {
     var mix = List.filled(mix_size, u8(0))
     message.put_le32(u32(tiles.size))
-    for n, tile in tiles {
-      if tiles.get(n + 2) is some(coming) { xor.prefetch(map[coming]) }
-      message.put_le32(u32(tile))
-      message.put_le32(u32(map[tile].size))
-      message.put_le32(fingerprint(map[tile]))
-      xor.add_bytes(edit mix, map[tile])
-    }
+    xor.add_tiles(edit mix, contents, n => {
+      message.put_le32(u32(tiles[n]))
+      message.put_le32(u32(contents[n].size))
+      message.put_le32(fingerprint(contents[n]))
+    })
 
     message.extend(mix)
   })

@@ -5,16 +5,17 @@ import ../radio/frame { FrameError }
 import ../radio/ids { Count, Tile, Vehicle }
 import ../radio/packet { Ingredient, Packet }
 import ../radio/xor
+import ./shelf { Shelf }
 
 pub type Receiver {
   pub readonly vehicle: Vehicle,
   pub readonly tile_count: Count,
   // A tile that isn't held is empty here, so it cancels nothing.
-  map: List<List<u8>>,
+  shelf: Shelf,
   held: BitSet,
   wanted: BitSet,
   next_sequence: u64,
-} where map.size == tile_count
+} where shelf.tile_count() == tile_count
 
 // What a packet did for a vehicle. Most packets are meant for others, so that isn't a failure.
 pub type Update = recovered(Tile) | nothing_needed | too_many_missing
@@ -42,7 +43,7 @@ pub fn Receiver.new(vehicle: Vehicle, tile_count: Count, first_sequence: u64 = 0
   Receiver {
     vehicle,
     tile_count,
-    map: List.filled(tile_count, List<u8>()),
+    shelf: Shelf.new(tile_count),
     held: BitSet.new(),
     wanted: BitSet.new().complement(tile_count),
     next_sequence: first_sequence,
@@ -52,7 +53,7 @@ pub fn Receiver.new(vehicle: Vehicle, tile_count: Count, first_sequence: u64 = 0
 pub fn Receiver.holds(self, tile: Tile) -> Bool { tile < @tile_count and @held.has(tile) }
 
 pub fn Receiver.get(self, tile: Tile) -> [u8]? {
-  if @holds(tile) { @map[tile][..] } else { none }
+  if @holds(tile) { @shelf.get(tile) } else { none }
 }
 
 // Whether the vehicle holds every tile that it wants.
@@ -62,7 +63,7 @@ pub fn Receiver.is_complete(self) -> Bool { @held.has_all(@wanted) }
 pub fn Receiver.store(edit self, tile: Tile, take bytes: List<u8>) {
   require tile < @tile_count
 
-  @map[tile] = bytes
+  @shelf.put(tile, bytes)
   @held.add(tile)
 }
 
@@ -70,7 +71,7 @@ pub fn Receiver.store(edit self, tile: Tile, take bytes: List<u8>) {
 pub fn Receiver.discard(edit self, tile: Tile) {
   require tile < @tile_count
 
-  @map[tile] = []
+  @shelf.clear(tile)
   @held.remove(tile)
 }
 
@@ -114,9 +115,9 @@ pub fn Receiver.receive(edit self, message: [u8]) -> ignorable Update fails Pack
   missing = needed else return :nothing_needed
   if lacked_count > 1 { return :too_many_missing }
 
-  tiles = List.filled_by(repair.ingredient_count(), n => repair.ingredient(n).tile)
+  tiles = List.filled_by(repair.ingredient_count(), n => @shelf.get(repair.ingredient(n).tile))
   var bytes = copy repair.mix[..missing.size]
-  xor.add_tiles(edit bytes, tiles, @map)
+  xor.add_tiles(edit bytes, tiles, _ => {})
   if not missing.matches(bytes) { fail @blame(repair) }
 
   @store(missing.tile, bytes)
