@@ -45,7 +45,7 @@ type Search {
   // The vehicles that the plan serves so far, in two forms.
   receivers: List<u64>,
   roster: Roster,
-  // The tiles that all the local receivers hold, once there is one.
+  // The tiles that all the local receivers hold, once there is one, and where on the map they are.
   shortlist: Shortlist? = none,
   regions: u64 = u64.max_value(),
 }
@@ -58,13 +58,15 @@ pub simd fn grow(index: Index, latest: [Picture?], max_tiles: Int) -> Clique {
   for level in reverse index.line.levels {
     var from: Size = 0
     while search.next_candidates(index.line, level.blocks, from) is some((at, found)) {
+      decreases level.blocks.size - from
+
       block = level.blocks[at]
       var lanes = found
       while lanes != 0 {
+        decreases lanes
+
         tile = index.line.tiles[block][masks.first_set_bit(lanes)]
         lanes = masks.clear_first_set_bit(lanes)
-        if search.shortlist is some(shortlist) and not shortlist.has(tile) { continue }
-
         index.needers.prefetch(tile)
         batch[size] = tile
         size += 1
@@ -73,7 +75,7 @@ pub simd fn grow(index: Index, latest: [Picture?], max_tiles: Int) -> Clique {
         search.add_those_that_fit(index, latest, batch[..size])
         if search.clique.plan.tiles.size == max_tiles or search.is_over() { return search.clique }
         size = 0
-        lanes = search.candidates(index.line, block, lanes)
+        lanes &= search.candidates(index.line, block, lanes)
       }
 
       from = at + 1
@@ -86,6 +88,8 @@ pub simd fn grow(index: Index, latest: [Picture?], max_tiles: Int) -> Clique {
 
 // Returns the position of the next block that has candidates, and their lanes.
 simd fn Search.next_candidates(self, line: Line, blocks: [u32], from: Size) -> (Size, u64)? {
+  claim if result is some((at, _)) { from <= at < blocks.size }
+
   hint.no_inline()
   for at in from..blocks.size {
     lanes = @candidates(line, blocks[at], u64.max_value())
@@ -115,8 +119,11 @@ inline fn Search.candidates(self, line: Line, block: u32, lanes: u64) -> u64 {
   seats = line.blocks[block]
   var left = lanes & if @has_local_listeners { seats.taken } else { seats.citywide }
   if (left == 0) | (seats.regions & @regions == 0) { return 0 }
-  if @shortlist is some(shortlist) { left &= shortlist.in_range(line.tiles[block]) }
-  if left == 0 { 0 } else { line.samples.clear_of(@roster, block, left) }
+  shortlist = @shortlist else return line.samples.clear_of(@roster, block, left)
+
+  left &= shortlist.in_range(line.tiles[block])
+  if left != 0 { left = line.samples.clear_of(@roster, block, left) }
+  if left == 0 { 0 } else { shortlist.filter(line.tiles[block], left) }
 }
 
 simd fn Search.add_those_that_fit(edit self, index: Index, latest: [Picture?], tiles: [u32]) {

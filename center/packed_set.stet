@@ -27,8 +27,9 @@ pub fn PackedSet.new() -> PackedSet { PackedSet {} }
 pub simd fn PackedSet.of(bitmap: [u64]) -> PackedSet {
   var size: Size = 0
   chunks = List.filled_by(bitmap.size.ceil_div(64), number => {
-    full = with_chunk(bitmap, number, words => ~other_than(u64.max_value(), words))
-    listed = with_chunk(bitmap, number, words => other_than(0, words)) & ~full
+    words = chunk_of(bitmap, number)
+    full = ~other_than(u64.max_value(), words)
+    listed = other_than(0, words) & ~full
     Chunk { full, listed, start: replace(edit size, size + listed.count_ones()) }
   })
 
@@ -66,6 +67,11 @@ pub simd fn PackedSet.intersect(self, edit words: [u64], start: Size) {
   end = start + words.size
   for number in start / 64..end.ceil_div(64) {
     chunk = @chunk(number)
+    if chunk.listed == u64.max_value() and start <= 64 * number <= end - 64 {
+      grid.keep_only(edit words[64 * number - start..][..64], @listed[chunk.start..][..64])
+      continue
+    }
+
     var place = chunk.start
     grid.each_member(chunk.listed, number, at => {
       if start <= at < end { words[at - start] &= @listed[place] }
@@ -78,29 +84,28 @@ pub simd fn PackedSet.intersect(self, edit words: [u64], start: Size) {
   }
 }
 
+// Asks for the set's first 16 chunks to be brought into the cache.
 pub inline fn PackedSet.prefetch(self) {
   for at in 0..min(@chunks.size, 16) by 2 { @chunks.prefetch(at) }
-  for at in 0..min(@listed.size, 128) by 8 { @listed.prefetch(at) }
+  for at in 0..min(@listed.size, 16 * 64) by 8 { @listed.prefetch(at) }
 }
 
 // Returns a bit for each word of a chunk in which the bitmap differs from this set.
 pub inline fn PackedSet.differences(self, bitmap: [u64], number: Size) -> u64 {
   chunk = @chunk(number)
-  with_chunk(bitmap, number, words => {
-    if chunk.full == u64.max_value() and are_all(u64.max_value(), words) { return 0 }
-    empty = ~chunk.used()
-    if empty == u64.max_value() and are_all(0, words) { return 0 }
+  words = chunk_of(bitmap, number)
+  if chunk.full == u64.max_value() and is_full(words) { return 0 }
+  if chunk.used() == 0 and is_blank(words) { return 0 }
 
-    var found = chunk.full & other_than(u64.max_value(), words), unseen = chunk.listed
-    if empty != 0 { found |= empty & other_than(0, words) }
-    for word in @listed[chunk.start..chunk.start + unseen.count_ones()] {
-      at = masks.first_set_bit(unseen)
-      if words[at] != word { found |= u64(1) << at }
-      unseen = masks.clear_first_set_bit(unseen)
-    }
+  var found = chunk.full & other_than(u64.max_value(), words), unseen = chunk.listed
+  if ~chunk.used() != 0 { found |= ~chunk.used() & other_than(0, words) }
+  for word in @listed[chunk.start..chunk.start + unseen.count_ones()] {
+    at = masks.first_set_bit(unseen)
+    if word_of(words, at) != word { found |= u64(1) << at }
+    unseen = masks.clear_first_set_bit(unseen)
+  }
 
-    found
-  })
+  found
 }
 
 // Makes one word the same as the bitmap's. The others may be brought up to date along with it.
@@ -126,18 +131,24 @@ inline fn Chunk.place_of(self, lane: masks.Lane64) -> Int? {
   if @listed & bit == 0 { none } else { @start + (@listed & (bit - 1)).count_ones() }
 }
 
-inline fn with_chunk(bitmap: [u64], number: Size, look: fn([u64]) -> u64) -> u64 {
-  if bitmap.slice(64 * number, 64 * number + 64) is some(words) { return look(words) }
-
-  var padded = [u64(0); 64]
-  if bitmap.slice(64 * number, bitmap.size) is some(rest) { padded[..rest.size].copy_from(rest) }
-  look(padded)
+// Returns a chunk's 64 words, or as many of them as the bitmap has.
+inline fn chunk_of(bitmap: [u64], number: Size) -> [u64] {
+  bitmap[min(64 * number, bitmap.size)..].first_items(64)
 }
 
+// Returns a bit for each of a chunk's words that isn't `word`.
 inline fn other_than(word: u64, words: [u64]) -> u64 {
-  require words.size == 64
+  if words.size >= 64 { return masks.bitmask_x64(k => words[k] != word) }
 
-  masks.bitmask_x64(k => words[k] != word)
+  var found = if word == 0 { 0 } else { u64.max_value() <<% words.size }
+  for k, other in words { found |= u64(Int(other != word)) << k }
+  found
+}
+
+inline fn is_full(words: [u64]) -> Bool { words.size == 64 and are_all(u64.max_value(), words) }
+
+inline fn is_blank(words: [u64]) -> Bool {
+  if words.size == 64 { are_all(0, words) } else { words.all(word => word == 0) }
 }
 
 inline fn are_all(word: u64, words: [u64]) -> Bool {

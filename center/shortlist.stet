@@ -1,6 +1,7 @@
 // The tiles that all of a packet's local receivers hold. It only shrinks.
 import masks
 import ../radio/ids { Tile }
+import ./grid
 import ./packed_set { PackedSet }
 
 // `words` are a bitmap's words from `start` on, without the zeros at either end.
@@ -32,6 +33,13 @@ pub inline fn Shortlist.in_range(self, tiles: [u32; 64]) -> u64 {
       << (16 * quarter)
   }
 
+  found
+}
+
+// Returns those of `lanes` whose tiles are on the shortlist.
+pub inline fn Shortlist.filter(self, tiles: [u32; 64], lanes: u64) -> u64 {
+  var found = u64(0)
+  grid.each_member(lanes, 0, lane => { found |= u64(Int(@has(tiles[lane]))) << lane })
   found
 }
 

@@ -26,4 +26,10 @@ test "a shortlist has just the tiles that are in all of its sets" (seed: u32) {
       expect shortlist.in_range([u32(tile); 64]) == u64.max_value()
     }
   }
+
+  var tiles = [u32(0); 64]
+  for edit tile in tiles { tile = u32(rng.below(tile_count)) }
+  for lanes in [rng.next(), rng.next() & rng.next() & rng.next() & rng.next()] {
+    expect shortlist.filter(tiles, lanes) == lanes & masks.bitmask_x64(k => expected.has(tiles[k]))
+  }
 }
