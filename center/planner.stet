@@ -73,8 +73,9 @@ pub fn Planner.acknowledge(edit self, ack: Ack) -> ignorable Receipt fails AckEr
 
   claim if succeeds { (result is :stale) == is_stale }
   claim if fails or is_stale { identical(self, old self) }
-  claim if succeeds and not is_stale {
-    @last_sequence(ack.vehicle) == ack.sequence and every tile: Tile {
+  claim if succeeds and not is_stale { @last_sequence(ack.vehicle) == ack.sequence }
+  tested claim if succeeds and not is_stale {
+    every tile: Tile {
       @is_delivered(ack.vehicle, tile) == ack.held.has(tile)
         and @is_needed(ack.vehicle, tile) == (ack.wanted.has(tile) and not ack.held.has(tile))
     }

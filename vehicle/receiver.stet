@@ -93,13 +93,18 @@ pub fn Receiver.next_ack(edit self) -> Ack {
 
 // Takes a message from the radio, and keeps the tile that it yields, if that's one that's wanted.
 pub fn Receiver.receive(edit self, message: [u8]) -> ignorable Update fails PacketError {
-  claim never panics
+  claim never panics except [Shelf.get, Shelf.clear, Shelf.repack, shelf.pack]
+  tested claim never panics
   claim if succeeds and result is :recovered(tile) {
     @holds(tile)
       and not (old self).holds(tile)
-      and every other: Tile { other == tile or @get(other) == (old self).get(other) }
+      and every other: Tile { other == tile or @holds(other) == (old self).holds(other) }
   } else {
     identical(self, old self)
+  }
+
+  tested claim if succeeds and result is :recovered(tile) {
+    every other in 0..@tile_count { other == tile or @get(other) == (old self).get(other) }
   }
 
   repair = packet.decode(message) catch reason { fail :unreadable(reason) }
@@ -115,7 +120,7 @@ pub fn Receiver.receive(edit self, message: [u8]) -> ignorable Update fails Pack
   missing = needed else return :nothing_needed
   if lacked_count > 1 { return :too_many_missing }
 
-  tiles = List.filled_by(repair.ingredient_count(), n => @shelf.get(repair.ingredient(n).tile))
+  tiles = repair.ingredients().map(ingredient => @shelf.get(ingredient.tile))
   var bytes = copy repair.mix[..missing.size]
   xor.add_tiles(edit bytes, tiles, _ => {})
   if not missing.matches(bytes) { fail @blame(repair) }

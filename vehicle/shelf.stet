@@ -25,7 +25,7 @@ pub fn Shelf.new(tile_count: Count) -> Shelf { Shelf { spots: List.filled(tile_c
 
 pub fn Shelf.tile_count(self) -> Size { @spots.size }
 
-pub inline fn Shelf.get(self, tile: Tile) -> [u8] {
+pub fn Shelf.get(self, tile: Tile) -> [u8] {
   spot = @spots[tile]
   if not spot.is_empty() { return @pages[spot.page][spot.start..spot.end] }
   if @large_tiles.get(tile) is some(bytes) { bytes } else { [] }
