@@ -10,7 +10,6 @@
 // listener. A citywide vehicle holds whatever it doesn't need, so a tile's needers settle both
 // questions for it. Only local vehicles take more work, and a few ingredients usually rule them
 // out.
-import hint
 import masks
 import ../radio/ids { Count, Tile, Vehicle }
 import ../radio/packet
@@ -90,7 +89,6 @@ pub simd fn grow(index: Index, latest: [Picture?], max_tiles: Int) -> Clique {
 simd fn Search.next_candidates(self, line: Line, blocks: [u32], from: Size) -> (Size, u64)? {
   claim if result is some((at, _)) { from <= at < blocks.size }
 
-  hint.no_inline()
   for at in from..blocks.size {
     lanes = @candidates(line, blocks[at], u64.max_value())
     if lanes != 0 { return (at, lanes) }
@@ -127,7 +125,6 @@ inline fn Search.candidates(self, line: Line, block: u32, lanes: u64) -> u64 {
 }
 
 simd fn Search.add_those_that_fit(edit self, index: Index, latest: [Picture?], tiles: [u32]) {
-  hint.no_inline()
   for tile in tiles {
     if @fits(index, tile) { @add(index, latest, tile) }
   }

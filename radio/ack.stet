@@ -7,7 +7,6 @@
 //
 // Bit n of a bitmap's word k stands for tile 64k + n, and zero words at its end are left off.
 import bitset { BitSet }
-import cpu/simd512
 import ./frame { FrameError }
 import ./ids { Vehicle }
 
@@ -51,7 +50,6 @@ pub fn Ack.decode(message: [u8]) -> Ack fails FrameError {
 
 // Copying the two side by side keeps more of their words on the way from memory at once.
 simd fn write_bitmaps(edit message: List<u8>, first: [u64], second: [u64]) {
-  simd512.enable()
   for at in 0..first.size by 128 { first.prefetch(at) }
   for at in 0..second.size by 128 { second.prefetch(at) }
 
@@ -77,6 +75,5 @@ inline fn write_words(edit bytes: [u8], words: [u64]) {
 simd fn read_bitmap(bytes: [u8]) -> BitSet {
   require bytes.size % 8 == 0
 
-  simd512.enable()
   BitSet.of_words(bytes.load_le64s(word => word))
 }
