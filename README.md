@@ -65,36 +65,53 @@ their messages, and are mended by 39 packets, where one tile at a time takes 140
 | `get`, `holds`, `store`, `discard`, `set_wanted`, `is_complete` | Read and change the vehicle's own tiles. |
 
 Needed tiles wait in a line, by urgency and then by how long they've waited. A plan starts with the
-first, for everyone who needs it, and then adds each later tile that fits, by intersecting bitmaps 64
-bits at a time. That's greedy, so it may not find the fewest packets.
+first, for everyone who needs it, and then adds each later tile that fits. It rules tiles out 64 at a
+time by samples of their needers, and checks the rest by intersecting bitmaps. That's greedy, so it
+may not find the fewest packets.
 
 ## Speed
-bench/main.stet mends whole fleets, and gave these times on one core of a recent Xeon. For scale, a
-1 KiB packet takes about 1,400 µs to send at 6 Mbit/s.
+These times are from one core of a shared Xeon, where they vary by a third. For scale, a 1 KiB packet
+takes about 1,400 µs to send at 6 Mbit/s.
+
+bench/city/main.stet mends 1,000 vehicles' maps of 65,536 tiles over a lossy radio. Each packet is
+planned, encoded and given to sixteen receivers, and five replies are encoded, decoded and acknowledged.
+
+| Ingredients | Packets | The whole run | For each packet |
+|-|-:|-:|-:|
+| No limit | 39,054 | 2.6 s | 67 µs |
+| At most 16 | 103,421 | 2.4 s | 23 µs |
+
+bench/main.stet times the plans alone, for vehicles that all want the whole map.
 
 | Vehicles | Tiles | Missing | Gaps | Packets | A plan: median | 99% within |
 |-:|-:|-:|-:|-:|-:|-:|
-| 64 | 4,096 | 10% | 26,334 | 598 | 4 µs | 9 µs |
-| 256 | 16,384 | 10% | 419,782 | 4,777 | 10 µs | 25 µs |
-| 1,024 | 65,536 | 5% | 3,355,389 | 15,586 | 120 µs | 180 µs |
-| 1,024 | 65,536 | 0.1% | 67,608 | 109 | 1,600 µs | 2,400 µs |
+| 64 | 4,096 | 10% | 26,334 | 598 | 2 µs | 6 µs |
+| 256 | 16,384 | 10% | 419,782 | 4,777 | 16 µs | 40 µs |
+| 1,024 | 65,536 | 5% | 3,355,389 | 15,586 | 70 µs | 140 µs |
+| 1,024 | 65,536 | 0.1% | 67,608 | 109 | 160 µs | 300 µs |
 
-The last row's packets have hundreds of ingredients each, and `max_tiles` cuts that work short. At
-the largest size, a vehicle's first reply takes 300 µs and each later one 2 µs. Encoding or
-receiving eight tiles of 1 KiB takes about 1 µs. A planner needs about four bits for each pair of a
-vehicle and a tile, which is 32 MiB at that size.
+The last row's packets have hundreds of ingredients each, and `max_tiles` cuts that work short. At the
+largest size, a plan takes about 500 µs if each vehicle wants its own scattered half of the map. A
+vehicle's first reply takes about 100 µs and each later one 2 µs, and changing a waiting tile's urgency
+takes 0.4 µs. Encoding or receiving eight tiles of 1 KiB takes about 1 µs.
+
+A planner needs a little over one bit for each pair of a vehicle and a tile, and up to one more while
+the vehicle has gaps all over its map. That's 10 to 19 MiB at that size, and about twice as much if wants
+are scattered. A receiver needs its tiles' bytes, and about 8 more for each tile of the map.
 
 ## What's proved
-- A tile counts as delivered to a vehicle exactly when the newest reply that the planner took from
-  that vehicle says it's held. Planning, changing an urgency and other vehicles' replies never
-  change that, and `forget` clears it.
-- A stale or refused reply changes nothing, and any other replaces what's known of its vehicle. That
-  the search's own tables follow it is only tested.
+- No tile starts as delivered. Planning, changing an urgency and other vehicles' replies never change
+  what's delivered to a vehicle, and `forget` clears it.
+- A stale or refused reply changes nothing, and any other becomes its vehicle's newest. That the tiles
+  which then count as delivered and needed are just the ones that it says is only tested, and so is
+  that the search's own tables follow it.
 - A receiver's reply lists just the tiles of the map that it holds.
 - XORing the other ingredients out of a mix leaves exactly the missing tile, whatever the tiles'
   sizes (proved.stet). That a packet carries the right mix and sizes is only tested.
-- No bytes can make `receive` or `Ack.decode` panic. A packet either adds one tile that wasn't held
-  and leaves the others as they were, or changes nothing.
+- A packet either makes a receiver hold one more tile, or changes nothing. That the other tiles keep
+  their bytes when one is added is only tested.
+- No bytes can make `Ack.decode` panic, or `receive` outside the code that stores and fetches tiles
+  (vehicle/shelf.stet). That code is only tested.
 
 ## What's only tested, or checked as it runs
 The search isn't proved. These are tested on generated fleets and on every way that three vehicles can
@@ -104,7 +121,9 @@ hold three tiles, where each plan also has to equal that of a plain version (tes
 - While no other need is more urgent, a need is passed over fewer times than the map has tiles.
 
 It's also tested that messages read back as they were written, and that every map is mended over a
-radio that loses, repeats, reorders and damages them (tests/radio.tests).
+radio that loses, repeats, reorders and damages them (tests/radio.tests). The packed forms in which
+replies and tiles are kept are compared with plain lists, and test/city.sh checks a digest of all that
+the city's benchmark broadcasts.
 
 Each message's checksum, and each recovered tile's fingerprint, is checked on every call. Both have
 32 bits, and catch accidents and not forgery, so sign your messages if someone might forge them.
