@@ -93,8 +93,7 @@ pub fn Receiver.next_ack(edit self) -> Ack {
 
 // Takes a message from the radio, and keeps the tile that it yields, if that's one that's wanted.
 pub fn Receiver.receive(edit self, message: [u8]) -> ignorable Update fails PacketError {
-  claim never panics except [Shelf.get, Shelf.clear, Shelf.repack, shelf.pack]
-  tested claim never panics
+  claim never panics
   claim if succeeds and result is :recovered(tile) {
     @holds(tile)
       and not (old self).holds(tile)
@@ -103,7 +102,7 @@ pub fn Receiver.receive(edit self, message: [u8]) -> ignorable Update fails Pack
     identical(self, old self)
   }
 
-  tested claim if succeeds and result is :recovered(tile) {
+  claim if succeeds and result is :recovered(tile) {
     every other in 0..@tile_count { other == tile or @get(other) == (old self).get(other) }
   }
 
