@@ -16,6 +16,16 @@ pub type Receiver {
   wanted: BitSet,
   next_sequence: u64,
 } where shelf.tile_count() == tile_count
+  claim every tile in 0..@tile_count { @held.has(tile) or @shelf.bytes_of(tile) == [] }
+  // Its replies name only tiles of the map, so the center doesn't refuse them.
+  claim every tile: Size {
+    if @held.has(tile) or @wanted.has(tile) { tile < @tile_count }
+  }
+  claim every pub method { @vehicle == old @vehicle and @tile_count == old @tile_count }
+  claim every pub method except [next_ack] { @next_sequence == old @next_sequence }
+  claim every pub method except [set_wanted] {
+    every tile: Tile { @wants(tile) == (old self).wants(tile) }
+  }
 
 // What a packet did for a vehicle. Most packets are meant for others, so that isn't a failure.
 pub type Update = recovered(Tile) | nothing_needed | too_many_missing
@@ -38,7 +48,11 @@ PacketError is Shown {
 // numbered above the last that it had, so a vehicle that may restart should pass a `first_sequence`
 // that only grows, such as the time in microseconds.
 pub fn Receiver.new(vehicle: Vehicle, tile_count: Count, first_sequence: u64 = 0) -> Receiver {
-  claim every tile: Tile { not result.holds(tile) }
+  claim result.vehicle == vehicle and result.tile_count == tile_count
+  claim result.next_sequence == first_sequence
+  claim every tile: Tile {
+    not result.holds(tile) and result.wants(tile) == (tile < tile_count)
+  }
 
   Receiver {
     vehicle,
@@ -53,15 +67,23 @@ pub fn Receiver.new(vehicle: Vehicle, tile_count: Count, first_sequence: u64 = 0
 pub fn Receiver.holds(self, tile: Tile) -> Bool { tile < @tile_count and @held.has(tile) }
 
 pub fn Receiver.get(self, tile: Tile) -> [u8]? {
+  claim (result is not none) == @holds(tile)
+
   if @holds(tile) { @shelf.get(tile) } else { none }
 }
 
 // Whether the vehicle holds every tile that it wants.
-pub fn Receiver.is_complete(self) -> Bool { @held.has_all(@wanted) }
+pub fn Receiver.is_complete(self) -> Bool {
+  claim result == every tile: Tile { @holds(tile) or not @wants(tile) }
+
+  @held.has_all(@wanted)
+}
 
 // Adds a tile that came some other way, such as from the vehicle's disk.
 pub fn Receiver.store(edit self, tile: Tile, take bytes: List<u8>) {
   require tile < @tile_count
+  claim @get(tile) is some(stored) and stored == bytes
+  claim keeps_other_tiles(self, old self, tile)
 
   @shelf.put(tile, bytes)
   @held.add(tile)
@@ -70,6 +92,8 @@ pub fn Receiver.store(edit self, tile: Tile, take bytes: List<u8>) {
 // Drops a tile. If it's wanted, the next reply asks for it again.
 pub fn Receiver.discard(edit self, tile: Tile) {
   require tile < @tile_count
+  claim not @holds(tile)
+  claim keeps_other_tiles(self, old self, tile)
 
   @shelf.clear(tile)
   @held.remove(tile)
@@ -77,6 +101,11 @@ pub fn Receiver.discard(edit self, tile: Tile) {
 
 pub fn Receiver.set_wanted(edit self, tile: Tile, is_wanted: Bool) {
   require tile < @tile_count
+  claim every other: Tile {
+    @wants(other) == if other == tile { is_wanted } else { (old self).wants(other) }
+  }
+
+  claim identical(self, Receiver { ..old self, wanted: @wanted })
 
   if is_wanted { @wanted.add(tile) } else { @wanted.remove(tile) }
 }
@@ -85,7 +114,12 @@ pub fn Receiver.set_wanted(edit self, tile: Tile, is_wanted: Bool) {
 pub fn Receiver.next_ack(edit self) -> Ack {
   claim result.vehicle == @vehicle
   claim result.sequence == old @next_sequence and @next_sequence > result.sequence
-  claim every tile in 0..@tile_count { result.held.has(tile) == @holds(tile) }
+  claim every tile: Size {
+    result.held.has(tile) == (tile < @tile_count and @holds(tile))
+      and result.wanted.has(tile) == (tile < @tile_count and @wants(tile))
+  }
+
+  claim identical(self, Receiver { ..old self, next_sequence: @next_sequence })
 
   @next_sequence += 1
   Ack { vehicle: @vehicle, sequence: @next_sequence - 1, held: @held, wanted: @wanted }
@@ -96,14 +130,11 @@ pub fn Receiver.receive(edit self, message: [u8]) -> ignorable Update fails Pack
   claim never panics
   claim if succeeds and result is :recovered(tile) {
     @holds(tile)
+      and @wants(tile)
       and not (old self).holds(tile)
-      and every other: Tile { other == tile or @holds(other) == (old self).holds(other) }
+      and keeps_other_tiles(self, old self, tile)
   } else {
     identical(self, old self)
-  }
-
-  claim if succeeds and result is :recovered(tile) {
-    every other in 0..@tile_count { other == tile or @get(other) == (old self).get(other) }
   }
 
   repair = packet.decode(message) catch reason { fail :unreadable(reason) }
@@ -137,4 +168,13 @@ fn Receiver.blame(self, repair: Packet) -> PacketError {
   }
 
   :unreadable(:damaged)
+}
+
+pub spec fn Receiver.wants(self, tile: Tile) -> Bool { @wanted.has(tile) }
+
+// Whether every tile but this one is held by both or by neither, and with the same bytes.
+pub spec fn keeps_other_tiles(a: Receiver, b: Receiver, tile: Tile) -> Bool {
+  every other: Tile {
+    other == tile or a.holds(other) == b.holds(other) and a.get(other) == b.get(other)
+  }
 }
