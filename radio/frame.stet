@@ -34,9 +34,20 @@ pub fn seal(kind: Kind, body_size: Int, write: fn(edit List<u8>)) -> List<u8> {
 
 // Returns a message's body.
 pub fn open(kind: Kind, message: [u8]) -> [u8] fails FrameError {
+  claim succeeds == is_sealed(kind, message)
+  claim if succeeds { result == message[1..message.size - 4] }
+
   if message.size < overhead { fail :damaged }
   end = message.size - 4
   if message.load_le32(end) != crc.crc32c(0, message[..end]) { fail :damaged }
   if message[0] != kind.letter { fail :other_kind }
   message[1..end]
+}
+
+// Whether a message is of this kind, and has the right checksum.
+pub spec fn is_sealed(kind: Kind, message: [u8]) -> Bool {
+  end = message.size - 4
+  message.size >= overhead
+    and message[0] == kind.letter
+    and message.load_le32(end) == crc.crc32c_of(0, message[..end])
 }

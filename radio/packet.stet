@@ -32,6 +32,9 @@ pub inline fn Packet.ingredient(self, n: Size) -> Ingredient {
 }
 
 pub fn Packet.ingredients(self) -> List<Ingredient> {
+  claim result.size == @ingredient_count()
+  claim every n in 0..result.size { result[n] == @ingredient(n) }
+
   List.filled_by(@ingredient_count(), n => @ingredient(n))
 }
 
@@ -46,15 +49,27 @@ pub fn Ingredient.matches(self, bytes: [u8]) -> Bool {
 // Returns the packet that mixes these tiles. `map` has the bytes of every tile, each under 4 GiB.
 pub fn encode(tiles: [Tile], map: [List<u8>]) -> List<u8> {
   require every tile in tiles { tile < map.size and map[tile].size < 1 << 32 }
+  claim decode(result).carries(tiles, map)
 
   contents = tiles.map(tile => map[tile][..])
   var mix_size = 0
-  for bytes in contents { mix_size = max(mix_size, bytes.size) }
+  for done, bytes in contents {
+    invariant is_longest(mix_size, contents[..done])
 
-  frame.seal(:packet, 4 + ingredient_size * tiles.size + mix_size, (edit message) => {
+    mix_size = max(mix_size, bytes.size)
+  }
+
+  spec mix_start = 5 + ingredient_size * tiles.size
+  sealed = frame.seal(:packet, 4 + ingredient_size * tiles.size + mix_size, (edit message) => {
     var mix = List.filled(mix_size, u8(0))
     message.put_le32(u32(tiles.size))
     xor.add_tiles(edit mix, contents, n => {
+      invariant message.size == 5 + ingredient_size * n
+      invariant message[0] == 'P' and message.load_le32(1) == tiles.size
+      invariant every k in 0..n {
+        is_listed(message, 5 + ingredient_size * k, tiles[k], contents[k])
+      }
+
       message.put_le32(u32(tiles[n]))
       message.put_le32(u32(contents[n].size))
       message.put_le32(fingerprint(contents[n]))
@@ -62,6 +77,17 @@ pub fn encode(tiles: [Tile], map: [List<u8>]) -> List<u8> {
 
     message.extend(mix)
   })
+
+  prove frame.is_sealed(:packet, sealed)
+  prove sealed.size == mix_start + mix_size + 4 and sealed.load_le32(1) == tiles.size
+  prove every n in 0..tiles.size {
+    is_listed(sealed, 5 + ingredient_size * n, tiles[n], contents[n])
+  }
+
+  prove every at in 0..mix_size { sealed[mix_start + at] == xor.mixed_byte(contents, at) }
+  prove contents == contents_of(tiles, map)
+  prove decode(sealed) succeeds
+  sealed
 }
 
 pub fn decode(message: [u8]) -> Packet fails FrameError {
@@ -81,4 +107,33 @@ pub fn decode(message: [u8]) -> Packet fails FrameError {
   }
 
   packet
+}
+
+// Whether the packet lists just these tiles, and its mix is their XOR and as long as the longest.
+pub spec fn Packet.carries(self, tiles: [Tile], map: [List<u8>]) -> Bool {
+  every tile in tiles { tile < map.size }
+    and @ingredient_count() == tiles.size
+    and every n, tile in tiles {
+      @ingredient(n).tile == tile and @ingredient(n).matches(map[tile])
+    }
+    and is_longest(@mix.size, contents_of(tiles, map))
+    and every at, byte in @mix { byte == xor.mixed_byte(contents_of(tiles, map), at) }
+}
+
+pub spec fn contents_of(tiles: [Tile], map: [List<u8>]) -> [[u8]] {
+  require every tile in tiles { tile < map.size }
+
+  tiles.map(tile => map[tile][..])
+}
+
+spec fn is_longest(size: Int, contents: [[u8]]) -> Bool {
+  every bytes in contents { bytes.size <= size }
+    and (size == 0 or any bytes in contents { bytes.size == size })
+}
+
+spec fn is_listed(message: [u8], at: Int, tile: Tile, bytes: [u8]) -> Bool {
+  0 <= at <= message.size - ingredient_size
+    and message.load_le32(at) == tile
+    and message.load_le32(at + 4) == bytes.size
+    and message.load_le32(at + 8) == fingerprint(bytes)
 }

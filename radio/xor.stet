@@ -5,7 +5,7 @@
 //
 // The center starts from zeros, and gets the mix. A vehicle starts from the mix, with its own tiles
 // of which the missing one is empty, and gets that tile.
-pub simd fn add_tiles(edit sum: [u8], tiles: [[u8]], while_cached: fn(Size)) {
+pub simd fn add_tiles(edit sum: [u8], tiles: [[u8]], while_cached: fn(Int)) {
   claim every at in 0..sum.size { sum[at] == (old sum)[at] ^ mixed_byte(tiles, at) }
 
   // A tile is seldom in the cache, so it's asked for a few turns before it's needed.
