@@ -1,34 +1,78 @@
 // Laws about several calls. This file is only here for its proofs, and can't be imported by users.
+import ./center/clique { Plan }
+import ./radio/ids { Tile }
+import ./radio/packet
 import ./radio/xor { byte_of, mixed_byte }
+import ./vehicle/receiver { Receiver, Update, can_use, copies_for, left_of }
 
-// Whether a vehicle has the center's bytes for every ingredient but one, and none for that.
-pub spec fn lacks_only(missing: Size, tiles: [[u8]], own_tiles: [[u8]]) -> Bool {
-  own_tiles.size == tiles.size and every n in 0..tiles.size {
-    own_tiles[n] == if n == missing { [] } else { tiles[n] }
+// Whether each of these tiles is on the vehicle's map, and has the center's bytes if it's held.
+pub spec fn has_true_copies(receiver: Receiver, tiles: [Tile], map: [List<u8>]) -> Bool {
+  map.size == receiver.tile_count and every tile in tiles {
+    tile < map.size and if receiver.get(tile) is some(bytes) { bytes == map[tile] }
   }
 }
 
-// Cancelling the other ingredients of a mix leaves exactly the missing tile.
-pub fn mix_then_cancel(
-  tiles: [[u8]],
-  mix_size: Size,
-  missing: Size,
-  own_tiles: [[u8]],
-) -> List<u8> {
-  proved require lacks_only(missing, tiles, own_tiles)
-  proved require missing < tiles.size and tiles[missing].size <= mix_size
-  claim result == tiles[missing]
+// Whether a vehicle needs the tile at `missing`, and holds all the others.
+pub spec fn needs_only(receiver: Receiver, tiles: [Tile], missing: Int) -> Bool {
+  0 <= missing < tiles.size
+    and receiver.needs(tiles[missing])
+    and every n, tile in tiles { n == missing or receiver.holds(tile) }
+}
 
-  var mix = List.filled(mix_size, u8(0))
-  xor.add_tiles(edit mix, tiles, _ => {})
+// A plan's packet is never refused by a vehicle whose copies are right. It mends the gap of any
+// that needs only one ingredient, and the tile that comes out is the center's, byte for byte.
+pub fn encode_then_receive(plan: Plan, map: [List<u8>], edit receiver: Receiver) -> Update {
+  spec before = old receiver
 
-  var recovered = copy mix[..tiles[missing].size]
-  xor.add_tiles(edit recovered, own_tiles, _ => {})
-  prove every at in 0..recovered.size { recovered[at] == tiles[missing][at] } by {
-    others_cancel(missing, tiles, own_tiles, at)
+  proved require has_true_copies(before, plan.tiles, map)
+  claim succeeds
+  claim every n, tile in plan.tiles {
+    if needs_only(before, plan.tiles, n) { succeeds and result == :recovered(tile) }
   }
 
-  recovered
+  claim if succeeds and result is :recovered(tile) {
+    tile < map.size and receiver.get(tile) is some(bytes) and bytes == map[tile]
+  }
+
+  message = plan.encode(map)
+  spec repair = packet.decode(message)
+  prove every n in 0..plan.tiles.size {
+    if can_use(before, repair, n) {
+      left_of(before, repair, repair.ingredient(n).size) == map[plan.tiles[n]]
+    }
+  } by {
+    missing_tile_is_left(before, repair, plan.tiles, map, n)
+  }
+
+  receiver.receive(message)
+}
+
+proof fn missing_tile_is_left(
+  receiver: Receiver,
+  repair: packet.Packet,
+  tiles: [Tile],
+  map: [List<u8>],
+  missing: Size,
+) {
+  require has_true_copies(receiver, tiles, map), repair.carries(tiles, map)
+  require can_use(receiver, repair, missing)
+  claim left_of(receiver, repair, repair.ingredient(missing).size) == map[tiles[missing]]
+
+  contents = packet.contents_of(tiles, map)
+  copies = copies_for(receiver, repair)
+  prove lacks_only(missing, contents, copies)
+  prove every at in 0..contents[missing].size {
+    mixed_byte(contents, at) ^ mixed_byte(copies, at) == contents[missing][at]
+  } by {
+    others_cancel(missing, contents, copies, at)
+  }
+}
+
+// Whether a vehicle has the center's bytes for every ingredient but one, and none for that.
+spec fn lacks_only(missing: Size, tiles: [[u8]], own_tiles: [[u8]]) -> Bool {
+  own_tiles.size == tiles.size and every n in 0..tiles.size {
+    own_tiles[n] == if n == missing { [] } else { tiles[n] }
+  }
 }
 
 proof fn others_cancel(missing: Size, tiles: [[u8]], own_tiles: [[u8]], at: Int) {

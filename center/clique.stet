@@ -28,6 +28,8 @@ pub data Plan { tiles: List<Tile>, repairs: List<Repair> }
 
 // Returns the bytes to broadcast. `map` has the bytes of every tile, each under 4 GiB.
 pub fn Plan.encode(self, map: [List<u8>]) -> List<u8> {
+  claim packet.decode(result).carries(@tiles, map)
+
   packet.encode(@tiles, map)  // allow(slow-guard): it's one test for each ingredient
 }
 

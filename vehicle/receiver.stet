@@ -127,6 +127,8 @@ pub fn Receiver.next_ack(edit self) -> Ack {
 
 // Takes a message from the radio, and keeps the tile that it yields, if that's one that's wanted.
 pub fn Receiver.receive(edit self, message: [u8]) -> ignorable Update fails PacketError {
+  spec before = old self
+
   claim never panics
   claim if succeeds and result is :recovered(tile) {
     @holds(tile)
@@ -137,14 +139,86 @@ pub fn Receiver.receive(edit self, message: [u8]) -> ignorable Update fails Pack
     identical(self, old self)
   }
 
+  // If it lacks just one ingredient and wants it, it cancels the others, and keeps what's left if
+  // that has the size and the fingerprint that the packet gives.
+  claim if packet.decode(message) returns repair {
+    every n in 0..repair.ingredient_count() {
+      if can_use(before, repair, n) {
+        spec missing = repair.ingredient(n)
+        spec left = left_of(before, repair, missing.size)
+        succeeds == missing.matches(left)
+          and if succeeds {
+            result == :recovered(missing.tile)
+              and @get(missing.tile) is some(bytes)
+              and bytes == left
+          }
+      }
+    }
+  }
+
+  // It recovers a tile in no other way.
+  claim if succeeds and result is :recovered(_) {
+    spec repair = packet.decode(message)
+    any n in 0..repair.ingredient_count() { can_use(before, repair, n) }
+  }
+
+  // A sound packet that it can't use isn't a failure, unless it's for a larger map.
+  claim if packet.decode(message) returns repair {
+    if knows_tiles_of(before, repair) and not needs_any_of(before, repair) {
+      succeeds and result is :nothing_needed
+    } else if knows_tiles_of(before, repair) {
+      (succeeds and result is :too_many_missing)
+        == every n in 0..repair.ingredient_count() { not can_use(before, repair, n) }
+    } else {
+      fails :unknown_tile(_)
+    }
+  }
+
+  // It only blames a copy that differs from the one that was mixed in.
+  claim if fails :wrong_copy(tile) { has_wrong_copy(before, packet.decode(message), tile) }
+
   repair = packet.decode(message) catch reason { fail :unreadable(reason) }
   var lacked_count = 0, needed: Ingredient? = none
+
+  // Where the needed ingredient is in the packet, and the last two that are lacked.
+  spec var place = 0
+  spec var lacked = 0
+  spec var earlier = 0
   for n in 0..repair.ingredient_count() {
+    invariant every k in 0..n { repair.ingredient(k).tile < @tile_count }
+    invariant 0 <= lacked_count <= n
+    invariant if lacked_count == 0 {
+      every k in 0..n { @holds(repair.ingredient(k).tile) }
+    }
+
+    invariant if lacked_count > 0 {
+      0 <= lacked < n and not @holds(repair.ingredient(lacked).tile)
+    }
+
+    invariant if lacked_count == 1 {
+      every k in 0..n { k == lacked or @holds(repair.ingredient(k).tile) }
+    }
+
+    invariant if lacked_count > 1 {
+      0 <= earlier < lacked and not @holds(repair.ingredient(earlier).tile)
+    }
+
+    invariant if needed is some(found) {
+      0 <= place < n and found == repair.ingredient(place) and @needs(found.tile)
+    } else {
+      every k in 0..n { not @needs(repair.ingredient(k).tile) }
+    }
+
     tile = repair.ingredient(n).tile
     if tile >= @tile_count { fail :unknown_tile(tile) }
     if @held.has(tile) { continue }
     lacked_count += 1
-    if @wanted.has(tile) { needed = repair.ingredient(n) }
+    spec earlier = lacked
+    spec lacked = n
+    if @wanted.has(tile) {
+      needed = repair.ingredient(n)
+      spec place = n
+    }
   }
 
   missing = needed else return :nothing_needed
@@ -153,6 +227,9 @@ pub fn Receiver.receive(edit self, message: [u8]) -> ignorable Update fails Pack
   tiles = repair.ingredients().map(ingredient => @shelf.get(ingredient.tile))
   var bytes = copy repair.mix[..missing.size]
   xor.add_tiles(edit bytes, tiles, _ => {})
+  prove can_use(self, repair, place)
+  prove tiles == copies_for(self, repair)
+  prove bytes == left_of(self, repair, missing.size)
   if not missing.matches(bytes) { fail @blame(repair) }
 
   @store(missing.tile, bytes)
@@ -161,6 +238,12 @@ pub fn Receiver.receive(edit self, message: [u8]) -> ignorable Update fails Pack
 
 // Says why a packet yielded the wrong bytes.
 fn Receiver.blame(self, repair: Packet) -> PacketError {
+  claim if result is :wrong_copy(tile) {
+    has_wrong_copy(self, repair, tile)
+  } else {
+    result == :unreadable(:damaged)
+  }
+
   for ingredient in repair.ingredients() {
     if @get(ingredient.tile) is some(bytes) and not ingredient.matches(bytes) {
       return :wrong_copy(ingredient.tile)
@@ -176,5 +259,42 @@ pub spec fn Receiver.wants(self, tile: Tile) -> Bool { @wanted.has(tile) }
 pub spec fn keeps_other_tiles(a: Receiver, b: Receiver, tile: Tile) -> Bool {
   every other: Tile {
     other == tile or a.holds(other) == b.holds(other) and a.get(other) == b.get(other)
+  }
+}
+
+pub spec fn Receiver.needs(self, tile: Tile) -> Bool { @wants(tile) and not @holds(tile) }
+
+pub spec fn knows_tiles_of(receiver: Receiver, repair: Packet) -> Bool {
+  every n in 0..repair.ingredient_count() { repair.ingredient(n).tile < receiver.tile_count }
+}
+
+pub spec fn needs_any_of(receiver: Receiver, repair: Packet) -> Bool {
+  any n in 0..repair.ingredient_count() { receiver.needs(repair.ingredient(n).tile) }
+}
+
+// Whether a vehicle needs the ingredient at `missing`, and holds all the others.
+pub spec fn can_use(receiver: Receiver, repair: Packet, missing: Int) -> Bool {
+  0 <= missing < repair.ingredient_count()
+    and receiver.needs(repair.ingredient(missing).tile)
+    and every n in 0..repair.ingredient_count() {
+      n == missing or receiver.holds(repair.ingredient(n).tile)
+    }
+}
+
+// A vehicle's own bytes for each ingredient, which are empty for one that it lacks.
+pub spec fn copies_for(receiver: Receiver, repair: Packet) -> [[u8]] {
+  range_list(0, repair.ingredient_count())
+    .map(n => receiver.shelf.bytes_of(repair.ingredient(n).tile))
+}
+
+// The start of the mix, with a vehicle's own copies XORed out.
+pub spec fn left_of(receiver: Receiver, repair: Packet, size: Int) -> [u8] {
+  range_list(0, size)
+    .map(at => xor.byte_of(repair.mix, at) ^ xor.mixed_byte(copies_for(receiver, repair), at))
+}
+
+pub spec fn has_wrong_copy(receiver: Receiver, repair: Packet, tile: Tile) -> Bool {
+  receiver.get(tile) is some(bytes) and any n in 0..repair.ingredient_count() {
+    repair.ingredient(n).tile == tile and not repair.ingredient(n).matches(bytes)
   }
 }
