@@ -91,8 +91,12 @@ pub inline fn each_shared(a: [u64], b: [u64], visit: fn(Int)) {
 pub inline fn each_member(word: u64, at: Size, visit: fn(Int)) {
   var unseen = word
   while unseen != 0 {
-    visit(64 * at + unseen.trailing_zeros())
-    unseen &= unseen - 1
+    invariant every k in 0..64 {
+      has_bit(unseen, k) == (has_bit(word, k) and k >= masks.first_set_bit(unseen))
+    }
+
+    visit(64 * at + masks.first_set_bit(unseen))
+    unseen = masks.clear_first_set_bit(unseen)
   }
 }
 

@@ -18,39 +18,89 @@ pub type PackedSet {
   // How many times a listed word has become all ones or all zeros.
   settled_count: Int = 0,
 }
+  claim are_laid_out(@chunks, @listed.size)
 
 // A bitmap leaves off the zeros at its end.
 pub inline fn word_of(bitmap: [u64], at: Int) -> u64 { bitmap.get(at) else 0 }
 
-pub fn PackedSet.new() -> PackedSet { PackedSet {} }
+pub fn PackedSet.new() -> PackedSet {
+  claim every at: Size { result.word_at(at) == 0 }
+
+  PackedSet {}
+}
 
 pub simd fn PackedSet.of(bitmap: [u64]) -> PackedSet {
-  var size: Size = 0
-  chunks = List.filled_by(bitmap.size.ceil_div(64), number => {
-    words = chunk_of(bitmap, number)
-    full = ~other_than(u64.max_value(), words)
-    listed = other_than(0, words) & ~full
-    Chunk { full, listed, start: replace(edit size, size + listed.count_ones()) }
-  })
+  claim every at: Size { result.word_at(at) == word_of(bitmap, at) }
+
+  var chunks = List<Chunk>(), size: Size = 0
+  chunks.reserve_exact(bitmap.size.ceil_div(64))
+  for number in 0..bitmap.size.ceil_div(64) {
+    invariant chunks.size == number and size == start_of(chunks, number)
+    invariant are_laid_out(chunks, size)
+    invariant every n, chunk in chunks { chunk.start == start_of(chunks, n) }
+    invariant every n, chunk in chunks { chunk.describes(bitmap, n) }
+
+    chunk = Chunk.of(bitmap, number, start: size)
+    chunks.push(chunk)
+    size += chunk.listed.count_ones()
+  }
 
   var listed = List<u64>()
   listed.reserve_exact(size)
   for number, chunk in chunks {
-    grid.each_member(chunk.listed, number, at => listed.push(bitmap[at]))
+    invariant listed.size == start_of(chunks, number)
+    invariant every n in 0..number { chunks[n].has_copied(bitmap, n, listed, 64) }
+
+    chunk.copy_words(bitmap, number, edit listed)
   }
 
   PackedSet { chunks, listed }
 }
 
-pub fn PackedSet.chunk_count(self) -> Size { @chunks.size }
+inline fn Chunk.of(bitmap: [u64], number: Size, start: Size) -> Chunk {
+  claim result.start == start and result.describes(bitmap, number)
+  claim result.full & result.listed == 0
+
+  words = chunk_of(bitmap, number)
+  full = ~other_than(u64.max_value(), words)
+  Chunk { full, listed: other_than(0, words) & ~full, start }
+}
+
+inline fn Chunk.copy_words(self, bitmap: [u64], number: Size, edit listed: List<u64>) {
+  proved require @start == listed.size
+  claim listed.size == @end() and (old listed).is_prefix_of(listed)
+  claim @has_copied(bitmap, number, listed, 64)
+
+  grid.each_member(@listed, number, at => {
+    invariant listed.size == @start + ones_below(@listed, at - 64 * number)
+    invariant (old listed).is_prefix_of(listed)
+    invariant @has_copied(bitmap, number, listed, at - 64 * number)
+
+    prove has_bit(@listed, at - 64 * number)
+    listed.push(bitmap[at])
+  })
+}
+
+pub fn PackedSet.chunk_count(self) -> Size {
+  claim every at: Size { at < 64 * result or @word_at(at) == 0 }
+
+  @chunks.size
+}
 
 pub inline fn PackedSet.word(self, at: Size) -> u64 {
+  claim result == @word_at(at)
+
   chunk = @chunk(at / 64)
   if chunk.place_of(at % 64) is some(place) { return @listed[place] }
   if (chunk.full >> (at % 64)) & 1 == 1 { u64.max_value() } else { 0 }
 }
 
-pub fn PackedSet.has(self, tile: Size) -> Bool { (@word(tile / 64) >> (tile % 64)) & 1 == 1 }
+pub fn PackedSet.has(self, tile: Size) -> Bool {
+  claim never panics
+  claim result == has_bit(@word_at(tile / 64), tile % 64)
+
+  (@word(tile / 64) >> (tile % 64)) & 1 == 1
+}
 
 // Returns a range of words outside which all are zero.
 pub fn PackedSet.span(self) -> (Size, Size) {
@@ -92,6 +142,10 @@ pub inline fn PackedSet.prefetch(self) {
 
 // Returns a bit for each word of a chunk in which the bitmap differs from this set.
 pub inline fn PackedSet.differences(self, bitmap: [u64], number: Size) -> u64 {
+  claim every k in 0..64 {
+    has_bit(result, k) == (@word_at(64 * number + k) != word_of(bitmap, 64 * number + k))
+  }
+
   chunk = @chunk(number)
   words = chunk_of(bitmap, number)
   if chunk.full == u64.max_value() and is_full(words) { return 0 }
@@ -99,7 +153,17 @@ pub inline fn PackedSet.differences(self, bitmap: [u64], number: Size) -> u64 {
 
   var found = chunk.full & other_than(u64.max_value(), words), unseen = chunk.listed
   if ~chunk.used() != 0 { found |= ~chunk.used() & other_than(0, words) }
-  for word in @listed[chunk.start..chunk.start + unseen.count_ones()] {
+  for done, word in @listed[chunk.start..chunk.start + unseen.count_ones()] {
+    invariant done == ones_below(chunk.listed, masks.first_set_bit(unseen))
+    invariant every k in 0..64 {
+      has_bit(unseen, k) == (has_bit(chunk.listed, k) and k >= masks.first_set_bit(unseen))
+    }
+
+    invariant every k in 0..64 {
+      has_bit(found, k)
+        == (not has_bit(unseen, k) and @word_at(64 * number + k) != word_of(words, k))
+    }
+
     at = masks.first_set_bit(unseen)
     if word_of(words, at) != word { found |= u64(1) << at }
     unseen = masks.clear_first_set_bit(unseen)
@@ -110,6 +174,11 @@ pub inline fn PackedSet.differences(self, bitmap: [u64], number: Size) -> u64 {
 
 // Makes one word the same as the bitmap's. The others may be brought up to date along with it.
 pub inline fn PackedSet.follow(edit self, bitmap: [u64], at: Size) {
+  claim @word_at(at) == word_of(bitmap, at)
+  claim every other: Size {
+    @word_at(other) == (old self).word_at(other) or @word_at(other) == word_of(bitmap, other)
+  }
+
   word = word_of(bitmap, at)
   if word == @word(at) { return }
   if @chunk(at / 64).place_of(at % 64) is some(place) and 2 * @settled_count < @listed.size {
@@ -127,21 +196,39 @@ inline fn PackedSet.chunk(self, number: Size) -> Chunk {
 inline fn Chunk.used(self) -> u64 { @full | @listed }
 
 inline fn Chunk.place_of(self, lane: masks.Lane64) -> Int? {
+  claim if has_bit(@listed, lane) {
+    result is some(place) and place == @start + ones_below(@listed, lane)
+  } else {
+    result is none
+  }
+
   bit = u64(1) << lane
   if @listed & bit == 0 { none } else { @start + (@listed & (bit - 1)).count_ones() }
 }
 
 // Returns a chunk's 64 words, or as many of them as the bitmap has.
 inline fn chunk_of(bitmap: [u64], number: Size) -> [u64] {
+  claim result.size <= 64
+  claim every k in 0..64 { word_of(result, k) == word_of(bitmap, 64 * number + k) }
+
   bitmap[min(64 * number, bitmap.size)..].first_items(64)
 }
 
 // Returns a bit for each of a chunk's words that isn't `word`.
 inline fn other_than(word: u64, words: [u64]) -> u64 {
+  claim every k in 0..64 { has_bit(result, k) == (word_of(words, k) != word) }
+
   if words.size >= 64 { return masks.bitmask_x64(k => words[k] != word) }
 
   var found = if word == 0 { 0 } else { u64.max_value() <<% words.size }
-  for k, other in words { found |= u64(Int(other != word)) << k }
+  for k, other in words {
+    invariant every j in 0..64 {
+      has_bit(found, j) == ((j < k or j >= words.size) and word_of(words, j) != word)
+    }
+
+    found |= u64(Int(other != word)) << k
+  }
+
   found
 }
 
@@ -153,11 +240,106 @@ inline fn is_blank(words: [u64]) -> Bool {
 
 inline fn are_all(word: u64, words: [u64]) -> Bool {
   require words.size == 64
+  claim if result {
+    every other in words { other == word }
+  }
 
   var odd = [u64(0); 16]
   for row in 0..4 {
-    for k in 0..16 { odd[k] |= words[16 * row + k] ^ word }
+    invariant every at in 0..16 * row { odd[at % 16] != 0 or words[at] == word }
+
+    for k in 0..16 {
+      invariant every at in 0..16 * row + k { odd[at % 16] != 0 or words[at] == word }
+
+      odd[k] |= words[16 * row + k] ^ word
+    }
   }
 
   masks.bitmask_x16(k => odd[k] != 0) == 0
+}
+
+// The word of the bitmap that the set stands for.
+pub spec fn PackedSet.word_at(self, at: Int) -> u64 {
+  chunk = @chunks.get(at / 64) else return 0
+  if has_bit(chunk.listed, at % 64) {
+    @listed.get(chunk.start + ones_below(chunk.listed, at % 64)) else 0
+  } else if has_bit(chunk.full, at % 64) {
+    u64.max_value()
+  } else {
+    0
+  }
+}
+
+// Whether each chunk has its own stretch of a list of this size.
+spec fn are_laid_out(chunks: [Chunk], size: Int) -> Bool {
+  every chunk in chunks { chunk.end() <= size and chunk.full & chunk.listed == 0 }
+    and every j in 0..chunks.size, i in 0..j { chunks[i].end() <= chunks[j].start }
+}
+
+spec fn Chunk.end(self) -> Int { @start + @listed.count_ones() }
+
+spec fn start_of(chunks: [Chunk], number: Int) -> Int {
+  if chunks.get(number - 1) is some(previous) { previous.end() } else { 0 }
+}
+
+// Whether each of the chunk's words that isn't listed is right.
+spec fn Chunk.describes(self, bitmap: [u64], number: Int) -> Bool {
+  every k in 0..64 {
+    has_bit(@listed, k)
+      or (bitmap.get(64 * number + k) else 0) == if has_bit(@full, k) { u64.max_value() } else { 0 }
+  }
+}
+
+// Whether each of its listed words before `end` is in its place.
+spec fn Chunk.has_copied(self, bitmap: [u64], number: Int, listed: [u64], end: Int) -> Bool {
+  every k in 0..end {
+    if has_bit(@listed, k) {
+      listed.get(@start + ones_below(@listed, k)) is some(word)
+        and word == bitmap.get(64 * number + k)
+    }
+  }
+}
+
+spec fn ones_below(word: u64, end: Int) -> Int {
+  opaque
+
+  claim 0 <= result <= word.count_ones()
+  claim if has_bit(word, end) { result < word.count_ones() }
+  claim if end >= 64 { result == word.count_ones() }
+  claim if end <= word.trailing_zeros() { result == 0 }
+
+  if end <= 0 {
+    0
+  } else if end >= 64 {
+    word.count_ones()
+  } else {
+    (word & ((u64(1) << end) - 1)).count_ones()
+  }
+}
+
+// The count goes up just after each bit that's set, and nowhere else.
+proof fn ones_between(word: u64, a: Int, b: Int) {
+  about ones_below(word, a), ones_below(word, b)
+
+  require 0 <= a < b <= 64, has_bit(word, a)
+  decreases b
+
+  claim ones_below(word, a) < ones_below(word, b)
+  claim if every k in a + 1..b { not has_bit(word, k) } {
+    ones_below(word, b) == ones_below(word, a) + 1
+  }
+
+  one_more_bit(word, b - 1)
+  if a < b - 1 { ones_between(word, a, b - 1) }
+}
+
+proof fn one_more_bit(word: u64, k: Int) {
+  require 0 <= k < 64
+  claim ones_below(word, k + 1) == ones_below(word, k) + Int(has_bit(word, k))
+
+  low = word & ((u64(1) << k) - 1)
+  next = if k == 63 { word } else { word & ((u64(1) << (k + 1)) - 1) }
+  prove next.count_ones() == low.count_ones() + Int(has_bit(word, k)) by { cases k }
+  unfold ones_below(word, k)
+  unfold ones_below(word, k + 1)
 }
