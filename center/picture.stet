@@ -14,23 +14,36 @@ pub data Change { at: Size, before: Word, after: Word }
 
 // What's assumed of a vehicle that hasn't replied.
 pub fn Picture.blank() -> Picture {
+  claim every at: Size { result.word_at(at) == Word { held: 0, wanted: 0 } }
+
   Picture { sequence: 0, held: PackedSet.new(), wanted: PackedSet.new() }
 }
 
 pub inline fn Picture.word(self, at: Size) -> Word {
+  claim result == @word_at(at)
+
   Word { held: @held.word(at), wanted: @wanted.word(at) }
 }
 
 // Takes on a reply's bitmaps, and returns the words that changed, in order.
 pub simd fn Picture.redraw(edit self, held: [u64], wanted: [u64]) -> List<Change> {
+  spec before = old self
+
+  claim every at: Size { @word_at(at) == word_in(held, wanted, at) }
+  claim are_the_changes(result, before, self)
+
   @held.prefetch()
   @wanted.prefetch()
 
   var changes = List<Change>()
   old_count = max(@held.chunk_count(), @wanted.chunk_count())
   for chunk in 0..max(old_count, max(held.size, wanted.size).ceil_div(64)) {
+    invariant lists_changes(changes, before, held, wanted, 64 * chunk)
+
     differences = @held.differences(held, chunk) | @wanted.differences(wanted, chunk)
     grid.each_member(differences, chunk, at => {
+      invariant lists_changes(changes, before, held, wanted, at)
+
       if changes.is_empty() { changes.reserve(24) }
       changes.push(Change {
         at,
@@ -40,10 +53,70 @@ pub simd fn Picture.redraw(edit self, held: [u64], wanted: [u64]) -> List<Change
     })
   }
 
-  for change in changes {
+  prove every at: Size {
+    before.word_at(at) == word_in(held, wanted, at) or any change in changes { change.at == at }
+  }
+
+  for done, change in changes {
+    invariant follows(@held, before.held, held, changes[..done])
+    invariant follows(@wanted, before.wanted, wanted, changes[..done])
+
     @held.follow(held, change.at)
     @wanted.follow(wanted, change.at)
   }
 
   changes
+}
+
+pub spec fn Picture.word_at(self, at: Int) -> Word {
+  Word { held: @held.word_at(at), wanted: @wanted.word_at(at) }
+}
+
+pub spec fn word_in(held: [u64], wanted: [u64], at: Int) -> Word {
+  Word { held: held.get(at) else 0, wanted: wanted.get(at) else 0 }
+}
+
+// Whether these are just the words in which two pictures differ, in order.
+pub spec fn are_the_changes(changes: [Change], before: Picture, after: Picture) -> Bool {
+  are_in_order(changes)
+    and every change in changes {
+      change.before == before.word_at(change.at)
+        and change.after == after.word_at(change.at)
+        and change.before != change.after
+    }
+    and every at: Size {
+      before.word_at(at) == after.word_at(at) or any change in changes { change.at == at }
+    }
+}
+
+pub spec fn are_in_order(changes: [Change]) -> Bool {
+  every j in 0..changes.size, i in 0..j { changes[i].at < changes[j].at }
+}
+
+// The same, for a reply's words before `end`.
+spec fn lists_changes(
+  changes: [Change],
+  before: Picture,
+  held: [u64],
+  wanted: [u64],
+  end: Int,
+) -> Bool {
+  are_in_order(changes)
+    and every change in changes {
+      change.at < end
+        and change.before == before.word_at(change.at)
+        and change.after == word_in(held, wanted, change.at)
+        and change.before != change.after
+    }
+    and every at in 0..end {
+      before.word_at(at) == word_in(held, wanted, at) or any change in changes { change.at == at }
+    }
+}
+
+// Whether each word of a set is as it was or as the bitmap has it, and the latter at these changes.
+spec fn follows(set: PackedSet, before: PackedSet, bitmap: [u64], changes: [Change]) -> Bool {
+  every change in changes { set.word_at(change.at) == word_of(bitmap, change.at) }
+    and every at: Size {
+      set.word_at(at) == before.word_at(at) or set.word_at(at) == word_of(bitmap, at)
+    }
 }

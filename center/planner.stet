@@ -1,9 +1,11 @@
 // The center's side: what each vehicle is known to hold and need, and what to broadcast next.
+import bitset { BitSet }
 import ../radio/ack { Ack }
 import ../radio/ids { Count, Tile, Vehicle }
 import ./clique { Clique, Plan }
 import ./index { Index }
 import ./line { Urgency }
+import ./packed_set { word_of }
 import ./picture { Picture }
 
 pub type Planner {
@@ -74,7 +76,7 @@ pub fn Planner.acknowledge(edit self, ack: Ack) -> ignorable Receipt fails AckEr
   claim if succeeds { (result is :stale) == is_stale }
   claim if fails or is_stale { identical(self, old self) }
   claim if succeeds and not is_stale { @last_sequence(ack.vehicle) == ack.sequence }
-  tested claim if succeeds and not is_stale {
+  claim if succeeds and not is_stale {
     every tile: Tile {
       @is_delivered(ack.vehicle, tile) == ack.held.has(tile)
         and @is_needed(ack.vehicle, tile) == (ack.wanted.has(tile) and not ack.held.has(tile))
@@ -91,11 +93,19 @@ pub fn Planner.acknowledge(edit self, ack: Ack) -> ignorable Receipt fails AckEr
   if @last_sequence(ack.vehicle) is some(last) and ack.sequence <= last { return :stale }
 
   var picture = @latest[ack.vehicle].take() else Picture.blank()
-  changes = picture.redraw(ack.held.key(), ack.wanted.key())
+  changes = picture.redraw(words_of(ack.held), words_of(ack.wanted))
   @index.revise(ack.vehicle, picture, changes)
   picture.sequence = ack.sequence
   @latest[ack.vehicle] = picture
   :applied
+}
+
+inline fn words_of(set: BitSet) -> [u64] {
+  claim every tile: Size {
+    has_bit(word_of(result, tile / 64), tile % 64) == set.has(tile)
+  }
+
+  set.key()
 }
 
 // Drops all that's known of a vehicle, such as one that has gone off duty or out of range. It
