@@ -2,14 +2,20 @@
 import masks
 import ../radio/ids { Count, Tile, Vehicle }
 
-pub type Grid { row_size: Count, words: List<u64> }
+pub type Grid { pub readonly row_size: Count, words: List<u64> }
 
 pub fn Grid.new(vehicle_count: Count, tile_count: Count) -> Grid {
+  claim result.has_shape(vehicle_count, tile_count)
+  claim every tile: Size, vehicle: Size { not result.has(tile, vehicle) }
+
   row_size = vehicle_count.ceil_div(64)
   Grid { row_size, words: List.filled(row_size * tile_count, u64(0)) }
 }
 
 pub inline fn Grid.row(self, tile: Tile) -> [u64] {
+  claim result.size == @row_size
+  claim every vehicle: Size { is_in(result, vehicle) == @has(tile, vehicle) }
+
   @words[tile * @row_size..(tile + 1) * @row_size]
 }
 
@@ -19,28 +25,66 @@ pub inline fn Grid.prefetch(self, tile: Int) {
 
 // Adds the vehicle to the tile's set, or removes it if it's there.
 pub inline fn Grid.toggle(edit self, tile: Tile, vehicle: Vehicle) {
+  proved require vehicle < 64 * @row_size
+  claim @row_size == old @row_size and @words.size == old @words.size
+  claim every row: Size, other: Size {
+    @has(row, other) == ((old self).has(row, other) != (row == tile and other == vehicle))
+  }
+
   @words[tile * @row_size + vehicle / 64] ^= u64(1) << (vehicle % 64)
 }
 
 pub inline fn has(row: [u64], vehicle: Vehicle) -> Bool {
+  claim result == is_in(row, vehicle)
+
   (row[vehicle / 64] >> (vehicle % 64)) & 1 == 1
 }
 
 pub inline fn toggle(edit row: [u64], vehicle: Vehicle) {
+  claim every other: Size {
+    is_in(row, other) == (is_in(old row, other) != (other == vehicle))
+  }
+
   row[vehicle / 64] ^= u64(1) << (vehicle % 64)
 }
 
 pub fn count(row: [u64]) -> Int { row.sum(word => word.count_ones()) }
 
-pub inline fn is_empty(row: [u64]) -> Bool { not any_bit(row, row, (word, _) => word) }
+pub inline fn is_empty(row: [u64]) -> Bool {
+  claim result == every vehicle: Size { not is_in(row, vehicle) }
 
-pub inline fn overlap(a: [u64], b: [u64]) -> Bool { any_bit(a, b, (x, y) => x & y) }
+  proof first_members(row, row)
+  not any_bit(row, row, (word, _) => word)
+}
 
-pub inline fn is_subset(a: [u64], b: [u64]) -> Bool { not any_bit(a, b, (x, y) => x & ~y) }
+pub inline fn overlap(a: [u64], b: [u64]) -> Bool {
+  claim result == any vehicle: Size { is_in(a, vehicle) and is_in(b, vehicle) }
 
-pub inline fn keep_only(edit row: [u64], other: [u64]) { update(edit row, other, (x, y) => x & y) }
+  proof first_members(a, b)
+  any_bit(a, b, (x, y) => x & y)
+}
+
+pub inline fn is_subset(a: [u64], b: [u64]) -> Bool {
+  claim result == every vehicle: Size { is_in(b, vehicle) or not is_in(a, vehicle) }
+
+  proof first_members(a, b)
+  not any_bit(a, b, (x, y) => x & ~y)
+}
+
+pub inline fn keep_only(edit row: [u64], other: [u64]) {
+  claim row.size == other.size and every at in 0..row.size { row[at] == (old row)[at] & other[at] }
+  claim every vehicle: Size {
+    is_in(row, vehicle) == (is_in(old row, vehicle) and is_in(other, vehicle))
+  }
+
+  update(edit row, other, (x, y) => x & y)
+}
 
 pub inline fn remove_all(edit row: [u64], other: [u64]) {
+  claim every vehicle: Size {
+    is_in(row, vehicle) == (is_in(old row, vehicle) and not is_in(other, vehicle))
+  }
+
   update(edit row, other, (x, y) => x & ~y)
 }
 
@@ -49,23 +93,36 @@ const stride = 16
 
 inline fn any_bit(a: [u64], b: [u64], combine: fn(u64, u64) -> u64) -> Bool {
   require a.size == b.size
+  claim result == any k in 0..a.size { combine(a[k], b[k]) != 0 }
 
   var at: Size = 0
   while at + stride <= a.size {
+    invariant every k in 0..at { combine(a[k], b[k]) == 0 }
+
     if masks.bitmask_x16(k => combine(a[at + k], b[at + k]) != 0) != 0 { return true }
     at += stride
   }
 
   var found = u64(0)
-  for k in at..a.size { found |= combine(a[k], b[k]) }
+  for k in at..a.size {
+    invariant (found != 0) == any done in 0..k { combine(a[done], b[done]) != 0 }
+
+    found |= combine(a[k], b[k])
+  }
+
   found != 0
 }
 
 inline fn update(edit row: [u64], other: [u64], combine: fn(u64, u64) -> u64) {
   require row.size == other.size
+  claim every k in 0..row.size { row[k] == combine((old row)[k], other[k]) }
 
   var at: Size = 0
   while at + stride <= row.size {
+    invariant every k in 0..row.size {
+      row[k] == if k < at { combine((old row)[k], other[k]) } else { (old row)[k] }
+    }
+
     for k in 0..stride { row[at + k] = combine(row[at + k], other[at + k]) }
     at += stride
   }
@@ -105,5 +162,24 @@ pub spec fn Grid.has_shape(self, vehicle_count: Int, tile_count: Int) -> Bool {
 }
 
 pub spec fn Grid.has(self, tile: Int, vehicle: Int) -> Bool {
-  @words.get(tile * @row_size + vehicle / 64) is some(word) and has_bit(word, vehicle % 64)
+  0 <= vehicle < 64 * @row_size
+    and @words.get(tile * @row_size + vehicle / 64) is some(word)
+    and has_bit(word, vehicle % 64)
+}
+
+pub spec fn is_in(row: [u64], vehicle: Int) -> Bool {
+  row.get(vehicle / 64) is some(word) and has_bit(word, vehicle % 64)
+}
+
+// A word that isn't zero has a vehicle to show for it.
+proof fn first_members(a: [u64], b: [u64]) {
+  claim every at in 0..min(a.size, b.size) {
+    spec shared = 64 * at + (a[at] & b[at]).trailing_zeros()
+    a[at] & b[at] == 0 or is_in(a, shared) and is_in(b, shared)
+  }
+
+  claim every at in 0..min(a.size, b.size) {
+    spec extra = 64 * at + (a[at] & ~b[at]).trailing_zeros()
+    a[at] & ~b[at] == 0 or is_in(a, extra) and not is_in(b, extra)
+  }
 }
