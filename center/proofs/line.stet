@@ -1,0 +1,102 @@
+// The words in which the line's claims are stated.
+part of line
+
+// The home of a block that's in no level, and the level of a tile that isn't waiting.
+const spare = -1
+
+pub spec fn Line.has_shape(self, vehicle_count: Int, tile_count: Int) -> Bool {
+  @seats.size == tile_count and vehicle_count <= samples.group_size * @samples.group_count
+}
+
+pub spec fn Line.urgency_of(self, tile: Size) -> Urgency { @urgencies.get(tile) else 0 }
+
+pub spec fn Line.waits(self, tile: Size) -> Bool {
+  @seats.get(tile) is some(seat) and is_taken(@blocks, seat) and tile_in(@tiles, seat) == tile
+}
+
+// Whether a tile is waiting, and is marked as one that a citywide vehicle needs.
+pub spec fn Line.is_citywide(self, tile: Size) -> Bool {
+  @waits(tile) and has_bit(@blocks[@seats[tile].block].citywide, @seats[tile].lane)
+}
+
+// Whether a tile is waiting, and has this vehicle among its samples.
+pub spec fn Line.names(self, tile: Size, vehicle: Size) -> Bool {
+  @waits(tile) and @samples.names(@seats[tile], vehicle)
+}
+
+spec fn Line.level_of(self, tile: Size) -> Int {
+  if @waits(tile) { @homes.get(@seats[tile].block) else spare } else { spare }
+}
+
+// Whether each waiting tile is in the level of its urgency.
+pub spec fn Line.is_ranked(self) -> Bool {
+  every tile: Size { not @waits(tile) or @level_of(tile) == @urgency_of(tile) }
+}
+
+// Whether a tile waits in both lines or in neither, with the same notes of its needers.
+pub spec fn Line.keeps_notes_of(self, before: Line, tile: Size) -> Bool {
+  @waits(tile) == before.waits(tile)
+    and @is_citywide(tile) == before.is_citywide(tile)
+    and every vehicle: Size { @names(tile, vehicle) == before.names(tile, vehicle) }
+}
+
+pub spec fn Line.keeps_notes(self, before: Line) -> Bool {
+  every tile: Size { @keeps_notes_of(before, tile) }
+}
+
+pub spec fn Line.keeps_notes_but(self, before: Line, changed: Int) -> Bool {
+  every tile: Size { tile == changed or @keeps_notes_of(before, tile) }
+}
+
+// Whether the tiles have at most changed seats within their levels.
+spec fn Line.keeps_all(self, before: Line) -> Bool {
+  @keeps_notes(before) and every tile: Size { @level_of(tile) == before.level_of(tile) }
+}
+
+spec fn Line.keeps_all_but(self, before: Line, changed: Int) -> Bool {
+  @keeps_notes_but(before, changed) and every tile: Size {
+    tile == changed
+      or @level_of(tile) == before.level_of(tile) and @seats.get(tile) == before.seats.get(tile)
+  }
+}
+
+spec fn is_taken(blocks: [Block], seat: Seat) -> Bool {
+  blocks.get(seat.block) is some(block) and has_bit(block.taken, seat.lane)
+}
+
+spec fn tile_in(tiles: [[u32; 64]], seat: Seat) -> Int {
+  if tiles.get(seat.block) is some(row) { row[seat.lane] } else { 0 }
+}
+
+// Whether a seat is empty, and is in some level.
+spec fn Line.is_free(self, seat: Seat) -> Bool {
+  @homes.get(seat.block) is some(home) and home != spare and not is_taken(@blocks, seat)
+}
+
+spec fn Line.is_empty_from(self, block: u32, start: Int) -> Bool {
+  @blocks.get(block) is some(seats) and every lane in start..64 { not has_bit(seats.taken, lane) }
+}
+
+spec fn Line.share_a_level(self, a: u32, b: u32) -> Bool {
+  @homes.get(a) is some(home) and home != spare and @homes.get(b) == home
+}
+
+// Whether each block is listed in its home, just once, and nowhere else.
+spec fn are_filed(levels: [Level], spare_blocks: [u32], homes: [Int]) -> Bool {
+  are_spare(spare_blocks, homes)
+    and every urgency, level in levels {
+      are_distinct(level.blocks) and every block in level.blocks { homes.get(block) == urgency }
+    }
+    and every block, home in homes {
+      home == spare
+        or levels.get(home) is some(level) and any listed in level.blocks { listed == block }
+    }
+}
+
+spec fn are_spare(blocks: [u32], homes: [Int]) -> Bool {
+  are_distinct(blocks) and every block in blocks { homes.get(block) == spare }
+}
+
+spec fn are_distinct(blocks: [u32]) -> Bool {
+  every j in 0..blocks.size, i in 0..j { blocks[i] != blocks[j] }
+}
