@@ -48,8 +48,6 @@ pub inline fn toggle(edit row: [u64], vehicle: Vehicle) {
   row[vehicle / 64] ^= u64(1) << (vehicle % 64)
 }
 
-pub fn count(row: [u64]) -> Int { row.sum(word => word.count_ones()) }
-
 pub inline fn is_empty(row: [u64]) -> Bool {
   claim result == every vehicle: Size { not is_in(row, vehicle) }
 

@@ -1,9 +1,12 @@
 // The vehicles' replies turned sideways: who holds each tile, who needs it, and its place in line.
 import ../radio/ids { Count, Tile, Vehicle }
 import ./blanks { Blanks }
-import ./grid { Grid }
-import ./line { Line }
-import ./picture { Change, Picture }
+import ./grid { Grid, is_in }
+import ./line { Line, Urgency }
+import ./picture { Change, Picture, Word }
+import ./tally { Tally, cover_map, fit_map, is_held, is_needed, lead_to }
+
+part proofs/index
 
 // A tile is in the line exactly when it has a needer.
 pub data Index {
@@ -16,12 +19,19 @@ pub data Index {
   needy: List<u64>,
   // The vehicles that hold or want every tile. The others are called local.
   citywide: List<u64>,
+  // The words of each vehicle's newest reply, which all of the above follow.
+  told: ProofOnly<List<List<Word>>>,
 }
 
-// How many tiles a vehicle holds, and how many it needs.
-pub data Tally { held: Int = 0, needed: Int = 0 }
-
 pub fn Index.new(vehicle_count: Count, tile_count: Count) -> Index {
+  claim result.is_sound() and result.tile_count == tile_count and result.told.size == vehicle_count
+  claim every words in result.told {
+    every word in words { word == Word { held: 0, wanted: 0 } }
+  }
+
+  claim every tile: Size { result.line.urgency_of(tile) == 0 }
+
+  spec nothing = range_list(0, tile_count.ceil_div(64)).map(_ => Word { held: 0, wanted: 0 })
   Index {
     tile_count,
     needers: Grid.new(vehicle_count, tile_count),
@@ -30,85 +40,242 @@ pub fn Index.new(vehicle_count: Count, tile_count: Count) -> Index {
     tallies: List.filled(vehicle_count, Tally {}),
     needy: List.filled(vehicle_count.ceil_div(64), u64(0)),
     citywide: List.filled(vehicle_count.ceil_div(64), u64(0)),
+    told: proof_only(range_list(0, vehicle_count).map(_ => nothing)),
   }
 }
 
 // Follows the changes that have been made to a vehicle's picture, touching only the tiles that
 // differ.
 pub simd fn Index.revise(edit self, vehicle: Vehicle, picture: Picture, changes: [Change]) {
-  edit tally = @tallies[vehicle]
-  for Change { at, before, after } in changes {
-    tally.held += after.held.count_ones() - before.held.count_ones()
-    tally.needed += after.needed().count_ones() - before.needed().count_ones()
-    first = 64 * at + (before.needed() ^ after.needed()).trailing_zeros()
+  spec words = picture.words(old @tile_count)
+
+  proved require @is_sound() and vehicle < @told.size
+  proved require fit_map(words, @tile_count) and lead_to(changes, @told[vehicle], words)
+  claim @is_sound() and @told == (old @told).with_item_at(vehicle, words)
+  claim @tile_count == old @tile_count and @line.keeps_urgencies(old @line)
+
+  @count(vehicle, changes)
+  proof tally.gains_add_up(changes, @told[vehicle], words)
+  proof tally.count_shows_needs(words, @tile_count)
+  proof tally.count_shows_cover(words, @tile_count)
+
+  Tally { held, needed } = @tallies[vehicle]
+  had_needs = grid.has(@needy, vehicle)
+  has_moved = grid.has(@citywide, vehicle) != (held + needed == @tile_count)
+  if had_needs != (needed > 0) { grid.toggle(edit @needy, vehicle) }
+  if has_moved { grid.toggle(edit @citywide, vehicle) }
+  prove every tile: Size {
+    @has_marked(tile) or has_moved and had_needs and @needers.has(tile, vehicle)
+  }
+
+  spec counted = self
+  @follow_all(vehicle, changes, proof_only(words))
+  prove @has_needs_of(vehicle, words) by { needs_by_tile(self, vehicle, words) }
+  if has_moved and had_needs { @mark_needs(picture) }
+  @told = proof_only(@told.with_item_at(vehicle, words))
+  prove every tile: Size { @has_marked(tile) }
+  prove every other: Size, tile: Size {
+    other == vehicle or @needers.has(tile, other) == (old @needers).has(tile, other)
+  }
+
+  prove @agrees_on(vehicle)
+  prove every other in 0..@told.size { other == vehicle or @agrees_on(other) }
+}
+
+pub inline fn Index.set_urgency(edit self, tile: Tile, urgency: Urgency) {
+  proved require @is_sound()
+  claim @is_sound() and identical(self, Index { ..old self, line: @line })
+  claim every other: Size {
+    @line.urgency_of(other) == if other == tile { urgency } else { (old @line).urgency_of(other) }
+  }
+
+  @line.set_urgency(tile, urgency)
+  proof only_order_changed(self, old self)
+}
+
+// Sends waiting tiles to the back of the line, one after another.
+pub inline fn Index.put_last(edit self, tiles: [Tile]) {
+  proved require @is_sound() and every tile in tiles { @line.waits(tile) }
+  claim @is_sound() and identical(self, Index { ..old self, line: @line })
+  claim @line.keeps_urgencies(old @line)
+
+  for tile in tiles {
+    invariant @line.keeps_notes(old @line) and @line.keeps_urgencies(old @line)
+    invariant @line.is_ranked() and @line.has_shape(@told.size, @tile_count)
+
+    @line.put_last(tile)
+  }
+
+  proof only_order_changed(self, old self)
+}
+
+inline fn Index.count(edit self, vehicle: Vehicle, changes: [Change]) {
+  spec before = (old @tallies)[vehicle]
+
+  proved require vehicle < @tallies.size
+  claim identical(self, Index {
+    ..old self,
+    tallies: (old @tallies).with_item_at(vehicle, @tallies[vehicle]),
+  })
+
+  claim @tallies[vehicle].held == before.held + changes.sum(change => tally.held_gain(change))
+  claim @tallies[vehicle].needed == before.needed + changes.sum(change => tally.needed_gain(change))
+
+  edit counts = @tallies[vehicle]
+  for change in changes {
+    counts.follow(change)
+    first = 64 * change.at + (change.before.needed() ^ change.after.needed()).trailing_zeros()
     @needers.prefetch(first)
     @line.prefetch(first)
   }
+}
 
-  had_needs = grid.has(@needy, vehicle)
-  has_moved = grid.has(@citywide, vehicle) != (tally.held + tally.needed == @tile_count)
-  if had_needs != (tally.needed > 0) { grid.toggle(edit @needy, vehicle) }
-  if has_moved { grid.toggle(edit @citywide, vehicle) }
-
-  for change in changes {
-    Change { at, before, after } = change
-    @blanks.revise(vehicle, change)
-    grid.each_member(after.needed() & ~before.needed(), at, tile => @add_need(vehicle, tile))
-    grid.each_member(before.needed() & ~after.needed(), at, tile => @remove_need(vehicle, tile))
+inline fn Index.follow_all(
+  edit self,
+  vehicle: Vehicle,
+  changes: [Change],
+  words: ProofOnly<List<Word>>,
+) {
+  proved require @is_lined_up() and vehicle < @told.size and lead_to(changes, @told[vehicle], words)
+  proved require @has_words(vehicle, @told[vehicle])
+  claim @is_revision(old self, vehicle) and @has_words(vehicle, words)
+  claim every other in 0..@told.size {
+    if other != vehicle and (old self).has_words(other, @told[other]) {
+      @has_words(other, @told[other])
+    }
   }
 
-  if has_moved and had_needs {
-    for at in 0..@tile_count.ceil_div(64) {
-      grid.each_member(picture.word(at).needed(), at, tile => @mark_if_citywide(tile))
+  for done, change in changes {
+    invariant @is_revision(old self, vehicle)
+    invariant every at in 0..words.size {
+      @has_word(
+        vehicle,
+        at,
+        if done == changes.size or at < changes[done].at { words[at] } else { @told[vehicle][at] },
+      )
     }
+
+    invariant every other: Size, at: Size, word: Word {
+      if other != vehicle and (old self).has_word(other, at, word) { @has_word(other, at, word) }
+    }
+
+    @follow(vehicle, change)
   }
 }
 
+inline fn Index.follow(edit self, vehicle: Vehicle, change: Change) {
+  proved require @is_lined_up()
+    and vehicle < @told.size
+    and @has_word(vehicle, change.at, change.before)
+  claim @is_revision(old self, vehicle) and @has_word(vehicle, change.at, change.after)
+  claim every other: Size, at: Size, word: Word {
+    if (other != vehicle or at != change.at) and (old self).has_word(other, at, word) {
+      @has_word(other, at, word)
+    }
+  }
+
+  Change { at, before, after } = change
+  @blanks.revise(vehicle, change)
+  @add_needs(vehicle, at, after.needed() & ~before.needed())
+  @remove_needs(vehicle, at, before.needed() & ~after.needed())
+}
+
+inline fn Index.add_needs(edit self, vehicle: Vehicle, at: Size, lanes: u64) {
+  proved require @is_lined_up() and vehicle < @told.size
+  proved require every lane in 0..64 {
+    not (has_bit(lanes, lane) and @needers.has(64 * at + lane, vehicle))
+  }
+
+  claim @has_toggled(old self, vehicle, at, lanes, end: 64 * at + 64)
+
+  grid.each_member(lanes, at, tile => {
+    invariant @has_toggled(old self, vehicle, at, lanes, end: tile)
+
+    @add_need(vehicle, tile)
+  })
+}
+
+inline fn Index.remove_needs(edit self, vehicle: Vehicle, at: Size, lanes: u64) {
+  proved require @is_lined_up() and vehicle < @told.size
+  proved require every lane in 0..64 {
+    not has_bit(lanes, lane) or @needers.has(64 * at + lane, vehicle)
+  }
+
+  claim @has_toggled(old self, vehicle, at, lanes, end: 64 * at + 64)
+
+  grid.each_member(lanes, at, tile => {
+    invariant @has_toggled(old self, vehicle, at, lanes, end: tile)
+
+    @remove_need(vehicle, tile)
+  })
+}
+
 inline fn Index.add_need(edit self, vehicle: Vehicle, tile: Tile) {
+  proved require @is_lined_up() and vehicle < @told.size and not @needers.has(tile, vehicle)
+  claim @is_revision(old self, vehicle) and identical(@blanks, old @blanks)
+  claim every other: Size {
+    @needers.has(other, vehicle) == (other == tile or (old @needers).has(other, vehicle))
+  }
+
   @needers.toggle(tile, vehicle)
   if not @line.has(tile) { @line.add(tile) }
   @line.note_needers(tile, @needers.row(tile), vehicle)
   if grid.has(@citywide, vehicle) { @line.set_citywide(tile, true) }
+  prove @line.keeps_notes_but(old @line, tile)
+  prove @needers.has(tile, vehicle) and @has_listed(tile)
+  prove @has_marked(tile) or not (old self).has_marked(tile)
+  proof others_are_kept(self, old self, tile)
 }
 
 inline fn Index.remove_need(edit self, vehicle: Vehicle, tile: Tile) {
+  proved require @is_lined_up() and vehicle < @told.size and @needers.has(tile, vehicle)
+  claim @is_revision(old self, vehicle) and identical(@blanks, old @blanks)
+  claim every other: Size {
+    @needers.has(other, vehicle) == (other != tile and (old @needers).has(other, vehicle))
+  }
+
+  prove @has_listed(tile) and @line.waits(tile)
   @needers.toggle(tile, vehicle)
-  if grid.is_empty(@needers.row(tile)) { return @line.remove(tile) }
-  @line.note_needers(tile, @needers.row(tile), vehicle)
-  @mark_if_citywide(tile)
+  if grid.is_empty(@needers.row(tile)) {
+    @line.remove(tile)
+  } else {
+    @line.note_needers(tile, @needers.row(tile), vehicle)
+    @mark_if_citywide(tile)
+  }
+
+  prove @line.keeps_notes_but(old @line, tile)
+  prove @has_listed(tile) and @has_marked(tile)
+  proof others_are_kept(self, old self, tile)
+}
+
+// Marks each tile that a vehicle needs afresh, after it has become citywide or local.
+inline fn Index.mark_needs(edit self, picture: Picture) {
+  spec words = picture.words(old @tile_count)
+
+  proved require @is_lined_up()
+    and every tile: Size { @line.waits(tile) or not is_needed(words, tile) }
+  claim @has_marked_up_to(old self, words, end: 64 * words.size)
+
+  for at in 0..@tile_count.ceil_div(64) {
+    invariant @has_marked_up_to(old self, words, end: 64 * at)
+
+    grid.each_member(picture.word(at).needed(), at, tile => {
+      invariant @has_marked_up_to(old self, words, end: tile)
+
+      @mark_if_citywide(tile)
+    })
+  }
 }
 
 inline fn Index.mark_if_citywide(edit self, tile: Tile) {
+  proved require @line.waits(tile)
+  claim every other: Size {
+    @has_marked(other) == (other == tile or (old self).has_marked(other))
+      and @has_listed(other) == (old self).has_listed(other)
+  }
+
+  claim @line.keeps_notes_but(old @line, tile)
+
   @line.set_citywide(tile, grid.overlap(@needers.row(tile), @citywide))
-}
-
-// Whether the index says just what these replies do.
-pub spec fn Index.agrees_with(self, latest: [Picture?], tile_count: Count) -> Bool {
-  @needers.has_shape(latest.size, tile_count)
-    and @line.is_sound(tile_count)
-    and every vehicle, reply in latest { @has_tallied(vehicle, reply) }
-    and every tile in 0..tile_count {
-      @line.has(tile) == (grid.count(@needers.row(tile)) > 0)
-        and grid.count(@needers.row(tile)) == latest.count(reply => needs(reply, tile))
-        and (not @line.has(tile)
-          or @line.has_noted(tile, @needers.row(tile), grid.overlap(@needers.row(tile), @citywide)))
-        and every vehicle, reply in latest {
-          (@needers.has(tile, vehicle) or @blanks.has(tile, vehicle))
-              != (reply is some(picture) and picture.held.has(tile))
-            and @needers.has(tile, vehicle) == needs(reply, tile)
-        }
-    }
-}
-
-spec fn Index.has_tallied(self, vehicle: Vehicle, reply: Picture?) -> Bool {
-  grid.has(@needy, vehicle) == any tile in 0..@tile_count { needs(reply, tile) }
-    and if grid.has(@citywide, vehicle) {
-      every tile in 0..@tile_count {
-        reply is some(picture) and (picture.held.has(tile) or picture.wanted.has(tile))
-      }
-    }
-}
-
-spec fn needs(reply: Picture?, tile: Int) -> Bool {
-  reply is some(picture) and picture.wanted.has(tile) and not picture.held.has(tile)
+  proof others_are_kept(self, old self, tile)
 }

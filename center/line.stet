@@ -472,19 +472,13 @@ inline fn regions_of(tiles: [u32], shift: Lane64) -> u64 {
   regions
 }
 
-// Whether the line's tables are for a map of this size, and agree with each other.
-pub spec fn Line.is_sound(self, tile_count: Int) -> Bool {
-  @urgencies.size == tile_count
-    and @seats.size == tile_count
-    and @tiles.size == @blocks.size
-    and @tickets.size == @blocks.size
-    and @levels.sum(level => level.blocks.size) + @spare_blocks.size == @blocks.size
-    and every block in @spare_blocks { @blocks.get(block)?.taken == 0 }
-    and every urgency, level in @levels {
-      every at, block in level.blocks {
-        @block_is_sound(block, urgency, @first_ticket_of(level.blocks.get(at + 1)))
-      }
+// Whether the tickets rise from the front of each level to its back.
+pub spec fn Line.is_in_order(self) -> Bool {
+  every level in @levels {
+    every at, block in level.blocks {
+      @block_is_in_order(block, @first_ticket_of(level.blocks.get(at + 1)))
     }
+  }
 }
 
 spec fn Line.first_ticket_of(self, block: u32?) -> Int {
@@ -495,31 +489,17 @@ spec fn Line.first_ticket_of(self, block: u32?) -> Int {
   }
 }
 
-// Whether a block's tiles know their seats, are of this urgency, and have rising tickets below
-// `end`.
-spec fn Line.block_is_sound(self, number: u32, urgency: Int, end: Int) -> Bool {
+// Whether a block has rising tickets below `end`.
+spec fn Line.block_is_in_order(self, number: u32, end: Int) -> Bool {
   block = @blocks.get(number) else return false
-  tiles = @tiles.get(number) else return false
   tickets = @tickets.get(number) else return false
-  block.citywide & ~block.taken == 0 and block.first_ticket <= end and every lane in 0..64 {
+  block.first_ticket <= end and every lane in 0..64 {
     if has_bit(block.taken, lane) {
-      @seats.get(tiles[lane]) == Seat.at(number, lane)
-        and @urgencies.get(tiles[lane]) is some(own)
-        and own == urgency
-        and has_bit(block.regions, Int(tiles[lane]) >> @region_shift)
-        and block.first_ticket <= tickets[lane] < ticket_after(block.taken, tickets, lane, end)
+      block.first_ticket <= tickets[lane] < ticket_after(block.taken, tickets, lane, end)
     }
   }
 }
 
 spec fn ticket_after(taken: u64, tickets: [Int; 64], lane: Lane64, end: Int) -> Int {
   tickets.get(lane + 1 + (taken >> lane >> 1).trailing_zeros()) else end
-}
-
-// Whether a waiting tile's seat has the right notes of its needers.
-pub spec fn Line.has_noted(self, tile: Int, needers: [u64], is_citywide: Bool) -> Bool {
-  @seats.get(tile) is some(seat)
-    and @blocks.get(seat.block) is some(block)
-    and has_bit(block.citywide, seat.lane) == is_citywide
-    and @samples.are_among(seat, needers)
 }

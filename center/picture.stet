@@ -1,4 +1,5 @@
 // What the center keeps of a vehicle's newest reply.
+import masks
 import ./grid
 import ./packed_set { PackedSet, word_of }
 
@@ -70,6 +71,27 @@ pub simd fn Picture.redraw(edit self, held: [u64], wanted: [u64]) -> List<Change
 
 pub spec fn Picture.word_at(self, at: Int) -> Word {
   Word { held: @held.word_at(at), wanted: @wanted.word_at(at) }
+}
+
+// Its words for a map of this size.
+pub spec fn Picture.words(self, tile_count: Int) -> [Word] {
+  range_list(0, (tile_count + 63) / 64).map(at => @word_at(at))
+}
+
+// Whether it has these words, and nothing after them.
+pub spec fn Picture.has_words(self, words: [Word]) -> Bool {
+  every at: Size {
+    @word_at(at) == (words.get(at) else Word { held: 0, wanted: 0 })
+  }
+}
+
+// Whether it names only tiles of a map of this size.
+pub spec fn Picture.is_within(self, tile_count: Int) -> Bool {
+  every at: Size, lane: masks.Lane64 {
+    if has_bit(@word_at(at).held, lane) or has_bit(@word_at(at).wanted, lane) {
+      64 * at + lane < tile_count
+    }
+  }
 }
 
 pub spec fn word_in(held: [u64], wanted: [u64], at: Int) -> Word {

@@ -7,6 +7,7 @@ import ./index { Index }
 import ./line { Urgency }
 import ./packed_set { word_of }
 import ./picture { Picture }
+import ./tally
 
 pub type Planner {
   pub readonly vehicle_count: Count,
@@ -16,7 +17,15 @@ pub type Planner {
   // Worked out from `latest`, and revised whenever that changes.
   index: Index,
 } where latest.size == vehicle_count
-  tested claim @index.agrees_with(@latest, @tile_count)
+  claim @index.is_sound() and @index.tile_count == @tile_count
+  claim @index.has_heard(@latest)
+  tested claim @index.line.is_in_order()
+  claim every pub method {
+    @vehicle_count == old @vehicle_count and @tile_count == old @tile_count
+  }
+  claim every pub method except [set_urgency] {
+    every tile in 0..@tile_count { @urgency(tile) == (old self).urgency(tile) }
+  }
 
 // A reply that's stale is no newer than one that the planner already has. That's routine on a radio
 // that delays and repeats messages, so it isn't a failure.
@@ -37,6 +46,8 @@ AckError is Shown {
 pub fn Planner.new(vehicle_count: Count, tile_count: Count) -> Planner {
   claim result.vehicle_count == vehicle_count and result.tile_count == tile_count
   claim every vehicle: Vehicle, tile: Tile { not result.is_delivered(vehicle, tile) }
+  claim every vehicle: Vehicle, tile: Tile { not result.is_needed(vehicle, tile) }
+  claim every tile in 0..tile_count { result.urgency(tile) == 0 }
 
   Planner {
     vehicle_count,
@@ -93,7 +104,10 @@ pub fn Planner.acknowledge(edit self, ack: Ack) -> ignorable Receipt fails AckEr
   if @last_sequence(ack.vehicle) is some(last) and ack.sequence <= last { return :stale }
 
   var picture = @latest[ack.vehicle].take() else Picture.blank()
+  spec before = picture
   changes = picture.redraw(words_of(ack.held), words_of(ack.wanted))
+  prove @index.agrees_on(ack.vehicle)
+  proof tally.changes_lead_on(changes, before, picture, @index.told[ack.vehicle], @tile_count)
   @index.revise(ack.vehicle, picture, changes)
   picture.sequence = ack.sequence
   @latest[ack.vehicle] = picture
@@ -120,12 +134,17 @@ pub fn Planner.forget(edit self, vehicle: Vehicle) {
   claim every other: Vehicle { other == vehicle or knows_the_same(self, old self, other) }
 
   var picture = @latest[vehicle].take() else return
+  spec before = picture
   changes = picture.redraw(held: [], wanted: [])
+  prove @index.agrees_on(vehicle)
+  proof tally.changes_lead_on(changes, before, picture, @index.told[vehicle], @tile_count)
   @index.revise(vehicle, picture, changes)
 }
 
 pub fn Planner.urgency(self, tile: Tile) -> Urgency {
   require tile < @tile_count
+  claim never panics
+  claim result == @index.line.urgency_of(tile)
 
   @index.line.urgency(tile)
 }
@@ -133,9 +152,13 @@ pub fn Planner.urgency(self, tile: Tile) -> Urgency {
 // Says how urgent every need for a tile is, now and later. Each tile starts at 0, the least urgent.
 pub fn Planner.set_urgency(edit self, tile: Tile, urgency: Urgency) {
   require tile < @tile_count
+  claim every other in 0..@tile_count {
+    @urgency(other) == if other == tile { urgency } else { (old self).urgency(other) }
+  }
+
   claim every vehicle: Vehicle { knows_the_same(self, old self, vehicle) }
 
-  @index.line.set_urgency(tile, urgency)
+  @index.set_urgency(tile, urgency)
 }
 
 // Chooses the next packet, or returns none if no vehicle needs anything. It assumes that the packet
@@ -167,7 +190,7 @@ pub fn Planner.next_plan(edit self, max_tiles: Int = Int.max_value()) -> Plan? {
   Clique { plan, fully_served } = clique.grow(@index, @latest, max_tiles)
 
   // The other tiles keep their places, or the needers that were left out could be every time.
-  for tile in fully_served { @index.line.put_last(tile) }
+  @index.put_last(fully_served)
   if plan.tiles.is_empty() { none } else { plan }
 }
 

@@ -145,22 +145,6 @@ inline fn naming(rows: [[u8; 64]], groups: [[u8; 16]]) -> u64 {
   masks.bitmask_x64(k => found[k] != 0)
 }
 
-// Whether a seat's samples name only these vehicles, which is all that the search relies on.
-pub spec fn Samples.are_among(self, seat: Seat, needers: [u64]) -> Bool {
-  every group in 0..@group_count {
-    is_among(@lowest.get(Int(seat.block) * @group_count + group), seat, group, needers)
-      and is_among(@highest.get(Int(seat.block) * @group_count + group), seat, group, needers)
-  }
-}
-
-spec fn is_among(row: [u8; 64]?, seat: Seat, group: Count, needers: [u64]) -> Bool {
-  samples = row else return false
-  sample = Int(samples[seat.lane])
-  sample == 0
-    or needers.get(2 * group + sample % group_size / 64) is some(word)
-      and has_bit(word, sample % 64)
-}
-
 pub spec fn Roster.is_empty(self) -> Bool {
   every members in @groups { members == [u8(0); 16] }
 }

@@ -10,6 +10,8 @@ pub spec fn Line.has_shape(self, vehicle_count: Int, tile_count: Int) -> Bool {
 
 pub spec fn Line.urgency_of(self, tile: Size) -> Urgency { @urgencies.get(tile) else 0 }
 
+pub spec fn Line.keeps_urgencies(self, before: Line) -> Bool { @urgencies == before.urgencies }
+
 pub spec fn Line.waits(self, tile: Size) -> Bool {
   @seats.get(tile) is some(seat) and is_taken(@blocks, seat) and tile_in(@tiles, seat) == tile
 }
