@@ -75,15 +75,19 @@ fn Blanks.toggle_scattered(edit self, vehicle: Vehicle, at: Size, lanes: u64) {
 
   var rows = @scattered[at].take() else Grid.new(@vehicle_count, size)
   spec before = rows
-  grid.each_member(on_map, 0, lane => {
+  var unseen = on_map
+  while unseen != 0 {
+    spec lane = masks.first_set_bit(unseen)
+
+    invariant grid.is_rest(unseen, on_map)
     invariant rows.row_size == before.row_size
     invariant every row: Size, other: Size {
       rows.has(row, other)
         == (before.has(row, other) != (other == vehicle and row < lane and has_bit(on_map, row)))
     }
 
-    rows.toggle(lane, vehicle)
-  })
+    rows.toggle(grid.take_first(edit unseen), vehicle)
+  }
 
   @scattered[at] = rows
 }

@@ -13,12 +13,14 @@
 import masks
 import ../radio/ids { Count, Tile, Vehicle }
 import ../radio/packet
-import ./grid
-import ./index { Index }
-import ./line { Line }
+import ./grid { is_in }
+import ./index { Index, index_says_of, needers_are_needy }
+import ./line { Line, block_shows_its_tiles }
 import ./picture { Picture }
 import ./samples { Roster }
 import ./shortlist { Shortlist }
+
+part proofs/clique
 
 // A gap that a packet mends, if it arrives.
 pub data Repair { vehicle: Vehicle, tile: Tile }
@@ -54,16 +56,44 @@ type Search {
 // Takes the tiles in the order of the line, adding each that fits with all the needers that fit.
 // The plan is empty if nothing is needed.
 pub simd fn grow(index: Index, latest: [Picture?], max_tiles: Int) -> Clique {
+  proved require index.is_sound() and index.has_heard(latest) and max_tiles >= 1
+  claim result.is_valid(index) and result.plan.tiles.size <= max_tiles
+  claim every tile: Size {
+    if index.line.waits(tile) {
+      result.plan.tiles.first() is some(first)
+        and index.line.urgency_of(first) >= index.line.urgency_of(tile)
+    }
+  }
+
+  proof line.tiles_have_seats(index.line)
   var search = Search.new(index, latest.size, max_tiles)
   var batch = [u32(0); batch_size], size: Size = 0
-  for level in reverse index.line.levels {
+  for urgency, level in reverse index.line.levels {
+    invariant search.is_valid(index) and search.clique.plan.tiles.size + size < max_tiles
+    invariant size < batch_size
+    invariant search.is_led(index, batch[..size])
+      or search.is_fresh(index) and size == 0 and are_below(index.line, urgency)
+
     var from: Size = 0
     while search.next_candidates(index.line, level.blocks, from) is some((at, found)) {
+      invariant search.is_valid(index) and search.clique.plan.tiles.size + size < max_tiles
+      invariant size < batch_size
+      invariant search.is_led(index, batch[..size])
+        or search.is_fresh(index) and size == 0 and are_below(index.line, urgency + 1) and from == 0
       decreases level.blocks.size - from
 
       block = level.blocks[at]
+      proof line.seats_have_tiles(index.line, urgency, at)
       var lanes = found
       while lanes != 0 {
+        invariant search.is_valid(index) and search.clique.plan.tiles.size + size < max_tiles
+        invariant size < batch_size
+        invariant search.is_led(index, batch[..size])
+          or search.is_fresh(index)
+            and size == 0
+            and are_below(index.line, urgency + 1)
+            and lanes != 0
+            and lanes == index.line.blocks[block].taken
         decreases lanes
 
         tile = index.line.tiles[block][masks.first_set_bit(lanes)]
@@ -71,6 +101,7 @@ pub simd fn grow(index: Index, latest: [Picture?], max_tiles: Int) -> Clique {
         index.needers.prefetch(tile)
         batch[size] = tile
         size += 1
+        prove search.is_led(index, batch[..size])
         if size < min(batch_size, max_tiles - search.clique.plan.tiles.size) { continue }
 
         search.add_those_that_fit(index, latest, batch[..size])
@@ -90,8 +121,19 @@ pub simd fn grow(index: Index, latest: [Picture?], max_tiles: Int) -> Clique {
 // Returns the position of the next block that has candidates, and their lanes.
 simd fn Search.next_candidates(self, line: Line, blocks: [u32], from: Size) -> (Size, u64)? {
   claim if result is some((at, _)) { from <= at < blocks.size }
+  claim if @rules_out_nothing(line) {
+    if result is some((at, lanes)) {
+      lanes != 0 and line.blocks.get(blocks[at])?.taken == lanes
+    } else {
+      every at in from..blocks.size { not line.has_tiles_in(blocks[at]) }
+    }
+  }
 
   for at in from..blocks.size {
+    invariant if @rules_out_nothing(line) {
+      every done in from..at { not line.has_tiles_in(blocks[done]) }
+    }
+
     lanes = @candidates(line, blocks[at], u64.max_value())
     if lanes != 0 { return (at, lanes) }
   }
@@ -100,6 +142,10 @@ simd fn Search.next_candidates(self, line: Line, blocks: [u32], from: Size) -> (
 }
 
 inline fn Search.new(index: Index, vehicle_count: Count, max_tiles: Int) -> Search {
+  proved require index.is_sound()
+  claim result.is_valid(index) and result.is_fresh(index)
+
+  proof needers_are_needy(index)
   var clique = Clique { plan: Plan { tiles: [], repairs: [] }, fully_served: [] }
   room = min(vehicle_count, 128)
   clique.plan.repairs.reserve(room)
@@ -116,7 +162,12 @@ inline fn Search.new(index: Index, vehicle_count: Count, max_tiles: Int) -> Sear
 
 // Returns those of a block's `lanes` that can't be ruled out in bulk.
 inline fn Search.candidates(self, line: Line, block: u32, lanes: u64) -> u64 {
+  claim if @rules_out_nothing(line) {
+    block < line.blocks.size and result == lanes & line.blocks[block].taken
+  }
+
   seats = line.blocks[block]
+  proof block_shows_its_tiles(line, block)
   var left = lanes & if @has_local_listeners { seats.taken } else { seats.citywide }
   if (left == 0) | (seats.regions & @regions == 0) { return 0 }
   shortlist = @shortlist else return line.samples.clear_of(@roster, block, left)
@@ -127,39 +178,148 @@ inline fn Search.candidates(self, line: Line, block: u32, lanes: u64) -> u64 {
 }
 
 simd fn Search.add_those_that_fit(edit self, index: Index, latest: [Picture?], tiles: [u32]) {
-  for tile in tiles {
+  proved require index.is_sound() and index.has_heard(latest) and @is_valid(index)
+  claim @is_valid(index) and @clique.plan.tiles.size <= old @clique.plan.tiles.size + tiles.size
+  claim if (old self).is_led(index, tiles) { @is_led(index, []) }
+
+  proof needers_are_needy(index)
+  for done, tile in tiles {
+    invariant @is_valid(index) and @clique.plan.tiles.size <= old @clique.plan.tiles.size + done
+    invariant if (old self).is_led(index, tiles) { @is_led(index, tiles[done..]) }
+
     if @fits(index, tile) { @add(index, latest, tile) }
   }
 }
 
 // Whether every receiver holds the tile, and some listener needs it.
 inline fn Search.fits(self, index: Index, tile: Tile) -> Bool {
+  claim result == @has_room_for(index, tile)
+
   if @shortlist is some(shortlist) and not shortlist.has(tile) { return false }
   needers = index.needers.row(tile)
   not grid.overlap(needers, @receivers) and grid.overlap(needers, @listeners)
 }
 
 inline fn Search.add(edit self, index: Index, latest: [Picture?], tile: Tile) {
+  proved require index.is_sound() and index.has_heard(latest)
+  proved require @is_valid(index) and @has_room_for(index, tile)
+  claim @is_valid(index) and @clique.plan.tiles == old @clique.plan.tiles + [tile]
+
+  spec before = self
+  proof receivers_hold(self, index, tile)
   index.line.prefetch(tile)
   needers = index.needers.row(tile)
-  @clique.plan.tiles.push(tile)
-  if grid.is_subset(needers, @listeners) { @clique.fully_served.push(tile) }
+  first = @clique.plan.repairs.size
+  @clique.add(tile, needers, @listeners)
+  proof clique_stays_valid(@clique, before, index, tile)
+  @add_receivers(index, latest, first)
+  @keep_holders(index, tile)
+}
 
-  grid.each_shared(needers, @listeners, vehicle => {
-    @clique.plan.repairs.push(Repair { vehicle, tile })
-    grid.toggle(edit @receivers, vehicle)
+// Adds a tile, for each of its needers that's a listener.
+inline fn Clique.add(edit self, tile: Tile, needers: [u64], listeners: [u64]) {
+  claim @plan.tiles == old @plan.tiles + [tile]
+  claim every served in @fully_served { served == tile or (old @fully_served).has(served) }
+  claim lists_shared(
+    @plan.repairs,
+    old @plan.repairs,
+    tile,
+    needers,
+    listeners,
+    end: 64 * needers.size,
+  )
+
+  @plan.tiles.push(tile)
+  if grid.is_subset(needers, listeners) { @fully_served.push(tile) }
+  list_shared(edit @plan.repairs, tile, needers, listeners)
+}
+
+// Adds a repair for each vehicle that's in both rows, in order.
+inline fn list_shared(edit repairs: List<Repair>, tile: Tile, a: [u64], b: [u64]) {
+  claim lists_shared(repairs, old repairs, tile, a, b, end: 64 * a.size)
+
+  var start: Size = 0
+  while start < a.size {
+    invariant lists_shared(repairs, old repairs, tile, a, b, end: 64 * start)
+
+    var words = grid.shared_words(a, b, start)
+    while words != 0 {
+      spec next = min(masks.first_set_bit(words), grid.stride)
+
+      invariant lists_shared(repairs, old repairs, tile, a, b, end: 64 * (start + next))
+      invariant every k in 0..64 {
+        has_bit(words, k)
+          == (next <= k < grid.stride and start + k < a.size and a[start + k] & b[start + k] != 0)
+      }
+
+      at = start + masks.first_set_bit(words)
+      words = masks.clear_first_set_bit(words)
+      grid.each_member(a[at] & b[at], at, vehicle => {
+        invariant lists_shared(repairs, old repairs, tile, a, b, end: vehicle)
+
+        repairs.push(Repair { vehicle, tile })
+      })
+    }
+
+    start += grid.stride
+  }
+}
+
+// Notes the vehicles of the repairs from `first` on.
+inline fn Search.add_receivers(edit self, index: Index, latest: [Picture?], first: Size) {
+  spec repairs = old @clique.plan.repairs
+
+  proved require index.has_heard(latest) and first <= repairs.size
+  proved require every repair in repairs[..first] { @answers_for(index, repair.vehicle) }
+  proved require every repair in repairs[first..] {
+    @has_local_listeners or is_in(index.citywide, repair.vehicle)
+  }
+
+  claim every repair in repairs { @answers_for(index, repair.vehicle) }
+  claim identical(self, Search {
+    ..old self,
+    receivers: @receivers,
+    roster: @roster,
+    shortlist: @shortlist,
+  })
+
+  for n in first..@clique.plan.repairs.size {
+    invariant every repair in repairs[..n] { @answers_for(index, repair.vehicle) }
+
+    vehicle = @clique.plan.repairs[n].vehicle
+    grid.add(edit @receivers, vehicle)
     @roster.add(vehicle)
     if @has_local_listeners and not grid.has(index.citywide, vehicle) {
       picture = latest[vehicle] else panic("a vehicle with a need has replied")
+      prove every tile: Tile { picture.held.has(tile) == index.holds(vehicle, tile) }
       if edit @shortlist is some(shortlist) {
         shortlist.keep_only(picture.held)
       } else {
         @shortlist = Shortlist.of(picture.held)
       }
     }
+  }
+}
+
+// Keeps only the listeners that hold a new ingredient.
+inline fn Search.keep_holders(edit self, index: Index, tile: Tile) {
+  proved require index.is_sound() and tile < index.tile_count and @knows_its_listeners(index)
+  claim @knows_its_listeners(index)
+  claim every vehicle: Size {
+    if is_in(@listeners, vehicle) {
+      is_in(old @listeners, vehicle) and index.holds(vehicle, tile)
+    }
+  }
+
+  claim identical(self, Search {
+    ..old self,
+    listeners: @listeners,
+    has_local_listeners: @has_local_listeners,
+    regions: @regions,
   })
 
-  grid.remove_all(edit @listeners, needers)
+  proof index_says_of(index, tile)
+  grid.remove_all(edit @listeners, index.needers.row(tile))
   if @has_local_listeners {
     index.blanks.keep_holders(edit @listeners, tile)
     @has_local_listeners = not grid.is_subset(@listeners, index.citywide)

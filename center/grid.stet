@@ -48,6 +48,14 @@ pub inline fn toggle(edit row: [u64], vehicle: Vehicle) {
   row[vehicle / 64] ^= u64(1) << (vehicle % 64)
 }
 
+pub inline fn add(edit row: [u64], vehicle: Vehicle) {
+  claim every other: Size {
+    is_in(row, other) == (other == vehicle or is_in(old row, other))
+  }
+
+  row[vehicle / 64] |= u64(1) << (vehicle % 64)
+}
+
 pub inline fn is_empty(row: [u64]) -> Bool {
   claim result == every vehicle: Size { not is_in(row, vehicle) }
 
@@ -87,7 +95,7 @@ pub inline fn remove_all(edit row: [u64], other: [u64]) {
 }
 
 // Rows are short, so these loops take 16 words at a time, with none of a general loop's setting up.
-const stride = 16
+pub const stride = 16
 
 inline fn any_bit(a: [u64], b: [u64], combine: fn(u64, u64) -> u64) -> Bool {
   require a.size == b.size
@@ -128,30 +136,47 @@ inline fn update(edit row: [u64], other: [u64], combine: fn(u64, u64) -> u64) {
   for k in at..row.size { row[k] = combine(row[k], other[k]) }
 }
 
-// Calls `visit` with each vehicle that's in both rows, in order.
-pub inline fn each_shared(a: [u64], b: [u64], visit: fn(Int)) {
+// Returns a bit for each of the `stride` words from `at` in which the rows share a vehicle.
+pub inline fn shared_words(a: [u64], b: [u64], at: Size) -> u64 {
   require a.size == b.size
-
-  var at: Size = 0
-  while at + stride <= a.size {
-    words = masks.bitmask_x16(k => a[at + k] & b[at + k] != 0)
-    each_member(words, 0, k => each_member(a[at + k] & b[at + k], at + k, visit))
-    at += stride
+  claim every k in 0..64 {
+    has_bit(result, k) == (k < stride and at + k < a.size and a[at + k] & b[at + k] != 0)
   }
 
-  for k in at..a.size { each_member(a[k] & b[k], k, visit) }
+  if at + stride <= a.size { return masks.bitmask_x16(k => a[at + k] & b[at + k] != 0) }
+
+  var found = u64(0)
+  for k in 0..a.size - at {
+    invariant every j in 0..64 { has_bit(found, j) == (j < k and a[at + j] & b[at + j] != 0) }
+
+    found |= u64(Int(a[at + k] & b[at + k] != 0)) << k
+  }
+
+  found
 }
 
 // Calls `visit` with the number of each bit that's set, where `word` is the word at `at` in a set.
 pub inline fn each_member(word: u64, at: Size, visit: fn(Int)) {
   var unseen = word
   while unseen != 0 {
-    invariant every k in 0..64 {
-      has_bit(unseen, k) == (has_bit(word, k) and k >= masks.first_set_bit(unseen))
-    }
+    invariant is_rest(unseen, word)
 
-    visit(64 * at + masks.first_set_bit(unseen))
-    unseen = masks.clear_first_set_bit(unseen)
+    visit(64 * at + take_first(edit unseen))
+  }
+}
+
+// Clears the lowest bit that's set, and returns its number. A loop that calls a function with a
+// `proved require` uses this, since the proof of `each_member` can't see what a closure captures.
+pub inline fn take_first(edit word: u64) -> Int {
+  first = masks.first_set_bit(word)
+  word = masks.clear_first_set_bit(word)
+  first
+}
+
+// Whether `unseen` is a word without some of its lowest bits.
+pub spec fn is_rest(unseen: u64, word: u64) -> Bool {
+  every k in 0..64 {
+    has_bit(unseen, k) == (has_bit(word, k) and k >= masks.first_set_bit(unseen))
   }
 }
 

@@ -1,4 +1,5 @@
 // The vehicles' replies turned sideways: who holds each tile, who needs it, and its place in line.
+import masks
 import ../radio/ids { Count, Tile, Vehicle }
 import ./blanks { Blanks }
 import ./grid { Grid, is_in }
@@ -188,11 +189,13 @@ inline fn Index.add_needs(edit self, vehicle: Vehicle, at: Size, lanes: u64) {
 
   claim @has_toggled(old self, vehicle, at, lanes, end: 64 * at + 64)
 
-  grid.each_member(lanes, at, tile => {
-    invariant @has_toggled(old self, vehicle, at, lanes, end: tile)
+  var unseen = lanes
+  while unseen != 0 {
+    invariant grid.is_rest(unseen, lanes)
+    invariant @has_toggled(old self, vehicle, at, lanes, end: 64 * at + masks.first_set_bit(unseen))
 
-    @add_need(vehicle, tile)
-  })
+    @add_need(vehicle, 64 * at + grid.take_first(edit unseen))
+  }
 }
 
 inline fn Index.remove_needs(edit self, vehicle: Vehicle, at: Size, lanes: u64) {
@@ -203,11 +206,13 @@ inline fn Index.remove_needs(edit self, vehicle: Vehicle, at: Size, lanes: u64) 
 
   claim @has_toggled(old self, vehicle, at, lanes, end: 64 * at + 64)
 
-  grid.each_member(lanes, at, tile => {
-    invariant @has_toggled(old self, vehicle, at, lanes, end: tile)
+  var unseen = lanes
+  while unseen != 0 {
+    invariant grid.is_rest(unseen, lanes)
+    invariant @has_toggled(old self, vehicle, at, lanes, end: 64 * at + masks.first_set_bit(unseen))
 
-    @remove_need(vehicle, tile)
-  })
+    @remove_need(vehicle, 64 * at + grid.take_first(edit unseen))
+  }
 }
 
 inline fn Index.add_need(edit self, vehicle: Vehicle, tile: Tile) {
@@ -259,11 +264,13 @@ inline fn Index.mark_needs(edit self, picture: Picture) {
   for at in 0..@tile_count.ceil_div(64) {
     invariant @has_marked_up_to(old self, words, end: 64 * at)
 
-    grid.each_member(picture.word(at).needed(), at, tile => {
-      invariant @has_marked_up_to(old self, words, end: tile)
+    var unseen = picture.word(at).needed()
+    while unseen != 0 {
+      invariant grid.is_rest(unseen, words[at].needed())
+      invariant @has_marked_up_to(old self, words, end: 64 * at + masks.first_set_bit(unseen))
 
-      @mark_if_citywide(tile)
-    })
+      @mark_if_citywide(64 * at + grid.take_first(edit unseen))
+    }
   }
 }
 

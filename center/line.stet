@@ -440,9 +440,12 @@ inline fn Line.gather(edit self, block: u32, source: u32, start: Size) -> Size {
   claim @keeps_all(old self) and @homes == old @homes and @levels == old @levels
   claim result <= 64 and @is_empty_from(block, result)
 
-  var size = start
-  waiting = @blocks[source].taken
-  grid.each_member(waiting, 0, lane => {
+  var size = start, unseen = @blocks[source].taken
+  spec waiting = unseen
+  while unseen != 0 and size < 64 {
+    spec lane = masks.first_set_bit(unseen)
+
+    invariant grid.is_rest(unseen, waiting)
     invariant @keeps_all(old self) and @homes == old @homes and @levels == old @levels
     invariant size <= 64 and (source != block or size <= lane)
     invariant every k in lane..64 { has_bit(@blocks[source].taken, k) == has_bit(waiting, k) }
@@ -450,11 +453,10 @@ inline fn Line.gather(edit self, block: u32, source: u32, start: Size) -> Size {
       not has_bit(@blocks[block].taken, k) or source == block and k >= lane
     }
 
-    if size == 64 { return }
-    (from, to) = (Seat.at(source, lane), Seat.at(block, size))
+    (from, to) = (Seat.at(source, grid.take_first(edit unseen)), Seat.at(block, size))
     if from != to { @move(from, to) }
     size += 1
-  })
+  }
 
   size
 }

@@ -114,24 +114,89 @@ pub fn PackedSet.span(self) -> (Size, Size) {
 
 // Clears the bits that aren't in this set, where `words` are a bitmap's words from `start` on.
 pub simd fn PackedSet.intersect(self, edit words: [u64], start: Size) {
-  end = start + words.size
-  for number in start / 64..end.ceil_div(64) {
-    chunk = @chunk(number)
-    if chunk.listed == u64.max_value() and start <= 64 * number <= end - 64 {
-      grid.keep_only(edit words[64 * number - start..][..64], @listed[chunk.start..][..64])
-      continue
+  claim @has_masked(words, old words, start, end: start + words.size)
+
+  for number in start / 64..(start + words.size).ceil_div(64) {
+    invariant @has_masked(words, old words, start, end: 64 * number)
+
+    @intersect_chunk(edit words, start, number)
+  }
+}
+
+inline fn PackedSet.intersect_chunk(self, edit words: [u64], start: Size, number: Size) {
+  claim every n, word in old words {
+    words[n] == if 0 <= start + n - 64 * number < 64 { word & @word_at(start + n) } else { word }
+  }
+
+  chunk = @chunk(number)
+  if chunk.listed == u64.max_value() and start <= 64 * number <= start + words.size - 64 {
+    prove every k in 0..64 { ones_below(chunk.listed, k) == k } by { all_ones_below(k) }
+    prove every k in 0..64 { @word_at(64 * number + k) == @listed[chunk.start + k] }
+    keep_only_from(edit words, 64 * number - start, @listed[chunk.start..][..64])
+    return
+  }
+
+  prove every n in 0..words.size {
+    spec lane = start + n - 64 * number
+    if 0 <= lane < 64 and not has_bit(chunk.listed, lane) {
+      @word_at(start + n) == if has_bit(~chunk.used(), lane) { 0 } else { u64.max_value() }
+    }
+  }
+
+  @intersect_listed(edit words, start, number)
+  clear_words(edit words, start, number, lanes: ~chunk.used())
+  prove every n, word in old words {
+    spec lane = start + n - 64 * number
+    if has_bit(chunk.listed, lane) { words[n] == word & @word_at(start + n) }
+  } by {
+    prove not (has_bit(chunk.listed, start + n - 64 * number)
+      and has_bit(~chunk.used(), start + n - 64 * number))
+  }
+
+  prove every word in old words { word & 0 == 0 and word & u64.max_value() == word }
+}
+
+inline fn keep_only_from(edit words: [u64], first: Size, mask: [u64]) {
+  claim every n, word in old words {
+    words[n] == if first <= n < first + mask.size { word & mask[n - first] } else { word }
+  }
+
+  grid.keep_only(edit words[first..][..mask.size], mask)
+}
+
+inline fn PackedSet.intersect_listed(self, edit words: [u64], start: Size, number: Size) {
+  claim every n, word in old words {
+    spec is_listed = has_bit(@chunk(number).listed, start + n - 64 * number)
+    words[n] == if is_listed { word & @word_at(start + n) } else { word }
+  }
+
+  chunk = @chunk(number)
+  var place = chunk.start
+  grid.each_member(chunk.listed, number, at => {
+    invariant place == chunk.start + ones_below(chunk.listed, at - 64 * number)
+    invariant every n, word in old words {
+      spec is_done = start + n < at and has_bit(chunk.listed, start + n - 64 * number)
+      words[n] == if is_done { word & @word_at(start + n) } else { word }
     }
 
-    var place = chunk.start
-    grid.each_member(chunk.listed, number, at => {
-      if start <= at < end { words[at - start] &= @listed[place] }
-      place += 1
-    })
+    prove has_bit(chunk.listed, at - 64 * number)
+    if start <= at < start + words.size { words[at - start] &= @listed[place] }
+    place += 1
+  })
+}
 
-    grid.each_member(~chunk.used(), number, at => {
-      if start <= at < end { words[at - start] = 0 }
-    })
+inline fn clear_words(edit words: [u64], start: Size, number: Size, lanes: u64) {
+  claim every n, word in old words {
+    words[n] == if has_bit(lanes, start + n - 64 * number) { 0 } else { word }
   }
+
+  grid.each_member(lanes, number, at => {
+    invariant every n, word in old words {
+      words[n] == if start + n < at and has_bit(lanes, start + n - 64 * number) { 0 } else { word }
+    }
+
+    if start <= at < start + words.size { words[at - start] = 0 }
+  })
 }
 
 // Asks for the set's first 16 chunks to be brought into the cache.
@@ -342,4 +407,22 @@ proof fn one_more_bit(word: u64, k: Int) {
   prove next.count_ones() == low.count_ones() + Int(has_bit(word, k)) by { cases k }
   unfold ones_below(word, k)
   unfold ones_below(word, k + 1)
+}
+
+proof fn all_ones_below(end: Int) {
+  require 0 <= end <= 64
+  decreases end
+  claim ones_below(u64.max_value(), end) == end
+
+  if end > 0 {
+    all_ones_below(end - 1)
+    one_more_bit(u64.max_value(), end - 1)
+  }
+}
+
+// Whether a bitmap's words from `start` have been intersected with the set, as far as `end`.
+pub spec fn PackedSet.has_masked(self, words: [u64], before: [u64], start: Int, end: Int) -> Bool {
+  words.size == before.size and every n, word in before {
+    words[n] == if start + n < end { word & @word_at(start + n) } else { word }
+  }
 }

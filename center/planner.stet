@@ -171,7 +171,7 @@ pub fn Planner.next_plan(edit self, max_tiles: Int = Int.max_value()) -> Plan? {
   claim every vehicle: Vehicle { knows_the_same(self, old self, vehicle) }
 
   // Each intended receiver holds every ingredient but the one that it needs.
-  tested claim if result is some(plan) {
+  claim if result is some(plan) {
     every repair in plan.repairs {
       @is_needed(repair.vehicle, repair.tile)
         and plan.tiles.count(tile => tile == repair.tile) == 1
@@ -180,14 +180,22 @@ pub fn Planner.next_plan(edit self, max_tiles: Int = Int.max_value()) -> Plan? {
   }
 
   // If anything is needed, there's a plan, and it serves a need that's at least as urgent.
-  tested claim every vehicle in 0..@vehicle_count, tile in 0..@tile_count {
+  claim every vehicle in 0..@vehicle_count, tile in 0..@tile_count {
     if @is_needed(vehicle, tile) {
       result is some(plan)
         and any repair in plan.repairs { @urgency(repair.tile) >= @urgency(tile) }
     }
   }
 
+  // It keeps to the limit, and has no ingredient that nobody needs.
+  claim if result is some(plan) {
+    1 <= plan.tiles.size <= max_tiles and every tile in plan.tiles {
+      any repair in plan.repairs { repair.tile == tile }
+    }
+  }
+
   Clique { plan, fully_served } = clique.grow(@index, @latest, max_tiles)
+  proof index_agrees_with_replies(self)
 
   // The other tiles keep their places, or the needers that were left out could be every time.
   @index.put_last(fully_served)
@@ -198,5 +206,18 @@ pub spec fn knows_the_same(a: Planner, b: Planner, vehicle: Vehicle) -> Bool {
   a.last_sequence(vehicle) == b.last_sequence(vehicle) and every tile: Tile {
     a.is_delivered(vehicle, tile) == b.is_delivered(vehicle, tile)
       and a.is_needed(vehicle, tile) == b.is_needed(vehicle, tile)
+  }
+}
+
+// The index has just the needers and holders that the replies give, and lines up just their needs.
+proof fn index_agrees_with_replies(planner: Planner) {
+  claim every vehicle: Vehicle, tile: Tile {
+    planner.index.needers.has(tile, vehicle) == planner.is_needed(vehicle, tile)
+      and planner.index.holds(vehicle, tile) == planner.is_delivered(vehicle, tile)
+      and if planner.is_needed(vehicle, tile) {
+        tile < planner.tile_count and planner.index.line.waits(tile)
+      }
+  } by {
+    index.index_says_of(planner.index, tile)
   }
 }

@@ -8,6 +8,8 @@ import ./packed_set { PackedSet }
 pub type Shortlist { start: Size, words: List<u64> }
 
 pub fn Shortlist.of(held: PackedSet) -> Shortlist {
+  claim every tile: Tile { held.has(tile) or not result.has(tile) }
+
   (start, end) = held.span()
   var shortlist = Shortlist { start, words: List.filled(end - start, u64.max_value()) }
   shortlist.keep_only(held)
@@ -44,6 +46,10 @@ pub inline fn Shortlist.filter(self, tiles: [u32; 64], lanes: u64) -> u64 {
 }
 
 pub fn Shortlist.keep_only(edit self, held: PackedSet) {
+  claim every tile: Tile {
+    if @has(tile) { (old self).has(tile) and held.has(tile) }
+  }
+
   held.intersect(edit @words, @start)
 
   last = @words.find_last_where(word => word != 0) else return @words.clear()

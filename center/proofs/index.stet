@@ -156,3 +156,62 @@ proof fn only_order_changed(index: Index, before: Index) {
   others_are_kept(index, before, -1)
   prove every vehicle in 0..index.told.size { index.agrees_on(vehicle) }
 }
+
+pub spec fn Index.holds(self, vehicle: Size, tile: Size) -> Bool {
+  @told.get(vehicle) is some(words) and is_held(words, tile)
+}
+
+// What a search may conclude about one tile.
+pub proof fn index_says_of(index: Index, tile: Tile) {
+  require index.is_sound()
+  claim every vehicle: Size {
+    if index.needers.has(tile, vehicle) {
+      vehicle < index.told.size
+        and tile < index.tile_count
+        and index.line.waits(tile)
+        and not index.holds(vehicle, tile)
+    }
+  }
+
+  claim every vehicle: Size {
+    if vehicle < index.told.size and tile < index.tile_count {
+      spec word = index.told[vehicle].get(tile / 64) else Word { held: 0, wanted: 0 }
+      index.blanks.follows(vehicle, tile / 64, word)
+        and index.needers.has(tile, vehicle) == has_bit(word.needed(), tile % 64)
+        and index.holds(vehicle, tile) == has_bit(word.held, tile % 64)
+        and if is_in(index.citywide, vehicle) {
+          index.needers.has(tile, vehicle) or index.holds(vehicle, tile)
+        }
+    }
+  }
+
+  prove index.has_listed(tile)
+  prove every vehicle: Size { index.agrees_on(vehicle) or vehicle >= index.told.size }
+}
+
+// So each waiting tile has a needy vehicle to serve, and is marked if they're all citywide.
+pub proof fn needers_are_needy(index: Index) {
+  require index.is_sound()
+  claim every tile: Size {
+    if index.line.waits(tile) {
+      any vehicle: Size {
+        index.needers.has(tile, vehicle) and is_in(index.needy, vehicle)
+      }
+    }
+  }
+
+  claim if every vehicle: Size {
+    is_in(index.citywide, vehicle) or not is_in(index.needy, vehicle)
+  } {
+    every tile: Size { index.line.is_citywide(tile) or not index.line.waits(tile) }
+  }
+
+  prove every tile: Size, vehicle: Size {
+    if index.needers.has(tile, vehicle) { is_in(index.needy, vehicle) }
+  } by {
+    prove index.agrees_on(vehicle)
+    prove tile < index.tile_count
+  }
+
+  prove every tile: Size { index.has_listed(tile) and index.has_marked(tile) }
+}

@@ -102,3 +102,63 @@ spec fn are_spare(blocks: [u32], homes: [Int]) -> Bool {
 spec fn are_distinct(blocks: [u32]) -> Bool {
   every j in 0..blocks.size, i in 0..j { blocks[i] != blocks[j] }
 }
+
+// A search finds each waiting tile in the level of its urgency.
+pub proof fn tiles_have_seats(line: Line) {
+  require line.is_ranked()
+  claim every tile: Size {
+    if line.waits(tile) {
+      line.levels.get(line.urgency_of(tile)) is some(level)
+        and any block in level.blocks { line.has_tiles_in(block) }
+    }
+  }
+}
+
+pub spec fn Line.has_tiles_in(self, block: u32) -> Bool {
+  @blocks.get(block) is some(seats) and seats.taken != 0
+}
+
+// All that it finds in a level are waiting, and have that urgency.
+pub proof fn seats_have_tiles(line: Line, urgency: Int, at: Int) {
+  require line.is_ranked(), 0 <= urgency < line.levels.size
+  require 0 <= at < line.levels[urgency].blocks.size
+  claim line.has_at(line.levels[urgency].blocks[at], urgency)
+
+  block = line.levels[urgency].blocks[at]
+  prove line.homes.get(block) == urgency
+  prove every lane in 0..64 {
+    if has_bit(line.blocks[block].taken, lane) {
+      line.seats.get(line.tiles[block][lane]) == Seat.at(block, lane)
+    }
+  } by {
+    prove is_taken(line.blocks, Seat.at(block, lane))
+  }
+}
+
+pub spec fn Line.has_at(self, block: u32, urgency: Int) -> Bool {
+  block < @blocks.size and every lane in 0..64 {
+    spec tile = Int(@tiles[block][lane])
+    if has_bit(@blocks[block].taken, lane) { @waits(tile) and @urgency_of(tile) == urgency }
+  }
+}
+
+// A block that has tiles has a region, and its marks are those of its tiles.
+pub proof fn block_shows_its_tiles(line: Line, block: u32) {
+  require block < line.blocks.size
+  claim line.blocks[block].taken == 0 or line.blocks[block].regions != 0
+  claim if every tile: Size { line.is_citywide(tile) or not line.waits(tile) } {
+    line.blocks[block].citywide == line.blocks[block].taken
+  }
+
+  seats = line.blocks[block]
+  if seats.taken != 0 {
+    prove is_taken(line.blocks, Seat.at(block, seats.taken.trailing_zeros()))
+  }
+
+  if seats.taken != seats.citywide {
+    lane = (seats.taken ^ seats.citywide).trailing_zeros()
+    prove has_bit(seats.taken, lane) != has_bit(seats.citywide, lane)
+    prove is_taken(line.blocks, Seat.at(block, lane))
+    prove line.waits(line.tiles[block][lane]) and not line.is_citywide(line.tiles[block][lane])
+  }
+}
