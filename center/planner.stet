@@ -1,11 +1,9 @@
 // The center's side: what each vehicle is known to hold and need, and what to broadcast next.
-import bitset { BitSet }
-import ../radio/ack { Ack }
+import ../radio/ack { Ack, words_of }
 import ../radio/ids { Count, Tile, Vehicle }
 import ./clique { Clique, Plan }
 import ./index { Index }
 import ./line { Urgency }
-import ./packed_set { word_of }
 import ./picture { Picture }
 import ./tally
 
@@ -112,14 +110,6 @@ pub fn Planner.acknowledge(edit self, ack: Ack) -> ignorable Receipt fails AckEr
   picture.sequence = ack.sequence
   @latest[ack.vehicle] = picture
   :applied
-}
-
-inline fn words_of(set: BitSet) -> [u64] {
-  claim every tile: Size {
-    has_bit(word_of(result, tile / 64), tile % 64) == set.has(tile)
-  }
-
-  set.key()
 }
 
 // Drops all that's known of a vehicle, such as one that has gone off duty or out of range. It

@@ -22,14 +22,32 @@ pub data Ack {
 
 const header_size = 16
 
+// Returns the words of a set's bitmap.
+pub inline fn words_of(set: BitSet) -> [u64] {
+  claim are_words_of(result, set)
+
+  set.key()
+}
+
 pub fn Ack.encode(self) -> List<u8> {
-  (held, wanted) = (@held.key(), @wanted.key())
-  frame.seal(:ack, header_size + 8 * (held.size + wanted.size), (edit message) => {
+  claim Ack.decode(result).says_the_same_as(self)
+
+  (held, wanted) = (words_of(@held), words_of(@wanted))
+  sealed = frame.seal(:ack, header_size + 8 * (held.size + wanted.size), (edit message) => {
     message.put_le32(u32(@vehicle))
     message.put_le64(@sequence)
     message.put_le32(u32(held.size))
     write_bitmaps(edit message, held, wanted)
   })
+
+  spec held_end = 1 + header_size + 8 * held.size
+  prove frame.is_sealed(:ack, sealed) and sealed.size == held_end + 8 * wanted.size + 4
+  prove sealed.load_le32(1) == @vehicle and sealed.load_le64(5) == @sequence
+  prove sealed.load_le32(13) == held.size
+  prove has_words(sealed, 1 + header_size, held, held.size)
+  prove has_words(sealed, held_end, wanted, wanted.size)
+  proof reads_back(sealed, self, held, wanted)
+  sealed
 }
 
 pub fn Ack.decode(message: [u8]) -> Ack fails FrameError {
@@ -50,6 +68,13 @@ pub fn Ack.decode(message: [u8]) -> Ack fails FrameError {
 
 // Copying the two side by side keeps more of their words on the way from memory at once.
 simd fn write_bitmaps(edit message: List<u8>, first: [u64], second: [u64]) {
+  spec start = old message.size
+
+  claim message.size == start + 8 * (first.size + second.size)
+    and (old message).is_prefix_of(message)
+  claim has_words(message, start, first, first.size)
+  claim has_words(message, start + 8 * first.size, second, second.size)
+
   for at in 0..first.size by 128 { first.prefetch(at) }
   for at in 0..second.size by 128 { second.prefetch(at) }
 
@@ -58,22 +83,71 @@ simd fn write_bitmaps(edit message: List<u8>, first: [u64], second: [u64]) {
   message.grow_by(8 * (first.size + second.size), 0)
   shared = min(first.size, second.size) / 8
   for line in 0..shared {
-    write_words(edit message[first_start + 64 * line..][..64], first[8 * line..][..8])
-    write_words(edit message[second_start + 64 * line..][..64], second[8 * line..][..8])
+    invariant (old message).is_prefix_of(message)
+    invariant has_words(message, first_start, first, 8 * line)
+    invariant has_words(message, second_start, second, 8 * line)
+
+    write_words(edit message, first_start + 64 * line, first[8 * line..][..8])
+    write_words(edit message, second_start + 64 * line, second[8 * line..][..8])
   }
 
-  write_words(edit message[first_start + 64 * shared..second_start], first[8 * shared..])
-  write_words(edit message[second_start + 64 * shared..], second[8 * shared..])
+  write_words(edit message, first_start + 64 * shared, first[8 * shared..])
+  write_words(edit message, second_start + 64 * shared, second[8 * shared..])
 }
 
-inline fn write_words(edit bytes: [u8], words: [u64]) {
-  require bytes.size == 8 * words.size
+inline fn write_words(edit bytes: [u8], start: Size, words: [u64]) {
+  spec end = start + 8 * words.size
 
-  for at, word in words { bytes.store_le64(8 * at, word) }
+  require start + 8 * words.size <= bytes.size
+  claim has_words(bytes, start, words, words.size)
+  claim every at in 0..bytes.size { start <= at < end or bytes[at] == (old bytes)[at] }
+
+  for done, word in words {
+    invariant has_words(bytes, start, words, done)
+    invariant every at in 0..bytes.size { start <= at < end or bytes[at] == (old bytes)[at] }
+
+    bytes.store_le64(start + 8 * done, word)
+  }
 }
 
 simd fn read_bitmap(bytes: [u8]) -> BitSet {
   require bytes.size % 8 == 0
+  claim every tile: Size {
+    result.has(tile)
+      == (8 * (tile / 64) < bytes.size and has_bit(bytes.load_le64(8 * (tile / 64)), tile % 64))
+  }
 
   BitSet.of_words(bytes.load_le64s(word => word))
+}
+
+pub spec fn Ack.says_the_same_as(self, other: Ack) -> Bool {
+  @vehicle == other.vehicle and @sequence == other.sequence and every tile: Size {
+    @held.has(tile) == other.held.has(tile) and @wanted.has(tile) == other.wanted.has(tile)
+  }
+}
+
+pub spec fn are_words_of(words: [u64], set: BitSet) -> Bool {
+  every tile: Size {
+    has_bit(words.get(tile / 64) else 0, tile % 64) == set.has(tile)
+  }
+}
+
+// Whether the first `count` of these words are in a message, from `start` on.
+spec fn has_words(message: [u8], start: Int, words: [u64], count: Int) -> Bool {
+  0 <= start <= message.size - 8 * count
+    and count <= words.size
+    and every n in 0..count { message.load_le64(start + 8 * n) == words[n] }
+}
+
+proof fn reads_back(message: [u8], ack: Ack, held: [u64], wanted: [u64]) {
+  spec held_end = 1 + header_size + 8 * held.size
+
+  require are_words_of(held, ack.held), are_words_of(wanted, ack.wanted)
+  require frame.is_sealed(:ack, message), message.size == held_end + 8 * wanted.size + 4
+  require message.load_le32(1) == ack.vehicle, message.load_le64(5) == ack.sequence
+  require message.load_le32(13) == held.size
+  require has_words(message, 1 + header_size, held, held.size)
+  require has_words(message, held_end, wanted, wanted.size)
+
+  claim Ack.decode(message).says_the_same_as(ack)
 }
