@@ -1,9 +1,65 @@
 // Laws about several calls. This file is only here for its proofs, and can't be imported by users.
 import ./center/clique { Plan }
+import ./center/planner { Planner, Receipt }
+import ./radio/ack { Ack }
 import ./radio/ids { Tile }
 import ./radio/packet
 import ./radio/xor { byte_of, mixed_byte }
 import ./vehicle/receiver { Receiver, Update, can_use, copies_for, left_of }
+
+// Whether the center knows just what a vehicle holds and needs.
+pub spec fn is_up_to_date(planner: Planner, receiver: Receiver) -> Bool {
+  every tile: Tile {
+    planner.is_delivered(receiver.vehicle, tile) == receiver.holds(tile)
+      and planner.is_needed(receiver.vehicle, tile) == receiver.needs(tile)
+  }
+}
+
+// The center never refuses a reply from its own fleet. Unless that's stale, what then counts as
+// delivered is just what the vehicle holds.
+pub fn reply_then_acknowledge(edit receiver: Receiver, edit planner: Planner) -> Receipt {
+  proved require receiver.vehicle < planner.vehicle_count
+  proved require receiver.tile_count == planner.tile_count
+  claim succeeds and (result is :stale or is_up_to_date(planner, receiver))
+
+  message = receiver.next_ack().encode()
+  planner.acknowledge(Ack.decode(message))
+}
+
+// If the center is up to date and the vehicle's copies are right, then each repair that a plan
+// promises it does happen when the packet arrives.
+pub fn plan_then_receive(
+  edit planner: Planner,
+  max_tiles: Int,
+  map: [List<u8>],
+  edit receiver: Receiver,
+) -> Plan? {
+  proved require max_tiles >= 1 and is_up_to_date(planner, receiver)
+  proved require planner.tile_count == map.size and receiver.tile_count == map.size
+  proved require every tile in 0..map.size {
+    if receiver.get(tile) is some(bytes) { bytes == map[tile] }
+  }
+
+  claim succeeds
+    and if result is some(plan) {
+      every repair in plan.repairs {
+        if repair.vehicle == receiver.vehicle {
+          receiver.get(repair.tile) is some(bytes) and map.get(repair.tile) == bytes
+        }
+      }
+    }
+
+  plan = try planner.next_plan(max_tiles)
+  prove is_up_to_date(planner, receiver)
+  prove every repair in plan.repairs {
+    if repair.vehicle == receiver.vehicle {
+      plan.tiles.find(repair.tile) is some(n) and needs_only(receiver, plan.tiles, n)
+    }
+  }
+
+  _ = encode_then_receive(plan, map, edit receiver)
+  plan
+}
 
 // Whether each of these tiles is on the vehicle's map, and has the center's bytes if it's held.
 pub spec fn has_true_copies(receiver: Receiver, tiles: [Tile], map: [List<u8>]) -> Bool {
