@@ -35,8 +35,9 @@ fn Model.update_queue(edit self) {
   is_needed =
     List.filled_by(@urgencies.size, tile => @pictures.any((vehicle, _) => @needs(vehicle, tile)))
   @queue.retain(tile => is_needed[tile])
+  queued = Set.of(@queue)
   for tile in 0..@urgencies.size {
-    if is_needed[tile] { @queue.push_unique(tile) }
+    if is_needed[tile] and not queued.has(tile) { @queue.push(tile) }
   }
 }
 
@@ -107,14 +108,14 @@ fn Trial.set_urgency(edit self, tile: Tile, urgency: u8) {
   @model.urgencies[tile] = urgency
 }
 
-fn Trial.plan(edit self, max_tiles: Int = Int.max_value()) {
+fn Trial.plan(edit self, max_tiles: Int = Int.max_value()) -> ignorable Plan? {
   planned = @planner.next_plan(max_tiles)
   expect planned == @model.next_plan(max_tiles)
 
   tile_count = @model.urgencies.size
   needs = List.filled_by(tile_count, tile => @model.needs_for(tile)).flat_map(needs => needs)
   expect (planned is none) == needs.is_empty()
-  plan = planned else return
+  plan = try planned
 
   // The repairs are exactly the needs that can be met by cancelling all the other ingredients.
   expect Set.of(plan.tiles).size == plan.tiles.size
@@ -135,6 +136,8 @@ fn Trial.plan(edit self, max_tiles: Int = Int.max_value()) {
       expect @snubs.get(need) is some(count) and count < tile_count
     }
   }
+
+  plan
 }
 
 fn Trial.compare_knowledge(self) {
@@ -166,8 +169,8 @@ fn Trial.run(edit self, seed: u32, step_count: Int) {
     match rng.below(13) {
       0 => @forget(vehicle)
       1..=2 => @set_urgency(rng.below(tile_count), [u8(0), 1, 255][rng.below(3)])
-      3..=5 => @plan()
-      6 => @plan(max_tiles: 1 + rng.below(3))
+      3..=5 => _ = @plan()
+      6 => _ = @plan(max_tiles: 1 + rng.below(3))
       else => {
         held = random_tiles(edit rng, tile_count, held_share)
         wanted = random_tiles(edit rng, tile_count, wanted_share)
@@ -227,6 +230,84 @@ test "so does a fleet of citywide and local vehicles, whose replies change a lit
   }
 
   trial.compare_knowledge()
+}
+
+// The tuned code works on this many tiles at a time.
+const chunk_size = 4096
+
+fn stretch(start: Int, end: Int) -> Set<Int> { Set.of(List.filled_by(end - start, n => start + n)) }
+
+// Returns a tile that's at the edge of a chunk or beside one, or now and then anywhere.
+fn telling_tile(edit rng: random.Rng, tile_count: Count) -> Tile {
+  if rng.chance(0.3) { return rng.below(tile_count) }
+  edge = chunk_size * rng.below(tile_count / chunk_size + 2)
+  (edge + [-65, -64, -2, -1, 0, 1, 63, 64][rng.below(8)]).clamp(0, tile_count - 1)
+}
+
+// A vehicle wants the whole map or a district. It has a few gaps, an outage, and perhaps a hole in
+// each word of a long stretch. So its chunks are full, empty, sparse or dense.
+fn large_picture(edit rng: random.Rng, tile_count: Count, is_citywide: Bool) -> Picture {
+  (a, b) = (telling_tile(edit rng, tile_count), telling_tile(edit rng, tile_count))
+  (start, end) = if is_citywide { (0, tile_count) } else { (min(a, b), max(a, b) + 1) }
+  var wanted = stretch(start, end), held = copy wanted
+  for _ in 0..12 { _ = held.swap_remove(telling_tile(edit rng, tile_count)) }
+
+  outage = telling_tile(edit rng, tile_count)
+  for tile in outage..outage + rng.below(130) { _ = held.swap_remove(tile) }
+  if rng.chance(0.4) {
+    for word in start / 64..min(end / 64 + 1, start / 64 + 140) {
+      hole = 64 * word + rng.below(64)
+      _ = held.swap_remove(hole)
+      if not is_citywide and rng.chance(0.7) { _ = wanted.swap_remove(hole) }
+    }
+  }
+
+  Picture { sequence: 0, held, wanted }
+}
+
+// One repair of each plan is acknowledged. Vehicles move, incidents come and go, and the plans have
+// several limits.
+fn Trial.mend_large_map(edit self, seed: u32, fleet_size: Int, turn_count: Int) {
+  tile_count = @model.urgencies.size
+  var rng = random.new(seed)
+  citywide_share = [0.0, 0.3, 0.7][seed % 3]
+  fleet = List.filled_by(fleet_size, _ => Vehicle(rng.below(@model.vehicle_count)))
+  for turn in 0..turn_count {
+    if turn % 8 == 7 { @forget(fleet[rng.below(fleet.size)]) }
+    for vehicle in fleet {
+      if not @model.pictures.has(vehicle) {
+        is_citywide = rng.chance(citywide_share)
+        @reply(vehicle, large_picture(edit rng, tile_count, is_citywide))
+      }
+    }
+
+    incident = telling_tile(edit rng, tile_count)
+    urgency = u8(rng.below(3))
+    for tile in incident..min(incident + 70, tile_count) { @set_urgency(tile, urgency) }
+    for _ in 0..2 {
+      plan = @plan(max_tiles: [2, Int.max_value(), Int.max_value()][rng.below(3)]) else continue
+      repair = plan.repairs[rng.below(plan.repairs.size)]
+      var picture = @model.pictures.get(repair.vehicle) else panic("a needer has replied")
+      picture.sequence += 1
+      picture.held.add(repair.tile)
+      @reply(repair.vehicle, picture)
+    }
+  }
+
+  @compare_knowledge()
+}
+
+test "so does a map that ends at the edge of a chunk, or has several" {
+  set_time_limit(120s)
+  (vehicle_count, tile_count) = each((8, 4096), (8, 4097), (200, 8192), (130, 13_000))
+  var trial = Trial.new(vehicle_count, tile_count)
+  trial.mend_large_map(seed: each(0, 1, 2), fleet_size: 8, turn_count: 16)
+}
+
+test "so does a map that's larger than the city's" {
+  set_time_limit(120s)
+  var trial = Trial.new(6, 70_000)
+  trial.mend_large_map(seed: each(3, 4), fleet_size: 6, turn_count: 6)
 }
 
 test "every fleet of three with a map of three" {
