@@ -52,6 +52,7 @@ pub fn Ack.encode(self) -> List<u8> {
 
 pub fn Ack.decode(message: [u8]) -> Ack fails FrameError {
   claim never panics
+  claim frame.is_sealed(:ack, message) or fails
 
   body = frame.open(:ack, message)
   if body.size < header_size or body.size % 8 != 0 { fail :damaged }

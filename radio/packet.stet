@@ -86,12 +86,14 @@ pub fn encode(tiles: [Tile], map: [List<u8>]) -> List<u8> {
 
   prove every at in 0..mix_size { sealed[mix_start + at] == xor.mixed_byte(contents, at) }
   prove contents == contents_of(tiles, map)
-  prove decode(sealed) succeeds
+  prove is_packet(sealed)
   sealed
 }
 
 pub fn decode(message: [u8]) -> Packet fails FrameError {
   claim never panics
+  claim succeeds == is_packet(message)
+  claim if succeeds { result.is_read_from(message) }
   claim if succeeds {
     every n in 0..result.ingredient_count() { result.ingredient(n).size <= result.mix.size }
   }
@@ -102,11 +104,34 @@ pub fn decode(message: [u8]) -> Packet fails FrameError {
   if mix_start > body.size { fail :damaged }
 
   packet = Packet { listing: body[4..mix_start], mix: body[mix_start..] }
+  prove packet.is_read_from(message)
   for n in 0..packet.ingredient_count() {
     if packet.ingredient(n).size > packet.mix.size { fail :damaged }
   }
 
   packet
+}
+
+// Whether a message has a sound frame, all its ingredients, and a mix that's as long as each.
+pub spec fn is_packet(message: [u8]) -> Bool {
+  if message.size < 9 or not frame.is_sealed(:packet, message) { return false }
+  count = Int(message.load_le32(1))
+  mix_size = message.size - 9 - ingredient_size * count
+  mix_size >= 0
+    and every n in 0..count { message.load_le32(5 + ingredient_size * n + 4) <= mix_size }
+}
+
+pub spec fn Packet.is_read_from(self, message: [u8]) -> Bool {
+  mix_start = 5 + ingredient_size * @ingredient_count()
+  message.size == mix_start + @mix.size + 4
+    and message.load_le32(1) == @ingredient_count()
+    and @mix == message[mix_start..message.size - 4]
+    and every n in 0..@ingredient_count() {
+      spec at = 5 + ingredient_size * n
+      @ingredient(n).tile == message.load_le32(at)
+        and @ingredient(n).size == message.load_le32(at + 4)
+        and @ingredient(n).fingerprint == message.load_le32(at + 8)
+    }
 }
 
 // Whether the packet lists just these tiles, and its mix is their XOR and as long as the longest.

@@ -139,6 +139,8 @@ pub fn Receiver.receive(edit self, message: [u8]) -> ignorable Update fails Pack
     identical(self, old self)
   }
 
+  claim if packet.decode(message) fails { fails :unreadable(_) }
+
   // If it lacks just one ingredient and wants it, it cancels the others, and keeps what's left if
   // that has the size and the fingerprint that the packet gives.
   claim if packet.decode(message) returns repair {
