@@ -50,7 +50,6 @@ pub fn plan_then_receive(
     }
 
   plan = try planner.next_plan(max_tiles)
-  prove is_up_to_date(planner, receiver)
   prove every repair in plan.repairs {
     if repair.vehicle == receiver.vehicle {
       plan.tiles.find(repair.tile) is some(n) and needs_only(receiver, plan.tiles, n)

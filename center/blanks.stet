@@ -80,7 +80,6 @@ fn Blanks.toggle_scattered(edit self, vehicle: Vehicle, at: Size, lanes: u64) {
     spec lane = masks.first_set_bit(unseen)
 
     invariant grid.is_rest(unseen, on_map)
-    invariant rows.row_size == before.row_size
     invariant every row: Size, other: Size {
       rows.has(row, other)
         == (before.has(row, other) != (other == vehicle and row < lane and has_bit(on_map, row)))

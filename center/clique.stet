@@ -71,13 +71,13 @@ pub simd fn grow(index: Index, latest: [Picture?], max_tiles: Int) -> Clique {
   for urgency, level in reverse index.line.levels {
     invariant search.is_valid(index) and search.clique.plan.tiles.size + size < max_tiles
     invariant size < batch_size
+
+    // A fresh search rules out nothing, so it only passes over a level that's empty.
     invariant search.is_led(index, batch[..size])
       or search.is_fresh(index) and size == 0 and are_below(index.line, urgency)
 
     var from: Size = 0
     while search.next_candidates(index.line, level.blocks, from) is some((at, found)) {
-      invariant search.is_valid(index) and search.clique.plan.tiles.size + size < max_tiles
-      invariant size < batch_size
       invariant search.is_led(index, batch[..size])
         or search.is_fresh(index) and size == 0 and are_below(index.line, urgency + 1) and from == 0
       decreases level.blocks.size - from
@@ -86,7 +86,6 @@ pub simd fn grow(index: Index, latest: [Picture?], max_tiles: Int) -> Clique {
       proof line.seats_have_tiles(index.line, urgency, at)
       var lanes = found
       while lanes != 0 {
-        invariant search.is_valid(index) and search.clique.plan.tiles.size + size < max_tiles
         invariant size < batch_size
         invariant search.is_led(index, batch[..size])
           or search.is_fresh(index)
@@ -130,10 +129,6 @@ simd fn Search.next_candidates(self, line: Line, blocks: [u32], from: Size) -> (
   }
 
   for at in from..blocks.size {
-    invariant if @rules_out_nothing(line) {
-      every done in from..at { not line.has_tiles_in(blocks[done]) }
-    }
-
     lanes = @candidates(line, blocks[at], u64.max_value())
     if lanes != 0 { return (at, lanes) }
   }
@@ -205,13 +200,11 @@ inline fn Search.add(edit self, index: Index, latest: [Picture?], tile: Tile) {
   proved require @is_valid(index) and @has_room_for(index, tile)
   claim @is_valid(index) and @clique.plan.tiles == old @clique.plan.tiles + [tile]
 
-  spec before = self
   proof receivers_hold(self, index, tile)
   index.line.prefetch(tile)
   needers = index.needers.row(tile)
   first = @clique.plan.repairs.size
   @clique.add(tile, needers, @listeners)
-  proof clique_stays_valid(@clique, before, index, tile)
   @add_receivers(index, latest, first)
   @keep_holders(index, tile)
 }
@@ -284,6 +277,7 @@ inline fn Search.add_receivers(edit self, index: Index, latest: [Picture?], firs
   })
 
   for n in first..@clique.plan.repairs.size {
+    // The shortlist only shrinks, so the earlier receivers still hold all of it.
     invariant every repair in repairs[..n] { @answers_for(index, repair.vehicle) }
 
     vehicle = @clique.plan.repairs[n].vehicle

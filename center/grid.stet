@@ -59,21 +59,18 @@ pub inline fn add(edit row: [u64], vehicle: Vehicle) {
 pub inline fn is_empty(row: [u64]) -> Bool {
   claim result == every vehicle: Size { not is_in(row, vehicle) }
 
-  proof first_members(row, row)
   not any_bit(row, row, (word, _) => word)
 }
 
 pub inline fn overlap(a: [u64], b: [u64]) -> Bool {
   claim result == any vehicle: Size { is_in(a, vehicle) and is_in(b, vehicle) }
 
-  proof first_members(a, b)
   any_bit(a, b, (x, y) => x & y)
 }
 
 pub inline fn is_subset(a: [u64], b: [u64]) -> Bool {
   claim result == every vehicle: Size { is_in(b, vehicle) or not is_in(a, vehicle) }
 
-  proof first_members(a, b)
   not any_bit(a, b, (x, y) => x & ~y)
 }
 
@@ -103,18 +100,12 @@ inline fn any_bit(a: [u64], b: [u64], combine: fn(u64, u64) -> u64) -> Bool {
 
   var at: Size = 0
   while at + stride <= a.size {
-    invariant every k in 0..at { combine(a[k], b[k]) == 0 }
-
     if masks.bitmask_x16(k => combine(a[at + k], b[at + k]) != 0) != 0 { return true }
     at += stride
   }
 
   var found = u64(0)
-  for k in at..a.size {
-    invariant (found != 0) == any done in 0..k { combine(a[done], b[done]) != 0 }
-
-    found |= combine(a[k], b[k])
-  }
+  for k in at..a.size { found |= combine(a[k], b[k]) }
 
   found != 0
 }
@@ -146,11 +137,7 @@ pub inline fn shared_words(a: [u64], b: [u64], at: Size) -> u64 {
   if at + stride <= a.size { return masks.bitmask_x16(k => a[at + k] & b[at + k] != 0) }
 
   var found = u64(0)
-  for k in 0..a.size - at {
-    invariant every j in 0..64 { has_bit(found, j) == (j < k and a[at + j] & b[at + j] != 0) }
-
-    found |= u64(Int(a[at + k] & b[at + k] != 0)) << k
-  }
+  for k in 0..a.size - at { found |= u64(Int(a[at + k] & b[at + k] != 0)) << k }
 
   found
 }
@@ -192,17 +179,4 @@ pub spec fn Grid.has(self, tile: Int, vehicle: Int) -> Bool {
 
 pub spec fn is_in(row: [u64], vehicle: Int) -> Bool {
   row.get(vehicle / 64) is some(word) and has_bit(word, vehicle % 64)
-}
-
-// A word that isn't zero has a vehicle to show for it.
-proof fn first_members(a: [u64], b: [u64]) {
-  claim every at in 0..min(a.size, b.size) {
-    spec shared = 64 * at + (a[at] & b[at]).trailing_zeros()
-    a[at] & b[at] == 0 or is_in(a, shared) and is_in(b, shared)
-  }
-
-  claim every at in 0..min(a.size, b.size) {
-    spec extra = 64 * at + (a[at] & ~b[at]).trailing_zeros()
-    a[at] & ~b[at] == 0 or is_in(a, extra) and not is_in(b, extra)
-  }
 }

@@ -91,7 +91,6 @@ pub inline fn Index.set_urgency(edit self, tile: Tile, urgency: Urgency) {
   }
 
   @line.set_urgency(tile, urgency)
-  proof only_order_changed(self, old self)
 }
 
 // Sends waiting tiles to the back of the line, one after another.
@@ -147,17 +146,12 @@ inline fn Index.follow_all(
   }
 
   for done, change in changes {
-    invariant @is_revision(old self, vehicle)
     invariant every at in 0..words.size {
       @has_word(
         vehicle,
         at,
         if done == changes.size or at < changes[done].at { words[at] } else { @told[vehicle][at] },
       )
-    }
-
-    invariant every other: Size, at: Size, word: Word {
-      if other != vehicle and (old self).has_word(other, at, word) { @has_word(other, at, word) }
     }
 
     @follow(vehicle, change)
@@ -226,9 +220,7 @@ inline fn Index.add_need(edit self, vehicle: Vehicle, tile: Tile) {
   if not @line.has(tile) { @line.add(tile) }
   @line.note_needers(tile, @needers.row(tile), vehicle)
   if grid.has(@citywide, vehicle) { @line.set_citywide(tile, true) }
-  prove @line.keeps_notes_but(old @line, tile)
   prove @needers.has(tile, vehicle) and @has_listed(tile)
-  prove @has_marked(tile) or not (old self).has_marked(tile)
   proof others_are_kept(self, old self, tile)
 }
 
@@ -239,7 +231,6 @@ inline fn Index.remove_need(edit self, vehicle: Vehicle, tile: Tile) {
     @needers.has(other, vehicle) == (other != tile and (old @needers).has(other, vehicle))
   }
 
-  prove @has_listed(tile) and @line.waits(tile)
   @needers.toggle(tile, vehicle)
   if grid.is_empty(@needers.row(tile)) {
     @line.remove(tile)
@@ -248,7 +239,6 @@ inline fn Index.remove_need(edit self, vehicle: Vehicle, tile: Tile) {
     @mark_if_citywide(tile)
   }
 
-  prove @line.keeps_notes_but(old @line, tile)
   prove @has_listed(tile) and @has_marked(tile)
   proof others_are_kept(self, old self, tile)
 }
@@ -284,5 +274,4 @@ inline fn Index.mark_if_citywide(edit self, tile: Tile) {
   claim @line.keeps_notes_but(old @line, tile)
 
   @line.set_citywide(tile, grid.overlap(@needers.row(tile), @citywide))
-  proof others_are_kept(self, old self, tile)
 }

@@ -217,15 +217,6 @@ inline fn Line.occupy(edit self, seat: Seat, tile: Tile) {
   @tiles[seat.block][seat.lane] = u32(tile)
   set_bit(edit @blocks[seat.block].taken, seat.lane, true)
   set_bit(edit @blocks[seat.block].regions, tile >> @region_shift, true)
-  prove every other: Seat {
-    other == seat
-      or is_taken(@blocks, other) == is_taken(old @blocks, other)
-        and tile_in(@tiles, other) == tile_in(old @tiles, other)
-  }
-
-  prove every other: Seat {
-    not is_taken(old @blocks, other) or tile_in(old @tiles, other) != tile
-  }
 }
 
 inline fn Line.vacate(edit self, seat: Seat) {
@@ -259,16 +250,13 @@ fn Line.move(edit self, from: Seat, to: Seat) {
   }
 
   is_citywide = @blocks[from.block].citywide & from.bit() != 0
-  prove is_citywide == has_bit(@blocks[from.block].citywide, from.lane)
   @vacate(from)
   @occupy(to, @tiles[from.block][from.lane])
   spec seated = self
   set_bit(edit @blocks[to.block].citywide, to.lane, is_citywide)
   @tickets[to.block][to.lane] = @tickets[from.block][from.lane]
   @samples.move(from, to)
-  prove (old @seats)[moved] == from and (old self).waits(moved)
   prove every tile: Size { @waits(tile) == seated.waits(tile) }
-  prove every tile: Size { tile == moved or not @waits(tile) or @seats[tile] != to }
   prove @keeps_notes_of(old self, moved)
   prove every tile: Size { tile == moved or @keeps_notes_of(seated, tile) }
 }
@@ -302,7 +290,6 @@ fn Line.make_room(edit self, urgency: Urgency, ticket: Int) -> Seat {
   if lane < 64 and ~taken >> lane != 0 {
     // The later tiles move back, as far as the first empty seat.
     for later in reverse lane..lane + (~taken >> lane).trailing_zeros() {
-      invariant @keeps_all(old self) and @homes.get(block) == Int(urgency)
       invariant not has_bit(@blocks[block].taken, later)
       invariant every k in lane..later { has_bit(@blocks[block].taken, k) }
 
@@ -319,9 +306,6 @@ fn Line.make_room(edit self, urgency: Urgency, ticket: Int) -> Seat {
   @blocks[next].first_ticket = ticket + 1
   for later in lane..64 {
     invariant @keeps_all(old self)
-    invariant @homes.get(block) == Int(urgency)
-      and @homes.get(next) == Int(urgency)
-      and next != block
     invariant every k in lane..64 { has_bit(@blocks[block].taken, k) == (k >= later) }
     invariant every k in later - lane..64 { not has_bit(@blocks[next].taken, k) }
 
@@ -374,7 +358,6 @@ fn Line.close_up(edit self, urgency: Urgency) {
 
   var previous: u32? = none
   for at in 0..@levels[urgency].blocks.size {
-    invariant @keeps_all(old self) and @homes == old @homes and @levels == old @levels
     invariant if previous is some(block) { @levels[urgency].blocks[..at].has(block) }
 
     block = @levels[urgency].blocks[at]
@@ -465,11 +448,7 @@ inline fn regions_of(tiles: [u32], shift: Lane64) -> u64 {
   claim every tile in tiles { has_bit(result, Int(tile) >> shift) }
 
   var regions = u64(0)
-  for done, tile in tiles {
-    invariant every other in tiles[..done] { has_bit(regions, Int(other) >> shift) }
-
-    set_bit(edit regions, Int(tile) >> shift, true)
-  }
+  for tile in tiles { set_bit(edit regions, Int(tile) >> shift, true) }
 
   regions
 }

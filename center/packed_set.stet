@@ -73,7 +73,6 @@ inline fn Chunk.copy_words(self, bitmap: [u64], number: Size, edit listed: List<
 
   grid.each_member(@listed, number, at => {
     invariant listed.size == @start + ones_below(@listed, at - 64 * number)
-    invariant (old listed).is_prefix_of(listed)
     invariant @has_copied(bitmap, number, listed, at - 64 * number)
 
     prove has_bit(@listed, at - 64 * number)
@@ -136,21 +135,11 @@ inline fn PackedSet.intersect_chunk(self, edit words: [u64], start: Size, number
     return
   }
 
-  prove every n in 0..words.size {
-    spec lane = start + n - 64 * number
-    if 0 <= lane < 64 and not has_bit(chunk.listed, lane) {
-      @word_at(start + n) == if has_bit(~chunk.used(), lane) { 0 } else { u64.max_value() }
-    }
-  }
-
   @intersect_listed(edit words, start, number)
   clear_words(edit words, start, number, lanes: ~chunk.used())
   prove every n, word in old words {
     spec lane = start + n - 64 * number
     if has_bit(chunk.listed, lane) { words[n] == word & @word_at(start + n) }
-  } by {
-    prove not (has_bit(chunk.listed, start + n - 64 * number)
-      and has_bit(~chunk.used(), start + n - 64 * number))
   }
 
   prove every word in old words { word & 0 == 0 and word & u64.max_value() == word }
@@ -286,13 +275,7 @@ inline fn other_than(word: u64, words: [u64]) -> u64 {
   if words.size >= 64 { return masks.bitmask_x64(k => words[k] != word) }
 
   var found = if word == 0 { 0 } else { u64.max_value() <<% words.size }
-  for k, other in words {
-    invariant every j in 0..64 {
-      has_bit(found, j) == ((j < k or j >= words.size) and word_of(words, j) != word)
-    }
-
-    found |= u64(Int(other != word)) << k
-  }
+  for k, other in words { found |= u64(Int(other != word)) << k }
 
   found
 }
@@ -313,11 +296,7 @@ inline fn are_all(word: u64, words: [u64]) -> Bool {
   for row in 0..4 {
     invariant every at in 0..16 * row { odd[at % 16] != 0 or words[at] == word }
 
-    for k in 0..16 {
-      invariant every at in 0..16 * row + k { odd[at % 16] != 0 or words[at] == word }
-
-      odd[k] |= words[16 * row + k] ^ word
-    }
+    for k in 0..16 { odd[k] |= words[16 * row + k] ^ word }
   }
 
   masks.bitmask_x16(k => odd[k] != 0) == 0
@@ -404,7 +383,7 @@ proof fn one_more_bit(word: u64, k: Int) {
 
   low = word & ((u64(1) << k) - 1)
   next = if k == 63 { word } else { word & ((u64(1) << (k + 1)) - 1) }
-  prove next.count_ones() == low.count_ones() + Int(has_bit(word, k)) by { cases k }
+  prove next.count_ones() == low.count_ones() + Int(has_bit(word, k))
   unfold ones_below(word, k)
   unfold ones_below(word, k + 1)
 }
@@ -414,10 +393,7 @@ proof fn all_ones_below(end: Int) {
   decreases end
   claim ones_below(u64.max_value(), end) == end
 
-  if end > 0 {
-    all_ones_below(end - 1)
-    one_more_bit(u64.max_value(), end - 1)
-  }
+  if end > 0 { all_ones_below(end - 1) }
 }
 
 // Whether a bitmap's words from `start` have been intersected with the set, as far as `end`.

@@ -54,10 +54,6 @@ pub simd fn Picture.redraw(edit self, held: [u64], wanted: [u64]) -> List<Change
     })
   }
 
-  prove every at: Size {
-    before.word_at(at) == word_in(held, wanted, at) or any change in changes { change.at == at }
-  }
-
   for done, change in changes {
     invariant follows(@held, before.held, held, changes[..done])
     invariant follows(@wanted, before.wanted, wanted, changes[..done])

@@ -83,15 +83,6 @@ inline fn move_column(edit rows: [[u8; 64]], group_count: Count, from: Seat, to:
 
   (source, target) = (Int(from.block) * group_count, Int(to.block) * group_count)
   for group in 0..group_count {
-    invariant every seat: Seat, other: Size {
-      sample(rows, group_count, seat, other) == sample(
-        old rows,
-        group_count,
-        if seat == to and other < group { from } else { seat },
-        other,
-      )
-    }
-
     rows[target + group][to.lane] = rows[source + group][from.lane]
   }
 }

@@ -64,8 +64,6 @@ pub proof fn gains_add_up(changes: [Change], before: [Word], after: [Word]) {
 
   if changes.last() is some(last) {
     gains_add_up(changes[..changes.size - 1], before, after.with_item_at(last.at, last.before))
-  } else {
-    prove before == after
   }
 }
 
@@ -92,8 +90,6 @@ pub proof fn count_shows_cover(words: [Word], tile_count: Size) {
   if words.last() is some(last) {
     at = words.size - 1
     count_shows_cover(words[..at], 64 * at)
-    prove last.held.count_ones() + last.needed().count_ones()
-      == (last.held | last.wanted).count_ones()
     prove every lane in 0..64 {
       has_bit(last.held | last.wanted, lane)
         == (is_held(words, 64 * at + lane) or is_needed(words, 64 * at + lane))
@@ -109,8 +105,6 @@ proof fn count_shows_full(word: u64, size: Int) {
   claim if word.count_ones() == size {
     every lane in 0..size { has_bit(word, lane) }
   }
-
-  prove word.bit_width() <= size by { prove word == 0 or has_bit(word, word.bit_width() - 1) }
 }
 
 // The changes to a picture lead from the words that it had to those that it has.
@@ -133,6 +127,4 @@ pub proof fn changes_lead_on(
     prove word.held == 0 or has_bit(word.held, word.held.trailing_zeros())
     prove word.wanted == 0 or has_bit(word.wanted, word.wanted.trailing_zeros())
   }
-
-  prove every change in changes { change.at < words.size }
 }

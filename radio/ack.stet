@@ -40,12 +40,6 @@ pub fn Ack.encode(self) -> List<u8> {
     write_bitmaps(edit message, held, wanted)
   })
 
-  spec held_end = 1 + header_size + 8 * held.size
-  prove frame.is_sealed(:ack, sealed) and sealed.size == held_end + 8 * wanted.size + 4
-  prove sealed.load_le32(1) == @vehicle and sealed.load_le64(5) == @sequence
-  prove sealed.load_le32(13) == held.size
-  prove has_words(sealed, 1 + header_size, held, held.size)
-  prove has_words(sealed, held_end, wanted, wanted.size)
   proof reads_back(sealed, self, held, wanted)
   sealed
 }
@@ -103,12 +97,7 @@ inline fn write_words(edit bytes: [u8], start: Size, words: [u64]) {
   claim has_words(bytes, start, words, words.size)
   claim every at in 0..bytes.size { start <= at < end or bytes[at] == (old bytes)[at] }
 
-  for done, word in words {
-    invariant has_words(bytes, start, words, done)
-    invariant every at in 0..bytes.size { start <= at < end or bytes[at] == (old bytes)[at] }
-
-    bytes.store_le64(start + 8 * done, word)
-  }
+  for done, word in words { bytes.store_le64(start + 8 * done, word) }
 }
 
 simd fn read_bitmap(bytes: [u8]) -> BitSet {

@@ -65,7 +65,6 @@ pub fn encode(tiles: [Tile], map: [List<u8>]) -> List<u8> {
     message.put_le32(u32(tiles.size))
     xor.add_tiles(edit mix, contents, n => {
       invariant message.size == 5 + ingredient_size * n
-      invariant message[0] == 'P' and message.load_le32(1) == tiles.size
       invariant every k in 0..n {
         is_listed(message, 5 + ingredient_size * k, tiles[k], contents[k])
       }
@@ -84,7 +83,6 @@ pub fn encode(tiles: [Tile], map: [List<u8>]) -> List<u8> {
     is_listed(sealed, 5 + ingredient_size * n, tiles[n], contents[n])
   }
 
-  prove every at in 0..mix_size { sealed[mix_start + at] == xor.mixed_byte(contents, at) }
   prove contents == contents_of(tiles, map)
   prove is_packet(sealed)
   sealed
@@ -104,7 +102,6 @@ pub fn decode(message: [u8]) -> Packet fails FrameError {
   if mix_start > body.size { fail :damaged }
 
   packet = Packet { listing: body[4..mix_start], mix: body[mix_start..] }
-  prove packet.is_read_from(message)
   for n in 0..packet.ingredient_count() {
     if packet.ingredient(n).size > packet.mix.size { fail :damaged }
   }

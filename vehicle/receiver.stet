@@ -187,8 +187,6 @@ pub fn Receiver.receive(edit self, message: [u8]) -> ignorable Update fails Pack
   spec var lacked = 0
   spec var earlier = 0
   for n in 0..repair.ingredient_count() {
-    invariant every k in 0..n { repair.ingredient(k).tile < @tile_count }
-    invariant 0 <= lacked_count <= n
     invariant if lacked_count == 0 {
       every k in 0..n { @holds(repair.ingredient(k).tile) }
     }
@@ -229,7 +227,6 @@ pub fn Receiver.receive(edit self, message: [u8]) -> ignorable Update fails Pack
   tiles = repair.ingredients().map(ingredient => @shelf.get(ingredient.tile))
   var bytes = copy repair.mix[..missing.size]
   xor.add_tiles(edit bytes, tiles, _ => {})
-  prove can_use(self, repair, place)
   prove tiles == copies_for(self, repair)
   prove bytes == left_of(self, repair, missing.size)
   if not missing.matches(bytes) { fail @blame(repair) }

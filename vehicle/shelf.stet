@@ -61,6 +61,7 @@ pub fn Shelf.put(edit self, tile: Tile, take bytes: List<u8>) {
   if bytes.size > max_packed_size {
     @large_tiles[tile] = bytes
   } else if not bytes.is_empty() {
+    // This limits the pages too, since little of them is wasted.
     prove packed_size(@spots) <= max_packed_size * @spots.size
     @spots[tile] = pack(edit @pages, bytes)
   }
@@ -75,7 +76,6 @@ pub fn Shelf.clear(edit self, tile: Tile) {
     other == tile or @bytes_of(other) == (old self).bytes_of(other)
   }
 
-  prove packed_size(@spots) <= max_packed_size * @spots.size
   if not @large_tiles.is_empty() { _ = @large_tiles.swap_remove(tile) }
   spot = replace(edit @spots[tile], Spot {})
   @wasted_size += spot.end - spot.start
@@ -145,9 +145,6 @@ fn list_by_page(spots: [Spot], page_count: Size) -> List<List<Tile>> {
 
   var lists = List.filled(page_count, List<Tile>())
   for tile, spot in spots {
-    invariant lists.size == page_count
-    invariant every page in 0..page_count { lists_page(lists[page], spots, tile, page) }
-
     if not spot.is_empty() { lists[spot.page].push(tile) }
   }
 

@@ -113,26 +113,3 @@ proof fn receivers_hold(search: Search, index: Index, tile: Tile) {
 
   index_says_of(index, tile)
 }
-
-proof fn clique_stays_valid(clique: Clique, before: Search, index: Index, tile: Tile) {
-  require before.is_valid(index), before.has_room_for(index, tile), index.line.waits(tile)
-  require not before.clique.plan.tiles.has(tile)
-  require every repair in before.clique.plan.repairs { index.holds(repair.vehicle, tile) }
-  require clique.plan.tiles == before.clique.plan.tiles + [tile]
-  require every served in clique.fully_served {
-    served == tile or before.clique.fully_served.has(served)
-  }
-
-  require before.clique.plan.repairs.is_prefix_of(clique.plan.repairs)
-  require before.clique.plan.repairs.size < clique.plan.repairs.size
-  require every n in before.clique.plan.repairs.size..clique.plan.repairs.size {
-    spec repair = clique.plan.repairs[n]
-    repair.tile == tile
-      and index.needers.has(tile, repair.vehicle)
-      and is_in(before.listeners, repair.vehicle)
-  }
-
-  claim clique.is_valid(index)
-
-  prove clique.plan.repairs[clique.plan.repairs.size - 1].tile == tile
-}

@@ -133,18 +133,6 @@ pub proof fn others_are_kept(index: Index, before: Index, changed: Int) {
 proof fn needs_by_tile(index: Index, vehicle: Size, words: [Word]) {
   require index.is_lined_up(), fit_map(words, index.tile_count), index.has_words(vehicle, words)
   claim index.has_needs_of(vehicle, words)
-
-  prove every tile: Size {
-    tile < index.tile_count or not index.needers.has(tile, vehicle)
-  }
-
-  prove every tile in 0..index.tile_count {
-    index.needers.has(tile, vehicle) == is_needed(words, tile)
-  } by {
-    prove index.has_word(vehicle, tile / 64, words[tile / 64])
-    prove index.needers.has(64 * (tile / 64) + tile % 64, vehicle)
-      == has_bit(words[tile / 64].needed(), tile % 64)
-  }
 }
 
 proof fn only_order_changed(index: Index, before: Index) {
@@ -152,9 +140,6 @@ proof fn only_order_changed(index: Index, before: Index) {
   require index.line.keeps_notes(before.line), index.line.is_ranked()
   require index.line.has_shape(index.told.size, index.tile_count)
   claim index.is_sound()
-
-  others_are_kept(index, before, -1)
-  prove every vehicle in 0..index.told.size { index.agrees_on(vehicle) }
 }
 
 pub spec fn Index.holds(self, vehicle: Size, tile: Size) -> Bool {
@@ -184,9 +169,6 @@ pub proof fn index_says_of(index: Index, tile: Tile) {
         }
     }
   }
-
-  prove index.has_listed(tile)
-  prove every vehicle: Size { index.agrees_on(vehicle) or vehicle >= index.told.size }
 }
 
 // So each waiting tile has a needy vehicle to serve, and is marked if they're all citywide.
@@ -205,13 +187,4 @@ pub proof fn needers_are_needy(index: Index) {
   } {
     every tile: Size { index.line.is_citywide(tile) or not index.line.waits(tile) }
   }
-
-  prove every tile: Size, vehicle: Size {
-    if index.needers.has(tile, vehicle) { is_in(index.needy, vehicle) }
-  } by {
-    prove index.agrees_on(vehicle)
-    prove tile < index.tile_count
-  }
-
-  prove every tile: Size { index.has_listed(tile) and index.has_marked(tile) }
 }

@@ -125,7 +125,6 @@ pub proof fn seats_have_tiles(line: Line, urgency: Int, at: Int) {
   claim line.has_at(line.levels[urgency].blocks[at], urgency)
 
   block = line.levels[urgency].blocks[at]
-  prove line.homes.get(block) == urgency
   prove every lane in 0..64 {
     if has_bit(line.blocks[block].taken, lane) {
       line.seats.get(line.tiles[block][lane]) == Seat.at(block, lane)
@@ -157,8 +156,6 @@ pub proof fn block_shows_its_tiles(line: Line, block: u32) {
 
   if seats.taken != seats.citywide {
     lane = (seats.taken ^ seats.citywide).trailing_zeros()
-    prove has_bit(seats.taken, lane) != has_bit(seats.citywide, lane)
     prove is_taken(line.blocks, Seat.at(block, lane))
-    prove line.waits(line.tiles[block][lane]) and not line.is_citywide(line.tiles[block][lane])
   }
 }
