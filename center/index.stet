@@ -55,7 +55,7 @@ pub simd fn Index.revise(edit self, vehicle: Vehicle, picture: Picture, changes:
   claim @is_sound() and @told == (old @told).with_item_at(vehicle, words)
   claim @tile_count == old @tile_count and @line.keeps_urgencies(old @line)
 
-  @count(vehicle, changes)
+  @update_tally(vehicle, changes)
   proof tally.gains_add_up(changes, @told[vehicle], words)
   proof tally.count_shows_needs(words, @tile_count)
   proof tally.count_shows_cover(words, @tile_count)
@@ -65,11 +65,12 @@ pub simd fn Index.revise(edit self, vehicle: Vehicle, picture: Picture, changes:
   has_moved = grid.has(@citywide, vehicle) != (held + needed == @tile_count)
   if had_needs != (needed > 0) { grid.toggle(edit @needy, vehicle) }
   if has_moved { grid.toggle(edit @citywide, vehicle) }
+
+  // Only the marks of this vehicle's needs can be wrong now, and the steps below mend those.
   prove every tile: Size {
     @has_marked(tile) or has_moved and had_needs and @needers.has(tile, vehicle)
   }
 
-  spec counted = self
   @follow_all(vehicle, changes, proof_only(words))
   prove @has_needs_of(vehicle, words) by { needs_by_tile(self, vehicle, words) }
   if has_moved and had_needs { @mark_needs(picture) }
@@ -109,7 +110,7 @@ pub inline fn Index.put_last(edit self, tiles: [Tile]) {
   proof only_order_changed(self, old self)
 }
 
-inline fn Index.count(edit self, vehicle: Vehicle, changes: [Change]) {
+inline fn Index.update_tally(edit self, vehicle: Vehicle, changes: [Change]) {
   spec before = (old @tallies)[vehicle]
 
   proved require vehicle < @tallies.size
