@@ -100,32 +100,65 @@ the vehicle has gaps all over its map. That's 10 to 19 MiB at that size, and abo
 are scattered. A receiver needs its tiles' bytes, and about 8 more for each tile of the map.
 
 ## What's proved
-- No tile starts as delivered. Planning, changing an urgency and other vehicles' replies never change
-  what's delivered to a vehicle, and `forget` clears it.
-- A stale or refused reply changes nothing, and any other becomes its vehicle's newest. That the tiles
-  which then count as delivered and needed are just the ones that it says is only tested, and so is
-  that the search's own tables follow it.
-- A receiver's reply lists just the tiles of the map that it holds.
-- XORing the other ingredients out of a mix leaves exactly the missing tile, whatever the tiles'
-  sizes (proved.stet). That a packet carries the right mix and sizes is only tested.
-- A packet either makes a receiver hold one more tile, or changes nothing. That the other tiles keep
-  their bytes when one is added is only tested.
-- No bytes can make `Ack.decode` panic, or `receive` outside the code that stores and fetches tiles
-  (vehicle/shelf.stet). That code is only tested.
+These hold for every fleet, map and message, and are proved of the tuned code itself.
+
+**The center** (center/planner.stet)
+- Each intended receiver needs its tile and, by its newest reply, holds every other ingredient.
+- There's a plan just when some vehicle needs a tile, and it serves one of the most urgent needs. It
+  keeps to `max_tiles`, and has no ingredient twice, or that serves nobody.
+- After a reply is applied, the tiles that count as delivered to that vehicle, and as needed by it,
+  are just those that the reply says. None starts as delivered, `forget` clears them, and nothing else
+  changes them.
+- A reply is refused just when it names a vehicle or a tile that doesn't exist. A stale or refused one
+  changes nothing, and any other becomes its vehicle's newest.
+- `set_urgency` sets that tile's urgency and no other, and no other call changes one.
+- The index that the search reads always agrees with the newest replies: who needs each tile, who
+  holds it, and that each needed tile waits in line at its own urgency (center/proofs/index.stet).
+
+**The messages** (radio/)
+- A plan's packet lists just its tiles, with their sizes and fingerprints, and carries their XOR.
+- A reply reads back as it was written.
+- A message whose checksum or kind is wrong is refused, and no bytes can make `Ack.decode` panic.
+
+**A vehicle** (vehicle/receiver.stet)
+- No bytes can make `receive` panic. A packet either adds one wanted tile and leaves the others' bytes
+  as they were, or changes nothing.
+- It recovers a tile just when the vehicle lacks only that ingredient and wants it, and what's left
+  after cancelling the others has the size and fingerprint that the packet gives. `:wrong_copy` only
+  names a held tile that differs from the packet's description of it.
+- `store`, `discard` and `set_wanted` each do what they say to one tile, and leave the others alone.
+- A reply lists just the tiles that are held and wanted, and has a higher number than the one before.
+
+**Together** (proved.stet, which makes the real calls)
+- If a vehicle's copies of the ingredients are right, it never refuses a plan's packet, and a tile that
+  it recovers is the center's, byte for byte.
+- The center never refuses a reply from a receiver of its own fleet and map. Unless that's stale, it
+  then knows just what the vehicle holds and needs.
+- While it knows that, and the vehicle's copies are right, each repair that a plan lists for the
+  vehicle does happen when the packet arrives.
+
+Except where they mention panics, these are about the calls that return. That the planner's calls
+never panic, and always end, is only tested. If you run `stet prove` on a program that uses the
+planner, it proves much of this again, which takes about a minute the first time.
 
 ## What's only tested, or checked as it runs
-The search isn't proved. These are tested on generated fleets and on every way that three vehicles can
-hold three tiles, where each plan also has to equal that of a plain version (tests/model.tests):
-- Each intended receiver is known to hold every ingredient but the one that it needs.
-- Every packet serves one of the most urgent outstanding needs.
+The proofs show that a plan is sound and urgent, and no more. These are tested:
+- A plan takes every tile that fits, in the order of the line, and lists every repair that it makes.
+- Among equally urgent tiles, the longest wait goes first. The order of the line's tickets is the one
+  `tested claim`.
 - While no other need is more urgent, a need is passed over fewer times than the map has tiles.
 
-It's also tested that messages read back as they were written, and that every map is mended over a
-radio that loses, repeats, reorders and damages them (tests/radio.tests). The packed forms in which
-replies and tiles are kept are compared with plain lists, and test/city.sh checks a digest of all that
-the city's benchmark broadcasts.
+For those, each plan has to equal that of a plain version (tests/model.tests), on every way that three
+vehicles can hold three tiles, on generated fleets, and on maps of up to 70,000 tiles with gaps and
+districts at the edges of the code's 4,096-tile chunks. The large maps have at most eight vehicles
+that reply. For a large map and a large fleet at once, test/city.sh checks a digest of all that the
+city's benchmark broadcasts.
 
-Each message's checksum, and each recovered tile's fingerprint, is checked on every call. Both have
+It's also tested that the messages have the layouts that radio/ describes, and that every map is mended
+over a radio that loses, repeats, reorders and damages them (tests/radio.tests).
+
+Each message's checksum, and each recovered tile's fingerprint, is checked on every call. That's all
+that stops a damaged packet, or one that a wrong copy spoils, from yielding a wrong tile. Both have
 32 bits, and catch accidents and not forgery, so sign your messages if someone might forge them.
 A number that's out of range is refused if it comes in a message. If your own code passes one to
 `set_urgency`, `urgency`, `forget`, `encode`, `store`, `discard` or `set_wanted`, the call panics.
