@@ -150,9 +150,9 @@ The proofs show that a plan is sound and urgent, and no more. These are tested:
 
 For those, each plan has to equal that of a plain version (tests/model.tests), on every way that three
 vehicles can hold three tiles, on generated fleets, and on maps of up to 70,000 tiles with gaps and
-districts at the edges of the code's 4,096-tile chunks. The large maps have at most eight vehicles
-that reply. For a large map and a large fleet at once, test/city.sh checks a digest of all that the
-city's benchmark broadcasts.
+districts at the edges of the code's 4,096-tile chunks. test/compare.sh does the same for a large fleet
+on a large map, such as 1,100 vehicles and 70,000 tiles, and test/city.sh checks a digest of all that
+the city's benchmark broadcasts.
 
 It's also tested that the messages have the layouts that radio/ describes, and that every map is mended
 over a radio that loses, repeats, reorders and damages them (tests/radio.tests).
