@@ -110,7 +110,7 @@ These hold for every fleet, map and message, and are proved of the tuned code it
   are just those that the reply says. None starts as delivered, `forget` clears them, and nothing else
   changes them.
 - A reply is refused just when it names a vehicle or a tile that doesn't exist. A stale or refused one
-  changes nothing, and any other becomes its vehicle's newest.
+  changes nothing, and any other becomes its vehicle's newest. A vehicle's first is never stale.
 - `set_urgency` sets that tile's urgency and no other, and no other call changes one.
 - The index that the search reads always agrees with the newest replies: who needs each tile, who
   holds it, and that each needed tile waits in line at its own urgency (center/proofs/index.stet).
@@ -124,8 +124,9 @@ These hold for every fleet, map and message, and are proved of the tuned code it
 - No bytes can make `receive` panic. A packet either adds one wanted tile and leaves the others' bytes
   as they were, or changes nothing.
 - It recovers a tile just when the vehicle lacks only that ingredient and wants it, and what's left
-  after cancelling the others has the size and fingerprint that the packet gives. `:wrong_copy` only
-  names a held tile that differs from the packet's description of it.
+  after cancelling the others has the size and fingerprint that the packet gives. If what's left is
+  wrong, and some held ingredient differs from the packet's description of it, `:wrong_copy` names
+  one that does. It never names any other tile.
 - `store`, `discard` and `set_wanted` each do what they say to one tile, and leave the others alone.
 - A reply lists just the tiles that are held and wanted, and has a higher number than the one before.
 

@@ -43,6 +43,7 @@ AckError is Shown {
 // Returns a planner that has heard from nobody.
 pub fn Planner.new(vehicle_count: Count, tile_count: Count) -> Planner {
   claim result.vehicle_count == vehicle_count and result.tile_count == tile_count
+  claim every vehicle: Vehicle { result.last_sequence(vehicle) is none }
   claim every vehicle: Vehicle, tile: Tile { not result.is_delivered(vehicle, tile) }
   claim every vehicle: Vehicle, tile: Tile { not result.is_needed(vehicle, tile) }
   claim every tile in 0..tile_count { result.urgency(tile) == 0 }

@@ -179,6 +179,11 @@ pub fn Receiver.receive(edit self, message: [u8]) -> ignorable Update fails Pack
   // It only blames a copy that differs from the one that was mixed in.
   claim if fails :wrong_copy(tile) { has_wrong_copy(before, packet.decode(message), tile) }
 
+  // It only blames a sound packet if no copy differs, or a wrong one would never be discarded.
+  claim if fails :unreadable(_) and packet.decode(message) returns repair {
+    every tile: Tile { not has_wrong_copy(before, repair, tile) }
+  }
+
   repair = packet.decode(message) catch reason { fail :unreadable(reason) }
   var lacked_count = 0, needed: Ingredient? = none
 
@@ -240,7 +245,7 @@ fn Receiver.blame(self, repair: Packet) -> PacketError {
   claim if result is :wrong_copy(tile) {
     has_wrong_copy(self, repair, tile)
   } else {
-    result == :unreadable(:damaged)
+    result == :unreadable(:damaged) and every tile: Tile { not has_wrong_copy(self, repair, tile) }
   }
 
   for ingredient in repair.ingredients() {
