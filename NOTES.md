@@ -6,6 +6,17 @@
   unacknowledged, every packet repeats one, and less urgent tiles go out only where they fit beside
   it. A vehicle that falls silent with an urgent need can therefore hold the others up, until the
   center calls `forget` on it. The package has no clock, and never gives up on a vehicle by itself.
+- **Should waits be kept for each need, and not for each tile?** We keep them by tile, which takes
+  far less memory, and leaves a gap in rule 5. Beside a more urgent need, a tile may fit for only
+  some of its needers, and then it keeps its place. If one of those never answers, the tile takes
+  that room in every packet, and an equally urgent one that would fit there waits until the urgent
+  needs end or the vehicle is forgotten. Sending the tile to the back instead could starve the
+  needers that were left out.
+- **Should a vehicle that lacks most of the map go behind the others?** We say no, since its tiles
+  wait like any others. But nothing can be mixed for a vehicle that holds nothing. 1,024 vehicles
+  that each lack 0.1% of 65,536 tiles are mended by about 100 packets. If one of them is empty, the
+  rest wait for 73,000, or for 460,000 if it never answers. The alternative is to take turns by
+  vehicle. For now, the center can leave such a vehicle out until the others are mended.
 - **Can a long wait outrank urgency?** We say no, since every packet has to serve a most urgent
   need. Waits only decide among tiles of equal urgency.
 - **Does every vehicle need every tile?** We let each vehicle say which tiles it wants, and that's
@@ -18,7 +29,8 @@
    packet while anybody needs a tile.
 3. A tile counts as delivered to my vehicle only after my vehicle has acknowledged it.
 4. A late or repeated reply never overrides a newer one.
-5. No vehicle is passed over for good in favor of needs that are no more urgent than its own.
+5. While no other need is more urgent, my vehicle's need is passed over fewer times than the map has
+   tiles.
 6. The tile that my vehicle recovers is the center's tile, byte for byte. A packet that's damaged,
    or that a wrong copy of another ingredient spoils, is refused and changes nothing.
 
@@ -26,7 +38,8 @@
 - Waits are kept for each tile, by the order of events. A tile's wait starts when its first vehicle
   needs it, and tiles that one reply brings up go in the order of their numbers.
 - A tile's wait starts again when a plan serves every vehicle that needs it, even if that packet is
-  then lost. So a vehicle that can't hear doesn't hold up others that are as urgent.
+  then lost. So a vehicle that can't hear takes a turn for each of its gaps, every time round the
+  line.
 - Changing a tile's urgency doesn't restart its wait.
 - A reply is a whole picture. If a newer one leaves out a tile, that tile is no longer delivered.
 - Forgetting a vehicle forgets its sequence number too, so any reply brings it back, even a late one.

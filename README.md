@@ -55,7 +55,7 @@ their messages, and are mended by 39 packets, where one tile at a time takes 140
 | `planner.next_plan(max_tiles)` | Returns the `tiles` to mix and the `repairs` that they'd make, or none if nothing is needed. The limit is optional. |
 | `plan.encode(map)` | Returns the packet: 9 bytes, 12 for each ingredient, and as many as the longest tile has. |
 | `planner.is_delivered(vehicle, tile)`, `is_needed` | What the vehicle's newest reply says. |
-| `planner.forget(vehicle)` | Drops a vehicle. **Call it when one falls silent,** or its urgent needs will lead every packet. |
+| `planner.forget(vehicle)` | Drops a vehicle. **Call it when one falls silent,** or its needs will hold up the others. Any reply brings it back, so if it can send but can't hear, hold back its replies too. |
 
 | In a vehicle | What it does |
 |-|-|

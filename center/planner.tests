@@ -100,6 +100,31 @@ test "a tile keeps its place when one of its needers is left out" {
   expect planner.next_plan()?.repairs.has(Repair { vehicle: 2, tile: 1 }) == true
 }
 
+// The next two show what the open questions in NOTES.md describe.
+test "beside a more urgent need, a tile that's only partly served stays ahead of its equals" {
+  var planner = Planner.new(4, 3)
+  planner.set_urgency(0, 1)
+  planner.acknowledge(reply(0, held: [1, 2], wanted: [0]))
+  planner.acknowledge(reply(1, held: [0], wanted: [1]))
+  planner.acknowledge(reply(2, held: [], wanted: [1]))
+  planner.acknowledge(reply(3, held: [0, 1], wanted: [2]))
+
+  // Vehicles 0 and 1 never answer. Tile 2 would fit beside tile 0, but not beside both.
+  for _ in 0..10 { expect next_tiles(edit planner) == [0, 1] }
+  planner.forget(1)
+  expect next_tiles(edit planner) == [0, 2]
+}
+
+test "while a vehicle lacks the whole map, the others wait their turn and share no packet" {
+  var planner = Planner.new(3, 5)
+  planner.acknowledge(reply(0, held: [], wanted: [0, 1, 2, 3, 4]))
+  planner.acknowledge(reply(1, held: [0, 1, 2, 4], wanted: [3]))
+  planner.acknowledge(reply(2, held: [0, 1, 2, 3], wanted: [4]))
+  for tile in 0..5 { expect next_tiles(edit planner) == [Tile(tile)] }
+  planner.forget(0)
+  expect next_tiles(edit planner) == [3, 4]
+}
+
 test "an empty fleet or an empty map needs no packet" {
   var planner = Planner.new(each(0, 1), each(0, 1))
   expect planner.next_plan() is none
