@@ -7,16 +7,23 @@
   it. A vehicle that falls silent with an urgent need can therefore hold the others up, until the
   center calls `forget` on it. The package has no clock, and never gives up on a vehicle by itself.
 - **Should waits be kept for each need, and not for each tile?** We keep them by tile, which takes
-  far less memory, and leaves a gap in rule 5. Beside a more urgent need, a tile may fit for only
-  some of its needers, and then it keeps its place. If one of those never answers, the tile takes
-  that room in every packet, and an equally urgent one that would fit there waits until the urgent
-  needs end or the vehicle is forgotten. Sending the tile to the back instead could starve the
-  needers that were left out.
+  far less memory, and is why rule 5 has a condition. Beside a more urgent need, a tile may fit for
+  only some of its needers, and then it keeps its place. If one that it fits never answers, the tile
+  takes that room in every packet, and an equally urgent one that would fit there waits until the
+  urgent needs end or the vehicle is forgotten. Sending the tile to the back instead could starve
+  the needers that were left out.
 - **Should a vehicle that lacks most of the map go behind the others?** We say no, since its tiles
   wait like any others. But nothing can be mixed for a vehicle that holds nothing. 1,024 vehicles
   that each lack 0.1% of 65,536 tiles are mended by about 100 packets. If one of them is empty, the
   rest wait for 73,000, or for 460,000 if it never answers. The alternative is to take turns by
   vehicle. For now, the center can leave such a vehicle out until the others are mended.
+- **Should messages name the map's edition?** They don't, so the caller has to keep editions apart.
+  If it doesn't, a late packet puts an old tile in a new receiver without any error. A late reply
+  makes a new planner count the old tiles as delivered, and take that vehicle's new replies as stale
+  until their numbers catch up. An edition number in each message would change both formats.
+- **Should `forget` drop a vehicle's sequence number too?** We say yes, so that a vehicle whose
+  numbers have started again can rejoin. But then any reply brings it back, and a late one can count
+  a tile as delivered that the vehicle has since discarded, until its next reply arrives.
 - **Can a long wait outrank urgency?** We say no, since every packet has to serve a most urgent
   need. Waits only decide among tiles of equal urgency.
 - **Does every vehicle need every tile?** We let each vehicle say which tiles it wants, and that's
@@ -28,7 +35,7 @@
 2. Every packet serves at least one of the most urgent outstanding needs, and there's always a
    packet while anybody needs a tile.
 3. A tile counts as delivered to my vehicle only after my vehicle has acknowledged it.
-4. A late or repeated reply never overrides a newer one.
+4. A late or repeated reply never overrides a newer one that the center still has.
 5. While no other need is more urgent, my vehicle's need is passed over fewer times than the map has
    tiles.
 6. The tile that my vehicle recovers is the center's tile, byte for byte. A packet that's damaged,
@@ -42,7 +49,6 @@
   line.
 - Changing a tile's urgency doesn't restart its wait.
 - A reply is a whole picture. If a newer one leaves out a tile, that tile is no longer delivered.
-- Forgetting a vehicle forgets its sequence number too, so any reply brings it back, even a late one.
 - A receiver doesn't keep a tile that it doesn't want, or a packet that it can't use yet.
 - Tiles have no versions. A new edition of the map needs a new planner and new receivers.
 - A tile may be empty, and has to be under 4 GiB. There can be up to 2^32 - 1 tiles and vehicles.

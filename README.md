@@ -59,10 +59,14 @@ their messages, and are mended by 39 packets, where one tile at a time takes 140
 
 | In a vehicle | What it does |
 |-|-|
-| `Receiver.new(vehicle, tile_count, first_sequence)` | Starts with no tiles, wanting all. After a restart, pass a `first_sequence` above any sent before, such as the time. |
+| `Receiver.new(vehicle, tile_count, first_sequence)` | Starts with no tiles, wanting all. After a restart, pass a `first_sequence` above any sent before, such as the time in microseconds. Otherwise its replies are `:stale`, and the center goes on believing the last one from before. |
 | `receiver.receive(packet)` | Returns `:recovered(tile)`, `:nothing_needed` or `:too_many_missing`. If it fails with `:wrong_copy(tile)`, discard that tile. |
-| `receiver.next_ack()` | Returns the next reply. Encoded, it takes 21 bytes and up to two bits for each tile of the map. Reply now and then even if nothing has changed, in case the last one was lost. |
+| `receiver.next_ack()` | Returns the next reply. Encoded, it takes 21 bytes and up to 16 for every 64 tiles of the map. Reply now and then even if nothing has changed, in case the last one was lost. |
 | `get`, `holds`, `store`, `discard`, `set_wanted`, `is_complete` | Read and change the vehicle's own tiles. |
+
+**Messages don't say which map they're for.** A late packet from an old edition gives a new receiver
+the old tile, which then counts as delivered. If editions or cities can share a channel, label each
+message yourself, and drop the others' before they reach this package.
 
 Needed tiles wait in a line, by urgency and then by how long they've waited. A plan starts with the
 first, for everyone who needs it, and then adds each later tile that fits. It rules tiles out 64 at a
@@ -163,3 +167,4 @@ that stops a damaged packet, or one that a wrong copy spoils, from yielding a wr
 32 bits, and catch accidents and not forgery, so sign your messages if someone might forge them.
 A number that's out of range is refused if it comes in a message. If your own code passes one to
 `set_urgency`, `urgency`, `forget`, `encode`, `store`, `discard` or `set_wanted`, the call panics.
+So does `next_plan` if `max_tiles` is below 1, and `next_ack` once its number reaches 2^64 - 1.
