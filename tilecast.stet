@@ -14,6 +14,7 @@ import ./vehicle/receiver
 pub type Tile = ids.Tile
 pub type Vehicle = ids.Vehicle
 pub type Count = ids.Count
+pub type Edition = ids.Edition
 
 // The center's side.
 pub type Planner = planner.Planner

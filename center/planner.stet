@@ -1,6 +1,6 @@
 // The center's side: what each vehicle is known to hold and need, and what to broadcast next.
 import ../radio/ack { Ack, words_of }
-import ../radio/ids { Count, Tile, Vehicle }
+import ../radio/ids { Count, Edition, Tile, Vehicle }
 import ./clique { Clique, Plan }
 import ./index { Index }
 import ./line { Urgency }
@@ -10,6 +10,7 @@ import ./tally
 pub type Planner {
   pub readonly vehicle_count: Count,
   pub readonly tile_count: Count,
+  pub readonly edition: Edition,
   // Each vehicle's newest reply.
   latest: List<Picture?>,
   // Worked out from `latest`, and revised whenever that changes.
@@ -41,7 +42,7 @@ AckError is Shown {
 }
 
 // Returns a planner that has heard from nobody.
-pub fn Planner.new(vehicle_count: Count, tile_count: Count) -> Planner {
+pub fn Planner.new(vehicle_count: Count, tile_count: Count, edition: Edition = 0) -> Planner {
   claim result.vehicle_count == vehicle_count and result.tile_count == tile_count
   claim every vehicle: Vehicle { result.last_sequence(vehicle) is none }
   claim every vehicle: Vehicle, tile: Tile { not result.is_delivered(vehicle, tile) }
@@ -51,6 +52,7 @@ pub fn Planner.new(vehicle_count: Count, tile_count: Count) -> Planner {
   Planner {
     vehicle_count,
     tile_count,
+    edition,
     latest: List.filled(vehicle_count, none),
     index: Index.new(vehicle_count, tile_count),
   }

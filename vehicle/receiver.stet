@@ -2,7 +2,7 @@
 import bitset { BitSet }
 import ../radio/ack { Ack }
 import ../radio/frame { FrameError }
-import ../radio/ids { Count, Tile, Vehicle }
+import ../radio/ids { Count, Edition, Tile, Vehicle }
 import ../radio/packet { Ingredient, Packet }
 import ../radio/xor
 import ./shelf { Shelf }
@@ -10,6 +10,7 @@ import ./shelf { Shelf }
 pub type Receiver {
   pub readonly vehicle: Vehicle,
   pub readonly tile_count: Count,
+  pub readonly edition: Edition,
   // A tile that isn't held is empty here, so it cancels nothing.
   shelf: Shelf,
   held: BitSet,
@@ -47,7 +48,12 @@ PacketError is Shown {
 // Returns a receiver that holds no tiles and wants them all. The center ignores replies that aren't
 // numbered above the last that it had, so a vehicle that may restart should pass a `first_sequence`
 // that only grows, such as the time in microseconds.
-pub fn Receiver.new(vehicle: Vehicle, tile_count: Count, first_sequence: u64 = 0) -> Receiver {
+pub fn Receiver.new(
+  vehicle: Vehicle,
+  tile_count: Count,
+  first_sequence: u64 = 0,
+  edition: Edition = 0,
+) -> Receiver {
   claim result.vehicle == vehicle and result.tile_count == tile_count
   claim result.next_sequence == first_sequence
   claim every tile: Tile {
@@ -57,6 +63,7 @@ pub fn Receiver.new(vehicle: Vehicle, tile_count: Count, first_sequence: u64 = 0
   Receiver {
     vehicle,
     tile_count,
+    edition,
     shelf: Shelf.new(tile_count),
     held: BitSet.new(),
     wanted: BitSet.new().complement(tile_count),
