@@ -60,6 +60,29 @@ pub fn plan_then_receive(
   plan
 }
 
+// No reply from a vehicle of another edition changes what the center knows.
+pub fn reply_to_other_edition(edit receiver: Receiver, edit planner: Planner) {
+  proved require receiver.edition != planner.edition
+  claim fails and identical(planner, old planner)
+
+  message = receiver.next_ack().encode()
+  planner.acknowledge(Ack.decode(message))
+}
+
+// No packet from a planner of another edition changes a vehicle, whatever that edition's map says.
+pub fn plan_for_other_edition(
+  edit planner: Planner,
+  max_tiles: Int,
+  map: [List<u8>],
+  edit receiver: Receiver,
+) {
+  proved require max_tiles >= 1 and receiver.edition != planner.edition
+  claim identical(receiver, old receiver)
+
+  plan = planner.next_plan(max_tiles) else return
+  receiver.receive(plan.encode(map))
+}
+
 // Whether each of these tiles is on the vehicle's map, and has the center's bytes if it's held.
 pub spec fn has_true_copies(receiver: Receiver, tiles: [Tile], map: [List<u8>]) -> Bool {
   map.size == receiver.tile_count and every tile in tiles {
