@@ -17,10 +17,6 @@
   that each lack 0.1% of 65,536 tiles are mended by about 100 packets. If one of them is empty, the
   rest wait for 73,000, or for 460,000 if it never answers. The alternative is to take turns by
   vehicle. For now, the center can leave such a vehicle out until the others are mended.
-- **Should messages name the map's edition?** They don't, so the caller has to keep editions apart.
-  If it doesn't, a late packet puts an old tile in a new receiver without any error. A late reply
-  makes a new planner count the old tiles as delivered, and take that vehicle's new replies as stale
-  until their numbers catch up. An edition number in each message would change both formats.
 - **Should `forget` drop a vehicle's sequence number too?** We say yes, so that a vehicle whose
   numbers have started again can rejoin. But then any reply brings it back, and a late one can count
   a tile as delivered that the vehicle has since discarded, until its next reply arrives.
@@ -40,6 +36,7 @@
    tiles.
 6. The tile that my vehicle recovers is the center's tile, byte for byte. A packet that's damaged,
    or that a wrong copy of another ingredient spoils, is refused and changes nothing.
+7. A message of another edition never changes my vehicle's map, or what the center knows.
 
 ## Other rules
 - Waits are kept for each tile, by the order of events. A tile's wait starts when its first vehicle
@@ -51,4 +48,7 @@
 - A reply is a whole picture. If a newer one leaves out a tile, that tile is no longer delivered.
 - A receiver doesn't keep a tile that it doesn't want, or a packet that it can't use yet.
 - Tiles have no versions. A new edition of the map needs a new planner and new receivers.
+- A message is refused first for damage, then for its kind, and then for its edition, higher or
+  lower. That comes before any other answer, even `:stale` or `:nothing_needed`.
+- A message in the layouts that had no edition is refused as `:other_kind`, even by edition 0.
 - A tile may be empty, and has to be under 4 GiB. There can be up to 2^32 - 1 tiles and vehicles.

@@ -50,23 +50,27 @@ their messages, and are mended by 39 packets, where one tile at a time takes 140
 ## The calls
 | At the center | What it does |
 |-|-|
+| `Planner.new(vehicle_count, tile_count, edition)` | Starts out having heard from nobody. |
 | `planner.acknowledge(ack)` | Replaces what's known of a vehicle, or returns `:stale` for a late or repeated reply. |
 | `planner.set_urgency(tile, n)` | From 0, where tiles start, to 255, the most urgent. |
 | `planner.next_plan(max_tiles)` | Returns the `tiles` to mix and the `repairs` that they'd make, or none if nothing is needed. The limit is optional. |
-| `plan.encode(map)` | Returns the packet: 9 bytes, 12 for each ingredient, and as many as the longest tile has. |
+| `plan.encode(map)` | Returns the packet: 13 bytes, 12 for each ingredient, and as many as the longest tile has. |
 | `planner.is_delivered(vehicle, tile)`, `is_needed` | What the vehicle's newest reply says. |
 | `planner.forget(vehicle)` | Drops a vehicle. **Call it when one falls silent,** or its needs will hold up the others. Any reply brings it back, so if it can send but can't hear, hold back its replies too. |
 
 | In a vehicle | What it does |
 |-|-|
-| `Receiver.new(vehicle, tile_count, first_sequence)` | Starts with no tiles, wanting all. After a restart, pass a `first_sequence` above any sent before, such as the time in microseconds. Otherwise its replies are `:stale`, and the center goes on believing the last one from before. |
+| `Receiver.new(vehicle, tile_count, first_sequence, edition)` | Starts with no tiles, wanting all. After a restart, pass a `first_sequence` above any sent before, such as the time in microseconds. Otherwise its replies are `:stale`, and the center goes on believing the last one from before. |
 | `receiver.receive(packet)` | Returns `:recovered(tile)`, `:nothing_needed` or `:too_many_missing`. If it fails with `:wrong_copy(tile)`, discard that tile. |
-| `receiver.next_ack()` | Returns the next reply. Encoded, it takes 21 bytes and up to 16 for every 64 tiles of the map. Reply now and then even if nothing has changed, in case the last one was lost. |
+| `receiver.next_ack()` | Returns the next reply. Encoded, it takes 25 bytes and up to 16 for every 64 tiles of the map. Reply now and then even if nothing has changed, in case the last one was lost. |
 | `get`, `holds`, `store`, `discard`, `set_wanted`, `is_complete` | Read and change the vehicle's own tiles. |
 
-**Messages don't say which map they're for.** A late packet from an old edition gives a new receiver
-the old tile, which then counts as delivered. If editions or cities can share a channel, label each
-message yourself, and drop the others' before they reach this package.
+**Give each edition of the map its own number,** from 0 to 2^32 - 1, as in `Planner.new(2, 2, edition: 7)`
+and `Receiver.new(0, 2, edition: 7)`. It's 0 if you give none. Their packets and replies carry it, and
+`receive` and `acknowledge` refuse any other's with `:other_edition(edition)`, which gives the message's.
+Two maps that are given one number can't be told apart, so a vehicle would take one's tile for the
+other's. If you build an `Ack` or a `Plan` by hand, set its `edition` too. Messages from versions of this
+package that had no editions are refused, so update the center and the fleet together.
 
 Needed tiles wait in a line, by urgency and then by how long they've waited. A plan starts with the
 first, for everyone who needs it, and then adds each later tile that fits. It rules tiles out 64 at a
@@ -113,28 +117,33 @@ These hold for every fleet, map and message, and are proved of the tuned code it
 - After a reply is applied, the tiles that count as delivered to that vehicle, and as needed by it,
   are just those that the reply says. None starts as delivered, `forget` clears them, and nothing else
   changes them.
-- A reply is refused just when it names a vehicle or a tile that doesn't exist. A stale or refused one
-  changes nothing, and any other becomes its vehicle's newest. A vehicle's first is never stale.
+- A reply is refused just when it's of another edition, which the error then gives, or names a vehicle or
+  a tile that doesn't exist. A stale or refused one changes nothing, and any other becomes its vehicle's
+  newest. A vehicle's first is never stale.
 - `set_urgency` sets that tile's urgency and no other, and no other call changes one.
 - The index that the search reads always agrees with the newest replies: who needs each tile, who
   holds it, and that each needed tile waits in line at its own urgency (center/proofs/index.stet).
 
 **The messages** (radio/)
-- A plan's packet lists just its tiles, with their sizes and fingerprints, and carries their XOR.
+- A plan's packet has the planner's edition, lists just the plan's tiles, with their sizes and
+  fingerprints, and carries their XOR.
 - A reply reads back as it was written.
 - A message whose checksum or kind is wrong is refused, and no bytes can make `Ack.decode` panic.
 
 **A vehicle** (vehicle/receiver.stet)
 - No bytes can make `receive` panic. A packet either adds one wanted tile and leaves the others' bytes
   as they were, or changes nothing.
-- It recovers a tile just when the vehicle lacks only that ingredient and wants it, and what's left
-  after cancelling the others has the size and fingerprint that the packet gives. If what's left is
-  wrong, and some held ingredient differs from the packet's description of it, `:wrong_copy` names
-  one that does. It never names any other tile.
+- A readable packet of another edition is always refused, with an error that gives that edition.
+- One of its own edition recovers a tile just when the vehicle lacks only that ingredient and wants it,
+  and what's left after cancelling the others has the size and fingerprint that the packet gives. If
+  what's left is wrong, and some held ingredient differs from the packet's description of it,
+  `:wrong_copy` names one that does. It never names any other tile.
 - `store`, `discard` and `set_wanted` each do what they say to one tile, and leave the others alone.
 - A reply lists just the tiles that are held and wanted, and has a higher number than the one before.
 
 **Together** (proved.stet, which makes the real calls)
+- If a planner's and a receiver's editions differ, no message from one changes the other. The rest are
+  about those of one edition.
 - If a vehicle's copies of the ingredients are right, it never refuses a plan's packet, and a tile that
   it recovers is the center's, byte for byte.
 - The center never refuses a reply from a receiver of its own fleet and map. Unless that's stale, it

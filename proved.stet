@@ -15,11 +15,11 @@ pub spec fn is_up_to_date(planner: Planner, receiver: Receiver) -> Bool {
   }
 }
 
-// The center never refuses a reply from its own fleet. Unless that's stale, what then counts as
-// delivered is just what the vehicle holds.
+// The center never refuses a reply from its own fleet and edition. Unless that's stale, what then
+// counts as delivered is just what the vehicle holds.
 pub fn reply_then_acknowledge(edit receiver: Receiver, edit planner: Planner) -> Receipt {
   proved require receiver.vehicle < planner.vehicle_count
-  proved require receiver.tile_count == planner.tile_count
+  proved require receiver.tile_count == planner.tile_count and receiver.edition == planner.edition
   claim succeeds and (result is :stale or is_up_to_date(planner, receiver))
 
   message = receiver.next_ack().encode()
@@ -35,6 +35,7 @@ pub fn plan_then_receive(
   edit receiver: Receiver,
 ) -> Plan? {
   proved require max_tiles >= 1 and is_up_to_date(planner, receiver)
+  proved require receiver.edition == planner.edition
   proved require planner.tile_count == map.size and receiver.tile_count == map.size
   proved require every tile in 0..map.size {
     if receiver.get(tile) is some(bytes) { bytes == map[tile] }
@@ -97,12 +98,13 @@ pub spec fn needs_only(receiver: Receiver, tiles: [Tile], missing: Int) -> Bool 
     and every n, tile in tiles { n == missing or receiver.holds(tile) }
 }
 
-// A plan's packet is never refused by a vehicle whose copies are right. It mends the gap of any
-// that needs only one ingredient, and the tile that comes out is the center's, byte for byte.
+// A plan's packet is never refused by a vehicle of its edition whose copies are right. It mends the
+// gap of any that needs only one ingredient, and the tile that comes out is the center's, byte for
+// byte.
 pub fn encode_then_receive(plan: Plan, map: [List<u8>], edit receiver: Receiver) -> Update {
   spec before = old receiver
 
-  proved require has_true_copies(before, plan.tiles, map)
+  proved require plan.edition == before.edition and has_true_copies(before, plan.tiles, map)
   claim succeeds
   claim every n, tile in plan.tiles {
     if needs_only(before, plan.tiles, n) { succeeds and result == :recovered(tile) }

@@ -1,6 +1,8 @@
 test "each refusal says what was wrong" {
+  expect "{AckError.other_edition(4)}" == "the reply is for edition 4 of the map"
   expect "{AckError.unknown_vehicle(9)}" == "the fleet has no vehicle 9"
   expect "{AckError.unknown_tile(70)}" == "the map has no tile 70"
+  expect "{PacketError.other_edition(4)}" == "the packet is for edition 4 of the map"
   expect "{PacketError.unknown_tile(70)}" == "the map has no tile 70"
   expect "{PacketError.wrong_copy(3)}" == "this vehicle's copy of tile 3 differs from the center's"
   expect "{PacketError.unreadable(:damaged)}" == "the message is damaged"

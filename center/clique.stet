@@ -11,7 +11,7 @@
 // questions for it. Only local vehicles take more work, and a few ingredients usually rule them
 // out.
 import masks
-import ../radio/ids { Count, Tile, Vehicle }
+import ../radio/ids { Count, Edition, Tile, Vehicle }
 import ../radio/packet
 import ./grid { is_in }
 import ./index { Index, index_says_of, needers_are_needy }
@@ -26,13 +26,13 @@ part proofs/clique
 pub data Repair { vehicle: Vehicle, tile: Tile }
 
 // What to broadcast next. The first of the tiles is the one that was first in line.
-pub data Plan { tiles: List<Tile>, repairs: List<Repair> }
+pub data Plan { edition: Edition = 0, tiles: List<Tile>, repairs: List<Repair> }
 
 // Returns the bytes to broadcast. `map` has the bytes of every tile, each under 4 GiB.
 pub fn Plan.encode(self, map: [List<u8>]) -> List<u8> {
-  claim packet.decode(result).carries(@tiles, map)
+  claim packet.decode(result).edition == @edition and packet.decode(result).carries(@tiles, map)
 
-  packet.encode(@tiles, map)  // allow(slow-guard): it's one test for each ingredient
+  packet.encode(@edition, @tiles, map)  // allow(slow-guard): it's one test for each ingredient
 }
 
 // A plan, and those of its tiles whose needers it serves every one of.

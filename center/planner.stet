@@ -20,7 +20,9 @@ pub type Planner {
   claim @index.has_heard(@latest)
   tested claim @index.line.is_in_order()
   claim every pub method {
-    @vehicle_count == old @vehicle_count and @tile_count == old @tile_count
+    @vehicle_count == old @vehicle_count
+      and @tile_count == old @tile_count
+      and @edition == old @edition
   }
   claim every pub method except [set_urgency] {
     every tile in 0..@tile_count { @urgency(tile) == (old self).urgency(tile) }
@@ -30,20 +32,22 @@ pub type Planner {
 // that delays and repeats messages, so it isn't a failure.
 pub type Receipt = applied | stale
 
-pub type AckError = unknown_vehicle(Vehicle) | unknown_tile(Size)
+pub type AckError = other_edition(Edition) | unknown_vehicle(Vehicle) | unknown_tile(Size)
 
 AckError is Shown {
   fn text(self) -> Text {
     match self {
+      :other_edition(edition) => "the reply is for edition {edition} of the map"
       :unknown_vehicle(vehicle) => "the fleet has no vehicle {vehicle}"
       :unknown_tile(tile) => "the map has no tile {tile}"
     }
   }
 }
 
-// Returns a planner that has heard from nobody.
+// Returns a planner that has heard from nobody. It refuses the replies of any other edition.
 pub fn Planner.new(vehicle_count: Count, tile_count: Count, edition: Edition = 0) -> Planner {
   claim result.vehicle_count == vehicle_count and result.tile_count == tile_count
+  claim result.edition == edition
   claim every vehicle: Vehicle { result.last_sequence(vehicle) is none }
   claim every vehicle: Vehicle, tile: Tile { not result.is_delivered(vehicle, tile) }
   claim every vehicle: Vehicle, tile: Tile { not result.is_needed(vehicle, tile) }
@@ -81,10 +85,11 @@ pub fn Planner.acknowledge(edit self, ack: Ack) -> ignorable Receipt fails AckEr
   spec is_stale = (old self).last_sequence(ack.vehicle) is some(last) and ack.sequence <= last
 
   claim succeeds
-    == (ack.vehicle < @vehicle_count and every tile: Size {
+    == (ack.edition == @edition and ack.vehicle < @vehicle_count and every tile: Size {
       if ack.held.has(tile) or ack.wanted.has(tile) { tile < @tile_count }
     })
 
+  claim if ack.edition != @edition { fails :other_edition(named) and named == ack.edition }
   claim if succeeds { (result is :stale) == is_stale }
   claim if fails or is_stale { identical(self, old self) }
   claim if succeeds and not is_stale { @last_sequence(ack.vehicle) == ack.sequence }
@@ -99,6 +104,7 @@ pub fn Planner.acknowledge(edit self, ack: Ack) -> ignorable Receipt fails AckEr
     other == ack.vehicle or knows_the_same(self, old self, other)
   }
 
+  if ack.edition != @edition { fail :other_edition(ack.edition) }
   if ack.vehicle >= @vehicle_count { fail :unknown_vehicle(ack.vehicle) }
   if ack.held.first_from(@tile_count) is some(tile) { fail :unknown_tile(tile) }
   if ack.wanted.first_from(@tile_count) is some(tile) { fail :unknown_tile(tile) }
@@ -162,6 +168,7 @@ pub fn Planner.set_urgency(edit self, tile: Tile, urgency: Urgency) {
 pub fn Planner.next_plan(edit self, max_tiles: Int = Int.max_value()) -> Plan? {
   require max_tiles >= 1
   claim every vehicle: Vehicle { knows_the_same(self, old self, vehicle) }
+  claim if result is some(plan) { plan.edition == @edition }
 
   // Each intended receiver holds every ingredient but the one that it needs.
   claim if result is some(plan) {
@@ -192,7 +199,7 @@ pub fn Planner.next_plan(edit self, max_tiles: Int = Int.max_value()) -> Plan? {
 
   // The other tiles keep their places, or the needers that were left out could be every time.
   @index.put_last(fully_served)
-  if plan.tiles.is_empty() { none } else { plan }
+  if plan.tiles.is_empty() { none } else { Plan { ..plan, edition: @edition } }
 }
 
 pub spec fn knows_the_same(a: Planner, b: Planner, vehicle: Vehicle) -> Bool {

@@ -1,5 +1,6 @@
 // What a vehicle tells the center. Inside its frame it has:
 //
+//   4 bytes    the map's edition
 //   4 bytes    the vehicle's number
 //   8 bytes    the sequence number
 //   4 bytes    how many words the first bitmap has
@@ -8,11 +9,12 @@
 // Bit n of a bitmap's word k stands for tile 64k + n, and zero words at its end are left off.
 import bitset { BitSet }
 import ./frame { FrameError }
-import ./ids { Vehicle }
+import ./ids { Edition, Vehicle }
 
 // A whole picture of one vehicle, and not a list of changes, so a lost reply is made good by the
 // next. The vehicle needs each tile that's wanted and isn't held.
 pub data Ack {
+  edition: Edition = 0,
   vehicle: Vehicle,
   // A vehicle's later replies have higher numbers.
   sequence: u64,
@@ -20,7 +22,7 @@ pub data Ack {
   wanted: BitSet,
 }
 
-const header_size = 16
+const header_size = 20
 
 // Returns the words of a set's bitmap.
 pub inline fn words_of(set: BitSet) -> [u64] {
@@ -34,6 +36,7 @@ pub fn Ack.encode(self) -> List<u8> {
 
   (held, wanted) = (words_of(@held), words_of(@wanted))
   sealed = frame.seal(:ack, header_size + 8 * (held.size + wanted.size), (edit message) => {
+    message.put_le32(u32(@edition))
     message.put_le32(u32(@vehicle))
     message.put_le64(@sequence)
     message.put_le32(u32(held.size))
@@ -49,13 +52,14 @@ pub fn Ack.decode(message: [u8]) -> Ack fails FrameError {
   claim frame.is_sealed(:ack, message) or fails
 
   body = frame.open(:ack, message)
-  if body.size < header_size or body.size % 8 != 0 { fail :damaged }
-  held_end = header_size + 8 * Int(body.load_le32(12))
+  if body.size < header_size or (body.size - header_size) % 8 != 0 { fail :damaged }
+  held_end = header_size + 8 * Int(body.load_le32(16))
   if held_end > body.size { fail :damaged }
 
   Ack {
-    vehicle: Int(body.load_le32(0)),
-    sequence: body.load_le64(4),
+    edition: Int(body.load_le32(0)),
+    vehicle: Int(body.load_le32(4)),
+    sequence: body.load_le64(8),
     held: read_bitmap(body[header_size..held_end]),
     wanted: read_bitmap(body[held_end..]),
   }
@@ -111,9 +115,12 @@ simd fn read_bitmap(bytes: [u8]) -> BitSet {
 }
 
 pub spec fn Ack.says_the_same_as(self, other: Ack) -> Bool {
-  @vehicle == other.vehicle and @sequence == other.sequence and every tile: Size {
-    @held.has(tile) == other.held.has(tile) and @wanted.has(tile) == other.wanted.has(tile)
-  }
+  @edition == other.edition
+    and @vehicle == other.vehicle
+    and @sequence == other.sequence
+    and every tile: Size {
+      @held.has(tile) == other.held.has(tile) and @wanted.has(tile) == other.wanted.has(tile)
+    }
 }
 
 pub spec fn are_words_of(words: [u64], set: BitSet) -> Bool {
@@ -134,8 +141,8 @@ proof fn reads_back(message: [u8], ack: Ack, held: [u64], wanted: [u64]) {
 
   require are_words_of(held, ack.held), are_words_of(wanted, ack.wanted)
   require frame.is_sealed(:ack, message), message.size == held_end + 8 * wanted.size + 4
-  require message.load_le32(1) == ack.vehicle, message.load_le64(5) == ack.sequence
-  require message.load_le32(13) == held.size
+  require message.load_le32(1) == ack.edition, message.load_le32(5) == ack.vehicle
+  require message.load_le64(9) == ack.sequence, message.load_le32(17) == held.size
   require has_words(message, 1 + header_size, held, held.size)
   require has_words(message, held_end, wanted, wanted.size)
 

@@ -2,9 +2,11 @@
 // body behind. Numbers in messages are little-endian.
 import crc
 
+// 'P' and 'A' stood for the layouts that had no edition. Don't use them again, or such a message
+// could be misread.
 pub table Kind | letter: u8 {
-  packet       | 'P'
-  ack          | 'A'
+  packet       | 'p'
+  ack          | 'a'
 }
 
 // `other_kind` is a sound message that isn't the one asked for, such as a neighbor's reply that a

@@ -1,5 +1,6 @@
 // A repair packet. Inside its frame it has:
 //
+//   4 bytes    the map's edition
 //   4 bytes    how many ingredients there are
 //   12 bytes   for each ingredient: its tile's number, its size and its fingerprint
 //   the rest   the XOR of the ingredients, as long as the longest of them
@@ -7,16 +8,20 @@
 // It doesn't name its receivers. Any vehicle that lacks just one ingredient can use it.
 import xxh
 import ./frame { FrameError }
-import ./ids { Tile }
+import ./ids { Edition, Tile }
 import ./xor
 
+const header_size = 8
 const ingredient_size = 12
+
+// Where the ingredients start in a whole message, which has its kind in front.
+const listing_start = 1 + header_size
 
 pub data Ingredient { tile: Tile, size: u32, fingerprint: u32 }
 
 // Most packets are of no use to a vehicle, so the ingredients are left in the message, to be read
 // as far as they're needed.
-pub type Packet { listing: [u8], pub readonly mix: [u8] }
+pub type Packet { pub readonly edition: Edition, listing: [u8], pub readonly mix: [u8] }
 
 pub inline fn Packet.ingredient_count(self) -> Size { @listing.size / ingredient_size }
 
@@ -47,9 +52,9 @@ pub fn Ingredient.matches(self, bytes: [u8]) -> Bool {
 }
 
 // Returns the packet that mixes these tiles. `map` has the bytes of every tile, each under 4 GiB.
-pub fn encode(tiles: [Tile], map: [List<u8>]) -> List<u8> {
+pub fn encode(edition: Edition, tiles: [Tile], map: [List<u8>]) -> List<u8> {
   require every tile in tiles { tile < map.size and map[tile].size < 1 << 32 }
-  claim decode(result).carries(tiles, map)
+  claim decode(result).edition == edition and decode(result).carries(tiles, map)
 
   contents = tiles.map(tile => map[tile][..])
   var mix_size = 0
@@ -59,14 +64,16 @@ pub fn encode(tiles: [Tile], map: [List<u8>]) -> List<u8> {
     mix_size = max(mix_size, bytes.size)
   }
 
-  spec mix_start = 5 + ingredient_size * tiles.size
-  sealed = frame.seal(:packet, 4 + ingredient_size * tiles.size + mix_size, (edit message) => {
+  spec mix_start = listing_start + ingredient_size * tiles.size
+  body_size = header_size + ingredient_size * tiles.size + mix_size
+  sealed = frame.seal(:packet, body_size, (edit message) => {
     var mix = List.filled(mix_size, u8(0))
+    message.put_le32(u32(edition))
     message.put_le32(u32(tiles.size))
     xor.add_tiles(edit mix, contents, n => {
-      invariant message.size == 5 + ingredient_size * n
+      invariant message.size == listing_start + ingredient_size * n
       invariant every k in 0..n {
-        is_listed(message, 5 + ingredient_size * k, tiles[k], contents[k])
+        is_listed(message, listing_start + ingredient_size * k, tiles[k], contents[k])
       }
 
       message.put_le32(u32(tiles[n]))
@@ -78,9 +85,9 @@ pub fn encode(tiles: [Tile], map: [List<u8>]) -> List<u8> {
   })
 
   prove frame.is_sealed(:packet, sealed)
-  prove sealed.size == mix_start + mix_size + 4 and sealed.load_le32(1) == tiles.size
+  prove sealed.size == mix_start + mix_size + 4 and sealed.load_le32(5) == tiles.size
   prove every n in 0..tiles.size {
-    is_listed(sealed, 5 + ingredient_size * n, tiles[n], contents[n])
+    is_listed(sealed, listing_start + ingredient_size * n, tiles[n], contents[n])
   }
 
   prove contents == contents_of(tiles, map)
@@ -97,11 +104,16 @@ pub fn decode(message: [u8]) -> Packet fails FrameError {
   }
 
   body = frame.open(:packet, message)
-  count = Int(body.le32(0) else fail :damaged)
-  mix_start = 4 + ingredient_size * count
+  count = Int(body.le32(4) else fail :damaged)
+  mix_start = header_size + ingredient_size * count
   if mix_start > body.size { fail :damaged }
 
-  packet = Packet { listing: body[4..mix_start], mix: body[mix_start..] }
+  packet = Packet {
+    edition: Int(body.load_le32(0)),
+    listing: body[header_size..mix_start],
+    mix: body[mix_start..],
+  }
+
   for n in 0..packet.ingredient_count() {
     if packet.ingredient(n).size > packet.mix.size { fail :damaged }
   }
@@ -111,20 +123,25 @@ pub fn decode(message: [u8]) -> Packet fails FrameError {
 
 // Whether a message has a sound frame, all its ingredients, and a mix that's as long as each.
 pub spec fn is_packet(message: [u8]) -> Bool {
-  if message.size < 9 or not frame.is_sealed(:packet, message) { return false }
-  count = Int(message.load_le32(1))
-  mix_size = message.size - 9 - ingredient_size * count
-  mix_size >= 0
-    and every n in 0..count { message.load_le32(5 + ingredient_size * n + 4) <= mix_size }
+  if message.size < frame.overhead + header_size or not frame.is_sealed(:packet, message) {
+    return false
+  }
+
+  count = Int(message.load_le32(5))
+  mix_size = message.size - frame.overhead - header_size - ingredient_size * count
+  mix_size >= 0 and every n in 0..count {
+    message.load_le32(listing_start + ingredient_size * n + 4) <= mix_size
+  }
 }
 
 pub spec fn Packet.is_read_from(self, message: [u8]) -> Bool {
-  mix_start = 5 + ingredient_size * @ingredient_count()
+  mix_start = listing_start + ingredient_size * @ingredient_count()
   message.size == mix_start + @mix.size + 4
-    and message.load_le32(1) == @ingredient_count()
+    and message.load_le32(1) == @edition
+    and message.load_le32(5) == @ingredient_count()
     and @mix == message[mix_start..message.size - 4]
     and every n in 0..@ingredient_count() {
-      spec at = 5 + ingredient_size * n
+      spec at = listing_start + ingredient_size * n
       @ingredient(n).tile == message.load_le32(at)
         and @ingredient(n).size == message.load_le32(at + 4)
         and @ingredient(n).fingerprint == message.load_le32(at + 8)

@@ -5,18 +5,19 @@ const map: List<List<u8>> = [[], "a".bytes, [1, 2, 3]]
 test "the format, worked by hand" {
   // The fingerprints are the low halves of XXH64's published values for "a" and "".
   expected = concat([
-    "P",
+    "p",
+    [3, 1, 0, 0],
     [2, 0, 0, 0],
     [1, 0, 0, 0, 1, 0, 0, 0, 0x5b, 0x6e, 0x8c, 0xa9],
     [0, 0, 0, 0, 0, 0, 0, 0, 0x99, 0xe9, 0xd8, 0x51],
     "a",
   ])
 
-  expect encode([1, 0], map) == concat([expected, crc.crc32c(0, expected).le_bytes()])
+  expect encode(259, [1, 0], map) == concat([expected, crc.crc32c(0, expected).le_bytes()])
 }
 
 test "a packet reads back with its ingredients and their mix" {
-  message = encode([2, 1], map)
+  message = encode(0, [2, 1], map)
   packet = decode(message)
   expect packet.ingredients().map(ingredient => ingredient.tile) == [2, 1]
   expect packet.ingredients().all(ingredient => ingredient.matches(map[ingredient.tile]))
@@ -25,7 +26,7 @@ test "a packet reads back with its ingredients and their mix" {
 }
 
 test "a packet that's cut short, or has any bit flipped, is refused" {
-  message = encode([2, 1], map)
+  message = encode(0, [2, 1], map)
   for size in 0..message.size { expect decode(message[..size]) fails :damaged }
   for bit in 0..8 * message.size {
     var flipped = copy message
@@ -40,8 +41,11 @@ fn sealed(body: [u8]) -> List<u8> {
 
 test "a sound frame with impossible sizes is refused" {
   expect decode(sealed([1, 0, 0])) fails :damaged
-  expect decode(sealed([255, 255, 255, 255])) fails :damaged
-  expect decode(sealed([1, 0, 0, 0, 0, 0, 0, 0, 2, 0, 0, 0, 0, 0, 0, 0, 7])) fails :damaged
+  expect decode(sealed([0, 0, 0, 0, 1, 0, 0])) fails :damaged
+  expect decode(sealed([0, 0, 0, 0, 255, 255, 255, 255])) fails :damaged
+  expect decode(sealed([
+    0, 0, 0, 0, 1, 0, 0, 0, 0, 0, 0, 0, 2, 0, 0, 0, 0, 0, 0, 0, 7,
+  ])) fails :damaged
 }
 
 test "a reply isn't mistaken for a packet" {

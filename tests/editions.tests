@@ -1,6 +1,6 @@
 // Messages from one edition of the map that reach a planner or a receiver of another.
 import codec
-import tilecast { Ack, Edition, Planner, Receiver, Tile, Vehicle }
+import tilecast { Ack, Edition, FrameError, Planner, Receiver, Tile, Vehicle }
 
 // Returns the packet that mends an empty vehicle, on a map of one tile.
 fn packet_of(edition: Edition, tile: Str) -> List<u8> {
@@ -21,11 +21,11 @@ test "a vehicle doesn't take another edition's tile for its own" {
   var receiver = Receiver.new(0, 1, edition: 2)
   other: Edition = each(1, 4_294_967_295)
   var late = packet_of(other, "bridge open")
-  expect receiver.receive(late) fails _
+  expect receiver.receive(late) fails :other_edition(named) and named == other
   expect not receiver.holds(0)
 
   expect receiver.receive(packet_of(2, "bridge shut")) == :recovered(0)
-  expect receiver.receive(late) fails _
+  expect receiver.receive(late) fails :other_edition(named) and named == other
   expect receiver.get(0) == "bridge shut".bytes
 
   late[late.size - 1] ^= 1
@@ -34,14 +34,16 @@ test "a vehicle doesn't take another edition's tile for its own" {
 
 test "the center doesn't believe another edition's reply" {
   var planner = Planner.new(1, 1, edition: 2), receiver = Receiver.new(0, 1, edition: 2)
-  expect planner.acknowledge(reply_of(1, vehicle: 0, sequence: 50, held: 0)) fails _
+  expect planner.acknowledge(reply_of(1, vehicle: 0, sequence: 50, held: 0)) fails :other_edition(1)
   expect not planner.is_delivered(0, 0)
-  expect planner.acknowledge(reply_of(1, vehicle: 7, sequence: 0, held: 9)) fails _
+  expect planner.acknowledge(reply_of(1, vehicle: 7, sequence: 0, held: 9)) fails :other_edition(1)
 
   expect planner.acknowledge(Ack.decode(receiver.next_ack().encode())) == :applied
   expect planner.next_plan()?.tiles == [0]
-  expect planner.acknowledge(reply_of(1, vehicle: 0, sequence: 0, held: 0)) fails _
+  expect planner.acknowledge(reply_of(1, vehicle: 0, sequence: 0, held: 0)) fails :other_edition(1)
 }
+
+fn hear(edit planner: Planner, reply: [u8]) { planner.acknowledge(Ack.decode(reply)) }
 
 fn from_hex(digits: Str) -> List<u8> { codec.from_hex(digits) else panic("that isn't hex") }
 
@@ -53,7 +55,6 @@ test "messages in the layouts that had no edition are refused" {
   var planner = Planner.new(1, 1), receiver = Receiver.new(0, 1)
   expect receiver.receive(packet) fails :unreadable(:other_kind)
   expect not receiver.holds(0)
-  expect Ack.decode(reply) fails :other_kind
-  expect planner.acknowledge(Ack.decode(reply)) fails _
+  expect hear(edit planner, reply) fails FrameError(:other_kind)
   expect planner.last_sequence(0) is none and not planner.is_delivered(0, 0)
 }

@@ -22,7 +22,9 @@ pub type Receiver {
   claim every tile: Size {
     if @held.has(tile) or @wanted.has(tile) { tile < @tile_count }
   }
-  claim every pub method { @vehicle == old @vehicle and @tile_count == old @tile_count }
+  claim every pub method {
+    @vehicle == old @vehicle and @tile_count == old @tile_count and @edition == old @edition
+  }
   claim every pub method except [next_ack] { @next_sequence == old @next_sequence }
   claim every pub method except [set_wanted] {
     every tile: Tile { @wants(tile) == (old self).wants(tile) }
@@ -33,12 +35,17 @@ pub type Update = recovered(Tile) | nothing_needed | too_many_missing
 
 // `wrong_copy` is a held tile that differs from the center's. It spoils every packet that it's in,
 // until the caller discards it.
-pub type PacketError = unreadable(FrameError) | unknown_tile(Tile) | wrong_copy(Tile)
+pub type PacketError =
+  | unreadable(FrameError)
+  | other_edition(Edition)
+  | unknown_tile(Tile)
+  | wrong_copy(Tile)
 
 PacketError is Shown {
   fn text(self) -> Text {
     match self {
       :unreadable(reason) => reason.text()
+      :other_edition(edition) => "the packet is for edition {edition} of the map"
       :unknown_tile(tile) => "the map has no tile {tile}"
       :wrong_copy(tile) => "this vehicle's copy of tile {tile} differs from the center's"
     }
@@ -54,7 +61,7 @@ pub fn Receiver.new(
   first_sequence: u64 = 0,
   edition: Edition = 0,
 ) -> Receiver {
-  claim result.vehicle == vehicle and result.tile_count == tile_count
+  claim result.vehicle == vehicle and result.tile_count == tile_count and result.edition == edition
   claim result.next_sequence == first_sequence
   claim every tile: Tile {
     not result.holds(tile) and result.wants(tile) == (tile < tile_count)
@@ -119,7 +126,7 @@ pub fn Receiver.set_wanted(edit self, tile: Tile, is_wanted: Bool) {
 
 // Returns the next reply to send to the center.
 pub fn Receiver.next_ack(edit self) -> Ack {
-  claim result.vehicle == @vehicle
+  claim result.edition == @edition and result.vehicle == @vehicle
   claim result.sequence == old @next_sequence and @next_sequence > result.sequence
   claim every tile: Size {
     result.held.has(tile) == (tile < @tile_count and @holds(tile))
@@ -129,7 +136,13 @@ pub fn Receiver.next_ack(edit self) -> Ack {
   claim identical(self, Receiver { ..old self, next_sequence: @next_sequence })
 
   @next_sequence += 1
-  Ack { vehicle: @vehicle, sequence: @next_sequence - 1, held: @held, wanted: @wanted }
+  Ack {
+    edition: @edition,
+    vehicle: @vehicle,
+    sequence: @next_sequence - 1,
+    held: @held,
+    wanted: @wanted,
+  }
 }
 
 // Takes a message from the radio, and keeps the tile that it yields, if that's one that's wanted.
@@ -171,9 +184,12 @@ pub fn Receiver.receive(edit self, message: [u8]) -> ignorable Update fails Pack
     any n in 0..repair.ingredient_count() { can_use(before, repair, n) }
   }
 
-  // A sound packet that it can't use isn't a failure, unless it's for a larger map.
+  // A sound packet that it can't use isn't a failure, unless it's for another edition or a larger
+  // map.
   claim if packet.decode(message) returns repair {
-    if knows_tiles_of(before, repair) and not needs_any_of(before, repair) {
+    if repair.edition != @edition {
+      fails :other_edition(named) and named == repair.edition
+    } else if knows_tiles_of(before, repair) and not needs_any_of(before, repair) {
       succeeds and result is :nothing_needed
     } else if knows_tiles_of(before, repair) {
       (succeeds and result is :too_many_missing)
@@ -192,6 +208,7 @@ pub fn Receiver.receive(edit self, message: [u8]) -> ignorable Update fails Pack
   }
 
   repair = packet.decode(message) catch reason { fail :unreadable(reason) }
+  if repair.edition != @edition { fail :other_edition(repair.edition) }
   var lacked_count = 0, needed: Ingredient? = none
 
   // Where the needed ingredient is in the packet, and the last two that are lacked.
@@ -283,9 +300,11 @@ pub spec fn needs_any_of(receiver: Receiver, repair: Packet) -> Bool {
   any n in 0..repair.ingredient_count() { receiver.needs(repair.ingredient(n).tile) }
 }
 
-// Whether a vehicle needs the ingredient at `missing`, and holds all the others.
+// Whether a vehicle has the packet's edition, needs the ingredient at `missing`, and holds all the
+// others.
 pub spec fn can_use(receiver: Receiver, repair: Packet, missing: Int) -> Bool {
-  0 <= missing < repair.ingredient_count()
+  repair.edition == receiver.edition
+    and 0 <= missing < repair.ingredient_count()
     and receiver.needs(repair.ingredient(missing).tile)
     and every n in 0..repair.ingredient_count() {
       n == missing or receiver.holds(repair.ingredient(n).tile)

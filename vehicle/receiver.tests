@@ -13,9 +13,9 @@ test "whichever ingredient is missing is recovered, at its own size" {
   tiles: List<Tile> = [0, 1, 2, 3]
   var receiver = holding(tiles.filter(tile => tile != missing))
   expect receiver.get(missing) is none and not receiver.is_complete()
-  expect receiver.receive(packet.encode(tiles, city)) == :recovered(missing)
+  expect receiver.receive(packet.encode(0, tiles, city)) == :recovered(missing)
   expect receiver.get(missing) == city[missing][..] and receiver.is_complete()
-  expect receiver.receive(packet.encode(tiles, city)) == :nothing_needed
+  expect receiver.receive(packet.encode(0, tiles, city)) == :nothing_needed
 }
 
 test "any tiles come back byte for byte" (map: List<List<u8>>, pick: u8) {
@@ -24,7 +24,7 @@ test "any tiles come back byte for byte" (map: List<List<u8>>, pick: u8) {
   var receiver = Receiver.new(0, map.size)
   for tile, bytes in map { receiver.store(tile, bytes) }
   receiver.discard(missing)
-  expect receiver.receive(packet.encode(List.filled_by(map.size, n => Tile(n)), map))
+  expect receiver.receive(packet.encode(0, List.filled_by(map.size, n => Tile(n)), map))
     == :recovered(missing)
   expect receiver.get(missing) == map[missing][..]
 }
@@ -32,31 +32,31 @@ test "any tiles come back byte for byte" (map: List<List<u8>>, pick: u8) {
 test "a packet with two missing ingredients yields nothing, even if only one is wanted" {
   var receiver = holding([0])
   receiver.set_wanted(3, each(true, false))
-  expect receiver.receive(packet.encode([0, 1, 3], city)) == :too_many_missing
+  expect receiver.receive(packet.encode(0, [0, 1, 3], city)) == :too_many_missing
   expect not receiver.holds(1) and not receiver.holds(3)
 }
 
 test "a tile that isn't wanted isn't kept" {
   var receiver = holding([0, 2, 3])
   receiver.set_wanted(1, false)
-  expect receiver.receive(packet.encode([0, 1], city)) == :nothing_needed
+  expect receiver.receive(packet.encode(0, [0, 1], city)) == :nothing_needed
   expect not receiver.holds(1) and receiver.is_complete()
 }
 
 test "a wrong copy of another ingredient is named, and can be replaced" {
   var receiver = holding([3])
   receiver.store(0, each("harbot", "harbo", "harbors").bytes)
-  message = packet.encode([3, 0, 1], city)
+  message = packet.encode(0, [3, 0, 1], city)
   expect receiver.receive(message) fails :wrong_copy(0)
   expect not receiver.holds(1)
 
   receiver.discard(0)
-  expect receiver.receive(packet.encode([0], city)) == :recovered(0)
+  expect receiver.receive(packet.encode(0, [0], city)) == :recovered(0)
   expect receiver.receive(message) == :recovered(1)
 }
 
 test "a mix that was spoiled before it was sealed is refused" {
-  var body = copy frame.open(:packet, packet.encode([0, 3], city))
+  var body = copy frame.open(:packet, packet.encode(0, [0, 3], city))
   body[body.size - 1] ^= 1
   var receiver = holding([3])
   expect receiver.receive(
@@ -67,7 +67,16 @@ test "a mix that was spoiled before it was sealed is refused" {
 test "noise, or a packet for a larger map, is refused" {
   var receiver = Receiver.new(0, 3)
   expect receiver.receive("static") fails :unreadable(:damaged)
-  expect receiver.receive(packet.encode([3], city)) fails :unknown_tile(3)
+  expect receiver.receive(packet.encode(0, [3], city)) fails :unknown_tile(3)
+}
+
+test "another edition's packet is refused, whatever else it would have done" {
+  var receiver = Receiver.new(0, 3, edition: 2)
+  receiver.store(0, "old harbor".bytes)
+  mixes: List<List<Tile>> = [[], [0], [1], [0, 1], [1, 2], [3]]
+  for tiles in mixes {
+    expect receiver.receive(packet.encode(3, tiles, city)) fails :other_edition(3)
+  }
 }
 
 test "each reply has a higher number, and says what's held and wanted" {
