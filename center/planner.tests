@@ -30,6 +30,23 @@ test "a reply from another fleet or another map is refused" {
   expect planner.last_sequence(1) is none
 }
 
+test "only a higher number brings a forgotten vehicle back" {
+  var planner = Planner.new(2, 1)
+  planner.acknowledge(reply(0, held: [0], wanted: [0], sequence: 5))
+  planner.acknowledge(reply(0, held: [], wanted: [0], sequence: 6))
+  for _ in 0..2 { planner.forget(0) }
+  expect planner.acknowledge(reply(0, held: [0], wanted: [0], sequence: 5)) == :stale
+  expect planner.acknowledge(reply(0, held: [], wanted: [0], sequence: 6)) == :stale
+  expect not planner.is_delivered(0, 0) and not planner.is_needed(0, 0)
+  expect planner.next_plan() is none
+
+  expect planner.acknowledge(reply(0, held: [], wanted: [0], sequence: 7)) == :applied
+  expect next_tiles(edit planner) == [0]
+
+  planner.forget(1)
+  expect planner.acknowledge(reply(1, held: [], wanted: [0], sequence: 0)) == :applied
+}
+
 test "a vehicle that was forgotten can start its numbers again" {
   var planner = Planner.new(1, 2)
   planner.acknowledge(reply(0, held: [0], wanted: [1], sequence: 9))
