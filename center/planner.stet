@@ -27,6 +27,10 @@ pub type Planner {
   claim every pub method except [set_urgency] {
     every tile in 0..@tile_count { @urgency(tile) == (old self).urgency(tile) }
   }
+  // A late or repeated reply never overrides a newer one, whatever calls come between them.
+  claim every pub method {
+    every vehicle: Vehicle { only_moves_on(self, old self, vehicle) }
+  }
 
 // A reply that's stale is no newer than one that the planner already has. That's routine on a radio
 // that delays and repeats messages, so it isn't a failure.
@@ -207,6 +211,18 @@ pub spec fn knows_the_same(a: Planner, b: Planner, vehicle: Vehicle) -> Bool {
     a.is_delivered(vehicle, tile) == b.is_delivered(vehicle, tile)
       and a.is_needed(vehicle, tile) == b.is_needed(vehicle, tile)
   }
+}
+
+// Whether a vehicle's newest number has risen, or else it's the same and no more tiles count as
+// delivered or needed.
+spec fn only_moves_on(after: Planner, before: Planner, vehicle: Vehicle) -> Bool {
+  last = before.last_sequence(vehicle) else return true
+  newest = after.last_sequence(vehicle) else return false
+  newest > last
+    or newest == last and every tile: Tile {
+      (before.is_delivered(vehicle, tile) or not after.is_delivered(vehicle, tile))
+        and (before.is_needed(vehicle, tile) or not after.is_needed(vehicle, tile))
+    }
 }
 
 // The index has just the needers and holders that the replies give, and lines up just their needs.
