@@ -17,9 +17,6 @@
   that each lack 0.1% of 65,536 tiles are mended by about 100 packets. If one of them is empty, the
   rest wait for 73,000, or for 460,000 if it never answers. The alternative is to take turns by
   vehicle. For now, the center can leave such a vehicle out until the others are mended.
-- **Should `forget` drop a vehicle's sequence number too?** We say yes, so that a vehicle whose
-  numbers have started again can rejoin. But then any reply brings it back, and a late one can count
-  a tile as delivered that the vehicle has since discarded, until its next reply arrives.
 - **Can a long wait outrank urgency?** We say no, since every packet has to serve a most urgent
   need. Waits only decide among tiles of equal urgency.
 - **Does every vehicle need every tile?** We let each vehicle say which tiles it wants, and that's
@@ -31,7 +28,8 @@
 2. Every packet serves at least one of the most urgent outstanding needs, and there's always a
    packet while anybody needs a tile.
 3. A tile counts as delivered to my vehicle only after my vehicle has acknowledged it.
-4. A late or repeated reply never overrides a newer one that the center still has.
+4. A late or repeated reply never overrides a newer one, unless I've said that the vehicle's numbers
+   started again (`restart_numbers`). `forget` keeps the newest number.
 5. While no other need is more urgent, my vehicle's need is passed over fewer times than the map has
    tiles.
 6. The tile that my vehicle recovers is the center's tile, byte for byte. A packet that's damaged,

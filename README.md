@@ -56,11 +56,12 @@ their messages, and are mended by 39 packets, where one tile at a time takes 140
 | `planner.next_plan(max_tiles)` | Returns the `tiles` to mix and the `repairs` that they'd make, or none if nothing is needed. The limit is optional. |
 | `plan.encode(map)` | Returns the packet: 13 bytes, 12 for each ingredient, and as many as the longest tile has. |
 | `planner.is_delivered(vehicle, tile)`, `is_needed` | What the vehicle's newest reply says. |
-| `planner.forget(vehicle)` | Drops a vehicle. **Call it when one falls silent,** or its needs will hold up the others. Any reply brings it back, so if it can send but can't hear, hold back its replies too. |
+| `planner.forget(vehicle)` | Drops a vehicle's tiles and needs, and keeps its newest number. **Call it when one falls silent,** or its needs will hold up the others. Any reply with a higher number brings it back, so if it can send but can't hear, hold back its replies too. |
+| `planner.restart_numbers(vehicle)` | Drops the number too, for a vehicle whose numbers have started again. **Afterwards a late reply can't be told from a new one.** One from before the restart would be applied, and make the new ones `:stale` until their numbers pass it. A higher `first_sequence` has no such risk. |
 
 | In a vehicle | What it does |
 |-|-|
-| `Receiver.new(vehicle, tile_count, first_sequence, edition)` | Starts with no tiles, wanting all. After a restart, pass a `first_sequence` above any sent before, such as the time in microseconds. Otherwise its replies are `:stale`, and the center goes on believing the last one from before. |
+| `Receiver.new(vehicle, tile_count, first_sequence, edition)` | Starts with no tiles, wanting all. After a restart, pass a `first_sequence` above any sent before, such as the time in microseconds. Otherwise its replies are `:stale`, and the center goes on believing the last one from before, until it calls `restart_numbers`. |
 | `receiver.receive(packet)` | Returns `:recovered(tile)`, `:nothing_needed` or `:too_many_missing`. If it fails with `:wrong_copy(tile)`, discard that tile. |
 | `receiver.next_ack()` | Returns the next reply. Encoded, it takes 25 bytes and up to 16 for every 64 tiles of the map. Reply now and then even if nothing has changed, in case the last one was lost. |
 | `get`, `holds`, `store`, `discard`, `set_wanted`, `is_complete` | Read and change the vehicle's own tiles. |
@@ -115,8 +116,10 @@ These hold for every fleet, map and message, and are proved of the tuned code it
 - There's a plan just when some vehicle needs a tile, and it serves one of the most urgent needs. It
   keeps to `max_tiles`, and has no ingredient twice, or that serves nobody.
 - After a reply is applied, the tiles that count as delivered to that vehicle, and as needed by it,
-  are just those that the reply says. None starts as delivered, `forget` clears them, and nothing else
-  changes them.
+  are just those that the reply says. None starts as delivered, `forget` and `restart_numbers` clear
+  them, and nothing else changes them.
+- A reply that isn't refused is stale just when its number is no higher than its vehicle's newest. No call
+  but `restart_numbers` lowers or drops that number.
 - A reply is refused just when it's of another edition, which the error then gives, or names a vehicle or
   a tile that doesn't exist. A stale or refused one changes nothing, and any other becomes its vehicle's
   newest. A vehicle's first is never stale.

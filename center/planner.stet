@@ -11,7 +11,7 @@ pub type Planner {
   pub readonly vehicle_count: Count,
   pub readonly tile_count: Count,
   pub readonly edition: Edition,
-  // Each vehicle's newest reply.
+  // Each vehicle's newest reply. A forgotten vehicle's is blank but for its number.
   latest: List<Picture?>,
   // Worked out from `latest`, and revised whenever that changes.
   index: Index,
@@ -28,7 +28,7 @@ pub type Planner {
     every tile in 0..@tile_count { @urgency(tile) == (old self).urgency(tile) }
   }
   // A late or repeated reply never overrides a newer one, whatever calls come between them.
-  claim every pub method {
+  claim every pub method except [restart_numbers] {
     every vehicle: Vehicle { only_moves_on(self, old self, vehicle) }
   }
 
@@ -79,7 +79,8 @@ pub fn Planner.is_needed(self, vehicle: Vehicle, tile: Tile) -> Bool {
     and not picture.held.has(tile)
 }
 
-// The sequence number of the vehicle's newest reply, if it has made one.
+// The sequence number of the vehicle's newest reply, if it has made one since its numbers last
+// started. A vehicle that's forgotten still has it.
 pub fn Planner.last_sequence(self, vehicle: Vehicle) -> u64? {
   if vehicle < @vehicle_count { @latest[vehicle]?.sequence } else { none }
 }
@@ -125,9 +126,25 @@ pub fn Planner.acknowledge(edit self, ack: Ack) -> ignorable Receipt fails AckEr
   :applied
 }
 
-// Drops all that's known of a vehicle, such as one that has gone off duty or out of range. It
-// rejoins with its next reply, whatever that one's sequence number is.
+// Drops the tiles and needs of a vehicle, such as one that has gone off duty or out of range. It
+// rejoins with a reply that's numbered above its newest.
 pub fn Planner.forget(edit self, vehicle: Vehicle) {
+  require vehicle < @vehicle_count
+  claim @last_sequence(vehicle) == (old self).last_sequence(vehicle)
+  claim every tile: Tile {
+    not @is_delivered(vehicle, tile) and not @is_needed(vehicle, tile)
+  }
+
+  claim every other: Vehicle { other == vehicle or knows_the_same(self, old self, other) }
+
+  sequence = @last_sequence(vehicle) else return
+  @restart_numbers(vehicle)
+  @latest[vehicle] = Picture { ..Picture.blank(), sequence }
+}
+
+// Drops all that's known of a vehicle whose sequence numbers have started again. It rejoins with
+// the next reply to arrive, whatever its number, so a late one can't be told from a new one.
+pub fn Planner.restart_numbers(edit self, vehicle: Vehicle) {
   require vehicle < @vehicle_count
   claim @last_sequence(vehicle) is none
   claim every tile: Tile {

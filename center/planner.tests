@@ -47,10 +47,11 @@ test "only a higher number brings a forgotten vehicle back" {
   expect planner.acknowledge(reply(1, held: [], wanted: [0], sequence: 0)) == :applied
 }
 
-test "a vehicle that was forgotten can start its numbers again" {
+test "a vehicle's numbers can start again, whether or not it was forgotten" {
   var planner = Planner.new(1, 2)
-  planner.acknowledge(reply(0, held: [0], wanted: [1], sequence: 9))
-  planner.forget(0)
+  planner.acknowledge(reply(0, held: [0], wanted: [1], sequence: each(9, u64.max_value())))
+  if each(true, false) { planner.forget(0) }
+  planner.restart_numbers(0)
   expect not planner.is_delivered(0, 0) and not planner.is_needed(0, 1)
   expect planner.acknowledge(reply(0, held: [], wanted: [1], sequence: 0)) == :applied
 }

@@ -9,6 +9,8 @@ data Picture { sequence: u64, held: Set<Int>, wanted: Set<Int> }
 type Model {
   vehicle_count: Count,
   pictures: Map<Int, Picture> = Map(),
+  // Each vehicle's newest number, which outlasts its picture.
+  sequences: Map<Int, u64> = Map(),
   urgencies: List<Int>,
   // The needed tiles, with the longest wait first.
   queue: List<Tile> = [],
@@ -79,7 +81,7 @@ fn Trial.new(vehicle_count: Count, tile_count: Count) -> Trial {
 }
 
 fn Trial.reply(edit self, vehicle: Vehicle, take picture: Picture) {
-  is_stale = @model.pictures.get(vehicle) is some(last) and picture.sequence <= last.sequence
+  is_stale = @model.sequences.get(vehicle) is some(last) and picture.sequence <= last
   receipt = @planner.acknowledge(Ack {
     vehicle,
     sequence: picture.sequence,
@@ -88,12 +90,23 @@ fn Trial.reply(edit self, vehicle: Vehicle, take picture: Picture) {
   })
 
   expect (receipt is :stale) == is_stale
-  if not is_stale { @model.pictures[vehicle] = picture }
+  if not is_stale {
+    @model.sequences[vehicle] = picture.sequence
+    @model.pictures[vehicle] = picture
+  }
+
   @after_news()
 }
 
 fn Trial.forget(edit self, vehicle: Vehicle) {
   @planner.forget(vehicle)
+  _ = @model.pictures.swap_remove(vehicle)
+  @after_news()
+}
+
+fn Trial.restart_numbers(edit self, vehicle: Vehicle) {
+  @planner.restart_numbers(vehicle)
+  _ = @model.sequences.swap_remove(vehicle)
   _ = @model.pictures.swap_remove(vehicle)
   @after_news()
 }
@@ -167,7 +180,7 @@ fn Trial.run(edit self, seed: u32, step_count: Int) {
   for step in 0..step_count {
     vehicle = rng.below(@model.vehicle_count)
     match rng.below(13) {
-      0 => @forget(vehicle)
+      0 => if rng.chance(0.5) { @forget(vehicle) } else { @restart_numbers(vehicle) }
       1..=2 => @set_urgency(rng.below(tile_count), [u8(0), 1, 255][rng.below(3)])
       3..=5 => _ = @plan()
       6 => _ = @plan(max_tiles: 1 + rng.below(3))
@@ -273,7 +286,7 @@ fn Trial.mend_large_map(edit self, seed: u32, fleet_size: Int, turn_count: Int) 
   citywide_share = [0.0, 0.3, 0.7][seed % 3]
   fleet = List.filled_by(fleet_size, _ => Vehicle(rng.below(@model.vehicle_count)))
   for turn in 0..turn_count {
-    if turn % 8 == 7 { @forget(fleet[rng.below(fleet.size)]) }
+    if turn % 8 == 7 { @restart_numbers(fleet[rng.below(fleet.size)]) }
     for vehicle in fleet {
       if not @model.pictures.has(vehicle) {
         is_citywide = rng.chance(citywide_share)

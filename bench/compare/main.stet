@@ -157,7 +157,8 @@ fn compare(scene: Scene, seed: Int) -> Int {
     vehicle = rng.below(vehicle_count)
     if rng.chance(0.1) {
       trial.planner.forget(vehicle)
-      trial.plain.acknowledge(blank_reply(vehicle))
+      sequence = trial.plain.replies[vehicle].sequence
+      trial.plain.acknowledge(Ack { ..blank_reply(vehicle), sequence })
     } else if rng.chance(0.3) {
       trial.reply(random_reply(edit rng, vehicle, tile_count, habits))
     }
