@@ -118,19 +118,49 @@ test "a tile keeps its place when one of its needers is left out" {
   expect planner.next_plan()?.repairs.has(Repair { vehicle: 2, tile: 1 }) == true
 }
 
-// The next two show what the open questions in NOTES.md describe.
-test "beside a more urgent need, a tile that's only partly served stays ahead of its equals" {
-  var planner = Planner.new(4, 3)
+fn next_plans(edit planner: Planner, count: Size) -> List<Plan> {
+  List.filled_by(count, _ => planner.next_plan() else panic("a tile is needed"))
+}
+
+fn serves(plan: Plan, vehicle: Vehicle) -> Bool {
+  plan.repairs.any(repair => repair.vehicle == vehicle)
+}
+
+// Whether any `count` of the plans in a row serve the vehicle at least once.
+fn is_served_within(count: Size, plans: [Plan], vehicle: Vehicle) -> Bool {
+  plans.size >= count
+    and plans.split_where(plan => serves(plan, vehicle)).all(run => run.size < count)
+}
+
+test "beside an urgent need, a tile that's only partly served doesn't starve its equals" {
+  var planner = Planner.new(4, each(3, 65_536))
   planner.set_urgency(0, 1)
   planner.acknowledge(reply(0, held: [1, 2], wanted: [0]))
   planner.acknowledge(reply(1, held: [0], wanted: [1]))
   planner.acknowledge(reply(2, held: [], wanted: [1]))
   planner.acknowledge(reply(3, held: [0, 1], wanted: [2]))
 
-  // Vehicles 0 and 1 never answer. Tile 2 would fit beside tile 0, but not beside both.
-  for _ in 0..10 { expect next_tiles(edit planner) == [0, 1] }
-  planner.forget(1)
-  expect next_tiles(edit planner) == [0, 2]
+  // Nobody answers. Tile 1 or tile 2 fits beside tile 0, but they don't both.
+  plans = next_plans(edit planner, 1000)
+  expect plans.all(plan => serves(plan, 0) and not serves(plan, 2))
+  expect is_served_within(14, plans, vehicle: 1)
+  expect is_served_within(14, plans, vehicle: 3)
+}
+
+test "nor does it when only every other packet has room for them" {
+  var planner = Planner.new(5, 4)
+  for tile in 0..2 { planner.set_urgency(tile, 1) }
+  planner.acknowledge(reply(0, held: [2, 3], wanted: [0]))
+  planner.acknowledge(reply(1, held: [2, 3], wanted: [1]))
+  planner.acknowledge(reply(2, held: [0], wanted: [2]))
+  planner.acknowledge(reply(3, held: [1], wanted: [2]))
+  planner.acknowledge(reply(4, held: [1], wanted: [3]))
+
+  plans = next_plans(edit planner, 1000)
+  expect plans.all(plan => if plan.tiles.has(0) { serves(plan, 2) } else { plan.tiles.has(1) })
+  with_room = plans.filter(plan => plan.tiles.has(1))
+  expect is_served_within(18, with_room, vehicle: 3)
+  expect is_served_within(18, with_room, vehicle: 4)
 }
 
 test "while a vehicle lacks the whole map, the others wait their turn and share no packet" {
