@@ -47,6 +47,13 @@ fn Model.fit_together(self, a: Repair, b: Repair) -> Bool {
   a.tile == b.tile or @holds(a.vehicle, b.tile) and @holds(b.vehicle, a.tile)
 }
 
+// Whether a need would fit beside just a plan's more urgent repairs.
+fn Model.has_room(self, plan: Plan, max_tiles: Int, need: Repair) -> Bool {
+  urgency = @urgencies[need.tile]
+  plan.tiles.count(tile => @urgencies[tile] > urgency) < max_tiles
+    and plan.repairs.all(other => @urgencies[other.tile] <= urgency or @fit_together(need, other))
+}
+
 fn Model.next_plan(edit self, max_tiles: Int) -> Plan? {
   var plan = Plan { tiles: [], repairs: [] }
   for tile in @queue.sorted_by(tile => -@urgencies[tile]) {
@@ -69,9 +76,16 @@ fn Model.next_plan(edit self, max_tiles: Int) -> Plan? {
   if plan.tiles.is_empty() { none } else { plan }
 }
 
-// The planner, the model, and how many packets have passed over each need while no other need was
-// more urgent.
-type Trial { planner: Planner, model: Model, snubs: Map<Repair, Int> = Map() }
+type Trial {
+  planner: Planner,
+  model: Model,
+  // How many packets have passed over each need while no other need was more urgent.
+  snubs: Map<Repair, Int> = Map(),
+  // How many packets have had room for each need since its vehicle was last served.
+  missed_chances: Map<Repair, Int> = Map(),
+  // The most tiles that have been needed at once.
+  longest_queue: Size = 0,
+}
 
 fn Trial.new(vehicle_count: Count, tile_count: Count) -> Trial {
   Trial {
@@ -114,6 +128,7 @@ fn Trial.restart_numbers(edit self, vehicle: Vehicle) {
 fn Trial.after_news(edit self) {
   @model.update_queue()
   @snubs.retain((need, _) => @model.needs(need.vehicle, need.tile))
+  @missed_chances.retain((need, _) => @model.needs(need.vehicle, need.tile))
 }
 
 fn Trial.set_urgency(edit self, tile: Tile, urgency: u8) {
@@ -147,6 +162,17 @@ fn Trial.plan(edit self, max_tiles: Int = Int.max_value()) -> ignorable Plan? {
     } else if @model.urgencies[need.tile] == highest {
       @snubs.increment(need)
       expect @snubs.get(need) is some(count) and count < tile_count
+    }
+  }
+
+  @longest_queue = max(@longest_queue, @model.queue.size)
+  for need in needs {
+    if plan.repairs.any(repair => repair.vehicle == need.vehicle) {
+      @missed_chances[need] = 0
+    } else if @model.has_room(plan, max_tiles, need) {
+      @missed_chances.increment(need)
+      expect @missed_chances.get(need) is some(count)
+        and count < 2 * (@model.vehicle_count + @longest_queue)
     }
   }
 
@@ -198,6 +224,35 @@ fn Trial.run(edit self, seed: u32, step_count: Int) {
 test "a small, busy fleet keeps the rules and agrees with the plain version" (seed: u32) {
   var trial = Trial.new(1 + Int(seed % 5), 1 + Int(seed % 7))
   trial.run(seed, 150)
+}
+
+// Each vehicle wants a tile or two, and seldom replies again, so needs last through many plans.
+fn Trial.run_quietly(edit self, seed: u32, fleet_size: Int, plan_count: Int) {
+  tile_count = @model.urgencies.size
+  var rng = random.new(seed)
+  fleet = rng.sample(List.filled_by(@model.vehicle_count, n => Vehicle(n)), fleet_size)
+  (news_share, incident_share) = ([0.0, 0.01][rng.below(2)], [0.0, 0.0, 0.3][rng.below(3)])
+  limits = List.filled_by(1 + rng.below(3), _ => [1, 2, 3, Int.max_value()][rng.below(4)])
+  for tile in 0..tile_count { @set_urgency(tile, [u8(0), 0, 1, 255][rng.below(4)]) }
+  for step in 0..plan_count {
+    for vehicle in fleet {
+      if step > 0 and not rng.chance(news_share) { continue }
+      if rng.chance(0.3) { @forget(vehicle) }
+      held = random_tiles(edit rng, tile_count, 0.65)
+      wanted = random_tiles(edit rng, tile_count, 4.0 / F64(tile_count))
+      @reply(vehicle, Picture { sequence: u64(step), held, wanted })
+    }
+
+    if rng.chance(incident_share) { @set_urgency(rng.below(tile_count), u8(rng.below(3))) }
+    @plan(limits[step % limits.size])
+  }
+}
+
+test "so does a small fleet that seldom answers" (seed: u32) {
+  set_time_limit(120s)
+  fleet_size = 4 + Int(seed % 7)
+  var trial = Trial.new(fleet_size, 4 + Int(seed % 5))
+  trial.run_quietly(seed, fleet_size, plan_count: 150)
 }
 
 test "so does a fleet or a map that ends at the edge of a word, or just past it" {
