@@ -6,12 +6,6 @@
   unacknowledged, every packet repeats one, and less urgent tiles go out only where they fit beside
   it. A vehicle that falls silent with an urgent need can therefore hold the others up, until the
   center calls `forget` on it. The package has no clock, and never gives up on a vehicle by itself.
-- **Should waits be kept for each need, and not for each tile?** We keep them by tile, which takes
-  far less memory, and is why rule 5 has a condition. Beside a more urgent need, a tile may fit for
-  only some of its needers, and then it keeps its place. If one that it fits never answers, the tile
-  takes that room in every packet, and an equally urgent one that would fit there waits until the
-  urgent needs end or the vehicle is forgotten. Sending the tile to the back instead could starve
-  the needers that were left out.
 - **Should a vehicle that lacks most of the map go behind the others?** We say no, since its tiles
   wait like any others. But nothing can be mixed for a vehicle that holds nothing. 1,024 vehicles
   that each lack 0.1% of 65,536 tiles are mended by about 100 packets. If one of them is empty, the
@@ -30,19 +24,48 @@
 3. A tile counts as delivered to my vehicle only after my vehicle has acknowledged it.
 4. A late or repeated reply never overrides a newer one, unless I've said that the vehicle's numbers
    started again (`restart_numbers`). `forget` keeps the newest number.
-5. While no other need is more urgent, my vehicle's need is passed over fewer times than the map has
-   tiles.
+5. No vehicle is passed over for good in favor of needs that are no more urgent than its own.
+   - While no other need is more urgent, my vehicle's need is passed over fewer times than the map
+     has tiles.
+   - A packet has room for a need if that would fit, within the limit on ingredients, beside just
+     the packet's more urgent repairs. While a need lasts, fewer than 2 × (vehicles + tiles) packets
+     have room for it without a plan listing some repair for its vehicle. Tiles that nobody needs
+     don't lengthen the wait.
 6. The tile that my vehicle recovers is the center's tile, byte for byte. A packet that's damaged,
    or that a wrong copy of another ingredient spoils, is refused and changes nothing.
 7. A message of another edition never changes my vehicle's map, or what the center knows.
 
-## Other rules
-- Waits are kept for each tile, by the order of events. A tile's wait starts when its first vehicle
-  needs it, and tiles that one reply brings up go in the order of their numbers.
-- A tile's wait starts again when a plan serves every vehicle that needs it, even if that packet is
-  then lost. So a vehicle that can't hear takes a turn for each of its gaps, every time round the
-  line.
+## The order of a plan
+Needed tiles wait in a line, by urgency and then by how long they've waited.
+- A tile's wait starts when its first vehicle needs it, and tiles that one reply brings up go in the
+  order of their numbers.
+- It starts again when a plan serves every vehicle that needs the tile, even if that packet is then
+  lost. So a vehicle that can't hear takes a turn for each of its gaps, every time round the line.
+  One plan's tiles go to the back in the order that it lists them.
 - Changing a tile's urgency doesn't restart its wait.
+
+A plan with tiles of more than one urgency counts as a *pass* for each vehicle that needs something,
+holds all of the plan's most urgent tiles, and isn't served. A vehicle is *overdue* while it has at
+least as many passes as the fleet has vehicles plus the line has tiles. Only a plan that lists a
+repair for it clears its passes. A reply, `forget` and `restart_numbers` don't.
+
+A plan takes the urgencies from the highest down, until it has `max_tiles` tiles. At each:
+1. Unless the plan is still empty, it finds the overdue vehicles with a need of this urgency that
+   fits, and keeps those whose last repair was longest ago. Never having had one counts as longest.
+   Of those needs' tiles, it adds the first in line.
+2. It adds each other tile of this urgency that fits, in the order of the line.
+
+A tile is always added for every needer that it fits.
+
+That keeps rule 5. Say that there are V vehicles, and at most N tiles in line while a need waits.
+A packet that has room for the need, and doesn't serve its vehicle, is one of these:
+- It has nothing more urgent. Its first tile is ahead of the need's, and goes behind it. That can
+  happen N - 1 times.
+- It's a pass for a vehicle that isn't overdue, at most V + N times.
+- It serves another overdue vehicle whose last repair was no later, and now is. That can happen
+  V - 1 times.
+
+## Other rules
 - A reply is a whole picture. If a newer one leaves out a tile, that tile is no longer delivered.
 - A receiver doesn't keep a tile that it doesn't want, or a packet that it can't use yet.
 - Tiles have no versions. A new edition of the map needs a new planner and new receivers.

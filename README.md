@@ -76,7 +76,8 @@ package that had no editions are refused, so update the center and the fleet tog
 Needed tiles wait in a line, by urgency and then by how long they've waited. A plan starts with the
 first, for everyone who needs it, and then adds each later tile that fits. It rules tiles out 64 at a
 time by samples of their needers, and checks the rest by intersecting bitmaps. That's greedy, so it
-may not find the fewest packets.
+may not find the fewest packets. The room that's left beside more urgent tiles goes first to any vehicle
+that has been passed over too often, so none waits for good behind its equals. NOTES.md has the exact order.
 
 ## Speed
 These times are from one core of a shared Xeon, where they vary by a third. For scale, a 1 KiB packet
@@ -87,8 +88,8 @@ planned, encoded and given to sixteen receivers, and five replies are encoded, d
 
 | Ingredients | Packets | The whole run | For each packet |
 |-|-:|-:|-:|
-| No limit | 39,054 | 2.6 s | 67 µs |
-| At most 16 | 103,421 | 2.4 s | 23 µs |
+| No limit | 39,062 | 2.6 s | 67 µs |
+| At most 16 | 103,771 | 2.4 s | 23 µs |
 
 bench/main.stet times the plans alone, for vehicles that all want the whole map.
 
@@ -160,10 +161,11 @@ planner, it proves much of this again, which takes about a minute the first time
 
 ## What's only tested, or checked as it runs
 The proofs show that a plan is sound and urgent, and no more. These are tested:
-- A plan takes every tile that fits, in the order of the line, and lists every repair that it makes.
-- Among equally urgent tiles, the longest wait goes first. The order of the line's tickets is the one
-  `tested claim`.
+- A plan takes every tile that fits, in the order that NOTES.md gives, and lists every repair that it
+  makes. That the line's tickets are in order is the one `tested claim`.
 - While no other need is more urgent, a need is passed over fewer times than the map has tiles.
+- At any urgency, fewer than 2 × (vehicles + needed tiles) packets have room for a need before its vehicle
+  is served. NOTES.md argues why, and the model tests count those packets for every need.
 
 For those, each plan has to equal that of a plain version (tests/model.tests), on every way that three
 vehicles can hold three tiles, on generated fleets, and on maps of up to 70,000 tiles with gaps and

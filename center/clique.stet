@@ -19,6 +19,7 @@ import ./line { Line, block_shows_its_tiles }
 import ./picture { Picture }
 import ./samples { Roster }
 import ./shortlist { Shortlist }
+import ./waits { Waits }
 
 part proofs/clique
 
@@ -35,8 +36,13 @@ pub fn Plan.encode(self, map: [List<u8>]) -> List<u8> {
   packet.encode(@edition, @tiles, map)  // allow(slow-guard): it's one test for each ingredient
 }
 
-// A plan, and those of its tiles whose needers it serves every one of.
-pub data Clique { plan: Plan, fully_served: List<Tile> }
+pub data Clique {
+  plan: Plan,
+  // Those of its tiles whose needers it serves every one of.
+  fully_served: List<Tile>,
+  // The listeners that were left by its most urgent tiles. It's empty if the plan has no others.
+  contenders: List<u64> = [],
+}
 
 // Candidates are checked this many at a time, so that their needers come from memory together.
 const batch_size = 8
@@ -54,8 +60,9 @@ type Search {
 }
 
 // Takes the tiles in the order of the line, adding each that fits with all the needers that fit.
-// The plan is empty if nothing is needed.
-pub simd fn grow(index: Index, latest: [Picture?], max_tiles: Int) -> Clique {
+// At each urgency after the first, an overdue vehicle's tile goes ahead of the line. The plan is
+// empty if nothing is needed.
+pub simd fn grow(index: Index, latest: [Picture?], waits: Waits, max_tiles: Int) -> Clique {
   proved require index.is_sound() and index.has_heard(latest) and max_tiles >= 1
   claim result.is_valid(index) and result.plan.tiles.size <= max_tiles
   claim every tile: Size {
@@ -75,6 +82,14 @@ pub simd fn grow(index: Index, latest: [Picture?], max_tiles: Int) -> Clique {
     // A fresh search rules out nothing, so it only passes over a level that's empty.
     invariant search.is_led(index, batch[..size])
       or search.is_fresh(index) and size == 0 and are_below(index.line, urgency)
+
+    // The room that's left for this level depends on all the more urgent tiles.
+    search.add_those_that_fit(index, latest, batch[..size])
+    size = 0
+    if search.overdue_tile(index, waits, level.blocks) is some(tile) {
+      search.add_those_that_fit(index, latest, [tile])
+      if search.clique.plan.tiles.size == max_tiles or search.is_over() { return search.clique }
+    }
 
     var from: Size = 0
     while search.next_candidates(index.line, level.blocks, from) is some((at, found)) {
@@ -115,6 +130,33 @@ pub simd fn grow(index: Index, latest: [Picture?], max_tiles: Int) -> Clique {
 
   search.add_those_that_fit(index, latest, batch[..size])
   search.clique
+}
+
+// Returns the first of a level's tiles that fits for the overdue vehicle that has gone longest
+// without a repair, among those for which any fits. No wait changes which tile leads a plan.
+simd fn Search.overdue_tile(self, index: Index, waits: Waits, blocks: [u32]) -> u32? {
+  claim if @clique.plan.tiles.is_empty() { result is none }
+
+  if blocks.is_empty() or @clique.plan.tiles.is_empty() { return none }
+
+  // The overdue listeners that would go ahead of the chosen tile's needers.
+  var ahead = copy @listeners, chosen: u32? = none
+  waits.keep_overdue(edit ahead, index.line.size)
+  if grid.is_empty(ahead) { return none }
+
+  for block in blocks {
+    var lanes = @candidates(index.line, block, u64.max_value())
+    while lanes != 0 {
+      tile = index.line.tiles[block][grid.take_first(edit lanes)]
+      if grid.overlap(index.needers.row(tile), ahead) and @fits(index, tile) {
+        chosen = tile
+        waits.keep_ahead_of(edit ahead, index.needers.row(tile))
+        if grid.is_empty(ahead) { return chosen }
+      }
+    }
+  }
+
+  chosen
 }
 
 // Returns the position of the next block that has candidates, and their lanes.
@@ -202,11 +244,20 @@ inline fn Search.add(edit self, index: Index, latest: [Picture?], tile: Tile) {
 
   proof receivers_hold(self, index, tile)
   index.line.prefetch(tile)
+  if @clique.contenders.is_empty() and @is_less_urgent(index.line, tile) {
+    @clique.contenders = @listeners
+  }
+
   needers = index.needers.row(tile)
   first = @clique.plan.repairs.size
   @clique.add(tile, needers, @listeners)
   @add_receivers(index, latest, first)
   @keep_holders(index, tile)
+}
+
+// Whether a tile is less urgent than the one that leads the plan.
+inline fn Search.is_less_urgent(self, line: Line, tile: Tile) -> Bool {
+  @clique.plan.tiles.first() is some(first) and line.urgency(tile) < line.urgency(first)
 }
 
 // Adds a tile, for each of its needers that's a listener.

@@ -45,6 +45,8 @@ inline fn set_bit(edit mask: u64, lane: Lane64, is_set: Bool) {
 pub data Level { blocks: List<u32> = [], vacated_count: Int = 0 }
 
 pub type Line {
+  // How many tiles are waiting.
+  pub readonly size: Int = 0,
   // By urgency, up to the highest that has been used.
   pub readonly levels: List<Level> = [Level {}],
   // These four are indexed by a block's number.
@@ -137,6 +139,7 @@ pub fn Line.add(edit self, tile: Tile) {
   @occupy(seat, tile)
   @samples.clear(seat)
   @draw_ticket(seat)
+  @size += 1
 }
 
 // Sends a waiting tile behind all the others of its urgency.
@@ -155,6 +158,7 @@ pub fn Line.remove(edit self, tile: Tile) {
   proved require @waits(tile)
   claim not @waits(tile) and @keeps_notes_but(old self, tile)
 
+  @size -= 1
   @vacate(@seats[tile])
   @count_vacated(@urgencies[tile], 1)
 }

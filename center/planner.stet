@@ -6,6 +6,7 @@ import ./index { Index }
 import ./line { Urgency }
 import ./picture { Picture }
 import ./tally
+import ./waits { Waits }
 
 pub type Planner {
   pub readonly vehicle_count: Count,
@@ -15,6 +16,7 @@ pub type Planner {
   latest: List<Picture?>,
   // Worked out from `latest`, and revised whenever that changes.
   index: Index,
+  waits: Waits,
 } where latest.size == vehicle_count
   claim @index.is_sound() and @index.tile_count == @tile_count
   claim @index.has_heard(@latest)
@@ -63,6 +65,7 @@ pub fn Planner.new(vehicle_count: Count, tile_count: Count, edition: Edition = 0
     edition,
     latest: List.filled(vehicle_count, none),
     index: Index.new(vehicle_count, tile_count),
+    waits: Waits.new(vehicle_count),
   }
 }
 
@@ -215,12 +218,16 @@ pub fn Planner.next_plan(edit self, max_tiles: Int = Int.max_value()) -> Plan? {
     }
   }
 
-  Clique { plan, fully_served } = clique.grow(@index, @latest, max_tiles)
+  Clique { plan, fully_served, contenders } = clique.grow(@index, @latest, @waits, max_tiles)
   proof index_agrees_with_replies(self)
 
   // The other tiles keep their places, or the needers that were left out could be every time.
   @index.put_last(fully_served)
-  if plan.tiles.is_empty() { none } else { Plan { ..plan, edition: @edition } }
+  if plan.tiles.is_empty() { return none }
+
+  prove any repair in plan.repairs { repair.tile == plan.tiles[0] }
+  @waits.note_plan(contenders, plan.repairs)
+  Plan { ..plan, edition: @edition }
 }
 
 pub spec fn knows_the_same(a: Planner, b: Planner, vehicle: Vehicle) -> Bool {

@@ -5,6 +5,6 @@ set -e
 stet build bench/city/main.stet -o tmp/city
 tmp/city > tmp/city.txt
 diff - tmp/city.txt <<END
-no limit: 39054 packets, 6017037 repairs, 36e6f25ad4db6f30
-limit 16: 103421 packets, 5739277 repairs, 953d3268fc4178e7
+no limit: 39062 packets, 6058226 repairs, 478a06fe8330f268
+limit 16: 103771 packets, 5544705 repairs, 80fa19b5f6331f45
 END

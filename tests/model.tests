@@ -6,6 +6,9 @@ import tilecast { Ack, Count, Plan, Planner, Repair, Tile, Vehicle }
 
 data Picture { sequence: u64, held: Set<Int>, wanted: Set<Int> }
 
+// How many plans a vehicle has gone without a repair, and how many of those passed it over.
+data Wait { plans: Int = 0, passes: Int = 0 }
+
 type Model {
   vehicle_count: Count,
   pictures: Map<Int, Picture> = Map(),
@@ -14,6 +17,7 @@ type Model {
   urgencies: List<Int>,
   // The needed tiles, with the longest wait first.
   queue: List<Tile> = [],
+  waits: List<Wait>,
 }
 
 fn Model.holds(self, vehicle: Int, tile: Int) -> Bool {
@@ -54,15 +58,47 @@ fn Model.has_room(self, plan: Plan, max_tiles: Int, need: Repair) -> Bool {
     and plan.repairs.all(other => @urgencies[other.tile] <= urgency or @fit_together(need, other))
 }
 
+// Returns the needs for a new tile that fit beside all of a plan's repairs.
+fn Model.needs_that_fit(self, plan: Plan, tile: Tile) -> List<Repair> {
+  if plan.tiles.has(tile) { return [] }
+  @needs_for(tile).filter(need => plan.repairs.all(other => @fit_together(need, other)))
+}
+
+fn Model.overdue_tile(self, plan: Plan, tiles: [Tile]) -> Tile? {
+  needs = tiles.flat_map(tile => @needs_that_fit(plan, tile))
+  overdue = needs.filter(need => @waits[need.vehicle].passes >= @vehicle_count + @queue.size)
+  overdue.sorted_by(need => -@waits[need.vehicle].plans).first()?.tile
+}
+
+fn Model.update_waits(edit self, plan: Plan) {
+  most_urgent = plan.tiles.filter(tile => @urgencies[tile] == @urgencies[plan.tiles[0]])
+  for vehicle in @pictures.keys() {
+    if most_urgent != plan.tiles
+        and most_urgent.all(tile => @holds(vehicle, tile))
+        and @queue.any(tile => @needs(vehicle, tile)) {
+      @waits[vehicle].passes += 1
+    }
+  }
+
+  for edit wait in @waits { wait.plans += 1 }
+  for repair in plan.repairs { @waits[repair.vehicle] = Wait {} }
+}
+
 fn Model.next_plan(edit self, max_tiles: Int) -> Plan? {
+  if @queue.is_empty() { return none }
+
   var plan = Plan { tiles: [], repairs: [] }
-  for tile in @queue.sorted_by(tile => -@urgencies[tile]) {
-    if plan.tiles.size == max_tiles { break }
-    for need in @needs_for(tile) {
-      if plan.repairs.all(other => @fit_together(need, other)) {
-        plan.tiles.push_unique(tile)
-        plan.repairs.push(need)
-      }
+  for level in @queue.sorted_by(tile => -@urgencies[tile]).chunks_by(tile => @urgencies[tile]) {
+    var order = copy level
+    if not plan.tiles.is_empty() and @overdue_tile(plan, level) is some(tile) {
+      order.insert(0, tile)
+    }
+
+    for tile in order {
+      if plan.tiles.size == max_tiles { break }
+      served = @needs_that_fit(plan, tile)
+      if not served.is_empty() { plan.tiles.push(tile) }
+      plan.repairs.extend(served)
     }
   }
 
@@ -73,7 +109,8 @@ fn Model.next_plan(edit self, max_tiles: Int) -> Plan? {
     }
   }
 
-  if plan.tiles.is_empty() { none } else { plan }
+  @update_waits(plan)
+  plan
 }
 
 type Trial {
@@ -90,7 +127,11 @@ type Trial {
 fn Trial.new(vehicle_count: Count, tile_count: Count) -> Trial {
   Trial {
     planner: Planner.new(vehicle_count, tile_count),
-    model: Model { vehicle_count, urgencies: List.filled(tile_count, 0) },
+    model: Model {
+      vehicle_count,
+      urgencies: List.filled(tile_count, 0),
+      waits: List.filled(vehicle_count, Wait {}),
+    },
   }
 }
 
@@ -253,6 +294,12 @@ test "so does a small fleet that seldom answers" (seed: u32) {
   fleet_size = 4 + Int(seed % 7)
   var trial = Trial.new(fleet_size, 4 + Int(seed % 5))
   trial.run_quietly(seed, fleet_size, plan_count: 150)
+}
+
+test "so do a few such vehicles that are scattered over a larger fleet" (seed: u32) {
+  set_time_limit(120s)
+  var trial = Trial.new(130, 8)
+  trial.run_quietly(seed, fleet_size: 12, plan_count: 300)
 }
 
 test "so does a fleet or a map that ends at the edge of a word, or just past it" {

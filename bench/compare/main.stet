@@ -13,8 +13,12 @@ const scenes = [
   Scene { vehicle_count: 130, tile_count: 4097, turn_count: 1000 },
 ]
 
+// How many plans a vehicle has gone without a repair, and how many of those passed it over.
+data Wait { plans: Int = 0, passes: Int = 0 }
+
 type PlainPlanner {
   replies: List<Ack>,
+  waits: List<Wait>,
   // These three are indexed by tile. A lower ticket has waited longer.
   needers: List<BitSet>,
   urgencies: List<u8>,
@@ -25,6 +29,7 @@ type PlainPlanner {
 fn PlainPlanner.new(scene: Scene) -> PlainPlanner {
   PlainPlanner {
     replies: List.filled_by(scene.vehicle_count, vehicle => blank_reply(vehicle)),
+    waits: List.filled(scene.vehicle_count, Wait {}),
     needers: List.filled(scene.tile_count, BitSet.new()),
     urgencies: List.filled(scene.tile_count, u8(0)),
     tickets: List.filled(scene.tile_count, 0),
@@ -61,25 +66,64 @@ fn PlainPlanner.holds(self, vehicle: Vehicle, tile: Tile) -> Bool {
   @replies[vehicle].held.has(tile)
 }
 
+// Returns the vehicles that a tile would serve if it were added to a plan.
+fn PlainPlanner.served_by(self, plan: Plan, tile: Tile) -> List<Size> {
+  if not plan.repairs.all(repair => @holds(repair.vehicle, tile)) { return [] }
+  @needers[tile].iter().filter(vehicle => plan.tiles.all(other => @holds(vehicle, other)))
+}
+
+fn PlainPlanner.overdue_tile(self, plan: Plan, level: [Tile], line_size: Size) -> Tile? {
+  limit = @waits.size + line_size
+  if plan.tiles.is_empty() or @waits.all(wait => wait.passes < limit) { return none }
+
+  var chosen: Tile? = none, longest = 0
+  for tile in level {
+    for vehicle in @served_by(plan, tile) {
+      wait = @waits[vehicle]
+      if wait.passes >= limit and wait.plans > longest { (chosen, longest) = (tile, wait.plans) }
+    }
+  }
+
+  chosen
+}
+
+fn PlainPlanner.update_waits(edit self, plan: Plan) {
+  most_urgent = plan.tiles.filter(tile => @urgencies[tile] == @urgencies[plan.tiles[0]])
+  for vehicle, reply in @replies {
+    @waits[vehicle].plans += 1
+    if most_urgent != plan.tiles
+        and most_urgent.all(tile => reply.held.has(tile))
+        and not reply.held.has_all(reply.wanted) {
+      @waits[vehicle].passes += 1
+    }
+  }
+
+  for repair in plan.repairs { @waits[repair.vehicle] = Wait {} }
+}
+
 fn PlainPlanner.next_plan(edit self, max_tiles: Int) -> Plan? {
   var line = List.filled_by(@needers.size, tile => Tile(tile))
   line.retain(tile => not @needers[tile].is_empty())
   line.sort_by(tile => (-Int(@urgencies[tile]), @tickets[tile]))
+  if line.is_empty() { return none }
 
   var plan = Plan { tiles: [], repairs: [] }
-  for tile in line {
-    if plan.tiles.size == max_tiles { break }
-    if not plan.repairs.all(repair => @holds(repair.vehicle, tile)) { continue }
-    served =
-      @needers[tile].iter().filter(vehicle => plan.tiles.all(other => @holds(vehicle, other)))
-    if served.is_empty() { continue }
+  for level in line.chunks_by(tile => @urgencies[tile]) {
+    var order = copy level
+    if @overdue_tile(plan, level, line.size) is some(tile) { order.insert(0, tile) }
+    for tile in order {
+      if plan.tiles.size == max_tiles { break }
+      served = @served_by(plan, tile)
+      if served.is_empty() { continue }
 
-    plan.tiles.push(tile)
-    for vehicle in served { plan.repairs.push(Repair { vehicle, tile }) }
-    if served.size == @needers[tile].count() { @restart_wait(tile) }
+      plan.tiles.push(tile)
+      for vehicle in served { plan.repairs.push(Repair { vehicle, tile }) }
+      if served.size == @needers[tile].count() { @restart_wait(tile) }
+    }
   }
 
-  if plan.tiles.is_empty() { none } else { plan }
+  @update_waits(plan)
+  plan
 }
 
 // Returns a stretch of the map, which often starts or ends at the edge of a word or a chunk.
