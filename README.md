@@ -105,6 +105,10 @@ largest size, a plan takes about 500 µs if each vehicle wants its own scattered
 vehicle's first reply takes about 100 µs and each later one 2 µs, and changing a waiting tile's urgency
 takes 0.4 µs. Encoding or receiving eight tiles of 1 KiB takes about 1 µs.
 
+A plan also looks for room for each overdue vehicle. While that whole map is needed, none is overdue until
+about 66,000 plans have passed it over. One for which nothing fits then adds about 10 µs to each plan, and
+500 of them with 650 gaps each add about 600 µs.
+
 A planner needs a little over one bit for each pair of a vehicle and a tile, and up to one more while
 the vehicle has gaps all over its map. That's 10 to 19 MiB at that size, and about twice as much if wants
 are scattered. A receiver needs its tiles' bytes, and about 8 more for each tile of the map.

@@ -47,10 +47,15 @@ pub data Clique {
 // Candidates are checked this many at a time, so that their needers come from memory together.
 const batch_size = 8
 
+// Checking a tile's needers takes about as long as finding the seats of this many needs.
+const needs_per_check = 4
+
 type Search {
   clique: Clique,
   listeners: List<u64>,
   has_local_listeners: Bool,
+  // The vehicles that go ahead of the line where there's room for them.
+  overdue: List<u64>,
   // The vehicles that the plan serves so far, in two forms.
   receivers: List<u64>,
   roster: Roster,
@@ -73,7 +78,7 @@ pub simd fn grow(index: Index, latest: [Picture?], waits: Waits, max_tiles: Int)
   }
 
   proof line.tiles_have_seats(index.line)
-  var search = Search.new(index, latest.size, max_tiles)
+  var search = Search.new(index, waits, latest.size, max_tiles)
   var batch = [u32(0); batch_size], size: Size = 0
   for urgency, level in reverse index.line.levels {
     invariant search.is_valid(index) and search.clique.plan.tiles.size + size < max_tiles
@@ -86,7 +91,7 @@ pub simd fn grow(index: Index, latest: [Picture?], waits: Waits, max_tiles: Int)
     // The room that's left for this level depends on all the more urgent tiles.
     search.add_those_that_fit(index, latest, batch[..size])
     size = 0
-    if search.overdue_tile(index, waits, level.blocks) is some(tile) {
+    if search.overdue_tile(index, latest, waits, level.blocks) is some(tile) {
       search.add_those_that_fit(index, latest, [tile])
       if search.clique.plan.tiles.size == max_tiles or search.is_over() { return search.clique }
     }
@@ -134,29 +139,60 @@ pub simd fn grow(index: Index, latest: [Picture?], waits: Waits, max_tiles: Int)
 
 // Returns the first of a level's tiles that fits for the overdue vehicle that has gone longest
 // without a repair, among those for which any fits. No wait changes which tile leads a plan.
-simd fn Search.overdue_tile(self, index: Index, waits: Waits, blocks: [u32]) -> u32? {
+simd fn Search.overdue_tile(
+  self,
+  index: Index,
+  latest: [Picture?],
+  waits: Waits,
+  blocks: [u32],
+) -> u32? {
   claim if @clique.plan.tiles.is_empty() { result is none }
 
   if blocks.is_empty() or @clique.plan.tiles.is_empty() { return none }
+  if not grid.overlap(@overdue, @listeners) { return none }
 
   // The overdue listeners that would go ahead of the chosen tile's needers.
   var ahead = copy @listeners, chosen: u32? = none
-  waits.keep_overdue(edit ahead, index.line.size)
-  if grid.is_empty(ahead) { return none }
+  grid.keep_only(edit ahead, @overdue)
 
+  // A vehicle for which nothing fits stays overdue, and would have every plan check the whole
+  // level. So once the checks have cost as much as finding their needs would, only those seats are
+  // tried.
+  var seats: List<u64>? = none, checked = 0, need_count = index.need_count(ahead)
   for block in blocks {
-    var lanes = @candidates(index.line, block, u64.max_value())
+    if seats is none and needs_per_check * checked > need_count {
+      seats = seats_needed_by(ahead, index.line, latest)
+    }
+
+    var lanes =
+      @candidates(index.line, block, seats.map(marks => marks[block]) else u64.max_value())
+    grid.each_member(lanes, 0, lane => index.needers.prefetch(index.line.tiles[block][lane]))
+    checked += lanes.count_ones()
     while lanes != 0 {
       tile = index.line.tiles[block][grid.take_first(edit lanes)]
       if grid.overlap(index.needers.row(tile), ahead) and @fits(index, tile) {
         chosen = tile
         waits.keep_ahead_of(edit ahead, index.needers.row(tile))
         if grid.is_empty(ahead) { return chosen }
+        need_count = index.need_count(ahead)
       }
     }
   }
 
   chosen
+}
+
+// Returns the seats of the tiles that any of these vehicles need, with a word for each block.
+fn seats_needed_by(vehicles: [u64], line: Line, latest: [Picture?]) -> List<u64> {
+  var seats = List.filled(line.blocks.size, u64(0))
+  for at, word in vehicles {
+    grid.each_member(word, at, vehicle => {
+      picture = latest[vehicle] else panic("a vehicle with a need has replied")
+      picture.each_need(tile => line.mark_seat(edit seats, tile))
+    })
+  }
+
+  seats
 }
 
 // Returns the position of the next block that has candidates, and their lanes.
@@ -178,7 +214,7 @@ simd fn Search.next_candidates(self, line: Line, blocks: [u32], from: Size) -> (
   none
 }
 
-inline fn Search.new(index: Index, vehicle_count: Count, max_tiles: Int) -> Search {
+inline fn Search.new(index: Index, waits: Waits, vehicle_count: Count, max_tiles: Int) -> Search {
   proved require index.is_sound()
   claim result.is_valid(index) and result.is_fresh(index)
 
@@ -192,6 +228,7 @@ inline fn Search.new(index: Index, vehicle_count: Count, max_tiles: Int) -> Sear
     clique,
     listeners: index.needy,
     has_local_listeners: not grid.is_subset(index.needy, index.citywide),
+    overdue: waits.overdue_among(index.needy, index.line.size),
     receivers: List.filled(index.needy.size, u64(0)),
     roster: Roster.new(vehicle_count),
   }

@@ -110,6 +110,16 @@ pub inline fn Index.put_last(edit self, tiles: [Tile]) {
   proof only_order_changed(self, old self)
 }
 
+// Returns how many needs these vehicles have between them.
+pub fn Index.need_count(self, vehicles: [u64]) -> Int {
+  var count = 0
+  for at, word in vehicles {
+    grid.each_member(word, at, vehicle => { count += @tallies[vehicle].needed })
+  }
+
+  count
+}
+
 inline fn Index.update_tally(edit self, vehicle: Vehicle, changes: [Change]) {
   spec before = (old @tallies)[vehicle]
 

@@ -116,6 +116,12 @@ pub inline fn Line.has(self, tile: Tile) -> Bool {
     and @tiles[seat.block][seat.lane] == tile
 }
 
+// Adds a waiting tile's seat to a set that has a word for each block.
+pub inline fn Line.mark_seat(self, edit marks: [u64], tile: Tile) {
+  seat = @seats[tile]
+  marks[seat.block] |= seat.bit()
+}
+
 // Returns the regions that cover a stretch of the map.
 pub fn Line.regions_between(self, first: Tile, last: Tile) -> u64 {
   (u64.max_value() <<% (first >> @region_shift))

@@ -111,6 +111,11 @@ pub fn PackedSet.span(self) -> (Size, Size) {
   )
 }
 
+// Returns a bit for each word of a chunk in which this set may have a tile that the other lacks.
+pub inline fn PackedSet.words_beyond(self, other: PackedSet, number: Size) -> u64 {
+  @chunk(number).used() & ~other.chunk(number).full
+}
+
 // Clears the bits that aren't in this set, where `words` are a bitmap's words from `start` on.
 pub simd fn PackedSet.intersect(self, edit words: [u64], start: Size) {
   claim @has_masked(words, old words, start, end: start + words.size)

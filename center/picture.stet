@@ -26,6 +26,14 @@ pub inline fn Picture.word(self, at: Size) -> Word {
   Word { held: @held.word(at), wanted: @wanted.word(at) }
 }
 
+pub inline fn Picture.each_need(self, visit: fn(Int)) {
+  for chunk in 0..@wanted.chunk_count() {
+    grid.each_member(@wanted.words_beyond(@held, chunk), chunk, at => {
+      grid.each_member(@word(at).needed(), at, visit)
+    })
+  }
+}
+
 // Takes on a reply's bitmaps, and returns the words that changed, in order.
 pub simd fn Picture.redraw(edit self, held: [u64], wanted: [u64]) -> List<Change> {
   spec before = old self

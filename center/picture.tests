@@ -25,3 +25,12 @@ test "a picture follows each reply, and lists just the words that changed" (seed
     expect List.filled_by(after.size, at => picture.word(at)) == after
   }
 }
+
+test "a picture visits each tile that's wanted and isn't held, once" (seed: u32) {
+  var rng = random.new(seed), picture = Picture.blank()
+  (held, wanted) = (random_bitmap(edit rng), random_bitmap(edit rng))
+  _ = picture.redraw(held, wanted)
+  var unvisited = plain_words(held, wanted).map(word => word.wanted & ~word.held)
+  picture.each_need(tile => grid.toggle(edit unvisited, tile))
+  expect unvisited.all(word => word == 0)
+}

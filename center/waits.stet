@@ -39,14 +39,13 @@ pub simd fn Waits.note_plan(edit self, contenders: [u64], repairs: [Repair]) {
   }
 }
 
-// Keeps only the vehicles that have been passed over once for each vehicle and each tile in line.
-pub inline fn Waits.keep_overdue(self, edit vehicles: [u64], line_size: Int) {
+// A vehicle is overdue once it has a pass for each vehicle of the fleet and each tile in line.
+pub inline fn Waits.overdue_among(self, vehicles: [u64], line_size: Int) -> List<u64> {
   limit = @vehicle_count + line_size
-  for at, row in @passes {
-    if vehicles[at] != 0 {
-      vehicles[at] &= masks.bitmask_x64(lane => row[lane] >= limit)
-    }
-  }
+  List.filled_by(
+    @passes.size,
+    at => vehicles[at] & masks.bitmask_x64(lane => @passes[at][lane] >= limit),
+  )
 }
 
 // Keeps only the vehicles that were last served before each of them that's among `others`.

@@ -8,4 +8,6 @@ diff - tmp/compare.txt <<END
 1100 vehicles, 70000 tiles: 720 plans agree
 2100 vehicles, 8193 tiles: 2400 plans agree
 130 vehicles, 4097 tiles: 11944 plans agree
+130 vehicles, 400 tiles: 28848 plans agree
+20 vehicles, 4200 tiles: 28848 plans agree
 END

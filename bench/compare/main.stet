@@ -5,12 +5,15 @@ import bitset { BitSet }
 import random { Rng }
 import tilecast { Ack, Count, Plan, Planner, Repair, Tile, Vehicle }
 
-data Scene { vehicle_count: Count, tile_count: Count, turn_count: Int }
+// Each turn has `unanswered_count` plans that nobody answers, so that vehicles become overdue.
+data Scene { vehicle_count: Count, tile_count: Count, turn_count: Int, unanswered_count: Int = 0 }
 
 const scenes = [
   Scene { vehicle_count: 1100, tile_count: 70_000, turn_count: 60 },
   Scene { vehicle_count: 2100, tile_count: 8193, turn_count: 200 },
   Scene { vehicle_count: 130, tile_count: 4097, turn_count: 1000 },
+  Scene { vehicle_count: 130, tile_count: 400, turn_count: 4, unanswered_count: 600 },
+  Scene { vehicle_count: 20, tile_count: 4200, turn_count: 4, unanswered_count: 600 },
 ]
 
 // How many plans a vehicle has gone without a repair, and how many of those passed it over.
@@ -163,7 +166,7 @@ fn random_reply(edit rng: Rng, vehicle: Vehicle, tile_count: Count, habits: Habi
   ack
 }
 
-type Trial { planner: Planner, plain: PlainPlanner }
+type Trial { seed: Int, planner: Planner, plain: PlainPlanner, plan_count: Int = 0 }
 
 fn Trial.reply(edit self, take ack: Ack) {
   ack.sequence = @plain.replies[ack.vehicle].sequence + 1
@@ -171,17 +174,29 @@ fn Trial.reply(edit self, take ack: Ack) {
   @plain.acknowledge(ack)
 }
 
+fn Trial.plan(edit self, max_tiles: Int) -> Plan? {
+  planned = @planner.next_plan(max_tiles)
+  if planned != @plain.next_plan(max_tiles) {
+    Log.line("{@planner.tile_count} tiles, seed {@seed}, after {@plan_count} plans")
+    panic("the two plans differ")
+  }
+
+  if planned is not none { @plan_count += 1 }
+  planned
+}
+
 // Incidents come and go, and vehicles move or are forgotten. Most of a plan's repairs are then
 // acknowledged. Returns how many plans there were.
 fn compare(scene: Scene, seed: Int) -> Int {
-  Scene { vehicle_count, tile_count, turn_count } = scene
+  Scene { vehicle_count, tile_count, turn_count, .. } = scene
   habits = Habits {
     citywide_share: [0.7, 0.0, 1.0, 0.1][seed % 4],
     most_missing: [0.002, 0.02, 0.2][seed % 3],
   }
 
-  var rng = random.new(seed), plan_count = 0
+  var rng = random.new(seed)
   var trial = Trial {
+    seed,
     planner: Planner.new(vehicle_count, tile_count),
     plain: PlainPlanner.new(scene),
   }
@@ -190,7 +205,7 @@ fn compare(scene: Scene, seed: Int) -> Int {
     trial.reply(random_reply(edit rng, vehicle, tile_count, habits))
   }
 
-  for turn in 0..turn_count {
+  for _ in 0..turn_count {
     (start, end) = random_stretch(edit rng, tile_count, [3, 200, 3000][rng.below(3)])
     urgency = [u8(0), 0, 1, 2, 255][rng.below(5)]
     for tile in start..end by 1 + rng.below(3) {
@@ -208,14 +223,9 @@ fn compare(scene: Scene, seed: Int) -> Int {
     }
 
     max_tiles = [1 + rng.below(20), Int.max_value()][rng.below(2)]
-    planned = trial.planner.next_plan(max_tiles)
-    if planned != trial.plain.next_plan(max_tiles) {
-      Log.line("{vehicle_count} vehicles, seed {seed}, turn {turn}")
-      panic("the two plans differ")
-    }
+    for _ in 0..scene.unanswered_count { _ = trial.plan(max_tiles) }
 
-    plan = planned else continue
-    plan_count += 1
+    plan = trial.plan(max_tiles) else continue
     for repair in plan.repairs {
       if rng.chance(0.1) { continue }
       var ack = copy trial.plain.replies[repair.vehicle]
@@ -224,7 +234,7 @@ fn compare(scene: Scene, seed: Int) -> Int {
     }
   }
 
-  plan_count
+  trial.plan_count
 }
 
 fn main() {
