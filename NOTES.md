@@ -1,27 +1,15 @@
 # Notes
 
 ## Open questions about the spec
-- **Is a need still "outstanding" once it has been broadcast, and before its reply comes?** We say
-  yes, since only an acknowledgment delivers. So while any need of the highest urgency is
-  unacknowledged, every packet repeats one, and less urgent tiles go out only where they fit beside
-  it. A vehicle that falls silent with an urgent need can therefore hold the others up, until the
-  center calls `forget` on it. The package has no clock, and never gives up on a vehicle by itself.
-- **Should a vehicle that lacks most of the map go behind the others?** We say no, since its tiles
-  wait like any others. But nothing can be mixed for a vehicle that holds nothing. 1,024 vehicles
-  that each lack 0.1% of 65,536 tiles are mended by about 100 packets. If one of them is empty, the
-  rest wait for 73,000, or for 460,000 if it never answers. The alternative is to take turns by
-  vehicle. For now, the center can leave such a vehicle out until the others are mended.
-- **Can a long wait outrank urgency?** We say no, since every packet has to serve a most urgent
-  need. Waits only decide among tiles of equal urgency.
-- **Does every vehicle need every tile?** We let each vehicle say which tiles it wants, and that's
-  all of them unless it says otherwise. A vehicle that has never replied has no needs.
+None.
 
 ## Rules that must always hold
 1. A packet that's meant for my vehicle is one that it can use: by its latest acknowledgment, it
    holds every ingredient but the one that it needs.
 2. Every packet serves at least one of the most urgent outstanding needs, and there's always a
-   packet while anybody needs a tile.
-3. A tile counts as delivered to my vehicle only after my vehicle has acknowledged it.
+   packet while anybody needs a tile. No wait outranks urgency.
+3. A tile counts as delivered to my vehicle only after my vehicle has acknowledged it. A need that
+   has been broadcast stays outstanding until then.
 4. A late or repeated reply never overrides a newer one, unless I've said that the vehicle's numbers
    started again (`restart_numbers`). `forget` keeps the newest number.
 5. No vehicle is passed over for good in favor of needs that are no more urgent than its own.
@@ -62,10 +50,17 @@ A packet that has room for the need, and doesn't serve its vehicle, is one of th
 - It has nothing more urgent. Its first tile is ahead of the need's, and goes behind it. That can
   happen N - 1 times.
 - It's a pass for a vehicle that isn't overdue, at most V + N times.
-- It serves another overdue vehicle whose last repair was no later, and now is. That can happen
-  V - 1 times.
+- It serves another overdue vehicle that was ahead of this one or level with it, and is now behind.
+  That can happen V - 1 times.
 
 ## Other rules
+- While any need of the highest urgency is unacknowledged, every packet repeats one, and less urgent
+  tiles go out only where they fit beside it. The package has no clock, and never gives up on a
+  silent vehicle by itself.
+- A vehicle that lacks most of the map waits like any other. README.md gives the cost to the fleet,
+  and how to avoid it.
+- Each vehicle chooses which tiles it wants, and that's all of them unless it says otherwise. A
+  vehicle that has never replied has no needs.
 - A reply is a whole picture. If a newer one leaves out a tile, that tile is no longer delivered.
 - A receiver doesn't keep a tile that it doesn't want, or a packet that it can't use yet.
 - Tiles have no versions. A new edition of the map needs a new planner and new receivers.

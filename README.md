@@ -79,6 +79,15 @@ time by samples of their needers, and checks the rest by intersecting bitmaps. T
 may not find the fewest packets. The room that's left beside more urgent tiles goes first to any vehicle
 that has been passed over too often, so none waits for good behind its equals. NOTES.md has the exact order.
 
+**A vehicle that lacks most of the map holds up the whole fleet.** Its tiles wait like any others, and
+nothing can be mixed for a vehicle that holds nothing. 1,024 vehicles that each lack 0.1% of 65,536 tiles
+are mended by about 100 packets. If one of them is empty, the rest wait for 73,000, or for about 400,000
+if it never answers. To avoid that, do one of these:
+- Load its map some other way, with `store`, before it first replies.
+- Have it ask for a few tiles at a time, with `set_wanted`. If it wants 100, the rest wait for about 200
+  packets.
+- `forget` it, and hold back its replies until the others are mended.
+
 ## Speed
 These times are from one core of a shared Xeon, where they vary by a third. For scale, a 1 KiB packet
 takes about 1,400 µs to send at 6 Mbit/s.
@@ -177,12 +186,14 @@ districts at the edges of the code's 4,096-tile chunks. test/compare.sh does the
 on a large map, such as 1,100 vehicles and 70,000 tiles, and test/city.sh checks a digest of all that
 the city's benchmark broadcasts.
 
-It's also tested that the messages have the layouts that radio/ describes, and that every map is mended
-over a radio that loses, repeats, reorders and damages them (tests/radio.tests).
+It's also tested that the messages have the layouts that radio/ describes, that a packet and a reply from
+before editions are refused, and that every map is mended over a radio that loses, repeats, reorders and
+damages them (tests/radio.tests).
 
 Each message's checksum, and each recovered tile's fingerprint, is checked on every call. That's all
 that stops a damaged packet, or one that a wrong copy spoils, from yielding a wrong tile. Both have
 32 bits, and catch accidents and not forgery, so sign your messages if someone might forge them.
 A number that's out of range is refused if it comes in a message. If your own code passes one to
-`set_urgency`, `urgency`, `forget`, `encode`, `store`, `discard` or `set_wanted`, the call panics.
-So does `next_plan` if `max_tiles` is below 1, and `next_ack` once its number reaches 2^64 - 1.
+`set_urgency`, `urgency`, `forget`, `restart_numbers`, `encode`, `store`, `discard` or `set_wanted`, or
+as an edition, the call panics. So does `next_plan` if `max_tiles` is below 1, and `next_ack` once its
+number reaches 2^64 - 1.
