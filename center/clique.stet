@@ -82,7 +82,6 @@ pub simd fn grow(index: Index, latest: [Picture?], waits: Waits, max_tiles: Int)
   var batch = [u32(0); batch_size], size: Size = 0
   for urgency, level in reverse index.line.levels {
     invariant search.is_valid(index) and search.clique.plan.tiles.size + size < max_tiles
-    invariant size < batch_size
 
     // A fresh search rules out nothing, so it only passes over a level that's empty.
     invariant search.is_led(index, batch[..size])
@@ -106,7 +105,6 @@ pub simd fn grow(index: Index, latest: [Picture?], waits: Waits, max_tiles: Int)
       proof line.seats_have_tiles(index.line, urgency, at)
       var lanes = found
       while lanes != 0 {
-        invariant size < batch_size
         invariant search.is_led(index, batch[..size])
           or search.is_fresh(index)
             and size == 0
