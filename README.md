@@ -115,8 +115,8 @@ vehicle's first reply takes about 100 µs and each later one 2 µs, and changing
 takes 0.4 µs. Encoding or receiving eight tiles of 1 KiB takes about 1 µs.
 
 A plan also looks for room for each overdue vehicle. While that whole map is needed, none is overdue until
-about 66,000 plans have passed it over. One for which nothing fits then adds about 10 µs to each plan, and
-500 of them with 650 gaps each add about 600 µs.
+about 66,000 plans have passed it over. One with a gap that never fits then adds about 10 µs to each plan,
+and 500 with 650 such gaps each add about 600 µs.
 
 A planner needs a little over one bit for each pair of a vehicle and a tile, and up to one more while
 the vehicle has gaps all over its map. That's 10 to 19 MiB at that size, and about twice as much if wants
