@@ -4,14 +4,14 @@
 None.
 
 ## Rules that must always hold
-1. A packet that's meant for my vehicle is one that it can use: by its latest acknowledgment, it
-   holds every ingredient but the one that it needs.
+1. A packet that's meant for my vehicle is one that it can use: by the center's latest news of
+   each tile, it holds every ingredient but the one that it needs.
 2. Every packet serves at least one of the most urgent outstanding needs, and there's always a
    packet while anybody needs a tile. No wait outranks urgency.
 3. A tile counts as delivered to my vehicle only after my vehicle has acknowledged it. A need that
    has been broadcast stays outstanding until then.
-4. A late or repeated reply never overrides a newer one, unless I've said that the vehicle's numbers
-   started again (`restart_numbers`). `forget` keeps the newest number.
+4. A late or repeated reply or part never overrides newer news, unless I've said that the vehicle's
+   numbers started again (`restart_numbers`). `forget` keeps the newest number.
 5. No vehicle is passed over for good in favor of needs that are no more urgent than its own.
    - While no other need is more urgent, my vehicle's need is passed over fewer times than the map
      has tiles.
@@ -22,6 +22,28 @@ None.
 6. The tile that my vehicle recovers is the center's tile, byte for byte. A packet that's damaged,
    or that a wrong copy of another ingredient spoils, is refused and changes nothing.
 7. A message of another edition never changes my vehicle's map, or what the center knows.
+8. A part changes what the center knows of just its own tiles, to just what my vehicle said of them.
+9. No part is over my limit, and together a reply's parts say exactly what the whole reply would.
+
+## Replies in parts
+A *run* is a longest stretch of a part's tiles that are alike in being held and in being wanted. A
+part's *allowance* is 48 bytes, plus the smaller of:
+- 3 bytes for each run, or 5 if the map has over 65,536 tiles
+- a byte for every four tiles, rounded up
+
+In order, a reply's parts cover the map exactly once. Each has as many tiles as keep its allowance
+within the limit, and is no longer than its allowance.
+- A whole reply covers every tile of the center's map. A part covers only its own, so if a vehicle's
+  map is smaller than the center's, its parts leave the rest unheard.
+- A reply or a part is stale if its number is below the vehicle's newest. With the newest number, it's
+  stale if the center has had any of its tiles under that number, or has since forgotten the vehicle.
+- A map with no tiles has one part, which covers none. It's stale unless its number is higher than the
+  newest, as a whole reply is.
+- A tile is unheard until an applied reply or part covers it, and again after `forget` or
+  `restart_numbers`. It's neither delivered nor needed. A lost part doesn't make its tiles unheard
+  again: the center keeps its older news of them.
+- A part that reaches past the center's map is refused whole, even if the vehicle neither holds nor
+  wants the tiles there. The error names the first of them.
 
 ## The order of a plan
 Needed tiles wait in a line, by urgency and then by how long they've waited.
@@ -61,7 +83,8 @@ A packet that has room for the need, and doesn't serve its vehicle, is one of th
   and how to avoid it.
 - Each vehicle chooses which tiles it wants, and that's all of them unless it says otherwise. A
   vehicle that has never replied has no needs.
-- A reply is a whole picture. If a newer one leaves out a tile, that tile is no longer delivered.
+- A reply or a part is a whole picture of the tiles that it covers. If a newer one doesn't say that such
+  a tile is held, it's no longer delivered.
 - A receiver doesn't keep a tile that it doesn't want, or a packet that it can't use yet.
 - Tiles have no versions. A new edition of the map needs a new planner and new receivers.
 - A message is refused first for damage, then for its kind, and then for its edition, higher or
