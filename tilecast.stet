@@ -9,6 +9,7 @@ import ./center/planner
 import ./radio/ack
 import ./radio/frame
 import ./radio/ids
+import ./radio/parts
 import ./vehicle/receiver
 
 pub type Tile = ids.Tile
@@ -31,4 +32,5 @@ pub type PacketError = receiver.PacketError
 
 // What goes over the air.
 pub type Ack = ack.Ack
+pub type Part = parts.Part
 pub type FrameError = frame.FrameError

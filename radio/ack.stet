@@ -9,7 +9,8 @@
 // Bit n of a bitmap's word k stands for tile 64k + n, and zero words at its end are left off.
 import bitset { BitSet }
 import ./frame { FrameError }
-import ./ids { Edition, Vehicle }
+import ./ids { Count, Edition, Vehicle }
+import ./parts { Part }
 
 // A whole picture of one vehicle, and not a list of changes, so a lost reply is made good by the
 // next. The vehicle needs each tile that's wanted and isn't held.
@@ -45,6 +46,12 @@ pub fn Ack.encode(self) -> List<u8> {
 
   proof reads_back(sealed, self, held, wanted)
   sealed
+}
+
+// Returns this reply, about a map of `tile_count` tiles, as one or more parts of at most `limit`
+// bytes. It panics if the limit is under 64, or the reply names a tile that the map lacks.
+pub fn Ack.encode_parts(self, tile_count: Count, limit: Int) -> List<Part> {
+  parts.split(self, tile_count, limit)
 }
 
 pub fn Ack.decode(message: [u8]) -> Ack fails FrameError {

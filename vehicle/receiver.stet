@@ -4,6 +4,7 @@ import ../radio/ack { Ack }
 import ../radio/frame { FrameError }
 import ../radio/ids { Count, Edition, Tile, Vehicle }
 import ../radio/packet { Ingredient, Packet }
+import ../radio/parts { Part }
 import ../radio/xor
 import ./shelf { Shelf }
 
@@ -25,7 +26,7 @@ pub type Receiver {
   claim every pub method {
     @vehicle == old @vehicle and @tile_count == old @tile_count and @edition == old @edition
   }
-  claim every pub method except [next_ack] { @next_sequence == old @next_sequence }
+  claim every pub method except [next_ack, next_parts] { @next_sequence == old @next_sequence }
   claim every pub method except [set_wanted] {
     every tile: Tile { @wants(tile) == (old self).wants(tile) }
   }
@@ -143,6 +144,16 @@ pub fn Receiver.next_ack(edit self) -> Ack {
     held: @held,
     wanted: @wanted,
   }
+}
+
+// Returns the next reply as one or more parts, each of at most `limit` bytes and of use by itself.
+// They share one number, from the same series as whole replies.
+pub fn Receiver.next_parts(edit self, limit: Int) -> List<Part> {
+  require limit >= parts.min_limit
+  claim @next_sequence > old @next_sequence
+  claim identical(self, Receiver { ..old self, next_sequence: @next_sequence })
+
+  @next_ack().encode_parts(@tile_count, limit)
 }
 
 // Takes a message from the radio, and keeps the tile that it yields, if that's one that's wanted.

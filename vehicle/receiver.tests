@@ -1,4 +1,7 @@
+import sim
+import tasks
 import ../radio/frame
+import ../radio/report
 
 const city: List<List<u8>> = ["harbor".bytes, "old town and market".bytes, [], "park".bytes]
 
@@ -87,4 +90,27 @@ test "each reply has a higher number, and says what's held and wanted" {
   ack = receiver.next_ack()
   expect ack.vehicle == 7 and ack.sequence == 41
   expect ack.held.list() == [2] and ack.wanted.list() == [1, 2]
+}
+
+test "replies in parts are numbered in the same series as whole ones" {
+  var receiver = Receiver.new(7, 200, first_sequence: 5, edition: 2)
+  for tile in 0..200 by 2 { receiver.store(tile, []) }
+  expect receiver.next_ack().sequence == 5
+  reply = receiver.next_parts(64)
+  expect receiver.next_ack().sequence == 7
+
+  expect reply.map(next => (Int(next.start), Int(next.end)))
+    == [(0, 64), (64, 128), (128, 192), (192, 200)]
+  for next in reply {
+    heard = report.decode(next.bytes)
+    expect heard.edition == 2 and heard.vehicle == 7 and heard.sequence == 6
+  }
+}
+
+test "a limit under 64 panics" {
+  sim.allow_panics(1)
+  expect tasks.isolated(() => {
+    var receiver = Receiver.new(0, 65_536)
+    receiver.next_parts(63)
+  }) fails
 }
