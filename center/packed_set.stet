@@ -15,7 +15,7 @@ data Chunk {
 pub type PackedSet {
   chunks: List<Chunk> = [],
   listed: List<u64> = [],
-  // How many times a listed word has become all ones or all zeros.
+  // How many times a listed word has become all ones or all zeros, or has moved and left a hole.
   settled_count: Int = 0,
 }
   claim are_laid_out(@chunks, @listed.size)
@@ -199,14 +199,14 @@ pub inline fn PackedSet.prefetch(self) {
   for at in 0..min(@listed.size, 16 * 64) by 8 { @listed.prefetch(at) }
 }
 
-// Returns a bit for each word of a chunk in which the bitmap differs from this set.
-pub inline fn PackedSet.differences(self, bitmap: [u64], number: Size) -> u64 {
+// Returns a bit for each word of a chunk that differs from `words`, which are from `chunk_of`.
+pub inline fn PackedSet.differences(self, number: Size, words: [u64]) -> u64 {
+  proved require words.size <= 64
   claim every k in 0..64 {
-    has_bit(result, k) == (@word_at(64 * number + k) != word_of(bitmap, 64 * number + k))
+    has_bit(result, k) == (@word_at(64 * number + k) != word_of(words, k))
   }
 
   chunk = @chunk(number)
-  words = chunk_of(bitmap, number)
   if chunk.full == u64.max_value() and is_full(words) { return 0 }
   if chunk.used() == 0 and is_blank(words) { return 0 }
 
@@ -248,6 +248,66 @@ pub inline fn PackedSet.follow(edit self, bitmap: [u64], at: Size) {
   }
 }
 
+// Changes one word. Unlike `follow`, it needs no bitmap, and on average its time doesn't grow with
+// the set.
+pub inline fn PackedSet.put(edit self, at: Size, word: u64) {
+  claim every other: Size {
+    @word_at(other) == if other == at { word } else { (old self).word_at(other) }
+  }
+
+  if word == @word(at) { return }
+  if @chunk(at / 64).place_of(at % 64) is some(place) {
+    @listed[place] = word
+    @settled_count += Int(word == 0 or word == u64.max_value())
+  } else {
+    @put_unlisted(at / 64, at % 64, word)
+  }
+
+  if 2 * @settled_count > @listed.size + @chunks.size { @repack() }
+}
+
+simd fn PackedSet.put_unlisted(edit self, number: Size, lane: masks.Lane64, word: u64) {
+  proved require not has_bit(@chunk(number).listed, lane)
+  claim every at: Size {
+    @word_at(at) == if at == 64 * number + lane { word } else { (old self).word_at(at) }
+  }
+
+  if number >= @chunks.size {
+    @chunks.grow_to(number + 1, Chunk { full: 0, listed: 0, start: 0 })
+  }
+
+  bit = u64(1) << lane
+  if word == 0 {
+    @chunks[number].full &= ~bit
+  } else if word == u64.max_value() {
+    @chunks[number].full |= bit
+  } else {
+    @move_to_end(number)
+    Chunk { full, listed, start } = @chunks[number]
+    @listed.insert(start + (listed & (bit - 1)).count_ones(), word)
+    @chunks[number] = Chunk { full: full & ~bit, listed: listed | bit, start }
+  }
+}
+
+// Puts a chunk's listed words after all the others, where it can gain one without moving the rest.
+inline fn PackedSet.move_to_end(edit self, number: Size) {
+  Chunk { listed, start, .. } = @chunks[number]
+  count = listed.count_ones()
+  if start + count == @listed.size { return }
+
+  @chunks[number].start = @listed.size
+  for place in start..start + count { @listed.push(@listed[place]) }
+  @settled_count += count
+}
+
+simd fn PackedSet.repack(edit self) {
+  claim every at: Size { @word_at(at) == (old self).word_at(at) }
+
+  var bitmap = List.filled(64 * @chunks.size, u64.max_value())
+  @intersect(edit bitmap, 0)
+  self = PackedSet.of(bitmap)
+}
+
 inline fn PackedSet.chunk(self, number: Size) -> Chunk {
   @chunks.get(number) else Chunk { full: 0, listed: 0, start: 0 }
 }
@@ -266,7 +326,7 @@ inline fn Chunk.place_of(self, lane: masks.Lane64) -> Int? {
 }
 
 // Returns a chunk's 64 words, or as many of them as the bitmap has.
-inline fn chunk_of(bitmap: [u64], number: Size) -> [u64] {
+pub inline fn chunk_of(bitmap: [u64], number: Size) -> [u64] {
   claim result.size <= 64
   claim every k in 0..64 { word_of(result, k) == word_of(bitmap, 64 * number + k) }
 
@@ -322,7 +382,9 @@ pub spec fn PackedSet.word_at(self, at: Int) -> u64 {
 // Whether each chunk has its own stretch of a list of this size.
 spec fn are_laid_out(chunks: [Chunk], size: Int) -> Bool {
   every chunk in chunks { chunk.end() <= size and chunk.full & chunk.listed == 0 }
-    and every j in 0..chunks.size, i in 0..j { chunks[i].end() <= chunks[j].start }
+    and every j in 0..chunks.size, i in 0..j {
+      chunks[i].end() <= chunks[j].start or chunks[j].end() <= chunks[i].start
+    }
 }
 
 spec fn Chunk.end(self) -> Int { @start + @listed.count_ones() }

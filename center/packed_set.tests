@@ -1,6 +1,6 @@
 import bitset { BitSet }
 import random
-import ../tests/bitmaps { random_bitmap }
+import ../tests/bitmaps { random_bitmap, random_word }
 
 test "a packed set says what its bitmap does" (seed: u32) {
   var rng = random.new(seed)
@@ -31,4 +31,19 @@ test "a set that has been mended gives its memory back" {
   }
 
   expect packed.listed.size <= 1
+}
+
+test "words can be put in any order, and the holes that they leave are given back" (seed: u32) {
+  var rng = random.new(seed), bitmap = random_bitmap(edit rng), packed = PackedSet.of(bitmap)
+  bitmap.grow_by(140, 0)
+  for _ in 0..rng.below(400) {
+    (at, word) = (rng.below(bitmap.size), random_word(edit rng))
+    bitmap[at] = word
+    packed.put(at, word)
+    expect packed.word(at) == word
+  }
+
+  for at, word in bitmap { expect packed.word(at) == word }
+  mixed_count = bitmap.count(word => word != 0 and word != u64.max_value())
+  expect packed.listed.size <= 2 * mixed_count + packed.chunks.size
 }

@@ -1,7 +1,9 @@
 // What the center keeps of a vehicle's newest reply.
 import masks
+import ../radio/ids { Count, Tile }
+import ../radio/runs { Bitmaps, lanes_below }
 import ./grid
-import ./packed_set { PackedSet, word_of }
+import ./packed_set { PackedSet, chunk_of, word_of }
 
 pub data Picture { sequence: u64, held: PackedSet, wanted: PackedSet }
 
@@ -49,7 +51,8 @@ pub simd fn Picture.redraw(edit self, held: [u64], wanted: [u64]) -> List<Change
   for chunk in 0..max(old_count, max(held.size, wanted.size).ceil_div(64)) {
     invariant lists_changes(changes, before, held, wanted, 64 * chunk)
 
-    differences = @held.differences(held, chunk) | @wanted.differences(wanted, chunk)
+    differences = @held.differences(chunk, chunk_of(held, chunk))
+      | @wanted.differences(chunk, chunk_of(wanted, chunk))
     grid.each_member(differences, chunk, at => {
       invariant lists_changes(changes, before, held, wanted, at)
 
@@ -71,6 +74,56 @@ pub simd fn Picture.redraw(edit self, held: [u64], wanted: [u64]) -> List<Change
   }
 
   changes
+}
+
+// The word from which `patch` wants the bitmaps of a stretch that starts at this tile.
+pub inline fn first_word_for(start: Tile) -> Size { 64 * (start / 4096) }
+
+// Takes on what the bitmaps say of the tiles in `start..end`, and returns the words that changed,
+// in order.
+pub simd fn Picture.patch(edit self, start: Tile, end: Count, news: Bitmaps) -> List<Change> {
+  spec before = old self
+
+  proved require news.first == first_word_for(start)
+  claim are_the_changes(result, before, self)
+
+  @held.prefetch()
+  @wanted.prefetch()
+
+  var changes = List<Change>()
+  for chunk in start / 4096..end.ceil_div(4096) {
+    held = chunk_of(news.held, chunk - start / 4096)
+    wanted = chunk_of(news.wanted, chunk - start / 4096)
+    differences = @held.differences(chunk, held) | @wanted.differences(chunk, wanted)
+    grid.each_member(differences, chunk, at => {
+      said = Word { held: word_of(held, at % 64), wanted: word_of(wanted, at % 64) }
+      known = @word(at)
+      after = known.mixed_with(said, lanes: lanes_before(end, at) & ~lanes_before(start, at))
+      if after != known {
+        if changes.is_empty() { changes.reserve(24) }
+        changes.push(Change { at, before: known, after })
+      }
+    })
+  }
+
+  for change in changes {
+    @held.put(change.at, change.after.held)
+    @wanted.put(change.at, change.after.wanted)
+  }
+
+  changes
+}
+
+inline fn Word.mixed_with(self, other: Word, lanes: u64) -> Word {
+  Word {
+    held: @held & ~lanes | other.held & lanes,
+    wanted: @wanted & ~lanes | other.wanted & lanes,
+  }
+}
+
+// Returns a bit for each of a word's tiles that comes before `end`.
+inline fn lanes_before(end: Count, at: Size) -> u64 {
+  if at < end / 64 { u64.max_value() } else if at == end / 64 { lanes_below(end % 64) } else { 0 }
 }
 
 pub spec fn Picture.word_at(self, at: Int) -> Word {

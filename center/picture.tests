@@ -34,3 +34,33 @@ test "a picture visits each tile that's wanted and isn't held, once" (seed: u32)
   picture.each_need(tile => grid.toggle(edit unvisited, tile))
   expect unvisited.all(word => word == 0)
 }
+
+test "a patch changes just its own tiles, and lists just the words that changed" (seed: u32) {
+  set_time_limit(120s)
+  var rng = random.new(seed), picture = Picture.blank(), expected = plain_words([], [])
+  for _ in 0..6 {
+    (held, wanted) = (random_bitmap(edit rng), random_bitmap(edit rng))
+    before = copy expected
+    changes = if rng.chance(0.2) {
+      expected = plain_words(held, wanted)
+      picture.redraw(held, wanted)
+    } else {
+      start = [0, 4095, 4096, rng.below(9000)][rng.below(4)]
+      end = start + [1, 64, 4096, rng.below(9000)][rng.below(4)]
+      first = first_word_for(start)
+      for tile in start..end {
+        (at, bit) = (tile / 64, u64(1) << (tile % 64))
+        edit word = expected[at]
+        word.held = word.held & ~bit | word_of(held, at - first) & bit
+        word.wanted = word.wanted & ~bit | word_of(wanted, at - first) & bit
+      }
+
+      picture.patch(start, end, Bitmaps { first, held, wanted })
+    }
+
+    every_word =
+      List.filled_by(before.size, at => Change { at, before: before[at], after: expected[at] })
+    expect changes == every_word.filter(word => word.before != word.after)
+    expect List.filled_by(expected.size, at => picture.word(at)) == expected
+  }
+}
