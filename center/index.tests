@@ -20,7 +20,7 @@ test "the index always says what the newest replies say" (seed: u32) {
     Ack { vehicle, sequence: 0, held: BitSet.new(), wanted: BitSet.new() }
   })
 
-  var pictures = List.filled(130, Picture.blank())
+  var pictures = List.filled(130, Picture.blank(tile_count))
   for _ in 0..rng.below(12) {
     edit ack = latest[rng.below(latest.size)]
     held = random_set(edit rng, tile_count)

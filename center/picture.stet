@@ -1,11 +1,20 @@
-// What the center keeps of a vehicle's newest reply.
+// What the center keeps of a vehicle's replies: the newest news of each tile.
 import masks
 import ../radio/ids { Count, Tile }
 import ../radio/runs { Bitmaps, lanes_below }
 import ./grid
 import ./packed_set { PackedSet, chunk_of, word_of }
+import ./stretches { Stretches }
 
-pub data Picture { sequence: u64, held: PackedSet, wanted: PackedSet }
+pub data Picture {
+  sequence: u64,
+  held: PackedSet,
+  wanted: PackedSet,
+  // The tiles that no reply or part has covered since the vehicle was last dropped.
+  unheard: Stretches,
+  // The tiles that a part with this sequence number may still cover.
+  awaited: Stretches,
+}
 
 // What a reply says of 64 tiles.
 pub data Word { held: u64, wanted: u64 }
@@ -16,10 +25,19 @@ pub fn Word.needed(self) -> u64 { @wanted & ~@held }
 pub data Change { at: Size, before: Word, after: Word }
 
 // What's assumed of a vehicle that hasn't replied.
-pub fn Picture.blank() -> Picture {
+pub fn Picture.blank(tile_count: Count) -> Picture {
   claim every at: Size { result.word_at(at) == Word { held: 0, wanted: 0 } }
+  claim every tile: Tile {
+    result.unheard.has(tile) == (tile < tile_count) and not result.awaited.has(tile)
+  }
 
-  Picture { sequence: 0, held: PackedSet.new(), wanted: PackedSet.new() }
+  Picture {
+    sequence: 0,
+    held: PackedSet.new(),
+    wanted: PackedSet.new(),
+    unheard: Stretches.of_map(tile_count),
+    awaited: Stretches.new(),
+  }
 }
 
 pub inline fn Picture.word(self, at: Size) -> Word {

@@ -14,7 +14,7 @@ fn plain_words(held: [u64], wanted: [u64]) -> List<Word> {
 }
 
 test "a picture follows each reply, and lists just the words that changed" (seed: u32) {
-  var rng = random.new(seed), picture = Picture.blank(), held = List<u64>(), wanted = List<u64>()
+  var rng = random.new(seed), picture = Picture.blank(0), held = List<u64>(), wanted = List<u64>()
   for _ in 0..8 {
     before = plain_words(held, wanted)
     (held, wanted) = (next_bitmap(held, edit rng), next_bitmap(wanted, edit rng))
@@ -27,7 +27,7 @@ test "a picture follows each reply, and lists just the words that changed" (seed
 }
 
 test "a picture visits each tile that's wanted and isn't held, once" (seed: u32) {
-  var rng = random.new(seed), picture = Picture.blank()
+  var rng = random.new(seed), picture = Picture.blank(0)
   (held, wanted) = (random_bitmap(edit rng), random_bitmap(edit rng))
   _ = picture.redraw(held, wanted)
   var unvisited = plain_words(held, wanted).map(word => word.wanted & ~word.held)
@@ -37,7 +37,7 @@ test "a picture visits each tile that's wanted and isn't held, once" (seed: u32)
 
 test "a patch changes just its own tiles, and lists just the words that changed" (seed: u32) {
   set_time_limit(120s)
-  var rng = random.new(seed), picture = Picture.blank(), expected = plain_words([], [])
+  var rng = random.new(seed), picture = Picture.blank(0), expected = plain_words([], [])
   for _ in 0..6 {
     (held, wanted) = (random_bitmap(edit rng), random_bitmap(edit rng))
     before = copy expected

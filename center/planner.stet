@@ -1,10 +1,13 @@
 // The center's side: what each vehicle is known to hold and need, and what to broadcast next.
 import ../radio/ack { Ack, words_of }
+import ../radio/frame { FrameError }
 import ../radio/ids { Count, Edition, Tile, Vehicle }
+import ../radio/report { Report }
 import ./clique { Clique, Plan }
 import ./index { Index }
 import ./line { Urgency }
-import ./picture { Picture }
+import ./picture { Picture, first_word_for }
+import ./stretches { Stretches }
 import ./tally
 import ./waits { Waits }
 
@@ -12,7 +15,7 @@ pub type Planner {
   pub readonly vehicle_count: Count,
   pub readonly tile_count: Count,
   pub readonly edition: Edition,
-  // Each vehicle's newest reply. A forgotten vehicle's is blank but for its number.
+  // Each vehicle's newest news. A forgotten vehicle's is blank but for its number.
   latest: List<Picture?>,
   // Worked out from `latest`, and revised whenever that changes.
   index: Index,
@@ -20,6 +23,11 @@ pub type Planner {
 } where latest.size == vehicle_count
   claim @index.is_sound() and @index.tile_count == @tile_count
   claim @index.has_heard(@latest)
+  claim every vehicle: Vehicle, tile: Tile {
+    if @is_unheard(vehicle, tile) {
+      not @is_delivered(vehicle, tile) and not @is_needed(vehicle, tile)
+    }
+  }
   tested claim @index.line.is_in_order()
   claim every pub method {
     @vehicle_count == old @vehicle_count
@@ -29,13 +37,13 @@ pub type Planner {
   claim every pub method except [set_urgency] {
     every tile in 0..@tile_count { @urgency(tile) == (old self).urgency(tile) }
   }
-  // A late or repeated reply never overrides a newer one, whatever calls come between them.
+  // A late or repeated reply or part never overrides newer news, whatever calls come between them.
   claim every pub method except [restart_numbers] {
     every vehicle: Vehicle { only_moves_on(self, old self, vehicle) }
   }
 
-// A reply that's stale is no newer than one that the planner already has. That's routine on a radio
-// that delays and repeats messages, so it isn't a failure.
+// A reply or a part that's stale is no newer than what the planner already has. That's routine on a
+// radio that delays and repeats messages, so it isn't a failure.
 pub type Receipt = applied | stale
 
 pub type AckError = other_edition(Edition) | unknown_vehicle(Vehicle) | unknown_tile(Size)
@@ -57,6 +65,10 @@ pub fn Planner.new(vehicle_count: Count, tile_count: Count, edition: Edition = 0
   claim every vehicle: Vehicle { result.last_sequence(vehicle) is none }
   claim every vehicle: Vehicle, tile: Tile { not result.is_delivered(vehicle, tile) }
   claim every vehicle: Vehicle, tile: Tile { not result.is_needed(vehicle, tile) }
+  claim every vehicle: Vehicle, tile: Tile {
+    result.is_unheard(vehicle, tile) == (tile < tile_count)
+  }
+
   claim every tile in 0..tile_count { result.urgency(tile) == 0 }
 
   Planner {
@@ -69,12 +81,12 @@ pub fn Planner.new(vehicle_count: Count, tile_count: Count, edition: Edition = 0
   }
 }
 
-// Whether the vehicle's newest reply says that it holds the tile.
+// Whether the vehicle's newest news of the tile says that it holds it.
 pub fn Planner.is_delivered(self, vehicle: Vehicle, tile: Tile) -> Bool {
   vehicle < @vehicle_count and @latest[vehicle] is some(picture) and picture.held.has(tile)
 }
 
-// Whether the vehicle's newest reply says that it wants the tile and doesn't hold it.
+// Whether the vehicle's newest news of the tile says that it wants it and doesn't hold it.
 pub fn Planner.is_needed(self, vehicle: Vehicle, tile: Tile) -> Bool {
   vehicle < @vehicle_count
     and @latest[vehicle] is some(picture)
@@ -82,8 +94,18 @@ pub fn Planner.is_needed(self, vehicle: Vehicle, tile: Tile) -> Bool {
     and not picture.held.has(tile)
 }
 
-// The sequence number of the vehicle's newest reply, if it has made one since its numbers last
-// started. A vehicle that's forgotten still has it.
+// How many tiles no applied reply or part has covered, since the vehicle was last forgotten or its
+// numbers restarted. They're neither delivered nor needed, so its map may have gaps there.
+pub fn Planner.unheard_count(self, vehicle: Vehicle) -> Int {
+  if vehicle < @vehicle_count and @latest[vehicle] is some(picture) {
+    picture.unheard.count()
+  } else {
+    @tile_count
+  }
+}
+
+// The sequence number of the vehicle's newest reply or part, if it has made one since its numbers
+// last started. A vehicle that's forgotten still has it.
 pub fn Planner.last_sequence(self, vehicle: Vehicle) -> u64? {
   if vehicle < @vehicle_count { @latest[vehicle]?.sequence } else { none }
 }
@@ -105,6 +127,8 @@ pub fn Planner.acknowledge(edit self, ack: Ack) -> ignorable Receipt fails AckEr
     every tile: Tile {
       @is_delivered(ack.vehicle, tile) == ack.held.has(tile)
         and @is_needed(ack.vehicle, tile) == (ack.wanted.has(tile) and not ack.held.has(tile))
+        and not @is_unheard(ack.vehicle, tile)
+        and not @awaits(ack.vehicle, tile)
     }
   }
 
@@ -118,19 +142,56 @@ pub fn Planner.acknowledge(edit self, ack: Ack) -> ignorable Receipt fails AckEr
   if ack.wanted.first_from(@tile_count) is some(tile) { fail :unknown_tile(tile) }
   if @last_sequence(ack.vehicle) is some(last) and ack.sequence <= last { return :stale }
 
-  var picture = @latest[ack.vehicle].take() else Picture.blank()
+  var picture = @latest[ack.vehicle].take() else Picture.blank(@tile_count)
   spec before = picture
   changes = picture.redraw(words_of(ack.held), words_of(ack.wanted))
   prove @index.agrees_on(ack.vehicle)
   proof tally.changes_lead_on(changes, before, picture, @index.told[ack.vehicle], @tile_count)
   @index.revise(ack.vehicle, picture, changes)
   picture.sequence = ack.sequence
+  picture.unheard = Stretches.new()
+  picture.awaited = Stretches.new()
   @latest[ack.vehicle] = picture
   :applied
 }
 
+// Takes a message from the radio, which may be a whole reply or one part of one. A part replaces
+// what's known of its own tiles, unless it's stale, and leaves the rest.
+pub fn Planner.receive(edit self, message: [u8]) -> ignorable Receipt fails FrameError | AckError {
+  claim if fails or result is :stale { identical(self, old self) }
+
+  if frame.looks_like(:report, message) {
+    @acknowledge_part(report.decode(message))
+  } else {
+    @acknowledge(Ack.decode(message))
+  }
+}
+
+fn Planner.acknowledge_part(edit self, news: Report) -> Receipt fails AckError {
+  if news.edition != @edition { fail :other_edition(news.edition) }
+  if news.vehicle >= @vehicle_count { fail :unknown_vehicle(news.vehicle) }
+  if news.end > @tile_count { fail :unknown_tile(max(news.start, @tile_count)) }
+  if @latest[news.vehicle] is some(known) and is_old_news(news, known) { return :stale }
+
+  is_newer = @last_sequence(news.vehicle) != news.sequence
+  var picture = @latest[news.vehicle].take() else Picture.blank(@tile_count)
+  changes = picture.patch(news.start, news.end, news.draw(first_word_for(news.start)))
+  @index.revise(news.vehicle, picture, changes)
+  picture.sequence = news.sequence
+  if is_newer { picture.awaited = Stretches.of_map(@tile_count) }
+  picture.awaited.remove(news.start, news.end)
+  picture.unheard.remove(news.start, news.end)
+  @latest[news.vehicle] = picture
+  :applied
+}
+
+fn is_old_news(news: Report, known: Picture) -> Bool {
+  if news.sequence != known.sequence { return news.sequence < known.sequence }
+  news.start == news.end or not known.awaited.has_all(news.start, news.end)
+}
+
 // Drops the tiles and needs of a vehicle, such as one that has gone off duty or out of range. It
-// rejoins with a reply that's numbered above its newest.
+// rejoins with a reply or a part that's numbered above its newest.
 pub fn Planner.forget(edit self, vehicle: Vehicle) {
   require vehicle < @vehicle_count
   claim @last_sequence(vehicle) == (old self).last_sequence(vehicle)
@@ -138,11 +199,12 @@ pub fn Planner.forget(edit self, vehicle: Vehicle) {
     not @is_delivered(vehicle, tile) and not @is_needed(vehicle, tile)
   }
 
+  claim every tile in 0..@tile_count { @is_unheard(vehicle, tile) and not @awaits(vehicle, tile) }
   claim every other: Vehicle { other == vehicle or knows_the_same(self, old self, other) }
 
   sequence = @last_sequence(vehicle) else return
   @restart_numbers(vehicle)
-  @latest[vehicle] = Picture { ..Picture.blank(), sequence }
+  @latest[vehicle] = Picture { ..Picture.blank(@tile_count), sequence }
 }
 
 // Drops all that's known of a vehicle whose sequence numbers have started again. It rejoins with
@@ -154,6 +216,7 @@ pub fn Planner.restart_numbers(edit self, vehicle: Vehicle) {
     not @is_delivered(vehicle, tile) and not @is_needed(vehicle, tile)
   }
 
+  claim every tile in 0..@tile_count { @is_unheard(vehicle, tile) }
   claim every other: Vehicle { other == vehicle or knows_the_same(self, old self, other) }
 
   var picture = @latest[vehicle].take() else return
@@ -230,22 +293,44 @@ pub fn Planner.next_plan(edit self, max_tiles: Int = Int.max_value()) -> Plan? {
   Plan { ..plan, edition: @edition }
 }
 
-pub spec fn knows_the_same(a: Planner, b: Planner, vehicle: Vehicle) -> Bool {
-  a.last_sequence(vehicle) == b.last_sequence(vehicle) and every tile: Tile {
-    a.is_delivered(vehicle, tile) == b.is_delivered(vehicle, tile)
-      and a.is_needed(vehicle, tile) == b.is_needed(vehicle, tile)
+pub spec fn Planner.is_unheard(self, vehicle: Vehicle, tile: Tile) -> Bool {
+  if @latest.get(vehicle) is some(some(picture)) {
+    picture.unheard.has(tile)
+  } else {
+    tile < @tile_count
   }
 }
 
-// Whether a vehicle's newest number has risen, or else it's the same and no more tiles count as
-// delivered or needed.
+// Whether a part with the vehicle's newest number may still cover the tile.
+pub spec fn Planner.awaits(self, vehicle: Vehicle, tile: Tile) -> Bool {
+  @latest.get(vehicle) is some(some(picture)) and picture.awaited.has(tile)
+}
+
+pub spec fn knows_the_same(a: Planner, b: Planner, vehicle: Vehicle) -> Bool {
+  a.last_sequence(vehicle) == b.last_sequence(vehicle) and every tile: Tile {
+    knows_the_same_of(a, b, vehicle, tile) and a.awaits(vehicle, tile) == b.awaits(vehicle, tile)
+  }
+}
+
+pub spec fn knows_the_same_of(a: Planner, b: Planner, vehicle: Vehicle, tile: Tile) -> Bool {
+  a.is_delivered(vehicle, tile) == b.is_delivered(vehicle, tile)
+    and a.is_needed(vehicle, tile) == b.is_needed(vehicle, tile)
+    and a.is_unheard(vehicle, tile) == b.is_unheard(vehicle, tile)
+}
+
+// Whether a vehicle's newest number has risen, or else it's the same, and a tile has only come to
+// count as delivered or needed if it was awaited under that number and never will be again.
 spec fn only_moves_on(after: Planner, before: Planner, vehicle: Vehicle) -> Bool {
   last = before.last_sequence(vehicle) else return true
   newest = after.last_sequence(vehicle) else return false
   newest > last
     or newest == last and every tile: Tile {
-      (before.is_delivered(vehicle, tile) or not after.is_delivered(vehicle, tile))
-        and (before.is_needed(vehicle, tile) or not after.is_needed(vehicle, tile))
+      if before.awaits(vehicle, tile) != after.awaits(vehicle, tile) {
+        before.awaits(vehicle, tile)
+      } else {
+        (before.is_delivered(vehicle, tile) or not after.is_delivered(vehicle, tile))
+          and (before.is_needed(vehicle, tile) or not after.is_needed(vehicle, tile))
+      }
     }
 }
 

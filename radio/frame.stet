@@ -35,6 +35,9 @@ pub fn seal(kind: Kind, body_size: Int, write: fn(edit List<u8>)) -> List<u8> {
   message
 }
 
+// Whether a message says that it's of this kind. Only `open` can tell whether it's sound.
+pub fn looks_like(kind: Kind, message: [u8]) -> Bool { message.first() == kind.letter }
+
 // Returns a message's body.
 pub fn open(kind: Kind, message: [u8]) -> [u8] fails FrameError {
   claim succeeds == is_sealed(kind, message)
