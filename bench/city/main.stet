@@ -1,6 +1,7 @@
 // Mends a city's fleet from the first replies to the last gap, with no limit on a packet's
-// ingredients and then with a limit of 16. It prints a digest of all that was broadcast, by which
-// two builds can be compared, and logs the times. An argument says how many rounds to run.
+// ingredients and then with a limit of 16, for each way of replying. It prints a digest of all that
+// was broadcast, by which two builds can be compared, and logs the times. An argument says how many
+// rounds to run.
 import bitset { BitSet }
 import random { Rng }
 import tilecast { Ack, Count, Plan, Planner, Receiver, Tile, Vehicle }
@@ -13,6 +14,15 @@ const loss = 0.1
 const packets_per_reply = 200
 const packets_per_incident = 100
 const incident_size = 32
+const frame_size = 1500
+
+// A reply's parts are either all lost together, just as the whole reply would be, or each by
+// itself.
+table Replies | title: Str {
+  whole       | "whole replies"
+  parts       | "parts"
+  lone_parts  | "parts lost singly"
+}
 
 fn Scene.tile_count(self) -> Count { district_count * @district_size }
 
@@ -69,20 +79,22 @@ fn receiver_of(picture: Ack, map: [List<u8>]) -> Receiver {
 // plans mean for them.
 type City {
   rng: Rng,
+  replies: Replies,
   planner: Planner,
   pictures: List<Ack>,
   receivers: List<Receiver>,
   incidents: Deque<Run> = Deque(),
   packet_count: Int = 0,
   repair_count: Int = 0,
+  reply_bytes: Int = 0,
   digest: u64 = 0,
 }
 
-fn City.new(scene: Scene, map: [List<u8>], seed: Int) -> City {
+fn City.new(scene: Scene, map: [List<u8>], seed: Int, replies: Replies) -> City {
   var rng = random.new(seed)
   pictures = List.filled_by(scene.vehicle_count, vehicle => first_picture(scene, vehicle, edit rng))
   receivers = pictures[..scene.receiver_count].map(picture => receiver_of(picture, map))
-  City { rng, planner: Planner.new(scene.vehicle_count, map.size), pictures, receivers }
+  City { rng, replies, planner: Planner.new(scene.vehicle_count, map.size), pictures, receivers }
 }
 
 // About one tile in fifty is part of an incident. The oldest incident ends as a new one starts.
@@ -100,6 +112,10 @@ fn City.change_incidents(edit self) {
 }
 
 fn City.reply(edit self, vehicle: Vehicle) {
+  if @replies is :whole { @reply_whole(vehicle) } else { @reply_in_parts(vehicle) }
+}
+
+fn City.reply_whole(edit self, vehicle: Vehicle) {
   message = if vehicle < @receivers.size {
     @receivers[vehicle].next_ack().encode()
   } else {
@@ -107,7 +123,24 @@ fn City.reply(edit self, vehicle: Vehicle) {
     @pictures[vehicle].encode()
   }
 
+  @reply_bytes += message.size
   if not @rng.chance(loss) { @planner.acknowledge(Ack.decode(message)) }
+}
+
+fn City.reply_in_parts(edit self, vehicle: Vehicle) {
+  reply = if vehicle < @receivers.size {
+    @receivers[vehicle].next_parts(frame_size)
+  } else {
+    @pictures[vehicle].sequence += 1
+    @pictures[vehicle].encode_parts(@planner.tile_count, frame_size)
+  }
+
+  var is_lost = false
+  for n, piece in reply {
+    if n == 0 or @replies is :lone_parts { is_lost = @rng.chance(loss) }
+    @reply_bytes += piece.bytes.size
+    if not is_lost { @planner.receive(piece.bytes) }
+  }
 }
 
 fn City.broadcast(edit self, plan: Plan, map: [List<u8>]) {
@@ -127,7 +160,7 @@ fn City.broadcast(edit self, plan: Plan, map: [List<u8>]) {
 }
 
 fn City.has_heard_everyone(self) -> Bool {
-  @pictures.all(picture => @planner.last_sequence(picture.vehicle) is not none)
+  @pictures.all(picture => @planner.unheard_count(picture.vehicle) == 0)
 }
 
 fn City.mend(edit self, map: [List<u8>], max_tiles: Int) {
@@ -150,6 +183,9 @@ fn City.mend(edit self, map: [List<u8>], max_tiles: Int) {
   }
 
   if not @receivers.all(receiver => receiver.is_complete()) { panic("a receiver still has a gap") }
+  if not @pictures[@receivers.size..].all(picture => picture.held.has_all(picture.wanted)) {
+    panic("a vehicle still has a gap")
+  }
 }
 
 fn new_map(scene: Scene) -> List<List<u8>> {
@@ -157,21 +193,26 @@ fn new_map(scene: Scene) -> List<List<u8>> {
   List.filled_by(scene.tile_count(), _ => rng.bytes(200 + rng.below(1201)))
 }
 
+fn run(map: [List<u8>], seed: Int, replies: Replies, name: Str, max_tiles: Int) {
+  start = Clock.monotonic()
+  var city = City.new(large_city, map, seed, replies)
+  ready = Clock.monotonic()
+  city.mend(map, max_tiles)
+  mend_time = Clock.monotonic() - ready
+
+  Log.line(
+    "{replies.title}, {name}: set up in {(ready - start).ms()} ms, mended in {mend_time.ms()} ms"
+  )
+  Console.print("{replies.title}, {name}: {city.reply_bytes} bytes of replies")
+  Console.print("  {city.packet_count} packets, {city.repair_count} repairs, {city.digest.hex(16)}")
+}
+
 fn main() {
   round_count = Env.args().first()?.to_int() else 1
   map = new_map(large_city)
   for round in 0..round_count {
     for (name, max_tiles) in [("no limit", Int.max_value()), ("limit 16", 16)] {
-      start = Clock.monotonic()
-      var city = City.new(large_city, map, round)
-      ready = Clock.monotonic()
-      city.mend(map, max_tiles)
-      Log.line(
-        "set up in {(ready - start).ms()} ms, mended in {(Clock.monotonic() - ready).ms()} ms"
-      )
-      Console.print(
-        "{name}: {city.packet_count} packets, {city.repair_count} repairs, {city.digest.hex(16)}"
-      )
+      for replies in Replies.all { run(map, round, replies, name, max_tiles) }
     }
   }
 }
