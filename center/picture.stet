@@ -1,7 +1,7 @@
 // What the center keeps of a vehicle's replies: the newest news of each tile.
 import masks
 import ../radio/ids { Count, Tile }
-import ../radio/runs { Bitmaps, lanes_below }
+import ../radio/runs { Bitmaps, lanes_before }
 import ./grid
 import ./packed_set { PackedSet, chunk_of, word_of }
 import ./stretches { Stretches }
@@ -137,11 +137,6 @@ inline fn Word.mixed_with(self, other: Word, lanes: u64) -> Word {
     held: @held & ~lanes | other.held & lanes,
     wanted: @wanted & ~lanes | other.wanted & lanes,
   }
-}
-
-// Returns a bit for each of a word's tiles that comes before `end`.
-inline fn lanes_before(end: Count, at: Size) -> u64 {
-  if at < end / 64 { u64.max_value() } else if at == end / 64 { lanes_below(end % 64) } else { 0 }
 }
 
 pub spec fn Picture.word_at(self, at: Int) -> Word {

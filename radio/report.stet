@@ -131,14 +131,17 @@ inline fn write_header(edit message: List<u8>, ack: Ack, start: Tile, end: Count
 }
 
 fn write_runs(edit message: List<u8>, list: [Run], start: Tile, is_wide: Bool) {
-  for run in list {
+  first = message.size
+  message.grow_by(runs_size(list.size, is_wide), 0)
+  for n, run in list {
+    code = u8(Int(run.status.is_held) + 2 * Int(run.status.is_wanted))
     if is_wide {
-      message.put_le32(u32(run.start - start))
+      message.store_le32(first + 5 * n, u32(run.start - start))
+      message[first + 5 * n + 4] = code
     } else {
-      message.put_le16(u16(run.start - start))
+      message.store_le16(first + 3 * n, u16(run.start - start))
+      message[first + 3 * n + 2] = code
     }
-
-    message.push(u8(Int(run.status.is_held) + 2 * Int(run.status.is_wanted)))
   }
 }
 

@@ -30,40 +30,60 @@ pub simd fn find(
 
   var found = List<Run>()
   found.reserve(min(max_count, 512))
-  for at in start / 64..end.ceil_div(64) {
-    var unseen = edges(held, at) | edges(wanted, at)
-    if at == start / 64 {
-      unseen = (unseen | u64(1) << (start % 64)) & ~lanes_below(start % 64)
-    }
+  found.push(run_from(held, wanted, start))
+  for chunk in start / 4096..end.ceil_div(4096) {
+    var busy =
+      (busy_words(held, chunk) | busy_words(wanted, chunk)) & ~lanes_before(start / 64, chunk)
+    while busy != 0 {
+      at = 64 * chunk + masks.first_set_bit(busy)
+      var unseen = (edges(held, at) | edges(wanted, at)) & ~lanes_before(start + 1, at)
+      while unseen != 0 {
+        tile = 64 * at + masks.first_set_bit(unseen)
+        if tile >= end { return (found, end) }
+        if found.size == max_count { return (found, tile) }
+        found.push(run_from(held, wanted, tile))
+        unseen = masks.clear_first_set_bit(unseen)
+      }
 
-    while unseen != 0 {
-      lane = masks.first_set_bit(unseen)
-      tile = 64 * at + lane
-      if tile >= end { return (found, end) }
-      if found.size == max_count { return (found, tile) }
-      found.push(Run {
-        start: tile,
-        status: Status { is_held: bit(held, at, lane), is_wanted: bit(wanted, at, lane) },
-      })
-
-      unseen = masks.clear_first_set_bit(unseen)
+      busy = masks.clear_first_set_bit(busy)
     }
   }
 
   (found, end)
 }
 
+inline fn run_from(held: [u64], wanted: [u64], start: Tile) -> Run {
+  Run { start, status: Status { is_held: has(held, start), is_wanted: has(wanted, start) } }
+}
+
+inline fn has(bitmap: [u64], tile: Tile) -> Bool {
+  ((bitmap.get(tile / 64) else 0) >> (tile % 64)) & 1 == 1
+}
+
 // Returns a bit for each of a word's tiles that differs from the tile before.
 inline fn edges(bitmap: [u64], at: Size) -> u64 {
-  word = bitmap.get(at) else 0
-  word ^ (word <<% 1 | (bitmap.get(at - 1) else 0) >> 63)
+  edges_of(bitmap.get(at) else 0, previous: bitmap.get(at - 1) else 0)
 }
 
-inline fn bit(bitmap: [u64], at: Size, lane: masks.Lane64) -> Bool {
-  ((bitmap.get(at) else 0) >> lane) & 1 == 1
+inline fn edges_of(word: u64, previous: u64) -> u64 { word ^ (word <<% 1 | previous >> 63) }
+
+// Returns a bit for each of a chunk's 64 words that may have an edge. Most have none, and this
+// rules them out side by side.
+inline fn busy_words(bitmap: [u64], chunk: Size) -> u64 {
+  if 64 * chunk > bitmap.size { return 0 }
+  if chunk == 0 or 64 * chunk + 64 > bitmap.size { return lanes_before(bitmap.size + 1, chunk) }
+
+  for at in 0..64 by 8 { bitmap.prefetch(64 * (chunk + 2) + at) }
+  words = bitmap[64 * chunk - 1..][..65]
+  masks.bitmask_x64(k => edges_of(words[k + 1], previous: words[k]) != 0)
 }
 
-pub inline fn lanes_below(lane: masks.Lane64) -> u64 { (u64(1) << lane) - 1 }
+// Returns a bit for each of the 64 numbers from 64 * `at` on that comes before `end`.
+pub inline fn lanes_before(end: Size, at: Size) -> u64 {
+  if at < end / 64 { u64.max_value() } else if at == end / 64 { lanes_below(end % 64) } else { 0 }
+}
+
+inline fn lanes_below(lane: masks.Lane64) -> u64 { (u64(1) << lane) - 1 }
 
 // Returns the bitmaps of runs that stop at `end`. What they say of other tiles means nothing.
 pub simd fn draw(runs: [Run], end: Count, first: Size) -> Bitmaps {
@@ -74,7 +94,7 @@ pub simd fn draw(runs: [Run], end: Count, first: Size) -> Bitmaps {
   claim result.first == first
   claim every tile in start..end { result.status(tile) == status_in(runs, tile) }
 
-  size = end.ceil_div(64) - first
+  size = end.ceil_div(64) - first + stride
   var held = List.filled(size, u64(0)), wanted = List.filled(size, u64(0))
   for n, run in runs {
     stop = if n + 1 < runs.size { runs[n + 1].start } else { end }
@@ -85,12 +105,17 @@ pub simd fn draw(runs: [Run], end: Count, first: Size) -> Bitmaps {
   Bitmaps { first, held, wanted }
 }
 
-// Gives the bits in `start..end` this value, and the rest of the last word too.
+// Most runs end within this many words. Always painting that many saves a branch that's hard to
+// predict.
+const stride = 8
+
+// Gives the bits in `start..end` this value, and some of those after them too.
 inline fn paint(edit bitmap: [u64], start: Size, end: Size, is_set: Bool) {
   ink = if is_set { u64.max_value() } else { 0 }
   kept = lanes_below(start % 64)
   bitmap[start / 64] = bitmap[start / 64] & kept | ink & ~kept
-  for at in start / 64 + 1..end.ceil_div(64) { bitmap[at] = ink }
+  bitmap[start / 64 + 1..][..stride].fill(ink)
+  for at in start / 64 + 1 + stride..end.ceil_div(64) { bitmap[at] = ink }
 }
 
 pub spec fn is_in(bitmap: [u64], tile: Int) -> Bool {
