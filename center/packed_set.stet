@@ -382,9 +382,12 @@ pub spec fn PackedSet.word_at(self, at: Int) -> u64 {
 // Whether each chunk has its own stretch of a list of this size.
 spec fn are_laid_out(chunks: [Chunk], size: Int) -> Bool {
   every chunk in chunks { chunk.end() <= size and chunk.full & chunk.listed == 0 }
-    and every j in 0..chunks.size, i in 0..j {
-      chunks[i].end() <= chunks[j].start or chunks[j].end() <= chunks[i].start
-    }
+    and every j in 0..chunks.size, i in 0..j { are_apart(chunks[i], chunks[j]) }
+}
+
+// A chunk that lists no words has none to share, wherever its start is.
+spec fn are_apart(a: Chunk, b: Chunk) -> Bool {
+  a.listed == 0 or b.listed == 0 or a.end() <= b.start or b.end() <= a.start
 }
 
 spec fn Chunk.end(self) -> Int { @start + @listed.count_ones() }

@@ -3,8 +3,25 @@
 import bitset { BitSet }
 import random
 import tilecast { Ack, Count, Plan, Planner, Repair, Tile, Vehicle }
+import ../radio/report
+import ../radio/runs
 
 data Picture { sequence: u64, held: Set<Int>, wanted: Set<Int> }
+
+fn Picture.ack(self, vehicle: Vehicle) -> Ack {
+  Ack {
+    vehicle,
+    sequence: @sequence,
+    held: BitSet.of(@held.map(tile => Size(tile))),
+    wanted: BitSet.of(@wanted.map(tile => Size(tile))),
+  }
+}
+
+// The tiles that a vehicle's applied parts have covered, each with the number of the last to do so.
+// A whole reply covers them all.
+data Coverage { whole: u64? = none, parts: Map<Int, u64> = Map() }
+
+fn Coverage.number_of(self, tile: Int) -> u64? { @parts.get(tile) else @whole }
 
 // How many plans a vehicle has gone without a repair, and how many of those passed it over.
 data Wait { plans: Int = 0, passes: Int = 0 }
@@ -14,6 +31,8 @@ type Model {
   pictures: Map<Int, Picture> = Map(),
   // Each vehicle's newest number, which outlasts its picture.
   sequences: Map<Int, u64> = Map(),
+  // A vehicle that's forgotten has none.
+  coverage: Map<Int, Coverage> = Map(),
   urgencies: List<Int>,
   // The needed tiles, with the longest wait first.
   queue: List<Tile> = [],
@@ -137,17 +156,41 @@ fn Trial.new(vehicle_count: Count, tile_count: Count) -> Trial {
 
 fn Trial.reply(edit self, vehicle: Vehicle, take picture: Picture) {
   is_stale = @model.sequences.get(vehicle) is some(last) and picture.sequence <= last
-  receipt = @planner.acknowledge(Ack {
-    vehicle,
-    sequence: picture.sequence,
-    held: BitSet.of(picture.held.map(tile => Size(tile))),
-    wanted: BitSet.of(picture.wanted.map(tile => Size(tile))),
-  })
-
+  receipt = @planner.acknowledge(picture.ack(vehicle))
   expect (receipt is :stale) == is_stale
   if not is_stale {
     @model.sequences[vehicle] = picture.sequence
+    @model.coverage[vehicle] = Coverage { whole: picture.sequence }
     @model.pictures[vehicle] = picture
+  }
+
+  @after_news()
+}
+
+fn Model.is_stale_part(self, vehicle: Vehicle, sequence: u64, tiles: Set<Int>) -> Bool {
+  newest = @sequences.get(vehicle) else return false
+  coverage = @coverage.get(vehicle) else return sequence <= newest
+  sequence < newest or tiles.any(tile => coverage.number_of(tile) == sequence)
+}
+
+// Sends just the part of a reply that covers `start..end`.
+fn Trial.reply_in_part(edit self, vehicle: Vehicle, picture: Picture, start: Tile, end: Count) {
+  (ack, tiles) = (picture.ack(vehicle), stretch(start, end))
+  (list, _) = runs.find(ack.held.key(), ack.wanted.key(), start, end, Int.max_value())
+  receipt = @planner.receive(report.encode(ack, start, end, list))
+
+  is_stale = @model.is_stale_part(vehicle, picture.sequence, tiles)
+  expect (receipt is :stale) == is_stale
+  if not is_stale {
+    @model.sequences[vehicle] = picture.sequence
+    for tile in tiles {
+      @model.coverage.get_or_insert(vehicle, Coverage {}).parts[tile] = picture.sequence
+    }
+
+    edit known =
+      @model.pictures.get_or_insert(vehicle, Picture { sequence: 0, held: Set(), wanted: Set() })
+    known.held = known.held.difference(tiles).union(picture.held.intersection(tiles))
+    known.wanted = known.wanted.difference(tiles).union(picture.wanted.intersection(tiles))
   }
 
   @after_news()
@@ -155,12 +198,14 @@ fn Trial.reply(edit self, vehicle: Vehicle, take picture: Picture) {
 
 fn Trial.forget(edit self, vehicle: Vehicle) {
   @planner.forget(vehicle)
+  _ = @model.coverage.swap_remove(vehicle)
   _ = @model.pictures.swap_remove(vehicle)
   @after_news()
 }
 
 fn Trial.restart_numbers(edit self, vehicle: Vehicle) {
   @planner.restart_numbers(vehicle)
+  _ = @model.coverage.swap_remove(vehicle)
   _ = @model.sequences.swap_remove(vehicle)
   _ = @model.pictures.swap_remove(vehicle)
   @after_news()
@@ -222,10 +267,14 @@ fn Trial.plan(edit self, max_tiles: Int = Int.max_value()) -> ignorable Plan? {
 
 fn Trial.compare_knowledge(self) {
   for vehicle in 0..@model.vehicle_count {
+    var unheard_count = 0
     for tile in 0..@model.urgencies.size {
+      unheard_count += Int(@model.coverage.get(vehicle)?.number_of(tile) is none)
       expect @planner.is_delivered(vehicle, tile) == @model.holds(vehicle, tile)
       expect @planner.is_needed(vehicle, tile) == @model.needs(vehicle, tile)
     }
+
+    expect @planner.unheard_count(vehicle) == unheard_count
   }
 }
 
@@ -265,6 +314,39 @@ fn Trial.run(edit self, seed: u32, step_count: Int) {
 test "a small, busy fleet keeps the rules and agrees with the plain version" (seed: u32) {
   var trial = Trial.new(1 + Int(seed % 5), 1 + Int(seed % 7))
   trial.run(seed, 150)
+}
+
+// Several parts share each number, and they may overlap, disagree or be late.
+fn Trial.run_in_parts(edit self, seed: u32, step_count: Int) {
+  tile_count = @model.urgencies.size
+  var rng = random.new(seed)
+  for step in 0..step_count {
+    vehicle = rng.below(@model.vehicle_count)
+    picture = Picture {
+      sequence: u64(step / 16 + rng.below(2)),
+      held: random_tiles(edit rng, tile_count, [0.0, 0.7, 0.98, 1.0][rng.below(4)]),
+      wanted: random_tiles(edit rng, tile_count, [0.5, 1.0][rng.below(2)]),
+    }
+
+    match rng.below(16) {
+      0 => if rng.chance(0.5) { @forget(vehicle) } else { @restart_numbers(vehicle) }
+      1 => @set_urgency(rng.below(tile_count), u8(rng.below(3)))
+      2..=4 => _ = @plan()
+      5 => @reply(vehicle, picture)
+      else => {
+        start = rng.below(tile_count)
+        @reply_in_part(vehicle, picture, start, start + 1 + rng.below(tile_count - start))
+      }
+    }
+
+    if step % 8 == 7 { @compare_knowledge() }
+  }
+}
+
+test "so does a fleet that replies in parts" (seed: u32) {
+  set_time_limit(120s)
+  var trial = Trial.new(1 + Int(seed % 4), [1, 5, 9, 70, 130][seed % 5])
+  trial.run_in_parts(seed, 64)
 }
 
 // Each vehicle wants a tile or two, and seldom replies again, so needs last through many plans.
@@ -423,6 +505,40 @@ test "so does a map that's larger than the city's" {
   set_time_limit(120s)
   var trial = Trial.new(6, 70_000)
   trial.mend_large_map(seed: each(3, 4), fleet_size: 6, turn_count: 6)
+}
+
+test "so do parts that start and end at the edges of chunks" {
+  set_time_limit(120s)
+  tile_count = 9000
+  var rng = random.new(each(1, 2, 3)), trial = Trial.new(3, tile_count)
+  for step in 0..24 {
+    (a, b) = (telling_tile(edit rng, tile_count), telling_tile(edit rng, tile_count))
+    is_citywide = rng.chance(0.6)
+    picture = Picture {
+      ..large_picture(edit rng, tile_count, is_citywide),
+      sequence: u64(step / 4),
+    }
+
+    trial.reply_in_part(rng.below(3), picture, min(a, b), max(a, b) + 1)
+    if step % 3 == 2 { trial.plan() }
+  }
+
+  trial.compare_knowledge()
+}
+
+test "a reply's parts, in order, lead to the same plans as the whole reply" (seed: u32) {
+  set_time_limit(120s)
+  var rng = random.new(seed), whole = Planner.new(4, 300), in_parts = Planner.new(4, 300)
+  for step in 0..12 {
+    ack = Picture { ..first_picture(edit rng, 300), sequence: u64(step) }.ack(rng.below(4))
+    whole.acknowledge(ack)
+    for piece in ack.encode_parts(300, limit: 64 + rng.below(9)) { in_parts.receive(piece.bytes) }
+
+    (tile, urgency) = (rng.below(300), u8(rng.below(2)))
+    whole.set_urgency(tile, urgency)
+    in_parts.set_urgency(tile, urgency)
+    for _ in 0..5 { expect in_parts.next_plan() == whole.next_plan() }
+  }
 }
 
 test "every fleet of three with a map of three" {

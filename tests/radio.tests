@@ -1,7 +1,7 @@
 // The center and its vehicles together, over a radio that loses, repeats, reorders and damages
 // messages in both directions.
 import random
-import tilecast { Ack, Planner, Receiver, Tile, Vehicle }
+import tilecast { Ack, FrameError, Planner, Receiver, Tile, Vehicle }
 
 data Message { bytes: List<u8>, is_damaged: Bool }
 
@@ -143,4 +143,57 @@ test "every map is mended, even after a vehicle restarts with nothing" (seed: u3
   }
 
   expect city.planner.next_plan() is none
+}
+
+// Each reply is whole or in parts, with its own limit, and each part takes its own chances.
+// Vehicles only gain tiles here, so a late part that overrode newer news would take a delivered
+// tile back.
+test "every map is mended when parts are lost, repeated, reordered and damaged too" (seed: u32) {
+  set_time_limit(120s)
+  var rng = random.new(seed), uplink = Link {}, turns = 0
+  map = List.filled_by(65 + rng.below(100), _ => rng.bytes(3))
+  var planner = Planner.new(3, map.size), delivered = Set<(Vehicle, Tile)>()
+  var fleet = List.filled_by(3, vehicle => Receiver.new(vehicle, map.size))
+  for edit receiver in fleet {
+    for tile, bytes in map {
+      if rng.chance(0.9) { receiver.store(tile, bytes) }
+    }
+  }
+
+  while delivered.size < 3 * map.size {
+    packet = planner.next_plan()?.encode(map)
+    for edit receiver in fleet {
+      if packet is some(message) and rng.chance(0.8) { receiver.receive(message) }
+      if rng.chance(0.1) {
+        uplink.send(receiver.next_ack().encode(), edit rng)
+      } else {
+        for piece in receiver.next_parts(64 + rng.below(3)) { uplink.send(piece.bytes, edit rng) }
+      }
+    }
+
+    while uplink.arrival(edit rng) is some(message) {
+      if message.is_damaged {
+        expect planner.receive(message.bytes) fails FrameError(:damaged)
+      } else {
+        planner.receive(message.bytes)
+      }
+    }
+
+    for receiver in fleet {
+      for tile in 0..map.size {
+        if planner.is_delivered(receiver.vehicle, tile) {
+          expect receiver.get(tile) == map[tile][..]
+          delivered.add((receiver.vehicle, tile))
+        } else {
+          expect not delivered.has((receiver.vehicle, tile))
+        }
+      }
+    }
+
+    turns += 1
+    expect turns < 2000
+  }
+
+  expect planner.next_plan() is none
+  for vehicle in 0..3 { expect planner.unheard_count(vehicle) == 0 }
 }
