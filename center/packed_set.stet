@@ -276,28 +276,92 @@ simd fn PackedSet.put_unlisted(edit self, number: Size, lane: masks.Lane64, word
     @chunks.grow_to(number + 1, Chunk { full: 0, listed: 0, start: 0 })
   }
 
-  bit = u64(1) << lane
-  if word == 0 {
-    @chunks[number].full &= ~bit
-  } else if word == u64.max_value() {
-    @chunks[number].full |= bit
+  prove every at: Size { @word_at(at) == (old self).word_at(at) }
+  if word == 0 or word == u64.max_value() {
+    @set_full(number, lane, word != 0)
   } else {
+    @set_full(number, lane, false)
     @move_to_end(number)
-    Chunk { full, listed, start } = @chunks[number]
-    @listed.insert(start + (listed & (bit - 1)).count_ones(), word)
-    @chunks[number] = Chunk { full: full & ~bit, listed: listed | bit, start }
+    @list_word(number, lane, word)
   }
+}
+
+inline fn PackedSet.set_full(edit self, number: Size, lane: masks.Lane64, is_full: Bool) {
+  proved require number < @chunks.size and not has_bit(@chunks[number].listed, lane)
+  claim @chunks.size == old @chunks.size and @chunks[number].listed == (old @chunks)[number].listed
+  claim has_bit(@chunks[number].full, lane) == is_full
+  claim every at: Size {
+    spec word = if is_full { u64.max_value() } else { 0 }
+    @word_at(at) == if at == 64 * number + lane { word } else { (old self).word_at(at) }
+  }
+
+  @chunks[number] = @chunks[number].with_full(lane, is_full)
+}
+
+inline fn Chunk.with_full(self, lane: masks.Lane64, is_full: Bool) -> Chunk {
+  claim result.listed == @listed and result.start == @start
+  claim if @full & @listed == 0 and not has_bit(@listed, lane) { result.full & @listed == 0 }
+  claim every k in 0..64 {
+    has_bit(result.full, k) == if k == lane { is_full } else { has_bit(@full, k) }
+  }
+
+  bit = u64(1) << lane
+  Chunk { ..self, full: if is_full { @full | bit } else { @full & ~bit } }
 }
 
 // Puts a chunk's listed words after all the others, where it can gain one without moving the rest.
 inline fn PackedSet.move_to_end(edit self, number: Size) {
-  Chunk { listed, start, .. } = @chunks[number]
-  count = listed.count_ones()
-  if start + count == @listed.size { return }
+  proved require number < @chunks.size
+  claim @chunks.size == old @chunks.size and @chunks[number].end() == @listed.size
+  claim @chunks[number] == Chunk { ..(old @chunks)[number], start: @chunks[number].start }
+  claim every at: Size { @word_at(at) == (old self).word_at(at) }
 
-  @chunks[number].start = @listed.size
-  for place in start..start + count { @listed.push(@listed[place]) }
+  Chunk { listed, start, .. } = @chunks[number]
+  (count, size) = (listed.count_ones(), @listed.size)
+  if start + count == size { return }
+
+  @listed.extend(copy @listed[start..start + count])
+  @chunks[number].start = size
   @settled_count += count
+}
+
+inline fn PackedSet.list_word(edit self, number: Size, lane: masks.Lane64, word: u64) {
+  proved require number < @chunks.size and @chunks[number].end() == @listed.size
+  proved require not has_bit(@chunks[number].listed, lane)
+    and not has_bit(@chunks[number].full, lane)
+  claim every at: Size {
+    @word_at(at) == if at == 64 * number + lane { word } else { (old self).word_at(at) }
+  }
+
+  proof others_come_first(@chunks, @listed.size, number)
+
+  chunk = @chunks[number].with_listed(lane)
+  place = chunk.place_of(lane) else panic("the word has just been listed")
+  @listed.insert(place, word)
+  @chunks[number] = chunk
+  prove every k in 0..64 {
+    @word_at(64 * number + k) == if k == lane { word } else { (old self).word_at(64 * number + k) }
+  }
+}
+
+inline fn Chunk.with_listed(self, lane: masks.Lane64) -> Chunk {
+  proved require not has_bit(@listed, lane) and not has_bit(@full, lane) and @full & @listed == 0
+  claim result.full == @full and result.start == @start and result.full & result.listed == 0
+  claim every k in 0..64 {
+    has_bit(result.listed, k) == (k == lane or has_bit(@listed, k))
+  }
+
+  claim every k in 0..=64 {
+    ones_below(result.listed, k) == ones_below(@listed, k) + Int(lane < k)
+  }
+
+  claim result.end() == @end() + 1
+
+  listed = @listed | u64(1) << lane
+  prove every k in 0..64 { has_bit(listed, k) == (k == lane or has_bit(@listed, k)) }
+  proof one_bit_is_added(@listed, listed, lane, 64)
+  prove ones_below(listed, 64) == ones_below(@listed, 64) + 1
+  Chunk { ..self, listed }
 }
 
 simd fn PackedSet.repack(edit self) {
@@ -456,6 +520,32 @@ proof fn one_more_bit(word: u64, k: Int) {
   prove next.count_ones() == low.count_ones() + Int(has_bit(word, k))
   unfold ones_below(word, k)
   unfold ones_below(word, k + 1)
+}
+
+proof fn others_come_first(chunks: [Chunk], size: Int, last: Int) {
+  require are_laid_out(chunks, size), 0 <= last < chunks.size, chunks[last].end() == size
+  claim every n in 0..chunks.size {
+    n == last or chunks[n].listed == 0 or chunks[n].end() <= chunks[last].start
+  } by {
+    prove chunks[n].listed == 0 or chunks[n].listed.count_ones() > 0
+    prove chunks[last].listed != 0 or chunks[last].listed.count_ones() == 0
+    prove n == last or are_apart(chunks[n], chunks[last])
+  }
+}
+
+proof fn one_bit_is_added(before: u64, after: u64, lane: Int, end: Int) {
+  require 0 <= lane < 64, 0 <= end <= 64, not has_bit(before, lane)
+  require every k in 0..64 { has_bit(after, k) == (k == lane or has_bit(before, k)) }
+  decreases end
+  claim every k in 0..=end {
+    ones_below(after, k) == ones_below(before, k) + Int(lane < k)
+  }
+
+  if end > 0 {
+    one_bit_is_added(before, after, lane, end - 1)
+    one_more_bit(before, end - 1)
+    one_more_bit(after, end - 1)
+  }
 }
 
 proof fn all_ones_below(end: Int) {

@@ -41,9 +41,18 @@ pub fn Stretches.remove(edit self, start: Tile, end: Count) {
   if start >= end or first >= after { return }
 
   (left, right) = (@list[first].start, @list[after - 1].end)
+  spec before = @list
   @list.remove_range(first, after)
   if end < right { @list.insert(first, Stretch { start: end, end: right }) }
   if left < start { @list.insert(first, Stretch { start: left, end: start }) }
+  spec added = Int(end < right) + Int(left < start)
+  prove every n in 0..first { @list[n] == before[n] }
+  prove every n in after..before.size { @list[n - after + first + added] == before[n] }
+  prove if end < right {
+    @list[first + added - 1] == Stretch { start: end, end: right }
+  }
+
+  prove if left < start { @list[first] == Stretch { start: left, end: start } }
 }
 
 pub spec fn Stretches.has(self, tile: Int) -> Bool {

@@ -11,6 +11,7 @@ import bitset { BitSet }
 import ./frame { FrameError }
 import ./ids { Count, Edition, Vehicle }
 import ./parts { Part }
+import ./runs { Status }
 
 // A whole picture of one vehicle, and not a list of changes, so a lost reply is made good by the
 // next. The vehicle needs each tile that's wanted and isn't held.
@@ -51,6 +52,8 @@ pub fn Ack.encode(self) -> List<u8> {
 // Returns this reply, about a map of `tile_count` tiles, as one or more parts of at most `limit`
 // bytes. It panics if the limit is under 64, or the reply names a tile that the map lacks.
 pub fn Ack.encode_parts(self, tile_count: Count, limit: Int) -> List<Part> {
+  claim parts.are_parts_of(result, self, tile_count, limit)
+
   parts.split(self, tile_count, limit)
 }
 
@@ -119,6 +122,10 @@ simd fn read_bitmap(bytes: [u8]) -> BitSet {
   }
 
   BitSet.of_words(bytes.load_le64s(word => word))
+}
+
+pub spec fn Ack.status(self, tile: Int) -> Status {
+  Status { is_held: @held.has(tile), is_wanted: @wanted.has(tile) }
 }
 
 pub spec fn Ack.says_the_same_as(self, other: Ack) -> Bool {

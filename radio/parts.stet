@@ -15,6 +15,7 @@ const base_allowance = 48
 pub fn split(ack: Ack, tile_count: Count, limit: Int) -> List<Part> {
   require limit >= min_limit
   require ack.held.first_from(tile_count) is none and ack.wanted.first_from(tile_count) is none
+  claim are_parts_of(result, ack, tile_count, limit)
 
   if tile_count == 0 {
     return [Part { start: 0, end: 0, bytes: report.encode(ack, 0, 0, none) }]
@@ -22,6 +23,9 @@ pub fn split(ack: Ack, tile_count: Count, limit: Int) -> List<Part> {
 
   var parts = List<Part>(), start: Count = 0
   while start < tile_count {
+    invariant cover(parts, start) and every piece in parts { piece.is_part_of(ack, limit) }
+    decreases tile_count - start
+
     next = longest_part(ack, start, tile_count, room: limit - base_allowance)
     start = next.end
     parts.push(next)
@@ -34,6 +38,8 @@ pub fn split(ack: Ack, tile_count: Count, limit: Int) -> List<Part> {
 // either of them lets it.
 fn longest_part(ack: Ack, start: Tile, tile_count: Count, room: Int) -> Part {
   require start < tile_count and room >= min_limit - base_allowance
+  claim result.start == start and start < result.end <= tile_count
+  claim result.is_part_of(ack, base_allowance + room)
 
   max_runs = if tile_count > 65_536 { room / 5 } else { room / 3 }
   (list, end) = runs.find(words_of(ack.held), words_of(ack.wanted), start, tile_count, max_runs)
@@ -43,4 +49,21 @@ fn longest_part(ack: Ack, start: Tile, tile_count: Count, room: Int) -> Part {
   } else {
     Part { start, end, bytes: report.encode(ack, start, end, list) }
   }
+}
+
+// Whether these keep to a limit, cover a map exactly once, and say of it just what a reply does.
+pub spec fn are_parts_of(parts: [Part], ack: Ack, tile_count: Int, limit: Int) -> Bool {
+  parts.size > 0
+    and cover(parts, tile_count)
+    and every piece in parts { piece.is_part_of(ack, limit) }
+}
+
+pub spec fn Part.is_part_of(self, ack: Ack, limit: Int) -> Bool {
+  @bytes.size <= limit and report.decode(@bytes) returns news and news.is_part_of(ack, @start, @end)
+}
+
+// Whether each part starts where the one before ends, from tile 0 up to `end`.
+pub spec fn cover(parts: [Part], end: Int) -> Bool {
+  (parts.last()?.end else 0) == end
+    and every n, piece in parts { piece.start == (parts.get(n - 1)?.end else 0) }
 }

@@ -23,7 +23,10 @@ import ./frame { FrameError }
 import ./ids { Count, Edition, Tile, Vehicle }
 import ./runs { Bitmaps, Run, Status, divide, status_in }
 
+part proofs/report
+
 const header_size = 25
+const empty_size = frame.overhead + header_size
 const runs_form: u8 = 0
 const groups_form: u8 = 1
 
@@ -46,27 +49,36 @@ type Content = runs(List<Run>) | groups([u8])
 // tiles' runs, or is none if there are too many to be worth finding.
 pub fn encode(ack: Ack, start: Tile, end: Count, all_runs: [Run]?) -> List<u8> {
   require start < end or start == 0 and end == 0
-
-  is_wide = has_wide_runs(start, end)
-  if all_runs is some(list) and runs_size(list.size, is_wide) <= groups_size(start, end) {
-    return frame.seal(:report, header_size + runs_size(list.size, is_wide), (edit message) => {
-      write_header(edit message, ack, start, end, runs_form)
-      write_runs(edit message, list, start, is_wide)
-    })
+  proved require if all_runs is some(list) {
+    divide(list, start, end)
+      and every tile in start..end { status_in(list, tile) == ack.status(tile) }
   }
 
-  frame.seal(:report, header_size + groups_size(start, end), (edit message) => {
-    write_header(edit message, ack, start, end, groups_form)
-    for group in start / 32..end.ceil_div(32) {
-      message.put_le32(group_of(words_of(ack.held), group))
-      message.put_le32(group_of(words_of(ack.wanted), group))
-    }
-  })
+  claim decode(result).is_part_of(ack, start, end)
+  claim result.size <= empty_size + groups_size(start, end)
+  claim if all_runs is some(list) {
+    result.size <= empty_size + runs_size(list.size, has_wide_runs(start, end))
+  }
+
+  if all_runs is some(list)
+      and runs_size(list.size, has_wide_runs(start, end)) <= groups_size(start, end) {
+    rest = write_runs(list, start, end)
+    message = seal(ack, start, end, runs_form, rest)
+    proof runs_read_back(message, ack, start, end, list)
+    message
+  } else {
+    rest = write_groups(words_of(ack.held), words_of(ack.wanted), start, end)
+    message = seal(ack, start, end, groups_form, rest)
+    proof groups_read_back(message, ack, start, end)
+    message
+  }
 }
 
 pub fn decode(message: [u8]) -> Report fails FrameError {
   claim never panics
   claim frame.is_sealed(:report, message) or fails
+  claim succeeds == is_report(message)
+  claim if succeeds { result.is_read_from(message) }
 
   body = frame.open(:report, message)
   if body.size < header_size { fail :damaged }
@@ -74,6 +86,7 @@ pub fn decode(message: [u8]) -> Report fails FrameError {
   if start >= end and start > 0 { fail :damaged }
 
   rest = body[header_size..]
+  prove rest == rest_of(message)
   content: Content = if body[24] == runs_form {
     :runs(read_runs(rest, start, end))
   } else if body[24] == groups_form and rest.size == groups_size(start, end) {
@@ -121,65 +134,120 @@ inline fn runs_size(count: Size, is_wide: Bool) -> Int {
 
 inline fn groups_size(start: Tile, end: Count) -> Int { 8 * (end.ceil_div(32) - start / 32) }
 
-inline fn write_header(edit message: List<u8>, ack: Ack, start: Tile, end: Count, form: u8) {
-  message.put_le32(u32(ack.edition))
-  message.put_le32(u32(ack.vehicle))
-  message.put_le64(ack.sequence)
-  message.put_le32(u32(start))
-  message.put_le32(u32(end))
-  message.push(form)
+fn seal(ack: Ack, start: Tile, end: Count, form: u8, rest: [u8]) -> List<u8> {
+  claim has_header(result, ack, start, end, form) and rest_of(result) == rest
+  claim result.size == empty_size + rest.size
+
+  frame.seal(:report, header_size + rest.size, (edit message) => {
+    message.put_le32(u32(ack.edition))
+    message.put_le32(u32(ack.vehicle))
+    message.put_le64(ack.sequence)
+    message.put_le32(u32(start))
+    message.put_le32(u32(end))
+    message.push(form)
+    message.extend(rest)
+  })
 }
 
-fn write_runs(edit message: List<u8>, list: [Run], start: Tile, is_wide: Bool) {
-  first = message.size
-  message.grow_by(runs_size(list.size, is_wide), 0)
+fn write_runs(list: [Run], start: Tile, end: Count) -> List<u8> {
+  proved require divide(list, start, end)
+  claim result.size == runs_size(list.size, has_wide_runs(start, end))
+  claim lists(result, list, start, has_wide_runs(start, end), list.size)
+
+  is_wide = has_wide_runs(start, end)
+  var bytes = List.filled(runs_size(list.size, is_wide), u8(0))
   for n, run in list {
-    code = u8(Int(run.status.is_held) + 2 * Int(run.status.is_wanted))
+    invariant lists(bytes, list, start, is_wide, n)
+
     if is_wide {
-      message.store_le32(first + 5 * n, u32(run.start - start))
-      message[first + 5 * n + 4] = code
+      bytes.store_le32(5 * n, u32(run.start - start))
+      bytes[5 * n + 4] = code_of(run.status)
     } else {
-      message.store_le16(first + 3 * n, u16(run.start - start))
-      message[first + 3 * n + 2] = code
+      bytes.store_le16(3 * n, u16(run.start - start))
+      bytes[3 * n + 2] = code_of(run.status)
     }
   }
+
+  bytes
 }
 
 fn read_runs(bytes: [u8], start: Tile, end: Count) -> List<Run> fails FrameError {
-  claim if succeeds { divide(result, start, end) }
+  claim succeeds == are_runs(bytes, start, end)
+  claim if succeeds {
+    divide(result, start, end)
+      and bytes.size == runs_size(result.size, has_wide_runs(start, end))
+      and lists(bytes, result, start, has_wide_runs(start, end), result.size)
+  }
 
   is_wide = has_wide_runs(start, end)
   count = if is_wide { bytes.size / 5 } else { bytes.size / 3 }
   if count == 0 or bytes.size != runs_size(count, is_wide) { fail :damaged }
 
-  var list = List<Run>(), previous = start - 1
+  var list = List<Run>(), previous = -1
   list.reserve_exact(count)
   for n in 0..count {
+    invariant list.size == n and lists(bytes, list, start, is_wide, n)
+    invariant previous == if n == 0 { -1 } else { offset_at(bytes, n - 1, is_wide) }
+    invariant every run in list { start <= run.start <= start + previous and run.start < end }
+    invariant every j in 0..n, i in 0..j { list[i].start < list[j].start }
+    invariant every k in 0..n { is_run_at(bytes, k, start, end) }
+
     (offset, code) = if is_wide {
       (Int(bytes.load_le32(5 * n)), bytes[5 * n + 4])
     } else {
       (Int(bytes.load_le16(3 * n)), bytes[3 * n + 2])
     }
 
-    if code > 3 or not (previous < start + offset < end) { fail :damaged }
-    previous = start + offset
-    list.push(Run {
-      start: previous,
-      status: Status { is_held: code % 2 == 1, is_wanted: code >= 2 },
-    })
+    prove is_run_at(bytes, n, start, end) == (code <= 3 and previous < offset < end - start)
+    if code > 3 or not (previous < offset < end - start) { fail :damaged }
+    status = Status { is_held: code % 2 == 1, is_wanted: code >= 2 }
+    list.push(Run { start: start + offset, status })
+    previous = offset
   }
 
   if list[0].start != start { fail :damaged }
   list
 }
 
+inline fn code_of(status: Status) -> u8 { u8(Int(status.is_held) + 2 * Int(status.is_wanted)) }
+
+fn write_groups(held: [u64], wanted: [u64], start: Tile, end: Count) -> List<u8> {
+  proved require start <= end
+  claim result.size == groups_size(start, end)
+  claim every tile in start..end {
+    status_in_groups(result, start, tile) == runs.status_of(held, wanted, tile)
+  }
+
+  first = start / 32
+  var bytes = List.filled(groups_size(start, end), u8(0))
+  for n in 0..end.ceil_div(32) - first {
+    invariant every k in 0..n {
+      bytes.load_le32(8 * k) == group_of(held, first + k)
+        and bytes.load_le32(8 * k + 4) == group_of(wanted, first + k)
+    }
+
+    bytes.store_le32(8 * n, group_of(held, first + n))
+    bytes.store_le32(8 * n + 4, group_of(wanted, first + n))
+  }
+
+  bytes
+}
+
 inline fn group_of(bitmap: [u64], group: Size) -> u32 {
+  claim every k in 0..32 {
+    has_bit(u64(result), k) == runs.is_in(bitmap, 32 * group + k)
+  }
+
   word = bitmap.get(group / 2) else 0
   u32.wrap(if group % 2 == 0 { word } else { word >> 32 })
 }
 
 // Joins one bitmap's bits from two groups in a row, either of which may be outside the part.
 inline fn read_word(groups: [u8], at: Int) -> u64 {
+  claim every k in 0..64 {
+    has_bit(result, k) == has_bit(u64(groups.le32(at + 8 * (k / 32)) else 0), k % 32)
+  }
+
   u64(groups.le32(at) else 0) | u64(groups.le32(at + 8) else 0) << 32
 }
 
@@ -187,12 +255,24 @@ inline fn read_word(groups: [u8], at: Int) -> u64 {
 pub spec fn Report.status(self, tile: Int) -> Status {
   match @content {
     :runs(list) => status_in(list, tile)
-    :groups(bytes) => {
-      at = 8 * (tile / 32 - @start / 32)
-      Status {
-        is_held: has_bit(u64(bytes.le32(at) else 0), tile % 32),
-        is_wanted: has_bit(u64(bytes.le32(at + 4) else 0), tile % 32),
-      }
-    }
+    :groups(bytes) => status_in_groups(bytes, @start, tile)
+  }
+}
+
+// Whether it covers just these tiles, and says of them just what a reply does.
+pub spec fn Report.is_part_of(self, ack: Ack, start: Int, end: Int) -> Bool {
+  @edition == ack.edition
+    and @vehicle == ack.vehicle
+    and @sequence == ack.sequence
+    and @start == start
+    and @end == end
+    and every tile in start..end { @status(tile) == ack.status(tile) }
+}
+
+spec fn status_in_groups(bytes: [u8], start: Int, tile: Int) -> Status {
+  at = 8 * (tile / 32 - start / 32)
+  Status {
+    is_held: has_bit(u64(bytes.le32(at) else 0), tile % 32),
+    is_wanted: has_bit(u64(bytes.le32(at + 4) else 0), tile % 32),
   }
 }

@@ -3,6 +3,8 @@
 import masks
 import ./ids { Count, Tile }
 
+part proofs/runs
+
 // What a vehicle says of one tile.
 pub data Status { is_held: Bool, is_wanted: Bool }
 
@@ -32,27 +34,62 @@ pub simd fn find(
   found.reserve(min(max_count, 512))
   found.push(run_from(held, wanted, start))
   for chunk in start / 4096..end.ceil_div(4096) {
+    invariant found.size <= max_count and has_found(found, held, wanted, start, end, 4096 * chunk)
+
     var busy =
       (busy_words(held, chunk) | busy_words(wanted, chunk)) & ~lanes_before(start / 64, chunk)
+    spec all_busy = busy
+    prove every tile in start + 1..4096 * chunk + 4096 {
+      if tile >= 4096 * chunk and starts_run(held, wanted, tile) {
+        has_bit(all_busy, tile / 64 - 64 * chunk)
+      }
+    }
+
     while busy != 0 {
+      spec next = 64 * (64 * chunk + masks.first_set_bit(busy))
+
+      invariant is_rest(busy, all_busy) and found.size <= max_count
+      invariant has_found(found, held, wanted, start, end, next)
+
       at = 64 * chunk + masks.first_set_bit(busy)
       var unseen = (edges(held, at) | edges(wanted, at)) & ~lanes_before(start + 1, at)
+      spec all_edges = unseen
+      prove every tile in 64 * at..64 * at + 64 {
+        has_bit(all_edges, tile - 64 * at) == (tile > start and starts_run(held, wanted, tile))
+      }
+
       while unseen != 0 {
+        invariant is_rest(unseen, all_edges) and found.size <= max_count
+        invariant has_found(found, held, wanted, start, end, 64 * at + masks.first_set_bit(unseen))
+
         tile = 64 * at + masks.first_set_bit(unseen)
+        proof last_run_reaches(found, held, wanted, start, end, tile)
         if tile >= end { return (found, end) }
         if found.size == max_count { return (found, tile) }
+        proof one_more_run(found, held, wanted, start, end, run_from(held, wanted, tile))
         found.push(run_from(held, wanted, tile))
         unseen = masks.clear_first_set_bit(unseen)
+        prove is_rest(unseen, all_edges)
+        prove every later in tile + 1..64 * at + masks.first_set_bit(unseen) {
+          not has_bit(all_edges, later - 64 * at)
+        }
+
+        prove every later in tile + 1..64 * at + masks.first_set_bit(unseen) {
+          not starts_run(held, wanted, later)
+        }
       }
 
       busy = masks.clear_first_set_bit(busy)
     }
   }
 
+  proof last_run_reaches(found, held, wanted, start, end, 4096 * end.ceil_div(4096))
   (found, end)
 }
 
 inline fn run_from(held: [u64], wanted: [u64], start: Tile) -> Run {
+  claim result.start == start and result.status == status_of(held, wanted, start)
+
   Run { start, status: Status { is_held: has(held, start), is_wanted: has(wanted, start) } }
 }
 
@@ -62,14 +99,28 @@ inline fn has(bitmap: [u64], tile: Tile) -> Bool {
 
 // Returns a bit for each of a word's tiles that differs from the tile before.
 inline fn edges(bitmap: [u64], at: Size) -> u64 {
+  claim every lane in 0..64 { has_bit(result, lane) == is_edge(bitmap, 64 * at + lane) }
+
   edges_of(bitmap.get(at) else 0, previous: bitmap.get(at - 1) else 0)
 }
 
-inline fn edges_of(word: u64, previous: u64) -> u64 { word ^ (word <<% 1 | previous >> 63) }
+inline fn edges_of(word: u64, previous: u64) -> u64 {
+  claim every lane in 0..64 {
+    has_bit(result, lane)
+      == (has_bit(word, lane)
+        != if lane == 0 { has_bit(previous, 63) } else { has_bit(word, lane - 1) })
+  }
+
+  word ^ (word <<% 1 | previous >> 63)
+}
 
 // Returns a bit for each of a chunk's 64 words that may have an edge. Most have none, and this
 // rules them out side by side.
 inline fn busy_words(bitmap: [u64], chunk: Size) -> u64 {
+  claim every tile in 4096 * chunk..4096 * chunk + 4096 {
+    if is_edge(bitmap, tile) { has_bit(result, tile / 64 - 64 * chunk) }
+  }
+
   if 64 * chunk > bitmap.size { return 0 }
   if chunk == 0 or 64 * chunk + 64 > bitmap.size { return lanes_before(bitmap.size + 1, chunk) }
 
@@ -80,10 +131,16 @@ inline fn busy_words(bitmap: [u64], chunk: Size) -> u64 {
 
 // Returns a bit for each of the 64 numbers from 64 * `at` on that comes before `end`.
 pub inline fn lanes_before(end: Size, at: Size) -> u64 {
+  claim every lane in 0..64 { has_bit(result, lane) == (64 * at + lane < end) }
+
   if at < end / 64 { u64.max_value() } else if at == end / 64 { lanes_below(end % 64) } else { 0 }
 }
 
-inline fn lanes_below(lane: masks.Lane64) -> u64 { (u64(1) << lane) - 1 }
+inline fn lanes_below(lane: masks.Lane64) -> u64 {
+  claim every k in 0..64 { has_bit(result, k) == (k < lane) }
+
+  (u64(1) << lane) - 1
+}
 
 // Returns the bitmaps of runs that stop at `end`. What they say of other tiles means nothing.
 pub simd fn draw(runs: [Run], end: Count, first: Size) -> Bitmaps {
@@ -97,7 +154,12 @@ pub simd fn draw(runs: [Run], end: Count, first: Size) -> Bitmaps {
   size = end.ceil_div(64) - first + stride
   var held = List.filled(size, u64(0)), wanted = List.filled(size, u64(0))
   for n, run in runs {
+    invariant every tile in start..(runs.get(n)?.start else end) {
+      status_of(held, wanted, tile - 64 * first) == status_in(runs, tile)
+    }
+
     stop = if n + 1 < runs.size { runs[n + 1].start } else { end }
+    proof run_has_its_tiles(runs, n, stop)
     paint(edit held, run.start - 64 * first, stop - 64 * first, run.status.is_held)
     paint(edit wanted, run.start - 64 * first, stop - 64 * first, run.status.is_wanted)
   }
@@ -111,6 +173,10 @@ const stride = 8
 
 // Gives the bits in `start..end` this value, and some of those after them too.
 inline fn paint(edit bitmap: [u64], start: Size, end: Size, is_set: Bool) {
+  claim every tile in 0..end {
+    is_in(bitmap, tile) == if tile < start { is_in(old bitmap, tile) } else { is_set }
+  }
+
   ink = if is_set { u64.max_value() } else { 0 }
   kept = lanes_below(start % 64)
   bitmap[start / 64] = bitmap[start / 64] & kept | ink & ~kept
