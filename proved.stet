@@ -1,9 +1,12 @@
 // Laws about several calls. This file is only here for its proofs, and can't be imported by users.
 import ./center/clique { Plan }
-import ./center/planner { Planner, Receipt }
-import ./radio/ack { Ack }
-import ./radio/ids { Tile }
+import ./center/planner {
+  Planner, Receipt, has_heard, knows_only_its_map, knows_the_same, knows_the_same_of,
+}
+import ./radio/ack { Ack, status_by }
+import ./radio/ids { Tile, Vehicle }
 import ./radio/packet
+import ./radio/parts { Part }
 import ./radio/xor { byte_of, mixed_byte }
 import ./vehicle/receiver { Receiver, Update, can_use, copies_for, left_of }
 
@@ -24,6 +27,96 @@ pub fn reply_then_acknowledge(edit receiver: Receiver, edit planner: Planner) ->
 
   message = receiver.next_ack().encode()
   planner.acknowledge(Ack.decode(message))
+}
+
+// Whichever part of a vehicle's reply arrives, and whatever the center has had before, it isn't
+// refused. Unless it's stale, it changes what the center knows of just its own tiles, to just what
+// the vehicle said of them.
+pub fn one_part_then_receive(
+  edit receiver: Receiver,
+  limit: Int,
+  pick: Size,
+  edit planner: Planner,
+) -> (Part, Receipt) {
+  spec before = old planner
+  spec vehicle = (old receiver).vehicle
+
+  proved require limit >= 64 and receiver.vehicle < planner.vehicle_count
+  proved require receiver.tile_count == planner.tile_count and receiver.edition == planner.edition
+  claim succeeds and result.0.bytes.size <= limit
+  claim if succeeds {
+    every tile: Tile {
+      if result.1 is :applied and result.0.start <= tile < result.0.end {
+        planner.is_delivered(vehicle, tile) == receiver.holds(tile)
+          and planner.is_needed(vehicle, tile) == receiver.needs(tile)
+          and not planner.is_unheard(vehicle, tile)
+      } else {
+        knows_the_same_of(planner, before, vehicle, tile)
+      }
+    }
+  }
+
+  claim every other: Vehicle { other == vehicle or knows_the_same(planner, before, other) }
+
+  reply = receiver.next_parts(limit)
+  piece = reply[pick % reply.size]
+  receipt = planner.receive(piece.bytes)
+  (piece, receipt)
+}
+
+// Once all of a new reply's parts have arrived in order, the center knows just what the whole reply
+// would have told it, and no tile is unheard.
+pub fn all_parts_then_receive(edit receiver: Receiver, limit: Int, edit planner: Planner) {
+  spec whole = (old receiver).whole_reply()
+
+  proved require limit >= 64 and receiver.vehicle < planner.vehicle_count
+  proved require receiver.tile_count == planner.tile_count and receiver.edition == planner.edition
+  proved require if planner.last_sequence(receiver.vehicle) is some(last) {
+    last < receiver.whole_reply().sequence
+  }
+
+  claim succeeds
+    and is_up_to_date(planner, receiver)
+    and every tile: Tile { not planner.is_unheard(receiver.vehicle, tile) }
+
+  reply = receiver.next_parts(limit)
+  for n, piece in reply {
+    spec covered = reply.get(n - 1)?.end else 0
+
+    invariant planner.vehicle_count == old planner.vehicle_count
+      and planner.tile_count == old planner.tile_count
+      and planner.edition == old planner.edition
+    invariant if n == 0 {
+      planner.last_sequence(whole.vehicle) == (old planner).last_sequence(whole.vehicle)
+    } else {
+      planner.last_sequence(whole.vehicle) == whole.sequence
+    }
+
+    invariant every tile in 0..covered {
+      has_heard(planner, whole.vehicle, tile, status_by(whole, tile))
+    }
+
+    invariant n == 0
+      or every tile in covered..planner.tile_count { planner.awaits(whole.vehicle, tile) }
+
+    planner.receive(piece.bytes)
+  }
+
+  proof knows_only_its_map(planner, whole.vehicle)
+}
+
+// No part from a vehicle of another edition changes what the center knows.
+pub fn part_to_other_edition(
+  edit receiver: Receiver,
+  limit: Int,
+  pick: Size,
+  edit planner: Planner,
+) {
+  proved require limit >= 64 and receiver.edition != planner.edition
+  claim fails and identical(planner, old planner)
+
+  reply = receiver.next_parts(limit)
+  planner.receive(reply[pick % reply.size].bytes)
 }
 
 // If the center is up to date and the vehicle's copies are right, then each repair that a plan

@@ -11,9 +11,6 @@ import ./radio/frame
 import ./radio/ids
 import ./radio/parts
 import ./vehicle/receiver
-import ./radio/runs
-
-pub type Status = runs.Status
 
 pub type Tile = ids.Tile
 pub type Vehicle = ids.Vehicle

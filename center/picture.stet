@@ -1,7 +1,7 @@
 // What the center keeps of a vehicle's replies: the newest news of each tile.
 import masks
 import ../radio/ids { Count, Tile }
-import ../radio/runs { Bitmaps, lanes_before }
+import ../radio/runs { Bitmaps, Status, lanes_before }
 import ./grid
 import ./packed_set { PackedSet, chunk_of, word_of }
 import ./stretches { Stretches }
@@ -15,6 +15,9 @@ pub data Picture {
   // The tiles that a part with this sequence number may still cover.
   awaited: Stretches,
 }
+
+// The number of any bit of any word, even far past the end of a map.
+pub type Bit = Int where 0 <= it < 64 * (1 << 56) + 64
 
 // What a reply says of 64 tiles.
 pub data Word { held: u64, wanted: u64 }
@@ -103,6 +106,10 @@ pub simd fn Picture.patch(edit self, start: Tile, end: Count, news: Bitmaps) -> 
   spec before = old self
 
   proved require news.first == first_word_for(start)
+  claim every tile: Bit {
+    @status(tile) == if start <= tile < end { news.status(tile) } else { before.status(tile) }
+  }
+
   claim are_the_changes(result, before, self)
 
   @held.prefetch()
@@ -110,13 +117,23 @@ pub simd fn Picture.patch(edit self, start: Tile, end: Count, news: Bitmaps) -> 
 
   var changes = List<Change>()
   for chunk in start / 4096..end.ceil_div(4096) {
+    invariant lists_patches(changes, before, start, end, news, 64 * chunk)
+
     held = chunk_of(news.held, chunk - start / 4096)
     wanted = chunk_of(news.wanted, chunk - start / 4096)
     differences = @held.differences(chunk, held) | @wanted.differences(chunk, wanted)
+    prove every at in 64 * chunk..64 * chunk + 64 {
+      has_bit(differences, at - 64 * chunk)
+        or patched(before, start, end, news, at) == before.word_at(at)
+    }
+
     grid.each_member(differences, chunk, at => {
+      invariant lists_patches(changes, before, start, end, news, at)
+
       said = Word { held: word_of(held, at % 64), wanted: word_of(wanted, at % 64) }
       known = @word(at)
       after = known.mixed_with(said, lanes: lanes_before(end, at) & ~lanes_before(start, at))
+      prove after == patched(before, start, end, news, at)
       if after != known {
         if changes.is_empty() { changes.reserve(24) }
         changes.push(Change { at, before: known, after })
@@ -124,15 +141,32 @@ pub simd fn Picture.patch(edit self, start: Tile, end: Count, news: Bitmaps) -> 
     })
   }
 
-  for change in changes {
+  for done, change in changes {
+    invariant every at: Size {
+      @word_at(at)
+        == if done == changes.size or at < changes[done].at {
+          patched(before, start, end, news, at)
+        } else {
+          before.word_at(at)
+        }
+    }
+
     @held.put(change.at, change.after.held)
     @wanted.put(change.at, change.after.wanted)
+  }
+
+  prove every tile: Bit {
+    @status(tile) == if start <= tile < end { news.status(tile) } else { before.status(tile) }
+  } by {
+    patch_keeps_to_its_tiles(before, start, end, news, tile)
   }
 
   changes
 }
 
 inline fn Word.mixed_with(self, other: Word, lanes: u64) -> Word {
+  claim if lanes == 0 or other == self { result == self }
+
   Word {
     held: @held & ~lanes | other.held & lanes,
     wanted: @wanted & ~lanes | other.wanted & lanes,
@@ -141,6 +175,12 @@ inline fn Word.mixed_with(self, other: Word, lanes: u64) -> Word {
 
 pub spec fn Picture.word_at(self, at: Int) -> Word {
   Word { held: @held.word_at(at), wanted: @wanted.word_at(at) }
+}
+
+pub spec fn Picture.status(self, tile: Int) -> Status { @word_at(tile / 64).status(tile % 64) }
+
+spec fn Word.status(self, lane: Int) -> Status {
+  Status { is_held: has_bit(@held, lane), is_wanted: has_bit(@wanted, lane) }
 }
 
 // Its words for a map of this size.
@@ -211,4 +251,46 @@ spec fn follows(set: PackedSet, before: PackedSet, bitmap: [u64], changes: [Chan
     and every at: Size {
       set.word_at(at) == before.word_at(at) or set.word_at(at) == word_of(bitmap, at)
     }
+}
+
+// A word as a patch leaves it.
+spec fn patched(before: Picture, start: Tile, end: Count, news: Bitmaps, at: Size) -> Word {
+  if at < start / 64 or 64 * at >= end { return before.word_at(at) }
+  said = word_in(news.held, news.wanted, at - news.first)
+  before.word_at(at).mixed_with(said, lanes: lanes_before(end, at) & ~lanes_before(start, at))
+}
+
+// Whether these are just the words before `next` that a patch changes, in order.
+spec fn lists_patches(
+  changes: [Change],
+  before: Picture,
+  start: Tile,
+  end: Count,
+  news: Bitmaps,
+  next: Int,
+) -> Bool {
+  are_in_order(changes)
+    and every change in changes {
+      change.at < next
+        and change.before == before.word_at(change.at)
+        and change.after == patched(before, start, end, news, change.at)
+        and change.before != change.after
+    }
+    and every at: Size {
+      at >= next
+        or before.word_at(at) == patched(before, start, end, news, at)
+        or any change in changes { change.at == at }
+    }
+}
+
+proof fn patch_keeps_to_its_tiles(
+  before: Picture,
+  start: Tile,
+  end: Count,
+  news: Bitmaps,
+  tile: Bit,
+) {
+  require 64 * news.first <= start
+  claim patched(before, start, end, news, tile / 64).status(tile % 64)
+    == if start <= tile < end { news.status(tile) } else { before.status(tile) }
 }

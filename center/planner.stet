@@ -1,8 +1,9 @@
 // The center's side: what each vehicle is known to hold and need, and what to broadcast next.
-import ../radio/ack { Ack, words_of }
+import ../radio/ack { Ack, status_by, words_of }
 import ../radio/frame { FrameError }
 import ../radio/ids { Count, Edition, Tile, Vehicle }
 import ../radio/report { Report }
+import ../radio/runs { Status }
 import ./clique { Clique, Plan }
 import ./index { Index }
 import ./line { Urgency }
@@ -25,7 +26,7 @@ pub type Planner {
   claim @index.has_heard(@latest)
   claim every vehicle: Vehicle, tile: Tile {
     if @is_unheard(vehicle, tile) {
-      not @is_delivered(vehicle, tile) and not @is_needed(vehicle, tile)
+      tile < @tile_count and not @is_delivered(vehicle, tile) and not @is_needed(vehicle, tile)
     }
   }
   tested claim @index.line.is_in_order()
@@ -97,6 +98,9 @@ pub fn Planner.is_needed(self, vehicle: Vehicle, tile: Tile) -> Bool {
 // How many tiles no applied reply or part has covered, since the vehicle was last forgotten or its
 // numbers restarted. They're neither delivered nor needed, so its map may have gaps there.
 pub fn Planner.unheard_count(self, vehicle: Vehicle) -> Int {
+  claim (result == 0) == every tile: Tile { not @is_unheard(vehicle, tile) }
+
+  prove @tile_count == 0 or @latest.get(vehicle) is some(some(_)) or @is_unheard(vehicle, 0)
   if vehicle < @vehicle_count and @latest[vehicle] is some(picture) {
     picture.unheard.count()
   } else {
@@ -158,7 +162,27 @@ pub fn Planner.acknowledge(edit self, ack: Ack) -> ignorable Receipt fails AckEr
 // Takes a message from the radio, which may be a whole reply or one part of one. A part replaces
 // what's known of its own tiles, unless it's stale, and leaves the rest.
 pub fn Planner.receive(edit self, message: [u8]) -> ignorable Receipt fails FrameError | AckError {
-  claim if fails or result is :stale { identical(self, old self) }
+  spec before = old self
+
+  claim if fails or result is :stale { identical(self, before) }
+  claim if report.decode(message) fails and Ack.decode(message) fails { fails FrameError(_) }
+
+  claim if report.decode(message) returns news {
+    succeeds == accepts_part(before, news)
+      and if succeeds {
+        (result is :stale) == finds_stale(before, news)
+          and (result is :stale or has_applied_part(self, before, news))
+      }
+  }
+
+  claim if Ack.decode(message) returns ack {
+    succeeds == accepts(before, ack)
+      and if succeeds {
+        (result is :stale)
+            == (before.last_sequence(ack.vehicle) is some(last) and ack.sequence <= last)
+          and (result is :stale or has_applied(self, before, ack))
+      }
+  }
 
   if frame.looks_like(:report, message) {
     @acknowledge_part(report.decode(message))
@@ -168,6 +192,19 @@ pub fn Planner.receive(edit self, message: [u8]) -> ignorable Receipt fails Fram
 }
 
 fn Planner.acknowledge_part(edit self, news: Report) -> Receipt fails AckError {
+  claim succeeds == accepts_part(old self, news)
+  claim if succeeds { (result is :stale) == finds_stale(old self, news) }
+  claim if fails or result is :stale {
+    identical(self, old self)
+  } else {
+    has_applied_part(self, old self, news)
+  }
+
+  claim @vehicle_count == old @vehicle_count
+    and @tile_count == old @tile_count
+    and @edition == old @edition
+  claim every tile in 0..@tile_count { @urgency(tile) == (old self).urgency(tile) }
+
   if news.edition != @edition { fail :other_edition(news.edition) }
   if news.vehicle >= @vehicle_count { fail :unknown_vehicle(news.vehicle) }
   if news.end > @tile_count { fail :unknown_tile(max(news.start, @tile_count)) }
@@ -175,13 +212,39 @@ fn Planner.acknowledge_part(edit self, news: Report) -> Receipt fails AckError {
 
   is_newer = @last_sequence(news.vehicle) != news.sequence
   var picture = @latest[news.vehicle].take() else Picture.blank(@tile_count)
+  spec before = picture
   changes = picture.patch(news.start, news.end, news.draw(first_word_for(news.start)))
+  prove every tile: Tile {
+    spec status = if news.start <= tile < news.end {
+      news.status(tile)
+    } else {
+      before.status(tile)
+    }
+
+    picture.held.has(tile) == status.is_held and picture.wanted.has(tile) == status.is_wanted
+  }
+
+  prove @index.agrees_on(news.vehicle)
+  proof tally.stays_within(before, picture, @index.told[news.vehicle], @tile_count)
+  proof tally.changes_lead_on(changes, before, picture, @index.told[news.vehicle], @tile_count)
   @index.revise(news.vehicle, picture, changes)
   picture.sequence = news.sequence
   if is_newer { picture.awaited = Stretches.of_map(@tile_count) }
   picture.awaited.remove(news.start, news.end)
   picture.unheard.remove(news.start, news.end)
   @latest[news.vehicle] = picture
+  prove every other: Vehicle {
+    other == news.vehicle or knows_the_same(self, old self, other)
+  }
+
+  prove every tile in news.start..news.end {
+    has_heard(self, news.vehicle, tile, news.status(tile))
+  }
+
+  prove every tile: Tile {
+    news.start <= tile < news.end or knows_the_same_of(self, old self, news.vehicle, tile)
+  }
+
   :applied
 }
 
@@ -306,6 +369,59 @@ pub spec fn Planner.awaits(self, vehicle: Vehicle, tile: Tile) -> Bool {
   @latest.get(vehicle) is some(some(picture)) and picture.awaited.has(tile)
 }
 
+pub spec fn accepts(planner: Planner, ack: Ack) -> Bool {
+  ack.edition == planner.edition and ack.vehicle < planner.vehicle_count and every tile: Size {
+    if ack.held.has(tile) or ack.wanted.has(tile) { tile < planner.tile_count }
+  }
+}
+
+pub spec fn accepts_part(planner: Planner, news: Report) -> Bool {
+  news.edition == planner.edition
+    and news.vehicle < planner.vehicle_count
+    and news.end <= planner.tile_count
+}
+
+pub spec fn finds_stale(planner: Planner, news: Report) -> Bool {
+  last = planner.last_sequence(news.vehicle) else return false
+  news.sequence < last
+    or news.sequence == last
+      and (news.start == news.end
+        or any tile in news.start..news.end { not planner.awaits(news.vehicle, tile) })
+}
+
+// Whether it has heard this of a tile, and awaits no more of it under the vehicle's newest number.
+pub spec fn has_heard(planner: Planner, vehicle: Vehicle, tile: Tile, status: Status) -> Bool {
+  planner.is_delivered(vehicle, tile) == status.is_held
+    and planner.is_needed(vehicle, tile) == (status.is_wanted and not status.is_held)
+    and not planner.is_unheard(vehicle, tile)
+    and not planner.awaits(vehicle, tile)
+}
+
+pub spec fn has_applied(after: Planner, before: Planner, ack: Ack) -> Bool {
+  after.last_sequence(ack.vehicle) == ack.sequence
+    and every tile: Tile { has_heard(after, ack.vehicle, tile, status_by(ack, tile)) }
+    and every other: Vehicle { other == ack.vehicle or knows_the_same(after, before, other) }
+}
+
+// Whether just a part's own tiles have changed, to just what it says of them. If its number is new,
+// all the map's other tiles are awaited under it.
+pub spec fn has_applied_part(after: Planner, before: Planner, news: Report) -> Bool {
+  is_newer = before.last_sequence(news.vehicle) != news.sequence
+  after.last_sequence(news.vehicle) == news.sequence
+    and every tile: Tile {
+      if news.start <= tile < news.end {
+        has_heard(after, news.vehicle, tile, news.status(tile))
+      } else {
+        knows_the_same_of(after, before, news.vehicle, tile)
+          and after.awaits(news.vehicle, tile)
+            == if is_newer { tile < after.tile_count } else { before.awaits(news.vehicle, tile) }
+      }
+    }
+    and every other: Vehicle {
+      other == news.vehicle or knows_the_same(after, before, other)
+    }
+}
+
 pub spec fn knows_the_same(a: Planner, b: Planner, vehicle: Vehicle) -> Bool {
   a.last_sequence(vehicle) == b.last_sequence(vehicle) and every tile: Tile {
     knows_the_same_of(a, b, vehicle, tile) and a.awaits(vehicle, tile) == b.awaits(vehicle, tile)
@@ -345,4 +461,15 @@ proof fn index_agrees_with_replies(planner: Planner) {
   } by {
     index.index_says_of(planner.index, tile)
   }
+}
+
+// No tile past the map's end is delivered or needed.
+pub proof fn knows_only_its_map(planner: Planner, vehicle: Vehicle) {
+  claim every tile: Tile {
+    tile < planner.tile_count
+      or not planner.is_delivered(vehicle, tile) and not planner.is_needed(vehicle, tile)
+  }
+
+  index_agrees_with_replies(planner)
+  prove vehicle >= planner.vehicle_count or planner.index.agrees_on(vehicle)
 }

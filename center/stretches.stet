@@ -21,7 +21,12 @@ pub fn Stretches.of_map(tile_count: Count) -> Stretches {
   Stretches { list: if tile_count == 0 { [] } else { [Stretch { start: 0, end: tile_count }] } }
 }
 
-pub fn Stretches.count(self) -> Int { @list.sum(stretch => stretch.end - stretch.start) }
+pub fn Stretches.count(self) -> Int {
+  claim (result == 0) == every tile: Tile { not @has(tile) }
+
+  prove if @list.first() is some(first) { @has(first.start) }
+  @list.sum(stretch => stretch.end - stretch.start)
+}
 
 pub fn Stretches.has_all(self, start: Tile, end: Count) -> Bool {
   require start < end

@@ -124,8 +124,8 @@ simd fn read_bitmap(bytes: [u8]) -> BitSet {
   BitSet.of_words(bytes.load_le64s(word => word))
 }
 
-pub spec fn Ack.status(self, tile: Int) -> Status {
-  Status { is_held: @held.has(tile), is_wanted: @wanted.has(tile) }
+pub spec fn status_by(ack: Ack, tile: Int) -> Status {
+  Status { is_held: ack.held.has(tile), is_wanted: ack.wanted.has(tile) }
 }
 
 pub spec fn Ack.says_the_same_as(self, other: Ack) -> Bool {

@@ -23,7 +23,9 @@ pub fn split(ack: Ack, tile_count: Count, limit: Int) -> List<Part> {
 
   var parts = List<Part>(), start: Count = 0
   while start < tile_count {
-    invariant cover(parts, start) and every piece in parts { piece.is_part_of(ack, limit) }
+    invariant cover(parts, start)
+      and parts.is_empty() == (start == 0)
+      and every piece in parts { piece.is_part_of(ack, limit) }
     decreases tile_count - start
 
     next = longest_part(ack, start, tile_count, room: limit - base_allowance)
@@ -64,6 +66,8 @@ pub spec fn Part.is_part_of(self, ack: Ack, limit: Int) -> Bool {
 
 // Whether each part starts where the one before ends, from tile 0 up to `end`.
 pub spec fn cover(parts: [Part], end: Int) -> Bool {
-  (parts.last()?.end else 0) == end
-    and every n, piece in parts { piece.start == (parts.get(n - 1)?.end else 0) }
+  (parts.last()?.end else 0) == end and every n, piece in parts {
+    piece.start == (parts.get(n - 1)?.end else 0)
+      and (piece.start < piece.end <= end or parts.size == 1 and piece.end == 0)
+  }
 }

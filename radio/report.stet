@@ -18,7 +18,7 @@
 //
 //   4 bytes    the tiles that are held
 //   4 bytes    the tiles that are wanted
-import ./ack { Ack, words_of }
+import ./ack { Ack, status_by, words_of }
 import ./frame { FrameError }
 import ./ids { Count, Edition, Tile, Vehicle }
 import ./runs { Bitmaps, Run, Status, divide, status_in }
@@ -51,7 +51,7 @@ pub fn encode(ack: Ack, start: Tile, end: Count, all_runs: [Run]?) -> List<u8> {
   require start < end or start == 0 and end == 0
   proved require if all_runs is some(list) {
     divide(list, start, end)
-      and every tile in start..end { status_in(list, tile) == ack.status(tile) }
+      and every tile in start..end { status_in(list, tile) == status_by(ack, tile) }
   }
 
   claim decode(result).is_part_of(ack, start, end)
@@ -266,7 +266,7 @@ pub spec fn Report.is_part_of(self, ack: Ack, start: Int, end: Int) -> Bool {
     and @sequence == ack.sequence
     and @start == start
     and @end == end
-    and every tile in start..end { @status(tile) == ack.status(tile) }
+    and every tile in start..end { @status(tile) == status_by(ack, tile) }
 }
 
 spec fn status_in_groups(bytes: [u8], start: Int, tile: Int) -> Status {

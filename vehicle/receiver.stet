@@ -150,6 +150,7 @@ pub fn Receiver.next_ack(edit self) -> Ack {
 // They share one number, from the same series as whole replies.
 pub fn Receiver.next_parts(edit self, limit: Int) -> List<Part> {
   require limit >= parts.min_limit
+  claim parts.are_parts_of(result, (old self).whole_reply(), @tile_count, limit)
   claim @next_sequence > old @next_sequence
   claim identical(self, Receiver { ..old self, next_sequence: @next_sequence })
 
@@ -290,6 +291,17 @@ fn Receiver.blame(self, repair: Packet) -> PacketError {
   }
 
   :unreadable(:damaged)
+}
+
+// What `next_ack` would return.
+pub spec fn Receiver.whole_reply(self) -> Ack {
+  Ack {
+    edition: @edition,
+    vehicle: @vehicle,
+    sequence: @next_sequence,
+    held: @held,
+    wanted: @wanted,
+  }
 }
 
 pub spec fn Receiver.wants(self, tile: Tile) -> Bool { @wanted.has(tile) }

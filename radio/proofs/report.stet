@@ -85,7 +85,7 @@ proof fn runs_read_back(message: [u8], ack: Ack, start: Tile, end: Count, list: 
   require has_header(message, ack, start, end, runs_form), divide(list, start, end)
   require rest_of(message).size == if is_wide { 5 * list.size } else { 3 * list.size }
   require lists(rest_of(message), list, start, is_wide, list.size), message.size <= 1 << 48
-  require every tile in start..end { status_in(list, tile) == ack.status(tile) }
+  require every tile in start..end { status_in(list, tile) == status_by(ack, tile) }
 
   claim decode(message).is_part_of(ack, start, end)
 
@@ -98,7 +98,7 @@ proof fn groups_read_back(message: [u8], ack: Ack, start: Tile, end: Count) {
   require has_header(message, ack, start, end, groups_form), start < end or start == 0
   require rest_of(message).size == groups_size(start, end), message.size <= 1 << 48
   require every tile in start..end {
-    status_in_groups(rest_of(message), start, tile) == ack.status(tile)
+    status_in_groups(rest_of(message), start, tile) == status_by(ack, tile)
   }
 
   claim decode(message).is_part_of(ack, start, end)
