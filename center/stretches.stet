@@ -1,5 +1,5 @@
 // A set of tiles, kept as stretches of consecutive ones. It starts as a whole map and loses a
-// reply's parts one by one, so it has few stretches however large the map is.
+// reply's parts one by one, so it has about one stretch for each part that's lost or late.
 import ../radio/ids { Count, Tile }
 
 data Stretch { start: Count, end: Count }

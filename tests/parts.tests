@@ -1,7 +1,9 @@
 // Replies in parts, from a vehicle to the center.
 import bitset { BitSet }
 import random
-import tilecast { Ack, AckError, Count, Edition, FrameError, Part, Planner, Receiver, Vehicle }
+import tilecast {
+  Ack, AckError, Count, Edition, FrameError, Part, Planner, Receipt, Receiver, Vehicle,
+}
 import ../radio/frame
 
 type Knowledge = delivered | needed | neither
@@ -230,4 +232,32 @@ test "a smaller map's parts leave the rest unheard, and its whole reply doesn't"
   expect planner.unheard_count(0) == 40
   planner.acknowledge(Ack { vehicle: 0, sequence: 1, held: BitSet.new(), wanted: BitSet.new() })
   expect planner.unheard_count(0) == 0
+}
+
+test "a part that's altered and sealed again is applied or refused, and never panics" (
+  seed: u32,
+  edits: List<(u8, u8)>,
+) {
+  var rng = random.new(seed), planner = Planner.new(2, 300), receiver = Receiver.new(0, 300)
+  share = [0.0, 0.02, 0.5][rng.below(3)]
+  for tile in 0..300 {
+    if rng.chance(share) { receiver.store(tile, []) }
+  }
+
+  reply = receiver.next_parts(64 + rng.below(64))
+  for (place, byte) in edits {
+    var body = copy frame.open(:report, reply[rng.below(reply.size)].bytes)
+    at = Int(place) % body.size
+    body[at] = byte
+    if rng.chance(0.1) { body.truncate(rng.below(body.size)) }
+
+    before = (planner.last_sequence(0), planner.unheard_count(0))
+    altered = frame.seal(:report, body.size, (edit message) => message.extend(body))
+    receipt = planner.receive(altered) catch _ { Receipt.stale }
+    if receipt is :stale {
+      expect (planner.last_sequence(0), planner.unheard_count(0)) == before
+    }
+
+    _ = planner.next_plan()
+  }
 }

@@ -200,9 +200,7 @@ fn run(map: [List<u8>], seed: Int, replies: Replies, name: Str, max_tiles: Int) 
   city.mend(map, max_tiles)
   mend_time = Clock.monotonic() - ready
 
-  Log.line(
-    "{replies.title}, {name}: set up in {(ready - start).ms()} ms, mended in {mend_time.ms()} ms"
-  )
+  Log.line("set up in {(ready - start).ms()} ms, mended in {mend_time.ms()} ms")
   Console.print("{replies.title}, {name}: {city.reply_bytes} bytes of replies")
   Console.print("  {city.packet_count} packets, {city.repair_count} repairs, {city.digest.hex(16)}")
 }
