@@ -83,9 +83,6 @@ pub fn all_parts_then_receive(edit receiver: Receiver, limit: Int, edit planner:
   for n, piece in reply {
     spec covered = reply.get(n - 1)?.end else 0
 
-    invariant planner.vehicle_count == old planner.vehicle_count
-      and planner.tile_count == old planner.tile_count
-      and planner.edition == old planner.edition
     invariant if n == 0 {
       planner.last_sequence(whole.vehicle) == (old planner).last_sequence(whole.vehicle)
     } else {

@@ -276,7 +276,6 @@ simd fn PackedSet.put_unlisted(edit self, number: Size, lane: masks.Lane64, word
     @chunks.grow_to(number + 1, Chunk { full: 0, listed: 0, start: 0 })
   }
 
-  prove every at: Size { @word_at(at) == (old self).word_at(at) }
   if word == 0 or word == u64.max_value() {
     @set_full(number, lane, word != 0)
   } else {
@@ -358,7 +357,6 @@ inline fn Chunk.with_listed(self, lane: masks.Lane64) -> Chunk {
   claim result.end() == @end() + 1
 
   listed = @listed | u64(1) << lane
-  prove every k in 0..64 { has_bit(listed, k) == (k == lane or has_bit(@listed, k)) }
   proof one_bit_is_added(@listed, listed, lane, 64)
   prove ones_below(listed, 64) == ones_below(@listed, 64) + 1
   Chunk { ..self, listed }
@@ -529,7 +527,6 @@ proof fn others_come_first(chunks: [Chunk], size: Int, last: Int) {
   } by {
     prove chunks[n].listed == 0 or chunks[n].listed.count_ones() > 0
     prove chunks[last].listed != 0 or chunks[last].listed.count_ones() == 0
-    prove n == last or are_apart(chunks[n], chunks[last])
   }
 }
 

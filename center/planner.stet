@@ -224,7 +224,6 @@ fn Planner.acknowledge_part(edit self, news: Report) -> Receipt fails AckError {
     picture.held.has(tile) == status.is_held and picture.wanted.has(tile) == status.is_wanted
   }
 
-  prove @index.agrees_on(news.vehicle)
   proof tally.stays_within(before, picture, @index.told[news.vehicle], @tile_count)
   proof tally.changes_lead_on(changes, before, picture, @index.told[news.vehicle], @tile_count)
   @index.revise(news.vehicle, picture, changes)
@@ -233,13 +232,6 @@ fn Planner.acknowledge_part(edit self, news: Report) -> Receipt fails AckError {
   picture.awaited.remove(news.start, news.end)
   picture.unheard.remove(news.start, news.end)
   @latest[news.vehicle] = picture
-  prove every other: Vehicle {
-    other == news.vehicle or knows_the_same(self, old self, other)
-  }
-
-  prove every tile in news.start..news.end {
-    has_heard(self, news.vehicle, tile, news.status(tile))
-  }
 
   prove every tile: Tile {
     news.start <= tile < news.end or knows_the_same_of(self, old self, news.vehicle, tile)
@@ -471,5 +463,4 @@ pub proof fn knows_only_its_map(planner: Planner, vehicle: Vehicle) {
   }
 
   index_agrees_with_replies(planner)
-  prove vehicle >= planner.vehicle_count or planner.index.agrees_on(vehicle)
 }

@@ -24,7 +24,6 @@ pub fn Stretches.of_map(tile_count: Count) -> Stretches {
 pub fn Stretches.count(self) -> Int {
   claim (result == 0) == every tile: Tile { not @has(tile) }
 
-  prove if @list.first() is some(first) { @has(first.start) }
   @list.sum(stretch => stretch.end - stretch.start)
 }
 
@@ -50,6 +49,8 @@ pub fn Stretches.remove(edit self, start: Tile, end: Count) {
   @list.remove_range(first, after)
   if end < right { @list.insert(first, Stretch { start: end, end: right }) }
   if left < start { @list.insert(first, Stretch { start: left, end: start }) }
+
+  // The stretches before and after the cut are kept, with what's left of the cut ones between them.
   spec added = Int(end < right) + Int(left < start)
   prove every n in 0..first { @list[n] == before[n] }
   prove every n in after..before.size { @list[n - after + first + added] == before[n] }

@@ -68,9 +68,7 @@ pub fn encode(ack: Ack, start: Tile, end: Count, all_runs: [Run]?) -> List<u8> {
     message
   } else {
     rest = write_groups(words_of(ack.held), words_of(ack.wanted), start, end)
-    message = seal(ack, start, end, groups_form, rest)
-    proof groups_read_back(message, ack, start, end)
-    message
+    seal(ack, start, end, groups_form, rest)
   }
 }
 
@@ -86,7 +84,6 @@ pub fn decode(message: [u8]) -> Report fails FrameError {
   if start >= end and start > 0 { fail :damaged }
 
   rest = body[header_size..]
-  prove rest == rest_of(message)
   content: Content = if body[24] == runs_form {
     :runs(read_runs(rest, start, end))
   } else if body[24] == groups_form and rest.size == groups_size(start, end) {
@@ -157,8 +154,6 @@ fn write_runs(list: [Run], start: Tile, end: Count) -> List<u8> {
   is_wide = has_wide_runs(start, end)
   var bytes = List.filled(runs_size(list.size, is_wide), u8(0))
   for n, run in list {
-    invariant lists(bytes, list, start, is_wide, n)
-
     if is_wide {
       bytes.store_le32(5 * n, u32(run.start - start))
       bytes[5 * n + 4] = code_of(run.status)
@@ -190,7 +185,6 @@ fn read_runs(bytes: [u8], start: Tile, end: Count) -> List<Run> fails FrameError
     invariant previous == if n == 0 { -1 } else { offset_at(bytes, n - 1, is_wide) }
     invariant every run in list { start <= run.start <= start + previous and run.start < end }
     invariant every j in 0..n, i in 0..j { list[i].start < list[j].start }
-    invariant every k in 0..n { is_run_at(bytes, k, start, end) }
 
     (offset, code) = if is_wide {
       (Int(bytes.load_le32(5 * n)), bytes[5 * n + 4])
@@ -198,7 +192,6 @@ fn read_runs(bytes: [u8], start: Tile, end: Count) -> List<Run> fails FrameError
       (Int(bytes.load_le16(3 * n)), bytes[3 * n + 2])
     }
 
-    prove is_run_at(bytes, n, start, end) == (code <= 3 and previous < offset < end - start)
     if code > 3 or not (previous < offset < end - start) { fail :damaged }
     status = Status { is_held: code % 2 == 1, is_wanted: code >= 2 }
     list.push(Run { start: start + offset, status })

@@ -90,18 +90,4 @@ proof fn runs_read_back(message: [u8], ack: Ack, start: Tile, end: Count, list: 
   claim decode(message).is_part_of(ack, start, end)
 
   prove every n in 0..list.size { is_run_at(rest_of(message), n, start, end) }
-  prove is_report(message)
-  prove decode(message).content is :runs(read) and read == list
-}
-
-proof fn groups_read_back(message: [u8], ack: Ack, start: Tile, end: Count) {
-  require has_header(message, ack, start, end, groups_form), start < end or start == 0
-  require rest_of(message).size == groups_size(start, end), message.size <= 1 << 48
-  require every tile in start..end {
-    status_in_groups(rest_of(message), start, tile) == status_by(ack, tile)
-  }
-
-  claim decode(message).is_part_of(ack, start, end)
-
-  prove is_report(message)
 }

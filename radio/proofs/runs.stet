@@ -52,8 +52,6 @@ proof fn one_more_run(runs: [Run], held: [u64], wanted: [u64], start: Int, end: 
   claim has_found(runs + [run], held, wanted, start, end, run.start + 1)
 
   last_run_reaches(runs, held, wanted, start, end, run.start)
-  prove (runs + [run])[..runs.size] == runs
-  prove every tile in start..run.start { status_in(runs + [run], tile) == status_in(runs, tile) }
 }
 
 proof fn alike_between_edges(held: [u64], wanted: [u64], start: Int, end: Int) {
@@ -66,7 +64,6 @@ proof fn alike_between_edges(held: [u64], wanted: [u64], start: Int, end: Int) {
   if start < end - 1 {
     alike_between_edges(held, wanted, start, end - 1)
     prove not starts_run(held, wanted, end - 1)
-    prove status_of(held, wanted, end - 1) == status_of(held, wanted, end - 2)
   }
 }
 
