@@ -151,37 +151,44 @@ pub simd fn draw(runs: [Run], end: Count, first: Size) -> Bitmaps {
   claim result.first == first
   claim every tile in start..end { result.status(tile) == status_in(runs, tile) }
 
-  size = end.ceil_div(64) - first + stride
-  var held = List.filled(size, u64(0)), wanted = List.filled(size, u64(0))
+  // Most tiles are held and wanted, so it's quicker to rub out the rest.
+  var held = List.filled(end.ceil_div(64) - first, u64.max_value()), wanted = copy held
   for n, run in runs {
-    invariant every tile in start..(runs.get(n)?.start else end) {
-      status_of(held, wanted, tile - 64 * first) == status_in(runs, tile)
+    invariant every tile in start..end {
+      status_of(held, wanted, tile - 64 * first)
+        == if tile < (runs.get(n)?.start else end) {
+          status_in(runs, tile)
+        } else {
+          Status { is_held: true, is_wanted: true }
+        }
     }
 
     stop = if n + 1 < runs.size { runs[n + 1].start } else { end }
     proof run_has_its_tiles(runs, n, stop)
-    paint(edit held, run.start - 64 * first, stop - 64 * first, run.status.is_held)
-    paint(edit wanted, run.start - 64 * first, stop - 64 * first, run.status.is_wanted)
+    if not run.status.is_held { clear(edit held, run.start - 64 * first, stop - 64 * first) }
+    if not run.status.is_wanted {
+      clear(edit wanted, run.start - 64 * first, stop - 64 * first)
+    }
   }
 
   Bitmaps { first, held, wanted }
 }
 
-// Most runs end within this many words. Always painting that many saves a branch that's hard to
-// predict.
-const stride = 8
-
-// Gives the bits in `start..end` this value, and some of those after them too.
-inline fn paint(edit bitmap: [u64], start: Size, end: Size, is_set: Bool) {
-  claim every tile in 0..end {
-    is_in(bitmap, tile) == if tile < start { is_in(old bitmap, tile) } else { is_set }
+inline fn clear(edit bitmap: [u64], start: Size, end: Size) {
+  proved require start < end
+  claim every tile: Size {
+    is_in(bitmap, tile) == (is_in(old bitmap, tile) and not (start <= tile < end))
   }
 
-  ink = if is_set { u64.max_value() } else { 0 }
-  kept = lanes_below(start % 64)
-  bitmap[start / 64] = bitmap[start / 64] & kept | ink & ~kept
-  bitmap[start / 64 + 1..][..stride].fill(ink)
-  for at in start / 64 + 1 + stride..end.ceil_div(64) { bitmap[at] = ink }
+  (first, last) = (start / 64, (end - 1) / 64)
+  (before, after) = (lanes_below(start % 64), ~lanes_below((end - 1) % 64) <<% 1)
+  if first == last {
+    bitmap[first] &= before | after
+  } else {
+    bitmap[first] &= before
+    bitmap[first + 1..last].fill(0)
+    bitmap[last] &= after
+  }
 }
 
 pub spec fn is_in(bitmap: [u64], tile: Int) -> Bool {
