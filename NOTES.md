@@ -34,7 +34,7 @@ part's *allowance* is 48 bytes, plus the smaller of:
 In order, a reply's parts cover the map exactly once. Each has as many tiles as keep its allowance
 within the limit, and is no longer than its allowance.
 - A whole reply covers every tile of the center's map. A part covers only its own, so if a vehicle's
-  map is smaller than the center's, its parts leave the rest unheard.
+  map is smaller than the center's, its parts leave the rest as they were.
 - A reply or a part is stale if its number is below the vehicle's newest. With the newest number, it's
   stale if the center has had any of its tiles under that number, or has since forgotten the vehicle.
 - A map with no tiles has one part, which covers none. It's stale unless its number is higher than the

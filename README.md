@@ -47,16 +47,57 @@ carry on. demo/main.stet does, and is the place to start from. Its twelve vehicl
 their messages, and are mended by 39 packets, where one tile at a time takes 140. Build it with
 `stet build demo/main.stet -o tmp/demo`.
 
+## Short replies
+A whole reply takes up to two bits for each tile of the map, however few gaps it reports. `next_parts`
+returns the same reply in parts that cost what their gaps cost, and that each fit a limit in bytes. Each
+part covers a stretch of tiles and is of use alone, so a lost one loses only its own stretch.
+
+```stet
+import city/tilecast { Planner, Receiver }
+
+fn main() {
+  var planner = Planner.new(vehicle_count: 1, tile_count: 65_536)
+  var receiver = Receiver.new(vehicle: 0, tile_count: 65_536)
+  for tile in 0..65_536 {
+    if tile % 200 != 7 { receiver.store(tile, "streets".bytes) }
+  }
+
+  for piece in receiver.next_parts(limit: 1500) {
+    Console.print("{piece.bytes.size} bytes cover tiles {piece.start} to {piece.end - 1}")
+
+    // The center takes parts and whole replies alike, in any order.
+    _ = planner.receive(piece.bytes) catch error { Log.line("refused a reply: {error}") }
+    Console.print("{planner.unheard_count(0)} tiles are still unheard")
+  }
+}
+```
+```text
+1482 bytes cover tiles 0 to 48207
+17328 tiles are still unheard
+549 bytes cover tiles 48208 to 65535
+0 tiles are still unheard
+```
+
+**A map may still have gaps when `next_plan` returns none.** A tile that the center hasn't heard of is
+neither delivered nor needed, so keep listening until each vehicle's `unheard_count` is 0. Only
+`planner.receive` reads parts, so update the center before the fleet sends any.
+
+A part takes 30 bytes, and then 3 for each run of tiles that are alike (5 if it covers over 65,536 tiles),
+or two bits a tile where that's shorter. radio/report.stet has the layout, and NOTES.md says where a
+reply is cut and when a part is stale.
+
 ## The calls
 | At the center | What it does |
 |-|-|
 | `Planner.new(vehicle_count, tile_count, edition)` | Starts out having heard from nobody. |
 | `planner.acknowledge(ack)` | Replaces what's known of a vehicle, or returns `:stale` for a late or repeated reply. |
+| `planner.receive(message)` | Takes the bytes of a whole reply or of a part, which replaces what's known of just its own tiles. It returns `:applied` or `:stale`, and fails as `Ack.decode` and `acknowledge` do. |
+| `planner.unheard_count(vehicle)` | How many tiles no applied reply or part has covered, since the start or the last `forget` or `restart_numbers`. |
 | `planner.set_urgency(tile, n)` | From 0, where tiles start, to 255, the most urgent. |
 | `planner.next_plan(max_tiles)` | Returns the `tiles` to mix and the `repairs` that they'd make, or none if nothing is needed. The limit is optional. |
 | `plan.encode(map)` | Returns the packet: 13 bytes, 12 for each ingredient, and as many as the longest tile has. |
-| `planner.is_delivered(vehicle, tile)`, `is_needed` | What the vehicle's newest reply says. |
-| `planner.forget(vehicle)` | Drops a vehicle's tiles and needs, and keeps its newest number. **Call it when one falls silent,** or its needs will hold up the others. Any reply with a higher number brings it back, so if it can send but can't hear, hold back its replies too. |
+| `planner.is_delivered(vehicle, tile)`, `is_needed` | What the vehicle's newest news of that tile says. |
+| `planner.forget(vehicle)` | Drops a vehicle's tiles and needs, and keeps its newest number. **Call it when one falls silent,** or its needs will hold up the others. Any reply or part with a higher number brings it back, so if it can send but can't hear, hold back its replies too. |
 | `planner.restart_numbers(vehicle)` | Drops the number too, for a vehicle whose numbers have started again. **Afterwards a late reply can't be told from a new one.** One from before the restart would be applied, and make the new ones `:stale` until their numbers pass it. A higher `first_sequence` has no such risk. |
 
 | In a vehicle | What it does |
@@ -64,6 +105,7 @@ their messages, and are mended by 39 packets, where one tile at a time takes 140
 | `Receiver.new(vehicle, tile_count, first_sequence, edition)` | Starts with no tiles, wanting all. After a restart, pass a `first_sequence` above any sent before, such as the time in microseconds. Otherwise its replies are `:stale`, and the center goes on believing the last one from before, until it calls `restart_numbers`. |
 | `receiver.receive(packet)` | Returns `:recovered(tile)`, `:nothing_needed` or `:too_many_missing`. If it fails with `:wrong_copy(tile)`, discard that tile. |
 | `receiver.next_ack()` | Returns the next reply. Encoded, it takes 25 bytes and up to 16 for every 64 tiles of the map. Reply now and then even if nothing has changed, in case the last one was lost. |
+| `receiver.next_parts(limit)` | Returns the next reply as one or more `Part`s, numbered in the same series. Each has `bytes` to send, at most `limit` of them, and covers the tiles from `start` up to but not including `end`. The limit is 64 or more. For an `Ack` that you've built, call `ack.encode_parts(tile_count, limit)`. |
 | `get`, `holds`, `store`, `discard`, `set_wanted`, `is_complete` | Read and change the vehicle's own tiles. |
 
 **Give each edition of the map its own number,** from 0 to 2^32 - 1, as in `Planner.new(2, 2, edition: 7)`
@@ -95,10 +137,18 @@ takes about 1,400 µs to send at 6 Mbit/s.
 bench/city/main.stet mends 1,000 vehicles' maps of 65,536 tiles over a lossy radio. Each packet is
 planned, encoded and given to sixteen receivers, and five replies are encoded, decoded and acknowledged.
 
-| Ingredients | Packets | The whole run | For each packet |
-|-|-:|-:|-:|
-| No limit | 39,062 | 2.6 s | 67 µs |
-| At most 16 | 103,771 | 2.4 s | 23 µs |
+| Ingredients | Replies | Packets | Replies' bytes | The whole run | For each packet |
+|-|-|-:|-:|-:|-:|
+| No limit | Whole | 39,062 | 2,860 MB | 3.1 s | 80 µs |
+| No limit | In parts | 39,062 | 215 MB | 4.6 s | 119 µs |
+| No limit | In parts, lost singly | 45,851 | 227 MB | 4.9 s | 106 µs |
+| At most 16 | Whole | 103,771 | 7,570 MB | 3.1 s | 30 µs |
+| At most 16 | In parts | 103,771 | 795 MB | 7.8 s | 75 µs |
+| At most 16 | In parts, lost singly | 93,538 | 751 MB | 7.3 s | 78 µs |
+
+Parts have at most 1,500 bytes. One reply in ten is lost, with all its parts, or else one part in ten is
+lost by itself. The first way gives the same packets as whole replies do. A reply in parts takes about
+8 µs longer to make and apply, which counts for more where packets are small and there are more replies.
 
 bench/main.stet times the plans alone, for vehicles that all want the whole map.
 
@@ -118,23 +168,36 @@ A plan also looks for room for each overdue vehicle. While that whole map is nee
 about 66,000 plans have passed it over. One with a gap that never fits then adds about 10 µs to each plan,
 and 500 with 650 such gaps each add about 600 µs.
 
+A part's time goes by its own tiles and not by the map. bench/parts/main.stet applies a map of four million
+tiles as 65,536 parts in 0.15 s, forward or backward. Scattered holes slow that down: shuffled, they take
+0.8 s, and four times as many take 10 s.
+
 A planner needs a little over one bit for each pair of a vehicle and a tile, and up to one more while
 the vehicle has gaps all over its map. That's 10 to 19 MiB at that size, and about twice as much if wants
-are scattered. A receiver needs its tiles' bytes, and about 8 more for each tile of the map.
+are scattered. Parts add up to 32 bytes for each stretch that's still missing. A receiver needs its tiles' bytes, and about 8 more for each tile of the map.
 
 ## What's proved
 These hold for every fleet, map and message, and are proved of the tuned code itself.
 
 **The center** (center/planner.stet)
-- Each intended receiver needs its tile and, by its newest reply, holds every other ingredient.
+- Each intended receiver needs its tile and, by its newest news of each, holds every other ingredient.
 - There's a plan just when some vehicle needs a tile, and it serves one of the most urgent needs. It
   keeps to `max_tiles`, and has no ingredient twice, or that serves nobody.
-- After a reply is applied, the tiles that count as delivered to that vehicle, and as needed by it,
-  are just those that the reply says. None starts as delivered, `forget` and `restart_numbers` clear
-  them, and nothing else changes them.
-- A reply that isn't refused is stale just when its number is no higher than its vehicle's newest. No call
-  but `restart_numbers` lowers or drops that number.
-- A reply is refused just when it's of another edition, which the error then gives, or names a vehicle or
+- After a whole reply is applied, the tiles that count as delivered to that vehicle, and as needed by it,
+  are just those that the reply says. A part does that for its own tiles, and leaves all others alone.
+  None starts as delivered, `forget` and `restart_numbers` clear them, and nothing else changes them.
+- A tile is unheard from the start, and from `forget` or `restart_numbers`, just until an applied reply
+  or part covers it. An unheard tile is neither delivered nor needed. `unheard_count` is 0 just when no tile is
+  unheard. Its other values are only tested.
+- A whole reply that isn't refused is stale just when its number is no higher than its vehicle's newest. No
+  call but `restart_numbers` lowers or drops that number.
+- A part that isn't refused is stale just when its number is lower than the newest, or is the newest and
+  one of its tiles has been covered under that number, or the vehicle has since been forgotten, or it
+  covers no tiles.
+- A readable part is refused just when it's of another edition, names a vehicle that doesn't exist, or
+  reaches past the map. Which error it gets is only tested. A stale, refused or unreadable one changes
+  nothing, and any other's number becomes its vehicle's newest.
+- A whole reply is refused just when it's of another edition, which the error then gives, or names a vehicle or
   a tile that doesn't exist. A stale or refused one changes nothing, and any other becomes its vehicle's
   newest. A vehicle's first is never stale.
 - `set_urgency` sets that tile's urgency and no other, and no other call changes one.
@@ -145,7 +208,10 @@ These hold for every fleet, map and message, and are proved of the tuned code it
 - A plan's packet has the planner's edition, lists just the plan's tiles, with their sizes and
   fingerprints, and carries their XOR.
 - A reply reads back as it was written.
-- A message whose checksum or kind is wrong is refused, and no bytes can make `Ack.decode` panic.
+- A reply's parts each keep to the limit, and in order they cover the map exactly once. Each reads back
+  with the reply's edition, vehicle and number, and says of each of its tiles just what the reply does.
+- A message whose checksum or kind is wrong is refused, and no bytes can make `Ack.decode`, or the reader
+  of parts, panic.
 
 **A vehicle** (vehicle/receiver.stet)
 - No bytes can make `receive` panic. A packet either adds one wanted tile and leaves the others' bytes
@@ -157,6 +223,7 @@ These hold for every fleet, map and message, and are proved of the tuned code it
   `:wrong_copy` names one that does. It never names any other tile.
 - `store`, `discard` and `set_wanted` each do what they say to one tile, and leave the others alone.
 - A reply lists just the tiles that are held and wanted, and has a higher number than the one before.
+  That holds whether it's whole or in parts.
 
 **Together** (proved.stet, which makes the real calls)
 - If a planner's and a receiver's editions differ, no message from one changes the other. The rest are
@@ -165,6 +232,10 @@ These hold for every fleet, map and message, and are proved of the tuned code it
   it recovers is the center's, byte for byte.
 - The center never refuses a reply from a receiver of its own fleet and map. Unless that's stale, it
   then knows just what the vehicle holds and needs.
+- Nor does it refuse any of that receiver's parts. Unless one is stale, it changes what the center knows
+  of just its own tiles, to just what the vehicle said of them.
+- Once a new reply's parts have all arrived in order, with nothing between, the center knows just what the
+  vehicle holds and needs, and no tile is unheard.
 - While it knows that, and the vehicle's copies are right, each repair that a plan lists for the
   vehicle does happen when the packet arrives.
 
@@ -186,6 +257,16 @@ districts at the edges of the code's 4,096-tile chunks. test/compare.sh does the
 on a large map, such as 1,100 vehicles and 70,000 tiles, and test/city.sh checks a digest of all that
 the city's benchmark broadcasts.
 
+These are tested of parts:
+- Each is no longer than its allowance, and stops short of the map's end only where one more tile would
+  put that over the limit (radio/parts.tests).
+- A reply's parts lead to the same plans as the whole reply, and parts that overlap, disagree or come late
+  do what they do to the plain version (tests/model.tests).
+- A part that's altered and sealed again doesn't make the planner panic, and one that claims billions of
+  tiles is refused at once (tests/parts.tests, test/parts.sh).
+- The city gets the same packets from parts, for 215 MB of replies (test/city.sh). slow/city_time.sh, which
+  `stet test` doesn't run, checks that with no limit on ingredients it takes at most twice as long.
+
 It's also tested that the messages have the layouts that radio/ describes, that a packet and a reply from
 before editions are refused, and that every map is mended over a radio that loses, repeats, reorders and
 damages them (tests/radio.tests).
@@ -195,5 +276,6 @@ that stops a damaged packet, or one that a wrong copy spoils, from yielding a wr
 32 bits, and catch accidents and not forgery, so sign your messages if someone might forge them.
 A number that's out of range is refused if it comes in a message. If your own code passes one to
 `set_urgency`, `urgency`, `forget`, `restart_numbers`, `encode`, `store`, `discard` or `set_wanted`, or
-as an edition, the call panics. So does `next_plan` if `max_tiles` is below 1, and `next_ack` once its
-number reaches 2^64 - 1.
+as an edition, the call panics. So does `next_plan` if `max_tiles` is below 1, and `next_ack` or
+`next_parts` once its number reaches 2^64 - 1. `next_parts` and `encode_parts` panic if the limit is below
+64, and `encode_parts` does if the reply names a tile past `tile_count`.
