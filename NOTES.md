@@ -1,7 +1,12 @@
 # Notes
 
 ## Open questions about the spec
-None.
+**What should become of a tile that's too long for the limit in bytes even by itself,** such as one of
+1,476 bytes with a limit of 1,500? The ticket passes over any tile that would take the packet over the
+limit. Such a tile would then never be sent, which breaks rules 2 and 5, so those win: when it's first in
+line it goes out alone, in a packet that's over the limit. It does so even if a shorter tile is as
+urgent, since it could otherwise be passed over for good. Anywhere else in line, it's passed over. If the
+radio can't carry that packet at all, the map needs shorter tiles, or packets need a new layout.
 
 ## Rules that must always hold
 1. A packet that's meant for my vehicle is one that it can use: by the center's latest news of
@@ -15,15 +20,16 @@ None.
 5. No vehicle is passed over for good in favor of needs that are no more urgent than its own.
    - While no other need is more urgent, my vehicle's need is passed over fewer times than the map
      has tiles.
-   - A packet has room for a need if that would fit, within the limit on ingredients, beside just
-     the packet's more urgent repairs. While a need lasts, fewer than 2 × (vehicles + tiles) packets
-     have room for it without a plan listing some repair for its vehicle. Tiles that nobody needs
-     don't lengthen the wait.
+   - A packet has room for a need if that would fit, within the limits on ingredients and bytes, beside
+     just the packet's more urgent repairs, or if it has no such repairs. While a need lasts, fewer than
+     2 × (vehicles + tiles) packets have room for it without a plan listing some repair for its vehicle.
+     Tiles that nobody needs don't lengthen the wait.
 6. The tile that my vehicle recovers is the center's tile, byte for byte. A packet that's damaged,
    or that a wrong copy of another ingredient spoils, is refused and changes nothing.
 7. A message of another edition never changes my vehicle's map, or what the center knows.
 8. A part changes what the center knows of just its own tiles, to just what my vehicle said of them.
 9. No part is over my limit, and together a reply's parts say exactly what the whole reply would.
+10. Mixing tiles never takes a packet over my limit in bytes, which counts the whole encoded packet.
 
 ## Replies in parts
 A *run* is a longest stretch of a part's tiles that are alike in being held and in being wanted. A
@@ -65,7 +71,9 @@ A plan takes the urgencies from the highest down, until it has `max_tiles` tiles
    Of those needs' tiles, it adds the first in line.
 2. It adds each other tile of this urgency that fits, in the order of the line.
 
-A tile is always added for every needer that it fits.
+A tile is always added for every needer that it fits. With a limit in bytes, a tile only fits, in either
+step, if the plan is still empty or the packet would then be no longer than the limit. One that's too
+long keeps its place in line, and the plan goes on to later tiles.
 
 That keeps rule 5. Say that there are V vehicles, and at most N tiles in line while a need waits.
 A packet that has room for the need, and doesn't serve its vehicle, is one of these:
