@@ -20,6 +20,7 @@ pub type Edition = ids.Edition
 // The center's side.
 pub type Planner = planner.Planner
 pub type Urgency = line.Urgency
+pub type ByteLimit = clique.ByteLimit
 pub type Plan = clique.Plan
 pub type Repair = clique.Repair
 pub type Receipt = planner.Receipt

@@ -36,6 +36,9 @@ pub fn Plan.encode(self, map: [List<u8>]) -> List<u8> {
   packet.encode(@edition, @tiles, map)  // allow(slow-guard): it's one test for each ingredient
 }
 
+// The most bytes that a plan's packet may have, when it's encoded with this map.
+pub data ByteLimit { max_bytes: Int, map: [List<u8>] }
+
 pub data Clique {
   plan: Plan,
   // Those of its tiles whose needers it serves every one of.
@@ -62,12 +65,21 @@ type Search {
   // The tiles that all the local receivers hold, once there is one, and where on the map they are.
   shortlist: Shortlist? = none,
   regions: u64 = u64.max_value(),
+  byte_limit: ByteLimit?,
+  // The size of the longest ingredient so far, which is only kept if there's a limit in bytes.
+  mix_size: Size = 0,
 }
 
 // Takes the tiles in the order of the line, adding each that fits with all the needers that fit.
 // At each urgency after the first, an overdue vehicle's tile goes ahead of the line. The plan is
 // empty if nothing is needed.
-pub simd fn grow(index: Index, latest: [Picture?], waits: Waits, max_tiles: Int) -> Clique {
+pub simd fn grow(
+  index: Index,
+  latest: [Picture?],
+  waits: Waits,
+  max_tiles: Int,
+  byte_limit: ByteLimit?,
+) -> Clique {
   proved require index.is_sound() and index.has_heard(latest) and max_tiles >= 1
   claim result.is_valid(index) and result.plan.tiles.size <= max_tiles
   claim every tile: Size {
@@ -78,7 +90,7 @@ pub simd fn grow(index: Index, latest: [Picture?], waits: Waits, max_tiles: Int)
   }
 
   proof line.tiles_have_seats(index.line)
-  var search = Search.new(index, waits, latest.size, max_tiles)
+  var search = Search.new(index, waits, latest.size, max_tiles, byte_limit)
   var batch = [u32(0); batch_size], size: Size = 0
   for urgency, level in reverse index.line.levels {
     invariant search.is_valid(index) and search.clique.plan.tiles.size + size < max_tiles
@@ -147,7 +159,7 @@ simd fn Search.overdue_tile(
   claim if @clique.plan.tiles.is_empty() { result is none }
 
   if blocks.is_empty() or @clique.plan.tiles.is_empty() { return none }
-  if not grid.overlap(@overdue, @listeners) { return none }
+  if @is_full() or not grid.overlap(@overdue, @listeners) { return none }
 
   // The overdue listeners that would go ahead of the chosen tile's needers.
   var ahead = copy @listeners, chosen: u32? = none
@@ -212,7 +224,13 @@ simd fn Search.next_candidates(self, line: Line, blocks: [u32], from: Size) -> (
   none
 }
 
-inline fn Search.new(index: Index, waits: Waits, vehicle_count: Count, max_tiles: Int) -> Search {
+inline fn Search.new(
+  index: Index,
+  waits: Waits,
+  vehicle_count: Count,
+  max_tiles: Int,
+  byte_limit: ByteLimit?,
+) -> Search {
   proved require index.is_sound()
   claim result.is_valid(index) and result.is_fresh(index)
 
@@ -229,6 +247,7 @@ inline fn Search.new(index: Index, waits: Waits, vehicle_count: Count, max_tiles
     overdue: waits.overdue_among(index.needy, index.line.size),
     receivers: List.filled(index.needy.size, u64(0)),
     roster: Roster.new(vehicle_count),
+    byte_limit,
   }
 }
 
@@ -263,13 +282,29 @@ simd fn Search.add_those_that_fit(edit self, index: Index, latest: [Picture?], t
   }
 }
 
-// Whether every receiver holds the tile, and some listener needs it.
+// Whether every receiver holds the tile, some listener needs it, and it isn't too long.
 inline fn Search.fits(self, index: Index, tile: Tile) -> Bool {
   claim result == @has_room_for(index, tile)
 
   if @shortlist is some(shortlist) and not shortlist.has(tile) { return false }
   needers = index.needers.row(tile)
-  not grid.overlap(needers, @receivers) and grid.overlap(needers, @listeners)
+  not grid.overlap(needers, @receivers)
+    and grid.overlap(needers, @listeners)
+    and not @is_too_long(tile)
+}
+
+// Whether mixing a tile in would take the packet over its limit in bytes. The first tile is taken
+// whatever its size, or one that's too long for any packet would never be sent.
+inline fn Search.is_too_long(self, tile: Tile) -> Bool {
+  limit = @byte_limit else return false
+  count = @clique.plan.tiles.size
+  count > 0 and packet.size_for(count + 1, max(@mix_size, limit.map[tile].size)) > limit.max_bytes
+}
+
+// Whether even an empty tile would take the packet over its limit in bytes.
+inline fn Search.is_full(self) -> Bool {
+  limit = @byte_limit else return false
+  packet.size_for(@clique.plan.tiles.size + 1, @mix_size) > limit.max_bytes
 }
 
 inline fn Search.add(edit self, index: Index, latest: [Picture?], tile: Tile) {
@@ -288,6 +323,7 @@ inline fn Search.add(edit self, index: Index, latest: [Picture?], tile: Tile) {
   @clique.add(tile, needers, @listeners)
   @add_receivers(index, latest, first)
   @keep_holders(index, tile)
+  if @byte_limit is some(limit) { @mix_size = max(@mix_size, limit.map[tile].size) }
 }
 
 // Whether a tile is less urgent than the one that leads the plan.
@@ -410,4 +446,4 @@ inline fn Search.keep_holders(edit self, index: Index, tile: Tile) {
   }
 }
 
-inline fn Search.is_over(self) -> Bool { grid.is_empty(@listeners) or @regions == 0 }
+inline fn Search.is_over(self) -> Bool { grid.is_empty(@listeners) or @regions == 0 or @is_full() }

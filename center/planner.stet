@@ -4,7 +4,7 @@ import ../radio/frame { FrameError }
 import ../radio/ids { Count, Edition, Tile, Vehicle }
 import ../radio/report { Report }
 import ../radio/runs { Status }
-import ./clique { Clique, Plan }
+import ./clique { ByteLimit, Clique, Plan }
 import ./index { Index }
 import ./line { Urgency }
 import ./picture { Picture, first_word_for }
@@ -306,9 +306,16 @@ pub fn Planner.set_urgency(edit self, tile: Tile, urgency: Urgency) {
 // will be sent, so the next call moves on to other tiles that are as urgent. It doesn't assume that
 // the packet will arrive, so a need comes round again until it's acknowledged.
 //
-// Each ingredient takes room in a packet's header, so pass `max_tiles` if frames have a size limit.
-pub fn Planner.next_plan(edit self, max_tiles: Int = Int.max_value()) -> Plan? {
+// If frames have a size limit, pass a `byte_limit` of 64 or more, with the map that you encode
+// with. A tile that's too long for it even alone still goes out in its turn, by itself and over the
+// limit.
+pub fn Planner.next_plan(
+  edit self,
+  max_tiles: Int = Int.max_value(),
+  byte_limit: ByteLimit? = none,
+) -> Plan? {
   require max_tiles >= 1
+  require if byte_limit is some(limit) { limit.max_bytes >= 64 and limit.map.size == @tile_count }
   claim every vehicle: Vehicle { knows_the_same(self, old self, vehicle) }
   claim if result is some(plan) { plan.edition == @edition }
 
@@ -336,7 +343,8 @@ pub fn Planner.next_plan(edit self, max_tiles: Int = Int.max_value()) -> Plan? {
     }
   }
 
-  Clique { plan, fully_served, contenders } = clique.grow(@index, @latest, @waits, max_tiles)
+  Clique { plan, fully_served, contenders } =
+    clique.grow(@index, @latest, @waits, max_tiles, byte_limit)
   proof index_agrees_with_replies(self)
 
   // The other tiles keep their places, or the needers that were left out could be every time.

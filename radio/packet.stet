@@ -51,6 +51,11 @@ pub fn Ingredient.matches(self, bytes: [u8]) -> Bool {
   bytes.size == @size and fingerprint(bytes) == @fingerprint
 }
 
+// How many bytes a whole packet has, frame and all, if its longest ingredient has `mix_size`.
+pub inline fn size_for(ingredient_count: Size, mix_size: Size) -> Int {
+  frame.overhead + header_size + ingredient_size * ingredient_count + mix_size
+}
+
 // Returns the packet that mixes these tiles. `map` has the bytes of every tile, each under 4 GiB.
 pub fn encode(edition: Edition, tiles: [Tile], map: [List<u8>]) -> List<u8> {
   require every tile in tiles { tile < map.size and map[tile].size < 1 << 32 }

@@ -25,6 +25,12 @@ test "a packet reads back with its ingredients and their mix" {
   expect packet.mix == [0x60, 2, 3]
 }
 
+test "a packet's size is known before it's encoded" {
+  expect encode(0, [0], map).size == size_for(1, 0)
+  expect encode(0, [1, 2, 0], map).size == size_for(3, 3)
+  expect size_for(4, 100) == 161
+}
+
 test "a packet that's cut short, or has any bit flipped, is refused" {
   message = encode(0, [2, 1], map)
   for size in 0..message.size { expect decode(message[..size]) fails :damaged }

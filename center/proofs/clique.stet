@@ -51,6 +51,7 @@ spec fn Search.has_room_for(self, index: Index, tile: Tile) -> Bool {
     and any vehicle: Size {
       index.needers.has(tile, vehicle) and is_in(@listeners, vehicle)
     }
+    and not @is_too_long(tile)
 }
 
 // Whether nothing has been added yet.

@@ -1,0 +1,146 @@
+// Plans that keep to a limit in bytes.
+import sim
+import tasks
+import tilecast { ByteLimit, Plan, Planner, Receiver, Repair, Tile, Vehicle }
+
+// There are as many vehicles as tiles, and vehicle n lacks only tile n.
+type Town { map: List<List<u8>>, planner: Planner, fleet: List<Receiver> }
+
+fn Town.new(tile_sizes: [Size]) -> Town {
+  count = tile_sizes.size
+  map = List.filled_by(count, tile => List.filled(tile_sizes[tile], u8(1 + tile)))
+  var planner = Planner.new(count, count)
+  var fleet = List.filled_by(count, vehicle => Receiver.new(vehicle, count))
+  for edit receiver in fleet {
+    for tile, bytes in map { receiver.store(tile, bytes) }
+    receiver.discard(receiver.vehicle)
+    planner.acknowledge(receiver.next_ack())
+  }
+
+  Town { map, planner, fleet }
+}
+
+fn Town.plan(edit self, max_bytes: Int, max_tiles: Int = Int.max_value()) -> Plan {
+  @planner.next_plan(max_tiles, ByteLimit { max_bytes, map: @map }) else panic("a tile is needed")
+}
+
+// Returns the next plan's tiles, and how many bytes its packet has.
+fn Town.packet(edit self, max_bytes: Int, max_tiles: Int = Int.max_value()) -> (List<Tile>, Int) {
+  plan = @plan(max_bytes, max_tiles)
+  (plan.tiles, plan.encode(@map).size)
+}
+
+fn Town.acknowledge(edit self, vehicle: Vehicle) {
+  @fleet[vehicle].store(vehicle, @map[vehicle])
+  @planner.acknowledge(@fleet[vehicle].next_ack())
+}
+
+const one_long_tile: List<Size> = [100, 100, 1460, 100]
+
+test "a packet may be exactly as long as the limit, and no longer" {
+  var town = Town.new([100, 100, 100, 100])
+  expect town.packet(161) == ([0, 1, 2, 3], 161)
+  expect town.packet(160) == ([0, 1, 2], 149)
+  expect town.packet(160) == ([3, 0, 1], 149)
+}
+
+test "a tile that's too long is passed over, and keeps its place in line" {
+  var town = Town.new(one_long_tile)
+  first = town.plan(1500)
+  expect first.tiles == [0, 1, 3] and first.encode(town.map).size == 149
+  expect first.repairs.map(repair => repair.vehicle) == [0, 1, 3]
+
+  second = town.plan(1500)
+  message = second.encode(town.map)
+  expect second.tiles == [2, 0] and message.size == 1497
+  for tile in second.tiles {
+    expect town.fleet[tile].receive(message) == :recovered(tile)
+    expect town.fleet[tile].get(tile) == town.map[tile][..]
+  }
+
+  expect town.plan(1500).tiles == [1, 3, 0]
+}
+
+test "both limits apply, and they may differ from one plan to the next" {
+  var town = Town.new(one_long_tile)
+  expect town.plan(1500, max_tiles: 2).tiles == [0, 1]
+  expect town.packet(1509, max_tiles: 3) == ([2, 3, 0], 1509)
+
+  plan = town.planner.next_plan() else panic("a tile is needed")
+  expect plan.tiles == [1, 2, 3, 0] and plan.encode(town.map).size == 1521
+}
+
+test "an overdue vehicle's tile waits until the more urgent ones leave it enough bytes" {
+  var town = Town.new(one_long_tile)
+  for tile in 0..2 { town.planner.set_urgency(tile, 9) }
+  for _ in 0..100 { expect town.plan(1500).tiles == [0, 1, 3] }
+
+  town.acknowledge(1)
+  expect town.plan(1500).tiles == [0, 2]
+  expect town.plan(1500).tiles == [0, 3]
+  expect town.plan(1500).tiles == [0, 2]
+}
+
+fn panics(planner: Planner, max_bytes: Int, tile_count: Size) -> Bool {
+  map = List.filled(tile_count, List.filled(100, u8(0)))
+  tasks.isolated(() => {
+    var spare = copy planner
+    _ = spare.next_plan(byte_limit: ByteLimit { max_bytes, map })
+    false
+  }) catch _ {
+    true
+  }
+}
+
+test "a limit below 64 panics, and so does another map, whether or not anything is needed" {
+  sim.allow_panics(2)
+  var town = Town.new(one_long_tile)
+  if each(true, false) {
+    for vehicle in 0..4 { town.acknowledge(vehicle) }
+  }
+
+  expect not panics(town.planner, max_bytes: 64, tile_count: 4)
+  expect panics(town.planner, max_bytes: 63, tile_count: 4)
+  expect panics(town.planner, max_bytes: 1500, tile_count: each(3, 5))
+}
+
+test "there's no plan once every tile is acknowledged" {
+  var town = Town.new(one_long_tile)
+  for vehicle in 0..4 { town.acknowledge(vehicle) }
+  expect town.planner.next_plan(byte_limit: ByteLimit { max_bytes: 1500, map: town.map }) is none
+}
+
+test "empty tiles still take room in the header" {
+  var town = Town.new([0, 0, 0, 0, 0])
+  expect town.packet(64) == ([0, 1, 2, 3], 61)
+  expect town.packet(64) == ([4, 0, 1, 2], 61)
+}
+
+test "a tile that's too long even alone goes out in its turn, and is never mixed" {
+  var town = Town.new([100, 1476, 0, 1475])
+  for _ in 0..3 {
+    expect town.packet(1500) == ([0, 2], 137)
+    expect town.packet(1500) == ([1], 1501)
+    expect town.packet(1500) == ([3], 1500)
+  }
+}
+
+test "if that tile is the most urgent, no shorter one goes in its place" {
+  var town = Town.new([100, 1476, 100])
+  town.planner.set_urgency(1, 9)
+  for _ in 0..20 {
+    expect town.plan(1500).repairs == [Repair { vehicle: 1, tile: 1 }]
+  }
+
+  town.acknowledge(1)
+  expect town.plan(1500).tiles == [0, 2]
+}
+
+test "if it's less urgent, it isn't mixed in however overdue its vehicle is" {
+  var town = Town.new([100, 1476, 100])
+  town.planner.set_urgency(0, 9)
+  for _ in 0..20 { expect town.plan(1500).tiles == [0, 2] }
+
+  town.acknowledge(0)
+  expect town.plan(1500).tiles == [1]
+}
