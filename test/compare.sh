@@ -10,4 +10,6 @@ diff - tmp/compare.txt <<END
 130 vehicles, 4097 tiles: 11944 plans agree
 130 vehicles, 400 tiles: 28848 plans agree
 20 vehicles, 4200 tiles: 28848 plans agree
+1100 vehicles, 70000 tiles, limits in bytes: 240 plans agree
+130 vehicles, 400 tiles, limits in bytes: 28848 plans agree
 END

@@ -2,7 +2,7 @@
 // rules in NOTES.md as well, so that a mistake the two share is still caught.
 import bitset { BitSet }
 import random
-import tilecast { Ack, Count, Plan, Planner, Repair, Tile, Vehicle }
+import tilecast { Ack, ByteLimit, Count, Plan, Planner, Repair, Tile, Vehicle }
 import ../radio/report
 import ../radio/runs
 
@@ -26,6 +26,8 @@ fn Coverage.number_of(self, tile: Int) -> u64? { @parts.get(tile) else @whole }
 // How many plans a vehicle has gone without a repair, and how many of those passed it over.
 data Wait { plans: Int = 0, passes: Int = 0 }
 
+data Limits { max_tiles: Int, max_bytes: Int? }
+
 type Model {
   vehicle_count: Count,
   pictures: Map<Int, Picture> = Map(),
@@ -37,6 +39,8 @@ type Model {
   // The needed tiles, with the longest wait first.
   queue: List<Tile> = [],
   waits: List<Wait>,
+  // Only a trial with limits in bytes has a map.
+  map: List<List<u8>> = [],
 }
 
 fn Model.holds(self, vehicle: Int, tile: Int) -> Bool {
@@ -70,21 +74,30 @@ fn Model.fit_together(self, a: Repair, b: Repair) -> Bool {
   a.tile == b.tile or @holds(a.vehicle, b.tile) and @holds(b.vehicle, a.tile)
 }
 
+// Whether one more tile may join these. A tile may always go alone.
+fn Model.allows(self, limits: Limits, tiles: [Tile], added: Tile) -> Bool {
+  if tiles.is_empty() { return true }
+  if tiles.size >= limits.max_tiles { return false }
+  max_bytes = limits.max_bytes else return true
+  mixed = tiles + [added]
+  mixed.all(tile => 13 + 12 * mixed.size + @map[tile].size <= max_bytes)
+}
+
 // Whether a need would fit beside just a plan's more urgent repairs.
-fn Model.has_room(self, plan: Plan, max_tiles: Int, need: Repair) -> Bool {
+fn Model.has_room(self, plan: Plan, limits: Limits, need: Repair) -> Bool {
   urgency = @urgencies[need.tile]
-  plan.tiles.count(tile => @urgencies[tile] > urgency) < max_tiles
+  @allows(limits, plan.tiles.filter(tile => @urgencies[tile] > urgency), need.tile)
     and plan.repairs.all(other => @urgencies[other.tile] <= urgency or @fit_together(need, other))
 }
 
 // Returns the needs for a new tile that fit beside all of a plan's repairs.
-fn Model.needs_that_fit(self, plan: Plan, tile: Tile) -> List<Repair> {
-  if plan.tiles.has(tile) { return [] }
+fn Model.needs_that_fit(self, plan: Plan, limits: Limits, tile: Tile) -> List<Repair> {
+  if plan.tiles.has(tile) or not @allows(limits, plan.tiles, tile) { return [] }
   @needs_for(tile).filter(need => plan.repairs.all(other => @fit_together(need, other)))
 }
 
-fn Model.overdue_tile(self, plan: Plan, tiles: [Tile]) -> Tile? {
-  needs = tiles.flat_map(tile => @needs_that_fit(plan, tile))
+fn Model.overdue_tile(self, plan: Plan, limits: Limits, tiles: [Tile]) -> Tile? {
+  needs = tiles.flat_map(tile => @needs_that_fit(plan, limits, tile))
   overdue = needs.filter(need => @waits[need.vehicle].passes >= @vehicle_count + @queue.size)
   overdue.sorted_by(need => -@waits[need.vehicle].plans).first()?.tile
 }
@@ -103,19 +116,18 @@ fn Model.update_waits(edit self, plan: Plan) {
   for repair in plan.repairs { @waits[repair.vehicle] = Wait {} }
 }
 
-fn Model.next_plan(edit self, max_tiles: Int) -> Plan? {
+fn Model.next_plan(edit self, limits: Limits) -> Plan? {
   if @queue.is_empty() { return none }
 
   var plan = Plan { tiles: [], repairs: [] }
   for level in @queue.sorted_by(tile => -@urgencies[tile]).chunks_by(tile => @urgencies[tile]) {
     var order = copy level
-    if not plan.tiles.is_empty() and @overdue_tile(plan, level) is some(tile) {
+    if not plan.tiles.is_empty() and @overdue_tile(plan, limits, level) is some(tile) {
       order.insert(0, tile)
     }
 
     for tile in order {
-      if plan.tiles.size == max_tiles { break }
-      served = @needs_that_fit(plan, tile)
+      served = @needs_that_fit(plan, limits, tile)
       if not served.is_empty() { plan.tiles.push(tile) }
       plan.repairs.extend(served)
     }
@@ -141,6 +153,9 @@ type Trial {
   missed_chances: Map<Repair, Int> = Map(),
   // The most tiles that have been needed at once.
   longest_queue: Size = 0,
+  // The plans take these limits in turn.
+  byte_limits: List<Int?> = [none],
+  plan_count: Size = 0,
 }
 
 fn Trial.new(vehicle_count: Count, tile_count: Count) -> Trial {
@@ -223,13 +238,23 @@ fn Trial.set_urgency(edit self, tile: Tile, urgency: u8) {
 }
 
 fn Trial.plan(edit self, max_tiles: Int = Int.max_value()) -> ignorable Plan? {
-  planned = @planner.next_plan(max_tiles)
-  expect planned == @model.next_plan(max_tiles)
+  limits = Limits { max_tiles, max_bytes: @byte_limits[@plan_count % @byte_limits.size] }
+  @plan_count += 1
+  planned = if limits.max_bytes is some(max_bytes) {
+    @planner.next_plan(max_tiles, ByteLimit { max_bytes, map: @model.map })
+  } else {
+    @planner.next_plan(max_tiles)
+  }
+
+  expect planned == @model.next_plan(limits)
 
   tile_count = @model.urgencies.size
   needs = List.filled_by(tile_count, tile => @model.needs_for(tile)).flat_map(needs => needs)
   expect (planned is none) == needs.is_empty()
   plan = try planned
+  if limits.max_bytes is some(max_bytes) and plan.tiles.size > 1 {
+    expect plan.encode(@model.map).size <= max_bytes
+  }
 
   // The repairs are exactly the needs that can be met by cancelling all the other ingredients.
   expect Set.of(plan.tiles).size == plan.tiles.size
@@ -255,7 +280,7 @@ fn Trial.plan(edit self, max_tiles: Int = Int.max_value()) -> ignorable Plan? {
   for need in needs {
     if plan.repairs.any(repair => repair.vehicle == need.vehicle) {
       @missed_chances[need] = 0
-    } else if @model.has_room(plan, max_tiles, need) {
+    } else if @model.has_room(plan, limits, need) {
       @missed_chances.increment(need)
       expect @missed_chances.get(need) is some(count)
         and count < 2 * (@model.vehicle_count + @longest_queue)
@@ -524,6 +549,30 @@ test "so do parts that start and end at the edges of chunks" {
   }
 
   trial.compare_knowledge()
+}
+
+// Packets often end at the limit or a byte past it, and some tiles may be too long even alone.
+fn Trial.limit_bytes(edit self, seed: u32) {
+  var rng = random.stream(seed, 1)
+  @model.map = @model.urgencies.map(_ => rng.bytes(12 * rng.below(6) + rng.below(2)))
+  @byte_limits = List.filled_by(1 + rng.below(3), _ => 73 + 12 * rng.below(6))
+  if rng.chance(0.3) { @byte_limits.push([64, Int.max_value()][rng.below(2)]) }
+  if rng.chance(0.3) { @byte_limits.push(none) }
+}
+
+test "so does a busy fleet whose plans have limits in bytes" (seed: u32) {
+  set_time_limit(120s)
+  var trial = Trial.new(1 + Int(seed % 8), 1 + Int(seed % 11))
+  trial.limit_bytes(seed)
+  trial.run(seed, 100)
+}
+
+test "so does one that has such limits, and seldom answers" (seed: u32) {
+  set_time_limit(120s)
+  fleet_size = 4 + Int(seed % 7)
+  var trial = Trial.new(fleet_size, 4 + Int(seed % 5))
+  trial.limit_bytes(seed)
+  trial.run_quietly(seed, fleet_size, plan_count: 150)
 }
 
 test "a reply's parts, in order, lead to the same plans as the whole reply" (seed: u32) {

@@ -3,10 +3,16 @@
 // An argument says how many seeds to try.
 import bitset { BitSet }
 import random { Rng }
-import tilecast { Ack, Count, Plan, Planner, Repair, Tile, Vehicle }
+import tilecast { Ack, ByteLimit, Count, Plan, Planner, Repair, Tile, Vehicle }
 
 // Each turn has `unanswered_count` plans that nobody answers, so that vehicles become overdue.
-data Scene { vehicle_count: Count, tile_count: Count, turn_count: Int, unanswered_count: Int = 0 }
+data Scene {
+  vehicle_count: Count,
+  tile_count: Count,
+  turn_count: Int,
+  unanswered_count: Int = 0,
+  limits_bytes: Bool = false,
+}
 
 const scenes = [
   Scene { vehicle_count: 1100, tile_count: 70_000, turn_count: 60 },
@@ -14,6 +20,14 @@ const scenes = [
   Scene { vehicle_count: 130, tile_count: 4097, turn_count: 1000 },
   Scene { vehicle_count: 130, tile_count: 400, turn_count: 4, unanswered_count: 600 },
   Scene { vehicle_count: 20, tile_count: 4200, turn_count: 4, unanswered_count: 600 },
+  Scene { vehicle_count: 1100, tile_count: 70_000, turn_count: 20, limits_bytes: true },
+  Scene {
+    vehicle_count: 130,
+    tile_count: 400,
+    turn_count: 4,
+    unanswered_count: 600,
+    limits_bytes: true,
+  },
 ]
 
 // How many plans a vehicle has gone without a repair, and how many of those passed it over.
@@ -69,19 +83,33 @@ fn PlainPlanner.holds(self, vehicle: Vehicle, tile: Tile) -> Bool {
   @replies[vehicle].held.has(tile)
 }
 
+// Whether mixing a tile into a plan would take its packet over the limit.
+fn is_too_long(plan: Plan, byte_limit: ByteLimit?, added: Tile) -> Bool {
+  limit = byte_limit else return false
+  room = limit.max_bytes - 13 - 12 * (plan.tiles.size + 1)
+  plan.tiles.any(tile => max(limit.map[tile].size, limit.map[added].size) > room)
+}
+
 // Returns the vehicles that a tile would serve if it were added to a plan.
-fn PlainPlanner.served_by(self, plan: Plan, tile: Tile) -> List<Size> {
+fn PlainPlanner.served_by(self, plan: Plan, byte_limit: ByteLimit?, tile: Tile) -> List<Size> {
   if not plan.repairs.all(repair => @holds(repair.vehicle, tile)) { return [] }
+  if is_too_long(plan, byte_limit, tile) { return [] }
   @needers[tile].iter().filter(vehicle => plan.tiles.all(other => @holds(vehicle, other)))
 }
 
-fn PlainPlanner.overdue_tile(self, plan: Plan, level: [Tile], line_size: Size) -> Tile? {
+fn PlainPlanner.overdue_tile(
+  self,
+  plan: Plan,
+  byte_limit: ByteLimit?,
+  level: [Tile],
+  line_size: Size,
+) -> Tile? {
   limit = @waits.size + line_size
   if plan.tiles.is_empty() or @waits.all(wait => wait.passes < limit) { return none }
 
   var chosen: Tile? = none, longest = 0
   for tile in level {
-    for vehicle in @served_by(plan, tile) {
+    for vehicle in @served_by(plan, byte_limit, tile) {
       wait = @waits[vehicle]
       if wait.passes >= limit and wait.plans > longest { (chosen, longest) = (tile, wait.plans) }
     }
@@ -104,7 +132,7 @@ fn PlainPlanner.update_waits(edit self, plan: Plan) {
   for repair in plan.repairs { @waits[repair.vehicle] = Wait {} }
 }
 
-fn PlainPlanner.next_plan(edit self, max_tiles: Int) -> Plan? {
+fn PlainPlanner.next_plan(edit self, max_tiles: Int, byte_limit: ByteLimit?) -> Plan? {
   var line = List.filled_by(@needers.size, tile => Tile(tile))
   line.retain(tile => not @needers[tile].is_empty())
   line.sort_by(tile => (-Int(@urgencies[tile]), @tickets[tile]))
@@ -113,10 +141,10 @@ fn PlainPlanner.next_plan(edit self, max_tiles: Int) -> Plan? {
   var plan = Plan { tiles: [], repairs: [] }
   for level in line.chunks_by(tile => @urgencies[tile]) {
     var order = copy level
-    if @overdue_tile(plan, level, line.size) is some(tile) { order.insert(0, tile) }
+    if @overdue_tile(plan, byte_limit, level, line.size) is some(tile) { order.insert(0, tile) }
     for tile in order {
       if plan.tiles.size == max_tiles { break }
-      served = @served_by(plan, tile)
+      served = @served_by(plan, byte_limit, tile)
       if served.is_empty() { continue }
 
       plan.tiles.push(tile)
@@ -174,9 +202,9 @@ fn Trial.reply(edit self, take ack: Ack) {
   @plain.acknowledge(ack)
 }
 
-fn Trial.plan(edit self, max_tiles: Int) -> Plan? {
-  planned = @planner.next_plan(max_tiles)
-  if planned != @plain.next_plan(max_tiles) {
+fn Trial.plan(edit self, max_tiles: Int, byte_limit: ByteLimit?) -> Plan? {
+  planned = @planner.next_plan(max_tiles, byte_limit)
+  if planned != @plain.next_plan(max_tiles, byte_limit) {
     Log.line("{@planner.tile_count} tiles, seed {@seed}, after {@plan_count} plans")
     panic("the two plans differ")
   }
@@ -205,6 +233,8 @@ fn compare(scene: Scene, seed: Int) -> Int {
     trial.reply(random_reply(edit rng, vehicle, tile_count, habits))
   }
 
+  var sizes = random.stream(seed, 1)
+  map = List.filled_by(tile_count, _ => List.filled(sizes.below(300), u8(0)))
   for _ in 0..turn_count {
     (start, end) = random_stretch(edit rng, tile_count, [3, 200, 3000][rng.below(3)])
     urgency = [u8(0), 0, 1, 2, 255][rng.below(5)]
@@ -223,9 +253,15 @@ fn compare(scene: Scene, seed: Int) -> Int {
     }
 
     max_tiles = [1 + rng.below(20), Int.max_value()][rng.below(2)]
-    for _ in 0..scene.unanswered_count { _ = trial.plan(max_tiles) }
+    byte_limit: ByteLimit? = if scene.limits_bytes {
+      ByteLimit { max_bytes: 64 + sizes.below(600), map }
+    } else {
+      none
+    }
 
-    plan = trial.plan(max_tiles) else continue
+    for _ in 0..scene.unanswered_count { _ = trial.plan(max_tiles, byte_limit) }
+
+    plan = trial.plan(max_tiles, byte_limit) else continue
     for repair in plan.repairs {
       if rng.chance(0.1) { continue }
       var ack = copy trial.plain.replies[repair.vehicle]
@@ -242,8 +278,9 @@ fn main() {
   for scene in scenes {
     var plan_count = 0
     for seed in 0..seed_count { plan_count += compare(scene, seed) }
+    limits = if scene.limits_bytes { ", limits in bytes" } else { "" }
     Console.print(
-      "{scene.vehicle_count} vehicles, {scene.tile_count} tiles: {plan_count} plans agree"
+      "{scene.vehicle_count} vehicles, {scene.tile_count} tiles{limits}: {plan_count} plans agree"
     )
   }
 }
