@@ -1,10 +1,10 @@
 // Mends a city's fleet from the first replies to the last gap, with no limit on a packet's
 // ingredients and then with a limit of 16, for each way of replying. It prints a digest of all that
 // was broadcast, by which two builds can be compared, and logs the times. An argument says how many
-// rounds to run.
+// rounds to run, and with `bytes` after it, the limits are in bytes instead.
 import bitset { BitSet }
 import random { Rng }
-import tilecast { Ack, Count, Plan, Planner, Receiver, Tile, Vehicle }
+import tilecast { Ack, ByteLimit, Count, Plan, Planner, Receiver, Tile, Vehicle }
 
 data Scene { vehicle_count: Count, receiver_count: Count, district_size: Count }
 
@@ -23,6 +23,8 @@ table Replies | title: Str {
   parts       | "parts"
   lone_parts  | "parts lost singly"
 }
+
+data Limits { max_tiles: Int = Int.max_value(), max_bytes: Int? = none }
 
 fn Scene.tile_count(self) -> Count { district_count * @district_size }
 
@@ -87,6 +89,7 @@ type City {
   packet_count: Int = 0,
   repair_count: Int = 0,
   reply_bytes: Int = 0,
+  longest_packet: Size = 0,
   digest: u64 = 0,
 }
 
@@ -156,6 +159,7 @@ fn City.broadcast(edit self, plan: Plan, map: [List<u8>]) {
 
   @digest = 31 *% @digest +% u64(message.load_le32(message.size - 4))
   @packet_count += 1
+  @longest_packet = max(@longest_packet, message.size)
   @repair_count += plan.repairs.size
 }
 
@@ -163,13 +167,14 @@ fn City.has_heard_everyone(self) -> Bool {
   @pictures.all(picture => @planner.unheard_count(picture.vehicle) == 0)
 }
 
-fn City.mend(edit self, map: [List<u8>], max_tiles: Int) {
+fn City.mend(edit self, map: [List<u8>], limits: Limits) {
   for vehicle in 0..@pictures.size { @reply(vehicle) }
 
+  byte_limit = limits.max_bytes.map(max_bytes => ByteLimit { max_bytes, map })
   var turn = 0, reply_count = 0
   loop {
     if turn % packets_per_incident == 0 { @change_incidents() }
-    if @planner.next_plan(max_tiles) is some(plan) {
+    if @planner.next_plan(limits.max_tiles, byte_limit) is some(plan) {
       @broadcast(plan, map)
     } else if @has_heard_everyone() {
       break
@@ -193,24 +198,45 @@ fn new_map(scene: Scene) -> List<List<u8>> {
   List.filled_by(scene.tile_count(), _ => rng.bytes(200 + rng.below(1201)))
 }
 
-fn run(map: [List<u8>], seed: Int, replies: Replies, name: Str, max_tiles: Int) {
+fn run(map: [List<u8>], seed: Int, replies: Replies, name: Str, limits: Limits) {
   start = Clock.monotonic()
   var city = City.new(large_city, map, seed, replies)
   ready = Clock.monotonic()
-  city.mend(map, max_tiles)
+  city.mend(map, limits)
   mend_time = Clock.monotonic() - ready
 
   Log.line("set up in {(ready - start).ms()} ms, mended in {mend_time.ms()} ms")
   Console.print("{replies.title}, {name}: {city.reply_bytes} bytes of replies")
   Console.print("  {city.packet_count} packets, {city.repair_count} repairs, {city.digest.hex(16)}")
+  if limits.max_bytes is not none {
+    Console.print("  the longest has {city.longest_packet} bytes")
+  }
+}
+
+fn run_with_ingredient_limits(map: [List<u8>], seed: Int) {
+  for (name, max_tiles) in [("no limit", Int.max_value()), ("limit 16", 16)] {
+    for replies in Replies.all { run(map, seed, replies, name, Limits { max_tiles }) }
+  }
+}
+
+fn run_with_byte_limits(map: [List<u8>], seed: Int) {
+  for replies in Replies.all {
+    run(map, seed, replies, "{frame_size} bytes", Limits { max_bytes: frame_size })
+  }
+
+  // No packet comes near this limit, so it should change nothing.
+  run(map, seed, :whole, "1000000 bytes", Limits { max_bytes: 1_000_000 })
 }
 
 fn main() {
-  round_count = Env.args().first()?.to_int() else 1
+  args = Env.args()
+  round_count = args.first()?.to_int() else 1
   map = new_map(large_city)
   for round in 0..round_count {
-    for (name, max_tiles) in [("no limit", Int.max_value()), ("limit 16", 16)] {
-      for replies in Replies.all { run(map, round, replies, name, max_tiles) }
+    if args is [_, "bytes"] {
+      run_with_byte_limits(map, round)
+    } else {
+      run_with_ingredient_limits(map, round)
     }
   }
 }
