@@ -101,6 +101,7 @@ pub simd fn grow(
 
     // The room that's left for this level depends on all the more urgent tiles.
     search.add_those_that_fit(index, latest, batch[..size])
+    if search.is_full() { return search.clique }
     size = 0
     if search.overdue_tile(index, latest, waits, level.blocks) is some(tile) {
       search.add_those_that_fit(index, latest, [tile])
@@ -127,6 +128,9 @@ pub simd fn grow(
 
         tile = index.line.tiles[block][masks.first_set_bit(lanes)]
         lanes = masks.clear_first_set_bit(lanes)
+
+        // Much of the line may be too long, and a size costs far less to fetch than the needers.
+        if search.is_too_long(tile) { continue }
         index.needers.prefetch(tile)
         batch[size] = tile
         size += 1
@@ -159,7 +163,7 @@ simd fn Search.overdue_tile(
   claim if @clique.plan.tiles.is_empty() { result is none }
 
   if blocks.is_empty() or @clique.plan.tiles.is_empty() { return none }
-  if @is_full() or not grid.overlap(@overdue, @listeners) { return none }
+  if not grid.overlap(@overdue, @listeners) { return none }
 
   // The overdue listeners that would go ahead of the chosen tile's needers.
   var ahead = copy @listeners, chosen: u32? = none
