@@ -1,5 +1,5 @@
 // Laws about several calls. This file is only here for its proofs, and can't be imported by users.
-import ./center/clique { Plan }
+import ./center/clique { ByteLimit, Plan }
 import ./center/planner {
   Planner, Receipt, has_heard, knows_only_its_map, knows_the_same, knows_the_same_of,
 }
@@ -121,10 +121,12 @@ pub fn part_to_other_edition(
 pub fn plan_then_receive(
   edit planner: Planner,
   max_tiles: Int,
+  byte_limit: ByteLimit?,
   map: [List<u8>],
   edit receiver: Receiver,
 ) -> Plan? {
   proved require max_tiles >= 1 and is_up_to_date(planner, receiver)
+  proved require if byte_limit is some(limit) { limit.max_bytes >= 64 and limit.map == map }
   proved require receiver.edition == planner.edition
   proved require planner.tile_count == map.size and receiver.tile_count == map.size
   proved require every tile in 0..map.size {
@@ -140,7 +142,7 @@ pub fn plan_then_receive(
       }
     }
 
-  plan = try planner.next_plan(max_tiles)
+  plan = try planner.next_plan(max_tiles, byte_limit)
   prove every repair in plan.repairs {
     if repair.vehicle == receiver.vehicle {
       plan.tiles.find(repair.tile) is some(n) and needs_only(receiver, plan.tiles, n)
@@ -149,6 +151,30 @@ pub fn plan_then_receive(
 
   _ = encode_then_receive(plan, map, edit receiver)
   plan
+}
+
+// The bytes that go on the air are never over the limit, unless they carry just one tile, which is
+// needed and couldn't be sent in fewer. No limit leaves the center silent while a tile is needed.
+pub fn plan_then_encode(
+  edit planner: Planner,
+  max_tiles: Int,
+  max_bytes: Int,
+  map: [List<u8>],
+) -> (Plan, List<u8>)? {
+  proved require max_tiles >= 1 and max_bytes >= 64 and planner.tile_count == map.size
+  claim if result is some((plan, message)) and message.size > max_bytes {
+    plan.tiles is [tile]
+      and message.size == 25 + map[tile].size
+      and any repair in plan.repairs { planner.is_needed(repair.vehicle, tile) }
+  }
+
+  claim every vehicle in 0..planner.vehicle_count, tile in 0..planner.tile_count {
+    if planner.is_needed(vehicle, tile) { result is not none }
+  }
+
+  plan = try planner.next_plan(max_tiles, ByteLimit { max_bytes, map })
+  message = plan.encode(map)
+  (plan, message)
 }
 
 // No reply from a vehicle of another edition changes what the center knows.
@@ -164,13 +190,14 @@ pub fn reply_to_other_edition(edit receiver: Receiver, edit planner: Planner) {
 pub fn plan_for_other_edition(
   edit planner: Planner,
   max_tiles: Int,
+  byte_limit: ByteLimit?,
   map: [List<u8>],
   edit receiver: Receiver,
 ) {
   proved require max_tiles >= 1 and receiver.edition != planner.edition
   claim identical(receiver, old receiver)
 
-  plan = planner.next_plan(max_tiles) else return
+  plan = planner.next_plan(max_tiles, byte_limit) else return
   receiver.receive(plan.encode(map))
 }
 

@@ -82,6 +82,7 @@ pub simd fn grow(
 ) -> Clique {
   proved require index.is_sound() and index.has_heard(latest) and max_tiles >= 1
   claim result.is_valid(index) and result.plan.tiles.size <= max_tiles
+  claim if byte_limit is some(limit) { limit.allows(result.plan.tiles) }
   claim every tile: Size {
     if index.line.waits(tile) {
       result.plan.tiles.first() is some(first)
@@ -94,6 +95,7 @@ pub simd fn grow(
   var batch = [u32(0); batch_size], size: Size = 0
   for urgency, level in reverse index.line.levels {
     invariant search.is_valid(index) and search.clique.plan.tiles.size + size < max_tiles
+    invariant identical(search.byte_limit, byte_limit)
 
     // A fresh search rules out nothing, so it only passes over a level that's empty.
     invariant search.is_led(index, batch[..size])
@@ -237,6 +239,7 @@ inline fn Search.new(
 ) -> Search {
   proved require index.is_sound()
   claim result.is_valid(index) and result.is_fresh(index)
+  claim identical(result.byte_limit, byte_limit)
 
   proof needers_are_needy(index)
   var clique = Clique { plan: Plan { tiles: [], repairs: [] }, fully_served: [] }
@@ -276,6 +279,8 @@ simd fn Search.add_those_that_fit(edit self, index: Index, latest: [Picture?], t
   proved require index.is_sound() and index.has_heard(latest) and @is_valid(index)
   claim @is_valid(index) and @clique.plan.tiles.size <= old @clique.plan.tiles.size + tiles.size
   claim if (old self).is_led(index, tiles) { @is_led(index, []) }
+  claim if tiles.is_empty() { identical(self, old self) }
+  claim identical(@byte_limit, old @byte_limit)
 
   proof needers_are_needy(index)
   for done, tile in tiles {
@@ -297,24 +302,25 @@ inline fn Search.fits(self, index: Index, tile: Tile) -> Bool {
     and not @is_too_long(tile)
 }
 
-// Whether mixing a tile in would take the packet over its limit in bytes. The first tile is taken
-// whatever its size, or one that's too long for any packet would never be sent.
 inline fn Search.is_too_long(self, tile: Tile) -> Bool {
-  limit = @byte_limit else return false
-  count = @clique.plan.tiles.size
-  count > 0 and packet.size_for(count + 1, max(@mix_size, limit.map[tile].size)) > limit.max_bytes
+  @byte_limit is some(limit) and @would_exceed(limit, limit.map[tile].size)
 }
 
-// Whether even an empty tile would take the packet over its limit in bytes.
-inline fn Search.is_full(self) -> Bool {
-  limit = @byte_limit else return false
-  packet.size_for(@clique.plan.tiles.size + 1, @mix_size) > limit.max_bytes
+// Whether even an empty tile would be too long.
+inline fn Search.is_full(self) -> Bool { @byte_limit is some(limit) and @would_exceed(limit, 0) }
+
+// Whether mixing in a tile of this size would take the packet over the limit. The first tile is
+// taken whatever its size, or one that's too long for any packet would never be sent.
+inline fn Search.would_exceed(self, limit: ByteLimit, tile_size: Size) -> Bool {
+  count = @clique.plan.tiles.size
+  count > 0 and packet.size_for(count + 1, max(@mix_size, tile_size)) > limit.max_bytes
 }
 
 inline fn Search.add(edit self, index: Index, latest: [Picture?], tile: Tile) {
   proved require index.is_sound() and index.has_heard(latest)
   proved require @is_valid(index) and @has_room_for(index, tile)
   claim @is_valid(index) and @clique.plan.tiles == old @clique.plan.tiles + [tile]
+  claim identical(@byte_limit, old @byte_limit)
 
   proof receivers_hold(self, index, tile)
   index.line.prefetch(tile)

@@ -336,12 +336,15 @@ pub fn Planner.next_plan(
     }
   }
 
-  // It keeps to the limit, and has no ingredient that nobody needs.
+  // It keeps to `max_tiles`, and has no ingredient that nobody needs.
   claim if result is some(plan) {
     1 <= plan.tiles.size <= max_tiles and every tile in plan.tiles {
       any repair in plan.repairs { repair.tile == tile }
     }
   }
+
+  // Mixing tiles never takes its packet over the limit in bytes.
+  claim if result is some(plan) and byte_limit is some(limit) { limit.allows(plan.tiles) }
 
   Clique { plan, fully_served, contenders } =
     clique.grow(@index, @latest, @waits, max_tiles, byte_limit)

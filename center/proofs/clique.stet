@@ -1,4 +1,5 @@
-// Why a search only finds cliques, and why the first tile in line always leads one.
+// Why a search only finds cliques that keep to the limit, and why the first tile in line always
+// leads one.
 part of clique
 
 // Whether each repair's vehicle needs its tile and holds all the others, and each tile is listed
@@ -16,8 +17,16 @@ pub spec fn Clique.is_valid(self, index: Index) -> Bool {
     and every tile in @fully_served { index.line.waits(tile) }
 }
 
+// Whether these tiles aren't a mix, or their packet keeps to the limit whichever is the longest.
+pub spec fn ByteLimit.allows(self, tiles: [Tile]) -> Bool {
+  tiles.size <= 1 or every tile in tiles {
+    @map.get(tile) is some(bytes) and 13 + 12 * tiles.size + bytes.size <= @max_bytes
+  }
+}
+
 spec fn Search.is_valid(self, index: Index) -> Bool {
   @clique.is_valid(index)
+    and @keeps_to_its_limit()
     and every repair in @clique.plan.repairs { @answers_for(index, repair.vehicle) }
     and @knows_its_listeners(index)
     and every vehicle: Size {
@@ -25,6 +34,13 @@ spec fn Search.is_valid(self, index: Index) -> Bool {
         every tile in @clique.plan.tiles { index.holds(vehicle, tile) }
       }
     }
+}
+
+spec fn Search.keeps_to_its_limit(self) -> Bool {
+  limit = @byte_limit else return true
+  limit.allows(@clique.plan.tiles) and every tile in @clique.plan.tiles {
+    limit.map.get(tile) is some(bytes) and bytes.size <= @mix_size
+  }
 }
 
 // Whether a vehicle is a receiver, and is citywide or holds all of the shortlist.
