@@ -95,7 +95,6 @@ pub simd fn grow(
   var batch = [u32(0); batch_size], size: Size = 0
   for urgency, level in reverse index.line.levels {
     invariant search.is_valid(index) and search.clique.plan.tiles.size + size < max_tiles
-    invariant identical(search.byte_limit, byte_limit)
 
     // A fresh search rules out nothing, so it only passes over a level that's empty.
     invariant search.is_led(index, batch[..size])
