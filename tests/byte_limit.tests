@@ -1,7 +1,8 @@
 // Plans that keep to a limit in bytes.
+import bitset { BitSet }
 import sim
 import tasks
-import tilecast { ByteLimit, Plan, Planner, Receiver, Repair, Tile, Vehicle }
+import tilecast { Ack, ByteLimit, Plan, Planner, Receiver, Repair, Tile, Vehicle }
 
 // There are as many vehicles as tiles, and vehicle n lacks only tile n.
 type Town { map: List<List<u8>>, planner: Planner, fleet: List<Receiver> }
@@ -79,6 +80,31 @@ test "an overdue vehicle's tile waits until the more urgent ones leave it enough
   expect town.plan(1500).tiles == [0, 2]
   expect town.plan(1500).tiles == [0, 3]
   expect town.plan(1500).tiles == [0, 2]
+}
+
+fn reply(vehicle: Vehicle, held: [Size], needed: Size) -> Ack {
+  Ack { vehicle, sequence: 0, held: BitSet.of(held), wanted: BitSet.of([needed]) }
+}
+
+test "an overdue vehicle whose tile is too long doesn't hold up another that's overdue" {
+  map = one_long_tile.map(size => List.filled(size, u8(0)))
+  var planner = Planner.new(5, 4)
+  planner.set_urgency(0, 1)
+  planner.acknowledge(reply(0, held: [1, 2, 3], needed: 0))
+  planner.acknowledge(reply(1, held: [0], needed: 1))
+  planner.acknowledge(reply(2, held: [], needed: 1))
+  planner.acknowledge(reply(3, held: [0], needed: 2))
+  planner.acknowledge(reply(4, held: [0], needed: 3))
+
+  // Nobody answers. Tile 1 is only ever partly served, so it keeps its place ahead of tile 3, and
+  // tile 2 is a byte too long to go beside tile 0.
+  var wait = 0
+  for _ in 0..200 {
+    tiles = planner.next_plan(byte_limit: ByteLimit { max_bytes: 1496, map })?.tiles
+    expect tiles == [0, 1] or tiles == [0, 3]
+    wait = if tiles == [0, 3] { 0 } else { wait + 1 }
+    expect wait < 2 * (5 + 4)
+  }
 }
 
 fn panics(planner: Planner, max_bytes: Int, tile_count: Size) -> Bool {
