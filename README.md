@@ -86,6 +86,46 @@ A part takes 30 bytes, and then 3 for each run of tiles that are alike (5 if it 
 or two bits a tile where that's shorter. radio/report.stet has the layout, and NOTES.md says where a
 reply is cut and when a part is stale.
 
+## Packets that fit a frame
+Give `next_plan` a limit in bytes, with the map that you encode with. It counts the whole packet. A tile
+that would take the packet over is passed over and keeps its place in line, and shorter ones go instead.
+
+```stet
+import city/tilecast { ByteLimit, Planner, Receiver }
+
+fn main() {
+  map = [100, 100, 1460, 100].map(size => List.filled(size, u8(7)))
+  var planner = Planner.new(vehicle_count: 4, tile_count: 4)
+
+  // Vehicle n lacks only tile n.
+  for vehicle in 0..4 {
+    var receiver = Receiver.new(vehicle, tile_count: 4)
+    for tile, bytes in map {
+      if tile != vehicle { receiver.store(tile, bytes) }
+    }
+
+    planner.acknowledge(receiver.next_ack())
+  }
+
+  for _ in 0..2 {
+    plan = planner.next_plan(byte_limit: ByteLimit { max_bytes: 1500, map }) else break
+    Console.print("tiles {plan.tiles} take {plan.encode(map).size} bytes")
+  }
+}
+```
+```text
+tiles [0, 1, 3] take 149 bytes
+tiles [2, 0] take 1497 bytes
+```
+
+The limit is 64 or more, and may differ from one plan to the next. If you give `max_tiles` too, both apply.
+At 1,500 bytes, the city's benchmark takes 115,525 packets and about 3.6 s. Seven ingredients, the most
+that are safe with its longest tiles, take 342,168.
+
+**A tile that's too long even by itself still goes out, alone and over the limit,** when it's first in
+line. Otherwise it would never be sent. A lone tile's packet has 25 bytes more than the tile, so for
+frames of 1,500 bytes, keep your tiles to 1,475.
+
 ## The calls
 | At the center | What it does |
 |-|-|
@@ -94,7 +134,7 @@ reply is cut and when a part is stale.
 | `planner.receive(message)` | Takes the bytes of a whole reply or of a part, which replaces what's known of just its own tiles. It returns `:applied` or `:stale`, and fails as `Ack.decode` and `acknowledge` do. |
 | `planner.unheard_count(vehicle)` | How many tiles no applied reply or part has covered, since the start or the last `forget` or `restart_numbers`. |
 | `planner.set_urgency(tile, n)` | From 0, where tiles start, to 255, the most urgent. |
-| `planner.next_plan(max_tiles)` | Returns the `tiles` to mix and the `repairs` that they'd make, or none if nothing is needed. The limit is optional. |
+| `planner.next_plan(max_tiles, byte_limit)` | Returns the `tiles` to mix and the `repairs` that they'd make, or none if nothing is needed. Each limit is optional. |
 | `plan.encode(map)` | Returns the packet: 13 bytes, 12 for each ingredient, and as many as the longest tile has. |
 | `planner.is_delivered(vehicle, tile)`, `is_needed` | What the vehicle's newest news of that tile says. |
 | `planner.forget(vehicle)` | Drops a vehicle's tiles and needs, and keeps its newest number. **Call it when one falls silent,** or its needs will hold up the others. Any reply or part with a higher number brings it back, so if it can send but can't hear, hold back its replies too. |
@@ -137,18 +177,22 @@ takes about 1,400 µs to send at 6 Mbit/s.
 bench/city/main.stet mends 1,000 vehicles' maps of 65,536 tiles over a lossy radio. Each packet is
 planned, encoded and given to sixteen receivers, and five replies are encoded, decoded and acknowledged.
 
-| Ingredients | Replies | Packets | Replies' bytes | The whole run | For each packet |
+| A packet's limit | Replies | Packets | Replies' bytes | The whole run | For each packet |
 |-|-|-:|-:|-:|-:|
-| No limit | Whole | 39,062 | 2,860 MB | 3.1 s | 80 µs |
-| No limit | In parts | 39,062 | 215 MB | 4.6 s | 119 µs |
-| No limit | In parts, lost singly | 45,851 | 227 MB | 4.9 s | 106 µs |
-| At most 16 | Whole | 103,771 | 7,570 MB | 3.1 s | 30 µs |
-| At most 16 | In parts | 103,771 | 795 MB | 7.8 s | 75 µs |
-| At most 16 | In parts, lost singly | 93,538 | 751 MB | 7.3 s | 78 µs |
+| None | Whole | 39,062 | 2,860 MB | 3.1 s | 80 µs |
+| None | In parts | 39,062 | 215 MB | 4.6 s | 119 µs |
+| None | In parts, lost singly | 45,851 | 227 MB | 4.9 s | 106 µs |
+| 16 ingredients | Whole | 103,771 | 7,570 MB | 3.1 s | 30 µs |
+| 16 ingredients | In parts | 103,771 | 795 MB | 7.8 s | 75 µs |
+| 16 ingredients | In parts, lost singly | 93,538 | 751 MB | 7.3 s | 78 µs |
+| 1,500 bytes | Whole | 115,525 | 8,435 MB | 3.6 s | 31 µs |
+| 1,500 bytes | In parts | 115,525 | 878 MB | 9.7 s | 84 µs |
+| 1,500 bytes | In parts, lost singly | 129,828 | 993 MB | 12.1 s | 93 µs |
 
 Parts have at most 1,500 bytes. One reply in ten is lost, with all its parts, or else one part in ten is
 lost by itself. The first way gives the same packets as whole replies do. A reply in parts takes about
 8 µs longer to make and apply, which counts for more where packets are small and there are more replies.
+The rows for 1,500 bytes were timed on a slower day, when the first row took about 4 s.
 
 bench/main.stet times the plans alone, for vehicles that all want the whole map.
 
@@ -168,6 +212,9 @@ A plan also looks for room for each overdue vehicle. While that whole map is nee
 about 66,000 plans have passed it over. One with a gap that never fits then adds about 10 µs to each plan,
 and 500 with 650 such gaps each add about 600 µs.
 
+With a limit in bytes, a plan stops once its packet is full. If it still has room, but every other tile is
+too long for it, the plan reads the size of each. With 65,536 tiles in line, that takes about 500 µs.
+
 A part's time goes by its own tiles and not by the map. bench/parts/main.stet applies a map of four million
 tiles as 65,536 parts in 0.15 s, forward or backward. Scattered holes slow that down: shuffled, they take
 0.8 s, and four times as many take 10 s.
@@ -183,6 +230,8 @@ These hold for every fleet, map and message, and are proved of the tuned code it
 - Each intended receiver needs its tile and, by its newest news of each, holds every other ingredient.
 - There's a plan just when some vehicle needs a tile, and it serves one of the most urgent needs. It
   keeps to `max_tiles`, and has no ingredient twice, or that serves nobody.
+- Mixing tiles never takes a packet over the limit in bytes. Encoded with the limit's map, a packet is only
+  longer than that if it has just one tile, which is too long by itself (proved.stet).
 - After a whole reply is applied, the tiles that count as delivered to that vehicle, and as needed by it,
   are just those that the reply says. A part does that for its own tiles, and leaves all others alone.
   None starts as delivered, `forget` and `restart_numbers` clear them, and nothing else changes them.
@@ -245,8 +294,8 @@ planner, it proves much of this again, which takes about a minute the first time
 
 ## What's only tested, or checked as it runs
 The proofs show that a plan is sound and urgent, and no more. These are tested:
-- A plan takes every tile that fits, in the order that NOTES.md gives, and lists every repair that it
-  makes. That the line's tickets are in order is the one `tested claim`.
+- A plan takes every tile that fits within its limits, in the order that NOTES.md gives, and lists every
+  repair that it makes. That the line's tickets are in order is the one `tested claim`.
 - While no other need is more urgent, a need is passed over fewer times than the map has tiles.
 - At any urgency, fewer than 2 × (vehicles + needed tiles) packets have room for a need before its vehicle
   is served. NOTES.md argues why, and the model tests count those packets for every need.
@@ -255,7 +304,8 @@ For those, each plan has to equal that of a plain version (tests/model.tests), o
 vehicles can hold three tiles, on generated fleets, and on maps of up to 70,000 tiles with gaps and
 districts at the edges of the code's 4,096-tile chunks. test/compare.sh does the same for a large fleet
 on a large map, such as 1,100 vehicles and 70,000 tiles, and test/city.sh checks a digest of all that
-the city's benchmark broadcasts.
+the city's benchmark broadcasts. The small generated fleets and test/compare.sh have limits in bytes too.
+test/city_bytes.sh checks the city's packets at 1,500 bytes, and that a limit of 1,000,000 changes none.
 
 These are tested of parts:
 - Each is no longer than its allowance, and stops short of the map's end only where one more tile would
@@ -276,6 +326,7 @@ that stops a damaged packet, or one that a wrong copy spoils, from yielding a wr
 32 bits, and catch accidents and not forgery, so sign your messages if someone might forge them.
 A number that's out of range is refused if it comes in a message. If your own code passes one to
 `set_urgency`, `urgency`, `forget`, `restart_numbers`, `encode`, `store`, `discard` or `set_wanted`, or
-as an edition, the call panics. So does `next_plan` if `max_tiles` is below 1, and `next_ack` or
-`next_parts` once its number reaches 2^64 - 1. `next_parts` and `encode_parts` panic if the limit is below
-64, and `encode_parts` does if the reply names a tile past `tile_count`.
+as an edition, the call panics. So does `next_plan` if `max_tiles` is below 1, `max_bytes` is below 64, or
+the limit's map has a different number of tiles than the planner's. So does `next_ack` or `next_parts`
+once its number reaches 2^64 - 1. `next_parts` and `encode_parts` panic if the limit is below 64, and
+`encode_parts` does if the reply names a tile past `tile_count`.
