@@ -224,31 +224,30 @@ the vehicle has gaps all over its map. That's 10 to 19 MiB at that size, and abo
 are scattered. Parts add up to 32 bytes for each stretch that's still missing. A receiver needs its tiles' bytes, and about 8 more for each tile of the map.
 
 ## What's proved
-These hold for every fleet, map and message, and are proved of the tuned code itself.
+These hold for every fleet, map and message, and are proved of the tuned code itself. Unless a rule
+mentions panics, it's about calls that return: that the planner's calls never panic, and always end, is only
+tested. Which error a refused message gets is only proved where a rule says so.
 
 **The center** (center/planner.stet)
 - Each intended receiver needs its tile and, by its newest news of each, holds every other ingredient.
-- There's a plan just when some vehicle needs a tile, and it serves one of the most urgent needs. It
-  keeps to `max_tiles`, and has no ingredient twice, or that serves nobody.
+- There's a plan just when some vehicle needs a tile, and it serves one of the most urgent needs.
+- A plan keeps to `max_tiles`. Each of its ingredients serves somebody, and none is there twice.
 - Mixing tiles never takes a packet over the limit in bytes. Encoded with the limit's map, a packet is only
   longer than that if it has just one tile, which is too long by itself (proved.stet).
 - After a whole reply is applied, the tiles that count as delivered to that vehicle, and as needed by it,
   are just those that the reply says. A part does that for its own tiles, and leaves all others alone.
   None starts as delivered, `forget` and `restart_numbers` clear them, and nothing else changes them.
-- A tile is unheard from the start, and from `forget` or `restart_numbers`, just until an applied reply
-  or part covers it. An unheard tile is neither delivered nor needed. `unheard_count` is 0 just when no tile is
-  unheard. Its other values are only tested.
-- A whole reply that isn't refused is stale just when its number is no higher than its vehicle's newest. No
-  call but `restart_numbers` lowers or drops that number.
-- A part that isn't refused is stale just when its number is lower than the newest, or is the newest and
-  one of its tiles has been covered under that number, or the vehicle has since been forgotten, or it
-  covers no tiles.
-- A readable part is refused just when it's of another edition, names a vehicle that doesn't exist, or
-  reaches past the map. Which error it gets is only tested. A stale, refused or unreadable one changes
-  nothing, and any other's number becomes its vehicle's newest.
-- A whole reply is refused just when it's of another edition, which the error then gives, or names a vehicle or
-  a tile that doesn't exist. A stale or refused one changes nothing, and any other becomes its vehicle's
-  newest. A vehicle's first is never stale.
+- A tile is unheard until an applied reply or part covers it, and again after `forget` or `restart_numbers`.
+  An unheard tile is neither delivered nor needed. `unheard_count` is 0 just when no tile is unheard. Its
+  other values are only tested.
+- A readable reply or part is refused just when it's of another edition, or names a vehicle or a tile that
+  doesn't exist. A part names every tile that it covers. For another edition, `acknowledge`'s error says which.
+- Otherwise it's applied if it's the vehicle's first or its number is above the vehicle's newest, and it's
+  stale if its number is below.
+- With the same number as the newest, a whole reply is stale. A part is applied, unless one of its tiles has
+  already been covered under that number, the vehicle has since been forgotten, or it covers no tiles.
+- A stale, refused or unreadable message changes nothing. An applied one's number becomes its vehicle's
+  newest, and no call but `restart_numbers` lowers or drops that number.
 - `set_urgency` sets that tile's urgency and no other, and no other call changes one.
 - The index that the search reads always agrees with the newest replies: who needs each tile, who
   holds it, and that each needed tile waits in line at its own urgency (center/proofs/index.stet).
@@ -267,33 +266,34 @@ These hold for every fleet, map and message, and are proved of the tuned code it
   as they were, or changes nothing.
 - A readable packet of another edition is always refused, with an error that gives that edition.
 - One of its own edition recovers a tile just when the vehicle lacks only that ingredient and wants it,
-  and what's left after cancelling the others has the size and fingerprint that the packet gives. If
-  what's left is wrong, and some held ingredient differs from the packet's description of it,
-  `:wrong_copy` names one that does. It never names any other tile.
+  and what's left after cancelling the others passes a check of its size and fingerprint. If that check fails,
+  the packet is refused. `:wrong_copy` only ever names a held ingredient that fails the same check. It's only
+  tested that the check catches wrong bytes, and that a wrong copy that spoils a packet does get named.
 - `store`, `discard` and `set_wanted` each do what they say to one tile, and leave the others alone.
-- A reply lists just the tiles that are held and wanted, and has a higher number than the one before.
-  That holds whether it's whole or in parts.
+- A reply, whole or in parts, says just which tiles the vehicle holds and which it wants. It has a higher
+  number than the one before.
 
 **Together** (proved.stet, which makes the real calls)
-- If a planner's and a receiver's editions differ, no message from one changes the other. The rest are
-  about those of one edition.
-- If a vehicle's copies of the ingredients are right, it never refuses a plan's packet, and a tile that
+- If a planner's and a receiver's editions differ, no message from one changes the other.
+
+The rest are about a planner and a vehicle of its fleet, with the same edition and the same number of tiles.
+- If the vehicle's copies of the ingredients are right, it never refuses a plan's packet, and a tile that
   it recovers is the center's, byte for byte.
-- The center never refuses a reply from a receiver of its own fleet and map. Unless that's stale, it
-  then knows just what the vehicle holds and needs.
-- Nor does it refuse any of that receiver's parts. Unless one is stale, it changes what the center knows
+- The center never refuses the vehicle's whole reply. Unless that's stale, it then knows just what the
+  vehicle holds and needs.
+- Nor does it refuse any of the vehicle's parts. Unless one is stale, it changes what the center knows
   of just its own tiles, to just what the vehicle said of them.
 - Once a new reply's parts have all arrived in order, with nothing between, the center knows just what the
   vehicle holds and needs, and no tile is unheard.
-- While it knows that, and the vehicle's copies are right, each repair that a plan lists for the
-  vehicle does happen when the packet arrives.
+- While the center is up to date in that way, and the vehicle's copies are right, each repair that a plan
+  lists for the vehicle does happen when the packet arrives.
 
-Except where they mention panics, these are about the calls that return. That the planner's calls
-never panic, and always end, is only tested. If you run `stet prove` on a program that uses the
-planner, it proves much of this again, which takes about a minute the first time.
+If you run `stet prove` on a program that uses the planner, it proves much of this again, which takes
+about a minute the first time.
 
 ## What's only tested, or checked as it runs
-The proofs show that a plan is sound and urgent, and no more. These are tested:
+The proofs show that a plan is usable, urgent and within its limits. They don't show that it mixes as many
+tiles as it could, or that it's fair. These are tested:
 - A plan takes every tile that fits within its limits, in the order that NOTES.md gives, and lists every
   repair that it makes. That the line's tickets are in order is the one `tested claim`.
 - While no other need is more urgent, a need is passed over fewer times than the map has tiles.
