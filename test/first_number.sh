@@ -5,6 +5,7 @@ mkdir -p tmp/first_number
 
 builds() {
   cat > tmp/first_number/main.stet <<END
+import bitset { BitSet }
 import tilecast
 
 fn main() { _ = $1 }
@@ -19,3 +20,10 @@ needs_number() {
 }
 
 needs_number 'tilecast.Receiver.new(0, 2)' 'tilecast.Receiver.new(0, 2, 0)'
+needs_number 'tilecast.Receiver(0, 2)' 'tilecast.Receiver(0, 2, 0)'
+needs_number 'tilecast.Receiver.new(0, 2, edition: 7)' \
+  'tilecast.Receiver.new(0, 2, first_sequence: 0, edition: 7)'
+
+# Nor may a reply that's built by hand leave its number out.
+needs_number 'tilecast.Ack { vehicle: 0, held: BitSet.new(), wanted: BitSet.new() }' \
+  'tilecast.Ack { vehicle: 0, sequence: 0, held: BitSet.new(), wanted: BitSet.new() }'
