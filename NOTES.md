@@ -30,6 +30,7 @@ radio can't carry that packet at all, the map needs shorter tiles, or packets ne
 8. A part changes what the center knows of just its own tiles, to just what my vehicle said of them.
 9. No part is over my limit, and together a reply's parts say exactly what the whole reply would.
 10. Mixing tiles never takes a packet over my limit in bytes, which counts the whole encoded packet.
+11. A program that starts a vehicle without giving its first number doesn't build.
 
 ## Replies in parts
 A *run* is a longest stretch of a part's tiles that are alike in being held and in being wanted. A

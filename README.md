@@ -15,8 +15,11 @@ fn main() {
   var planner = Planner.new(vehicle_count: 2, tile_count: 2)
   planner.set_urgency(1, 9)
 
+  // A vehicle numbers its replies from here, so this has to grow across restarts.
+  first_sequence = u64(Clock.now().micros())
+
   // Each vehicle holds the tile that the other lacks.
-  var fleet = [Receiver.new(vehicle: 0, tile_count: 2), Receiver.new(vehicle: 1, tile_count: 2)]
+  var fleet = List.filled_by(2, vehicle => Receiver.new(vehicle, tile_count: 2, first_sequence))
   for edit receiver in fleet {
     receiver.store(receiver.vehicle, map[receiver.vehicle])
     planner.acknowledge(receiver.next_ack())
@@ -47,6 +50,17 @@ carry on. demo/main.stet does, and is the place to start from. Its twelve vehicl
 their messages, and are mended by 39 packets, where one tile at a time takes 140. Build it with
 `stet build demo/main.stet -o tmp/demo`.
 
+## When a vehicle restarts
+**Its `first_sequence` has to be above any number that it sent before.** Otherwise the center can't tell its
+replies from late ones. They're `:stale` until their numbers pass the old ones, and meanwhile the center
+believes the last one from before, even if the vehicle came back empty. The time in microseconds will do, so
+long as the clock never goes back. If it may, as when it starts from 1970 at each boot, save a count of the
+vehicle's starts before it replies, and pass that times 2^32.
+
+**An existing program that leaves the number out no longer builds.** Change `Receiver.new(vehicle, tile_count)`
+to `Receiver.new(vehicle, tile_count, first_sequence)`, and put the number before any `edition`. Passing 0
+builds, but is only safe if the center starts afresh whenever the vehicle does. No other call has to change.
+
 ## Short replies
 A whole reply takes up to two bits for each tile of the map, however few gaps it reports. `next_parts`
 returns the same reply in parts that cost what their gaps cost, and that each fit a limit in bytes. Each
@@ -57,7 +71,8 @@ import city/tilecast { Planner, Receiver }
 
 fn main() {
   var planner = Planner.new(vehicle_count: 1, tile_count: 65_536)
-  var receiver = Receiver.new(vehicle: 0, tile_count: 65_536)
+  first_sequence = u64(Clock.now().micros())
+  var receiver = Receiver.new(vehicle: 0, tile_count: 65_536, first_sequence)
   for tile in 0..65_536 {
     if tile % 200 != 7 { receiver.store(tile, "streets".bytes) }
   }
@@ -99,7 +114,7 @@ fn main() {
 
   // Vehicle n lacks only tile n.
   for vehicle in 0..4 {
-    var receiver = Receiver.new(vehicle, tile_count: 4)
+    var receiver = Receiver.new(vehicle, tile_count: 4, first_sequence: u64(Clock.now().micros()))
     for tile, bytes in map {
       if tile != vehicle { receiver.store(tile, bytes) }
     }
@@ -142,15 +157,15 @@ frames of 1,500 bytes, keep your tiles to 1,475.
 
 | In a vehicle | What it does |
 |-|-|
-| `Receiver.new(vehicle, tile_count, first_sequence, edition)` | Starts with no tiles, wanting all. After a restart, pass a `first_sequence` above any sent before, such as the time in microseconds. Otherwise its replies are `:stale`, and the center goes on believing the last one from before, until it calls `restart_numbers`. |
+| `Receiver.new(vehicle, tile_count, first_sequence, edition)` | Starts with no tiles, wanting all. Its replies are numbered from `first_sequence`, which has to grow across restarts. |
 | `receiver.receive(packet)` | Returns `:recovered(tile)`, `:nothing_needed` or `:too_many_missing`. If it fails with `:wrong_copy(tile)`, discard that tile. |
 | `receiver.next_ack()` | Returns the next reply. Encoded, it takes 25 bytes and up to 16 for every 64 tiles of the map. Reply now and then even if nothing has changed, in case the last one was lost. |
 | `receiver.next_parts(limit)` | Returns the next reply as one or more `Part`s, numbered in the same series. Each has `bytes` to send, at most `limit` of them, and covers the tiles from `start` up to but not including `end`. The limit is 64 or more. For an `Ack` that you've built, call `ack.encode_parts(tile_count, limit)`. |
 | `get`, `holds`, `store`, `discard`, `set_wanted`, `is_complete` | Read and change the vehicle's own tiles. |
 
 **Give each edition of the map its own number,** from 0 to 2^32 - 1, as in `Planner.new(2, 2, edition: 7)`
-and `Receiver.new(0, 2, edition: 7)`. It's 0 if you give none. Their packets and replies carry it, and
-`receive` and `acknowledge` refuse any other's with `:other_edition(edition)`, which gives the message's.
+and `Receiver.new(0, 2, first_sequence, edition: 7)`. It's 0 if you give none. Their packets and replies
+carry it, and `receive` and `acknowledge` refuse any other's with `:other_edition(edition)`, which gives the message's.
 Two maps that are given one number can't be told apart, so a vehicle would take one's tile for the
 other's. If you build an `Ack` or a `Plan` by hand, set its `edition` too. Messages from versions of this
 package that had no editions are refused, so update the center and the fleet together.
@@ -319,7 +334,9 @@ These are tested of parts:
 
 It's also tested that the messages have the layouts that radio/ describes, that a packet and a reply from
 before editions are refused, and that every map is mended over a radio that loses, repeats, reorders and
-damages them (tests/radio.tests).
+damages them (tests/radio.tests). test/first_number.sh checks that a program which leaves out a vehicle's
+first number doesn't build, and test/readme.sh runs this page's examples. Nothing can check that your own
+number grows.
 
 Each message's checksum, and each recovered tile's fingerprint, is checked on every call. That's all
 that stops a damaged packet, or one that a wrong copy spoils, from yielding a wrong tile. Both have

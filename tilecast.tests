@@ -14,7 +14,7 @@ test "one packet mends a large fleet whose vehicles each lack a different tile" 
   size = 200
   map = List.filled_by(size, tile => "tile {tile}".into_bytes())
   var planner = Planner.new(size, size)
-  var fleet = List.filled_by(size, vehicle => Receiver.new(vehicle, size))
+  var fleet = List.filled_by(size, vehicle => Receiver.new(vehicle, size, first_sequence: 0))
   for edit receiver in fleet {
     for tile, bytes in map { receiver.store(tile, bytes) }
     receiver.discard(receiver.vehicle)

@@ -80,7 +80,7 @@ fn time_planning(scene: Scene) {
 fn time_coding() {
   var rng = random.new(1), encodes = Stopwatch {}, receives = Stopwatch {}
   map = List.filled_by(4096, _ => rng.bytes(1024))
-  var receiver = Receiver.new(0, map.size)
+  var receiver = Receiver.new(0, map.size, first_sequence: 0)
   for tile, bytes in map { receiver.store(tile, bytes) }
   for first in 0..map.size by 8 {
     plan = Plan { tiles: List.filled_by(8, n => Tile(first + n)), repairs: [] }

@@ -13,7 +13,8 @@ const urgent_tiles: List<Tile> = [44, 45, 54, 55]
 // Each vehicle got most of the tiles when the whole map was first broadcast.
 fn new_fleet(map: [List<u8>], edit rng: random.Rng) -> List<Receiver> {
   List.filled_by(vehicle_count, vehicle => {
-    var receiver = Receiver.new(vehicle, tile_count)
+    // The time is above any number that the vehicle sent before it restarted.
+    var receiver = Receiver.new(vehicle, tile_count, first_sequence: u64(Clock.now().micros()))
     for tile, bytes in map {
       if not rng.chance(loss) { receiver.store(tile, bytes) }
     }

@@ -11,7 +11,7 @@ fn Town.new(tile_sizes: [Size]) -> Town {
   count = tile_sizes.size
   map = List.filled_by(count, tile => List.filled(tile_sizes[tile], u8(1 + tile)))
   var planner = Planner.new(count, count)
-  var fleet = List.filled_by(count, vehicle => Receiver.new(vehicle, count))
+  var fleet = List.filled_by(count, vehicle => Receiver.new(vehicle, count, first_sequence: 0))
   for edit receiver in fleet {
     for tile, bytes in map { receiver.store(tile, bytes) }
     receiver.discard(receiver.vehicle)

@@ -4,7 +4,8 @@ import tilecast { Ack, Edition, FrameError, Planner, Receiver, Tile, Vehicle }
 
 // Returns the packet that mends an empty vehicle, on a map of one tile.
 fn packet_of(edition: Edition, tile: Str) -> List<u8> {
-  var planner = Planner.new(1, 1, edition), receiver = Receiver.new(0, 1, edition: edition)
+  var planner = Planner.new(1, 1, edition)
+  var receiver = Receiver.new(0, 1, first_sequence: 0, edition: edition)
   planner.acknowledge(receiver.next_ack())
   plan = planner.next_plan() else panic("the tile is needed")
   plan.encode([copy tile.bytes])
@@ -18,7 +19,7 @@ fn reply_of(edition: Edition, vehicle: Vehicle, sequence: u64, held: Tile) -> Ac
 }
 
 test "a vehicle doesn't take another edition's tile for its own" {
-  var receiver = Receiver.new(0, 1, edition: 2)
+  var receiver = Receiver.new(0, 1, first_sequence: 0, edition: 2)
   other: Edition = each(1, 4_294_967_295)
   var late = packet_of(other, "bridge open")
   expect receiver.receive(late) fails :other_edition(named) and named == other
@@ -33,7 +34,8 @@ test "a vehicle doesn't take another edition's tile for its own" {
 }
 
 test "the center doesn't believe another edition's reply" {
-  var planner = Planner.new(1, 1, edition: 2), receiver = Receiver.new(0, 1, edition: 2)
+  var planner = Planner.new(1, 1, edition: 2)
+  var receiver = Receiver.new(0, 1, first_sequence: 0, edition: 2)
   expect planner.acknowledge(reply_of(1, vehicle: 0, sequence: 50, held: 0)) fails :other_edition(1)
   expect not planner.is_delivered(0, 0)
   expect planner.acknowledge(reply_of(1, vehicle: 7, sequence: 0, held: 9)) fails :other_edition(1)
@@ -52,7 +54,7 @@ test "messages in the layouts that had no edition are refused" {
   packet = from_hex("5001000000000000000b00000078315d03627269646765206f70656ea45860f5")
   reply = from_hex("41000000000100000000000000010000000100000000000000010000000000000070eae523")
 
-  var planner = Planner.new(1, 1), receiver = Receiver.new(0, 1)
+  var planner = Planner.new(1, 1), receiver = Receiver.new(0, 1, first_sequence: 0)
   expect receiver.receive(packet) fails :unreadable(:other_kind)
   expect not receiver.holds(0)
   expect hear(edit planner, reply) fails FrameError(:other_kind)

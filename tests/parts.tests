@@ -51,7 +51,7 @@ fn half_mended() -> Receiver {
 
 test "a few gaps in a large map take one short part" {
   set_time_limit(120s)
-  var planner = Planner.new(1, 65_536), receiver = Receiver.new(0, 65_536)
+  var planner = Planner.new(1, 65_536), receiver = Receiver.new(0, 65_536, first_sequence: 0)
   expect receiver.next_parts(64) is [empty] and empty.bytes.size <= 51
 
   for tile in 0..65_536 {
@@ -67,7 +67,7 @@ test "a few gaps in a large map take one short part" {
 
 test "a map with no long runs takes two bits a tile, and its parts apply last first" {
   set_time_limit(120s)
-  var planner = Planner.new(1, 65_536), receiver = Receiver.new(0, 65_536)
+  var planner = Planner.new(1, 65_536), receiver = Receiver.new(0, 65_536, first_sequence: 0)
   for tile in 0..65_536 {
     if tile % 2 == 0 { receiver.store(tile, []) }
     receiver.set_wanted(tile, tile % 3 == 0)
@@ -170,7 +170,7 @@ test "a part is stale if the center has had even one of its tiles under that num
 
 // Returns the one part of a vehicle that holds all of its map.
 fn full_part(edition: Edition, vehicle: Vehicle, tile_count: Count) -> List<u8> {
-  var receiver = Receiver.new(vehicle, tile_count, edition: edition)
+  var receiver = Receiver.new(vehicle, tile_count, first_sequence: 0, edition: edition)
   for tile in 0..tile_count { receiver.store(tile, []) }
   [only] = receiver.next_parts(64) else panic("one run fits in one part")
   only.bytes
@@ -207,7 +207,7 @@ test "parts are refused as replies are, and one that reaches past the map is ref
 }
 
 test "nothing that reads another kind of message takes a part for one, nor the center a packet" {
-  var planner = Planner.new(1, 1), receiver = Receiver.new(0, 1)
+  var planner = Planner.new(1, 1), receiver = Receiver.new(0, 1, first_sequence: 0)
   message = receiver.next_parts(64)[0].bytes
   expect receiver.receive(message) fails :unreadable(:other_kind)
   expect Ack.decode(message) fails :other_kind
@@ -219,7 +219,7 @@ test "nothing that reads another kind of message takes a part for one, nor the c
 
 test "an empty map's part covers nothing, and is stale when it's repeated" {
   tile_count: Count = each(0, 9)
-  var planner = Planner.new(1, tile_count), receiver = Receiver.new(0, 0)
+  var planner = Planner.new(1, tile_count), receiver = Receiver.new(0, 0, first_sequence: 0)
   [only] = receiver.next_parts(64) else panic("an empty map has one part")
   expect only.start == 0 and only.end == 0
   expect planner.receive(only.bytes) == :applied and planner.receive(only.bytes) == :stale
@@ -238,7 +238,9 @@ test "a part that's altered and sealed again is applied or refused, and never pa
   seed: u32,
   edits: List<(u8, u8)>,
 ) {
-  var rng = random.new(seed), planner = Planner.new(2, 300), receiver = Receiver.new(0, 300)
+  var rng = random.new(seed)
+  var planner = Planner.new(2, 300)
+  var receiver = Receiver.new(0, 300, first_sequence: 0)
   share = [0.0, 0.02, 0.5][rng.below(3)]
   for tile in 0..300 {
     if rng.chance(share) { receiver.store(tile, []) }

@@ -46,7 +46,10 @@ fn City.new(seed: u32) -> City {
     rng,
     map,
     planner: Planner.new(vehicle_count, map.size),
-    fleet: List.filled_by(vehicle_count, vehicle => Receiver.new(vehicle, map.size)),
+    fleet: List.filled_by(
+      vehicle_count,
+      vehicle => Receiver.new(vehicle, map.size, first_sequence: 0),
+    ),
     downlinks: List.filled(vehicle_count, Link {}),
   }
 
@@ -153,7 +156,7 @@ test "every map is mended when parts are lost, repeated, reordered and damaged t
   var rng = random.new(seed), uplink = Link {}, turns = 0
   map = List.filled_by(65 + rng.below(100), _ => rng.bytes(3))
   var planner = Planner.new(3, map.size), delivered = Set<(Vehicle, Tile)>()
-  var fleet = List.filled_by(3, vehicle => Receiver.new(vehicle, map.size))
+  var fleet = List.filled_by(3, vehicle => Receiver.new(vehicle, map.size, first_sequence: 0))
   for edit receiver in fleet {
     for tile, bytes in map {
       if rng.chance(0.9) { receiver.store(tile, bytes) }

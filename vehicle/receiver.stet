@@ -54,12 +54,12 @@ PacketError is Shown {
 }
 
 // Returns a receiver that holds no tiles and wants them all. The center ignores replies that aren't
-// numbered above the last that it had, so a vehicle that may restart should pass a `first_sequence`
-// that only grows, such as the time in microseconds.
+// numbered above the last that it had, so `first_sequence` has to be above any number that the
+// vehicle sent before it restarted. The time in microseconds will do, if the clock never goes back.
 pub fn Receiver.new(
   vehicle: Vehicle,
   tile_count: Count,
-  first_sequence: u64 = 0,
+  first_sequence: u64,
   edition: Edition = 0,
 ) -> Receiver {
   claim result.vehicle == vehicle and result.tile_count == tile_count and result.edition == edition

@@ -6,7 +6,7 @@ import ../radio/report
 const city: List<List<u8>> = ["harbor".bytes, "old town and market".bytes, [], "park".bytes]
 
 fn holding(tiles: [Tile]) -> Receiver {
-  var receiver = Receiver.new(7, city.size)
+  var receiver = Receiver.new(7, city.size, first_sequence: 0)
   for tile in tiles { receiver.store(tile, city[tile]) }
   receiver
 }
@@ -24,7 +24,7 @@ test "whichever ingredient is missing is recovered, at its own size" {
 test "any tiles come back byte for byte" (map: List<List<u8>>, pick: u8) {
   if map.is_empty() { return }
   missing: Tile = Int(pick) % map.size
-  var receiver = Receiver.new(0, map.size)
+  var receiver = Receiver.new(0, map.size, first_sequence: 0)
   for tile, bytes in map { receiver.store(tile, bytes) }
   receiver.discard(missing)
   expect receiver.receive(packet.encode(0, List.filled_by(map.size, n => Tile(n)), map))
@@ -68,13 +68,13 @@ test "a mix that was spoiled before it was sealed is refused" {
 }
 
 test "noise, or a packet for a larger map, is refused" {
-  var receiver = Receiver.new(0, 3)
+  var receiver = Receiver.new(0, 3, first_sequence: 0)
   expect receiver.receive("static") fails :unreadable(:damaged)
   expect receiver.receive(packet.encode(0, [3], city)) fails :unknown_tile(3)
 }
 
 test "another edition's packet is refused, whatever else it would have done" {
-  var receiver = Receiver.new(0, 3, edition: 2)
+  var receiver = Receiver.new(0, 3, first_sequence: 0, edition: 2)
   receiver.store(0, "old harbor".bytes)
   mixes: List<List<Tile>> = [[], [0], [1], [0, 1], [1, 2], [3]]
   for tiles in mixes {
@@ -110,7 +110,7 @@ test "replies in parts are numbered in the same series as whole ones" {
 test "a limit under 64 panics" {
   sim.allow_panics(1)
   expect tasks.isolated(() => {
-    var receiver = Receiver.new(0, 65_536)
+    var receiver = Receiver.new(0, 65_536, first_sequence: 0)
     receiver.next_parts(63)
   }) fails
 }

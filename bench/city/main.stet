@@ -68,7 +68,7 @@ fn first_picture(scene: Scene, vehicle: Vehicle, edit rng: Rng) -> Ack {
 }
 
 fn receiver_of(picture: Ack, map: [List<u8>]) -> Receiver {
-  var receiver = Receiver.new(picture.vehicle, map.size)
+  var receiver = Receiver.new(picture.vehicle, map.size, first_sequence: 0)
   for tile, bytes in map {
     if picture.held.has(tile) { receiver.store(tile, bytes) }
     if not picture.wanted.has(tile) { receiver.set_wanted(tile, false) }
