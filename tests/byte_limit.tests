@@ -170,3 +170,15 @@ test "if it's less urgent, it isn't mixed in however overdue its vehicle is" {
   town.acknowledge(0)
   expect town.plan(1500).tiles == [1]
 }
+
+// Tile 2 is urgent, and its packet has 25 bytes more than it does.
+fn town_with_urgent_tile(size: Size) -> Town {
+  var town = Town.new([100, 100, size, 100])
+  town.planner.set_urgency(2, 1)
+  town
+}
+
+test "a plan that's over the limit can be told from one that isn't" {
+  var over = town_with_urgent_tile(1476), within = town_with_urgent_tile(1475)
+  expect over.plan(1500) != within.plan(1500)
+}
