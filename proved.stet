@@ -154,7 +154,8 @@ pub fn plan_then_receive(
 }
 
 // The bytes that go on the air are never over the limit, unless they carry just one tile, which is
-// needed and couldn't be sent in fewer. No limit leaves the center silent while a tile is needed.
+// needed and couldn't be sent in fewer. The plan says just when that's so. No limit leaves the
+// center silent while a tile is needed.
 pub fn plan_then_encode(
   edit planner: Planner,
   max_tiles: Int,
@@ -162,6 +163,7 @@ pub fn plan_then_encode(
   map: [List<u8>],
 ) -> (Plan, List<u8>)? {
   proved require max_tiles >= 1 and max_bytes >= 64 and planner.tile_count == map.size
+  claim if result is some((plan, message)) { plan.is_over_limit == (message.size > max_bytes) }
   claim if result is some((plan, message)) and message.size > max_bytes {
     plan.tiles is [tile]
       and message.size == 25 + map[tile].size

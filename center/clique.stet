@@ -27,7 +27,13 @@ part proofs/clique
 pub data Repair { vehicle: Vehicle, tile: Tile }
 
 // What to broadcast next. The first of the tiles is the one that was first in line.
-pub data Plan { edition: Edition = 0, tiles: List<Tile>, repairs: List<Repair> }
+pub data Plan {
+  edition: Edition = 0,
+  tiles: List<Tile>,
+  repairs: List<Repair>,
+  // Whether its packet is longer than the limit in bytes that it was planned with, if it had one.
+  is_over_limit: Bool = false,
+}
 
 // Returns the bytes to broadcast. `map` has the bytes of every tile, each under 4 GiB.
 pub fn Plan.encode(self, map: [List<u8>]) -> List<u8> {

@@ -346,6 +346,11 @@ pub fn Planner.next_plan(
   // Mixing tiles never takes its packet over the limit in bytes.
   claim if result is some(plan) and byte_limit is some(limit) { limit.allows(plan.tiles) }
 
+  // It says whether its packet is over that limit.
+  claim if result is some(plan) {
+    plan.is_over_limit == (byte_limit is some(limit) and limit.is_exceeded_by(plan.tiles))
+  }
+
   Clique { plan, fully_served, contenders } =
     clique.grow(@index, @latest, @waits, max_tiles, byte_limit)
   proof index_agrees_with_replies(self)

@@ -140,6 +140,7 @@ fn Model.next_plan(edit self, limits: Limits) -> Plan? {
     }
   }
 
+  plan.is_over_limit = limits.max_bytes is some(max_bytes) and plan.encode(@map).size > max_bytes
   @update_waits(plan)
   plan
 }

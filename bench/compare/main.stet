@@ -153,6 +153,7 @@ fn PlainPlanner.next_plan(edit self, max_tiles: Int, byte_limit: ByteLimit?) -> 
     }
   }
 
+  plan.is_over_limit = byte_limit is some(limit) and plan.encode(limit.map).size > limit.max_bytes
   @update_waits(plan)
   plan
 }

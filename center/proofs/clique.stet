@@ -24,6 +24,13 @@ pub spec fn ByteLimit.allows(self, tiles: [Tile]) -> Bool {
   }
 }
 
+// Whether the packet that mixes these tiles is longer than the limit.
+pub spec fn ByteLimit.is_exceeded_by(self, tiles: [Tile]) -> Bool {
+  any tile in tiles {
+    @map.get(tile) is some(bytes) and 13 + 12 * tiles.size + bytes.size > @max_bytes
+  }
+}
+
 spec fn Search.is_valid(self, index: Index) -> Bool {
   @clique.is_valid(index)
     and @keeps_to_its_limit()
