@@ -1,12 +1,7 @@
 # Notes
 
 ## Open questions about the spec
-**What should become of a tile that's too long for the limit in bytes even by itself,** such as one of
-1,476 bytes with a limit of 1,500? The ticket passes over any tile that would take the packet over the
-limit. Such a tile would then never be sent, which breaks rules 2 and 5, so those win: when it's first in
-line it goes out alone, in a packet that's over the limit. It does so even if a shorter tile is as
-urgent, since it could otherwise be passed over for good. Anywhere else in line, it's passed over. If the
-radio can't carry that packet at all, the map needs shorter tiles, or packets need a new layout.
+None.
 
 ## Rules that must always hold
 1. A packet that's meant for my vehicle is one that it can use: by the center's latest news of
@@ -31,6 +26,7 @@ radio can't carry that packet at all, the map needs shorter tiles, or packets ne
 9. No part is over my limit, and together a reply's parts say exactly what the whole reply would.
 10. Mixing tiles never takes a packet over my limit in bytes, which counts the whole encoded packet.
 11. A program that starts a vehicle without giving its first number doesn't build.
+12. A plan says that it's over my limit in bytes exactly when its packet is.
 
 ## Replies in parts
 A *run* is a longest stretch of a part's tiles that are alike in being held and in being wanted. A
@@ -74,7 +70,9 @@ A plan takes the urgencies from the highest down, until it has `max_tiles` tiles
 
 A tile is always added for every needer that it fits. With a limit in bytes, a tile only fits, in either
 step, if the plan is still empty or the packet would then be no longer than the limit. One that's too
-long keeps its place in line, and the plan goes on to later tiles.
+long keeps its place in line, and the plan goes on to later tiles. So a tile that's too long even by itself
+goes out alone when it's first in line, even if a shorter one is as urgent. Otherwise it would never be
+sent, which would break rules 2 and 5.
 
 That keeps rule 5. Say that there are V vehicles, and at most N tiles in line while a need waits.
 A packet that has room for the need, and doesn't serve its vehicle, is one of these:

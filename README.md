@@ -141,6 +141,48 @@ that are safe with its longest tiles, take 342,168.
 line. Otherwise it would never be sent. A lone tile's packet has 25 bytes more than the tile, so for
 frames of 1,500 bytes, keep your tiles to 1,475.
 
+Such a plan has `is_over_limit` set, so check that before you encode. If your radio drops the packet and the
+tile is more urgent than the rest, every plan will be that tile, and nobody is mended. The way out is to
+lower its urgency:
+
+```stet
+import city/tilecast { ByteLimit, Planner, Receiver }
+
+fn main() {
+  map = [100, 100, 1476, 100].map(size => List.filled(size, u8(7)))
+  var planner = Planner.new(vehicle_count: 4, tile_count: 4)
+  planner.set_urgency(2, 1)
+
+  // Vehicle n lacks only tile n.
+  for vehicle in 0..4 {
+    var receiver = Receiver.new(vehicle, tile_count: 4, first_sequence: u64(Clock.now().micros()))
+    for tile, bytes in map {
+      if tile != vehicle { receiver.store(tile, bytes) }
+    }
+
+    planner.acknowledge(receiver.next_ack())
+  }
+
+  for _ in 0..3 {
+    plan = planner.next_plan(byte_limit: ByteLimit { max_bytes: 1500, map }) else break
+    if plan.is_over_limit {
+      Console.print("tile {plan.tiles[0]} is too long to send")
+      planner.set_urgency(plan.tiles[0], 0)
+    } else {
+      Console.print("tiles {plan.tiles} take {plan.encode(map).size} bytes")
+    }
+  }
+}
+```
+```text
+tile 2 is too long to send
+tiles [0, 1, 3] take 149 bytes
+tile 2 is too long to send
+```
+
+It then takes turns with the other tiles of urgency 0. It's still needed, so there'll be a plan for it until
+it has reached its vehicles some other way, or they stop wanting it.
+
 ## The calls
 | At the center | What it does |
 |-|-|
@@ -150,6 +192,7 @@ frames of 1,500 bytes, keep your tiles to 1,475.
 | `planner.unheard_count(vehicle)` | How many tiles no applied reply or part has covered, since the start or the last `forget` or `restart_numbers`. |
 | `planner.set_urgency(tile, n)` | From 0, where tiles start, to 255, the most urgent. |
 | `planner.next_plan(max_tiles, byte_limit)` | Returns the `tiles` to mix and the `repairs` that they'd make, or none if nothing is needed. Each limit is optional. |
+| `plan.is_over_limit` | Whether its packet is longer than the limit in bytes that it was planned with. It's false if there was none. |
 | `plan.encode(map)` | Returns the packet: 13 bytes, 12 for each ingredient, and as many as the longest tile has. |
 | `planner.is_delivered(vehicle, tile)`, `is_needed` | What the vehicle's newest news of that tile says. |
 | `planner.forget(vehicle)` | Drops a vehicle's tiles and needs, and keeps its newest number. **Call it when one falls silent,** or its needs will hold up the others. Any reply or part with a higher number brings it back, so if it can send but can't hear, hold back its replies too. |
@@ -248,7 +291,8 @@ tested. Which error a refused message gets is only proved where a rule says so.
 - There's a plan just when some vehicle needs a tile, and it serves one of the most urgent needs.
 - A plan keeps to `max_tiles`. Each of its ingredients serves somebody, and none is there twice.
 - Mixing tiles never takes a packet over the limit in bytes. Encoded with the limit's map, a packet is only
-  longer than that if it has just one tile, which is too long by itself (proved.stet).
+  longer than that if it has just one tile, which is too long by itself. A plan's `is_over_limit` is true
+  just when that happens, and never without a limit (proved.stet).
 - After a whole reply is applied, the tiles that count as delivered to that vehicle, and as needed by it,
   are just those that the reply says. A part does that for its own tiles, and leaves all others alone.
   None starts as delivered, `forget` and `restart_numbers` clear them, and nothing else changes them.

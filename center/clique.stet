@@ -45,6 +45,11 @@ pub fn Plan.encode(self, map: [List<u8>]) -> List<u8> {
 // The most bytes that a plan's packet may have, when it's encoded with this map.
 pub data ByteLimit { max_bytes: Int, map: [List<u8>] }
 
+// Whether a packet of just this tile is over the limit.
+internal fn ByteLimit.is_too_short_for(self, tile: Tile) -> Bool {
+  packet.size_for(1, @map[tile].size) > @max_bytes
+}
+
 pub data Clique {
   plan: Plan,
   // Those of its tiles whose needers it serves every one of.

@@ -308,7 +308,7 @@ pub fn Planner.set_urgency(edit self, tile: Tile, urgency: Urgency) {
 //
 // If frames have a size limit, pass a `byte_limit` of 64 or more, with the map that you encode
 // with. A tile that's too long for it even alone still goes out in its turn, by itself and over the
-// limit.
+// limit. That plan's `is_over_limit` is true.
 pub fn Planner.next_plan(
   edit self,
   max_tiles: Int = Int.max_value(),
@@ -361,7 +361,10 @@ pub fn Planner.next_plan(
 
   prove any repair in plan.repairs { repair.tile == plan.tiles[0] }
   @waits.note_plan(contenders, plan.repairs)
-  Plan { ..plan, edition: @edition }
+
+  // Only a tile that goes alone can be over the limit.
+  is_over_limit = byte_limit is some(limit) and limit.is_too_short_for(plan.tiles[0])
+  Plan { ..plan, edition: @edition, is_over_limit }
 }
 
 pub spec fn Planner.is_unheard(self, vehicle: Vehicle, tile: Tile) -> Bool {

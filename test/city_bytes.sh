@@ -1,7 +1,7 @@
 #!/bin/sh
 # The whole city with limits in bytes. At 1,500, no packet may be longer, and there have to be fewer than
 # the 342,168 that seven ingredients take. At 1,000,000, the digest is that of no limit, in city.sh. The
-# program panics if a vehicle is left with a gap.
+# program panics if a vehicle is left with a gap, or if a plan says that it's over its limit.
 set -e
 stet build bench/city/main.stet -o tmp/city_bytes
 tmp/city_bytes 1 bytes > tmp/city_bytes.txt

@@ -182,3 +182,26 @@ test "a plan that's over the limit can be told from one that isn't" {
   var over = town_with_urgent_tile(1476), within = town_with_urgent_tile(1475)
   expect over.plan(1500) != within.plan(1500)
 }
+
+// Returns the next plan's tiles, how many bytes its packet has, and whether it says that it's over.
+fn Town.verdict(edit self, max_bytes: Int) -> (List<Tile>, Int, Bool) {
+  plan = @plan(max_bytes)
+  (plan.tiles, plan.encode(@map).size, plan.is_over_limit)
+}
+
+test "each plan for a tile that's too long says so, and a lower urgency lets the others go" {
+  var town = town_with_urgent_tile(1476)
+  for _ in 0..3 { expect town.verdict(1500) == ([2], 1501, true) }
+
+  town.planner.set_urgency(2, 0)
+  expect town.verdict(1500) == ([0, 1, 3], 149, false)
+  expect town.verdict(1500) == ([2], 1501, true)
+}
+
+test "a plan that just fits isn't over, nor is one that has no limit" {
+  var within = town_with_urgent_tile(1475), unlimited = town_with_urgent_tile(1476)
+  expect within.verdict(1500) == ([2], 1500, false)
+  expect unlimited.planner.next_plan() is some(plan)
+    and plan.tiles == [2, 0, 1, 3]
+    and not plan.is_over_limit
+}

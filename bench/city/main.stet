@@ -147,6 +147,7 @@ fn City.reply_in_parts(edit self, vehicle: Vehicle) {
 }
 
 fn City.broadcast(edit self, plan: Plan, map: [List<u8>]) {
+  if plan.is_over_limit { panic("a plan is over its limit") }
   message = plan.encode(map)
   for edit receiver in @receivers {
     if not @rng.chance(loss) { receiver.receive(message) }
