@@ -1,3 +1,4 @@
+import random
 import sim
 import tasks
 import ../radio/frame
@@ -56,6 +57,40 @@ test "a wrong copy of another ingredient is named, and can be replaced" {
   receiver.discard(0)
   expect receiver.receive(packet.encode(0, [0], city)) == :recovered(0)
   expect receiver.receive(message) == :recovered(1)
+}
+
+fn flipped(bytes: [u8], at: Size) -> List<u8> {
+  var spoiled = copy bytes
+  spoiled[at] ^= 1
+  spoiled
+}
+
+fn map_of(sizes: [Size]) -> List<List<u8>> {
+  var rng = random.new(3)
+  sizes.map(size => rng.bytes(size))
+}
+
+test "a wrong copy is named even if it's only wrong past the end of the missing tile" {
+  map = map_of([100, 10])
+  copies = [flipped(map[0], 5), flipped(map[0], 50), copy map[0][..60], map[0] + [0]]
+  var receiver = Receiver.new(0, 2, first_sequence: 0)
+  receiver.store(0, copies[each(0..4)])
+  (alone, mixed) = (packet.encode(0, [0], map), packet.encode(0, [0, 1], map))
+  expect receiver.receive(mixed) fails :wrong_copy(0)
+  expect not receiver.holds(1)
+  expect receiver.receive(alone) == :nothing_needed
+
+  receiver.discard(0)
+  expect receiver.receive(alone) == :recovered(0) and receiver.receive(mixed) == :recovered(1)
+  for tile, bytes in map { expect receiver.get(tile) == bytes[..] }
+}
+
+test "of two wrong copies that cancel each other, the first in the packet is named" {
+  map = map_of([100, 100, 100])
+  var receiver = Receiver.new(0, 3, first_sequence: 0)
+  for tile in 0..2 { receiver.store(tile, flipped(map[tile], 5)) }
+  expect receiver.receive(packet.encode(0, [1, 0, 2], map)) fails :wrong_copy(1)
+  expect not receiver.holds(2)
 }
 
 test "a mix that was spoiled before it was sealed is refused" {
