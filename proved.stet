@@ -246,6 +246,21 @@ pub fn encode_then_receive(plan: Plan, map: [List<u8>], edit receiver: Receiver)
   receiver.receive(message)
 }
 
+// Whatever bytes a vehicle has stored, it only takes a tile from a plan's packet if it then has every
+// ingredient, each with the size and the fingerprint of the center's.
+pub fn encode_for_any_copies(plan: Plan, map: [List<u8>], edit receiver: Receiver) -> Update {
+  claim if succeeds and result is :recovered(_) {
+    every tile in plan.tiles {
+      receiver.get(tile) is some(bytes)
+        and map.get(tile) is some(original)
+        and bytes.size == original.size
+        and packet.fingerprint(bytes) == packet.fingerprint(original)
+    }
+  }
+
+  receiver.receive(plan.encode(map))
+}
+
 proof fn missing_tile_is_left(
   receiver: Receiver,
   repair: packet.Packet,

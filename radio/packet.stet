@@ -44,7 +44,7 @@ pub fn Packet.ingredients(self) -> List<Ingredient> {
 }
 
 // This isn't a CRC, since all tiles of one size that end in their own CRC would look alike to it.
-fn fingerprint(bytes: [u8]) -> u32 { u32.wrap(xxh.xxh64(bytes)) }
+pub fn fingerprint(bytes: [u8]) -> u32 { u32.wrap(xxh.xxh64(bytes)) }
 
 // Whether these are the bytes that the center mixed in.
 pub fn Ingredient.matches(self, bytes: [u8]) -> Bool {

@@ -173,19 +173,29 @@ pub fn Receiver.receive(edit self, message: [u8]) -> ignorable Update fails Pack
 
   claim if packet.decode(message) fails { fails :unreadable(_) }
 
-  // If it lacks just one ingredient and wants it, it cancels the others, and keeps what's left if
-  // that has the size and the fingerprint that the packet gives.
+  // If it lacks just one ingredient and wants it, it cancels the others. It keeps what's left if
+  // that and each of its copies has the size and the fingerprint that the packet gives.
   claim if packet.decode(message) returns repair {
     every n in 0..repair.ingredient_count() {
       if can_use(before, repair, n) {
         spec missing = repair.ingredient(n)
         spec left = left_of(before, repair, missing.size)
-        succeeds == missing.matches(left)
+        succeeds
+            == (passes_copies(before, repair, repair.ingredient_count()) and missing.matches(left))
           and if succeeds {
             result == :recovered(missing.tile)
               and @get(missing.tile) is some(bytes)
               and bytes == left
           }
+      }
+    }
+  }
+
+  // If some of those copies differ, it names the first in the packet's order.
+  claim if packet.decode(message) returns repair {
+    every missing in 0..repair.ingredient_count(), n in 0..repair.ingredient_count() {
+      if can_use(before, repair, missing) and is_first_wrong_copy(before, repair, n) {
+        fails :wrong_copy(named) and named == repair.ingredient(n).tile
       }
     }
   }
@@ -344,6 +354,19 @@ pub spec fn copies_for(receiver: Receiver, repair: Packet) -> [[u8]] {
 pub spec fn left_of(receiver: Receiver, repair: Packet, size: Int) -> [u8] {
   range_list(0, size)
     .map(at => xor.byte_of(repair.mix, at) ^ xor.mixed_byte(copies_for(receiver, repair), at))
+}
+
+// Whether the vehicle's copies of the first `count` ingredients, where it has them, all match.
+pub spec fn passes_copies(receiver: Receiver, repair: Packet, count: Int) -> Bool {
+  every n in 0..min(count, repair.ingredient_count()) {
+    if receiver.get(repair.ingredient(n).tile) is some(bytes) {
+      repair.ingredient(n).matches(bytes)
+    }
+  }
+}
+
+spec fn is_first_wrong_copy(receiver: Receiver, repair: Packet, n: Int) -> Bool {
+  passes_copies(receiver, repair, n) and not passes_copies(receiver, repair, n + 1)
 }
 
 pub spec fn has_wrong_copy(receiver: Receiver, repair: Packet, tile: Tile) -> Bool {

@@ -93,6 +93,47 @@ test "of two wrong copies that cancel each other, the first in the packet is nam
   expect not receiver.holds(2)
 }
 
+// Returns bytes that differ in one place, or are cut short, or have a zero added.
+fn wrong_copy_of(bytes: [u8], edit rng: random.Rng) -> List<u8> {
+  if bytes.is_empty() or rng.chance(0.3) { return bytes + [0] }
+  at = rng.below(bytes.size)
+  if rng.chance(0.5) { flipped(bytes, at) } else { copy bytes[..at] }
+}
+
+test "whichever copies are wrong, and however, a packet that's of use names the first" (seed: u32) {
+  var rng = random.new(seed)
+  for _ in 0..20 {
+    map = List.filled_by(6, _ => rng.bytes([0, 1, 10, 100, 5000][rng.below(5)]))
+    var receiver = Receiver.new(0, map.size, first_sequence: 0)
+    for tile, bytes in map {
+      receiver.set_wanted(tile, rng.chance(0.8))
+      if rng.chance(0.25) { continue }
+      receiver.store(
+        tile,
+        if rng.chance(0.3) { wrong_copy_of(bytes, edit rng) } else { copy bytes },
+      )
+    }
+
+    tiles = rng.sample(List.filled_by(map.size, n => Tile(n)), 1 + rng.below(map.size))
+    (before, message) = (copy receiver, packet.encode(0, tiles, map))
+    lacked = tiles.filter(tile => not before.holds(tile))
+    wrong = tiles.filter(tile => before.get(tile) is some(bytes) and bytes != map[tile])
+    if not lacked.any(tile => before.wanted.has(tile)) {
+      expect receiver.receive(message) == :nothing_needed
+    } else if lacked.size > 1 {
+      expect receiver.receive(message) == :too_many_missing
+    } else if wrong.first() is some(first) {
+      expect receiver.receive(message) fails :wrong_copy(named) and named == first
+    } else {
+      expect receiver.receive(message) == :recovered(lacked[0])
+      expect receiver.get(lacked[0]) == map[lacked[0]][..]
+      receiver.discard(lacked[0])
+    }
+
+    for tile in 0..map.size { expect receiver.get(tile) == before.get(tile) }
+  }
+}
+
 test "a mix that was spoiled before it was sealed is refused" {
   var body = copy frame.open(:packet, packet.encode(0, [0, 3], city))
   body[body.size - 1] ^= 1
