@@ -19,8 +19,9 @@ None.
      just the packet's more urgent repairs, or if it has no such repairs. While a need lasts, fewer than
      2 × (vehicles + tiles) packets have room for it without a plan listing some repair for its vehicle.
      Tiles that nobody needs don't lengthen the wait.
-6. The tile that my vehicle recovers is the center's tile, byte for byte. A packet that's damaged,
-   or that a wrong copy of another ingredient spoils, is refused and changes nothing.
+6. The tile that my vehicle recovers is the center's tile, byte for byte. A packet that's damaged is
+   refused and changes nothing. My vehicle never takes a tile from a packet whose sizes or fingerprints
+   show that one of its own copies is wrong.
 7. A message of another edition never changes my vehicle's map, or what the center knows.
 8. A part changes what the center knows of just its own tiles, to just what my vehicle said of them.
 9. No part is over my limit, and together a reply's parts say exactly what the whole reply would.

@@ -206,6 +206,11 @@ it has reached its vehicles some other way, or they stop wanting it.
 | `receiver.next_parts(limit)` | Returns the next reply as one or more `Part`s, numbered in the same series. Each has `bytes` to send, at most `limit` of them, and covers the tiles from `start` up to but not including `end`. The limit is 64 or more. For an `Ack` that you've built, call `ack.encode_parts(tile_count, limit)`. |
 | `get`, `holds`, `store`, `discard`, `set_wanted`, `is_complete` | Read and change the vehicle's own tiles. |
 
+**A stored tile is trusted until a packet includes it beside the one ingredient that the vehicle lacks and
+wants.** The vehicle then checks each of its copies against the packet's sizes and fingerprints. If any
+differs, it changes nothing, and fails with `:wrong_copy` for the first in the packet's order. No other packet
+checks a copy, so a vehicle can be complete with a wrong tile. Check what you pass to `store`.
+
 **Give each edition of the map its own number,** from 0 to 2^32 - 1, as in `Planner.new(2, 2, edition: 7)`
 and `Receiver.new(0, 2, first_sequence, edition: 7)`. It's 0 if you give none. Their packets and replies
 carry it, and `receive` and `acknowledge` refuse any other's with `:other_edition(edition)`, which gives the message's.
@@ -325,15 +330,17 @@ tested. Which error a refused message gets is only proved where a rule says so.
   as they were, or changes nothing.
 - A readable packet of another edition is always refused, with an error that gives that edition.
 - One of its own edition recovers a tile just when the vehicle lacks only that ingredient and wants it,
-  and what's left after cancelling the others passes a check of its size and fingerprint. If that check fails,
-  the packet is refused. `:wrong_copy` only ever names a held ingredient that fails the same check. It's only
-  tested that the check catches wrong bytes, and that a wrong copy that spoils a packet does get named.
+  and both its copies of the others and what's left after cancelling them pass a check of size and
+  fingerprint. If a check fails, the packet is refused, and `:wrong_copy` names the first copy that failed, if
+  any did. It never names one that passes. It's only tested that wrong bytes get a different fingerprint.
 - `store`, `discard` and `set_wanted` each do what they say to one tile, and leave the others alone.
 - A reply, whole or in parts, says just which tiles the vehicle holds and which it wants. It has a higher
   number than the one before.
 
 **Together** (proved.stet, which makes the real calls)
 - If a planner's and a receiver's editions differ, no message from one changes the other.
+- Whatever a vehicle has stored, it only takes a tile from a plan's packet if it then has every ingredient, each
+  with the size and the fingerprint of the center's.
 
 The rest are about a planner and a vehicle of its fleet, with the same edition and the same number of tiles.
 - If the vehicle's copies of the ingredients are right, it never refuses a plan's packet, and a tile that
@@ -382,8 +389,8 @@ damages them (tests/radio.tests). test/first_number.sh checks that a program whi
 first number doesn't build, and test/readme.sh runs this page's examples. Nothing can check that your own
 number grows.
 
-Each message's checksum, and each recovered tile's fingerprint, is checked on every call. That's all
-that stops a damaged packet, or one that a wrong copy spoils, from yielding a wrong tile. Both have
+Each message's checksum is checked on every call, and so is each ingredient's fingerprint before a tile is
+taken. That's all that stops a damaged packet or a wrong copy from yielding a wrong tile. Both have
 32 bits, and catch accidents and not forgery, so sign your messages if someone might forge them.
 A number that's out of range is refused if it comes in a message. If your own code passes one to
 `set_urgency`, `urgency`, `forget`, `restart_numbers`, `encode`, `store`, `discard` or `set_wanted`, or

@@ -246,8 +246,8 @@ pub fn encode_then_receive(plan: Plan, map: [List<u8>], edit receiver: Receiver)
   receiver.receive(message)
 }
 
-// Whatever bytes a vehicle has stored, it only takes a tile from a plan's packet if it then has every
-// ingredient, each with the size and the fingerprint of the center's.
+// Whatever bytes a vehicle has stored, it only takes a tile from a plan's packet if it then has
+// every ingredient, each with the size and the fingerprint of the center's.
 pub fn encode_for_any_copies(plan: Plan, map: [List<u8>], edit receiver: Receiver) -> Update {
   claim if succeeds and result is :recovered(_) {
     every tile in plan.tiles {

@@ -34,8 +34,8 @@ pub type Receiver {
 // What a packet did for a vehicle. Most packets are meant for others, so that isn't a failure.
 pub type Update = recovered(Tile) | nothing_needed | too_many_missing
 
-// `wrong_copy` is a held tile that differs from the center's. It spoils every packet that it's in,
-// until the caller discards it.
+// `wrong_copy` is a held tile that differs from the center's. No packet that it's in yields a
+// tile, until the caller discards it.
 pub type PacketError =
   | unreadable(FrameError)
   | other_edition(Edition)
@@ -280,27 +280,36 @@ pub fn Receiver.receive(edit self, message: [u8]) -> ignorable Update fails Pack
   xor.add_tiles(edit bytes, tiles, _ => {})
   prove tiles == copies_for(self, repair)
   prove bytes == left_of(self, repair, missing.size)
-  if not missing.matches(bytes) { fail @blame(repair) }
+
+  // The right bytes don't show that the copies are right. One may be wrong past the end of this
+  // tile, or two may be wrong in the same way.
+  if @first_wrong_copy(repair) is some(tile) { fail :wrong_copy(tile) }
+  if not missing.matches(bytes) { fail :unreadable(:damaged) }
 
   @store(missing.tile, bytes)
   :recovered(missing.tile)
 }
 
-// Says why a packet yielded the wrong bytes.
-fn Receiver.blame(self, repair: Packet) -> PacketError {
-  claim if result is :wrong_copy(tile) {
-    has_wrong_copy(self, repair, tile)
+// Returns the first ingredient that the vehicle holds with another size or fingerprint.
+fn Receiver.first_wrong_copy(self, repair: Packet) -> Tile? {
+  claim if result is some(tile) {
+    any n in 0..repair.ingredient_count() {
+      is_first_wrong_copy(self, repair, n) and repair.ingredient(n).tile == tile
+    }
   } else {
-    result == :unreadable(:damaged) and every tile: Tile { not has_wrong_copy(self, repair, tile) }
+    passes_copies(self, repair, repair.ingredient_count())
   }
 
-  for ingredient in repair.ingredients() {
+  for n in 0..repair.ingredient_count() {
+    invariant passes_copies(self, repair, n)
+
+    ingredient = repair.ingredient(n)
     if @get(ingredient.tile) is some(bytes) and not ingredient.matches(bytes) {
-      return :wrong_copy(ingredient.tile)
+      return ingredient.tile
     }
   }
 
-  :unreadable(:damaged)
+  none
 }
 
 // What `next_ack` would return.
