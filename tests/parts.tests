@@ -168,6 +168,35 @@ test "a part is stale if the center has had even one of its tiles under that num
   expect planner.receive(short[2].bytes) == :applied
 }
 
+// When README.md tells the center to stop.
+fn may_stop(edit planner: Planner) -> Bool {
+  planner.next_plan() is none and planner.unheard_count(0) == 0
+}
+
+fn whole_map_of_200() -> Receiver {
+  var receiver = Receiver.new(0, 200, first_sequence: 0)
+  for tile in 0..200 { receiver.store(tile, []) }
+  receiver
+}
+
+// Returns the two parts of a reply that says that three tiles are gone, all of them in the first.
+fn discard_and_reply(edit receiver: Receiver) -> (List<u8>, List<u8>) {
+  for tile in [0, 100, 102] { receiver.discard(tile) }
+  [first, second] = receiver.next_parts(64) else panic("six runs take two parts")
+  expect (first.start, first.end, second.start, second.end) == (0, 103, 103, 200)
+  (first.bytes, second.bytes)
+}
+
+test "the center doesn't stop while it has only half of a vehicle's newest reply" {
+  var planner = Planner.new(1, 200), receiver = whole_map_of_200()
+  planner.acknowledge(receiver.next_ack())
+  expect may_stop(edit planner)
+
+  (_, second) = discard_and_reply(edit receiver)
+  planner.receive(second)
+  expect not may_stop(edit planner)
+}
+
 // Returns the one part of a vehicle that holds all of its map.
 fn full_part(edition: Edition, vehicle: Vehicle, tile_count: Count) -> List<u8> {
   var receiver = Receiver.new(vehicle, tile_count, first_sequence: 0, edition: edition)
