@@ -4,9 +4,11 @@ import ./center/planner {
   Planner, Receipt, has_heard, knows_only_its_map, knows_the_same, knows_the_same_of,
 }
 import ./radio/ack { Ack, status_by }
-import ./radio/ids { Tile, Vehicle }
+import ./radio/ids { Count, Edition, Tile, Vehicle }
 import ./radio/packet
 import ./radio/parts { Part }
+import ./radio/report
+import ./radio/runs { Status }
 import ./radio/xor { byte_of, mixed_byte }
 import ./vehicle/receiver { Receiver, Update, can_use, copies_for, left_of }
 
@@ -100,6 +102,87 @@ pub fn all_parts_then_receive(edit receiver: Receiver, limit: Int, edit planner:
   }
 
   proof knows_only_its_map(planner, whole.vehicle)
+}
+
+// The calls that change a planner. `receive` passes a whole reply on to `acknowledge`.
+pub type Call =
+  | receive(List<u8>)
+  | forget(Vehicle)
+  | restart_numbers(Vehicle)
+  | set_urgency(Tile, u8)
+  | next_plan
+
+// Whatever calls a planner has had, if the count by which it stops is 0 for a vehicle, then all
+// that it believes of that vehicle was said by one of the messages, under the vehicle's newest
+// number.
+pub fn any_calls_then_count(
+  vehicle_count: Count,
+  tile_count: Count,
+  edition: Edition,
+  calls: [Call],
+  vehicle: Vehicle,
+  tile: Tile,
+) -> Planner {
+  proved require tile < tile_count
+  claim if result.unheard_count(vehicle) == 0 {
+    any call in calls {
+      call is :receive(message) and says(message, belief_of(result, vehicle, tile))
+    }
+  }
+
+  var planner = Planner.new(vehicle_count, tile_count, edition)
+  for done, call in calls {
+    invariant planner.is_unheard(vehicle, tile)
+      or planner.awaits(vehicle, tile)
+      or any earlier in calls[..done] {
+        earlier is :receive(message) and says(message, belief_of(planner, vehicle, tile))
+      }
+
+    match call {
+      :receive(message) => _ = planner.receive(message) catch _ {}
+      :forget(named) => planner.forget(named)
+      :restart_numbers(named) => planner.restart_numbers(named)
+      :set_urgency(named, urgency) => planner.set_urgency(named, urgency)
+      :next_plan => _ = planner.next_plan()
+    }
+  }
+
+  planner
+}
+
+// What the center believes of one tile of a vehicle, and that vehicle's newest number.
+pub data Belief {
+  vehicle: Vehicle,
+  sequence: u64?,
+  tile: Tile,
+  is_delivered: Bool,
+  is_needed: Bool,
+}
+
+pub spec fn belief_of(planner: Planner, vehicle: Vehicle, tile: Tile) -> Belief {
+  Belief {
+    vehicle,
+    sequence: planner.last_sequence(vehicle),
+    tile,
+    is_delivered: planner.is_delivered(vehicle, tile),
+    is_needed: planner.is_needed(vehicle, tile),
+  }
+}
+
+// Whether a message is a part or a whole reply with that vehicle and number, and says just that.
+pub spec fn says(message: [u8], belief: Belief) -> Bool {
+  (report.decode(message) returns news
+      and news.start <= belief.tile < news.end
+      and belief.is_given_by(news.vehicle, news.sequence, news.status(belief.tile)))
+    or (Ack.decode(message) returns ack
+      and belief.is_given_by(ack.vehicle, ack.sequence, status_by(ack, belief.tile)))
+}
+
+spec fn Belief.is_given_by(self, vehicle: Vehicle, sequence: u64, status: Status) -> Bool {
+  @vehicle == vehicle
+    and @sequence == sequence
+    and @is_delivered == status.is_held
+    and @is_needed == (status.is_wanted and not status.is_held)
 }
 
 // No part from a vehicle of another edition changes what the center knows.

@@ -293,14 +293,19 @@ fn Trial.plan(edit self, max_tiles: Int = Int.max_value()) -> ignorable Plan? {
 
 fn Trial.compare_knowledge(self) {
   for vehicle in 0..@model.vehicle_count {
-    var unheard_count = 0
+    var unheard_count = 0, unconfirmed_count = 0
     for tile in 0..@model.urgencies.size {
-      unheard_count += Int(@model.coverage.get(vehicle)?.number_of(tile) is none)
+      number = @model.coverage.get(vehicle)?.number_of(tile)
+      unheard_count += Int(number is none)
+      unconfirmed_count += Int(number is none or number != @model.sequences.get(vehicle))
       expect @planner.is_delivered(vehicle, tile) == @model.holds(vehicle, tile)
       expect @planner.is_needed(vehicle, tile) == @model.needs(vehicle, tile)
     }
 
     expect @planner.unheard_count(vehicle) == unheard_count
+
+    // The center may only stop if all its news is under the vehicle's newest number.
+    expect (@planner.unheard_count(vehicle) == 0) == (unconfirmed_count == 0)
   }
 }
 
