@@ -28,6 +28,8 @@ None.
 10. Mixing tiles never takes a packet over my limit in bytes, which counts the whole encoded packet.
 11. A program that starts a vehicle without giving its first number doesn't build.
 12. A plan says that it's over my limit in bytes exactly when its packet is.
+13. When `unconfirmed_count` is 0, all that the center believes of my vehicle was said under its newest
+    number.
 
 ## Replies in parts
 A *run* is a longest stretch of a part's tiles that are alike in being held and in being wanted. A
@@ -46,6 +48,9 @@ within the limit, and is no longer than its allowance.
 - A tile is unheard until an applied reply or part covers it, and again after `forget` or
   `restart_numbers`. It's neither delivered nor needed. A lost part doesn't make its tiles unheard
   again: the center keeps its older news of them.
+- A tile is unconfirmed unless an applied reply or part has covered it under the vehicle's newest number,
+  and since it was last forgotten. So a vehicle with a smaller map that replies in parts never has a count
+  of 0. Nor does one that isn't in the fleet, unless the map has no tiles.
 - A part that reaches past the center's map is refused whole, even if the vehicle neither holds nor
   wants the tiles there. The error names the first of them.
 

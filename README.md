@@ -82,20 +82,26 @@ fn main() {
 
     // The center takes parts and whole replies alike, in any order.
     _ = planner.receive(piece.bytes) catch error { Log.line("refused a reply: {error}") }
-    Console.print("{planner.unheard_count(0)} tiles are still unheard")
+    Console.print("{planner.unconfirmed_count(0)} tiles are still unconfirmed")
   }
 }
 ```
 ```text
 1482 bytes cover tiles 0 to 48207
-17328 tiles are still unheard
+17328 tiles are still unconfirmed
 549 bytes cover tiles 48208 to 65535
-0 tiles are still unheard
+0 tiles are still unconfirmed
 ```
 
-**A map may still have gaps when `next_plan` returns none.** A tile that the center hasn't heard of is
-neither delivered nor needed, so keep listening until each vehicle's `unheard_count` is 0. Only
-`planner.receive` reads parts, so update the center before the fleet sends any.
+**Stop only when there's no plan and each vehicle's `unconfirmed_count` is 0,** leaving out any that you've
+forgotten. Until then a map may have gaps, since the center has no news of a lost part's tiles, or only
+older news. Don't stop by `unheard_count`, which older news brings to 0.
+
+**A reply that's lost whole can't be noticed,** nor can one whose parts are all lost. The count stays as it
+was, and the center believes the reply before. So have vehicles reply now and then, and start planning again
+whenever a reply is applied.
+
+Only `planner.receive` reads parts, so update the center before the fleet sends any.
 
 A part takes 30 bytes, and then 3 for each run of tiles that are alike (5 if it covers over 65,536 tiles),
 or two bits a tile where that's shorter. radio/report.stet has the layout, and NOTES.md says where a
@@ -189,6 +195,7 @@ it has reached its vehicles some other way, or they stop wanting it.
 | `Planner.new(vehicle_count, tile_count, edition)` | Starts out having heard from nobody. |
 | `planner.acknowledge(ack)` | Replaces what's known of a vehicle, or returns `:stale` for a late or repeated reply. |
 | `planner.receive(message)` | Takes the bytes of a whole reply or of a part, which replaces what's known of just its own tiles. It returns `:applied` or `:stale`, and fails as `Ack.decode` and `acknowledge` do. |
+| `planner.unconfirmed_count(vehicle)` | How many tiles the center has no news of under the vehicle's newest number. That's all of them before its first reply, and after `forget` or `restart_numbers`. |
 | `planner.unheard_count(vehicle)` | How many tiles no applied reply or part has covered, since the start or the last `forget` or `restart_numbers`. |
 | `planner.set_urgency(tile, n)` | From 0, where tiles start, to 255, the most urgent. |
 | `planner.next_plan(max_tiles, byte_limit)` | Returns the `tiles` to mix and the `repairs` that they'd make, or none if nothing is needed. Each limit is optional. |
@@ -304,6 +311,9 @@ tested. Which error a refused message gets is only proved where a rule says so.
 - A tile is unheard until an applied reply or part covers it, and again after `forget` or `restart_numbers`.
   An unheard tile is neither delivered nor needed. `unheard_count` is 0 just when no tile is unheard. Its
   other values are only tested.
+- Whatever calls and messages a planner has had, if a vehicle's `unconfirmed_count` is 0, then what it believes
+  of each tile was said by one of those messages, under that vehicle's newest number (proved.stet). The count's
+  other values are only tested.
 - A readable reply or part is refused just when it's of another edition, or names a vehicle or a tile that
   doesn't exist. A part names every tile that it covers. For another edition, `acknowledge`'s error says which.
 - Otherwise it's applied if it's the vehicle's first or its number is above the vehicle's newest, and it's
@@ -346,11 +356,11 @@ The rest are about a planner and a vehicle of its fleet, with the same edition a
 - If the vehicle's copies of the ingredients are right, it never refuses a plan's packet, and a tile that
   it recovers is the center's, byte for byte.
 - The center never refuses the vehicle's whole reply. Unless that's stale, it then knows just what the
-  vehicle holds and needs.
+  vehicle holds and needs, and `unconfirmed_count` is 0.
 - Nor does it refuse any of the vehicle's parts. Unless one is stale, it changes what the center knows
   of just its own tiles, to just what the vehicle said of them.
 - Once a new reply's parts have all arrived in order, with nothing between, the center knows just what the
-  vehicle holds and needs, and no tile is unheard.
+  vehicle holds and needs, no tile is unheard, and `unconfirmed_count` is 0.
 - While the center is up to date in that way, and the vehicle's copies are right, each repair that a plan
   lists for the vehicle does happen when the packet arrives.
 

@@ -21,11 +21,12 @@ pub spec fn is_up_to_date(planner: Planner, receiver: Receiver) -> Bool {
 }
 
 // The center never refuses a reply from its own fleet and edition. Unless that's stale, what then
-// counts as delivered is just what the vehicle holds.
+// counts as delivered is just what the vehicle holds, and no tile is unconfirmed.
 pub fn reply_then_acknowledge(edit receiver: Receiver, edit planner: Planner) -> Receipt {
   proved require receiver.vehicle < planner.vehicle_count
   proved require receiver.tile_count == planner.tile_count and receiver.edition == planner.edition
   claim succeeds and (result is :stale or is_up_to_date(planner, receiver))
+  claim if succeeds and result is :applied { planner.unconfirmed_count(receiver.vehicle) == 0 }
 
   message = receiver.next_ack().encode()
   planner.acknowledge(Ack.decode(message))
@@ -67,7 +68,7 @@ pub fn one_part_then_receive(
 }
 
 // Once all of a new reply's parts have arrived in order, the center knows just what the whole reply
-// would have told it, and no tile is unheard.
+// would have told it, and no tile is unheard or unconfirmed.
 pub fn all_parts_then_receive(edit receiver: Receiver, limit: Int, edit planner: Planner) {
   spec whole = (old receiver).whole_reply()
 
@@ -80,6 +81,7 @@ pub fn all_parts_then_receive(edit receiver: Receiver, limit: Int, edit planner:
   claim succeeds
     and is_up_to_date(planner, receiver)
     and every tile: Tile { not planner.is_unheard(receiver.vehicle, tile) }
+  claim planner.unconfirmed_count(receiver.vehicle) == 0
 
   reply = receiver.next_parts(limit)
   for n, piece in reply {
@@ -95,8 +97,9 @@ pub fn all_parts_then_receive(edit receiver: Receiver, limit: Int, edit planner:
       has_heard(planner, whole.vehicle, tile, status_by(whole, tile))
     }
 
-    invariant n == 0
-      or every tile in covered..planner.tile_count { planner.awaits(whole.vehicle, tile) }
+    invariant n == 0 or every tile: Tile {
+      planner.awaits(whole.vehicle, tile) == (covered <= tile < planner.tile_count)
+    }
 
     planner.receive(piece.bytes)
   }
@@ -112,7 +115,7 @@ pub type Call =
   | set_urgency(Tile, u8)
   | next_plan
 
-// Whatever calls a planner has had, if the count by which it stops is 0 for a vehicle, then all
+// Whatever calls a planner has had, if a vehicle's `unconfirmed_count` is 0, then all
 // that it believes of that vehicle was said by one of the messages, under the vehicle's newest
 // number.
 pub fn any_calls_then_count(
@@ -124,7 +127,7 @@ pub fn any_calls_then_count(
   tile: Tile,
 ) -> Planner {
   proved require tile < tile_count
-  claim if result.unheard_count(vehicle) == 0 {
+  claim if result.unconfirmed_count(vehicle) == 0 {
     any call in calls {
       call is :receive(message) and says(message, belief_of(result, vehicle, tile))
     }
@@ -132,11 +135,9 @@ pub fn any_calls_then_count(
 
   var planner = Planner.new(vehicle_count, tile_count, edition)
   for done, call in calls {
-    invariant planner.is_unheard(vehicle, tile)
-      or planner.awaits(vehicle, tile)
-      or any earlier in calls[..done] {
-        earlier is :receive(message) and says(message, belief_of(planner, vehicle, tile))
-      }
+    invariant planner.is_unconfirmed(vehicle, tile) or any earlier in calls[..done] {
+      earlier is :receive(message) and says(message, belief_of(planner, vehicle, tile))
+    }
 
     match call {
       :receive(message) => _ = planner.receive(message) catch _ {}

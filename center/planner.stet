@@ -108,6 +108,22 @@ pub fn Planner.unheard_count(self, vehicle: Vehicle) -> Int {
   }
 }
 
+// How many tiles the center has no news of under the vehicle's newest number. Any older news of
+// them may be out of date, so don't stop until this is 0. It can't show a reply that was lost
+// whole.
+pub fn Planner.unconfirmed_count(self, vehicle: Vehicle) -> Int {
+  claim (result == 0) == every tile: Tile { not @is_unconfirmed(vehicle, tile) }
+
+  // Every unheard tile is awaited too, but for a forgotten vehicle, of which none is awaited.
+  awaited_count = if vehicle < @vehicle_count and @latest[vehicle] is some(picture) {
+    picture.awaited.count()
+  } else {
+    0
+  }
+
+  max(awaited_count, @unheard_count(vehicle))
+}
+
 // The sequence number of the vehicle's newest reply or part, if it has made one since its numbers
 // last started. A vehicle that's forgotten still has it.
 pub fn Planner.last_sequence(self, vehicle: Vehicle) -> u64? {
@@ -378,6 +394,10 @@ pub spec fn Planner.is_unheard(self, vehicle: Vehicle, tile: Tile) -> Bool {
 // Whether a part with the vehicle's newest number may still cover the tile.
 pub spec fn Planner.awaits(self, vehicle: Vehicle, tile: Tile) -> Bool {
   @latest.get(vehicle) is some(some(picture)) and picture.awaited.has(tile)
+}
+
+pub spec fn Planner.is_unconfirmed(self, vehicle: Vehicle, tile: Tile) -> Bool {
+  @is_unheard(vehicle, tile) or @awaits(vehicle, tile)
 }
 
 pub spec fn accepts(planner: Planner, ack: Ack) -> Bool {

@@ -303,9 +303,7 @@ fn Trial.compare_knowledge(self) {
     }
 
     expect @planner.unheard_count(vehicle) == unheard_count
-
-    // The center may only stop if all its news is under the vehicle's newest number.
-    expect (@planner.unheard_count(vehicle) == 0) == (unconfirmed_count == 0)
+    expect @planner.unconfirmed_count(vehicle) == unconfirmed_count
   }
 }
 

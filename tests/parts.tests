@@ -170,7 +170,7 @@ test "a part is stale if the center has had even one of its tiles under that num
 
 // When README.md tells the center to stop.
 fn may_stop(edit planner: Planner) -> Bool {
-  planner.next_plan() is none and planner.unheard_count(0) == 0
+  planner.next_plan() is none and planner.unconfirmed_count(0) == 0
 }
 
 fn whole_map_of_200() -> Receiver {
@@ -189,12 +189,43 @@ fn discard_and_reply(edit receiver: Receiver) -> (List<u8>, List<u8>) {
 
 test "the center doesn't stop while it has only half of a vehicle's newest reply" {
   var planner = Planner.new(1, 200), receiver = whole_map_of_200()
+  expect planner.unconfirmed_count(0) == 200
   planner.acknowledge(receiver.next_ack())
   expect may_stop(edit planner)
 
-  (_, second) = discard_and_reply(edit receiver)
+  (first, second) = discard_and_reply(edit receiver)
   planner.receive(second)
   expect not may_stop(edit planner)
+  expect planner.next_plan() is none and planner.unheard_count(0) == 0
+  expect planner.unconfirmed_count(0) == 103
+
+  expect planner.receive(second) == :stale and planner.unconfirmed_count(0) == 103
+  expect planner.receive(first) == :applied and planner.unconfirmed_count(0) == 0
+  expect planner.next_plan()?.tiles == [0]
+}
+
+test "only news under the newest number confirms a tile, until the vehicle is dropped" {
+  var planner = Planner.new(1, 200), receiver = whole_map_of_200()
+  planner.acknowledge(receiver.next_ack())
+  earlier = discard_and_reply(edit receiver)
+  expect planner.receive(earlier.1) == :applied and planner.unconfirmed_count(0) == 103
+
+  later = discard_and_reply(edit receiver)
+  expect planner.receive(later.0) == :applied and planner.unconfirmed_count(0) == 97
+  expect planner.receive(earlier.0) == :stale and planner.unconfirmed_count(0) == 97
+  expect planner.receive(Receiver.new(0, 201, first_sequence: 9).next_ack().encode()) fails
+  expect planner.unconfirmed_count(0) == 97
+
+  planner.forget(0)
+  expect planner.unconfirmed_count(0) == 200
+  expect planner.receive(later.1) == :stale and planner.unconfirmed_count(0) == 200
+
+  planner.receive(discard_and_reply(edit receiver).1)
+  expect planner.unconfirmed_count(0) == 103
+  planner.acknowledge(receiver.next_ack())
+  expect planner.unconfirmed_count(0) == 0
+  planner.restart_numbers(0)
+  expect planner.unconfirmed_count(0) == 200
 }
 
 // Returns the one part of a vehicle that holds all of its map.
@@ -252,7 +283,7 @@ test "an empty map's part covers nothing, and is stale when it's repeated" {
   [only] = receiver.next_parts(64) else panic("an empty map has one part")
   expect only.start == 0 and only.end == 0
   expect planner.receive(only.bytes) == :applied and planner.receive(only.bytes) == :stale
-  expect planner.unheard_count(0) == tile_count
+  expect planner.unheard_count(0) == tile_count and planner.unconfirmed_count(0) == tile_count
 }
 
 test "a smaller map's parts leave the rest unheard, and its whole reply doesn't" {

@@ -165,7 +165,7 @@ fn City.broadcast(edit self, plan: Plan, map: [List<u8>]) {
 }
 
 fn City.has_heard_everyone(self) -> Bool {
-  @pictures.all(picture => @planner.unheard_count(picture.vehicle) == 0)
+  @pictures.all(picture => @planner.unconfirmed_count(picture.vehicle) == 0)
 }
 
 fn City.mend(edit self, map: [List<u8>], limits: Limits) {
