@@ -17,7 +17,9 @@ measure() {
   }' tmp/memory.txt || status=1
 }
 
-measure 12 4000000 0.001
-measure 12 4000000 0.1
-measure 1024 65536 0.05
+for size in "1 4000000" "12 4000000" "64 1000000" "65 1000000" "1024 65536" "10000 65536" \
+    "100000 4096" "1000000 100"; do
+  for missing in 0.001 0.05 0.1 0.5 1; do measure $size $missing; done
+done
+
 exit $status
