@@ -103,4 +103,5 @@ A packet that has room for the need, and doesn't serve its vehicle, is one of th
 - A message is refused first for damage, then for its kind, and then for its edition, higher or
   lower. That comes before any other answer, even `:stale` or `:nothing_needed`.
 - A message in the layouts that had no edition is refused as `:other_kind`, even by edition 0.
-- A tile may be empty, and has to be under 4 GiB. There can be up to 2^32 - 1 tiles and vehicles.
+- A tile may be empty, and has to be under 4 GiB. There can be up to 2^32 - 1 tiles and vehicles,
+  if memory allows.

@@ -289,9 +289,35 @@ A part's time goes by its own tiles and not by the map. bench/parts/main.stet ap
 tiles as 65,536 parts in 0.15 s, forward or backward. Scattered holes slow that down: shuffled, they take
 0.8 s, and four times as many take 10 s.
 
-A planner needs a little over one bit for each pair of a vehicle and a tile, and up to one more while
-the vehicle has gaps all over its map. That's 10 to 19 MiB at that size, and about twice as much if wants
-are scattered. Parts add up to 32 bytes for each stretch that's still missing. A receiver needs its tiles' bytes, and about 8 more for each tile of the map.
+## Memory
+For a planner, divide the number of vehicles by 64 and round up. Call that W, and add these:
+
+| For each | Bytes |
+|-|-|
+| Tile of the map | 8 + 8 × W |
+| Tile that some vehicle needs, when the most are needed at once | 16 + W |
+| Vehicle | 300, and 8 for each of its gaps, up to a bit for each tile of the map |
+
+These are the peaks of a program whose vehicles want the whole map, lack tiles at random, and reply once:
+
+| Vehicles | Tiles | Missing | Tiles needed | By the rule | Measured |
+|-:|-:|-:|-:|-:|-:|
+| 12 | 4,000,000 | 0.1% | 47,871 | 62 MiB | 61 MiB |
+| 12 | 4,000,000 | 10% | 2,870,463 | 113 MiB | 107 MiB |
+| 12 | 250,000,000 | 1% | 28,407,852 | 4.4 GiB | 4.0 GiB |
+| 1,024 | 65,536 | 5% | 65,536 | 19 MiB | 20 MiB |
+| 100,000 | 4,096 | 10% | 4,096 | 132 MiB | 144 MiB |
+
+slow/memory.sh checks that the rule is within a factor of two, for fleets of 1 to a million that lack from
+0.1% of the map to all of it. With almost no gaps a planner may take much less, since it hasn't yet touched
+all of its memory. If vehicles want scattered tiles, add 8 × W for each tile, and two bits for each pair of a
+vehicle and a tile. Parts add up to 32 bytes for each stretch that's still missing. The map's own bytes are extra.
+
+**Memory limits a map long before tile numbers run out.** A map may have 2^32 - 1 tiles, but its planner would
+need 64 GiB for even one vehicle. Each GiB holds about 30 million tiles for 12 vehicles with many gaps, and
+3.5 million for 1,024.
+
+A receiver needs its tiles' bytes, and about 8 more for each tile of the map.
 
 ## What's proved
 These hold for every fleet, map and message, and are proved of the tuned code itself. Unless a rule

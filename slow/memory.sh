@@ -9,7 +9,10 @@ status=0
 measure() {
   needed=$(/usr/bin/time -f %M -o tmp/memory.txt tmp/memory "$@")
   awk -v vehicles="$1" -v tiles="$2" -v missing="$3" -v needed="$needed" '{
-    rule = 2 * vehicles * tiles / 8
+    words = int((vehicles + 63) / 64)
+    gap_bytes = 8 * missing * tiles
+    rule = tiles * (8 + 8 * words) + needed * (16 + words)
+    rule += vehicles * (300 + (gap_bytes < tiles / 8 ? gap_bytes : tiles / 8))
     taken = 1024 * $1
     printf "%d vehicles, %d tiles, %g%% missing: %.0f MiB, and %.0f by the rule\n",
       vehicles, tiles, 100 * missing, taken / 2^20, rule / 2^20
