@@ -7,7 +7,7 @@ import ./radio/ack { Ack, status_by }
 import ./radio/ids { Count, Edition, Tile, Vehicle }
 import ./radio/packet
 import ./radio/parts { Part }
-import ./radio/report
+import ./radio/report { Report }
 import ./radio/runs { Status }
 import ./radio/xor { byte_of, mixed_byte }
 import ./vehicle/receiver { Receiver, Update, can_use, copies_for, left_of }
@@ -107,17 +107,17 @@ pub fn all_parts_then_receive(edit receiver: Receiver, limit: Int, edit planner:
   proof knows_only_its_map(planner, whole.vehicle)
 }
 
-// The calls that change a planner. `receive` passes a whole reply on to `acknowledge`.
+// The calls that change a planner.
 pub type Call =
+  | acknowledge(Ack)
   | receive(List<u8>)
   | forget(Vehicle)
   | restart_numbers(Vehicle)
   | set_urgency(Tile, u8)
   | next_plan
 
-// Whatever calls a planner has had, if a vehicle's `unconfirmed_count` is 0, then all
-// that it believes of that vehicle was said by one of the messages, under the vehicle's newest
-// number.
+// Whatever calls a planner has had, if a vehicle's `unconfirmed_count` is 0, then what it believes
+// of any tile was said by one of the replies or parts, under that vehicle's newest number.
 pub fn any_calls_then_count(
   vehicle_count: Count,
   tile_count: Count,
@@ -128,18 +128,16 @@ pub fn any_calls_then_count(
 ) -> Planner {
   proved require tile < tile_count
   claim if result.unconfirmed_count(vehicle) == 0 {
-    any call in calls {
-      call is :receive(message) and says(message, belief_of(result, vehicle, tile))
-    }
+    any call in calls { call.says(belief_of(result, vehicle, tile)) }
   }
 
   var planner = Planner.new(vehicle_count, tile_count, edition)
   for done, call in calls {
-    invariant planner.is_unconfirmed(vehicle, tile) or any earlier in calls[..done] {
-      earlier is :receive(message) and says(message, belief_of(planner, vehicle, tile))
-    }
+    invariant planner.is_unconfirmed(vehicle, tile)
+      or any earlier in calls[..done] { earlier.says(belief_of(planner, vehicle, tile)) }
 
     match call {
+      :acknowledge(reply) => _ = planner.acknowledge(reply) catch _ {}
       :receive(message) => _ = planner.receive(message) catch _ {}
       :forget(named) => planner.forget(named)
       :restart_numbers(named) => planner.restart_numbers(named)
@@ -170,13 +168,22 @@ pub spec fn belief_of(planner: Planner, vehicle: Vehicle, tile: Tile) -> Belief 
   }
 }
 
-// Whether a message is a part or a whole reply with that vehicle and number, and says just that.
-pub spec fn says(message: [u8], belief: Belief) -> Bool {
-  (report.decode(message) returns news
-      and news.start <= belief.tile < news.end
-      and belief.is_given_by(news.vehicle, news.sequence, news.status(belief.tile)))
-    or (Ack.decode(message) returns ack
-      and belief.is_given_by(ack.vehicle, ack.sequence, status_by(ack, belief.tile)))
+// Whether a call brings a reply or a part with that vehicle and number, which says just that.
+pub spec fn Call.says(self, belief: Belief) -> Bool {
+  match self {
+    :acknowledge(reply) => belief.is_in_reply(reply)
+    :receive(message) => (Ack.decode(message) returns reply and belief.is_in_reply(reply))
+      or (report.decode(message) returns news and belief.is_in_part(news))
+    else => false
+  }
+}
+
+spec fn Belief.is_in_reply(self, reply: Ack) -> Bool {
+  @is_given_by(reply.vehicle, reply.sequence, status_by(reply, @tile))
+}
+
+spec fn Belief.is_in_part(self, news: Report) -> Bool {
+  news.start <= @tile < news.end and @is_given_by(news.vehicle, news.sequence, news.status(@tile))
 }
 
 spec fn Belief.is_given_by(self, vehicle: Vehicle, sequence: u64, status: Status) -> Bool {
