@@ -49,8 +49,8 @@ within the limit, and is no longer than its allowance.
   `restart_numbers`. It's neither delivered nor needed. A lost part doesn't make its tiles unheard
   again: the center keeps its older news of them.
 - A tile is unconfirmed unless an applied reply or part has covered it under the vehicle's newest number,
-  and since it was last forgotten. So a vehicle with a smaller map that replies in parts never has a count
-  of 0. Nor does one that isn't in the fleet, unless the map has no tiles.
+  and since it was last forgotten. So the parts of a vehicle with a smaller map never bring the count to 0.
+  For a vehicle that isn't in the fleet, it's every tile.
 - A part that reaches past the center's map is refused whole, even if the vehicle neither holds nor
   wants the tiles there. The error names the first of them.
 

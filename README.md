@@ -199,7 +199,7 @@ it has reached its vehicles some other way, or they stop wanting it.
 | `planner.unheard_count(vehicle)` | How many tiles no applied reply or part has covered, since the start or the last `forget` or `restart_numbers`. |
 | `planner.set_urgency(tile, n)` | From 0, where tiles start, to 255, the most urgent. |
 | `planner.next_plan(max_tiles, byte_limit)` | Returns the `tiles` to mix and the `repairs` that they'd make, or none if nothing is needed. Each limit is optional. |
-| `plan.is_over_limit` | Whether its packet is longer than the limit in bytes that it was planned with. It's false if there was none. |
+| `plan.is_over_limit` | Whether its packet is longer than the limit in bytes that it was planned with. It's false if there was none. An older pattern that lists all of a `Plan`'s fields needs this one too, or `..`. |
 | `plan.encode(map)` | Returns the packet: 13 bytes, 12 for each ingredient, and as many as the longest tile has. |
 | `planner.is_delivered(vehicle, tile)`, `is_needed` | What the vehicle's newest news of that tile says. |
 | `planner.forget(vehicle)` | Drops a vehicle's tiles and needs, and keeps its newest number. **Call it when one falls silent,** or its needs will hold up the others. Any reply or part with a higher number brings it back, so if it can send but can't hear, hold back its replies too. |
@@ -276,7 +276,7 @@ bench/main.stet times the plans alone, for vehicles that all want the whole map.
 The last row's packets have hundreds of ingredients each, and `max_tiles` cuts that work short. At the
 largest size, a plan takes about 500 µs if each vehicle wants its own scattered half of the map. A
 vehicle's first reply takes about 100 µs and each later one 2 µs, and changing a waiting tile's urgency
-takes 0.4 µs. Encoding or receiving eight tiles of 1 KiB takes about 1 µs.
+takes 0.4 µs. Encoding or receiving eight tiles of 1 KiB takes 1 to 2 µs.
 
 A plan also looks for room for each overdue vehicle. While that whole map is needed, none is overdue until
 about 66,000 plans have passed it over. One with a gap that never fits then adds about 10 µs to each plan,
