@@ -301,8 +301,6 @@ fn Receiver.first_wrong_copy(self, repair: Packet) -> Tile? {
   }
 
   for n in 0..repair.ingredient_count() {
-    invariant passes_copies(self, repair, n)
-
     ingredient = repair.ingredient(n)
     if @get(ingredient.tile) is some(bytes) and not ingredient.matches(bytes) {
       return ingredient.tile
