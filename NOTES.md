@@ -1,8 +1,5 @@
 # Notes
 
-## Open questions about the spec
-None.
-
 ## Rules that must always hold
 1. A packet that's meant for my vehicle is one that it can use: by the center's latest news of
    each tile, it holds every ingredient but the one that it needs.
@@ -10,8 +7,9 @@ None.
    packet while anybody needs a tile. No wait outranks urgency.
 3. A tile counts as delivered to my vehicle only after my vehicle has acknowledged it. A need that
    has been broadcast stays outstanding until then.
-4. A late or repeated reply or part never overrides newer news, unless I've said that the vehicle's
-   numbers started again (`restart_numbers`). `forget` keeps the newest number.
+4. A late or repeated reply or part never overrides newer news, even after `forget`, unless I've said
+   that the vehicle's numbers started again (`restart_numbers`). When `unconfirmed_count` is 0, all
+   that the center believes of my vehicle was said under its newest number.
 5. No vehicle is passed over for good in favor of needs that are no more urgent than its own.
    - While no other need is more urgent, my vehicle's need is passed over fewer times than the map
      has tiles.
@@ -24,12 +22,10 @@ None.
    show that one of its own copies is wrong.
 7. A message of another edition never changes my vehicle's map, or what the center knows.
 8. A part changes what the center knows of just its own tiles, to just what my vehicle said of them.
-9. No part is over my limit, and together a reply's parts say exactly what the whole reply would.
-10. Mixing tiles never takes a packet over my limit in bytes, which counts the whole encoded packet.
-11. A program that starts a vehicle without giving its first number doesn't build.
-12. A plan says that it's over my limit in bytes exactly when its packet is.
-13. When `unconfirmed_count` is 0, all that the center believes of my vehicle was said under its newest
-    number.
+   No part is over my limit, and together a reply's parts say exactly what the whole reply would.
+9. Mixing tiles never takes a packet over my limit in bytes, which counts the whole encoded packet.
+   A plan says that it's over that limit exactly when its packet is.
+10. A program that starts a vehicle without giving its first number doesn't build.
 
 ## Replies in parts
 A *run* is a longest stretch of a part's tiles that are alike in being held and in being wanted. A
@@ -37,25 +33,16 @@ part's *allowance* is 48 bytes, plus the smaller of:
 - 3 bytes for each run, or 5 if the map has over 65,536 tiles
 - a byte for every four tiles, rounded up
 
-In order, a reply's parts cover the map exactly once. Each has as many tiles as keep its allowance
-within the limit, and is no longer than its allowance.
+Each part has as many tiles as keep its allowance within the limit, and is no longer than its allowance.
+- A map with no tiles has one part, which covers none.
 - A whole reply covers every tile of the center's map. A part covers only its own, so if a vehicle's
-  map is smaller than the center's, its parts leave the rest as they were.
-- A reply or a part is stale if its number is below the vehicle's newest. With the newest number, it's
-  stale if the center has had any of its tiles under that number, or has since forgotten the vehicle.
-- A map with no tiles has one part, which covers none. It's stale unless its number is higher than the
-  newest, as a whole reply is.
-- A tile is unheard until an applied reply or part covers it, and again after `forget` or
-  `restart_numbers`. It's neither delivered nor needed. A lost part doesn't make its tiles unheard
-  again: the center keeps its older news of them.
-- A tile is unconfirmed unless an applied reply or part has covered it under the vehicle's newest number,
-  and since it was last forgotten. So the parts of a vehicle with a smaller map never bring the count to 0.
-  For a vehicle that isn't in the fleet, it's every tile.
+  map is smaller than the center's, its parts leave the rest as they were, and never bring its
+  `unconfirmed_count` to 0.
 - A part that reaches past the center's map is refused whole, even if the vehicle neither holds nor
   wants the tiles there. The error names the first of them.
 
 ## The order of a plan
-Needed tiles wait in a line, by urgency and then by how long they've waited.
+In the line of needed tiles:
 - A tile's wait starts when its first vehicle needs it, and tiles that one reply brings up go in the
   order of their numbers.
 - It starts again when a plan serves every vehicle that needs the tile, even if that packet is then
@@ -75,10 +62,9 @@ A plan takes the urgencies from the highest down, until it has `max_tiles` tiles
 2. It adds each other tile of this urgency that fits, in the order of the line.
 
 A tile is always added for every needer that it fits. With a limit in bytes, a tile only fits, in either
-step, if the plan is still empty or the packet would then be no longer than the limit. One that's too
-long keeps its place in line, and the plan goes on to later tiles. So a tile that's too long even by itself
-goes out alone when it's first in line, even if a shorter one is as urgent. Otherwise it would never be
-sent, which would break rules 2 and 5.
+step, if the plan is still empty or the packet would then be no longer than the limit. So a tile that's
+too long even by itself goes out when it's first in line, even if a shorter one is as urgent. Otherwise
+it would never be sent, which would break rules 2 and 5.
 
 That keeps rule 5. Say that there are V vehicles, and at most N tiles in line while a need waits.
 A packet that has room for the need, and doesn't serve its vehicle, is one of these:
@@ -90,18 +76,12 @@ A packet that has room for the need, and doesn't serve its vehicle, is one of th
 
 ## Other rules
 - While any need of the highest urgency is unacknowledged, every packet repeats one, and less urgent
-  tiles go out only where they fit beside it. The package has no clock, and never gives up on a
-  silent vehicle by itself.
-- A vehicle that lacks most of the map waits like any other. README.md gives the cost to the fleet,
-  and how to avoid it.
-- Each vehicle chooses which tiles it wants, and that's all of them unless it says otherwise. A
-  vehicle that has never replied has no needs.
-- A reply or a part is a whole picture of the tiles that it covers. If a newer one doesn't say that such
-  a tile is held, it's no longer delivered.
+  tiles go out only where they fit beside it.
+- A vehicle that isn't in the fleet has every tile unheard and unconfirmed. A tile that isn't on the map
+  is neither delivered nor needed.
 - A receiver doesn't keep a tile that it doesn't want, or a packet that it can't use yet.
-- Tiles have no versions. A new edition of the map needs a new planner and new receivers.
 - A message is refused first for damage, then for its kind, and then for its edition, higher or
   lower. That comes before any other answer, even `:stale` or `:nothing_needed`.
+- Next, a vehicle refuses a packet for the first of its tiles that isn't on the vehicle's map, even if
+  it couldn't have used that packet.
 - A message in the layouts that had no edition is refused as `:other_kind`, even by edition 0.
-- A tile may be empty, and has to be under 4 GiB. There can be up to 2^32 - 1 tiles and vehicles,
-  if memory allows.
