@@ -1,4 +1,6 @@
 import bitset { BitSet }
+import sim
+import tasks
 import ./clique { Repair }
 
 fn reply(vehicle: Vehicle, held: [Size], wanted: [Size], sequence: u64 = 0) -> Ack {
@@ -28,6 +30,32 @@ test "a reply from another fleet or another map is refused" {
   expect planner.acknowledge(reply(1, held: [0, 3], wanted: [])) fails :unknown_tile(3)
   expect planner.acknowledge(reply(1, held: [0], wanted: [70])) fails :unknown_tile(70)
   expect planner.last_sequence(1) is none
+}
+
+test "nothing is known of a vehicle outside the fleet, or of a tile outside the map" {
+  var planner = Planner.new(2, 10)
+  expect planner.unheard_count(2) == 10 and planner.unconfirmed_count(2) == 10
+  expect not planner.is_delivered(2, 0) and not planner.is_needed(2, 0)
+
+  all_ten = List.filled_by(10, tile => Size(tile))
+  planner.acknowledge(reply(0, held: all_ten, wanted: all_ten))
+  expect not planner.is_delivered(0, 10) and not planner.is_needed(0, 10)
+}
+
+type Misuse = forget | restart_numbers | set_urgency | next_plan
+
+test "changing such a vehicle or tile panics, and so does a plan of no ingredients" {
+  sim.allow_panics(1)
+  misuse = each(Misuse.all)
+  expect tasks.isolated(() => {
+    var planner = Planner.new(2, 10)
+    match misuse {
+      :forget => planner.forget(2)
+      :restart_numbers => planner.restart_numbers(2)
+      :set_urgency => planner.set_urgency(10, 1)
+      :next_plan => _ = planner.next_plan(max_tiles: 0)
+    }
+  }) fails
 }
 
 test "only a higher number brings a forgotten vehicle back" {

@@ -2,16 +2,16 @@
 import bitset { BitSet }
 import sim
 import tasks
-import tilecast { Ack, ByteLimit, Plan, Planner, Receiver, Repair, Tile, Vehicle }
+import tilecast { Ack, ByteLimit, Edition, Plan, Planner, Receiver, Repair, Tile, Vehicle }
 
 // There are as many vehicles as tiles, and vehicle n lacks only tile n.
 type Town { map: List<List<u8>>, planner: Planner, fleet: List<Receiver> }
 
-fn Town.new(tile_sizes: [Size]) -> Town {
+fn Town.new(tile_sizes: [Size], edition: Edition = 0) -> Town {
   count = tile_sizes.size
   map = List.filled_by(count, tile => List.filled(tile_sizes[tile], u8(1 + tile)))
-  var planner = Planner.new(count, count)
-  var fleet = List.filled_by(count, vehicle => Receiver.new(vehicle, count, first_sequence: 0))
+  var planner = Planner.new(count, count, edition)
+  var fleet = List.filled_by(count, vehicle => Receiver.new(vehicle, count, 0, edition))
   for edit receiver in fleet {
     for tile, bytes in map { receiver.store(tile, bytes) }
     receiver.discard(receiver.vehicle)
@@ -204,4 +204,15 @@ test "a plan that just fits isn't over, nor is one that has no limit" {
   expect unlimited.planner.next_plan() is some(plan)
     and plan.tiles == [2, 0, 1, 3]
     and not plan.is_over_limit
+}
+
+test "a plan has its edition, and says whether it's over, whichever limit ends it" {
+  var town = Town.new([39, 40], edition: 7)
+  plans = [(1, 64), (1, 64), (2, 77), (2, 76)].map(
+    ((max_tiles, max_bytes)) => town.plan(max_bytes, max_tiles)
+  )
+  expect plans.map(plan => plan.tiles) == [[0], [1], [0, 1], [0]]
+  expect plans.map(plan => Int(plan.encode(town.map).size)) == [64, 65, 77, 64]
+  expect plans.map(plan => plan.is_over_limit) == [false, true, false, false]
+  expect plans.all(plan => plan.edition == 7)
 }

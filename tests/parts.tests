@@ -84,6 +84,14 @@ test "a map with no long runs takes two bits a tile, and its parts apply last fi
   expect count_of(planner, :delivered) == 32_768 and count_of(planner, :needed) == 10_923
 }
 
+test "a part takes two bits a tile if it then covers more, though its runs would be shorter" {
+  var receiver = Receiver.new(0, 65, first_sequence: 0)
+  for tile in 0..65 { receiver.store(tile, []) }
+  for tile in [0, 10, 20] { receiver.discard(tile) }
+  expect receiver.next_parts(65) is [as_bits] and as_bits.bytes.size == 54
+  expect receiver.next_parts(66) is [as_runs] and as_runs.bytes.size == 48
+}
+
 test "a lost part's tiles stay unheard, and out of every plan, until it arrives" {
   set_time_limit(120s)
   var planner = Planner.new(1, 4096), receiver = half_mended()
@@ -292,6 +300,23 @@ test "a smaller map's parts leave the rest unheard, and its whole reply doesn't"
   expect planner.unheard_count(0) == 40
   planner.acknowledge(Ack { vehicle: 0, sequence: 1, held: BitSet.new(), wanted: BitSet.new() })
   expect planner.unheard_count(0) == 0
+}
+
+test "a smaller map's part leaves older news of the rest, and its whole reply clears that" {
+  var planner = Planner.new(1, 100), large = Receiver.new(0, 100, first_sequence: 0)
+  for tile in 0..99 { large.store(tile, []) }
+  planner.acknowledge(large.next_ack())
+
+  var small = Receiver.new(0, 60, first_sequence: 1)
+  for tile in 0..60 { small.store(tile, []) }
+  [only] = small.next_parts(64) else panic("one run fits in one part")
+  expect planner.receive(only.bytes) == :applied
+  expect planner.unheard_count(0) == 0 and planner.unconfirmed_count(0) == 40
+  expect planner.is_needed(0, 99)
+
+  expect planner.acknowledge(small.next_ack()) == :applied and planner.unconfirmed_count(0) == 0
+  expect not planner.is_needed(0, 99) and not planner.is_delivered(0, 99)
+  expect planner.next_plan() is none
 }
 
 test "a part that's altered and sealed again is applied or refused, and never panics" (

@@ -149,6 +149,18 @@ test "noise, or a packet for a larger map, is refused" {
   expect receiver.receive(packet.encode(0, [3], city)) fails :unknown_tile(3)
 }
 
+test "an unknown tile comes before too many missing, and that before a wrong copy" {
+  map = map_of([10, 10, 10, 10, 10])
+  wrong = flipped(map[0], 5)
+  var receiver = Receiver.new(0, 3, first_sequence: 0)
+  receiver.store(0, wrong)
+  expect receiver.receive(packet.encode(0, [0, 1, 3], map)) fails :unknown_tile(3)
+  expect receiver.receive(packet.encode(0, [1, 2, 4, 3], map)) fails :unknown_tile(4)
+  expect receiver.receive(packet.encode(0, [0, 1, 2], map)) == :too_many_missing
+  expect receiver.receive(packet.encode(0, [0, 1], map)) fails :wrong_copy(0)
+  expect receiver.get(0) == wrong[..] and not receiver.holds(1) and not receiver.holds(2)
+}
+
 test "another edition's packet is refused, whatever else it would have done" {
   var receiver = Receiver.new(0, 3, first_sequence: 0, edition: 2)
   receiver.store(0, "old harbor".bytes)
@@ -188,5 +200,17 @@ test "a limit under 64 panics" {
   expect tasks.isolated(() => {
     var receiver = Receiver.new(0, 65_536, first_sequence: 0)
     receiver.next_parts(63)
+  }) fails
+}
+
+test "a reply after number 2^64 - 2 panics, whether whole or in parts" {
+  sim.allow_panics(1)
+  var receiver = Receiver.new(0, 1, first_sequence: u64.max_value() - 1)
+  expect receiver.next_ack().sequence == u64.max_value() - 1
+
+  is_whole = each(true, false)
+  expect tasks.isolated(() => {
+    var spare = copy receiver
+    if is_whole { _ = spare.next_ack() } else { _ = spare.next_parts(64) }
   }) fails
 }
