@@ -173,135 +173,104 @@ pub fn Receiver.receive(edit self, message: [u8]) -> ignorable Update fails Pack
 
   claim if packet.decode(message) fails { fails :unreadable(_) }
 
-  // If it lacks just one ingredient and wants it, it cancels the others. It keeps what's left if
-  // that and each of its copies has the size and the fingerprint that the packet gives.
-  claim if packet.decode(message) returns repair {
-    every n in 0..repair.ingredient_count() {
-      if can_use(before, repair, n) {
-        spec missing = repair.ingredient(n)
-        spec left = left_of(before, repair, missing.size)
-        succeeds
-            == (passes_copies(before, repair, repair.ingredient_count()) and missing.matches(left))
-          and if succeeds {
-            result == :recovered(missing.tile)
-              and @get(missing.tile) is some(bytes)
-              and bytes == left
-          }
-      }
-    }
-  }
-
-  // If some of those copies differ, it names the first in the packet's order.
-  claim if packet.decode(message) returns repair {
-    every missing in 0..repair.ingredient_count(), n in 0..repair.ingredient_count() {
-      if can_use(before, repair, missing) and is_first_wrong_copy(before, repair, n) {
-        fails :wrong_copy(named) and named == repair.ingredient(n).tile
-      }
-    }
-  }
-
-  // It recovers a tile in no other way.
-  claim if succeeds and result is :recovered(_) {
-    spec repair = packet.decode(message)
-    any n in 0..repair.ingredient_count() { can_use(before, repair, n) }
-  }
-
-  // A sound packet that it can't use isn't a failure, unless it's for another edition or a larger
-  // map.
-  claim if packet.decode(message) returns repair {
-    if repair.edition != @edition {
-      fails :other_edition(named) and named == repair.edition
-    } else if knows_tiles_of(before, repair) and not needs_any_of(before, repair) {
-      succeeds and result is :nothing_needed
-    } else if knows_tiles_of(before, repair) {
-      (succeeds and result is :too_many_missing)
-        == every n in 0..repair.ingredient_count() { not can_use(before, repair, n) }
-    } else {
+  // This is the answer to each sound packet that it can't use.
+  claim if packet.decode(message) returns packet {
+    if packet.edition != @edition {
+      fails :other_edition(named) and named == packet.edition
+    } else if not knows_tiles_of(before, packet) {
       fails :unknown_tile(_)
+    } else if not needs_any_of(before, packet) {
+      succeeds and result is :nothing_needed
+    } else if every n in 0..packet.ingredient_count() { not can_use(before, packet, n) } {
+      succeeds and result is :too_many_missing
     }
   }
 
-  // It only blames a copy that differs from the one that was mixed in.
-  claim if fails :wrong_copy(tile) { has_wrong_copy(before, packet.decode(message), tile) }
-
-  // It only blames a sound packet if no copy differs, or a wrong one would never be discarded.
-  claim if fails :unreadable(_) and packet.decode(message) returns repair {
-    every tile: Tile { not has_wrong_copy(before, repair, tile) }
-  }
-
-  repair = packet.decode(message) catch reason { fail :unreadable(reason) }
-  if repair.edition != @edition { fail :other_edition(repair.edition) }
-  var lacked_count = 0, needed: Ingredient? = none
-
-  // Where the needed ingredient is in the packet, and the last two that are lacked.
-  spec var place = 0
-  spec var lacked = 0
-  spec var earlier = 0
-  for n in 0..repair.ingredient_count() {
-    invariant if lacked_count == 0 {
-      every k in 0..n { @holds(repair.ingredient(k).tile) }
-    }
-
-    invariant if lacked_count > 0 {
-      0 <= lacked < n and not @holds(repair.ingredient(lacked).tile)
-    }
-
-    invariant if lacked_count == 1 {
-      every k in 0..n { k == lacked or @holds(repair.ingredient(k).tile) }
-    }
-
-    invariant if lacked_count > 1 {
-      0 <= earlier < lacked and not @holds(repair.ingredient(earlier).tile)
-    }
-
-    invariant if needed is some(found) {
-      0 <= place < n and found == repair.ingredient(place) and @needs(found.tile)
-    } else {
-      every k in 0..n { not @needs(repair.ingredient(k).tile) }
-    }
-
-    tile = repair.ingredient(n).tile
-    if tile >= @tile_count { fail :unknown_tile(tile) }
-    if @held.has(tile) { continue }
-    lacked_count += 1
-    spec earlier = lacked
-    spec lacked = n
-    if @wanted.has(tile) {
-      needed = repair.ingredient(n)
-      spec place = n
+  // This is the answer to all the rest. It only blames the packet if no copy is wrong, or a wrong
+  // one would never be discarded.
+  claim if packet.decode(message) returns packet {
+    every n in 0..packet.ingredient_count() {
+      if can_use(before, packet, n) {
+        spec missing = packet.ingredient(n)
+        spec left = left_of(before, packet, missing.size)
+        if any k in 0..packet.ingredient_count() { is_wrong_copy(before, packet.ingredient(k)) } {
+          fails :wrong_copy(tile) and is_first_wrong_copy(before, packet, tile)
+        } else if not missing.matches(left) {
+          fails :unreadable(:damaged)
+        } else {
+          succeeds
+            and result == :recovered(missing.tile)
+            and @get(missing.tile) is some(bytes)
+            and bytes == left
+        }
+      }
     }
   }
 
-  missing = needed else return :nothing_needed
-  if lacked_count > 1 { return :too_many_missing }
+  packet = packet.decode(message) catch reason { fail :unreadable(reason) }
+  if packet.edition != @edition { fail :other_edition(packet.edition) }
 
-  tiles = repair.ingredients().map(ingredient => @shelf.get(ingredient.tile))
-  var bytes = copy repair.mix[..missing.size]
-  xor.add_tiles(edit bytes, tiles, _ => {})
-  prove tiles == copies_for(self, repair)
-  prove bytes == left_of(self, repair, missing.size)
+  Gaps { count, needed } = @gaps_in(packet)
+  missing = packet.ingredient(needed else return :nothing_needed)
+  if count > 1 { return :too_many_missing }
 
   // The right bytes don't show that the copies are right. One may be wrong past the end of this
   // tile, or two may be wrong in the same way.
-  if @first_wrong_copy(repair) is some(tile) { fail :wrong_copy(tile) }
+  bytes = @cancel_copies(packet, missing.size)
+  if @first_wrong_copy(packet) is some(tile) { fail :wrong_copy(tile) }
   if not missing.matches(bytes) { fail :unreadable(:damaged) }
 
   @store(missing.tile, bytes)
   :recovered(missing.tile)
 }
 
-// Returns the first ingredient that the vehicle holds with another size or fingerprint.
-fn Receiver.first_wrong_copy(self, repair: Packet) -> Tile? {
-  claim if result is some(tile) {
-    any n in 0..repair.ingredient_count() {
-      is_first_wrong_copy(self, repair, n) and repair.ingredient(n).tile == tile
-    }
+// How many of a packet's ingredients a vehicle lacks, and the position of one that it also wants.
+data Gaps { count: Int = 0, needed: Size? = none }
+
+// Most packets get no further than this, so it reads their ingredients only once.
+inline fn Receiver.gaps_in(self, packet: Packet) -> Gaps fails PacketError {
+  claim if knows_tiles_of(self, packet) {
+    succeeds and result.are_among(self, packet, packet.ingredient_count())
   } else {
-    passes_copies(self, repair, repair.ingredient_count())
+    fails :unknown_tile(_)
   }
 
-  for n in 0..repair.ingredient_count() {
-    ingredient = repair.ingredient(n)
+  var gaps = Gaps {}
+  for n in 0..packet.ingredient_count() {
+    invariant gaps.are_among(self, packet, n)
+
+    tile = packet.ingredient(n).tile
+    if tile >= @tile_count { fail :unknown_tile(tile) }
+    if @held.has(tile) { continue }
+    gaps.count += 1
+    if @wanted.has(tile) { gaps.needed = n }
+  }
+
+  gaps
+}
+
+// Returns the first `size` bytes of a packet's mix, with the vehicle's own copies XORed out.
+inline fn Receiver.cancel_copies(self, packet: Packet, size: Size) -> List<u8> {
+  proved require knows_tiles_of(self, packet) and size <= packet.mix.size
+  claim result == left_of(self, packet, size)
+
+  copies = packet.ingredients().map(ingredient => @shelf.get(ingredient.tile))
+  var bytes = copy packet.mix[..size]
+  xor.add_tiles(edit bytes, copies, _ => {})
+  prove copies == copies_for(self, packet)
+  bytes
+}
+
+// Returns the first ingredient that the vehicle holds with another size or fingerprint.
+fn Receiver.first_wrong_copy(self, packet: Packet) -> Tile? {
+  claim if result is some(tile) {
+    is_first_wrong_copy(self, packet, tile)
+  } else {
+    every n in 0..packet.ingredient_count() { not is_wrong_copy(self, packet.ingredient(n)) }
+  }
+
+  for n in 0..packet.ingredient_count() {
+    ingredient = packet.ingredient(n)
     if @get(ingredient.tile) is some(bytes) and not ingredient.matches(bytes) {
       return ingredient.tile
     }
@@ -332,52 +301,59 @@ pub spec fn keeps_other_tiles(a: Receiver, b: Receiver, tile: Tile) -> Bool {
 
 pub spec fn Receiver.needs(self, tile: Tile) -> Bool { @wants(tile) and not @holds(tile) }
 
-pub spec fn knows_tiles_of(receiver: Receiver, repair: Packet) -> Bool {
-  every n in 0..repair.ingredient_count() { repair.ingredient(n).tile < receiver.tile_count }
+pub spec fn knows_tiles_of(receiver: Receiver, packet: Packet) -> Bool {
+  every n in 0..packet.ingredient_count() { packet.ingredient(n).tile < receiver.tile_count }
 }
 
-pub spec fn needs_any_of(receiver: Receiver, repair: Packet) -> Bool {
-  any n in 0..repair.ingredient_count() { receiver.needs(repair.ingredient(n).tile) }
+pub spec fn needs_any_of(receiver: Receiver, packet: Packet) -> Bool {
+  any n in 0..packet.ingredient_count() { receiver.needs(packet.ingredient(n).tile) }
 }
 
 // Whether a vehicle has the packet's edition, needs the ingredient at `missing`, and holds all the
 // others.
-pub spec fn can_use(receiver: Receiver, repair: Packet, missing: Int) -> Bool {
-  repair.edition == receiver.edition
-    and 0 <= missing < repair.ingredient_count()
-    and receiver.needs(repair.ingredient(missing).tile)
-    and every n in 0..repair.ingredient_count() {
-      n == missing or receiver.holds(repair.ingredient(n).tile)
+pub spec fn can_use(receiver: Receiver, packet: Packet, missing: Int) -> Bool {
+  packet.edition == receiver.edition
+    and 0 <= missing < packet.ingredient_count()
+    and receiver.needs(packet.ingredient(missing).tile)
+    and every n in 0..packet.ingredient_count() {
+      n == missing or receiver.holds(packet.ingredient(n).tile)
     }
 }
 
 // A vehicle's own bytes for each ingredient, which are empty for one that it lacks.
-pub spec fn copies_for(receiver: Receiver, repair: Packet) -> [[u8]] {
-  range_list(0, repair.ingredient_count())
-    .map(n => receiver.shelf.bytes_of(repair.ingredient(n).tile))
+pub spec fn copies_for(receiver: Receiver, packet: Packet) -> [[u8]] {
+  range_list(0, packet.ingredient_count())
+    .map(n => receiver.shelf.bytes_of(packet.ingredient(n).tile))
 }
 
 // The start of the mix, with a vehicle's own copies XORed out.
-pub spec fn left_of(receiver: Receiver, repair: Packet, size: Int) -> [u8] {
+pub spec fn left_of(receiver: Receiver, packet: Packet, size: Int) -> [u8] {
   range_list(0, size)
-    .map(at => xor.byte_of(repair.mix, at) ^ xor.mixed_byte(copies_for(receiver, repair), at))
+    .map(at => xor.byte_of(packet.mix, at) ^ xor.mixed_byte(copies_for(receiver, packet), at))
 }
 
-// Whether the vehicle's copies of the first `count` ingredients, where it has them, all match.
-pub spec fn passes_copies(receiver: Receiver, repair: Packet, count: Int) -> Bool {
-  every n in 0..min(count, repair.ingredient_count()) {
-    if receiver.get(repair.ingredient(n).tile) is some(bytes) {
-      repair.ingredient(n).matches(bytes)
+// Whether the vehicle holds an ingredient with another size or fingerprint than the packet gives.
+pub spec fn is_wrong_copy(receiver: Receiver, ingredient: Ingredient) -> Bool {
+  receiver.get(ingredient.tile) is some(bytes) and not ingredient.matches(bytes)
+}
+
+pub spec fn is_first_wrong_copy(receiver: Receiver, packet: Packet, tile: Tile) -> Bool {
+  any n in 0..packet.ingredient_count() {
+    packet.ingredient(n).tile == tile
+      and is_wrong_copy(receiver, packet.ingredient(n))
+      and every earlier in 0..n { not is_wrong_copy(receiver, packet.ingredient(earlier)) }
+  }
+}
+
+// Whether these are the vehicle's gaps among a packet's first `end` ingredients.
+spec fn Gaps.are_among(self, receiver: Receiver, packet: Packet, end: Size) -> Bool {
+  require end <= packet.ingredient_count()
+
+  tiles = range_list(0, packet.ingredient_count()).map(n => packet.ingredient(n).tile)[..end]
+  @count == tiles.count(tile => not receiver.holds(tile))
+    and if @needed is some(n) {
+      n < tiles.size and receiver.needs(tiles[n])
+    } else {
+      every tile in tiles { not receiver.needs(tile) }
     }
-  }
-}
-
-spec fn is_first_wrong_copy(receiver: Receiver, repair: Packet, n: Int) -> Bool {
-  passes_copies(receiver, repair, n) and not passes_copies(receiver, repair, n + 1)
-}
-
-pub spec fn has_wrong_copy(receiver: Receiver, repair: Packet, tile: Tile) -> Bool {
-  receiver.get(tile) is some(bytes) and any n in 0..repair.ingredient_count() {
-    repair.ingredient(n).tile == tile and not repair.ingredient(n).matches(bytes)
-  }
 }
