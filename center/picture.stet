@@ -12,8 +12,10 @@ pub data Picture {
   wanted: PackedSet,
   // The tiles that no reply or part has covered since the vehicle was last dropped.
   unheard: Stretches,
-  // The tiles that a part with this sequence number may still cover.
-  awaited: Stretches,
+  // The tiles that none has covered under this sequence number. They include the unheard ones.
+  unconfirmed: Stretches,
+  // A forgotten vehicle's picture is blank but for its number, and takes no more parts under that.
+  is_forgotten: Bool,
 }
 
 // The number of any bit of any word, even far past the end of a map.
@@ -30,8 +32,10 @@ pub data Change { at: Size, before: Word, after: Word }
 // What's assumed of a vehicle that hasn't replied.
 pub fn Picture.blank(tile_count: Count) -> Picture {
   claim every at: Size { result.word_at(at) == Word { held: 0, wanted: 0 } }
+  claim result.sequence == 0 and not result.is_forgotten
   claim every tile: Tile {
-    result.unheard.has(tile) == (tile < tile_count) and not result.awaited.has(tile)
+    result.unheard.has(tile) == (tile < tile_count)
+      and result.unconfirmed.has(tile) == (tile < tile_count)
   }
 
   Picture {
@@ -39,7 +43,8 @@ pub fn Picture.blank(tile_count: Count) -> Picture {
     held: PackedSet.new(),
     wanted: PackedSet.new(),
     unheard: Stretches.of_map(tile_count),
-    awaited: Stretches.new(),
+    unconfirmed: Stretches.of_map(tile_count),
+    is_forgotten: false,
   }
 }
 

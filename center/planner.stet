@@ -18,7 +18,7 @@ pub type Planner {
   pub readonly vehicle_count: Count,
   pub readonly tile_count: Count,
   pub readonly edition: Edition,
-  // Each vehicle's newest news. A forgotten vehicle's is blank but for its number.
+  // Each vehicle's newest news, if it has replied since its numbers last started.
   latest: List<Picture?>,
   // Worked out from `latest`, and revised whenever that changes.
   index: Index,
@@ -29,6 +29,11 @@ pub type Planner {
   claim every vehicle: Vehicle, tile: Tile {
     if @is_unheard(vehicle, tile) {
       tile < @tile_count and not @is_delivered(vehicle, tile) and not @is_needed(vehicle, tile)
+    }
+  }
+  claim every vehicle: Vehicle, tile: Tile {
+    if @latest.get(vehicle) is some(some(picture)) {
+      picture.unconfirmed.has(tile) == @is_unconfirmed(vehicle, tile)
     }
   }
   tested claim @index.line.is_in_order()
@@ -116,14 +121,12 @@ pub fn Planner.unheard_count(self, vehicle: Vehicle) -> Int {
 pub fn Planner.unconfirmed_count(self, vehicle: Vehicle) -> Int {
   claim (result == 0) == every tile: Tile { not @is_unconfirmed(vehicle, tile) }
 
-  // Every unheard tile is awaited too, but for a forgotten vehicle, of which none is awaited.
-  awaited_count = if vehicle < @vehicle_count and @latest[vehicle] is some(picture) {
-    picture.awaited.count()
+  prove @tile_count == 0 or @latest.get(vehicle) is some(some(_)) or @is_unheard(vehicle, 0)
+  if vehicle < @vehicle_count and @latest[vehicle] is some(picture) {
+    picture.unconfirmed.count()
   } else {
-    0
+    @tile_count
   }
-
-  max(awaited_count, @unheard_count(vehicle))
 }
 
 // The sequence number of the vehicle's newest reply or part, if it has made one since its numbers
@@ -157,7 +160,8 @@ pub fn Planner.acknowledge(edit self, ack: Ack) -> ignorable Receipt fails AckEr
   @index.revise(ack.vehicle, picture, changes)
   picture.sequence = ack.sequence
   picture.unheard = Stretches.new()
-  picture.awaited = Stretches.new()
+  picture.unconfirmed = Stretches.new()
+  picture.is_forgotten = false
   @latest[ack.vehicle] = picture
   :applied
 }
@@ -212,7 +216,6 @@ fn Planner.acknowledge_part(edit self, news: Report) -> Receipt fails AckError {
   if news.end > @tile_count { fail :unknown_tile(max(news.start, @tile_count)) }
   if @latest[news.vehicle] is some(known) and is_old_news(news, known) { return :stale }
 
-  is_newer = @last_sequence(news.vehicle) != news.sequence
   var picture = @latest[news.vehicle].take() else Picture.blank(@tile_count)
   spec before = picture
   changes = picture.patch(news.start, news.end, news.draw(first_word_for(news.start)))
@@ -229,10 +232,11 @@ fn Planner.acknowledge_part(edit self, news: Report) -> Receipt fails AckError {
   proof tally.stays_within(before, picture, @index.told[news.vehicle], @tile_count)
   proof tally.changes_lead_on(changes, before, picture, @index.told[news.vehicle], @tile_count)
   @index.revise(news.vehicle, picture, changes)
+  if news.sequence != picture.sequence { picture.unconfirmed = Stretches.of_map(@tile_count) }
   picture.sequence = news.sequence
-  if is_newer { picture.awaited = Stretches.of_map(@tile_count) }
-  picture.awaited.remove(news.start, news.end)
+  picture.unconfirmed.remove(news.start, news.end)
   picture.unheard.remove(news.start, news.end)
+  picture.is_forgotten = false
   @latest[news.vehicle] = picture
 
   prove every tile: Tile {
@@ -244,7 +248,9 @@ fn Planner.acknowledge_part(edit self, news: Report) -> Receipt fails AckError {
 
 fn is_old_news(news: Report, known: Picture) -> Bool {
   if news.sequence != known.sequence { return news.sequence < known.sequence }
-  news.start == news.end or not known.awaited.has_all(news.start, news.end)
+  known.is_forgotten
+    or news.start == news.end
+    or not known.unconfirmed.has_all(news.start, news.end)
 }
 
 // Drops the tiles and needs of a vehicle, such as one that has gone off duty or out of range. It
@@ -261,7 +267,7 @@ pub fn Planner.forget(edit self, vehicle: Vehicle) {
 
   sequence = @last_sequence(vehicle) else return
   @restart_numbers(vehicle)
-  @latest[vehicle] = Picture { ..Picture.blank(@tile_count), sequence }
+  @latest[vehicle] = Picture { ..Picture.blank(@tile_count), sequence, is_forgotten: true }
 }
 
 // Drops all that's known of a vehicle whose sequence numbers have started again. It rejoins with

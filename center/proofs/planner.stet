@@ -11,7 +11,9 @@ pub spec fn Planner.is_unheard(self, vehicle: Vehicle, tile: Tile) -> Bool {
 
 // Whether a part with the vehicle's newest number may still cover the tile.
 pub spec fn Planner.awaits(self, vehicle: Vehicle, tile: Tile) -> Bool {
-  @latest.get(vehicle) is some(some(picture)) and picture.awaited.has(tile)
+  @latest.get(vehicle) is some(some(picture))
+    and not picture.is_forgotten
+    and picture.unconfirmed.has(tile)
 }
 
 pub spec fn Planner.is_unconfirmed(self, vehicle: Vehicle, tile: Tile) -> Bool {
