@@ -1,6 +1,8 @@
 // What the center keeps of a vehicle's replies: the newest news of each tile.
 import masks
+import ../radio/ack { Ack, words_of }
 import ../radio/ids { Count, Tile }
+import ../radio/report { Report }
 import ../radio/runs { Bitmaps, Status, lanes_before }
 import ./grid
 import ./packed_set { PackedSet, chunk_of, word_of }
@@ -60,6 +62,66 @@ pub inline fn Picture.each_need(self, visit: fn(Int)) {
       grid.each_member(@word(at).needed(), at, visit)
     })
   }
+}
+
+// Takes on a whole reply, and returns the words that changed, in order.
+pub inline fn Picture.apply_reply(edit self, ack: Ack) -> List<Change> {
+  claim are_the_changes(result, old self, self) and @sequence == ack.sequence and not @is_forgotten
+  claim every tile: Tile {
+    @held.has(tile) == ack.held.has(tile)
+      and @wanted.has(tile) == ack.wanted.has(tile)
+      and not @unheard.has(tile)
+      and not @unconfirmed.has(tile)
+  }
+
+  claim every tile_count: Count {
+    if ack.held.first_from(tile_count) is none and ack.wanted.first_from(tile_count) is none {
+      @is_within(tile_count)
+    }
+  }
+
+  @sequence = ack.sequence
+  @unheard = Stretches.new()
+  @unconfirmed = Stretches.new()
+  @is_forgotten = false
+  @redraw(words_of(ack.held), words_of(ack.wanted))
+}
+
+// Takes on one part of a reply, and returns the words that changed, in order.
+pub inline fn Picture.apply_part(edit self, news: Report, tile_count: Count) -> List<Change> {
+  spec before = old self
+
+  claim are_the_changes(result, before, self) and @sequence == news.sequence and not @is_forgotten
+  claim if before.is_within(tile_count) and news.end <= tile_count { @is_within(tile_count) }
+  claim every tile: Tile {
+    spec status = Status { is_held: @held.has(tile), is_wanted: @wanted.has(tile) }
+    if news.start <= tile < news.end {
+      status == news.status(tile) and not @unheard.has(tile) and not @unconfirmed.has(tile)
+    } else {
+      status == Status { is_held: before.held.has(tile), is_wanted: before.wanted.has(tile) }
+        and @unheard.has(tile) == before.unheard.has(tile)
+        and @unconfirmed.has(tile)
+          == if news.sequence == before.sequence {
+            before.unconfirmed.has(tile)
+          } else {
+            tile < tile_count
+          }
+    }
+  }
+
+  changes = @patch(news.start, news.end, news.draw(first_word_for(news.start)))
+  proof stays_within(before, self, tile_count)
+  if news.sequence != @sequence { @unconfirmed = Stretches.of_map(tile_count) }
+  @sequence = news.sequence
+  @unheard.remove(news.start, news.end)
+  @unconfirmed.remove(news.start, news.end)
+  @is_forgotten = false
+  changes
+}
+
+pub fn Picture.finds_stale(self, news: Report) -> Bool {
+  if news.sequence != @sequence { return news.sequence < @sequence }
+  @is_forgotten or news.start == news.end or not @unconfirmed.has_all(news.start, news.end)
 }
 
 // Takes on a reply's bitmaps, and returns the words that changed, in order.
@@ -298,4 +360,18 @@ proof fn patch_keeps_to_its_tiles(
   require 64 * news.first <= start
   claim patched(before, start, end, news, tile / 64).status(tile % 64)
     == if start <= tile < end { news.status(tile) } else { before.status(tile) }
+}
+
+// A picture still names only a map's tiles, if it has changed at no others.
+proof fn stays_within(before: Picture, after: Picture, tile_count: Size) {
+  claim if before.is_within(tile_count) and every tile: Bit {
+    tile < tile_count or after.status(tile) == before.status(tile)
+  } {
+    after.is_within(tile_count)
+  }
+
+  prove every at: Size, lane: masks.Lane64 {
+    after.status(64 * at + lane) == after.word_at(at).status(lane)
+      and before.status(64 * at + lane) == before.word_at(at).status(lane)
+  }
 }

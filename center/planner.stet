@@ -1,5 +1,5 @@
 // The center's side: what each vehicle is known to hold and need, and what to broadcast next.
-import ../radio/ack { Ack, status_by, words_of }
+import ../radio/ack { Ack, status_by }
 import ../radio/frame { FrameError }
 import ../radio/ids { Count, Edition, Tile, Vehicle }
 import ../radio/report { Report }
@@ -7,8 +7,7 @@ import ../radio/runs { Status }
 import ./clique { ByteLimit, Clique, Plan }
 import ./index { Index }
 import ./line { Urgency }
-import ./picture { Picture, first_word_for }
-import ./stretches { Stretches }
+import ./picture { Picture, Word }
 import ./tally
 import ./waits { Waits }
 
@@ -152,17 +151,7 @@ pub fn Planner.acknowledge(edit self, ack: Ack) -> ignorable Receipt fails AckEr
   if ack.wanted.first_from(@tile_count) is some(tile) { fail :unknown_tile(tile) }
   if @last_sequence(ack.vehicle) is some(last) and ack.sequence <= last { return :stale }
 
-  var picture = @latest[ack.vehicle].take() else Picture.blank(@tile_count)
-  spec before = picture
-  changes = picture.redraw(words_of(ack.held), words_of(ack.wanted))
-  prove @index.agrees_on(ack.vehicle)
-  proof tally.changes_lead_on(changes, before, picture, @index.told[ack.vehicle], @tile_count)
-  @index.revise(ack.vehicle, picture, changes)
-  picture.sequence = ack.sequence
-  picture.unheard = Stretches.new()
-  picture.unconfirmed = Stretches.new()
-  picture.is_forgotten = false
-  @latest[ack.vehicle] = picture
+  @revise(ack.vehicle, :reply(ack))
   :applied
 }
 
@@ -214,43 +203,10 @@ fn Planner.acknowledge_part(edit self, news: Report) -> Receipt fails AckError {
   if news.edition != @edition { fail :other_edition(news.edition) }
   if news.vehicle >= @vehicle_count { fail :unknown_vehicle(news.vehicle) }
   if news.end > @tile_count { fail :unknown_tile(max(news.start, @tile_count)) }
-  if @latest[news.vehicle] is some(known) and is_old_news(news, known) { return :stale }
+  if @latest[news.vehicle] is some(known) and known.finds_stale(news) { return :stale }
 
-  var picture = @latest[news.vehicle].take() else Picture.blank(@tile_count)
-  spec before = picture
-  changes = picture.patch(news.start, news.end, news.draw(first_word_for(news.start)))
-  prove every tile: Tile {
-    spec status = if news.start <= tile < news.end {
-      news.status(tile)
-    } else {
-      before.status(tile)
-    }
-
-    picture.held.has(tile) == status.is_held and picture.wanted.has(tile) == status.is_wanted
-  }
-
-  proof tally.stays_within(before, picture, @index.told[news.vehicle], @tile_count)
-  proof tally.changes_lead_on(changes, before, picture, @index.told[news.vehicle], @tile_count)
-  @index.revise(news.vehicle, picture, changes)
-  if news.sequence != picture.sequence { picture.unconfirmed = Stretches.of_map(@tile_count) }
-  picture.sequence = news.sequence
-  picture.unconfirmed.remove(news.start, news.end)
-  picture.unheard.remove(news.start, news.end)
-  picture.is_forgotten = false
-  @latest[news.vehicle] = picture
-
-  prove every tile: Tile {
-    news.start <= tile < news.end or knows_the_same_of(self, old self, news.vehicle, tile)
-  }
-
+  @revise(news.vehicle, :part(news))
   :applied
-}
-
-fn is_old_news(news: Report, known: Picture) -> Bool {
-  if news.sequence != known.sequence { return news.sequence < known.sequence }
-  known.is_forgotten
-    or news.start == news.end
-    or not known.unconfirmed.has_all(news.start, news.end)
 }
 
 // Drops the tiles and needs of a vehicle, such as one that has gone off duty or out of range. It
@@ -282,12 +238,37 @@ pub fn Planner.restart_numbers(edit self, vehicle: Vehicle) {
   claim every tile in 0..@tile_count { @is_unheard(vehicle, tile) }
   claim every other: Vehicle { other == vehicle or knows_the_same(self, old self, other) }
 
-  var picture = @latest[vehicle].take() else return
+  if @latest[vehicle] is not none { @revise(vehicle, :restart) }
+}
+
+// What can change the tiles that a vehicle is known to hold and want.
+type Event = reply(read Ack) | part(read Report) | restart
+
+// Changes a vehicle's picture, or a blank one if it has none, and has the index follow. A restart
+// leaves it with none.
+inline fn Planner.revise(edit self, vehicle: Vehicle, event: Event) {
+  proved require vehicle < @vehicle_count
+  proved require if event is :reply(ack) { accepts_reply(self, ack) }
+  proved require if event is :part(news) { accepts_part(self, news) }
+
+  var picture = @latest[vehicle].take() else Picture.blank(@tile_count)
   spec before = picture
-  changes = picture.redraw(held: [], wanted: [])
   prove @index.agrees_on(vehicle)
+  proof tally.words_keep_within(picture, @index.told[vehicle], @tile_count)
+  changes = match event {
+    :reply(ack) => picture.apply_reply(ack)
+    :part(news) => picture.apply_part(news, @tile_count)
+    :restart => picture.redraw(held: [], wanted: [])
+  }
+
   proof tally.changes_lead_on(changes, before, picture, @index.told[vehicle], @tile_count)
   @index.revise(vehicle, picture, changes)
+  prove if event is :restart {
+    every word in @index.told[vehicle] { word == Word { held: 0, wanted: 0 } }
+  }
+
+  prove picture.has_words(@index.told[vehicle])
+  if event is not :restart { @latest[vehicle] = picture }
 }
 
 pub fn Planner.urgency(self, tile: Tile) -> Urgency {

@@ -1,6 +1,6 @@
 // How many tiles a vehicle holds, and how many it needs, kept up from the changes to its replies.
 import masks
-import ./picture { Bit, Change, Picture, Word, are_in_order, are_the_changes }
+import ./picture { Change, Picture, Word, are_in_order, are_the_changes }
 
 pub data Tally { held: Int = 0, needed: Int = 0 }
 
@@ -130,21 +130,14 @@ pub proof fn changes_lead_on(
   }
 }
 
-// A picture that had a map's words still names only its tiles, if it has changed at no others.
-pub proof fn stays_within(before: Picture, after: Picture, words: [Word], tile_count: Size) {
-  require fit_map(words, tile_count), before.has_words(words)
-  require every tile: Bit {
-    tile < tile_count or after.status(tile) == before.status(tile)
-  }
-
-  claim after.is_within(tile_count)
+// A picture that has a map's words names only its tiles.
+pub proof fn words_keep_within(picture: Picture, words: [Word], tile_count: Size) {
+  require fit_map(words, tile_count), picture.has_words(words)
+  claim picture.is_within(tile_count)
 
   prove every at: Size, lane: masks.Lane64 {
-    if has_bit(after.word_at(at).held, lane) or has_bit(after.word_at(at).wanted, lane) {
-      64 * at + lane < tile_count
-    }
-  } by {
-    prove 64 * at + lane < tile_count
-      or after.status(64 * at + lane) == before.status(64 * at + lane)
+    spec word = picture.word_at(at)
+    (has_bit(word.held, lane) or has_bit(word.wanted, lane))
+      == (is_held(words, 64 * at + lane) or is_needed(words, 64 * at + lane))
   }
 }
