@@ -1,5 +1,5 @@
 // Laws about several calls. This file is only here for its proofs, and can't be imported by users.
-import ./center/clique { ByteLimit, Plan }
+import ./center/plan { ByteLimit, Plan }
 import ./center/planner {
   Planner, Receipt, has_heard, knows_only_its_map, knows_the_same, knows_the_same_of,
 }

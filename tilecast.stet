@@ -3,8 +3,8 @@
 
 pub module
 
-import ./center/clique
 import ./center/line
+import ./center/plan
 import ./center/planner
 import ./radio/ack
 import ./radio/frame
@@ -20,9 +20,9 @@ pub type Edition = ids.Edition
 // The center's side.
 pub type Planner = planner.Planner
 pub type Urgency = line.Urgency
-pub type ByteLimit = clique.ByteLimit
-pub type Plan = clique.Plan
-pub type Repair = clique.Repair
+pub type ByteLimit = plan.ByteLimit
+pub type Plan = plan.Plan
+pub type Repair = plan.Repair
 pub type Receipt = planner.Receipt
 pub type AckError = planner.AckError
 

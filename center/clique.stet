@@ -11,49 +11,24 @@
 // questions for it. Only local vehicles take more work, and a few ingredients usually rule them
 // out.
 import masks
-import ../radio/ids { Count, Edition, Tile, Vehicle }
-import ../radio/packet
+import ../radio/ids { Count, Tile }
 import ./grid { is_in }
 import ./index { Index, index_says_of, needers_are_needy }
 import ./line { Line, block_shows_its_tiles }
 import ./picture { Picture }
+import ./plan { ByteLimit, Repair }
 import ./samples { Roster }
 import ./shortlist { Shortlist }
 import ./waits { Waits }
 
 part proofs/clique
 
-// A gap that a packet mends, if it arrives.
-pub data Repair { vehicle: Vehicle, tile: Tile }
-
-// What to broadcast next. The first of the tiles is the one that was first in line.
-pub data Plan {
-  edition: Edition = 0,
-  tiles: List<Tile>,
-  repairs: List<Repair>,
-  // Whether its packet is longer than the limit in bytes that it was planned with, if it had one.
-  is_over_limit: Bool = false,
-}
-
-// Returns the bytes to broadcast. `map` has the bytes of every tile, each under 4 GiB.
-pub fn Plan.encode(self, map: [List<u8>]) -> List<u8> {
-  claim packet.decode(result).edition == @edition and packet.decode(result).carries(@tiles, map)
-
-  packet.encode(@edition, @tiles, map)  // allow(slow-guard): it's one test for each ingredient
-}
-
-// The most bytes that a plan's packet may have, when it's encoded with this map.
-pub data ByteLimit { max_bytes: Int, map: [List<u8>] }
-
-// Whether a packet of just this tile is over the limit.
-internal fn ByteLimit.is_too_short_for(self, tile: Tile) -> Bool {
-  packet.size_for(1, @map[tile].size) > @max_bytes
-}
-
+// The tiles to mix, starting with the one that was first in line, and the gaps that they mend.
 pub data Clique {
-  plan: Plan,
+  tiles: List<Tile> = [],
+  repairs: List<Repair> = [],
   // Those of its tiles whose needers it serves every one of.
-  fully_served: List<Tile>,
+  fully_served: List<Tile> = [],
   // The listeners that were left by its most urgent tiles. It's empty if the plan has no others.
   contenders: List<u64> = [],
 }
@@ -92,11 +67,11 @@ pub simd fn grow(
   byte_limit: ByteLimit?,
 ) -> Clique {
   proved require index.is_sound() and index.has_heard(latest) and max_tiles >= 1
-  claim result.is_valid(index) and result.plan.tiles.size <= max_tiles
-  claim if byte_limit is some(limit) { limit.allows(result.plan.tiles) }
+  claim result.is_valid(index) and result.tiles.size <= max_tiles
+  claim if byte_limit is some(limit) { limit.allows(result.tiles) }
   claim every tile: Size {
     if index.line.waits(tile) {
-      result.plan.tiles.first() is some(first)
+      result.tiles.first() is some(first)
         and index.line.urgency_of(first) >= index.line.urgency_of(tile)
     }
   }
@@ -105,7 +80,7 @@ pub simd fn grow(
   var search = Search.new(index, waits, latest.size, max_tiles, byte_limit)
   var batch = [u32(0); batch_size], size: Size = 0
   for urgency, level in reverse index.line.levels {
-    invariant search.is_valid(index) and search.clique.plan.tiles.size + size < max_tiles
+    invariant search.is_valid(index) and search.clique.tiles.size + size < max_tiles
 
     // A fresh search rules out nothing, so it only passes over a level that's empty.
     invariant search.is_led(index, batch[..size])
@@ -117,7 +92,7 @@ pub simd fn grow(
     size = 0
     if search.overdue_tile(index, latest, waits, level.blocks) is some(tile) {
       search.add_those_that_fit(index, latest, [tile])
-      if search.clique.plan.tiles.size == max_tiles or search.is_over() { return search.clique }
+      if search.clique.tiles.size == max_tiles or search.is_over() { return search.clique }
     }
 
     var from: Size = 0
@@ -147,10 +122,10 @@ pub simd fn grow(
         batch[size] = tile
         size += 1
         prove search.is_led(index, batch[..size])
-        if size < min(batch_size, max_tiles - search.clique.plan.tiles.size) { continue }
+        if size < min(batch_size, max_tiles - search.clique.tiles.size) { continue }
 
         search.add_those_that_fit(index, latest, batch[..size])
-        if search.clique.plan.tiles.size == max_tiles or search.is_over() { return search.clique }
+        if search.clique.tiles.size == max_tiles or search.is_over() { return search.clique }
         size = 0
         lanes &= search.candidates(index.line, block, lanes)
       }
@@ -172,9 +147,9 @@ simd fn Search.overdue_tile(
   waits: Waits,
   blocks: [u32],
 ) -> u32? {
-  claim if @clique.plan.tiles.is_empty() { result is none }
+  claim if @clique.tiles.is_empty() { result is none }
 
-  if blocks.is_empty() or @clique.plan.tiles.is_empty() { return none }
+  if blocks.is_empty() or @clique.tiles.is_empty() { return none }
   if not grid.overlap(@overdue, @listeners) { return none }
 
   // The overdue listeners that would go ahead of the chosen tile's needers.
@@ -252,10 +227,10 @@ inline fn Search.new(
   claim identical(result.byte_limit, byte_limit)
 
   proof needers_are_needy(index)
-  var clique = Clique { plan: Plan { tiles: [], repairs: [] }, fully_served: [] }
+  var clique = Clique {}
   room = min(vehicle_count, 128)
-  clique.plan.repairs.reserve(room)
-  clique.plan.tiles.reserve(min(room, max_tiles))
+  clique.repairs.reserve(room)
+  clique.tiles.reserve(min(room, max_tiles))
   clique.fully_served.reserve(min(room, max_tiles))
   Search {
     clique,
@@ -287,14 +262,14 @@ inline fn Search.candidates(self, line: Line, block: u32, lanes: u64) -> u64 {
 
 simd fn Search.add_those_that_fit(edit self, index: Index, latest: [Picture?], tiles: [u32]) {
   proved require index.is_sound() and index.has_heard(latest) and @is_valid(index)
-  claim @is_valid(index) and @clique.plan.tiles.size <= old @clique.plan.tiles.size + tiles.size
+  claim @is_valid(index) and @clique.tiles.size <= old @clique.tiles.size + tiles.size
   claim if (old self).is_led(index, tiles) { @is_led(index, []) }
   claim if tiles.is_empty() { identical(self, old self) }
   claim identical(@byte_limit, old @byte_limit)
 
   proof needers_are_needy(index)
   for done, tile in tiles {
-    invariant @is_valid(index) and @clique.plan.tiles.size <= old @clique.plan.tiles.size + done
+    invariant @is_valid(index) and @clique.tiles.size <= old @clique.tiles.size + done
     invariant if (old self).is_led(index, tiles) { @is_led(index, tiles[done..]) }
 
     if @fits(index, tile) { @add(index, latest, tile) }
@@ -322,14 +297,14 @@ inline fn Search.is_full(self) -> Bool { @byte_limit is some(limit) and @would_e
 // Whether mixing in a tile of this size would take the packet over the limit. The first tile is
 // taken whatever its size, or one that's too long for any packet would never be sent.
 inline fn Search.would_exceed(self, limit: ByteLimit, tile_size: Size) -> Bool {
-  count = @clique.plan.tiles.size
-  count > 0 and packet.size_for(count + 1, max(@mix_size, tile_size)) > limit.max_bytes
+  count = @clique.tiles.size
+  count > 0 and not limit.fits(count + 1, max(@mix_size, tile_size))
 }
 
 inline fn Search.add(edit self, index: Index, latest: [Picture?], tile: Tile) {
   proved require index.is_sound() and index.has_heard(latest)
   proved require @is_valid(index) and @has_room_for(index, tile)
-  claim @is_valid(index) and @clique.plan.tiles == old @clique.plan.tiles + [tile]
+  claim @is_valid(index) and @clique.tiles == old @clique.tiles + [tile]
   claim identical(@byte_limit, old @byte_limit)
 
   proof receivers_hold(self, index, tile)
@@ -339,7 +314,7 @@ inline fn Search.add(edit self, index: Index, latest: [Picture?], tile: Tile) {
   }
 
   needers = index.needers.row(tile)
-  first = @clique.plan.repairs.size
+  first = @clique.repairs.size
   @clique.add(tile, needers, @listeners)
   @add_receivers(index, latest, first)
   @keep_holders(index, tile)
@@ -348,25 +323,18 @@ inline fn Search.add(edit self, index: Index, latest: [Picture?], tile: Tile) {
 
 // Whether a tile is less urgent than the one that leads the plan.
 inline fn Search.is_less_urgent(self, line: Line, tile: Tile) -> Bool {
-  @clique.plan.tiles.first() is some(first) and line.urgency(tile) < line.urgency(first)
+  @clique.tiles.first() is some(first) and line.urgency(tile) < line.urgency(first)
 }
 
 // Adds a tile, for each of its needers that's a listener.
 inline fn Clique.add(edit self, tile: Tile, needers: [u64], listeners: [u64]) {
-  claim @plan.tiles == old @plan.tiles + [tile]
+  claim @tiles == old @tiles + [tile]
   claim every served in @fully_served { served == tile or (old @fully_served).has(served) }
-  claim lists_shared(
-    @plan.repairs,
-    old @plan.repairs,
-    tile,
-    needers,
-    listeners,
-    end: 64 * needers.size,
-  )
+  claim lists_shared(@repairs, old @repairs, tile, needers, listeners, end: 64 * needers.size)
 
-  @plan.tiles.push(tile)
+  @tiles.push(tile)
   if grid.is_subset(needers, listeners) { @fully_served.push(tile) }
-  list_shared(edit @plan.repairs, tile, needers, listeners)
+  list_shared(edit @repairs, tile, needers, listeners)
 }
 
 // Adds a repair for each vehicle that's in both rows, in order.
@@ -402,7 +370,7 @@ inline fn list_shared(edit repairs: List<Repair>, tile: Tile, a: [u64], b: [u64]
 
 // Notes the vehicles of the repairs from `first` on.
 inline fn Search.add_receivers(edit self, index: Index, latest: [Picture?], first: Size) {
-  spec repairs = old @clique.plan.repairs
+  spec repairs = old @clique.repairs
 
   proved require index.has_heard(latest) and first <= repairs.size
   proved require every repair in repairs[..first] { @answers_for(index, repair.vehicle) }
@@ -418,11 +386,11 @@ inline fn Search.add_receivers(edit self, index: Index, latest: [Picture?], firs
     shortlist: @shortlist,
   })
 
-  for n in first..@clique.plan.repairs.size {
+  for n in first..@clique.repairs.size {
     // The shortlist only shrinks, so the earlier receivers still hold all of it.
     invariant every repair in repairs[..n] { @answers_for(index, repair.vehicle) }
 
-    vehicle = @clique.plan.repairs[n].vehicle
+    vehicle = @clique.repairs[n].vehicle
     grid.add(edit @receivers, vehicle)
     @roster.add(vehicle)
     if @has_local_listeners and not grid.has(index.citywide, vehicle) {

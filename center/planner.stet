@@ -4,10 +4,11 @@ import ../radio/frame { FrameError }
 import ../radio/ids { Count, Edition, Tile, Vehicle }
 import ../radio/report { Report }
 import ../radio/runs { Status }
-import ./clique { ByteLimit, Clique, Plan }
+import ./clique { Clique }
 import ./index { Index }
 import ./line { Urgency }
 import ./picture { Picture, Word }
+import ./plan { ByteLimit, Plan, min_byte_limit }
 import ./tally
 import ./waits { Waits }
 
@@ -304,7 +305,10 @@ pub fn Planner.next_plan(
   byte_limit: ByteLimit? = none,
 ) -> Plan? {
   require max_tiles >= 1
-  require if byte_limit is some(limit) { limit.max_bytes >= 64 and limit.map.size == @tile_count }
+  require if byte_limit is some(limit) {
+    limit.max_bytes >= min_byte_limit and limit.map.size == @tile_count
+  }
+
   claim every vehicle: Vehicle { knows_the_same(self, old self, vehicle) }
   claim if result is some(plan) { plan.edition == @edition }
 
@@ -340,18 +344,18 @@ pub fn Planner.next_plan(
     plan.is_over_limit == (byte_limit is some(limit) and limit.is_exceeded_by(plan.tiles))
   }
 
-  Clique { plan, fully_served, contenders } =
+  Clique { tiles, repairs, fully_served, contenders } =
     clique.grow(@index, @latest, @waits, max_tiles, byte_limit)
   proof index_agrees_with_replies(self)
 
   // The other tiles keep their places, or the needers that were left out could be every time.
   @index.put_last(fully_served)
-  if plan.tiles.is_empty() { return none }
+  if tiles.is_empty() { return none }
 
-  prove any repair in plan.repairs { repair.tile == plan.tiles[0] }
-  @waits.note_plan(contenders, plan.repairs)
+  prove any repair in repairs { repair.tile == tiles[0] }
+  @waits.note_plan(contenders, repairs)
 
   // Only a tile that goes alone can be over the limit.
-  is_over_limit = byte_limit is some(limit) and limit.is_too_short_for(plan.tiles[0])
-  Plan { ..plan, edition: @edition, is_over_limit }
+  is_over_limit = byte_limit is some(limit) and not limit.fits(1, limit.map[tiles[0]].size)
+  Plan { edition: @edition, tiles, repairs, is_over_limit }
 }

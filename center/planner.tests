@@ -1,7 +1,7 @@
 import bitset { BitSet }
 import sim
 import tasks
-import ./clique { Repair }
+import ./plan { Repair }
 
 fn reply(vehicle: Vehicle, held: [Size], wanted: [Size], sequence: u64 = 0) -> Ack {
   Ack { vehicle, sequence, held: BitSet.of(held), wanted: BitSet.of(wanted) }

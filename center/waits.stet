@@ -5,8 +5,8 @@
 // waits say which vehicles are then owed that room. NOTES.md has the order, and why it's fair.
 import masks
 import ../radio/ids { Count }
-import ./clique { Repair }
 import ./grid
+import ./plan { Repair }
 
 // Each row is for 64 vehicles, to match a word of a set of them.
 pub type Waits {

@@ -5,47 +5,33 @@ part of clique
 // Whether each repair's vehicle needs its tile and holds all the others, and each tile is listed
 // once and mends some gap.
 pub spec fn Clique.is_valid(self, index: Index) -> Bool {
-  every repair in @plan.repairs {
+  every repair in @repairs {
     index.needers.has(repair.tile, repair.vehicle)
-      and @plan.tiles.has(repair.tile)
-      and every tile in @plan.tiles { tile == repair.tile or index.holds(repair.vehicle, tile) }
+      and @tiles.has(repair.tile)
+      and every tile in @tiles { tile == repair.tile or index.holds(repair.vehicle, tile) }
   }
-    and every j in 0..@plan.tiles.size, i in 0..j { @plan.tiles[i] != @plan.tiles[j] }
-    and every tile in @plan.tiles {
-      any repair in @plan.repairs { repair.tile == tile }
+    and every j in 0..@tiles.size, i in 0..j { @tiles[i] != @tiles[j] }
+    and every tile in @tiles {
+      any repair in @repairs { repair.tile == tile }
     }
     and every tile in @fully_served { index.line.waits(tile) }
-}
-
-// Whether these tiles aren't a mix, or their packet keeps to the limit whichever is the longest.
-pub spec fn ByteLimit.allows(self, tiles: [Tile]) -> Bool {
-  tiles.size <= 1 or every tile in tiles {
-    @map.get(tile) is some(bytes) and 13 + 12 * tiles.size + bytes.size <= @max_bytes
-  }
-}
-
-// Whether the packet that mixes these tiles is longer than the limit.
-pub spec fn ByteLimit.is_exceeded_by(self, tiles: [Tile]) -> Bool {
-  any tile in tiles {
-    @map.get(tile) is some(bytes) and 13 + 12 * tiles.size + bytes.size > @max_bytes
-  }
 }
 
 spec fn Search.is_valid(self, index: Index) -> Bool {
   @clique.is_valid(index)
     and @keeps_to_its_limit()
-    and every repair in @clique.plan.repairs { @answers_for(index, repair.vehicle) }
+    and every repair in @clique.repairs { @answers_for(index, repair.vehicle) }
     and @knows_its_listeners(index)
     and every vehicle: Size {
       if is_in(@listeners, vehicle) {
-        every tile in @clique.plan.tiles { index.holds(vehicle, tile) }
+        every tile in @clique.tiles { index.holds(vehicle, tile) }
       }
     }
 }
 
 spec fn Search.keeps_to_its_limit(self) -> Bool {
   limit = @byte_limit else return true
-  limit.allows(@clique.plan.tiles) and every tile in @clique.plan.tiles {
+  limit.allows(@clique.tiles) and every tile in @clique.tiles {
     limit.map.get(tile) is some(bytes) and bytes.size <= @mix_size
   }
 }
@@ -79,7 +65,7 @@ spec fn Search.has_room_for(self, index: Index, tile: Tile) -> Bool {
 
 // Whether nothing has been added yet.
 spec fn Search.is_fresh(self, index: Index) -> Bool {
-  @clique.plan.tiles.is_empty()
+  @clique.tiles.is_empty()
     and @listeners == index.needy
     and every vehicle: Size { not is_in(@receivers, vehicle) }
     and @rules_out_nothing(index.line)
@@ -95,7 +81,7 @@ spec fn Search.rules_out_nothing(self, line: Line) -> Bool {
 
 // Whether a most urgent tile leads the plan, or is the next to be tried while the plan is empty.
 spec fn Search.is_led(self, index: Index, batch: [u32]) -> Bool {
-  if @clique.plan.tiles.first() is some(first) { return is_most_urgent(index.line, first) }
+  if @clique.tiles.first() is some(first) { return is_most_urgent(index.line, first) }
   @is_fresh(index) and batch.first() is some(first) and is_most_urgent(index.line, first)
 }
 
@@ -130,10 +116,8 @@ spec fn lists_shared(
 // Every receiver holds a tile that there's room for.
 proof fn receivers_hold(search: Search, index: Index, tile: Tile) {
   require index.is_sound(), search.is_valid(index), search.has_room_for(index, tile)
-  claim tile < index.tile_count
-    and index.line.waits(tile)
-    and not search.clique.plan.tiles.has(tile)
-  claim every repair in search.clique.plan.repairs { index.holds(repair.vehicle, tile) }
+  claim tile < index.tile_count and index.line.waits(tile) and not search.clique.tiles.has(tile)
+  claim every repair in search.clique.repairs { index.holds(repair.vehicle, tile) }
 
   index_says_of(index, tile)
 }
