@@ -23,6 +23,9 @@ import ./waits { Waits }
 
 part proofs/clique
 
+// What one plan has to keep to.
+pub data Limits { max_tiles: Int, bytes: ByteLimit? }
+
 // The tiles to mix, starting with the one that was first in line, and the gaps that they mend.
 pub data Clique {
   tiles: List<Tile> = [],
@@ -51,7 +54,7 @@ type Search {
   // The tiles that all the local receivers hold, once there is one, and where on the map they are.
   shortlist: Shortlist? = none,
   regions: u64 = u64.max_value(),
-  byte_limit: ByteLimit?,
+  limits: Limits,
   // The size of the longest ingredient so far, which is only kept if there's a limit in bytes.
   mix_size: Size = 0,
 }
@@ -59,16 +62,10 @@ type Search {
 // Takes the tiles in the order of the line, adding each that fits with all the needers that fit.
 // At each urgency after the first, an overdue vehicle's tile goes ahead of the line. The plan is
 // empty if nothing is needed.
-pub simd fn grow(
-  index: Index,
-  latest: [Picture?],
-  waits: Waits,
-  max_tiles: Int,
-  byte_limit: ByteLimit?,
-) -> Clique {
-  proved require index.is_sound() and index.has_heard(latest) and max_tiles >= 1
-  claim result.is_valid(index) and result.tiles.size <= max_tiles
-  claim if byte_limit is some(limit) { limit.allows(result.tiles) }
+pub simd fn grow(index: Index, latest: [Picture?], waits: Waits, limits: Limits) -> Clique {
+  proved require index.is_sound() and index.has_heard(latest) and limits.max_tiles >= 1
+  claim result.is_valid(index) and result.tiles.size <= limits.max_tiles
+  claim if limits.bytes is some(limit) { limit.allows(result.tiles) }
   claim every tile: Size {
     if index.line.waits(tile) {
       result.tiles.first() is some(first)
@@ -77,10 +74,10 @@ pub simd fn grow(
   }
 
   proof line.tiles_have_seats(index.line)
-  var search = Search.new(index, waits, latest.size, max_tiles, byte_limit)
+  var search = Search.new(index, waits, latest.size, limits)
   var batch = [u32(0); batch_size], size: Size = 0
   for urgency, level in reverse index.line.levels {
-    invariant search.is_valid(index) and search.clique.tiles.size + size < max_tiles
+    invariant search.is_valid(index) and size < search.tiles_left()
 
     // A fresh search rules out nothing, so it only passes over a level that's empty.
     invariant search.is_led(index, batch[..size])
@@ -92,7 +89,7 @@ pub simd fn grow(
     size = 0
     if search.overdue_tile(index, latest, waits, level.blocks) is some(tile) {
       search.add_those_that_fit(index, latest, [tile])
-      if search.clique.tiles.size == max_tiles or search.is_over() { return search.clique }
+      if search.is_finished() { return search.clique }
     }
 
     var from: Size = 0
@@ -122,10 +119,10 @@ pub simd fn grow(
         batch[size] = tile
         size += 1
         prove search.is_led(index, batch[..size])
-        if size < min(batch_size, max_tiles - search.clique.tiles.size) { continue }
+        if size < min(batch_size, search.tiles_left()) { continue }
 
         search.add_those_that_fit(index, latest, batch[..size])
-        if search.clique.tiles.size == max_tiles or search.is_over() { return search.clique }
+        if search.is_finished() { return search.clique }
         size = 0
         lanes &= search.candidates(index.line, block, lanes)
       }
@@ -215,23 +212,17 @@ simd fn Search.next_candidates(self, line: Line, blocks: [u32], from: Size) -> (
   none
 }
 
-inline fn Search.new(
-  index: Index,
-  waits: Waits,
-  vehicle_count: Count,
-  max_tiles: Int,
-  byte_limit: ByteLimit?,
-) -> Search {
+inline fn Search.new(index: Index, waits: Waits, vehicle_count: Count, limits: Limits) -> Search {
   proved require index.is_sound()
   claim result.is_valid(index) and result.is_fresh(index)
-  claim identical(result.byte_limit, byte_limit)
+  claim identical(result.limits, limits)
 
   proof needers_are_needy(index)
   var clique = Clique {}
   room = min(vehicle_count, 128)
   clique.repairs.reserve(room)
-  clique.tiles.reserve(min(room, max_tiles))
-  clique.fully_served.reserve(min(room, max_tiles))
+  clique.tiles.reserve(min(room, limits.max_tiles))
+  clique.fully_served.reserve(min(room, limits.max_tiles))
   Search {
     clique,
     listeners: index.needy,
@@ -239,7 +230,7 @@ inline fn Search.new(
     overdue: waits.overdue_among(index.needy, index.line.size),
     receivers: List.filled(index.needy.size, u64(0)),
     roster: Roster.new(vehicle_count),
-    byte_limit,
+    limits,
   }
 }
 
@@ -265,7 +256,7 @@ simd fn Search.add_those_that_fit(edit self, index: Index, latest: [Picture?], t
   claim @is_valid(index) and @clique.tiles.size <= old @clique.tiles.size + tiles.size
   claim if (old self).is_led(index, tiles) { @is_led(index, []) }
   claim if tiles.is_empty() { identical(self, old self) }
-  claim identical(@byte_limit, old @byte_limit)
+  claim identical(@limits, old @limits)
 
   proof needers_are_needy(index)
   for done, tile in tiles {
@@ -288,11 +279,16 @@ inline fn Search.fits(self, index: Index, tile: Tile) -> Bool {
 }
 
 inline fn Search.is_too_long(self, tile: Tile) -> Bool {
-  @byte_limit is some(limit) and @would_exceed(limit, limit.map[tile].size)
+  @limits.bytes is some(limit) and @would_exceed(limit, limit.map[tile].size)
 }
 
-// Whether even an empty tile would be too long.
-inline fn Search.is_full(self) -> Bool { @byte_limit is some(limit) and @would_exceed(limit, 0) }
+// How many more ingredients the plan may have.
+inline fn Search.tiles_left(self) -> Int { @limits.max_tiles - @clique.tiles.size }
+
+// Whether the limits leave no room for another tile, even an empty one.
+inline fn Search.is_full(self) -> Bool {
+  @tiles_left() == 0 or @limits.bytes is some(limit) and @would_exceed(limit, 0)
+}
 
 // Whether mixing in a tile of this size would take the packet over the limit. The first tile is
 // taken whatever its size, or one that's too long for any packet would never be sent.
@@ -305,7 +301,7 @@ inline fn Search.add(edit self, index: Index, latest: [Picture?], tile: Tile) {
   proved require index.is_sound() and index.has_heard(latest)
   proved require @is_valid(index) and @has_room_for(index, tile)
   claim @is_valid(index) and @clique.tiles == old @clique.tiles + [tile]
-  claim identical(@byte_limit, old @byte_limit)
+  claim identical(@limits, old @limits)
 
   proof receivers_hold(self, index, tile)
   index.line.prefetch(tile)
@@ -318,7 +314,7 @@ inline fn Search.add(edit self, index: Index, latest: [Picture?], tile: Tile) {
   @clique.add(tile, needers, @listeners)
   @add_receivers(index, latest, first)
   @keep_holders(index, tile)
-  if @byte_limit is some(limit) { @mix_size = max(@mix_size, limit.map[tile].size) }
+  if @limits.bytes is some(limit) { @mix_size = max(@mix_size, limit.map[tile].size) }
 }
 
 // Whether a tile is less urgent than the one that leads the plan.
@@ -434,4 +430,7 @@ inline fn Search.keep_holders(edit self, index: Index, tile: Tile) {
   }
 }
 
-inline fn Search.is_over(self) -> Bool { grid.is_empty(@listeners) or @regions == 0 or @is_full() }
+// Whether the search can stop, since no later tile could be added.
+inline fn Search.is_finished(self) -> Bool {
+  grid.is_empty(@listeners) or @regions == 0 or @is_full()
+}

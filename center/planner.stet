@@ -4,7 +4,7 @@ import ../radio/frame { FrameError }
 import ../radio/ids { Count, Edition, Tile, Vehicle }
 import ../radio/report { Report }
 import ../radio/runs { Status }
-import ./clique { Clique }
+import ./clique { Clique, Limits }
 import ./index { Index }
 import ./line { Urgency }
 import ./picture { Picture, Word }
@@ -345,7 +345,7 @@ pub fn Planner.next_plan(
   }
 
   Clique { tiles, repairs, fully_served, contenders } =
-    clique.grow(@index, @latest, @waits, max_tiles, byte_limit)
+    clique.grow(@index, @latest, @waits, Limits { max_tiles, bytes: byte_limit })
   proof index_agrees_with_replies(self)
 
   // The other tiles keep their places, or the needers that were left out could be every time.

@@ -19,7 +19,7 @@ pub spec fn Clique.is_valid(self, index: Index) -> Bool {
 
 spec fn Search.is_valid(self, index: Index) -> Bool {
   @clique.is_valid(index)
-    and @keeps_to_its_limit()
+    and @keeps_to_its_bytes()
     and every repair in @clique.repairs { @answers_for(index, repair.vehicle) }
     and @knows_its_listeners(index)
     and every vehicle: Size {
@@ -29,8 +29,8 @@ spec fn Search.is_valid(self, index: Index) -> Bool {
     }
 }
 
-spec fn Search.keeps_to_its_limit(self) -> Bool {
-  limit = @byte_limit else return true
+spec fn Search.keeps_to_its_bytes(self) -> Bool {
+  limit = @limits.bytes else return true
   limit.allows(@clique.tiles) and every tile in @clique.tiles {
     limit.map.get(tile) is some(bytes) and bytes.size <= @mix_size
   }
