@@ -77,11 +77,11 @@ fn main() {
     if tile % 200 != 7 { receiver.store(tile, "streets".bytes) }
   }
 
-  for piece in receiver.next_parts(limit: 1500) {
-    Console.print("{piece.bytes.size} bytes cover tiles {piece.start} to {piece.end - 1}")
+  for part in receiver.next_parts(limit: 1500) {
+    Console.print("{part.bytes.size} bytes cover tiles {part.start} to {part.end - 1}")
 
     // The center takes parts and whole replies alike, in any order.
-    _ = planner.receive(piece.bytes) catch error { Log.line("refused a reply: {error}") }
+    _ = planner.receive(part.bytes) catch error { Log.line("refused a reply: {error}") }
     Console.print("{planner.unconfirmed_count(0)} tiles are still unconfirmed")
   }
 }
@@ -104,7 +104,7 @@ whenever a reply is applied.
 Only `planner.receive` reads parts, so update the center before the fleet sends any.
 
 A part takes 30 bytes, and then 3 for each run of tiles that are alike (5 if it covers over 65,536 tiles),
-or two bits a tile where that's shorter. radio/report.stet has the layout, and NOTES.md says where a
+or two bits a tile where that's shorter. radio/part_layout.stet has the layout, and NOTES.md says where a
 reply is cut and when a part is stale.
 
 ## Packets that fit a frame

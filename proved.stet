@@ -7,7 +7,7 @@ import ./radio/ack { Ack, status_by }
 import ./radio/ids { Count, Edition, Tile, Vehicle }
 import ./radio/packet
 import ./radio/parts { Part }
-import ./radio/report { Report }
+import ./radio/part_layout { DecodedPart }
 import ./radio/runs { Status }
 import ./radio/xor { byte_of, mixed_byte }
 import ./vehicle/receiver { Receiver, Update, can_use, copies_for, left_of }
@@ -62,9 +62,9 @@ pub fn one_part_then_receive(
   claim every other: Vehicle { other == vehicle or knows_the_same(planner, before, other) }
 
   reply = receiver.next_parts(limit)
-  piece = reply[pick % reply.size]
-  receipt = planner.receive(piece.bytes)
-  (piece, receipt)
+  part = reply[pick % reply.size]
+  receipt = planner.receive(part.bytes)
+  (part, receipt)
 }
 
 // Once all of a new reply's parts have arrived in order, the center knows just what the whole reply
@@ -84,7 +84,7 @@ pub fn all_parts_then_receive(edit receiver: Receiver, limit: Int, edit planner:
   claim planner.unconfirmed_count(receiver.vehicle) == 0
 
   reply = receiver.next_parts(limit)
-  for n, piece in reply {
+  for n, part in reply {
     spec covered = reply.get(n - 1)?.end else 0
 
     invariant if n == 0 {
@@ -101,7 +101,7 @@ pub fn all_parts_then_receive(edit receiver: Receiver, limit: Int, edit planner:
       planner.awaits(whole.vehicle, tile) == (covered <= tile < planner.tile_count)
     }
 
-    planner.receive(piece.bytes)
+    planner.receive(part.bytes)
   }
 
   proof knows_only_its_map(planner, whole.vehicle)
@@ -173,7 +173,7 @@ pub spec fn Call.says(self, belief: Belief) -> Bool {
   match self {
     :acknowledge(reply) => belief.is_in_reply(reply)
     :receive(message) => (Ack.decode(message) returns reply and belief.is_in_reply(reply))
-      or (report.decode(message) returns news and belief.is_in_part(news))
+      or (part_layout.decode(message) returns part and belief.is_in_part(part))
     else => false
   }
 }
@@ -182,8 +182,8 @@ spec fn Belief.is_in_reply(self, reply: Ack) -> Bool {
   @is_given_by(reply.vehicle, reply.sequence, status_by(reply, @tile))
 }
 
-spec fn Belief.is_in_part(self, news: Report) -> Bool {
-  news.start <= @tile < news.end and @is_given_by(news.vehicle, news.sequence, news.status(@tile))
+spec fn Belief.is_in_part(self, part: DecodedPart) -> Bool {
+  part.start <= @tile < part.end and @is_given_by(part.vehicle, part.sequence, part.status(@tile))
 }
 
 spec fn Belief.is_given_by(self, vehicle: Vehicle, sequence: u64, status: Status) -> Bool {

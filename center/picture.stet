@@ -2,7 +2,7 @@
 import masks
 import ../radio/ack { Ack, words_of }
 import ../radio/ids { Count, Tile }
-import ../radio/report { Report }
+import ../radio/part_layout { DecodedPart }
 import ../radio/runs { Bitmaps, Status, lanes_before }
 import ./grid
 import ./packed_set { PackedSet, chunk_of, word_of }
@@ -88,20 +88,20 @@ pub inline fn Picture.apply_reply(edit self, ack: Ack) -> List<Change> {
 }
 
 // Takes on one part of a reply, and returns the words that changed, in order.
-pub inline fn Picture.apply_part(edit self, news: Report, tile_count: Count) -> List<Change> {
+pub inline fn Picture.apply_part(edit self, part: DecodedPart, tile_count: Count) -> List<Change> {
   spec before = old self
 
-  claim are_the_changes(result, before, self) and @sequence == news.sequence and not @is_forgotten
-  claim if before.is_within(tile_count) and news.end <= tile_count { @is_within(tile_count) }
+  claim are_the_changes(result, before, self) and @sequence == part.sequence and not @is_forgotten
+  claim if before.is_within(tile_count) and part.end <= tile_count { @is_within(tile_count) }
   claim every tile: Tile {
     spec status = Status { is_held: @held.has(tile), is_wanted: @wanted.has(tile) }
-    if news.start <= tile < news.end {
-      status == news.status(tile) and not @unheard.has(tile) and not @unconfirmed.has(tile)
+    if part.start <= tile < part.end {
+      status == part.status(tile) and not @unheard.has(tile) and not @unconfirmed.has(tile)
     } else {
       status == Status { is_held: before.held.has(tile), is_wanted: before.wanted.has(tile) }
         and @unheard.has(tile) == before.unheard.has(tile)
         and @unconfirmed.has(tile)
-          == if news.sequence == before.sequence {
+          == if part.sequence == before.sequence {
             before.unconfirmed.has(tile)
           } else {
             tile < tile_count
@@ -109,19 +109,19 @@ pub inline fn Picture.apply_part(edit self, news: Report, tile_count: Count) -> 
     }
   }
 
-  changes = @patch(news.start, news.end, news.draw(first_word_for(news.start)))
+  changes = @patch(part.start, part.end, part.draw(first_word_for(part.start)))
   proof stays_within(before, self, tile_count)
-  if news.sequence != @sequence { @unconfirmed = Stretches.of_map(tile_count) }
-  @sequence = news.sequence
-  @unheard.remove(news.start, news.end)
-  @unconfirmed.remove(news.start, news.end)
+  if part.sequence != @sequence { @unconfirmed = Stretches.of_map(tile_count) }
+  @sequence = part.sequence
+  @unheard.remove(part.start, part.end)
+  @unconfirmed.remove(part.start, part.end)
   @is_forgotten = false
   changes
 }
 
-pub fn Picture.finds_stale(self, news: Report) -> Bool {
-  if news.sequence != @sequence { return news.sequence < @sequence }
-  @is_forgotten or news.start == news.end or not @unconfirmed.has_all(news.start, news.end)
+pub fn Picture.finds_stale(self, part: DecodedPart) -> Bool {
+  if part.sequence != @sequence { return part.sequence < @sequence }
+  @is_forgotten or part.start == part.end or not @unconfirmed.has_all(part.start, part.end)
 }
 
 // Takes on a reply's bitmaps, and returns the words that changed, in order.
@@ -169,12 +169,12 @@ pub inline fn first_word_for(start: Tile) -> Size { 64 * (start / 4096) }
 
 // Takes on what the bitmaps say of the tiles in `start..end`, and returns the words that changed,
 // in order.
-pub simd fn Picture.patch(edit self, start: Tile, end: Count, news: Bitmaps) -> List<Change> {
+pub simd fn Picture.patch(edit self, start: Tile, end: Count, bitmaps: Bitmaps) -> List<Change> {
   spec before = old self
 
-  proved require news.first == first_word_for(start)
+  proved require bitmaps.first == first_word_for(start)
   claim every tile: Bit {
-    @status(tile) == if start <= tile < end { news.status(tile) } else { before.status(tile) }
+    @status(tile) == if start <= tile < end { bitmaps.status(tile) } else { before.status(tile) }
   }
 
   claim are_the_changes(result, before, self)
@@ -184,23 +184,23 @@ pub simd fn Picture.patch(edit self, start: Tile, end: Count, news: Bitmaps) -> 
 
   var changes = List<Change>()
   for chunk in start / 4096..end.ceil_div(4096) {
-    invariant lists_patches(changes, before, start, end, news, 64 * chunk)
+    invariant lists_patches(changes, before, start, end, bitmaps, 64 * chunk)
 
-    held = chunk_of(news.held, chunk - start / 4096)
-    wanted = chunk_of(news.wanted, chunk - start / 4096)
+    held = chunk_of(bitmaps.held, chunk - start / 4096)
+    wanted = chunk_of(bitmaps.wanted, chunk - start / 4096)
     differences = @held.differences(chunk, held) | @wanted.differences(chunk, wanted)
     prove every at in 64 * chunk..64 * chunk + 64 {
       has_bit(differences, at - 64 * chunk)
-        or patched(before, start, end, news, at) == before.word_at(at)
+        or patched(before, start, end, bitmaps, at) == before.word_at(at)
     }
 
     grid.each_member(differences, chunk, at => {
-      invariant lists_patches(changes, before, start, end, news, at)
+      invariant lists_patches(changes, before, start, end, bitmaps, at)
 
       said = Word { held: word_of(held, at % 64), wanted: word_of(wanted, at % 64) }
       known = @word(at)
       after = known.mixed_with(said, lanes: lanes_before(end, at) & ~lanes_before(start, at))
-      prove after == patched(before, start, end, news, at)
+      prove after == patched(before, start, end, bitmaps, at)
       if after != known {
         if changes.is_empty() { changes.reserve(24) }
         changes.push(Change { at, before: known, after })
@@ -212,7 +212,7 @@ pub simd fn Picture.patch(edit self, start: Tile, end: Count, news: Bitmaps) -> 
     invariant every at: Size {
       @word_at(at)
         == if done == changes.size or at < changes[done].at {
-          patched(before, start, end, news, at)
+          patched(before, start, end, bitmaps, at)
         } else {
           before.word_at(at)
         }
@@ -223,9 +223,9 @@ pub simd fn Picture.patch(edit self, start: Tile, end: Count, news: Bitmaps) -> 
   }
 
   prove every tile: Bit {
-    @status(tile) == if start <= tile < end { news.status(tile) } else { before.status(tile) }
+    @status(tile) == if start <= tile < end { bitmaps.status(tile) } else { before.status(tile) }
   } by {
-    patch_keeps_to_its_tiles(before, start, end, news, tile)
+    patch_keeps_to_its_tiles(before, start, end, bitmaps, tile)
   }
 
   changes
@@ -321,9 +321,9 @@ spec fn follows(set: PackedSet, before: PackedSet, bitmap: [u64], changes: [Chan
 }
 
 // A word as a patch leaves it.
-spec fn patched(before: Picture, start: Tile, end: Count, news: Bitmaps, at: Size) -> Word {
+spec fn patched(before: Picture, start: Tile, end: Count, bitmaps: Bitmaps, at: Size) -> Word {
   if at < start / 64 or 64 * at >= end { return before.word_at(at) }
-  said = word_in(news.held, news.wanted, at - news.first)
+  said = word_in(bitmaps.held, bitmaps.wanted, at - bitmaps.first)
   before.word_at(at).mixed_with(said, lanes: lanes_before(end, at) & ~lanes_before(start, at))
 }
 
@@ -333,19 +333,19 @@ spec fn lists_patches(
   before: Picture,
   start: Tile,
   end: Count,
-  news: Bitmaps,
+  bitmaps: Bitmaps,
   next: Int,
 ) -> Bool {
   are_in_order(changes)
     and every change in changes {
       change.at < next
         and change.before == before.word_at(change.at)
-        and change.after == patched(before, start, end, news, change.at)
+        and change.after == patched(before, start, end, bitmaps, change.at)
         and change.before != change.after
     }
     and every at: Size {
       at >= next
-        or before.word_at(at) == patched(before, start, end, news, at)
+        or before.word_at(at) == patched(before, start, end, bitmaps, at)
         or any change in changes { change.at == at }
     }
 }
@@ -354,12 +354,12 @@ proof fn patch_keeps_to_its_tiles(
   before: Picture,
   start: Tile,
   end: Count,
-  news: Bitmaps,
+  bitmaps: Bitmaps,
   tile: Bit,
 ) {
-  require 64 * news.first <= start
-  claim patched(before, start, end, news, tile / 64).status(tile % 64)
-    == if start <= tile < end { news.status(tile) } else { before.status(tile) }
+  require 64 * bitmaps.first <= start
+  claim patched(before, start, end, bitmaps, tile / 64).status(tile % 64)
+    == if start <= tile < end { bitmaps.status(tile) } else { before.status(tile) }
 }
 
 // A picture still names only a map's tiles, if it has changed at no others.

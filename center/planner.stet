@@ -2,7 +2,7 @@
 import ../radio/ack { Ack, status_by }
 import ../radio/frame { FrameError }
 import ../radio/ids { Count, Edition, Tile, Vehicle }
-import ../radio/report { Report }
+import ../radio/part_layout { DecodedPart }
 import ../radio/runs { Status }
 import ./clique { Clique, Limits }
 import ./index { Index }
@@ -162,13 +162,13 @@ pub fn Planner.receive(edit self, message: [u8]) -> ignorable Receipt fails Fram
   spec before = old self
 
   claim if fails or result is :stale { identical(self, before) }
-  claim if report.decode(message) fails and Ack.decode(message) fails { fails FrameError(_) }
+  claim if part_layout.decode(message) fails and Ack.decode(message) fails { fails FrameError(_) }
 
-  claim if report.decode(message) returns news {
-    succeeds == accepts_part(before, news)
+  claim if part_layout.decode(message) returns part {
+    succeeds == accepts_part(before, part)
       and if succeeds {
-        (result is :stale) == is_stale_part(before, news)
-          and (result is :stale or has_applied_part(self, before, news))
+        (result is :stale) == is_stale_part(before, part)
+          and (result is :stale or has_applied_part(self, before, part))
       }
   }
 
@@ -180,20 +180,20 @@ pub fn Planner.receive(edit self, message: [u8]) -> ignorable Receipt fails Fram
       }
   }
 
-  if frame.looks_like(:report, message) {
-    @acknowledge_part(report.decode(message))
+  if frame.looks_like(:part, message) {
+    @acknowledge_part(part_layout.decode(message))
   } else {
     @acknowledge(Ack.decode(message))
   }
 }
 
-fn Planner.acknowledge_part(edit self, news: Report) -> Receipt fails AckError {
-  claim succeeds == accepts_part(old self, news)
-  claim if succeeds { (result is :stale) == is_stale_part(old self, news) }
+fn Planner.acknowledge_part(edit self, part: DecodedPart) -> Receipt fails AckError {
+  claim succeeds == accepts_part(old self, part)
+  claim if succeeds { (result is :stale) == is_stale_part(old self, part) }
   claim if fails or result is :stale {
     identical(self, old self)
   } else {
-    has_applied_part(self, old self, news)
+    has_applied_part(self, old self, part)
   }
 
   claim @vehicle_count == old @vehicle_count
@@ -201,12 +201,12 @@ fn Planner.acknowledge_part(edit self, news: Report) -> Receipt fails AckError {
     and @edition == old @edition
   claim every tile in 0..@tile_count { @urgency(tile) == (old self).urgency(tile) }
 
-  if news.edition != @edition { fail :other_edition(news.edition) }
-  if news.vehicle >= @vehicle_count { fail :unknown_vehicle(news.vehicle) }
-  if news.end > @tile_count { fail :unknown_tile(max(news.start, @tile_count)) }
-  if @latest[news.vehicle] is some(known) and known.finds_stale(news) { return :stale }
+  if part.edition != @edition { fail :other_edition(part.edition) }
+  if part.vehicle >= @vehicle_count { fail :unknown_vehicle(part.vehicle) }
+  if part.end > @tile_count { fail :unknown_tile(max(part.start, @tile_count)) }
+  if @latest[part.vehicle] is some(known) and known.finds_stale(part) { return :stale }
 
-  @revise(news.vehicle, :part(news))
+  @revise(part.vehicle, :part(part))
   :applied
 }
 
@@ -243,14 +243,14 @@ pub fn Planner.restart_numbers(edit self, vehicle: Vehicle) {
 }
 
 // What can change the tiles that a vehicle is known to hold and want.
-type Event = reply(read Ack) | part(read Report) | restart
+type Event = reply(read Ack) | part(read DecodedPart) | restart
 
 // Changes a vehicle's picture, or a blank one if it has none, and has the index follow. A restart
 // leaves it with none.
 inline fn Planner.revise(edit self, vehicle: Vehicle, event: Event) {
   proved require vehicle < @vehicle_count
   proved require if event is :reply(ack) { accepts_reply(self, ack) }
-  proved require if event is :part(news) { accepts_part(self, news) }
+  proved require if event is :part(part) { accepts_part(self, part) }
 
   var picture = @latest[vehicle].take() else Picture.blank(@tile_count)
   spec before = picture
@@ -258,7 +258,7 @@ inline fn Planner.revise(edit self, vehicle: Vehicle, event: Event) {
   proof tally.words_keep_within(picture, @index.told[vehicle], @tile_count)
   changes = match event {
     :reply(ack) => picture.apply_reply(ack)
-    :part(news) => picture.apply_part(news, @tile_count)
+    :part(part) => picture.apply_part(part, @tile_count)
     :restart => picture.redraw(held: [], wanted: [])
   }
 

@@ -7,7 +7,7 @@ import crc
 pub table Kind | letter: u8 {
   packet       | 'p'
   ack          | 'a'
-  report       | 'r'
+  part         | 'r'
 }
 
 // `other_kind` is a sound message that isn't the one asked for, such as a neighbor's reply that a

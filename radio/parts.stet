@@ -1,7 +1,7 @@
 // Cuts a reply into parts that each keep to a limit in bytes. NOTES.md says where the cuts go.
 import ./ack { Ack, words_of }
 import ./ids { Count, Tile }
-import ./report
+import ./part_layout
 import ./runs
 
 // A message that's ready to send, and covers the tiles from `start` up to but not including `end`.
@@ -18,14 +18,14 @@ pub fn split(ack: Ack, tile_count: Count, limit: Int) -> List<Part> {
   claim are_parts_of(result, ack, tile_count, limit)
 
   if tile_count == 0 {
-    return [Part { start: 0, end: 0, bytes: report.encode(ack, 0, 0, none) }]
+    return [Part { start: 0, end: 0, bytes: part_layout.encode(ack, 0, 0, none) }]
   }
 
   var parts = List<Part>(), start: Count = 0
   while start < tile_count {
     invariant cover(parts, start)
       and parts.is_empty() == (start == 0)
-      and every piece in parts { piece.is_part_of(ack, limit) }
+      and every part in parts { part.is_part_of(ack, limit) }
     decreases tile_count - start
 
     next = longest_part(ack, start, tile_count, room: limit - base_allowance)
@@ -47,9 +47,9 @@ fn longest_part(ack: Ack, start: Tile, tile_count: Count, room: Int) -> Part {
   (list, end) = runs.find(words_of(ack.held), words_of(ack.wanted), start, tile_count, max_runs)
   dense_end = if room > (tile_count - start) / 4 { tile_count } else { start + 4 * room }
   if dense_end > end {
-    Part { start, end: dense_end, bytes: report.encode(ack, start, dense_end, none) }
+    Part { start, end: dense_end, bytes: part_layout.encode(ack, start, dense_end, none) }
   } else {
-    Part { start, end, bytes: report.encode(ack, start, end, list) }
+    Part { start, end, bytes: part_layout.encode(ack, start, end, list) }
   }
 }
 
@@ -57,17 +57,19 @@ fn longest_part(ack: Ack, start: Tile, tile_count: Count, room: Int) -> Part {
 pub spec fn are_parts_of(parts: [Part], ack: Ack, tile_count: Int, limit: Int) -> Bool {
   parts.size > 0
     and cover(parts, tile_count)
-    and every piece in parts { piece.is_part_of(ack, limit) }
+    and every part in parts { part.is_part_of(ack, limit) }
 }
 
 pub spec fn Part.is_part_of(self, ack: Ack, limit: Int) -> Bool {
-  @bytes.size <= limit and report.decode(@bytes) returns news and news.is_part_of(ack, @start, @end)
+  @bytes.size <= limit
+    and part_layout.decode(@bytes) returns decoded
+    and decoded.is_part_of(ack, @start, @end)
 }
 
 // Whether each part starts where the one before ends, from tile 0 up to `end`.
 pub spec fn cover(parts: [Part], end: Int) -> Bool {
-  (parts.last()?.end else 0) == end and every n, piece in parts {
-    piece.start == (parts.get(n - 1)?.end else 0)
-      and (piece.start < piece.end <= end or parts.size == 1 and piece.end == 0)
+  (parts.last()?.end else 0) == end and every n, part in parts {
+    part.start == (parts.get(n - 1)?.end else 0)
+      and (part.start < part.end <= end or parts.size == 1 and part.end == 0)
   }
 }

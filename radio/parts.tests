@@ -25,10 +25,10 @@ fn check_parts(ack: Ack, tile_count: Count, limit: Int) {
     expect end == tile_count or allowance(ack, tile_count, start, end + 1) > limit
     covered = end
 
-    heard = report.decode(bytes)
-    expect heard.edition == ack.edition and heard.vehicle == ack.vehicle
-    expect heard.sequence == ack.sequence and heard.start == start and heard.end == end
-    drawn = heard.draw(first: start / 64)
+    decoded = part_layout.decode(bytes)
+    expect decoded.edition == ack.edition and decoded.vehicle == ack.vehicle
+    expect decoded.sequence == ack.sequence and decoded.start == start and decoded.end == end
+    drawn = decoded.draw(first: start / 64)
     (held, wanted) = (BitSet.of_words(drawn.held), BitSet.of_words(drawn.wanted))
     for tile in start..end {
       expect held.has(tile - 64 * drawn.first) == ack.held.has(tile)

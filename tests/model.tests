@@ -3,7 +3,7 @@
 import bitset { BitSet }
 import random
 import tilecast { Ack, ByteLimit, Count, Plan, Planner, Repair, Tile, Vehicle }
-import ../radio/report
+import ../radio/part_layout
 import ../radio/runs
 
 data Picture { sequence: u64, held: Set<Int>, wanted: Set<Int> }
@@ -193,7 +193,7 @@ fn Model.is_stale_part(self, vehicle: Vehicle, sequence: u64, tiles: Set<Int>) -
 fn Trial.reply_in_part(edit self, vehicle: Vehicle, picture: Picture, start: Tile, end: Count) {
   (ack, tiles) = (picture.ack(vehicle), stretch(start, end))
   (list, _) = runs.find(ack.held.key(), ack.wanted.key(), start, end, Int.max_value())
-  receipt = @planner.receive(report.encode(ack, start, end, list))
+  receipt = @planner.receive(part_layout.encode(ack, start, end, list))
 
   is_stale = @model.is_stale_part(vehicle, picture.sequence, tiles)
   expect (receipt is :stale) == is_stale
@@ -585,7 +585,7 @@ test "a reply's parts, in order, lead to the same plans as the whole reply" (see
   for step in 0..12 {
     ack = Picture { ..first_picture(edit rng, 300), sequence: u64(step) }.ack(rng.below(4))
     whole.acknowledge(ack)
-    for piece in ack.encode_parts(300, limit: 64 + rng.below(9)) { in_parts.receive(piece.bytes) }
+    for part in ack.encode_parts(300, limit: 64 + rng.below(9)) { in_parts.receive(part.bytes) }
 
     (tile, urgency) = (rng.below(300), u8(rng.below(2)))
     whole.set_urgency(tile, urgency)

@@ -22,7 +22,7 @@ fn knowledge(planner: Planner) -> List<Knowledge> {
 
 fn count_of(planner: Planner, kind: Knowledge) -> Int { knowledge(planner).count(it => it == kind) }
 
-fn covers(piece: Part, tile: Int) -> Bool { piece.start <= tile < piece.end }
+fn covers(part: Part, tile: Int) -> Bool { part.start <= tile < part.end }
 
 // Checks that the center has heard just these tiles of a vehicle that wants them all, and truly.
 fn check_heard(planner: Planner, receiver: Receiver, is_heard: fn(Int) -> Bool) {
@@ -76,9 +76,9 @@ test "a map with no long runs takes two bits a tile, and its parts apply last fi
   (limit, most_parts) = each((1500, 12), (64, 1024))
   reply = receiver.next_parts(limit)
   expect reply.size <= most_parts
-  for piece in reply.reversed() {
-    expect planner.receive(piece.bytes) == :applied
-    expect planner.receive(piece.bytes) == :stale
+  for part in reply.reversed() {
+    expect planner.receive(part.bytes) == :applied
+    expect planner.receive(part.bytes) == :stale
   }
 
   expect count_of(planner, :delivered) == 32_768 and count_of(planner, :needed) == 10_923
@@ -98,8 +98,8 @@ test "a lost part's tiles stay unheard, and out of every plan, until it arrives"
   expect planner.unheard_count(0) == 4096
 
   reply = receiver.next_parts(64)
-  for n, piece in reply {
-    if n != 1 { expect planner.receive(piece.bytes) == :applied }
+  for n, part in reply {
+    if n != 1 { expect planner.receive(part.bytes) == :applied }
   }
 
   check_heard(planner, receiver, tile => not covers(reply[1], tile))
@@ -120,7 +120,7 @@ test "one part of a newer reply changes just its tiles, and makes all of the old
   var planner = Planner.new(1, 4096), receiver = half_mended()
   fifth = receiver.next_parts(64)
   last = fifth[fifth.size - 1]
-  for piece in fifth[..fifth.size - 1] { planner.receive(piece.bytes) }
+  for part in fifth[..fifth.size - 1] { planner.receive(part.bytes) }
 
   receiver.discard(0)
   expect planner.receive(receiver.next_parts(64)[0].bytes) == :applied
@@ -146,7 +146,7 @@ test "a vehicle may switch between whole replies and parts" {
   expect planner.receive(seventh.encode()) == :applied
   check_heard(planner, receiver, _ => true)
   expect planner.receive(sixth[1].bytes) == :stale
-  for piece in seventh.encode_parts(4096, 64) { expect planner.receive(piece.bytes) == :stale }
+  for part in seventh.encode_parts(4096, 64) { expect planner.receive(part.bytes) == :stale }
 }
 
 test "a forgotten vehicle's parts still to come are stale, until its numbers restart" {
@@ -246,7 +246,7 @@ fn full_part(edition: Edition, vehicle: Vehicle, tile_count: Count) -> List<u8> 
 
 // Returns a sound part from vehicle 0 of edition 2, which says that it holds a long stretch.
 fn long_part(start: u32, end: u32) -> List<u8> {
-  frame.seal(:report, 30, (edit message) => {
+  frame.seal(:part, 30, (edit message) => {
     message.put_le32(2)
     message.grow_by(12, 0)
     message.put_le32(start)
@@ -333,13 +333,13 @@ test "a part that's altered and sealed again is applied or refused, and never pa
 
   reply = receiver.next_parts(64 + rng.below(64))
   for (place, byte) in edits {
-    var body = copy frame.open(:report, reply[rng.below(reply.size)].bytes)
+    var body = copy frame.open(:part, reply[rng.below(reply.size)].bytes)
     at = Int(place) % body.size
     body[at] = byte
     if rng.chance(0.1) { body.truncate(rng.below(body.size)) }
 
     before = (planner.last_sequence(0), planner.unheard_count(0))
-    altered = frame.seal(:report, body.size, (edit message) => message.extend(body))
+    altered = frame.seal(:part, body.size, (edit message) => message.extend(body))
     receipt = planner.receive(altered) catch _ { Receipt.stale }
     if receipt is :stale {
       expect (planner.last_sequence(0), planner.unheard_count(0)) == before

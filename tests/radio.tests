@@ -170,7 +170,7 @@ test "every map is mended when parts are lost, repeated, reordered and damaged t
       if rng.chance(0.1) {
         uplink.send(receiver.next_ack().encode(), edit rng)
       } else {
-        for piece in receiver.next_parts(64 + rng.below(3)) { uplink.send(piece.bytes, edit rng) }
+        for part in receiver.next_parts(64 + rng.below(3)) { uplink.send(part.bytes, edit rng) }
       }
     }
 

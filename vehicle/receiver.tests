@@ -2,7 +2,7 @@ import random
 import sim
 import tasks
 import ../radio/frame
-import ../radio/report
+import ../radio/part_layout
 
 const city: List<List<u8>> = ["harbor".bytes, "old town and market".bytes, [], "park".bytes]
 
@@ -187,11 +187,11 @@ test "replies in parts are numbered in the same series as whole ones" {
   reply = receiver.next_parts(64)
   expect receiver.next_ack().sequence == 7
 
-  expect reply.map(next => (Int(next.start), Int(next.end)))
+  expect reply.map(part => (Int(part.start), Int(part.end)))
     == [(0, 64), (64, 128), (128, 192), (192, 200)]
-  for next in reply {
-    heard = report.decode(next.bytes)
-    expect heard.edition == 2 and heard.vehicle == 7 and heard.sequence == 6
+  for part in reply {
+    decoded = part_layout.decode(part.bytes)
+    expect decoded.edition == 2 and decoded.vehicle == 7 and decoded.sequence == 6
   }
 }
 

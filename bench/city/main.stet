@@ -139,10 +139,10 @@ fn City.reply_in_parts(edit self, vehicle: Vehicle) {
   }
 
   var is_lost = false
-  for n, piece in reply {
+  for n, part in reply {
     if n == 0 or @replies is :lone_parts { is_lost = @rng.chance(loss) }
-    @reply_bytes += piece.bytes.size
-    if not is_lost { @planner.receive(piece.bytes) }
+    @reply_bytes += part.bytes.size
+    if not is_lost { @planner.receive(part.bytes) }
   }
 }
 

@@ -21,7 +21,7 @@ fn many_parts(tile_count: Count, order: Order) {
     :shuffled => rng.shuffle(edit reply)
   }
 
-  for piece in reply { planner.receive(piece.bytes) }
+  for part in reply { planner.receive(part.bytes) }
   Log.line("cut in {(cut - start).ms()} ms, applied in {(Clock.monotonic() - cut).ms()} ms")
 
   var needed_count = 0
@@ -35,12 +35,12 @@ fn many_parts(tile_count: Count, order: Order) {
 fn longest_part() {
   var planner = Planner.new(1, 100)
   ack = Ack { vehicle: 0, sequence: 0, held: BitSet.new(), wanted: BitSet.of([0]) }
-  for piece in ack.encode_parts(4_294_967_295, 64) {
-    Console.print("{piece.bytes.size} bytes cover tiles {piece.start} to {piece.end - 1}")
+  for part in ack.encode_parts(4_294_967_295, 64) {
+    Console.print("{part.bytes.size} bytes cover tiles {part.start} to {part.end - 1}")
 
     // This would take hours if a refusal took time to match the tiles.
     for _ in 0..100_000 {
-      _ = planner.receive(piece.bytes) catch AckError(:unknown_tile(100)) { continue }
+      _ = planner.receive(part.bytes) catch AckError(:unknown_tile(100)) { continue }
       panic("a part that reaches past the map wasn't refused")
     }
   }

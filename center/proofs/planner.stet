@@ -26,22 +26,22 @@ pub spec fn accepts_reply(planner: Planner, ack: Ack) -> Bool {
   }
 }
 
-pub spec fn accepts_part(planner: Planner, news: Report) -> Bool {
-  news.edition == planner.edition
-    and news.vehicle < planner.vehicle_count
-    and news.end <= planner.tile_count
+pub spec fn accepts_part(planner: Planner, part: DecodedPart) -> Bool {
+  part.edition == planner.edition
+    and part.vehicle < planner.vehicle_count
+    and part.end <= planner.tile_count
 }
 
 pub spec fn is_stale_reply(planner: Planner, ack: Ack) -> Bool {
   planner.last_sequence(ack.vehicle) is some(last) and ack.sequence <= last
 }
 
-pub spec fn is_stale_part(planner: Planner, news: Report) -> Bool {
-  last = planner.last_sequence(news.vehicle) else return false
-  news.sequence < last
-    or news.sequence == last
-      and (news.start == news.end
-        or any tile in news.start..news.end { not planner.awaits(news.vehicle, tile) })
+pub spec fn is_stale_part(planner: Planner, part: DecodedPart) -> Bool {
+  last = planner.last_sequence(part.vehicle) else return false
+  part.sequence < last
+    or part.sequence == last
+      and (part.start == part.end
+        or any tile in part.start..part.end { not planner.awaits(part.vehicle, tile) })
 }
 
 // Whether it has heard this of a tile, and awaits no more of it under the vehicle's newest number.
@@ -60,20 +60,20 @@ pub spec fn has_applied_reply(after: Planner, before: Planner, ack: Ack) -> Bool
 
 // Whether just a part's own tiles have changed, to just what it says of them. If its number is new,
 // all the map's other tiles are awaited under it.
-pub spec fn has_applied_part(after: Planner, before: Planner, news: Report) -> Bool {
-  is_newer = before.last_sequence(news.vehicle) != news.sequence
-  after.last_sequence(news.vehicle) == news.sequence
+pub spec fn has_applied_part(after: Planner, before: Planner, part: DecodedPart) -> Bool {
+  is_newer = before.last_sequence(part.vehicle) != part.sequence
+  after.last_sequence(part.vehicle) == part.sequence
     and every tile: Tile {
-      if news.start <= tile < news.end {
-        has_heard(after, news.vehicle, tile, news.status(tile))
+      if part.start <= tile < part.end {
+        has_heard(after, part.vehicle, tile, part.status(tile))
       } else {
-        knows_the_same_of(after, before, news.vehicle, tile)
-          and after.awaits(news.vehicle, tile)
-            == if is_newer { tile < after.tile_count } else { before.awaits(news.vehicle, tile) }
+        knows_the_same_of(after, before, part.vehicle, tile)
+          and after.awaits(part.vehicle, tile)
+            == if is_newer { tile < after.tile_count } else { before.awaits(part.vehicle, tile) }
       }
     }
     and every other: Vehicle {
-      other == news.vehicle or knows_the_same(after, before, other)
+      other == part.vehicle or knows_the_same(after, before, other)
     }
 }
 

@@ -3,7 +3,7 @@ import random
 import ../tests/bitmaps { random_bitmap }
 
 fn sealed(body: [u8]) -> List<u8> {
-  frame.seal(:report, body.size, (edit message) => message.extend(body))
+  frame.seal(:part, body.size, (edit message) => message.extend(body))
 }
 
 // Reply 5 of vehicle 258, in edition 259.
@@ -56,10 +56,10 @@ test "a part reads back the same in either form" (
   (list, _) = runs.find(held, wanted, start, end, Int.max_value())
 
   for message in [encode(ack, start, end, list), encode(ack, start, end, none)] {
-    report = decode(message)
-    expect report.edition == edition and report.vehicle == vehicle and report.sequence == sequence
-    expect report.start == start and report.end == end
-    drawn = report.draw(first: rng.below(start / 64 + 1))
+    part = decode(message)
+    expect part.edition == edition and part.vehicle == vehicle and part.sequence == sequence
+    expect part.start == start and part.end == end
+    drawn = part.draw(first: rng.below(start / 64 + 1))
     (drawn_held, drawn_wanted) = (BitSet.of_words(drawn.held), BitSet.of_words(drawn.wanted))
     for tile in start..end {
       expect drawn_held.has(tile - 64 * drawn.first) == ack.held.has(tile)

@@ -1,4 +1,4 @@
-// One part of a reply, which reports on a stretch of consecutive tiles. Inside its frame it has:
+// One part of a reply, which covers a stretch of consecutive tiles. Inside its frame it has:
 //
 //   4 bytes    the map's edition
 //   4 bytes    the vehicle's number
@@ -23,7 +23,7 @@ import ./frame { FrameError }
 import ./ids { Count, Edition, Tile, Vehicle }
 import ./runs { Bitmaps, Run, Status, divide, status_in }
 
-part proofs/report
+part proofs/part_layout
 
 const header_size = 25
 const empty_size = frame.overhead + header_size
@@ -32,7 +32,7 @@ const groups_form: u8 = 1
 
 // A part as the center reads it, which covers the tiles in `start..end`. It takes no more memory
 // than its bytes do, times a little, however many tiles it claims.
-pub type Report {
+pub type DecodedPart {
   pub readonly edition: Edition,
   pub readonly vehicle: Vehicle,
   pub readonly sequence: u64,
@@ -72,13 +72,13 @@ pub fn encode(ack: Ack, start: Tile, end: Count, all_runs: [Run]?) -> List<u8> {
   }
 }
 
-pub fn decode(message: [u8]) -> Report fails FrameError {
+pub fn decode(message: [u8]) -> DecodedPart fails FrameError {
   claim never panics
-  claim frame.is_sealed(:report, message) or fails
-  claim succeeds == is_report(message)
+  claim frame.is_sealed(:part, message) or fails
+  claim succeeds == is_part(message)
   claim if succeeds { result.is_read_from(message) }
 
-  body = frame.open(:report, message)
+  body = frame.open(:part, message)
   if body.size < header_size { fail :damaged }
   (start, end) = (Int(body.load_le32(16)), Int(body.load_le32(20)))
   if start >= end and start > 0 { fail :damaged }
@@ -92,7 +92,7 @@ pub fn decode(message: [u8]) -> Report fails FrameError {
     fail :damaged
   }
 
-  Report {
+  DecodedPart {
     edition: Int(body.load_le32(0)),
     vehicle: Int(body.load_le32(4)),
     sequence: body.load_le64(8),
@@ -104,7 +104,7 @@ pub fn decode(message: [u8]) -> Report fails FrameError {
 
 // Returns its bitmaps from the word `first` on. They're as long as the stretch that it claims, so
 // check that against the map first. What they say of tiles outside it means nothing.
-pub fn Report.draw(self, first: Size) -> Bitmaps {
+pub fn DecodedPart.draw(self, first: Size) -> Bitmaps {
   require 64 * first <= @start
   claim result.first == first
   claim every tile in @start..@end { result.status(tile) == @status(tile) }
@@ -135,7 +135,7 @@ fn seal(ack: Ack, start: Tile, end: Count, form: u8, rest: [u8]) -> List<u8> {
   claim has_header(result, ack, start, end, form) and rest_of(result) == rest
   claim result.size == empty_size + rest.size
 
-  frame.seal(:report, header_size + rest.size, (edit message) => {
+  frame.seal(:part, header_size + rest.size, (edit message) => {
     message.put_le32(u32(ack.edition))
     message.put_le32(u32(ack.vehicle))
     message.put_le64(ack.sequence)
@@ -245,7 +245,7 @@ inline fn read_word(groups: [u8], at: Int) -> u64 {
 }
 
 // What it says of one of its tiles.
-pub spec fn Report.status(self, tile: Int) -> Status {
+pub spec fn DecodedPart.status(self, tile: Int) -> Status {
   match @content {
     :runs(list) => status_in(list, tile)
     :groups(bytes) => status_in_groups(bytes, @start, tile)
@@ -253,7 +253,7 @@ pub spec fn Report.status(self, tile: Int) -> Status {
 }
 
 // Whether it covers just these tiles, and says of them just what a reply does.
-pub spec fn Report.is_part_of(self, ack: Ack, start: Int, end: Int) -> Bool {
+pub spec fn DecodedPart.is_part_of(self, ack: Ack, start: Int, end: Int) -> Bool {
   @edition == ack.edition
     and @vehicle == ack.vehicle
     and @sequence == ack.sequence

@@ -1,5 +1,5 @@
 // Why a part reads back as it was written.
-part of report
+part of part_layout
 
 // What comes between a message's header and its checksum.
 spec fn rest_of(message: [u8]) -> [u8] {
@@ -8,7 +8,7 @@ spec fn rest_of(message: [u8]) -> [u8] {
 
 spec fn has_header(message: [u8], ack: Ack, start: Int, end: Int, form: u8) -> Bool {
   message.size >= empty_size
-    and frame.is_sealed(:report, message)
+    and frame.is_sealed(:part, message)
     and message.load_le32(1) == ack.edition
     and message.load_le32(5) == ack.vehicle
     and message.load_le64(9) == ack.sequence
@@ -17,10 +17,10 @@ spec fn has_header(message: [u8], ack: Ack, start: Int, end: Int, form: u8) -> B
     and message[25] == form
 }
 
-spec fn is_report(message: [u8]) -> Bool {
+spec fn is_part(message: [u8]) -> Bool {
   if message.size < empty_size { return false }
   (start, end) = (Int(message.load_le32(17)), Int(message.load_le32(21)))
-  frame.is_sealed(:report, message)
+  frame.is_sealed(:part, message)
     and (start < end or start == 0)
     and if message[25] == runs_form {
       are_runs(rest_of(message), start, end)
@@ -29,7 +29,7 @@ spec fn is_report(message: [u8]) -> Bool {
     }
 }
 
-spec fn Report.is_read_from(self, message: [u8]) -> Bool {
+spec fn DecodedPart.is_read_from(self, message: [u8]) -> Bool {
   is_wide = has_wide_runs(@start, @end)
   message.size >= empty_size
     and @edition == message.load_le32(1)
