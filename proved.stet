@@ -5,7 +5,7 @@ import ./center/planner {
 }
 import ./radio/ack { Ack, status_by }
 import ./radio/ids { Count, Edition, Tile, Vehicle }
-import ./radio/packet
+import ./radio/packet { Packet, contents_of }
 import ./radio/parts { Part }
 import ./radio/part_layout { DecodedPart }
 import ./radio/runs { Status }
@@ -325,13 +325,13 @@ pub fn encode_then_receive(plan: Plan, map: [List<u8>], edit receiver: Receiver)
   }
 
   message = plan.encode(map)
-  spec repair = packet.decode(message)
+  spec packet = packet.decode(message)
   prove every n in 0..plan.tiles.size {
-    if can_use(before, repair, n) {
-      left_of(before, repair, repair.ingredient(n).size) == map[plan.tiles[n]]
+    if can_use(before, packet, n) {
+      left_of(before, packet, packet.ingredient(n).size) == map[plan.tiles[n]]
     }
   } by {
-    missing_tile_is_left(before, repair, plan.tiles, map, n)
+    missing_tile_is_left(before, packet, plan.tiles, map, n)
   }
 
   receiver.receive(message)
@@ -354,17 +354,17 @@ pub fn encode_for_any_copies(plan: Plan, map: [List<u8>], edit receiver: Receive
 
 proof fn missing_tile_is_left(
   receiver: Receiver,
-  repair: packet.Packet,
+  packet: Packet,
   tiles: [Tile],
   map: [List<u8>],
   missing: Size,
 ) {
-  require has_true_copies(receiver, tiles, map), repair.carries(tiles, map)
-  require can_use(receiver, repair, missing)
-  claim left_of(receiver, repair, repair.ingredient(missing).size) == map[tiles[missing]]
+  require has_true_copies(receiver, tiles, map), packet.carries(tiles, map)
+  require can_use(receiver, packet, missing)
+  claim left_of(receiver, packet, packet.ingredient(missing).size) == map[tiles[missing]]
 
-  contents = packet.contents_of(tiles, map)
-  copies = copies_for(receiver, repair)
+  contents = contents_of(tiles, map)
+  copies = copies_for(receiver, packet)
   prove lacks_only(missing, contents, copies)
   prove every at in 0..contents[missing].size {
     mixed_byte(contents, at) ^ mixed_byte(copies, at) == contents[missing][at]

@@ -2,6 +2,7 @@
 // unless it needs it or has a blank there, and this takes far less room than a grid of holders.
 import masks
 import ../radio/ids { Count, Tile, Vehicle }
+import ../radio/lanes { is_rest }
 import ./grid { Grid }
 import ./picture { Change, Word }
 
@@ -79,7 +80,7 @@ fn Blanks.toggle_scattered(edit self, vehicle: Vehicle, at: Size, lanes: u64) {
   while unseen != 0 {
     spec lane = masks.first_set_bit(unseen)
 
-    invariant grid.is_rest(unseen, on_map)
+    invariant is_rest(unseen, on_map)
     invariant every row: Size, other: Size {
       rows.has(row, other)
         == (before.has(row, other) != (other == vehicle and row < lane and has_bit(on_map, row)))

@@ -63,7 +63,7 @@ type Search {
 // At each urgency after the first, an overdue vehicle's tile goes ahead of the line. The plan is
 // empty if nothing is needed.
 pub simd fn grow(index: Index, latest: [Picture?], waits: Waits, limits: Limits) -> Clique {
-  proved require index.is_sound() and index.has_heard(latest) and limits.max_tiles >= 1
+  proved require index.is_sound() and index.was_told(latest) and limits.max_tiles >= 1
   claim result.is_valid(index) and result.tiles.size <= limits.max_tiles
   claim if limits.bytes is some(limit) { limit.allows(result.tiles) }
   claim every tile: Size {
@@ -252,7 +252,7 @@ inline fn Search.candidates(self, line: Line, block: u32, lanes: u64) -> u64 {
 }
 
 simd fn Search.add_those_that_fit(edit self, index: Index, latest: [Picture?], tiles: [u32]) {
-  proved require index.is_sound() and index.has_heard(latest) and @is_valid(index)
+  proved require index.is_sound() and index.was_told(latest) and @is_valid(index)
   claim @is_valid(index) and @clique.tiles.size <= old @clique.tiles.size + tiles.size
   claim if (old self).is_led(index, tiles) { @is_led(index, []) }
   claim if tiles.is_empty() { identical(self, old self) }
@@ -298,7 +298,7 @@ inline fn Search.would_exceed(self, limit: ByteLimit, tile_size: Size) -> Bool {
 }
 
 inline fn Search.add(edit self, index: Index, latest: [Picture?], tile: Tile) {
-  proved require index.is_sound() and index.has_heard(latest)
+  proved require index.is_sound() and index.was_told(latest)
   proved require @is_valid(index) and @has_room_for(index, tile)
   claim @is_valid(index) and @clique.tiles == old @clique.tiles + [tile]
   claim identical(@limits, old @limits)
@@ -368,7 +368,7 @@ inline fn list_shared(edit repairs: List<Repair>, tile: Tile, a: [u64], b: [u64]
 inline fn Search.add_receivers(edit self, index: Index, latest: [Picture?], first: Size) {
   spec repairs = old @clique.repairs
 
-  proved require index.has_heard(latest) and first <= repairs.size
+  proved require index.was_told(latest) and first <= repairs.size
   proved require every repair in repairs[..first] { @answers_for(index, repair.vehicle) }
   proved require every repair in repairs[first..] {
     @has_local_listeners or is_in(index.citywide, repair.vehicle)

@@ -1,6 +1,7 @@
 // A set of vehicles for each tile, as rows of 64-bit words in one block of memory.
 import masks
 import ../radio/ids { Count, Tile, Vehicle }
+import ../radio/lanes { is_rest }
 
 pub type Grid { pub readonly row_size: Count, words: List<u64> }
 
@@ -158,13 +159,6 @@ pub inline fn take_first(edit word: u64) -> Int {
   first = masks.first_set_bit(word)
   word = masks.clear_first_set_bit(word)
   first
-}
-
-// Whether `unseen` is a word without some of its lowest bits.
-pub spec fn is_rest(unseen: u64, word: u64) -> Bool {
-  every k in 0..64 {
-    has_bit(unseen, k) == (has_bit(word, k) and k >= masks.first_set_bit(unseen))
-  }
 }
 
 pub spec fn Grid.has_shape(self, vehicle_count: Int, tile_count: Int) -> Bool {

@@ -1,6 +1,7 @@
 // The vehicles' replies turned sideways: who holds each tile, who needs it, and its place in line.
 import masks
 import ../radio/ids { Count, Tile, Vehicle }
+import ../radio/lanes { is_rest }
 import ./blanks { Blanks }
 import ./grid { Grid, is_in }
 import ./line { Line, Urgency }
@@ -196,7 +197,7 @@ inline fn Index.add_needs(edit self, vehicle: Vehicle, at: Size, lanes: u64) {
 
   var unseen = lanes
   while unseen != 0 {
-    invariant grid.is_rest(unseen, lanes)
+    invariant is_rest(unseen, lanes)
     invariant @has_toggled(old self, vehicle, at, lanes, end: 64 * at + masks.first_set_bit(unseen))
 
     @add_need(vehicle, 64 * at + grid.take_first(edit unseen))
@@ -213,7 +214,7 @@ inline fn Index.remove_needs(edit self, vehicle: Vehicle, at: Size, lanes: u64) 
 
   var unseen = lanes
   while unseen != 0 {
-    invariant grid.is_rest(unseen, lanes)
+    invariant is_rest(unseen, lanes)
     invariant @has_toggled(old self, vehicle, at, lanes, end: 64 * at + masks.first_set_bit(unseen))
 
     @remove_need(vehicle, 64 * at + grid.take_first(edit unseen))
@@ -267,7 +268,7 @@ inline fn Index.mark_needs(edit self, picture: Picture) {
 
     var unseen = picture.word(at).needed()
     while unseen != 0 {
-      invariant grid.is_rest(unseen, words[at].needed())
+      invariant is_rest(unseen, words[at].needed())
       invariant @has_marked_up_to(old self, words, end: 64 * at + masks.first_set_bit(unseen))
 
       @mark_if_citywide(64 * at + grid.take_first(edit unseen))

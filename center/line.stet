@@ -5,6 +5,7 @@
 // Each seat names a few of its tile's needers, which is enough to rule out most tiles 64 at a time.
 import masks { Lane64 }
 import ../radio/ids { Count, Tile, Vehicle }
+import ../radio/lanes { is_rest }
 import ./grid
 import ./samples { Samples }
 
@@ -296,7 +297,7 @@ fn Line.make_room(edit self, urgency: Urgency, ticket: Int) -> Seat {
   @blocks[block].first_ticket = min(@blocks[block].first_ticket, ticket)
 
   taken = @blocks[block].taken
-  lane = (taken & lanes_before(@tickets[block], ticket)).bit_width()
+  lane = (taken & earlier_tickets(@tickets[block], ticket)).bit_width()
   if lane < 64 and ~taken >> lane != 0 {
     // The later tiles move back, as far as the first empty seat.
     for later in reverse lane..lane + (~taken >> lane).trailing_zeros() {
@@ -325,7 +326,8 @@ fn Line.make_room(edit self, urgency: Urgency, ticket: Int) -> Seat {
   Seat.at(block, lane)
 }
 
-simd fn lanes_before(tickets: [Int; 64], ticket: Int) -> u64 {
+// Returns a bit for each of a block's seats whose ticket is lower than this one.
+simd fn earlier_tickets(tickets: [Int; 64], ticket: Int) -> u64 {
   masks.bitmask_x64(lane => tickets[lane] < ticket)
 }
 
@@ -438,7 +440,7 @@ inline fn Line.gather(edit self, block: u32, source: u32, start: Size) -> Size {
   while unseen != 0 and size < 64 {
     spec lane = masks.first_set_bit(unseen)
 
-    invariant grid.is_rest(unseen, waiting)
+    invariant is_rest(unseen, waiting)
     invariant @keeps_all(old self) and @homes == old @homes and @levels == old @levels
     invariant size <= 64 and (source != block or size <= lane)
     invariant every k in lane..64 { has_bit(@blocks[source].taken, k) == has_bit(waiting, k) }

@@ -2,8 +2,9 @@
 import masks
 import ../radio/ack { Ack, words_of }
 import ../radio/ids { Count, Tile }
+import ../radio/lanes { lanes_before }
 import ../radio/part_layout { DecodedPart }
-import ../radio/runs { Bitmaps, Status, lanes_before }
+import ../radio/runs { Bitmaps, Status }
 import ./grid
 import ./packed_set { PackedSet, chunk_of, word_of }
 import ./stretches { Stretches }

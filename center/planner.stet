@@ -25,7 +25,7 @@ pub type Planner {
   waits: Waits,
 } where latest.size == vehicle_count
   claim @index.is_sound() and @index.tile_count == @tile_count
-  claim @index.has_heard(@latest)
+  claim @index.was_told(@latest)
   claim every vehicle: Vehicle, tile: Tile {
     if @is_unheard(vehicle, tile) {
       tile < @tile_count and not @is_delivered(vehicle, tile) and not @is_needed(vehicle, tile)

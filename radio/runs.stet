@@ -2,6 +2,7 @@
 // being wanted. A vehicle with few gaps has few runs, however large its map.
 import masks
 import ./ids { Count, Tile }
+import ./lanes { is_rest, lanes_before, lanes_below }
 
 part proofs/runs
 
@@ -127,19 +128,6 @@ inline fn busy_words(bitmap: [u64], chunk: Size) -> u64 {
   for at in 0..64 by 8 { bitmap.prefetch(64 * (chunk + 2) + at) }
   words = bitmap[64 * chunk - 1..][..65]
   masks.bitmask_x64(k => edges_of(words[k + 1], previous: words[k]) != 0)
-}
-
-// Returns a bit for each of the 64 numbers from 64 * `at` on that comes before `end`.
-pub inline fn lanes_before(end: Size, at: Size) -> u64 {
-  claim every lane in 0..64 { has_bit(result, lane) == (64 * at + lane < end) }
-
-  if at < end / 64 { u64.max_value() } else if at == end / 64 { lanes_below(end % 64) } else { 0 }
-}
-
-inline fn lanes_below(lane: masks.Lane64) -> u64 {
-  claim every k in 0..64 { has_bit(result, k) == (k < lane) }
-
-  (u64(1) << lane) - 1
 }
 
 // Returns the bitmaps of runs that stop at `end`. What they say of other tiles means nothing.

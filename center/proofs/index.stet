@@ -2,7 +2,7 @@
 part of index
 
 // Whether it has been told just these replies.
-pub spec fn Index.has_heard(self, latest: [Picture?]) -> Bool {
+pub spec fn Index.was_told(self, latest: [Picture?]) -> Bool {
   @told.size == latest.size and every vehicle, reply in latest {
     if reply is some(picture) {
       picture.has_words(@told[vehicle])

@@ -7,13 +7,6 @@ spec fn starts_run(held: [u64], wanted: [u64], tile: Int) -> Bool {
   is_edge(held, tile) or is_edge(wanted, tile)
 }
 
-// Whether `unseen` is a word without some of its lowest bits.
-spec fn is_rest(unseen: u64, word: u64) -> Bool {
-  every k in 0..64 {
-    has_bit(unseen, k) == (has_bit(word, k) and k >= masks.first_set_bit(unseen))
-  }
-}
-
 // Whether these are the runs of `start..end`, as far as a search that has come to `next` can tell.
 spec fn has_found(
   runs: [Run],
