@@ -1,4 +1,5 @@
-// Laws about several calls. This file is only here for its proofs, and can't be imported by users.
+// Laws about several calls: first those about replies, then packets, and then editions. This file
+// is only here for its proofs, and can't be imported by users.
 import ./center/plan { ByteLimit, Plan }
 import ./center/planner {
   Planner, Receipt, has_heard, knows_only_its_map, knows_the_same, knows_the_same_of,
@@ -12,13 +13,7 @@ import ./radio/runs { Status }
 import ./radio/xor { byte_of, mixed_byte }
 import ./vehicle/receiver { Receiver, Update, can_use, copies_for, left_of }
 
-// Whether the center knows just what a vehicle holds and needs.
-pub spec fn is_up_to_date(planner: Planner, receiver: Receiver) -> Bool {
-  every tile: Tile {
-    planner.is_delivered(receiver.vehicle, tile) == receiver.holds(tile)
-      and planner.is_needed(receiver.vehicle, tile) == receiver.needs(tile)
-  }
-}
+// Laws about replies, from a vehicle to the center.
 
 // The center never refuses a reply from its own fleet and edition. Unless that's stale, what then
 // counts as delivered is just what the vehicle holds, and no tile is unconfirmed.
@@ -107,15 +102,6 @@ pub fn all_parts_then_receive(edit receiver: Receiver, limit: Int, edit planner:
   proof knows_only_its_map(planner, whole.vehicle)
 }
 
-// The calls that change a planner.
-pub type Call =
-  | acknowledge(Ack)
-  | receive(List<u8>)
-  | forget(Vehicle)
-  | restart_numbers(Vehicle)
-  | set_urgency(Tile, u8)
-  | next_plan
-
 // Whatever calls a planner has had, if a vehicle's `unconfirmed_count` is 0, then what it believes
 // of any tile was said by one of the replies or parts, under that vehicle's newest number.
 pub fn any_calls_then_count(
@@ -149,100 +135,7 @@ pub fn any_calls_then_count(
   planner
 }
 
-// What the center believes of one tile of a vehicle, and that vehicle's newest number.
-pub data Belief {
-  vehicle: Vehicle,
-  sequence: u64?,
-  tile: Tile,
-  is_delivered: Bool,
-  is_needed: Bool,
-}
-
-pub spec fn belief_of(planner: Planner, vehicle: Vehicle, tile: Tile) -> Belief {
-  Belief {
-    vehicle,
-    sequence: planner.last_sequence(vehicle),
-    tile,
-    is_delivered: planner.is_delivered(vehicle, tile),
-    is_needed: planner.is_needed(vehicle, tile),
-  }
-}
-
-// Whether a call brings a reply or a part with that vehicle and number, which says just that.
-pub spec fn Call.says(self, belief: Belief) -> Bool {
-  match self {
-    :acknowledge(reply) => belief.is_in_reply(reply)
-    :receive(message) => (Ack.decode(message) returns reply and belief.is_in_reply(reply))
-      or (part_layout.decode(message) returns part and belief.is_in_part(part))
-    else => false
-  }
-}
-
-spec fn Belief.is_in_reply(self, reply: Ack) -> Bool {
-  @is_given_by(reply.vehicle, reply.sequence, status_by(reply, @tile))
-}
-
-spec fn Belief.is_in_part(self, part: DecodedPart) -> Bool {
-  part.start <= @tile < part.end and @is_given_by(part.vehicle, part.sequence, part.status(@tile))
-}
-
-spec fn Belief.is_given_by(self, vehicle: Vehicle, sequence: u64, status: Status) -> Bool {
-  @vehicle == vehicle
-    and @sequence == sequence
-    and @is_delivered == status.is_held
-    and @is_needed == (status.is_wanted and not status.is_held)
-}
-
-// No part from a vehicle of another edition changes what the center knows.
-pub fn part_to_other_edition(
-  edit receiver: Receiver,
-  limit: Int,
-  pick: Size,
-  edit planner: Planner,
-) {
-  proved require limit >= 64 and receiver.edition != planner.edition
-  claim fails and identical(planner, old planner)
-
-  reply = receiver.next_parts(limit)
-  planner.receive(reply[pick % reply.size].bytes)
-}
-
-// If the center is up to date and the vehicle's copies are right, then each repair that a plan
-// promises it does happen when the packet arrives.
-pub fn plan_then_receive(
-  edit planner: Planner,
-  max_tiles: Int,
-  byte_limit: ByteLimit?,
-  map: [List<u8>],
-  edit receiver: Receiver,
-) -> Plan? {
-  proved require max_tiles >= 1 and is_up_to_date(planner, receiver)
-  proved require if byte_limit is some(limit) { limit.max_bytes >= 64 and limit.map == map }
-  proved require receiver.edition == planner.edition
-  proved require planner.tile_count == map.size and receiver.tile_count == map.size
-  proved require every tile in 0..map.size {
-    if receiver.get(tile) is some(bytes) { bytes == map[tile] }
-  }
-
-  claim succeeds
-    and if result is some(plan) {
-      every repair in plan.repairs {
-        if repair.vehicle == receiver.vehicle {
-          receiver.get(repair.tile) is some(bytes) and map.get(repair.tile) == bytes
-        }
-      }
-    }
-
-  plan = try planner.next_plan(max_tiles, byte_limit)
-  prove every repair in plan.repairs {
-    if repair.vehicle == receiver.vehicle {
-      plan.tiles.find(repair.tile) is some(n) and needs_only(receiver, plan.tiles, n)
-    }
-  }
-
-  _ = encode_then_receive(plan, map, edit receiver)
-  plan
-}
+// Laws about packets, from the center to a vehicle.
 
 // The bytes that go on the air are never over the limit, unless they carry just one tile, which is
 // needed and couldn't be sent in fewer. The plan says just when that's so. No limit leaves the
@@ -268,44 +161,6 @@ pub fn plan_then_encode(
   plan = try planner.next_plan(max_tiles, ByteLimit { max_bytes, map })
   message = plan.encode(map)
   (plan, message)
-}
-
-// No reply from a vehicle of another edition changes what the center knows.
-pub fn reply_to_other_edition(edit receiver: Receiver, edit planner: Planner) {
-  proved require receiver.edition != planner.edition
-  claim fails and identical(planner, old planner)
-
-  message = receiver.next_ack().encode()
-  planner.acknowledge(Ack.decode(message))
-}
-
-// No packet from a planner of another edition changes a vehicle, whatever that edition's map says.
-pub fn plan_for_other_edition(
-  edit planner: Planner,
-  max_tiles: Int,
-  byte_limit: ByteLimit?,
-  map: [List<u8>],
-  edit receiver: Receiver,
-) {
-  proved require max_tiles >= 1 and receiver.edition != planner.edition
-  claim identical(receiver, old receiver)
-
-  plan = planner.next_plan(max_tiles, byte_limit) else return
-  receiver.receive(plan.encode(map))
-}
-
-// Whether each of these tiles is on the vehicle's map, and has the center's bytes if it's held.
-pub spec fn has_true_copies(receiver: Receiver, tiles: [Tile], map: [List<u8>]) -> Bool {
-  map.size == receiver.tile_count and every tile in tiles {
-    tile < map.size and if receiver.get(tile) is some(bytes) { bytes == map[tile] }
-  }
-}
-
-// Whether a vehicle needs the tile at `missing`, and holds all the others.
-pub spec fn needs_only(receiver: Receiver, tiles: [Tile], missing: Int) -> Bool {
-  0 <= missing < tiles.size
-    and receiver.needs(tiles[missing])
-    and every n, tile in tiles { n == missing or receiver.holds(tile) }
 }
 
 // A plan's packet is never refused by a vehicle of its edition whose copies are right. It mends the
@@ -351,6 +206,162 @@ pub fn encode_for_any_copies(plan: Plan, map: [List<u8>], edit receiver: Receive
 
   receiver.receive(plan.encode(map))
 }
+
+// If the center is up to date and the vehicle's copies are right, then each repair that a plan
+// promises it does happen when the packet arrives.
+pub fn plan_then_receive(
+  edit planner: Planner,
+  max_tiles: Int,
+  byte_limit: ByteLimit?,
+  map: [List<u8>],
+  edit receiver: Receiver,
+) -> Plan? {
+  proved require max_tiles >= 1 and is_up_to_date(planner, receiver)
+  proved require if byte_limit is some(limit) { limit.max_bytes >= 64 and limit.map == map }
+  proved require receiver.edition == planner.edition
+  proved require planner.tile_count == map.size and receiver.tile_count == map.size
+  proved require every tile in 0..map.size {
+    if receiver.get(tile) is some(bytes) { bytes == map[tile] }
+  }
+
+  claim succeeds
+    and if result is some(plan) {
+      every repair in plan.repairs {
+        if repair.vehicle == receiver.vehicle {
+          receiver.get(repair.tile) is some(bytes) and map.get(repair.tile) == bytes
+        }
+      }
+    }
+
+  plan = try planner.next_plan(max_tiles, byte_limit)
+  prove every repair in plan.repairs {
+    if repair.vehicle == receiver.vehicle {
+      plan.tiles.find(repair.tile) is some(n) and needs_only(receiver, plan.tiles, n)
+    }
+  }
+
+  _ = encode_then_receive(plan, map, edit receiver)
+  plan
+}
+
+// Laws about editions.
+
+// No reply from a vehicle of another edition changes what the center knows.
+pub fn reply_to_other_edition(edit receiver: Receiver, edit planner: Planner) {
+  proved require receiver.edition != planner.edition
+  claim fails and identical(planner, old planner)
+
+  message = receiver.next_ack().encode()
+  planner.acknowledge(Ack.decode(message))
+}
+
+// No part from a vehicle of another edition changes what the center knows.
+pub fn part_to_other_edition(
+  edit receiver: Receiver,
+  limit: Int,
+  pick: Size,
+  edit planner: Planner,
+) {
+  proved require limit >= 64 and receiver.edition != planner.edition
+  claim fails and identical(planner, old planner)
+
+  reply = receiver.next_parts(limit)
+  planner.receive(reply[pick % reply.size].bytes)
+}
+
+// No packet from a planner of another edition changes a vehicle, whatever that edition's map says.
+pub fn plan_for_other_edition(
+  edit planner: Planner,
+  max_tiles: Int,
+  byte_limit: ByteLimit?,
+  map: [List<u8>],
+  edit receiver: Receiver,
+) {
+  proved require max_tiles >= 1 and receiver.edition != planner.edition
+  claim identical(receiver, old receiver)
+
+  plan = planner.next_plan(max_tiles, byte_limit) else return
+  receiver.receive(plan.encode(map))
+}
+
+// The terms that the laws use.
+
+// Whether the center knows just what a vehicle holds and needs.
+pub spec fn is_up_to_date(planner: Planner, receiver: Receiver) -> Bool {
+  every tile: Tile {
+    planner.is_delivered(receiver.vehicle, tile) == receiver.holds(tile)
+      and planner.is_needed(receiver.vehicle, tile) == receiver.needs(tile)
+  }
+}
+
+// Whether each of these tiles is on the vehicle's map, and has the center's bytes if it's held.
+pub spec fn has_true_copies(receiver: Receiver, tiles: [Tile], map: [List<u8>]) -> Bool {
+  map.size == receiver.tile_count and every tile in tiles {
+    tile < map.size and if receiver.get(tile) is some(bytes) { bytes == map[tile] }
+  }
+}
+
+// Whether a vehicle needs the tile at `missing`, and holds all the others.
+pub spec fn needs_only(receiver: Receiver, tiles: [Tile], missing: Int) -> Bool {
+  0 <= missing < tiles.size
+    and receiver.needs(tiles[missing])
+    and every n, tile in tiles { n == missing or receiver.holds(tile) }
+}
+
+// The calls that change a planner.
+pub type Call =
+  | acknowledge(Ack)
+  | receive(List<u8>)
+  | forget(Vehicle)
+  | restart_numbers(Vehicle)
+  | set_urgency(Tile, u8)
+  | next_plan
+
+// What the center believes of one tile of a vehicle, and that vehicle's newest number.
+pub data Belief {
+  vehicle: Vehicle,
+  sequence: u64?,
+  tile: Tile,
+  is_delivered: Bool,
+  is_needed: Bool,
+}
+
+pub spec fn belief_of(planner: Planner, vehicle: Vehicle, tile: Tile) -> Belief {
+  Belief {
+    vehicle,
+    sequence: planner.last_sequence(vehicle),
+    tile,
+    is_delivered: planner.is_delivered(vehicle, tile),
+    is_needed: planner.is_needed(vehicle, tile),
+  }
+}
+
+// Whether a call brings a reply or a part with that vehicle and number, which says just that.
+pub spec fn Call.says(self, belief: Belief) -> Bool {
+  match self {
+    :acknowledge(reply) => belief.is_in_reply(reply)
+    :receive(message) => (Ack.decode(message) returns reply and belief.is_in_reply(reply))
+      or (part_layout.decode(message) returns part and belief.is_in_part(part))
+    else => false
+  }
+}
+
+spec fn Belief.is_in_reply(self, reply: Ack) -> Bool {
+  @is_given_by(reply.vehicle, reply.sequence, status_by(reply, @tile))
+}
+
+spec fn Belief.is_in_part(self, part: DecodedPart) -> Bool {
+  part.start <= @tile < part.end and @is_given_by(part.vehicle, part.sequence, part.status(@tile))
+}
+
+spec fn Belief.is_given_by(self, vehicle: Vehicle, sequence: u64, status: Status) -> Bool {
+  @vehicle == vehicle
+    and @sequence == sequence
+    and @is_delivered == status.is_held
+    and @is_needed == (status.is_wanted and not status.is_held)
+}
+
+// Why the tile that's left is the center's.
 
 proof fn missing_tile_is_left(
   receiver: Receiver,
