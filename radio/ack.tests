@@ -1,6 +1,4 @@
-fn sealed(body: [u8]) -> List<u8> {
-  frame.seal(:ack, body.size, (edit message) => message.extend(body))
-}
+import ../tests/messages { damaged_copies, sealed }
 
 fn sample() -> Ack {
   Ack {
@@ -13,7 +11,7 @@ fn sample() -> Ack {
 }
 
 test "the format, worked by hand" {
-  expect sample().encode() == sealed(concat([
+  expect sample().encode() == sealed(:ack, concat([
     [3, 1, 0, 0],
     [2, 1, 0, 0],
     [5, 0, 0, 0, 0, 0, 0, 0],
@@ -45,17 +43,12 @@ test "a reply reads back the same" (
 
 test "a reply that's cut short, or has any bit flipped, is refused" {
   message = sample().encode()
-  for size in 0..message.size { expect Ack.decode(message[..size]) fails :damaged }
-  for bit in 0..8 * message.size {
-    var flipped = copy message
-    flipped[bit / 8] ^= u8(1) << (bit % 8)
-    expect Ack.decode(flipped) fails :damaged
-  }
+  for damaged in damaged_copies(message) { expect Ack.decode(damaged) fails :damaged }
 }
 
 test "a sound frame with impossible sizes is refused" {
-  expect Ack.decode(sealed(List.filled(each(0, 8, 12, 17, 21, 24), u8(0)))) fails :damaged
-  expect Ack.decode(sealed(List.filled(28, u8(255)))) fails :damaged
+  expect Ack.decode(sealed(:ack, List.filled(each(0, 8, 12, 17, 21, 24), u8(0)))) fails :damaged
+  expect Ack.decode(sealed(:ack, List.filled(28, u8(255)))) fails :damaged
 }
 
 test "long bitmaps of different sizes are written word after word" {
@@ -73,5 +66,5 @@ test "long bitmaps of different sizes are written word after word" {
     wanted: BitSet.of_words(wanted),
   }
 
-  expect ack.encode() == sealed(body)
+  expect ack.encode() == sealed(:ack, body)
 }

@@ -1,4 +1,5 @@
 import crc
+import ../tests/messages { damaged_copies, sealed }
 
 const map: List<List<u8>> = [[], "a".bytes, [1, 2, 3]]
 
@@ -33,27 +34,18 @@ test "a packet's size is known before it's encoded" {
 
 test "a packet that's cut short, or has any bit flipped, is refused" {
   message = encode(0, [2, 1], map)
-  for size in 0..message.size { expect decode(message[..size]) fails :damaged }
-  for bit in 0..8 * message.size {
-    var flipped = copy message
-    flipped[bit / 8] ^= u8(1) << (bit % 8)
-    expect decode(flipped) fails :damaged
-  }
-}
-
-fn sealed(body: [u8]) -> List<u8> {
-  frame.seal(:packet, body.size, (edit message) => message.extend(body))
+  for damaged in damaged_copies(message) { expect decode(damaged) fails :damaged }
 }
 
 test "a sound frame with impossible sizes is refused" {
-  expect decode(sealed([1, 0, 0])) fails :damaged
-  expect decode(sealed([0, 0, 0, 0, 1, 0, 0])) fails :damaged
-  expect decode(sealed([0, 0, 0, 0, 255, 255, 255, 255])) fails :damaged
-  expect decode(sealed([
+  expect decode(sealed(:packet, [1, 0, 0])) fails :damaged
+  expect decode(sealed(:packet, [0, 0, 0, 0, 1, 0, 0])) fails :damaged
+  expect decode(sealed(:packet, [0, 0, 0, 0, 255, 255, 255, 255])) fails :damaged
+  expect decode(sealed(:packet, [
     0, 0, 0, 0, 1, 0, 0, 0, 0, 0, 0, 0, 2, 0, 0, 0, 0, 0, 0, 0, 7,
   ])) fails :damaged
 }
 
 test "a reply isn't mistaken for a packet" {
-  expect decode(frame.seal(:ack, 4, (edit message) => message.put_le32(0))) fails :other_kind
+  expect decode(sealed(:ack, [0, 0, 0, 0])) fails :other_kind
 }

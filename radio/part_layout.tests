@@ -1,15 +1,12 @@
 import bitset { BitSet }
 import random
 import ../tests/bitmaps { random_bitmap }
-
-fn sealed(body: [u8]) -> List<u8> {
-  frame.seal(:part, body.size, (edit message) => message.extend(body))
-}
+import ../tests/messages { damaged_copies, sealed }
 
 // Reply 5 of vehicle 258, in edition 259.
 fn by_hand(start: u32, end: u32, form: u8, rest: [u8]) -> List<u8> {
   numbers: List<u8> = [3, 1, 0, 0, 2, 1, 0, 0, 5, 0, 0, 0, 0, 0, 0, 0]
-  sealed(concat([numbers, start.le_bytes(), end.le_bytes(), [form], rest]))
+  sealed(:part, concat([numbers, start.le_bytes(), end.le_bytes(), [form], rest]))
 }
 
 fn sample(start: Tile, end: Count, held: [Size], wanted: [Size]) -> List<u8> {
@@ -71,16 +68,11 @@ test "a part reads back the same in either form" (
 test "a part that's cut short, or has any bit flipped, is refused" {
   message = sample(10, each(40, 400, 70_000), held: [10, 12], wanted: [30])
   expect decode(message).start == 10
-  for size in 0..message.size { expect decode(message[..size]) fails :damaged }
-  for bit in 0..8 * message.size {
-    var flipped = copy message
-    flipped[bit / 8] ^= u8(1) << (bit % 8)
-    expect decode(flipped) fails :damaged
-  }
+  for damaged in damaged_copies(message) { expect decode(damaged) fails :damaged }
 }
 
 test "a sound frame that no vehicle would write is refused" {
-  expect decode(sealed(List.filled(24, u8(0)))) fails :damaged
+  expect decode(sealed(:part, List.filled(24, u8(0)))) fails :damaged
   expect decode(by_hand(0, 9, 2, [0, 0, 1])) fails :damaged
 
   // Stretches that are backward or empty.

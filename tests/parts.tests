@@ -5,6 +5,7 @@ import tilecast {
   Ack, AckError, Count, Edition, FrameError, Part, Planner, Receipt, Receiver, Vehicle,
 }
 import ../radio/frame
+import ./messages { sealed }
 
 type Knowledge = delivered | needed | neither
 
@@ -339,8 +340,7 @@ test "a part that's altered and sealed again is applied or refused, and never pa
     if rng.chance(0.1) { body.truncate(rng.below(body.size)) }
 
     before = (planner.last_sequence(0), planner.unheard_count(0))
-    altered = frame.seal(:part, body.size, (edit message) => message.extend(body))
-    receipt = planner.receive(altered) catch _ { Receipt.stale }
+    receipt = planner.receive(sealed(:part, body)) catch _ { Receipt.stale }
     if receipt is :stale {
       expect (planner.last_sequence(0), planner.unheard_count(0)) == before
     }

@@ -3,6 +3,7 @@ import sim
 import tasks
 import ../radio/frame
 import ../radio/part_layout
+import ../tests/messages { sealed }
 
 const city: List<List<u8>> = ["harbor".bytes, "old town and market".bytes, [], "park".bytes]
 
@@ -138,9 +139,7 @@ test "a mix that was spoiled before it was sealed is refused" {
   var body = copy frame.open(:packet, packet.encode(0, [0, 3], city))
   body[body.size - 1] ^= 1
   var receiver = holding([3])
-  expect receiver.receive(
-    frame.seal(:packet, body.size, (edit message) => message.extend(body))
-  ) fails :unreadable(:damaged)
+  expect receiver.receive(sealed(:packet, body)) fails :unreadable(:damaged)
 }
 
 test "noise, or a packet for a larger map, is refused" {

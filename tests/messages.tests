@@ -1,0 +1,19 @@
+// Messages for tests, which no vehicle or center would send.
+import ../radio/frame { Kind }
+
+// Returns a message with a sound frame, whatever its body.
+pub fn sealed(kind: Kind, body: [u8]) -> List<u8> {
+  frame.seal(kind, body.size, (edit message) => message.extend(body))
+}
+
+// Returns a message cut short at each place, and with each of its bits flipped.
+pub fn damaged_copies(message: [u8]) -> List<List<u8>> {
+  var copies = List.filled_by(message.size, size => copy message[..size])
+  for bit in 0..8 * message.size {
+    var flipped = copy message
+    flipped[bit / 8] ^= u8(1) << (bit % 8)
+    copies.push(flipped)
+  }
+
+  copies
+}
