@@ -1,3 +1,5 @@
+import ./tests/town { Town }
+
 test "each refusal says what was wrong" {
   expect "{AckError.other_edition(4)}" == "the reply is for edition 4 of the map"
   expect "{AckError.unknown_vehicle(9)}" == "the fleet has no vehicle 9"
@@ -11,27 +13,19 @@ test "each refusal says what was wrong" {
 
 test "one packet mends a large fleet whose vehicles each lack a different tile" {
   set_time_limit(120s)
-  size = 200
-  map = List.filled_by(size, tile => "tile {tile}".into_bytes())
-  var planner = Planner.new(size, size)
-  var fleet = List.filled_by(size, vehicle => Receiver.new(vehicle, size, first_sequence: 0))
-  for edit receiver in fleet {
-    for tile, bytes in map { receiver.store(tile, bytes) }
-    receiver.discard(receiver.vehicle)
-    planner.acknowledge(receiver.next_ack())
-  }
-
-  plan = planner.next_plan() else panic("there are needs")
-  message = plan.encode(map)
-  for edit receiver in fleet {
+  var town = Town.new(List.filled_by(200, tile => "tile {tile}".into_bytes()))
+  plan = town.planner.next_plan() else panic("there are needs")
+  message = plan.encode(town.map)
+  for edit receiver in town.fleet {
     tile = receiver.vehicle
-    expect receiver.receive(message) == :recovered(tile) and receiver.get(tile) == map[tile][..]
-    expect not planner.is_delivered(receiver.vehicle, tile)
-    planner.acknowledge(receiver.next_ack())
-    expect planner.is_delivered(receiver.vehicle, tile)
+    expect receiver.receive(message) == :recovered(tile)
+      and receiver.get(tile) == town.map[tile][..]
+    expect not town.planner.is_delivered(receiver.vehicle, tile)
+    town.planner.acknowledge(receiver.next_ack())
+    expect town.planner.is_delivered(receiver.vehicle, tile)
   }
 
-  expect planner.next_plan() is none
+  expect town.planner.next_plan() is none
 }
 
 test "a vehicle that discards a wrong copy of a tile that it doesn't want is mended without it" {

@@ -1,11 +1,8 @@
 import bitset { BitSet }
 import sim
 import tasks
+import ../tests/messages { reply }
 import ./plan { Repair }
-
-fn reply(vehicle: Vehicle, held: [Size], wanted: [Size], sequence: u64 = 0) -> Ack {
-  Ack { vehicle, sequence, held: BitSet.of(held), wanted: BitSet.of(wanted) }
-}
 
 test "a vehicle needs what it wants and doesn't hold" {
   var planner = Planner.new(2, 3)

@@ -1,24 +1,12 @@
 // Plans that keep to a limit in bytes.
-import bitset { BitSet }
 import sim
 import tasks
-import tilecast { Ack, ByteLimit, Edition, Plan, Planner, Receiver, Repair, Tile, Vehicle }
+import tilecast { ByteLimit, Edition, Plan, Planner, Repair, Tile, Vehicle }
+import ./messages { reply }
+import ./town { Town }
 
-// There are as many vehicles as tiles, and vehicle n lacks only tile n.
-type Town { map: List<List<u8>>, planner: Planner, fleet: List<Receiver> }
-
-fn Town.new(tile_sizes: [Size], edition: Edition = 0) -> Town {
-  count = tile_sizes.size
-  map = List.filled_by(count, tile => List.filled(tile_sizes[tile], u8(1 + tile)))
-  var planner = Planner.new(count, count, edition)
-  var fleet = List.filled_by(count, vehicle => Receiver.new(vehicle, count, 0, edition))
-  for edit receiver in fleet {
-    for tile, bytes in map { receiver.store(tile, bytes) }
-    receiver.discard(receiver.vehicle)
-    planner.acknowledge(receiver.next_ack())
-  }
-
-  Town { map, planner, fleet }
+fn town_of(tile_sizes: [Size], edition: Edition = 0) -> Town {
+  Town.new(List.filled_by(tile_sizes.size, n => List.filled(tile_sizes[n], u8(1 + n))), edition)
 }
 
 fn Town.plan(edit self, max_bytes: Int, max_tiles: Int = Int.max_value()) -> Plan {
@@ -39,14 +27,14 @@ fn Town.acknowledge(edit self, vehicle: Vehicle) {
 const one_long_tile: List<Size> = [100, 100, 1460, 100]
 
 test "a packet may be exactly as long as the limit, and no longer" {
-  var town = Town.new([100, 100, 100, 100])
+  var town = town_of([100, 100, 100, 100])
   expect town.packet(161) == ([0, 1, 2, 3], 161)
   expect town.packet(160) == ([0, 1, 2], 149)
   expect town.packet(160) == ([3, 0, 1], 149)
 }
 
 test "a tile that's too long is passed over, and keeps its place in line" {
-  var town = Town.new(one_long_tile)
+  var town = town_of(one_long_tile)
   first = town.plan(1500)
   expect first.tiles == [0, 1, 3] and first.encode(town.map).size == 149
   expect first.repairs.map(repair => repair.vehicle) == [0, 1, 3]
@@ -63,7 +51,7 @@ test "a tile that's too long is passed over, and keeps its place in line" {
 }
 
 test "both limits apply, and they may differ from one plan to the next" {
-  var town = Town.new(one_long_tile)
+  var town = town_of(one_long_tile)
   expect town.plan(1500, max_tiles: 2).tiles == [0, 1]
   expect town.packet(1509, max_tiles: 3) == ([2, 3, 0], 1509)
 
@@ -72,7 +60,7 @@ test "both limits apply, and they may differ from one plan to the next" {
 }
 
 test "an overdue vehicle's tile waits until the more urgent ones leave it enough bytes" {
-  var town = Town.new(one_long_tile)
+  var town = town_of(one_long_tile)
   for tile in 0..2 { town.planner.set_urgency(tile, 9) }
   for _ in 0..100 { expect town.plan(1500).tiles == [0, 1, 3] }
 
@@ -82,19 +70,15 @@ test "an overdue vehicle's tile waits until the more urgent ones leave it enough
   expect town.plan(1500).tiles == [0, 2]
 }
 
-fn reply(vehicle: Vehicle, held: [Size], needed: Size) -> Ack {
-  Ack { vehicle, sequence: 0, held: BitSet.of(held), wanted: BitSet.of([needed]) }
-}
-
 test "an overdue vehicle whose tile is too long doesn't hold up another that's overdue" {
   map = one_long_tile.map(size => List.filled(size, u8(0)))
   var planner = Planner.new(5, 4)
   planner.set_urgency(0, 1)
-  planner.acknowledge(reply(0, held: [1, 2, 3], needed: 0))
-  planner.acknowledge(reply(1, held: [0], needed: 1))
-  planner.acknowledge(reply(2, held: [], needed: 1))
-  planner.acknowledge(reply(3, held: [0], needed: 2))
-  planner.acknowledge(reply(4, held: [0], needed: 3))
+  planner.acknowledge(reply(0, held: [1, 2, 3], wanted: [0]))
+  planner.acknowledge(reply(1, held: [0], wanted: [1]))
+  planner.acknowledge(reply(2, held: [], wanted: [1]))
+  planner.acknowledge(reply(3, held: [0], wanted: [2]))
+  planner.acknowledge(reply(4, held: [0], wanted: [3]))
 
   // Nobody answers. Tile 1 is only ever partly served, so it keeps its place ahead of tile 3, and
   // tile 2 is a byte too long to go beside tile 0.
@@ -120,7 +104,7 @@ fn panics(planner: Planner, max_bytes: Int, tile_count: Size) -> Bool {
 
 test "a limit below 64 panics, and so does another map, whether or not anything is needed" {
   sim.allow_panics(2)
-  var town = Town.new(one_long_tile)
+  var town = town_of(one_long_tile)
   if each(true, false) {
     for vehicle in 0..4 { town.acknowledge(vehicle) }
   }
@@ -131,19 +115,19 @@ test "a limit below 64 panics, and so does another map, whether or not anything 
 }
 
 test "there's no plan once every tile is acknowledged" {
-  var town = Town.new(one_long_tile)
+  var town = town_of(one_long_tile)
   for vehicle in 0..4 { town.acknowledge(vehicle) }
   expect town.planner.next_plan(byte_limit: ByteLimit { max_bytes: 1500, map: town.map }) is none
 }
 
 test "empty tiles still take room in the header" {
-  var town = Town.new([0, 0, 0, 0, 0])
+  var town = town_of([0, 0, 0, 0, 0])
   expect town.packet(64) == ([0, 1, 2, 3], 61)
   expect town.packet(64) == ([4, 0, 1, 2], 61)
 }
 
 test "a tile that's too long even alone goes out in its turn, and is never mixed" {
-  var town = Town.new([100, 1476, 0, 1475])
+  var town = town_of([100, 1476, 0, 1475])
   for _ in 0..3 {
     expect town.packet(1500) == ([0, 2], 137)
     expect town.packet(1500) == ([1], 1501)
@@ -152,7 +136,7 @@ test "a tile that's too long even alone goes out in its turn, and is never mixed
 }
 
 test "if that tile is the most urgent, no shorter one goes in its place" {
-  var town = Town.new([100, 1476, 100])
+  var town = town_of([100, 1476, 100])
   town.planner.set_urgency(1, 9)
   for _ in 0..20 {
     expect town.plan(1500).repairs == [Repair { vehicle: 1, tile: 1 }]
@@ -163,7 +147,7 @@ test "if that tile is the most urgent, no shorter one goes in its place" {
 }
 
 test "if it's less urgent, it isn't mixed in however overdue its vehicle is" {
-  var town = Town.new([100, 1476, 100])
+  var town = town_of([100, 1476, 100])
   town.planner.set_urgency(0, 9)
   for _ in 0..20 { expect town.plan(1500).tiles == [0, 2] }
 
@@ -173,7 +157,7 @@ test "if it's less urgent, it isn't mixed in however overdue its vehicle is" {
 
 // Tile 2 is urgent, and its packet has 25 bytes more than it does.
 fn town_with_urgent_tile(size: Size) -> Town {
-  var town = Town.new([100, 100, size, 100])
+  var town = town_of([100, 100, size, 100])
   town.planner.set_urgency(2, 1)
   town
 }
@@ -207,7 +191,7 @@ test "a plan that just fits isn't over, nor is one that has no limit" {
 }
 
 test "a plan has its edition, and says whether it's over, whichever limit ends it" {
-  var town = Town.new([39, 40], edition: 7)
+  var town = town_of([39, 40], edition: 7)
   plans = [(1, 64), (1, 64), (2, 77), (2, 76)].map(
     ((max_tiles, max_bytes)) => town.plan(max_bytes, max_tiles)
   )

@@ -1,5 +1,12 @@
-// Messages for tests, which no vehicle or center would send.
+// Messages that tests build by hand.
+import bitset { BitSet }
+import ../radio/ack { Ack }
 import ../radio/frame { Kind }
+import ../radio/ids { Vehicle }
+
+pub fn reply(vehicle: Vehicle, held: [Size], wanted: [Size], sequence: u64 = 0) -> Ack {
+  Ack { vehicle, sequence, held: BitSet.of(held), wanted: BitSet.of(wanted) }
+}
 
 // Returns a message with a sound frame, whatever its body.
 pub fn sealed(kind: Kind, body: [u8]) -> List<u8> {
