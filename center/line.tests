@@ -24,7 +24,7 @@ test "urgency comes first, and then the longest wait" {
   expect in_order(line) == [63, 64, 3]
 }
 
-test "the last ticket doesn't spill into the urgency" {
+test "the order still holds for tickets near the largest Int" {
   var line = Line { ..Line.new(1, 3), next_ticket: Int.max_value() - 4 }
   line.set_urgency(2, 1)
   for tile in 0..3 { line.add(tile) }

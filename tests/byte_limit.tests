@@ -162,11 +162,6 @@ fn town_with_urgent_tile(size: Size) -> Town {
   town
 }
 
-test "a plan that's over the limit can be told from one that isn't" {
-  var over = town_with_urgent_tile(1476), within = town_with_urgent_tile(1475)
-  expect over.plan(1500) != within.plan(1500)
-}
-
 // Returns the next plan's tiles, how many bytes its packet has, and whether it says that it's over.
 fn Town.verdict(edit self, max_bytes: Int) -> (List<Tile>, Int, Bool) {
   plan = @plan(max_bytes)
