@@ -2,7 +2,7 @@
 # Large fleets on large maps, through the built program. It panics at the first plan that differs
 # from the plain planner's, and the counts show that there were plans to compare.
 set -e
-stet build bench/compare/main.stet -o tmp/compare
+stet build tests/compare/main.stet -o tmp/compare
 tmp/compare > tmp/compare.txt
 diff - tmp/compare.txt <<END
 1100 vehicles, 70000 tiles: 720 plans agree

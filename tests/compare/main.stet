@@ -1,6 +1,6 @@
 // Compares every plan with that of a plain planner, for fleets and maps that are both large. The
-// one in tests/model.tests checks needs pair by pair, which is too slow for these sizes.
-// An argument says how many seeds to try.
+// one in tests/model/plain.tests checks needs pair by pair, which is too slow for these sizes.
+// test/compare.sh builds and runs it. An argument says how many seeds to try.
 import bitset { BitSet }
 import random { Rng }
 import tilecast { Ack, ByteLimit, Count, Plan, Planner, Repair, Tile, Vehicle }
