@@ -172,7 +172,7 @@ test "beside an urgent need, a tile that's only partly served doesn't starve its
   expect is_served_within(14, plans, vehicle: 3)
 }
 
-test "nor does it when only every other packet has room for them" {
+test "a partly served tile doesn't starve its equals when only every other packet has room" {
   var planner = Planner.new(5, 4)
   for tile in 0..2 { planner.set_urgency(tile, 1) }
   planner.acknowledge(reply(0, held: [2, 3], wanted: [0]))

@@ -57,7 +57,7 @@ test "parts keep to their allowance and the limit, stop only where they must, an
   check_parts(reply(tile_count, BitSet.of_words(held), BitSet.of_words(wanted)), tile_count, limit)
 }
 
-test "parts keep to their allowance and the limit where a run's changes from 3 bytes to 5" {
+test "parts are cut rightly where a run's allowance changes from 3 bytes to 5" {
   set_time_limit(120s)
   tile_count: Count = each(65_536, 65_537, 140_000)
   var rng = random.new(1)

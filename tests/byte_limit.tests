@@ -135,7 +135,7 @@ test "a tile that's too long even alone goes out in its turn, and is never mixed
   }
 }
 
-test "if that tile is the most urgent, no shorter one goes in its place" {
+test "if a tile that's too long even alone is the most urgent, no shorter one goes in its place" {
   var town = town_of([100, 1476, 100])
   town.planner.set_urgency(1, 9)
   for _ in 0..20 {
@@ -146,7 +146,7 @@ test "if that tile is the most urgent, no shorter one goes in its place" {
   expect town.plan(1500).tiles == [0, 2]
 }
 
-test "if it's less urgent, it isn't mixed in however overdue its vehicle is" {
+test "a less urgent tile that's too long even alone isn't mixed in, however overdue its vehicle is" {
   var town = town_of([100, 1476, 100])
   town.planner.set_urgency(0, 9)
   for _ in 0..20 { expect town.plan(1500).tiles == [0, 2] }

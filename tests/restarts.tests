@@ -16,7 +16,7 @@ test "a vehicle that restarts above its last number is heard at once" {
   expect planner.next_plan()?.tiles == [0]
 }
 
-test "one that restarts at its last number is stale until it has passed it" {
+test "a vehicle that restarts at its last number is stale until it has passed it" {
   var planner = after_many_replies(), receiver = Receiver.new(0, 2, first_sequence: 999)
   expect planner.acknowledge(receiver.next_ack()) == :stale
   expect planner.next_plan() is none

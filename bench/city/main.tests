@@ -9,7 +9,7 @@ test "a small town is sent the same packets, however the package is tuned and it
   expect city.digest == digest
 }
 
-test "it's still mended when each part is lost by itself" {
+test "a town is still mended when each part is lost by itself" {
   set_time_limit(120s)
   town = Scene { vehicle_count: 20, receiver_count: 2, district_size: 500 }
   map = new_map(town)
@@ -18,7 +18,7 @@ test "it's still mended when each part is lost by itself" {
   expect city.receivers.all(receiver => receiver.is_complete())
 }
 
-test "it's mended by packets that each fit a frame" {
+test "a town is mended by packets that each fit a frame" {
   set_time_limit(120s)
   town = Scene { vehicle_count: 70, receiver_count: 4, district_size: 40 }
   map = new_map(town)
