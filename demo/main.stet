@@ -40,6 +40,15 @@ fn on_reply(edit planner: Planner, message: [u8]) {
   }
 }
 
+// Each vehicle that hears a packet replies to it.
+fn broadcast(message: [u8], edit fleet: [Receiver], edit planner: Planner, edit rng: random.Rng) {
+  for edit receiver in fleet {
+    if rng.chance(loss) { continue }
+    reply = on_broadcast(edit receiver, message)
+    if not rng.chance(loss) { on_reply(edit planner, reply) }
+  }
+}
+
 // Returns every plan that was broadcast.
 fn mend(map: [List<u8>], max_tiles: Int) -> List<Plan> {
   var rng = random.new(112)
@@ -47,19 +56,18 @@ fn mend(map: [List<u8>], max_tiles: Int) -> List<Plan> {
   var planner = Planner.new(vehicle_count, tile_count)
   for tile in urgent_tiles { planner.set_urgency(tile, 1) }
 
-  // The center knows nothing of a vehicle until it has replied once.
-  for edit receiver in fleet { on_reply(edit planner, receiver.next_ack().encode()) }
-
   var plans = List<Plan>()
-  while planner.next_plan(max_tiles) is some(plan) {
-    message = plan.encode(map)
-    for edit receiver in fleet {
-      if rng.chance(loss) { continue }
-      reply = on_broadcast(edit receiver, message)
-      if not rng.chance(loss) { on_reply(edit planner, reply) }
+  loop {
+    if planner.next_plan(max_tiles) is some(plan) {
+      broadcast(plan.encode(map), edit fleet, edit planner, edit rng)
+      plans.push(plan)
+    } else if fleet.all(receiver => planner.unconfirmed_count(receiver.vehicle) == 0) {
+      break
+    } else {
+      // Having no plan isn't enough to stop, since the center can't plan for gaps that it hasn't
+      // heard of. At first, that's all of them.
+      for edit receiver in fleet { on_reply(edit planner, receiver.next_ack().encode()) }
     }
-
-    plans.push(plan)
   }
 
   for receiver in fleet {
