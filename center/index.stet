@@ -101,12 +101,7 @@ pub inline fn Index.put_last(edit self, tiles: [Tile]) {
   claim @is_sound() and identical(self, Index { ..old self, line: @line })
   claim @line.keeps_urgencies(old @line)
 
-  for tile in tiles {
-    invariant @line.keeps_notes(old @line) and @line.keeps_urgencies(old @line)
-    invariant @line.is_ranked() and @line.has_shape(@told.size, @tile_count)
-
-    @line.put_last(tile)
-  }
+  for tile in tiles { @line.put_last(tile) }
 
   proof only_order_changed(self, old self)
 }

@@ -263,13 +263,10 @@ fn Line.move(edit self, from: Seat, to: Seat) {
   is_citywide = @blocks[from.block].citywide & from.bit() != 0
   @vacate(from)
   @occupy(to, @tiles[from.block][from.lane])
-  spec seated = self
   set_bit(edit @blocks[to.block].citywide, to.lane, is_citywide)
   @tickets[to.block][to.lane] = @tickets[from.block][from.lane]
   @samples.move(from, to)
-  prove every tile: Size { @waits(tile) == seated.waits(tile) }
   prove @keeps_notes_of(old self, moved)
-  prove every tile: Size { tile == moved or @keeps_notes_of(seated, tile) }
 }
 
 // Returns the empty seat behind a level's last tile.

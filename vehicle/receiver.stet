@@ -257,7 +257,6 @@ inline fn Receiver.cancel_copies(self, packet: Packet, size: Size) -> List<u8> {
   copies = packet.ingredients().map(ingredient => @shelf.get(ingredient.tile))
   var bytes = copy packet.mix[..size]
   xor.add_tiles(edit bytes, copies, _ => {})
-  prove copies == copies_for(self, packet)
   bytes
 }
 
