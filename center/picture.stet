@@ -1,6 +1,6 @@
 // What the center keeps of a vehicle's replies: the newest news of each tile.
 import masks
-import ../radio/ack { Ack, words_of }
+import ../radio/ack { Ack, status_by, words_of }
 import ../radio/ids { Count, Tile }
 import ../radio/lanes { lanes_before }
 import ../radio/part_layout { DecodedPart }
@@ -69,10 +69,7 @@ pub inline fn Picture.each_need(self, visit: fn(Int)) {
 pub inline fn Picture.apply_reply(edit self, ack: Ack) -> List<Change> {
   claim are_the_changes(result, old self, self) and @sequence == ack.sequence and not @is_forgotten
   claim every tile: Tile {
-    @held.has(tile) == ack.held.has(tile)
-      and @wanted.has(tile) == ack.wanted.has(tile)
-      and not @unheard.has(tile)
-      and not @unconfirmed.has(tile)
+    @status(tile) == status_by(ack, tile) and not @unheard.has(tile) and not @unconfirmed.has(tile)
   }
 
   claim every tile_count: Count {
@@ -95,19 +92,20 @@ pub inline fn Picture.apply_part(edit self, part: DecodedPart, tile_count: Count
   claim are_the_changes(result, before, self) and @sequence == part.sequence and not @is_forgotten
   claim if before.is_within(tile_count) and part.end <= tile_count { @is_within(tile_count) }
   claim every tile: Tile {
-    spec status = Status { is_held: @held.has(tile), is_wanted: @wanted.has(tile) }
-    if part.start <= tile < part.end {
-      status == part.status(tile) and not @unheard.has(tile) and not @unconfirmed.has(tile)
+    @status(tile)
+      == if part.start <= tile < part.end { part.status(tile) } else { before.status(tile) }
+  }
+
+  claim every tile: Tile {
+    spec is_left = not (part.start <= tile < part.end)
+    spec was_unconfirmed = if part.sequence == before.sequence {
+      before.unconfirmed.has(tile)
     } else {
-      status == Status { is_held: before.held.has(tile), is_wanted: before.wanted.has(tile) }
-        and @unheard.has(tile) == before.unheard.has(tile)
-        and @unconfirmed.has(tile)
-          == if part.sequence == before.sequence {
-            before.unconfirmed.has(tile)
-          } else {
-            tile < tile_count
-          }
+      tile < tile_count
     }
+
+    @unheard.has(tile) == (is_left and before.unheard.has(tile))
+      and @unconfirmed.has(tile) == (is_left and was_unconfirmed)
   }
 
   changes = @patch(part.start, part.end, part.draw(first_word_for(part.start)))
@@ -361,6 +359,14 @@ proof fn patch_keeps_to_its_tiles(
   require 64 * bitmaps.first <= start
   claim patched(before, start, end, bitmaps, tile / 64).status(tile % 64)
     == if start <= tile < end { bitmaps.status(tile) } else { before.status(tile) }
+}
+
+// A tile's status is what the two sets say of it.
+pub proof fn status_is_by_sets(picture: Picture) {
+  claim every tile: Tile {
+    picture.held.has(tile) == picture.status(tile).is_held
+      and picture.wanted.has(tile) == picture.status(tile).is_wanted
+  }
 }
 
 // A picture still names only a map's tiles, if it has changed at no others.

@@ -7,7 +7,7 @@ import ../radio/runs { Status }
 import ./clique { Clique, Limits }
 import ./index { Index }
 import ./line { Urgency }
-import ./picture { Picture, Word }
+import ./picture { Picture, Word, status_is_by_sets }
 import ./plan { ByteLimit, Plan, min_byte_limit }
 import ./tally
 import ./waits { Waits }
@@ -262,6 +262,8 @@ inline fn Planner.revise(edit self, vehicle: Vehicle, event: Event) {
     :restart => picture.redraw(held: [], wanted: [])
   }
 
+  proof status_is_by_sets(before)
+  proof status_is_by_sets(picture)
   proof tally.changes_lead_on(changes, before, picture, @index.told[vehicle], @tile_count)
   @index.revise(vehicle, picture, changes)
   prove if event is :restart {
