@@ -254,6 +254,8 @@ inline fn Planner.revise(edit self, vehicle: Vehicle, event: Event) {
 
   var picture = @latest[vehicle].take() else Picture.blank(@tile_count)
   spec before = picture
+
+  // The index has this picture's words, so the picture names only tiles of the map.
   prove @index.agrees_on(vehicle)
   proof tally.words_keep_within(picture, @index.told[vehicle], @tile_count)
   changes = match event {
